@@ -11,11 +11,13 @@ import server/members
 import server/saved_state
 import ./accounts
 import ./institutions
+import ./people
 import ./state { database, operator_role }
 
 fn add_routes(edit router: http.Router<Text>) {
   accounts.add_routes(edit router)
   institutions.add_routes(edit router)
+  people.add_routes(edit router)
   router.health("/healthz", () => true)
 }
 
@@ -32,7 +34,13 @@ pub fn main() {
   // Check the settings first, since opening the data may upgrade it, and that can't be undone.
   http_config.validate(host)
   with saved_state.Store = database.open() {
-    members.add_admin_from_env("OPERATOR_NAME", "OPERATOR_PASSWORD", database, role: operator_role)
+    // The first operator outranks those who are appointed later, and so can dismiss them.
+    members.add_admin_from_env(
+      "OPERATOR_NAME",
+      "OPERATOR_PASSWORD",
+      database,
+      role: operator_role + 1,
+    )
     cores.each(config.core_count(port), _ => {
       http.serve(
         host,

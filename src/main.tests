@@ -2,17 +2,36 @@
 import server/access_test { Customer }
 import server/request_search
 import server/scenarios
-import ./scenes { log_in, operator, shares_body, sign_up, with_server }
+import ./scenes { add_institution, add_lab, log_in, operator, shares_body, sign_up, with_server }
 
 fn set_up_institution(name: Str) -> Customer {
-  (olga, person) = (operator(), sign_up(name))
-  expect olga.put("/institutions/{name}", shares_body(2)).status() == 201
-  Customer { people: [person], staff: [olga], staff_only: ["PUT /institutions/:institution"] }
+  (olga, manager, spare) = (operator(), sign_up("{name}-manager"), sign_up("{name}-spare"))
+  add_institution(olga, name, 2)
+  expect olga.put("/institutions/{name}/managers/{name}-manager", "").status() == 204
+  lab = add_lab(manager, name, "{name}-lab", shares: 5)
+  spare_seat = "{lab.path}/researchers/{name}-spare"
+  expect manager.put(spare_seat, "").status() == 204
+
+  Customer {
+    people: [manager, lab.client],
+    staff: [olga],
+    staff_only: [
+      "PUT /institutions/:institution",
+      "PUT DELETE /institutions/:institution/managers/:person",
+    ],
+    refused: [(lab.client, "PUT DELETE /institutions/*")],
+    leavers: [(spare, manager.new_request("DELETE", spare_seat, ""))],
+  }
 }
 
 test "each route keeps institutions apart" with scenarios {
   set_time_limit(5m)
-  access_test.run(with_server, set_up_institution)
+  access_test.run(with_server, set_up_institution, [
+    // A person may work with several institutions.
+    :shared_input("PUT /institutions/:institution/teams/:team/researchers/:person", "person"),
+    // Trying these would make the test's own people operators. people.tests has a scene for them.
+    :untested("/operators/*"),
+  ])
 }
 
 test "no sequence of requests breaks a rule" (seed: request_search.Seed) with scenarios {

@@ -22,3 +22,18 @@ pub fn log_in(name: Str) -> TestClient {
 pub fn operator() -> TestClient { log_in("olga") }
 
 pub fn shares_body(shares: Int) -> Text { "\{\"shares\":{shares}}" }
+
+// A researcher, and the path of their team.
+pub data Lab { client: TestClient, path: Text }
+
+pub fn add_institution(olga: TestClient, name: Str, shares: Int) {
+  expect olga.put("/institutions/{name}", shares_body(shares)).status() == 201
+}
+
+// Adds a team with one researcher, who is named after it.
+pub fn add_lab(manager: TestClient, institution: Str, team: Str, shares: Int = 1) -> Lab {
+  (client, path) = (sign_up(team), "/institutions/{institution}/teams/{team}")
+  expect manager.put(path, shares_body(shares)).status() == 201
+  expect manager.put("{path}/researchers/{team}", "").status() == 204
+  Lab { client, path }
+}

@@ -12,7 +12,42 @@ pub type Shares = Int where 1 <= it <= 1_000_000
 
 pub data Institution { shares: Shares }
 
-pub type State { pub institutions: store.Table<Text, Institution> = store.Table() }
+pub data TeamId { institution: Text, name: Text }
+pub TeamId is Ordered
+
+// A team's shares divide its institution's part of the machine, and mean nothing outside it.
+pub data Team { shares: Shares }
+
+pub data TeamIndexes { institution: store.Index<Text> }
+
+pub TeamIndexes is store.Indexes<TeamId, Team> {
+  fn add_keys(edit self, id: TeamId, _team: Team) { @institution.add(id.institution) }
+}
+
+// A person's place as an institution's manager, or as a team's researcher. Its key ends with their
+// member id.
+pub data Seat { since: Moment }
+
+pub data ManagerIndexes { member: store.Index<Text> }
+
+pub ManagerIndexes is store.Indexes<(Text, Text), Seat> {
+  fn add_keys(edit self, key: (Text, Text), _seat: Seat) { @member.add(key.1) }
+}
+
+pub data ResearcherIndexes { member: store.Index<Text> }
+
+pub ResearcherIndexes is store.Indexes<(TeamId, Text), Seat> {
+  fn add_keys(edit self, key: (TeamId, Text), _seat: Seat) { @member.add(key.1) }
+}
+
+pub type State {
+  pub institutions: store.Table<Text, Institution> = store.Table(),
+  pub teams: store.Table<TeamId, Team, store.InMemory, TeamIndexes> = store.Table(),
+  pub managers: store.Table<(Text, Text), Seat, store.InMemory, ManagerIndexes> = store.Table(),
+  pub researchers: store.Table<(TeamId, Text), Seat, store.InMemory, ResearcherIndexes> =
+    store.Table(),
+}
+
 pub State is store.Tables
 
 pub const database = saved_state.Database<State>.new()
@@ -23,19 +58,55 @@ pub State is saved_state.Stored {
   keeps_members = true
 
   fn rules(before: State, after: State, edit tx: Tx) {
-    // A new table won't compile until it's listed here.
-    State { institutions } = after
+    // A new table won't compile until it's listed here, and then it needs a rule.
+    State { institutions: _, teams: _, managers: _, researchers: _ } = after
 
-    by_operator = tx.role >= operator_role
-    tx.guard_rule(
-      "only an operator changes an institution's shares",
-      institutions.all_changes(before.institutions, (_, _, _) => by_operator),
-    )
-
-    tx.guard_rule(
-      "there are at most 100 institutions",
-      institutions.size() <= 100,
-      message: "There are too many institutions.",
-    )
+    guard_authority(before, after, edit tx)
+    guard_quotas(before, after, edit tx)
   }
+}
+
+fn guard_authority(before: State, after: State, edit tx: Tx) {
+  by_operator = tx.role >= operator_role
+  tx.guard_rule(
+    "only an operator changes an institution's shares or managers",
+    after.institutions.all_changes(before.institutions, (_, _, _) => by_operator)
+      and after.managers.all_changes(before.managers, (_, _, _) => by_operator),
+  )
+
+  tx.guard_rule(
+    "only an operator or an institution's manager changes its teams",
+    by_operator
+      or (after.teams.all_changes(before.teams, (team, _, _) => {
+        before.managers.has((team.institution, tx.user_id))
+      })
+        and after.researchers.all_changes(before.researchers, ((team, _), _, _) => {
+          before.managers.has((team.institution, tx.user_id))
+        })),
+  )
+}
+
+// A request may run into these, so each has a message, which is sent with 409.
+fn guard_quotas(before: State, after: State, edit tx: Tx) {
+  tx.guard_rule(
+    "there are at most 100 institutions",
+    after.institutions.size() <= 100,
+    message: "There are too many institutions.",
+  )
+
+  tx.guard_rule(
+    "an institution has at most 200 teams",
+    after.teams.all_changes(before.teams, (team, _, _) => {
+      after.teams.count_by(it => it.institution, team.institution) <= 200
+    }),
+    message: "The institution has too many teams.",
+  )
+
+  tx.guard_rule(
+    "a team has at most 1,000 researchers",
+    after.researchers.all_changes(before.researchers, ((team, _), _, _) => {
+      after.researchers.count_under(team) <= 1_000
+    }),
+    message: "The team has too many researchers.",
+  )
 }

@@ -1,16 +1,25 @@
 // These tests break each rule in `State.rules` on purpose. The routes never do, so nothing else
 // would notice if a rule were weakened or removed.
 
+const optics = TeamId { institution: "north", name: "optics" }
+const seat = Seat { since: Moment.epoch() }
+
+// Mia manages north, and Ann is in its team.
 fn example_state() -> State {
   var state = State {}
   state.institutions.put("north", Institution { shares: 1 })
+  state.teams.put(optics, Team { shares: 1 })
+  state.managers.put(("north", "mia"), seat)
+  state.researchers.put((optics, "ann"), seat)
   state
 }
 
-// Returns the rule that this edit of the example breaks, or "" if it breaks none.
-fn broken_rule(role: Int, make_edit: fn(edit State)) -> Text {
+// Returns the rule that this edit of the example breaks, or "" if it breaks none. Olga is an
+// operator.
+fn broken_rule(who: Str, make_edit: fn(edit State)) -> Text {
   before = example_state()
-  var after = copy before, tx = saved_state.fake_tx("ann", Moment.epoch(), role)
+  role = if who == "olga" { operator_role } else { 0 }
+  var after = copy before, tx = saved_state.fake_tx(who, Moment.epoch(), role)
   make_edit(edit after)
   saved_state.run_rules(before, after, edit tx)
   if tx.broken_rule is some(rule) { "{rule.text()}" } else { "" }
@@ -22,12 +31,38 @@ fn add_institutions(edit state: State, count: Int) {
   }
 }
 
-test "only an operator changes an institution's shares" {
-  expect broken_rule(1, state => add_institutions(edit state, 1)) == ""
-  expect broken_rule(0, state => add_institutions(edit state, 1)).contains("only an operator")
+test "only an operator changes an institution's shares or managers" {
+  expect broken_rule("mia", state => state.managers.put(("north", "ann"), seat))
+    .contains("operator")
+  expect broken_rule("olga", state => add_institutions(edit state, 1)) == ""
+  expect broken_rule("mia", state => add_institutions(edit state, 1)).contains("only an operator")
 }
 
 test "there are at most 100 institutions" {
-  expect broken_rule(1, state => add_institutions(edit state, 99)) == ""
-  expect broken_rule(1, state => add_institutions(edit state, 100)).contains("too many")
+  expect broken_rule("olga", state => add_institutions(edit state, 99)) == ""
+  expect broken_rule("olga", state => add_institutions(edit state, 100)).contains("too many")
+}
+
+fn add_teams(edit state: State, institution: Str, count: Int) {
+  for number in 0..count {
+    state.teams.put(TeamId { institution, name: "new-{number}" }, Team { shares: 1 })
+  }
+}
+
+fn add_researchers(edit state: State, count: Int) {
+  for number in 0..count { state.researchers.put((optics, "new-{number}"), seat) }
+}
+
+test "only an operator or an institution's manager changes its teams" {
+  expect broken_rule("mia", state => add_teams(edit state, "north", 1)) == ""
+  expect broken_rule("mia", state => add_teams(edit state, "south", 1)).contains("manager")
+  expect broken_rule("ann", state => add_teams(edit state, "north", 1)).contains("manager")
+  expect broken_rule("ann", state => add_researchers(edit state, 1)).contains("manager")
+}
+
+test "teams and researchers have quotas" {
+  expect broken_rule("mia", state => add_teams(edit state, "north", 199)) == ""
+  expect broken_rule("mia", state => add_teams(edit state, "north", 200)).contains("too many")
+  expect broken_rule("mia", state => add_researchers(edit state, 999)) == ""
+  expect broken_rule("mia", state => add_researchers(edit state, 1_000)).contains("too many")
 }

@@ -1,0 +1,25 @@
+// Who may do what. Handlers don't test the caller themselves.
+//
+// Each check fails with 403 for someone who lacks the right, and only then with 404 if the
+// institution or the team doesn't exist.
+import error
+import server/http { SignedIn }
+import ./state { State, TeamId, operator_role }
+
+pub fn is_operator(caller: SignedIn<Text>) -> Bool { caller.role >= operator_role }
+
+fn manages(state: State, caller: SignedIn<Text>, institution: Str) -> Bool {
+  is_operator(caller) or state.managers.has((institution, caller.id))
+}
+
+// Managers set their teams' shares, and say who is in each team.
+pub fn check_manages(state: State, caller: SignedIn<Text>, institution: Str) {
+  if not manages(state, caller, institution) { fail error.forbidden() }
+  if not state.institutions.has(institution) { fail error.not_found() }
+}
+
+// A team's own records are for its researchers, and for those who manage it.
+pub fn check_sees_team(state: State, caller: SignedIn<Text>, team: TeamId) {
+  if not state.researchers.has((team, caller.id)) { check_manages(state, caller, team.institution) }
+  if not state.teams.has(team) { fail error.not_found() }
+}

@@ -1,0 +1,37 @@
+import server/scenarios
+import ./scenes { add_institution, add_lab, operator, shares_body, sign_up, with_server }
+
+test "a manager runs their own institution's teams, until they're removed" with scenarios {
+  with_server(() => {
+    (olga, mia) = (operator(), sign_up("mia"))
+    for name in ["north", "south"] { add_institution(olga, name, 1) }
+    expect olga.put("/institutions/north/managers/mia", "").status() == 204
+    expect mia.get("/me").text_at("manages.0") == "north"
+    expect mia.get("/institutions/north/managers").json_at("people") == `["mia"]`
+
+    optics = add_lab(mia, "north", "optics")
+    expect optics.client.get("/me").text_at("teams.0.team") == "optics"
+    expect optics.client.get("{optics.path}/researchers").json_at("people") == `["optics"]`
+    expect optics.client.put(optics.path, shares_body(9)).status() == 403
+    expect mia.put("/institutions/south/teams/ions", shares_body(1)).status() == 403
+    expect mia.put("{optics.path}/researchers/nobody", "").status() == 404
+
+    expect mia.delete("{optics.path}/researchers/optics").status() == 204
+    expect optics.client.get("{optics.path}/researchers").status() == 403
+    expect olga.delete("/institutions/north/managers/mia").status() == 204
+    expect mia.put(optics.path, shares_body(9)).status() == 403
+  })
+}
+
+test "the first operator appoints and dismisses others, who can't dismiss her" with scenarios {
+  with_server(() => {
+    (olga, otto) = (operator(), sign_up("otto"))
+    expect otto.put("/operators/otto", "").status() == 403
+    expect otto.delete("/operators/otto").status() == 403
+    expect olga.put("/operators/otto", "").status() == 204
+    add_institution(otto, "north", 1)
+    expect otto.delete("/operators/olga").status() == 403
+    expect olga.delete("/operators/otto").status() == 204
+    expect otto.put("/institutions/north", shares_body(2)).status() == 403
+  })
+}
