@@ -1,0 +1,68 @@
+// Stretches of machine time. All times are whole minutes since the start of 1970, in UTC.
+
+pub const hour = 60
+pub const day = 24 * hour
+
+// The minutes from `start` up to `end`, not including `end`.
+pub data Span { start: Int, end: Int } where start < end
+
+pub fn Span.minutes(self) -> Int { @end - @start }
+
+pub fn Span.overlaps(self, other: Span) -> Bool { @start < other.end and other.start < @end }
+
+pub fn Span.contains(self, other: Span) -> Bool { @start <= other.start and other.end <= @end }
+
+// Returns none if no time is left between the two.
+pub fn between(start: Int, end: Int) -> Span? {
+  if start < end { Span { start, end } } else { none }
+}
+
+// Returns the parts of `range` that nothing in `taken` covers, in order. Those may overlap.
+pub fn gaps(range: Span, taken: [Span]) -> List<Span> {
+  claim every gap in result { range.contains(gap) }
+  claim every gap in result {
+    every span in taken { not gap.overlaps(span) }
+  }
+
+  var found = List<Span>(), from = range.start
+  in_order = taken.sorted_by(span => span.start)
+  for at, span in in_order {
+    invariant every earlier in in_order[..at] { earlier.end <= from }
+    invariant every gap in found {
+      every other in in_order { not gap.overlaps(other) }
+    }
+
+    if between(from, min(span.start, range.end)) is some(gap) { found.push(gap) }
+    from = max(from, span.end)
+  }
+
+  if between(from, range.end) is some(gap) { found.push(gap) }
+  found
+}
+
+// The time that's still free, for handing out to one request after another.
+pub type FreeTime { gaps: List<Span> }
+
+pub fn FreeTime.new(range: Span, taken: [Span]) -> FreeTime {
+  FreeTime { gaps: gaps(range, taken) }
+}
+
+// Takes the earliest free slot of that length in the window, if there is one.
+pub fn FreeTime.take_slot(edit self, window: Span, minutes: Int) -> Span? {
+  require minutes > 0
+
+  for at in @gaps.partition_point(gap => gap.end <= window.start)..@gaps.size {
+    gap = @gaps[at]
+    start = max(gap.start, window.start)
+    slot = Span { start, end: start + minutes }
+    if slot.end > window.end { break }
+    if slot.end > gap.end { continue }
+
+    _ = @gaps.remove(at)
+    if between(slot.end, gap.end) is some(rest) { @gaps.insert(at, rest) }
+    if between(gap.start, slot.start) is some(rest) { @gaps.insert(at, rest) }
+    return slot
+  }
+
+  none
+}
