@@ -1,6 +1,7 @@
-// The stored data, and the rules that every change to it has to pass.
+// The stored data. guards.stet has the rules that every change to it has to pass.
 import server/saved_state { Tx }
 import server/store
+import ./guards
 
 // The name of an institution or a team, which is also its part of a URL.
 pub type Name = Text
@@ -61,52 +62,7 @@ pub State is saved_state.Stored {
     // A new table won't compile until it's listed here, and then it needs a rule.
     State { institutions: _, teams: _, managers: _, researchers: _ } = after
 
-    guard_authority(before, after, edit tx)
-    guard_quotas(before, after, edit tx)
+    guards.guard_authority(before, after, edit tx)
+    guards.guard_quotas(before, after, edit tx)
   }
-}
-
-fn guard_authority(before: State, after: State, edit tx: Tx) {
-  by_operator = tx.role >= operator_role
-  tx.guard_rule(
-    "only an operator changes an institution's shares or managers",
-    after.institutions.all_changes(before.institutions, (_, _, _) => by_operator)
-      and after.managers.all_changes(before.managers, (_, _, _) => by_operator),
-  )
-
-  tx.guard_rule(
-    "only an operator or an institution's manager changes its teams",
-    by_operator
-      or (after.teams.all_changes(before.teams, (team, _, _) => {
-        before.managers.has((team.institution, tx.user_id))
-      })
-        and after.researchers.all_changes(before.researchers, ((team, _), _, _) => {
-          before.managers.has((team.institution, tx.user_id))
-        })),
-  )
-}
-
-// A request may run into these, so each has a message, which is sent with 409.
-fn guard_quotas(before: State, after: State, edit tx: Tx) {
-  tx.guard_rule(
-    "there are at most 100 institutions",
-    after.institutions.size() <= 100,
-    message: "There are too many institutions.",
-  )
-
-  tx.guard_rule(
-    "an institution has at most 200 teams",
-    after.teams.all_changes(before.teams, (team, _, _) => {
-      after.teams.count_by(it => it.institution, team.institution) <= 200
-    }),
-    message: "The institution has too many teams.",
-  )
-
-  tx.guard_rule(
-    "a team has at most 1,000 researchers",
-    after.researchers.all_changes(before.researchers, ((team, _), _, _) => {
-      after.researchers.count_under(team) <= 1_000
-    }),
-    message: "The team has too many researchers.",
-  )
 }

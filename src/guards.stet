@@ -1,0 +1,49 @@
+// The rules that every change has to pass, whichever route made it. A change that breaks one saves
+// nothing. They don't call the scheduler, so that a slip there can't be in its check too.
+import server/saved_state { Tx }
+import ./state { State, operator_role }
+
+pub fn guard_authority(before: State, after: State, edit tx: Tx) {
+  by_operator = tx.role >= operator_role
+  tx.guard_rule(
+    "only an operator changes an institution's shares or managers",
+    after.institutions.all_changes(before.institutions, (_, _, _) => by_operator)
+      and after.managers.all_changes(before.managers, (_, _, _) => by_operator),
+  )
+
+  tx.guard_rule(
+    "only an operator or an institution's manager changes its teams",
+    by_operator
+      or (after.teams.all_changes(before.teams, (team, _, _) => {
+        before.managers.has((team.institution, tx.user_id))
+      })
+        and after.researchers.all_changes(before.researchers, ((team, _), _, _) => {
+          before.managers.has((team.institution, tx.user_id))
+        })),
+  )
+}
+
+// A request may run into these, so each has a message, which is sent with 409.
+pub fn guard_quotas(before: State, after: State, edit tx: Tx) {
+  tx.guard_rule(
+    "there are at most 100 institutions",
+    after.institutions.size() <= 100,
+    message: "There are too many institutions.",
+  )
+
+  tx.guard_rule(
+    "an institution has at most 200 teams",
+    after.teams.all_changes(before.teams, (team, _, _) => {
+      after.teams.count_by(it => it.institution, team.institution) <= 200
+    }),
+    message: "The institution has too many teams.",
+  )
+
+  tx.guard_rule(
+    "a team has at most 1,000 researchers",
+    after.researchers.all_changes(before.researchers, ((team, _), _, _) => {
+      after.researchers.count_under(team) <= 1_000
+    }),
+    message: "The team has too many researchers.",
+  )
+}
