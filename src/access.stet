@@ -23,3 +23,16 @@ pub fn check_sees_team(state: State, caller: SignedIn<Text>, team: TeamId) {
   if not state.researchers.has((team, caller.id)) { check_manages(state, caller, team.institution) }
   if not state.teams.has(team) { fail error.not_found() }
 }
+
+// Only a team's own researchers act on its sessions. Not even an operator does.
+pub fn check_works_in(state: State, caller: SignedIn<Text>, team: TeamId) {
+  if not state.researchers.has((team, caller.id)) { fail error.forbidden() }
+}
+
+// What's known about the whole machine is for anyone who has a part in it.
+pub fn check_is_partner(state: State, caller: SignedIn<Text>) {
+  seats = state.managers.count_by(it => it.member, caller.id)
+    + state.researchers.count_by(it => it.member, caller.id)
+
+  if seats == 0 and not is_operator(caller) { fail error.forbidden() }
+}

@@ -1,6 +1,7 @@
 // The rules that every change has to pass, whichever route made it. A change that breaks one saves
 // nothing. They don't call the scheduler, so that a slip there can't be in its check too.
 import server/saved_state { Tx }
+import ./spans { Span }
 import ./state { State, operator_role }
 
 pub fn guard_authority(before: State, after: State, edit tx: Tx) {
@@ -21,6 +22,36 @@ pub fn guard_authority(before: State, after: State, edit tx: Tx) {
           before.managers.has((team.institution, tx.user_id))
         })),
   )
+
+  tx.guard_rule(
+    "only a team's researchers ask for time in its name",
+    after.sessions.all_new_values(
+      before.sessions,
+      session => session.team,
+      team => { before.researchers.has((team, tx.user_id)) },
+    ),
+  )
+}
+
+pub fn guard_bookings(before: State, after: State, edit tx: Tx) {
+  tx.guard_rule(
+    "no two bookings overlap",
+    after.sessions.all_new_values(
+      before.sessions,
+      session => session.slot(),
+      slot => {
+        if slot is some(span) { is_alone(after, span) } else { true }
+      },
+    ),
+  )
+}
+
+// Whether no other booking starts during this one, and the one before it has ended.
+fn is_alone(state: State, slot: Span) -> Bool {
+  starts_inside = state.sessions.all_by(it => it.start).from(slot.start).before(slot.end).count()
+  previous = state.sessions.all_by(it => it.start).before(slot.start).reversed().limit(1).values()
+  starts_inside == 1
+    and previous.all(session => session.slot() is some(span) and span.end <= slot.start)
 }
 
 // A request may run into these, so each has a message, which is sent with 409.

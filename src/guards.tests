@@ -1,17 +1,30 @@
 // These tests break each rule in `State.rules` on purpose. The routes never do, so nothing else
 // would notice if a rule were weakened or removed.
-import ./state { Institution, Seat, Team, TeamId }
+import ./state { Institution, Seat, Session, Team, TeamId }
 
 const optics = TeamId { institution: "north", name: "optics" }
 const seat = Seat { since: Moment.epoch() }
 
-// Mia manages north, and Ann is in its team.
+// An hour's booking for optics. The rules run at minute 0.
+fn booked_at(start: Int) -> Session {
+  Session {
+    team: optics,
+    requested_by: "ann",
+    requested_at: Moment.epoch(),
+    minutes: 60,
+    window: Span { start: -1_000, end: 100_000 },
+    status: :booked(Span { start, end: start + 60 }),
+  }
+}
+
+// Mia manages north, and Ann is in its team, which has one booking.
 fn example_state() -> State {
   var state = State {}
   state.institutions.put("north", Institution { shares: 1 })
   state.teams.put(optics, Team { shares: 1 })
   state.managers.put(("north", "mia"), seat)
   state.researchers.put((optics, "ann"), seat)
+  state.sessions.put("far", booked_at(10_000))
   state
 }
 
@@ -66,4 +79,17 @@ test "teams and researchers have quotas" {
   expect broken_rule("mia", state => add_teams(edit state, "north", 200)).contains("too many")
   expect broken_rule("mia", state => add_researchers(edit state, 999)) == ""
   expect broken_rule("mia", state => add_researchers(edit state, 1_000)).contains("too many")
+}
+
+fn book(edit state: State, start: Int) { state.sessions.insert("new", booked_at(start)) }
+
+test "only a team's researchers ask for time in its name" {
+  expect broken_rule("ann", state => book(edit state, 500)) == ""
+  expect broken_rule(each("mia", "olga"), state => book(edit state, 500)).contains("researchers")
+}
+
+test "no two bookings overlap" {
+  expect broken_rule("ann", state => book(edit state, each(9_940, 10_060))) == ""
+  expect broken_rule("ann", state => book(edit state, each(9_941, 10_000, 10_059)))
+    .contains("overlap")
 }

@@ -12,12 +12,14 @@ import server/saved_state
 import ./accounts
 import ./institutions
 import ./people
+import ./sessions
 import ./state { database, operator_role }
 
 fn add_routes(edit router: http.Router<Text>) {
   accounts.add_routes(edit router)
   institutions.add_routes(edit router)
   people.add_routes(edit router)
+  sessions.add_routes(edit router)
   router.health("/healthz", () => true)
 }
 

@@ -2,7 +2,9 @@
 import server/access_test { Customer }
 import server/request_search
 import server/scenarios
-import ./scenes { add_institution, add_lab, log_in, operator, shares_body, sign_up, with_server }
+import ./scenes {
+  march, add_institution, add_lab, log_in, operator, shares_body, sign_up, with_server,
+}
 
 fn set_up_institution(name: Str) -> Customer {
   (olga, manager, spare) = (operator(), sign_up("{name}-manager"), sign_up("{name}-spare"))
@@ -11,6 +13,7 @@ fn set_up_institution(name: Str) -> Customer {
   lab = add_lab(manager, name, "{name}-lab", shares: 5)
   spare_seat = "{lab.path}/researchers/{name}-spare"
   expect manager.put(spare_seat, "").status() == 204
+  expect lab.ask(60, march(10, "09:00"), march(10, "12:00")).status() == 201
 
   Customer {
     people: [manager, lab.client],
@@ -29,6 +32,8 @@ test "each route keeps institutions apart" with scenarios {
   access_test.run(with_server, set_up_institution, [
     // A person may work with several institutions.
     :shared_input("PUT /institutions/:institution/teams/:team/researchers/:person", "person"),
+    // Partners share one machine.
+    :shared_reply("GET /calendar"),
     // Trying these would make the test's own people operators. people.tests has a scene for them.
     :untested("/operators/*"),
   ])

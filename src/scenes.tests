@@ -1,5 +1,6 @@
 // Helpers for the tests that run the real server on a simulated network, disk and clock.
-import server/scenarios { TestClient, anonymous, as_user }
+import json
+import server/scenarios { Reply, TestClient, anonymous, as_user }
 import ./main
 
 pub fn with_server(scene: fn()) {
@@ -36,4 +37,29 @@ pub fn add_lab(manager: TestClient, institution: Str, team: Str, shares: Int = 1
   expect manager.put(path, shares_body(shares)).status() == 201
   expect manager.put("{path}/researchers/{team}", "").status() == 204
   Lab { client, path }
+}
+
+// A time in March 2027. Each scene starts just after 09:00 on the 1st.
+pub fn march(date: Int, clock: Str) -> Text { "2027-03-{date.zero_pad(2)}T{clock}:00Z" }
+
+pub fn Lab.ask(self, minutes: Int, not_before: Str, finish_by: Str) -> Reply {
+  body =
+    json.object().put("minutes", minutes).put("not_before", not_before).put("finish_by", finish_by)
+  @client.post("{@path}/sessions", body.finish())
+}
+
+// Asks for exactly these hours of a day in March.
+pub fn Lab.ask_for_hours(self, date: Int, from: Int, to: Int) -> Reply {
+  @ask((to - from) * 60, march(date, "{from.zero_pad(2)}:00"), march(date, "{to.zero_pad(2)}:00"))
+}
+
+// Looks up the session that an earlier reply was about.
+pub fn Lab.latest(self, session: Reply) -> Reply {
+  @client.get("/sessions/{session.text_at("id")}")
+}
+
+// Sets up an institution with one share, and one team.
+pub fn add_partner(olga: TestClient, institution: Str, team: Str) -> Lab {
+  add_institution(olga, institution, 1)
+  add_lab(olga, institution, team)
 }

@@ -2,6 +2,7 @@
 import server/saved_state { Tx }
 import server/store
 import ./guards
+import ./spans { Span, day }
 
 // The name of an institution or a team, which is also its part of a URL.
 pub type Name = Text
@@ -41,15 +42,74 @@ pub ResearcherIndexes is store.Indexes<(TeamId, Text), Seat> {
   fn add_keys(edit self, key: (TeamId, Text), _seat: Seat) { @member.add(key.1) }
 }
 
+pub const longest_session = day
+
+pub type Length = Int where 5 <= it <= longest_session
+
+pub type Status = waiting | booked(Span)
+
+// A request for `minutes` in a row, anywhere in `window`.
+pub data Session {
+  team: TeamId,
+  requested_by: Text,
+  requested_at: Moment,
+  minutes: Length,
+  window: Span,
+  status: Status = :waiting,
+} where if status is :booked(slot) { window.contains(slot) and slot.start + minutes == slot.end }
+
+pub fn Session.slot(self) -> Span? {
+  if @status is :booked(slot) { slot } else { none }
+}
+
+pub fn Session.last_start(self) -> Int { @window.end - @minutes }
+
+pub data SessionIndexes {
+  team: store.Index<TeamId>,
+  start: store.Index<Int>,  // only those that are booked
+}
+
+pub SessionIndexes is store.Indexes<Text, Session> {
+  fn add_keys(edit self, _id: Text, session: Session) {
+    @team.add(session.team)
+    if session.status is :booked(slot) { @start.add(slot.start) }
+  }
+}
+
 pub type State {
   pub institutions: store.Table<Text, Institution> = store.Table(),
   pub teams: store.Table<TeamId, Team, store.InMemory, TeamIndexes> = store.Table(),
   pub managers: store.Table<(Text, Text), Seat, store.InMemory, ManagerIndexes> = store.Table(),
   pub researchers: store.Table<(TeamId, Text), Seat, store.InMemory, ResearcherIndexes> =
     store.Table(),
+  // Ids sort in the order that the sessions were requested.
+  pub sessions: store.Table<Text, Session, store.InMemory, SessionIndexes> = store.Table(),
 }
 
 pub State is store.Tables
+
+// For an id that came from the store, and not from a caller.
+pub fn State.session(self, id: Str) -> Session {
+  @sessions.get(id) else panic("sessions are never removed")
+}
+
+pub data Booking { id: Text, slot: Span, session: Session }
+
+// The bookings that overlap `range`, in order.
+pub fn State.bookings_in(self, range: Span) -> List<Booking> {
+  var found = List<Booking>()
+  for row in @sessions
+      .all_by(it => it.start)
+      .after(range.start - longest_session)
+      .before(range.end) {
+    session = row.value()
+    if session.status is :booked(slot) and slot.overlaps(range) {
+      found.push(Booking { id: row.key(), slot, session })
+    }
+  }
+
+  found
+}
 
 pub const database = saved_state.Database<State>.new()
 
@@ -60,9 +120,10 @@ pub State is saved_state.Stored {
 
   fn rules(before: State, after: State, edit tx: Tx) {
     // A new table won't compile until it's listed here, and then it needs a rule.
-    State { institutions: _, teams: _, managers: _, researchers: _ } = after
+    State { institutions: _, teams: _, managers: _, researchers: _, sessions: _ } = after
 
     guards.guard_authority(before, after, edit tx)
+    guards.guard_bookings(before, after, edit tx)
     guards.guard_quotas(before, after, edit tx)
   }
 }

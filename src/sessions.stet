@@ -1,0 +1,149 @@
+// The routes by which researchers ask for time, and see what they've been given.
+import error
+import json { Json }
+import time { Timestamp }
+import server/http { Created, Reply, Request, Response, SignedIn }
+import server/verbs { Verbs }
+import ./access
+import ./paging { Paged, Wanted }
+import ./schedule
+import ./spans { Span, day }
+import ./state { Length, Name, Session, TeamId, database, longest_session }
+import ./times { SpanView, minute_from, minute_of, span_view, timestamp }
+
+pub fn add_routes(edit router: http.Router<Text>) {
+  router.write("POST /institutions/:institution/teams/:team/sessions", request_session)
+  router.read("GET /institutions/:institution/teams/:team/sessions", list_sessions)
+  router.read("GET /sessions/:id", show_session)
+  router.read("GET /calendar", show_calendar)
+}
+
+// How far ahead a session may end.
+const horizon = 366 * day
+
+type Phase = waiting | expired | booked | running | finished
+
+fn phase(session: Session, now: Int) -> Phase {
+  match session.status {
+    :waiting => if session.last_start() > now { :waiting } else { :expired }
+    :booked(slot) => if now < slot.start {
+      :booked
+    } else if now < slot.end {
+      :running
+    } else {
+      :finished
+    }
+  }
+}
+
+data SessionView {
+  id: Text,
+  institution: Text,
+  team: Text,
+  minutes: Int,
+  not_before: Timestamp,
+  finish_by: Timestamp,
+  status: Phase,
+  slot: SpanView?,
+}
+
+SessionView is Json { writes_null = true }
+
+fn view(id: Str, session: Session, now: Int) -> SessionView {
+  SessionView {
+    id,
+    institution: session.team.institution,
+    team: session.team.name,
+    minutes: session.minutes,
+    not_before: timestamp(session.window.start),
+    finish_by: timestamp(session.window.end),
+    status: phase(session, now),
+    slot: session.slot().map(slot => span_view(slot)),
+  }
+}
+
+data NewSession is Json { minutes: Length, not_before: Moment?, finish_by: Moment }
+
+// The whole minutes that the researcher asked for and that haven't begun.
+fn NewSession.window(self, now: Int) -> Span {
+  start = if @not_before is some(moment) { max(minute_from(moment), now + 1) } else { now + 1 }
+  end = minute_of(@finish_by)
+  error.check(end - start >= @minutes, "the session can't finish in time", code: "window_too_short")
+  error.check(end <= now + horizon, "finish_by is over 366 days away", code: "too_far_ahead")
+  Span { start, end }
+}
+
+fn request_session(
+  caller: SignedIn<Text>,
+  request: Request,
+  institution: Name,
+  team: Name,
+  new: NewSession,
+) -> Response {
+  database.write(request, caller, (state, tx) => {
+    team_id = TeamId { institution, name: team }
+    access.check_works_in(state, caller, team_id)
+    (id, now) = (tx.new_id(), minute_of(tx.now))
+    session = Session {
+      team: team_id,
+      requested_by: tx.user_id,
+      requested_at: tx.now,
+      minutes: new.minutes,
+      window: new.window(now),
+    }
+
+    schedule.add(edit state, id, session, now)
+    Created(view(id, state.session(id), now)).respond()
+  })
+}
+
+fn list_sessions(
+  caller: SignedIn<Text>,
+  request: Request,
+  institution: Name,
+  team: Name,
+  wanted: Wanted,
+) -> Paged<SessionView> {
+  now = minute_of(Clock.now())
+  database.read(request, state => {
+    team_id = TeamId { institution, name: team }
+    access.check_sees_team(state, caller, team_id)
+    rows = state.sessions.all_with_key(it => it.team, team_id).reversed()
+    paging.reply(rows.page(wanted.cursor, wanted.limit, (id, session) => view(id, session, now)))
+  })
+}
+
+fn show_session(caller: SignedIn<Text>, request: Request, id: Str) -> SessionView {
+  now = minute_of(Clock.now())
+  database.read(request, state => {
+    session = error.found(state.sessions.get(id))
+    access.check_sees_team(state, caller, session.team)
+    view(id, session, now)
+  })
+}
+
+data CalendarQuery is http.Query { from: Moment?, cursor: Text = "", limit: paging.PageSize = 50 }
+
+// Every partner sees when the machine is taken and by which institution, but not by which team.
+data CalendarEntry is Json { start: Timestamp, end: Timestamp, institution: Text }
+
+fn show_calendar(
+  caller: SignedIn<Text>,
+  request: Request,
+  query: CalendarQuery,
+) -> Paged<CalendarEntry> {
+  from = minute_of(query.from else Clock.now())
+  database.read(request, state => {
+    access.check_is_partner(state, caller)
+    rows = state.sessions.all_by(it => it.start).after(from - longest_session)
+    paging.reply(rows.page(query.cursor, query.limit, (_, session) => {
+      slot = try session.slot()
+      if slot.end <= from { return none }
+      CalendarEntry {
+        start: timestamp(slot.start),
+        end: timestamp(slot.end),
+        institution: session.team.institution,
+      }
+    }))
+  })
+}
