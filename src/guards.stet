@@ -6,6 +6,8 @@ import ./state { State, operator_role }
 
 pub fn guard_authority(before: State, after: State, edit tx: Tx) {
   by_operator = tx.role >= operator_role
+  tx.guard_rule("only an operator changes the policy", by_operator or after.policy == before.policy)
+
   tx.guard_rule(
     "only an operator changes an institution's shares or managers",
     after.institutions.all_changes(before.institutions, (_, _, _) => by_operator)
@@ -52,6 +54,32 @@ fn is_alone(state: State, slot: Span) -> Bool {
   previous = state.sessions.all_by(it => it.start).before(slot.start).reversed().limit(1).values()
   starts_inside == 1
     and previous.all(session => session.slot() is some(span) and span.end <= slot.start)
+}
+
+pub fn guard_use(before: State, after: State, edit tx: Tx) {
+  tx.guard_rule(
+    "a team's use adds up",
+    after.sessions.totals_match(
+      before.sessions,
+      key: session => (session.team, session.counted_day()),
+      amount: session => session.counted_minutes(),
+      totals: after.team_minutes,
+      totals_before: before.team_minutes,
+      total: minutes => minutes,
+    ),
+  )
+
+  tx.guard_rule(
+    "an institution's use adds up",
+    after.sessions.totals_match(
+      before.sessions,
+      key: session => (session.team.institution, session.counted_day()),
+      amount: session => session.counted_minutes(),
+      totals: after.institution_minutes,
+      totals_before: before.institution_minutes,
+      total: minutes => minutes,
+    ),
+  )
 }
 
 // A request may run into these, so each has a message, which is sent with 409.

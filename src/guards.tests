@@ -1,6 +1,7 @@
 // These tests break each rule in `State.rules` on purpose. The routes never do, so nothing else
 // would notice if a rule were weakened or removed.
 import ./state { Institution, Seat, Session, Team, TeamId }
+import ./usage { save_session }
 
 const optics = TeamId { institution: "north", name: "optics" }
 const seat = Seat { since: Moment.epoch() }
@@ -24,7 +25,7 @@ fn example_state() -> State {
   state.teams.put(optics, Team { shares: 1 })
   state.managers.put(("north", "mia"), seat)
   state.researchers.put((optics, "ann"), seat)
-  state.sessions.put("far", booked_at(10_000))
+  save_session(edit state, "far", booked_at(10_000))
   state
 }
 
@@ -81,7 +82,7 @@ test "teams and researchers have quotas" {
   expect broken_rule("mia", state => add_researchers(edit state, 1_000)).contains("too many")
 }
 
-fn book(edit state: State, start: Int) { state.sessions.insert("new", booked_at(start)) }
+fn book(edit state: State, start: Int) { save_session(edit state, "new", booked_at(start)) }
 
 test "only a team's researchers ask for time in its name" {
   expect broken_rule("ann", state => book(edit state, 500)) == ""
@@ -92,4 +93,16 @@ test "no two bookings overlap" {
   expect broken_rule("ann", state => book(edit state, each(9_940, 10_060))) == ""
   expect broken_rule("ann", state => book(edit state, each(9_941, 10_000, 10_059)))
     .contains("overlap")
+}
+
+test "only an operator changes the policy" {
+  expect broken_rule("olga", state => state.policy.half_life_days = 1) == ""
+  expect broken_rule("mia", state => state.policy.half_life_days = 1).contains("policy")
+}
+
+test "use adds up" {
+  expect broken_rule("ann", state => state.team_minutes.clear()).contains("a team's use")
+  expect broken_rule("ann", state => state.institution_minutes.clear())
+    .contains("institution's use")
+  expect broken_rule("ann", state => state.sessions.put("new", booked_at(500))).contains("adds up")
 }

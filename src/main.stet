@@ -12,6 +12,7 @@ import server/saved_state
 import ./accounts
 import ./institutions
 import ./people
+import ./policy_routes
 import ./sessions
 import ./state { database, operator_role }
 
@@ -19,6 +20,7 @@ fn add_routes(edit router: http.Router<Text>) {
   accounts.add_routes(edit router)
   institutions.add_routes(edit router)
   people.add_routes(edit router)
+  policy_routes.add_routes(edit router)
   sessions.add_routes(edit router)
   router.health("/healthz", () => true)
 }

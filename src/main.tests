@@ -19,6 +19,7 @@ fn set_up_institution(name: Str) -> Customer {
     people: [manager, lab.client],
     staff: [olga],
     staff_only: [
+      "PATCH /policy",
       "PUT /institutions/:institution",
       "PUT DELETE /institutions/:institution/managers/:person",
     ],
@@ -34,6 +35,7 @@ test "each route keeps institutions apart" with scenarios {
     :shared_input("PUT /institutions/:institution/teams/:team/researchers/:person", "person"),
     // Partners share one machine.
     :shared_reply("GET /calendar"),
+    :shared_reply("GET /policy"),
     // Trying these would make the test's own people operators. people.tests has a scene for them.
     :untested("/operators/*"),
   ])

@@ -2,6 +2,7 @@
 // begun, so the first that can be booked is the one after it.
 import ./spans { FreeTime, Span }
 import ./state { Session, State }
+import ./usage { save_session }
 
 // Saves a new request. It's booked in the earliest free time in its window, or else it waits.
 pub fn add(edit state: State, id: Str, take session: Session, now: Int) {
@@ -12,7 +13,7 @@ pub fn add(edit state: State, id: Str, take session: Session, now: Int) {
     session.status = :booked(slot)
   }
 
-  state.sessions.insert(id, session)
+  save_session(edit state, id, session)
 }
 
 fn free_time(state: State, range: Span) -> FreeTime {

@@ -2,6 +2,7 @@
 import server/saved_state { Tx }
 import server/store
 import ./guards
+import ./policy { Policy }
 import ./spans { Span, day }
 
 // The name of an institution or a team, which is also its part of a URL.
@@ -64,6 +65,13 @@ pub fn Session.slot(self) -> Span? {
 
 pub fn Session.last_start(self) -> Int { @window.end - @minutes }
 
+// What the session adds to its team's use, and on which day since 1970.
+pub fn Session.counted_minutes(self) -> Int {
+  if @status is :booked(_) { @minutes } else { 0 }
+}
+
+pub fn Session.counted_day(self) -> Int { (@slot() else @window).start.floor_div(day) }
+
 pub data SessionIndexes {
   team: store.Index<TeamId>,
   start: store.Index<Int>,  // only those that are booked
@@ -77,6 +85,7 @@ pub SessionIndexes is store.Indexes<Text, Session> {
 }
 
 pub type State {
+  pub policy: Policy = Policy {},
   pub institutions: store.Table<Text, Institution> = store.Table(),
   pub teams: store.Table<TeamId, Team, store.InMemory, TeamIndexes> = store.Table(),
   pub managers: store.Table<(Text, Text), Seat, store.InMemory, ManagerIndexes> = store.Table(),
@@ -84,6 +93,9 @@ pub type State {
     store.Table(),
   // Ids sort in the order that the sessions were requested.
   pub sessions: store.Table<Text, Session, store.InMemory, SessionIndexes> = store.Table(),
+  // The sessions' counted minutes, added up by day.
+  pub team_minutes: store.Table<(TeamId, Int), Int> = store.Table(),
+  pub institution_minutes: store.Table<(Text, Int), Int> = store.Table(),
 }
 
 pub State is store.Tables
@@ -120,10 +132,20 @@ pub State is saved_state.Stored {
 
   fn rules(before: State, after: State, edit tx: Tx) {
     // A new table won't compile until it's listed here, and then it needs a rule.
-    State { institutions: _, teams: _, managers: _, researchers: _, sessions: _ } = after
+    State {
+      policy: _,
+      institutions: _,
+      teams: _,
+      managers: _,
+      researchers: _,
+      sessions: _,
+      team_minutes: _,
+      institution_minutes: _,
+    } = after
 
     guards.guard_authority(before, after, edit tx)
     guards.guard_bookings(before, after, edit tx)
+    guards.guard_use(before, after, edit tx)
     guards.guard_quotas(before, after, edit tx)
   }
 }

@@ -1,0 +1,14 @@
+import server/scenarios
+import ./scenes { add_partner, operator, with_server }
+
+test "an operator changes the policy, and partners read it" with scenarios {
+  with_server(() => {
+    olga = operator()
+    optics = add_partner(olga, "north", "optics")
+    expect optics.client.get("/policy").int_at("half_life_days") == 14
+    expect optics.client.patch("/policy", `{"half_life_days":7}`).status() == 403
+    expect olga.patch("/policy", `{"half_life_days":0}`).status() == 400
+    expect olga.patch("/policy", `{"half_life_days":7}`).status() == 200
+    expect optics.client.get("/policy").int_at("half_life_days") == 7
+  })
+}
