@@ -18,6 +18,14 @@ pub fn check_manages(state: State, caller: SignedIn<Text>, institution: Str) {
   if not state.institutions.has(institution) { fail error.not_found() }
 }
 
+// How an institution is divided is for its own people to see.
+pub fn check_belongs_to(state: State, caller: SignedIn<Text>, institution: Str) {
+  seats = state.researchers.all_with_key(it => it.member, caller.id).keys()
+  if not seats.any(((team, _)) => team.institution == institution) {
+    check_manages(state, caller, institution)
+  }
+}
+
 // A team's own records are for its researchers, and for those who manage it.
 pub fn check_sees_team(state: State, caller: SignedIn<Text>, team: TeamId) {
   if not state.researchers.has((team, caller.id)) { check_manages(state, caller, team.institution) }

@@ -1,14 +1,16 @@
 // The routes by which operators divide the machine among institutions, and managers divide an
 // institution's part among its teams.
+import error
 import json { Json }
 import server/http { Request, Response, SignedIn, Staff }
 import server/verbs { Verbs }
 import ./access
-import ./state { Institution, Name, Shares, Team, TeamId, database }
+import ./state { Institution, Name, Shares, State, Team, TeamId, database }
 
 pub fn add_routes(edit router: http.Router<Text>) {
   router.write("PUT /institutions/:institution", set_shares)
   router.write("PUT /institutions/:institution/teams/:team", set_team_shares)
+  router.write("POST /institutions/:institution/teams/:team/split", split_team)
 }
 
 data NewShares is Json { shares: Shares }
@@ -43,4 +45,36 @@ fn set_team_shares(
     state.teams.put(id, Team { shares: new.shares })
     http.json_of(status, TeamView { institution, team, shares: new.shares })
   })
+}
+
+data NewTeam is Json { name: Name, shares: Shares }
+
+fn split_team(
+  caller: SignedIn<Text>,
+  request: Request,
+  institution: Name,
+  team: Name,
+  new: NewTeam,
+) -> Response {
+  database.write(request, caller, (state, _) => {
+    access.check_manages(state, caller, institution)
+    split(edit state, TeamId { institution, name: team }, new)
+    http.json_of(201, TeamView { institution, team: new.name, shares: new.shares })
+  })
+}
+
+// Moves some of a team's shares to a new team. Its people, sessions and use stay where they are.
+fn split(edit state: State, team: TeamId, new: NewTeam) {
+  // No institution's shares or use change, and the teams have as many shares as they had.
+  claim identical(state, State { ..old state, teams: state.teams })
+  claim state.teams.sum_change(old state.teams, each => each.shares) == 0
+
+  whole = error.found(state.teams.get(team))
+  new_id = TeamId { institution: team.institution, name: new.name }
+  if state.teams.has(new_id) { fail error.conflict("that team exists", code: "taken") }
+  kept = Shares.of(whole.shares - new.shares)
+    else fail error.conflict("the team has to keep at least one share", code: "too_few_shares")
+
+  state.teams.put(team, Team { shares: kept })
+  state.teams.insert(new_id, Team { shares: new.shares })
 }

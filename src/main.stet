@@ -14,6 +14,7 @@ import ./institutions
 import ./people
 import ./policy_routes
 import ./sessions
+import ./standings
 import ./state { database, operator_role }
 
 fn add_routes(edit router: http.Router<Text>) {
@@ -22,6 +23,7 @@ fn add_routes(edit router: http.Router<Text>) {
   people.add_routes(edit router)
   policy_routes.add_routes(edit router)
   sessions.add_routes(edit router)
+  standings.add_routes(edit router)
   router.health("/healthz", () => true)
 }
 

@@ -35,7 +35,11 @@ test "each route keeps institutions apart" with scenarios {
     :shared_input("PUT /institutions/:institution/teams/:team/researchers/:person", "person"),
     // Partners share one machine.
     :shared_reply("GET /calendar"),
+    :shared_reply("GET /institutions"),
     :shared_reply("GET /policy"),
+    // An entitlement and a rank depend on the others'. standings.tests has who may see these.
+    :shared_reply("GET /institutions/:institution/teams"),
+    :shared_reply("GET /institutions/:institution/teams/:team"),
     // Trying these would make the test's own people operators. people.tests has a scene for them.
     :untested("/operators/*"),
   ])

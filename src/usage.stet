@@ -3,6 +3,7 @@
 // The State keeps their minutes by day, so adding them up takes no longer when there are more
 // sessions. A session counts on the day that it starts.
 import server/store
+import ./fairness { Standing }
 import ./policy { HalfLife }
 import ./spans { day }
 import ./state { Session, State, TeamId }
@@ -26,6 +27,15 @@ fn weight(age: Int, half_life: HalfLife) -> Int {
 pub data Use { recent: Int = 0, booked: Int = 0 }
 
 pub fn Use.total(self) -> Int { @recent + @booked }
+
+// Replies show use as minutes, to six places. Nothing is decided from those.
+pub fn shown_minutes(weighed: Int) -> F64 { shown(F64(weighed) / F64(full_weight)) }
+
+pub fn shown_minutes_per_share(standing: Standing) -> F64 {
+  shown(F64(standing.use) / F64(full_weight * standing.shares))
+}
+
+fn shown(minutes: F64) -> F64 { (minutes * 1e6).round() / 1e6 }
 
 pub fn of_team(state: State, team: TeamId, now: Int) -> Use {
   add_up(state.team_minutes, team, now.floor_div(day), state.policy.half_life_days)
