@@ -33,6 +33,14 @@ pub fn guard_authority(before: State, after: State, edit tx: Tx) {
       team => { before.researchers.has((team, tx.user_id)) },
     ),
   )
+
+  tx.guard_rule(
+    "only a team's researchers cancel its sessions",
+    after.sessions.all_changes(before.sessions, (_, _, changed) => {
+      changed is some(session)
+        and (session.status is not :canceled or before.researchers.has((session.team, tx.user_id)))
+    }),
+  )
 }
 
 pub fn guard_bookings(before: State, after: State, edit tx: Tx) {

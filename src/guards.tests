@@ -106,3 +106,13 @@ test "use adds up" {
     .contains("institution's use")
   expect broken_rule("ann", state => state.sessions.put("new", booked_at(500))).contains("adds up")
 }
+
+fn cancel(edit state: State, id: Str) {
+  save_session(edit state, id, Session { ..state.session(id), status: :canceled })
+}
+
+test "only a team's researchers cancel its sessions" {
+  expect broken_rule("ann", state => cancel(edit state, "far")) == ""
+  expect broken_rule(each("mia", "olga"), state => cancel(edit state, "far")).contains("cancel")
+  expect broken_rule("ann", state => state.sessions.remove("far")).contains("cancel")
+}

@@ -40,6 +40,10 @@ test "each route keeps institutions apart" with scenarios {
     // An entitlement and a rank depend on the others'. standings.tests has who may see these.
     :shared_reply("GET /institutions/:institution/teams"),
     :shared_reply("GET /institutions/:institution/teams/:team"),
+    // One team's request or cancellation may move another's session.
+    :shared_table("sessions"),
+    :shared_table("team_minutes"),
+    :shared_table("institution_minutes"),
     // Trying these would make the test's own people operators. people.tests has a scene for them.
     :untested("/operators/*"),
   ])

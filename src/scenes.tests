@@ -58,6 +58,10 @@ pub fn Lab.latest(self, session: Reply) -> Reply {
   @client.get("/sessions/{session.text_at("id")}")
 }
 
+pub fn Lab.cancel(self, session: Reply) -> Reply {
+  @client.post("/sessions/{session.text_at("id")}/cancel", "")
+}
+
 // Sets up an institution with one share, and one team.
 pub fn add_partner(olga: TestClient, institution: Str, team: Str) -> Lab {
   add_institution(olga, institution, 1)

@@ -15,17 +15,19 @@ pub fn add_routes(edit router: http.Router<Text>) {
   router.write("POST /institutions/:institution/teams/:team/sessions", request_session)
   router.read("GET /institutions/:institution/teams/:team/sessions", list_sessions)
   router.read("GET /sessions/:id", show_session)
+  router.write("POST /sessions/:id/cancel", cancel_session)
   router.read("GET /calendar", show_calendar)
 }
 
 // How far ahead a session may end.
 const horizon = 366 * day
 
-type Phase = waiting | expired | booked | running | finished
+type Phase = waiting | expired | booked | running | finished | canceled
 
 fn phase(session: Session, now: Int) -> Phase {
   match session.status {
-    :waiting => if session.last_start() > now { :waiting } else { :expired }
+    :waiting => if session.is_open(now) { :waiting } else { :expired }
+    :canceled => :canceled
     :booked(slot) => if now < slot.start {
       :booked
     } else if now < slot.end {
@@ -119,6 +121,19 @@ fn show_session(caller: SignedIn<Text>, request: Request, id: Str) -> SessionVie
     session = error.found(state.sessions.get(id))
     access.check_sees_team(state, caller, session.team)
     view(id, session, now)
+  })
+}
+
+fn cancel_session(caller: SignedIn<Text>, request: Request, id: Str) -> Response {
+  database.write(request, caller, (state, tx) => {
+    (session, now) = (error.found(state.sessions.get(id)), minute_of(tx.now))
+    access.check_works_in(state, caller, session.team)
+    if not session.is_open(now) {
+      fail error.conflict("the session has begun, expired or been canceled", code: "not_open")
+    }
+
+    schedule.cancel(edit state, id, now)
+    http.json_of(200, view(id, state.session(id), now))
   })
 }
 

@@ -17,6 +17,10 @@ pub fn between(start: Int, end: Int) -> Span? {
   if start < end { Span { start, end } } else { none }
 }
 
+pub fn Span.shared_with(self, other: Span) -> Span? {
+  between(max(@start, other.start), min(@end, other.end))
+}
+
 // Returns the parts of `range` that nothing in `taken` covers, in order. Those may overlap.
 pub fn gaps(range: Span, taken: [Span]) -> List<Span> {
   claim every gap in result { range.contains(gap) }
@@ -47,21 +51,27 @@ pub fn FreeTime.new(range: Span, taken: [Span]) -> FreeTime {
   FreeTime { gaps: gaps(range, taken) }
 }
 
+pub fn FreeTime.has_room(self, window: Span, minutes: Int) -> Bool {
+  @first_slot(window, minutes) is not none
+}
+
 // Takes the earliest free slot of that length in the window, if there is one.
 pub fn FreeTime.take_slot(edit self, window: Span, minutes: Int) -> Span? {
+  (at, slot) = try @first_slot(window, minutes)
+  gap = @gaps.remove(at)
+  if between(slot.end, gap.end) is some(rest) { @gaps.insert(at, rest) }
+  if between(gap.start, slot.start) is some(rest) { @gaps.insert(at, rest) }
+  slot
+}
+
+// Returns the slot, after the position of the gap that it's in.
+fn FreeTime.first_slot(self, window: Span, minutes: Int) -> (Size, Span)? {
   require minutes > 0
 
   for at in @gaps.partition_point(gap => gap.end <= window.start)..@gaps.size {
-    gap = @gaps[at]
-    start = max(gap.start, window.start)
-    slot = Span { start, end: start + minutes }
-    if slot.end > window.end { break }
-    if slot.end > gap.end { continue }
-
-    _ = @gaps.remove(at)
-    if between(slot.end, gap.end) is some(rest) { @gaps.insert(at, rest) }
-    if between(gap.start, slot.start) is some(rest) { @gaps.insert(at, rest) }
-    return slot
+    start = max(@gaps[at].start, window.start)
+    if start + minutes > window.end { break }
+    if start + minutes <= @gaps[at].end { return (at, Span { start, end: start + minutes }) }
   }
 
   none

@@ -47,7 +47,7 @@ pub const longest_session = day
 
 pub type Length = Int where 5 <= it <= longest_session
 
-pub type Status = waiting | booked(Span)
+pub type Status = waiting | booked(Span) | canceled
 
 // A request for `minutes` in a row, anywhere in `window`.
 pub data Session {
@@ -65,6 +65,15 @@ pub fn Session.slot(self) -> Span? {
 
 pub fn Session.last_start(self) -> Int { @window.end - @minutes }
 
+// Whether it's still to come: booked and not begun, or waiting with time left to start.
+pub fn Session.is_open(self, now: Int) -> Bool {
+  match @status {
+    :waiting => @last_start() > now
+    :booked(slot) => slot.start > now
+    :canceled => false
+  }
+}
+
 // What the session adds to its team's use, and on which day since 1970.
 pub fn Session.counted_minutes(self) -> Int {
   if @status is :booked(_) { @minutes } else { 0 }
@@ -74,13 +83,15 @@ pub fn Session.counted_day(self) -> Int { (@slot() else @window).start.floor_div
 
 pub data SessionIndexes {
   team: store.Index<TeamId>,
-  start: store.Index<Int>,  // only those that are booked
+  start: store.Index<Int>,       // only those that are booked
+  last_start: store.Index<Int>,  // only those that are waiting
 }
 
 pub SessionIndexes is store.Indexes<Text, Session> {
   fn add_keys(edit self, _id: Text, session: Session) {
     @team.add(session.team)
     if session.status is :booked(slot) { @start.add(slot.start) }
+    if session.status is :waiting { @last_start.add(session.last_start()) }
   }
 }
 

@@ -50,6 +50,16 @@ pub fn of_institution(state: State, institution: Str, now: Int) -> Use {
   )
 }
 
+pub fn team_standing(state: State, team: TeamId, now: Int) -> Standing {
+  row = state.teams.get(team) else panic("teams are never removed")
+  Standing { use: of_team(state, team, now).total(), shares: row.shares }
+}
+
+pub fn institution_standing(state: State, institution: Str, now: Int) -> Standing {
+  row = state.institutions.get(institution) else panic("institutions are never removed")
+  Standing { use: of_institution(state, institution, now).total(), shares: row.shares }
+}
+
 fn add_up<K: store.SavedKey>(
   minutes: store.Table<(K, Int), Int>,
   owner: K,

@@ -1,0 +1,70 @@
+import tasks
+import server/scenarios { move_clock }
+import ./scenes { add_lab, add_partner, march, operator, with_server }
+
+test "canceled time goes to the best ranked request, and not the oldest" with scenarios {
+  with_server(() => {
+    olga = operator()
+    (optics, ions) = (add_partner(olga, "north", "optics"), add_partner(olga, "south", "ions"))
+    traps = add_partner(olga, "west", "traps")
+    _ = ions.ask_for_hours(9, 0, 1)
+    held = optics.ask_for_hours(2, 9, 10)
+    (older, newer) = (ions.ask_for_hours(2, 9, 10), traps.ask_for_hours(2, 9, 10))
+
+    expect optics.cancel(held).text_at("status") == "canceled"
+    expect ions.latest(older).text_at("status") == "waiting"
+    expect traps.latest(newer).text_at("status") == "booked"
+    expect optics.client.get(optics.path).int_at("team.booked_minutes") == 0
+  })
+}
+
+test "institutions take turns, however many teams each has" with scenarios {
+  with_server(() => {
+    olga = operator()
+    (optics, ions) = (add_partner(olga, "north", "optics"), add_partner(olga, "south", "ions"))
+    north = [optics, add_lab(olga, "north", "lasers"), add_lab(olga, "north", "lenses")]
+    held = optics.ask_for_hours(2, 10, 14)
+    for lab in north[..] + [ions, ions, ions] {
+      _ = lab.ask(60, march(2, "10:00"), march(2, "14:00"))
+    }
+
+    _ = optics.cancel(held)
+    calendar = olga.get("/calendar")
+    for at, name in ["north", "south", "north", "south"] {
+      expect calendar.text_at("items.{at}.institution") == name
+    }
+  })
+}
+
+test "freed time is joined to the free time beside it" with scenarios {
+  with_server(() => {
+    optics = add_partner(operator(), "north", "optics")
+    held = optics.ask(5, march(2, "23:55"), march(3, "00:00"))
+    whole_day = optics.ask(1440, march(2, "00:00"), march(3, "00:00"))
+    _ = optics.cancel(held)
+    expect optics.latest(whole_day).text_at("slot.start") == march(2, "00:00")
+  })
+}
+
+test "only its own team cancels a session, and only before it starts" with scenarios {
+  with_server(() => {
+    olga = operator()
+    optics = add_partner(olga, "north", "optics")
+    session = optics.ask_for_hours(1, 10, 11)
+    expect add_lab(olga, "north", "lasers").cancel(session).status() == 403
+    expect olga.post("/sessions/{session.text_at("id")}/cancel", "").status() == 403
+    move_clock(1h)
+    expect optics.cancel(session).text_at("error") == "not_open"
+  })
+}
+
+test "a session that's canceled twice at once frees its time once" with scenarios {
+  with_server(() => {
+    optics = add_partner(operator(), "north", "optics")
+    asked = [0, 1, 2].map(_ => optics.ask_for_hours(2, 9, 10))
+    statuses = simulate(only: [], () => tasks.map_index(2, _ => optics.cancel(asked[0]).status()))
+    expect statuses.has(200) and statuses.has(409)
+    expect asked.map(each => optics.latest(each).text_at("status"))
+      == ["canceled", "booked", "waiting"]
+  })
+}
