@@ -1,0 +1,56 @@
+import ./spans { day }
+
+expect needed_advantage(Policy {}, 2 * day) == 400
+expect needed_advantage(Policy {}, 4 * day) == 255
+expect needed_advantage(Policy {}, 20 * day) == 139
+expect needed_advantage(Policy {}, 366 * day) == 111
+
+fn hour_at(start: Int, bumps: Size = 0) -> Held {
+  Held { slot: Span { start, end: start + hour }, counted_minutes: hour, bumps, contest: 0 }
+}
+
+// A team with no use asks for an hour that these bookings cover. Their holder has as many shares.
+fn against(holder_minutes: Size, held: [Held], is_internal: Bool = false) -> Challenge {
+  sides = Contest {
+    is_internal,
+    challenger: Standing { use: 0, shares: 1 },
+    holder: Standing { use: holder_minutes * full_weight, shares: 1 },
+  }
+
+  window = Span { start: held[0].slot.start, end: held[held.size - 1].slot.end }
+  Challenge { policy: Policy {}, now: 0, window, minutes: hour, held, contests: [sides] }
+}
+
+fn wins(challenge: Challenge) -> Bool { challenge.best_plan() is not none }
+
+test "the advantage that's needed grows as the date nears" {
+  expect wins(against(84, [hour_at(20 * day)])) and not wins(against(83, [hour_at(20 * day)]))
+  expect wins(against(153, [hour_at(4 * day)])) and not wins(against(152, [hour_at(4 * day)]))
+}
+
+test "no advantage displaces a booking in the protected period" {
+  expect wins(against(1_000_000, [hour_at(2 * day + 1)]))
+  expect not wins(against(1_000_000, [hour_at(each(-30, 1, 2 * day))]))
+}
+
+test "a booking is bumped three times at most, and the last is kept for other institutions" {
+  expect wins(against(1_000, [hour_at(9 * day, bumps: 2)]))
+  expect not wins(against(1_000, [hour_at(9 * day, bumps: 3)]))
+  expect wins(against(1_000, [hour_at(9 * day, bumps: 1)], is_internal: true))
+  expect not wins(against(1_000, [hour_at(9 * day, bumps: 2)], is_internal: true))
+}
+
+test "each booking is judged without the others that its holder would lose" {
+  held = [hour_at(20 * day), hour_at(20 * day + hour)]
+  expect not wins(Challenge { ..against(226, held), minutes: 2 * hour })
+  expect wins(Challenge { ..against(227, held), minutes: 2 * hour })
+}
+
+test "the slot that displaces the fewest is chosen, and then the earliest" {
+  start = 20 * day
+  held = [0, 60, 120, 240, 360].map(offset => hour_at(start + offset))
+  plan = Challenge { ..against(1_000, held), minutes: 2 * hour }.best_plan()
+  expect plan is some(Plan { slot, bumps })
+    and slot.start == start + 120
+    and bumps.map(bump => bump.booking) == [2]
+}
