@@ -2,7 +2,7 @@
 // nothing. They don't call the scheduler, so that a slip there can't be in its check too.
 import server/saved_state { Tx }
 import ./spans { Span }
-import ./state { State, operator_role }
+import ./state { Session, State, operator_role }
 
 pub fn guard_authority(before: State, after: State, edit tx: Tx) {
   by_operator = tx.role >= operator_role
@@ -62,6 +62,46 @@ fn is_alone(state: State, slot: Span) -> Bool {
   previous = state.sessions.all_by(it => it.start).before(slot.start).reversed().limit(1).values()
   starts_inside == 1
     and previous.all(session => session.slot() is some(span) and span.end <= slot.start)
+}
+
+pub fn guard_bumps(before: State, after: State, edit tx: Tx) {
+  protected_until = tx.now + 1h * before.policy.protected_hours
+  tx.guard_rule(
+    "a session inside the protected period isn't displaced",
+    after.sessions.all_changes(before.sessions, (_, was, is_now) => {
+      if lost_slot(was, is_now) is some(slot) {
+        Moment.from_seconds(slot.start * 60) > protected_until
+      } else {
+        true
+      }
+    }),
+  )
+
+  tx.guard_rule(
+    "every bump is counted, and none is over the limit",
+    after.sessions.all_changes(before.sessions, (_, was, is_now) => {
+      (earlier, bumps) = (was?.bumps else 0, is_now?.bumps else 0)
+      if lost_slot(was, is_now) is none {
+        bumps == earlier
+      } else {
+        bumps == earlier + 1 <= before.policy.max_bumps
+      }
+    }),
+  )
+
+  tx.guard_rule(
+    "a team is told of every bump",
+    after.notices.all_old_rows(before.notices, _ => false)
+      and after.sessions.all_changes(before.sessions, (id, _, session) => {
+        after.notices.count_by(it => it.bumped_session, id) == session?.bumps
+      }),
+  )
+}
+
+// The slot that a change took from a session, other than by canceling it.
+fn lost_slot(was: Session?, is_now: Session?) -> Span? {
+  slot = try (try was).slot()
+  if is_now?.status == :booked(slot) or is_now?.status == :canceled { none } else { slot }
 }
 
 pub fn guard_use(before: State, after: State, edit tx: Tx) {

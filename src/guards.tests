@@ -1,6 +1,8 @@
 // These tests break each rule in `State.rules` on purpose. The routes never do, so nothing else
 // would notice if a rule were weakened or removed.
-import ./state { Institution, Seat, Session, Team, TeamId }
+import ./displacement { Contest, Reason }
+import ./fairness { Standing }
+import ./state { Displacement, Notice, Institution, Seat, Session, Team, TeamId }
 import ./usage { save_session }
 
 const optics = TeamId { institution: "north", name: "optics" }
@@ -18,7 +20,7 @@ fn booked_at(start: Int) -> Session {
   }
 }
 
-// Mia manages north, and Ann is in its team, which has one booking.
+// Mia manages north, and Ann is in its team, which has three bookings.
 fn example_state() -> State {
   var state = State {}
   state.institutions.put("north", Institution { shares: 1 })
@@ -26,6 +28,8 @@ fn example_state() -> State {
   state.managers.put(("north", "mia"), seat)
   state.researchers.put((optics, "ann"), seat)
   save_session(edit state, "far", booked_at(10_000))
+  save_session(edit state, "near", booked_at(48 * 60))
+  save_session(edit state, "worn", Session { ..booked_at(20_000), bumps: 3 })
   state
 }
 
@@ -115,4 +119,33 @@ test "only a team's researchers cancel its sessions" {
   expect broken_rule("ann", state => cancel(edit state, "far")) == ""
   expect broken_rule(each("mia", "olga"), state => cancel(edit state, "far")).contains("cancel")
   expect broken_rule("ann", state => state.sessions.remove("far")).contains("cancel")
+}
+
+fn move(edit state: State, id: Str, bumps: Size) {
+  save_session(edit state, id, Session { ..booked_at(50_000), bumps })
+}
+
+fn bump(edit state: State, id: Str) {
+  session = state.session(id)
+  move(edit state, id, session.bumps + 1)
+  standing = Standing { use: 1, shares: 1 }
+  reason = Reason {
+    contest: Contest { is_internal: false, challenger: standing, holder: standing },
+    needed: 101,
+  }
+
+  event = Displacement { from: session.window, by: optics, reason }
+  state.notices.insert((optics, 1), Notice { session: id, at: 0, event: :bumped(event) })
+}
+
+test "a session inside the protected period isn't displaced, though its team may cancel it" {
+  expect broken_rule("olga", state => bump(edit state, "far")) == ""
+  expect broken_rule("olga", state => bump(edit state, "near")).contains("protected")
+  expect broken_rule("ann", state => cancel(edit state, "near")) == ""
+}
+
+test "every bump is counted and explained, and none is over the limit" {
+  expect broken_rule("olga", state => move(edit state, "far", bumps: 0)).contains("counted")
+  expect broken_rule("olga", state => bump(edit state, "worn")).contains("over the limit")
+  expect broken_rule("olga", state => move(edit state, "far", bumps: 1)).contains("told")
 }

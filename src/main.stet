@@ -11,6 +11,7 @@ import server/members
 import server/saved_state
 import ./accounts
 import ./institutions
+import ./notices
 import ./people
 import ./policy_routes
 import ./sessions
@@ -20,6 +21,7 @@ import ./state { database, operator_role }
 fn add_routes(edit router: http.Router<Text>) {
   accounts.add_routes(edit router)
   institutions.add_routes(edit router)
+  notices.add_routes(edit router)
   people.add_routes(edit router)
   policy_routes.add_routes(edit router)
   sessions.add_routes(edit router)

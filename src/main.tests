@@ -6,6 +6,11 @@ import ./scenes {
   march, add_institution, add_lab, log_in, operator, shares_body, sign_up, with_server,
 }
 
+// Each institution has a day in March to itself.
+fn date_for(name: Str) -> Int {
+  11 + (access_test.names.find(name) else panic("it's one of the two"))
+}
+
 fn set_up_institution(name: Str) -> Customer {
   (olga, manager, spare) = (operator(), sign_up("{name}-manager"), sign_up("{name}-spare"))
   add_institution(olga, name, 2)
@@ -14,6 +19,10 @@ fn set_up_institution(name: Str) -> Customer {
   spare_seat = "{lab.path}/researchers/{name}-spare"
   expect manager.put(spare_seat, "").status() == 204
   expect lab.ask(60, march(10, "09:00"), march(10, "12:00")).status() == 201
+
+  // One request takes over from another, and a third is left waiting.
+  asked = [0, 1, 2].map(_ => lab.ask_for_hours(date_for(name), 9, 10))
+  expect lab.cancel(asked[0]).status() == 200
 
   Customer {
     people: [manager, lab.client],
@@ -28,9 +37,29 @@ fn set_up_institution(name: Str) -> Customer {
   }
 }
 
+// A bump rightly shows in another team's replies, where it would look like a leak. Turning bumps
+// off lets the test go on checking those routes.
+fn set_up_without_bumps(name: Str) -> Customer {
+  expect operator().patch("/policy", `{"max_bumps":0}`).status() == 200
+  set_up_institution(name)
+}
+
+// Adds a second team, which wins one of the first one's bookings at its second try.
+fn set_up_with_rivals(name: Str) -> Customer {
+  var customer = set_up_institution(name)
+  (manager, date) = (customer.people[0], date_for(name))
+  rival = add_lab(manager, name, "{name}-rival")
+  wanted = rival.ask_for_hours(date, 9, 10)
+  expect manager.put(rival.path, shares_body(50)).status() == 200
+  expect rival.client.post("/sessions/{wanted.text_at("id")}/retry", "").text_at("status")
+    == "booked"
+  customer.people.push(rival.client)
+  customer
+}
+
 test "each route keeps institutions apart" with scenarios {
   set_time_limit(5m)
-  access_test.run(with_server, set_up_institution, [
+  access_test.run(with_server, set_up_without_bumps, [
     // A person may work with several institutions.
     :shared_input("PUT /institutions/:institution/teams/:team/researchers/:person", "person"),
     // Partners share one machine.
@@ -42,6 +71,7 @@ test "each route keeps institutions apart" with scenarios {
     :shared_reply("GET /institutions/:institution/teams/:team"),
     // One team's request or cancellation may move another's session.
     :shared_table("sessions"),
+    :shared_table("notices"),
     :shared_table("team_minutes"),
     :shared_table("institution_minutes"),
     // Trying these would make the test's own people operators. people.tests has a scene for them.
@@ -50,5 +80,5 @@ test "each route keeps institutions apart" with scenarios {
 }
 
 test "no sequence of requests breaks a rule" (seed: request_search.Seed) with scenarios {
-  request_search.run(with_server, seed, set_up_institution)
+  request_search.run(with_server, seed, set_up_with_rivals)
 }

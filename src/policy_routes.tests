@@ -8,6 +8,7 @@ test "an operator changes the policy, and partners read it" with scenarios {
     expect optics.client.get("/policy").int_at("half_life_days") == 14
     expect optics.client.patch("/policy", `{"half_life_days":7}`).status() == 403
     expect olga.patch("/policy", `{"half_life_days":0}`).status() == 400
+    expect olga.patch("/policy", `{"far_advantage_percent":400}`).status() == 400
     expect olga.patch("/policy", `{"half_life_days":7}`).status() == 200
     expect optics.client.get("/policy").int_at("half_life_days") == 7
   })

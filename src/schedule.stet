@@ -1,20 +1,96 @@
 // Decides when each requested session runs. `now` is always the current minute, which has already
 // begun, so the first that can be booked is the one after it.
+import ./displacement { Challenge, Contender, Contest, Held }
 import ./spans { FreeTime, Span }
-import ./state { Session, State, Status, TeamId, longest_session }
+import ./state {
+  Booking, Displacement, Event, Notice, Session, State, Status, TeamId, longest_session,
+}
 import ./usage { institution_standing, save_session, team_standing }
 import ./waiting_list { InstitutionLine, TeamLine, Wish }
 
-// Saves a new request. It's booked in the earliest free time in its window, or else it waits.
 pub fn add(edit state: State, id: Str, take session: Session, now: Int) {
-  require session.status is :waiting and session.window.start > now
+  save_session(edit state, id, session)
+  place(edit state, id, now)
+}
 
-  var free = free_time(state, session.window)
-  if free.take_slot(session.window, session.minutes) is some(slot) {
-    session.status = :booked(slot)
+// Books a waiting request in the earliest free time in its window. If there's none, it displaces
+// other bookings if it may, and otherwise goes on waiting.
+pub fn place(edit state: State, id: Str, now: Int) {
+  require state.session(id).status is :waiting and state.session(id).is_open(now)
+
+  session = state.session(id)
+  window = Span { start: max(session.window.start, now + 1), end: session.window.end }
+  var free = free_time(state, window)
+  if free.take_slot(window, session.minutes) is some(slot) {
+    return set_status(edit state, id, :booked(slot))
   }
 
-  save_session(edit state, id, session)
+  bookings = state.bookings_in(window)
+  plan = challenge_by(state, session, window, bookings, now).best_plan() else return
+  for bump in plan.bumps {
+    booking = bookings[bump.booking]
+    save_session(edit state, booking.id, Session {
+      ..booking.session,
+      status: :waiting,
+      bumps: booking.session.bumps + 1,
+    })
+
+    notify(
+      edit state,
+      booking.id,
+      :bumped(Displacement { from: booking.slot, by: session.team, reason: bump.reason }),
+      now,
+    )
+  }
+
+  set_status(edit state, id, :booked(plan.slot))
+
+  // Those that were bumped may only take free time, so that one request can't set off a chain.
+  bumped = plan.bumps.map(bump => bookings[bump.booking])
+  freed = spans.hull(plan.slot, bumped.map(booking => booking.slot))
+  offer(edit state, freed, now, bumped: bumped.map(booking => booking.id))
+}
+
+fn challenge_by(
+  state: State,
+  session: Session,
+  window: Span,
+  bookings: [Booking],
+  now: Int,
+) -> Challenge {
+  challenger = contender(state, session.team, now)
+  var held = List<Held>(), contests = List<Contest>(), positions = Map<TeamId, Size>()
+  for booking in bookings {
+    // Another institution is one rival, whichever of its teams holds the booking.
+    holder = booking.session.team
+    rival = if holder.institution == session.team.institution {
+      holder
+    } else {
+      TeamId { ..holder, name: "" }
+    }
+
+    if not positions.has(rival) {
+      positions[rival] = contests.size
+      contests.push(displacement.contest(challenger, contender(state, holder, now)))
+    }
+
+    held.push(Held {
+      slot: booking.slot,
+      counted_minutes: booking.session.counted_minutes(),
+      bumps: booking.session.bumps,
+      contest: positions[rival],
+    })
+  }
+
+  Challenge { policy: state.policy, now, window, minutes: session.minutes, held, contests }
+}
+
+fn contender(state: State, team: TeamId, now: Int) -> Contender {
+  Contender {
+    institution: team.institution,
+    institution_standing: institution_standing(state, team.institution, now),
+    team_standing: team_standing(state, team, now),
+  }
 }
 
 pub fn cancel(edit state: State, id: Str, now: Int) {
@@ -29,16 +105,30 @@ fn set_status(edit state: State, id: Str, status: Status) {
   save_session(edit state, id, Session { ..state.session(id), status })
 }
 
-// Offers time that has just been freed to the requests that are waiting. None of them had room
-// before, so any slot that one gets now overlaps `freed`, and only the time near it is searched.
-fn offer(edit state: State, freed: Span, now: Int) {
-  near = spans.between(max(freed.start - longest_session, now + 1), freed.end + longest_session)
-    else return
-  free = free_time(state, near)
+fn notify(edit state: State, id: Str, take event: Event, now: Int) {
+  team = state.session(id).team
+  state.notices.insert((team, state.notices.count_under(team) + 1), Notice {
+    session: id,
+    at: now,
+    event,
+  })
+}
+
+// Offers time that has just been freed to the requests that are waiting. Those that were just
+// `bumped` search their whole windows. None of the others had room before, so any slot that one of
+// them gets overlaps `freed`, and they only search the time near it.
+fn offer(edit state: State, freed: Span, now: Int, bumped: [Text] = []) {
+  near = Span { start: freed.start - longest_session, end: freed.end + longest_session }
+  searched = spans.hull(near, bumped.map(id => state.session(id).window))
+  range = spans.between(max(searched.start, now + 1), searched.end) else return
+  free = free_time(state, range)
+  bumped_ids = Set.of(bumped)
+
   var wishes = List<(TeamId, Wish)>()
-  for row in state.sessions.all_by(it => it.last_start).from(near.start) {
+  for row in state.sessions.all_by(it => it.last_start).from(range.start) {
     session = row.value()
-    window = session.window.shared_with(near) else continue
+    window =
+      session.window.shared_with(if bumped_ids.has(row.key()) { range } else { near }) else continue
     if free.has_room(window, session.minutes) {
       wishes.push((session.team, Wish { id: row.key(), window, minutes: session.minutes }))
     }
@@ -46,6 +136,7 @@ fn offer(edit state: State, freed: Span, now: Int) {
 
   for (id, slot) in waiting_list.serve(line_up(state, wishes, now), free) {
     set_status(edit state, id, :booked(slot))
+    notify(edit state, id, :booked(slot), now)
   }
 }
 

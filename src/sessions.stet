@@ -5,7 +5,9 @@ import time { Timestamp }
 import server/http { Created, Reply, Request, Response, SignedIn }
 import server/verbs { Verbs }
 import ./access
+import ./displacement { is_protected }
 import ./paging { Paged, Wanted }
+import ./policy { Policy }
 import ./schedule
 import ./spans { Span, day }
 import ./state { Length, Name, Session, TeamId, database, longest_session }
@@ -16,6 +18,7 @@ pub fn add_routes(edit router: http.Router<Text>) {
   router.read("GET /institutions/:institution/teams/:team/sessions", list_sessions)
   router.read("GET /sessions/:id", show_session)
   router.write("POST /sessions/:id/cancel", cancel_session)
+  router.write("POST /sessions/:id/retry", retry_session)
   router.read("GET /calendar", show_calendar)
 }
 
@@ -47,11 +50,13 @@ data SessionView {
   finish_by: Timestamp,
   status: Phase,
   slot: SpanView?,
+  is_protected: Bool,
+  bumps: Int,
 }
 
 SessionView is Json { writes_null = true }
 
-fn view(id: Str, session: Session, now: Int) -> SessionView {
+fn view(policy: Policy, id: Str, session: Session, now: Int) -> SessionView {
   SessionView {
     id,
     institution: session.team.institution,
@@ -61,6 +66,8 @@ fn view(id: Str, session: Session, now: Int) -> SessionView {
     finish_by: timestamp(session.window.end),
     status: phase(session, now),
     slot: session.slot().map(slot => span_view(slot)),
+    is_protected: session.slot() is some(slot) and is_protected(policy, slot, now),
+    bumps: session.bumps,
   }
 }
 
@@ -95,7 +102,7 @@ fn request_session(
     }
 
     schedule.add(edit state, id, session, now)
-    Created(view(id, state.session(id), now)).respond()
+    Created(view(state.policy, id, state.session(id), now)).respond()
   })
 }
 
@@ -111,7 +118,9 @@ fn list_sessions(
     team_id = TeamId { institution, name: team }
     access.check_sees_team(state, caller, team_id)
     rows = state.sessions.all_with_key(it => it.team, team_id).reversed()
-    paging.reply(rows.page(wanted.cursor, wanted.limit, (id, session) => view(id, session, now)))
+    paging.reply(
+      rows.page(wanted.cursor, wanted.limit, (id, session) => view(state.policy, id, session, now))
+    )
   })
 }
 
@@ -120,7 +129,7 @@ fn show_session(caller: SignedIn<Text>, request: Request, id: Str) -> SessionVie
   database.read(request, state => {
     session = error.found(state.sessions.get(id))
     access.check_sees_team(state, caller, session.team)
-    view(id, session, now)
+    view(state.policy, id, session, now)
   })
 }
 
@@ -133,7 +142,21 @@ fn cancel_session(caller: SignedIn<Text>, request: Request, id: Str) -> Response
     }
 
     schedule.cancel(edit state, id, now)
-    http.json_of(200, view(id, state.session(id), now))
+    http.json_of(200, view(state.policy, id, state.session(id), now))
+  })
+}
+
+// Lets a waiting request try again to displace a booking, by today's standings.
+fn retry_session(caller: SignedIn<Text>, request: Request, id: Str) -> Response {
+  database.write(request, caller, (state, tx) => {
+    (session, now) = (error.found(state.sessions.get(id)), minute_of(tx.now))
+    access.check_works_in(state, caller, session.team)
+    if phase(session, now) is not :waiting {
+      fail error.conflict("the session isn't waiting", code: "not_waiting")
+    }
+
+    schedule.place(edit state, id, now)
+    http.json_of(200, view(state.policy, id, state.session(id), now))
   })
 }
 

@@ -21,6 +21,16 @@ pub fn Span.shared_with(self, other: Span) -> Span? {
   between(max(@start, other.start), min(@end, other.end))
 }
 
+// The shortest span that contains all of these.
+pub fn hull(first: Span, others: [Span]) -> Span {
+  var whole = first
+  for span in others {
+    whole = Span { start: min(whole.start, span.start), end: max(whole.end, span.end) }
+  }
+
+  whole
+}
+
 // Returns the parts of `range` that nothing in `taken` covers, in order. Those may overlap.
 pub fn gaps(range: Span, taken: [Span]) -> List<Span> {
   claim every gap in result { range.contains(gap) }

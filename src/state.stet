@@ -1,6 +1,7 @@
 // The stored data. guards.stet has the rules that every change to it has to pass.
 import server/saved_state { Tx }
 import server/store
+import ./displacement { Reason }
 import ./guards
 import ./policy { Policy }
 import ./spans { Span, day }
@@ -57,6 +58,7 @@ pub data Session {
   minutes: Length,
   window: Span,
   status: Status = :waiting,
+  bumps: Size = 0,
 } where if status is :booked(slot) { window.contains(slot) and slot.start + minutes == slot.end }
 
 pub fn Session.slot(self) -> Span? {
@@ -95,6 +97,21 @@ pub SessionIndexes is store.Indexes<Text, Session> {
   }
 }
 
+pub data Displacement { from: Span, by: TeamId, reason: Reason }
+
+pub type Event = bumped(Displacement) | booked(Span)
+
+// Tells a team what happened to one of its sessions, and in which minute.
+pub data Notice { session: Text, at: Int, event: Event }
+
+pub data NoticeIndexes { bumped_session: store.Index<Text> }
+
+pub NoticeIndexes is store.Indexes<(TeamId, Int), Notice> {
+  fn add_keys(edit self, _key: (TeamId, Int), notice: Notice) {
+    if notice.event is :bumped(_) { @bumped_session.add(notice.session) }
+  }
+}
+
 pub type State {
   pub policy: Policy = Policy {},
   pub institutions: store.Table<Text, Institution> = store.Table(),
@@ -107,6 +124,8 @@ pub type State {
   // The sessions' counted minutes, added up by day.
   pub team_minutes: store.Table<(TeamId, Int), Int> = store.Table(),
   pub institution_minutes: store.Table<(Text, Int), Int> = store.Table(),
+  // Each team's are numbered from 1.
+  pub notices: store.Table<(TeamId, Int), Notice, store.InMemory, NoticeIndexes> = store.Table(),
 }
 
 pub State is store.Tables
@@ -152,10 +171,12 @@ pub State is saved_state.Stored {
       sessions: _,
       team_minutes: _,
       institution_minutes: _,
+      notices: _,
     } = after
 
     guards.guard_authority(before, after, edit tx)
     guards.guard_bookings(before, after, edit tx)
+    guards.guard_bumps(before, after, edit tx)
     guards.guard_use(before, after, edit tx)
     guards.guard_quotas(before, after, edit tx)
   }

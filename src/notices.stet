@@ -1,0 +1,98 @@
+// The route that tells a team what has happened to its sessions, and why.
+import json { Json }
+import time { Timestamp }
+import server/http { Request, SignedIn }
+import server/verbs { Verbs }
+import ./access
+import ./paging { Paged, Wanted }
+import ./state { Displacement, Name, Notice, TeamId, database }
+import ./times { SpanView, span_view, timestamp }
+import ./usage { shown_minutes_per_share }
+
+pub fn add_routes(edit router: http.Router<Text>) {
+  router.read("GET /institutions/:institution/teams/:team/notices", list_notices)
+}
+
+type Compared = institutions | teams
+
+// `by` is the winning institution, or the winning team if it's of the same institution.
+data ReasonView is Json {
+  compared: Compared,
+  by: Text,
+  your_minutes_per_share: F64,
+  their_minutes_per_share: F64,
+  needed_percent: Int,
+}
+
+fn reason_view(bump: Displacement) -> ReasonView {
+  sides = bump.reason.contest
+  ReasonView {
+    compared: if sides.is_internal { :teams } else { :institutions },
+    by: if sides.is_internal { bump.by.name } else { bump.by.institution },
+    your_minutes_per_share: shown_minutes_per_share(sides.holder),
+    their_minutes_per_share: shown_minutes_per_share(sides.challenger),
+    needed_percent: bump.reason.needed,
+  }
+}
+
+fn ReasonView.sentence(self) -> Text {
+  group = if @compared is :teams { "team" } else { "institution" }
+  "Displaced by {@by}. Counting this time, your {group} had {@your_minutes_per_share} minutes of use"
+    + " per share, and theirs had {@their_minutes_per_share}. This far ahead, a booking gives way at"
+    + " {@needed_percent}% of the other's use."
+}
+
+type Kind = bumped | booked
+
+data NoticeView is Json {
+  number: Int,
+  at: Timestamp,
+  session: Text,
+  kind: Kind,
+  slot: SpanView,
+  message: Text,
+  reason: ReasonView? = none,
+}
+
+fn view(number: Int, notice: Notice) -> NoticeView {
+  (at, session) = (timestamp(notice.at), notice.session)
+  match notice.event {
+    :bumped(bump) => {
+      reason = reason_view(bump)
+      NoticeView {
+        number,
+        at,
+        session,
+        kind: :bumped,
+        slot: span_view(bump.from),
+        message: reason.sentence(),
+        reason,
+      }
+    }
+    :booked(slot) => NoticeView {
+      number,
+      at,
+      session,
+      kind: :booked,
+      slot: span_view(slot),
+      message: "Booked in free time, from the waiting list.",
+    }
+  }
+}
+
+fn list_notices(
+  caller: SignedIn<Text>,
+  request: Request,
+  institution: Name,
+  team: Name,
+  wanted: Wanted,
+) -> Paged<NoticeView> {
+  database.read(request, state => {
+    team_id = TeamId { institution, name: team }
+    access.check_sees_team(state, caller, team_id)
+    rows = state.notices.all().under(team_id).reversed()
+    paging.reply(
+      rows.page(wanted.cursor, wanted.limit, ((_, number), notice) => view(number, notice))
+    )
+  })
+}

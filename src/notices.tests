@@ -1,0 +1,83 @@
+// Displacement, as the teams on both sides of it see it.
+import server/scenarios { day, move_clock }
+import ./scenes { add_lab, add_partner, march, operator, shares_body, with_server }
+
+test "an underserved team takes a distant booking, whose team is moved and told why"
+    with scenarios {
+  with_server(() => {
+    olga = operator()
+    (optics, ions) = (add_partner(olga, "north", "optics"), add_partner(olga, "south", "ions"))
+    _ = optics.ask_for_hours(2, 0, 10)
+    held = optics.ask(60, march(21, "09:00"), march(25, "09:00"))
+    expect ions.ask_for_hours(21, 9, 10).text_at("status") == "booked"
+
+    moved = optics.latest(held)
+    expect moved.text_at("slot.start") == march(21, "10:00") and moved.int_at("bumps") == 1
+    notices = optics.client.get("{optics.path}/notices")
+    expect notices.text_at("items.0.kind") == "booked"
+    expect notices.text_at("items.1.session") == held.text_at("id")
+    expect notices.text_at("items.1.slot.start") == march(21, "09:00")
+    expect notices.json_at("items.1.reason")
+      == `{"compared":"institutions","by":"south",`
+        + `"your_minutes_per_share":660,"their_minutes_per_share":60,"needed_percent":139}`
+    expect ions.client.get("{optics.path}/notices").status() == 403
+  })
+}
+
+test "a booking is safe once it's in the protected period" with scenarios {
+  with_server(() => {
+    olga = operator()
+    (optics, ions) = (add_partner(olga, "north", "optics"), add_partner(olga, "south", "ions"))
+    _ = optics.ask_for_hours(9, 0, 20)
+    held = optics.ask_for_hours(4, 9, 10)
+    expect held.json_at("is_protected") == "false"
+    move_clock(day)
+    expect optics.latest(held).json_at("is_protected") == "true"
+    expect ions.ask_for_hours(4, 9, 10).text_at("status") == "waiting"
+  })
+}
+
+test "a request is bumped no more than the set number of times" with scenarios {
+  with_server(() => {
+    olga = operator()
+    expect olga.patch("/policy", `{"max_bumps":2}`).status() == 200
+    (optics, ions) = (add_partner(olga, "north", "optics"), add_partner(olga, "south", "ions"))
+    _ = optics.ask_for_hours(2, 0, 20)
+    held = optics.ask(60, march(21, "09:00"), march(22, "09:00"))
+    statuses = [9, 10, 11].map(hour => ions.ask_for_hours(21, hour, hour + 1).text_at("status"))
+    expect statuses == ["booked", "booked", "waiting"] and optics.latest(held).int_at("bumps") == 2
+  })
+}
+
+test "a team that's split off wins nothing from other institutions" with scenarios {
+  with_server(() => {
+    olga = operator()
+    (optics, ions) = (add_partner(olga, "north", "optics"), add_partner(olga, "south", "ions"))
+    _ = optics.ask_for_hours(2, 0, 10)
+    _ = optics.ask_for_hours(20, 9, 10)
+    _ = ions.ask_for_hours(21, 0, 10)
+    fresh = add_lab(olga, "north", "fresh", shares: 1_000_000)
+    expect fresh.ask_for_hours(21, 9, 10).text_at("status") == "waiting"
+
+    // Inside its own institution, it does rank first.
+    expect fresh.ask_for_hours(20, 9, 10).text_at("status") == "booked"
+    expect optics.client.get("{optics.path}/notices").text_at("items.0.reason.by") == "fresh"
+  })
+}
+
+test "a waiting request can try again when standings have changed" with scenarios {
+  with_server(() => {
+    olga = operator()
+    (optics, ions) = (add_partner(olga, "north", "optics"), add_partner(olga, "south", "ions"))
+    held = optics.ask_for_hours(21, 9, 10)
+    wanted = ions.ask_for_hours(21, 9, 10)
+    retry = "/sessions/{wanted.text_at("id")}/retry"
+    expect ions.client.post(retry, "").text_at("status") == "waiting"
+
+    expect olga.put("/institutions/south", shares_body(2)).status() == 200
+    expect optics.client.post(retry, "").status() == 403
+    expect ions.client.post(retry, "").text_at("status") == "booked"
+    expect ions.client.post(retry, "").text_at("error") == "not_waiting"
+    expect optics.latest(held).text_at("status") == "waiting"
+  })
+}
