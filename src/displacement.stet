@@ -62,6 +62,7 @@ pub data Challenge {
   minutes: Length,
   held: List<Held>,
   contests: List<Contest>,
+  outages: List<Span> = [],
 }
 
 // Why a booking is displaced. Each side's standing is what it would be if that side had the time.
@@ -110,7 +111,7 @@ pub fn Challenge.best_plan(self) -> Plan? {
 fn Challenge.slots_to_try(self) -> List<Span> {
   fixed = @held.filter(held => @reason_to_bump(held, also_lost: 0) is none).map(held => held.slot)
   var slots = List<Span>()
-  for gap in spans.gaps(@window, fixed) {
+  for gap in spans.gaps(@window, fixed + @outages) {
     var start = gap.start, next = @held.partition_point(held => held.slot.end <= gap.start)
     while start + @minutes <= gap.end {
       slots.push(Span { start, end: start + @minutes })

@@ -2,11 +2,15 @@
 // nothing. They don't call the scheduler, so that a slip there can't be in its check too.
 import server/saved_state { Tx }
 import ./spans { Span }
-import ./state { Session, State, operator_role }
+import ./state { Outage, Session, State, operator_role }
 
 pub fn guard_authority(before: State, after: State, edit tx: Tx) {
   by_operator = tx.role >= operator_role
   tx.guard_rule("only an operator changes the policy", by_operator or after.policy == before.policy)
+  tx.guard_rule(
+    "only an operator records outages",
+    after.outages.all_changes(before.outages, (_, _, _) => by_operator),
+  )
 
   tx.guard_rule(
     "only an operator changes an institution's shares or managers",
@@ -102,6 +106,46 @@ pub fn guard_bumps(before: State, after: State, edit tx: Tx) {
 fn lost_slot(was: Session?, is_now: Session?) -> Span? {
   slot = try (try was).slot()
   if is_now?.status == :booked(slot) or is_now?.status == :canceled { none } else { slot }
+}
+
+pub fn guard_outages(before: State, after: State, edit tx: Tx) {
+  // Either a session or an outage may be what changed.
+  tx.guard_rule(
+    "minutes lost to outages don't count as use",
+    after.sessions.all_changes(before.sessions, (_, _, changed) => {
+      if changed is some(session) { counts_working_minutes(after, session) } else { true }
+    })
+      and after.outages.all_changes(before.outages, (_, was, is_now) => {
+        is_counted_rightly(after, was) and is_counted_rightly(after, is_now)
+      }),
+  )
+
+  tx.guard_rule(
+    "nothing new is booked in an outage",
+    after.sessions.all_new_values(
+      before.sessions,
+      session => session.slot(),
+      slot => {
+        if slot is some(span) { after.outages_in(span).is_empty() } else { true }
+      },
+    ),
+  )
+}
+
+fn is_counted_rightly(state: State, outage: Outage?) -> Bool {
+  span = outage?.span else return true
+  state.bookings_in(span).all(booking => counts_working_minutes(state, booking.session))
+}
+
+fn counts_working_minutes(state: State, session: Session) -> Bool {
+  slot = session.slot() else return session.counted_minutes() == 0
+  outages = state.outages_in(slot)
+  var working = 0
+  for minute in slot.start..slot.end {
+    if not outages.any(outage => outage.start <= minute < outage.end) { working += 1 }
+  }
+
+  session.counted_minutes() == working
 }
 
 pub fn guard_use(before: State, after: State, edit tx: Tx) {

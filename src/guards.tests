@@ -149,3 +149,35 @@ test "every bump is counted and explained, and none is over the limit" {
   expect broken_rule("olga", state => bump(edit state, "worn")).contains("over the limit")
   expect broken_rule("olga", state => move(edit state, "far", bumps: 1)).contains("told")
 }
+
+fn add_outage(edit state: State, start: Int) {
+  state.outages.put("power", Outage { span: Span { start, end: start + 20 }, reason: "power" })
+}
+
+fn lose(edit state: State, id: Str, lost_minutes: Size) {
+  save_session(edit state, id, Session { ..state.session(id), lost_minutes })
+}
+
+test "only an operator records outages" {
+  expect broken_rule("olga", state => add_outage(edit state, 100)) == ""
+  expect broken_rule("mia", state => add_outage(edit state, 100)).contains("records outages")
+}
+
+test "minutes lost to outages don't count as use, and all others do" {
+  expect broken_rule("olga", state => add_outage(edit state, 9_990)).contains("minutes lost")
+  expect broken_rule("olga", state => lose(edit state, "far", 10)).contains("minutes lost")
+  expect broken_rule("olga", state => {
+    add_outage(edit state, 9_990)
+    lose(edit state, "far", 10)
+  }) == ""
+}
+
+test "nothing new is booked in an outage" {
+  rule = broken_rule("olga", state => {
+    add_outage(edit state, 50_000)
+    bump(edit state, "far")
+    lose(edit state, "far", 20)
+  })
+
+  expect rule.contains("nothing new")
+}

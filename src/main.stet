@@ -12,6 +12,7 @@ import server/saved_state
 import ./accounts
 import ./institutions
 import ./notices
+import ./outages
 import ./people
 import ./policy_routes
 import ./sessions
@@ -22,6 +23,7 @@ fn add_routes(edit router: http.Router<Text>) {
   accounts.add_routes(edit router)
   institutions.add_routes(edit router)
   notices.add_routes(edit router)
+  outages.add_routes(edit router)
   people.add_routes(edit router)
   policy_routes.add_routes(edit router)
   sessions.add_routes(edit router)

@@ -3,7 +3,7 @@ import server/access_test { Customer }
 import server/request_search
 import server/scenarios
 import ./scenes {
-  march, add_institution, add_lab, log_in, operator, shares_body, sign_up, with_server,
+  march, add_institution, add_lab, log_in, operator, outage_body, shares_body, sign_up, with_server,
 }
 
 // Each institution has a day in March to itself.
@@ -24,11 +24,19 @@ fn set_up_institution(name: Str) -> Customer {
   asked = [0, 1, 2].map(_ => lab.ask_for_hours(date_for(name), 9, 10))
   expect lab.cancel(asked[0]).status() == 200
 
+  outage = olga.post(
+    "/outages",
+    outage_body(march(date_for(name), "08:00"), march(date_for(name), "08:30")),
+  )
+  longer = outage_body(march(date_for(name), "08:00"), march(date_for(name), "09:00"))
+  expect olga.put("/outages/{outage.text_at("id")}", longer).status() == 200
+
   Customer {
     people: [manager, lab.client],
     staff: [olga],
     staff_only: [
       "PATCH /policy",
+      "POST PUT DELETE /outages/*",
       "PUT /institutions/:institution",
       "PUT DELETE /institutions/:institution/managers/:person",
     ],
@@ -65,6 +73,7 @@ test "each route keeps institutions apart" with scenarios {
     // Partners share one machine.
     :shared_reply("GET /calendar"),
     :shared_reply("GET /institutions"),
+    :shared_reply("GET /outages"),
     :shared_reply("GET /policy"),
     // An entitlement and a rank depend on the others'. standings.tests has who may see these.
     :shared_reply("GET /institutions/:institution/teams"),

@@ -42,7 +42,7 @@ fn ReasonView.sentence(self) -> Text {
     + " {@needed_percent}% of the other's use."
 }
 
-type Kind = bumped | booked
+type Kind = bumped | booked | outage
 
 data NoticeView is Json {
   number: Int,
@@ -52,6 +52,7 @@ data NoticeView is Json {
   slot: SpanView,
   message: Text,
   reason: ReasonView? = none,
+  lost_minutes: Int? = none,
 }
 
 fn view(number: Int, notice: Notice) -> NoticeView {
@@ -76,6 +77,15 @@ fn view(number: Int, notice: Notice) -> NoticeView {
       kind: :booked,
       slot: span_view(slot),
       message: "Booked in free time, from the waiting list.",
+    }
+    :outage(slot, lost_minutes) => NoticeView {
+      number,
+      at,
+      session,
+      kind: :outage,
+      slot: span_view(slot),
+      message: "Outages now cover {lost_minutes} of its minutes, which don't count as use.",
+      lost_minutes,
     }
   }
 }

@@ -67,3 +67,7 @@ pub fn add_partner(olga: TestClient, institution: Str, team: Str) -> Lab {
   add_institution(olga, institution, 1)
   add_lab(olga, institution, team)
 }
+
+pub fn outage_body(start: Str, end: Str) -> Text {
+  json.object().put("start", start).put("end", end).put("reason", "the fridge warmed up").finish()
+}

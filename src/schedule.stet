@@ -1,9 +1,9 @@
 // Decides when each requested session runs. `now` is always the current minute, which has already
 // begun, so the first that can be booked is the one after it.
-import ./displacement { Challenge, Contender, Contest, Held }
+import ./displacement { Challenge, Contender, Contest, Held, Reason }
 import ./spans { FreeTime, Span }
 import ./state {
-  Booking, Displacement, Event, Notice, Session, State, Status, TeamId, longest_session,
+  Booking, Displacement, Event, Notice, Outage, Session, State, Status, TeamId, longest_session,
 }
 import ./usage { institution_standing, save_session, team_standing }
 import ./waiting_list { InstitutionLine, TeamLine, Wish }
@@ -28,19 +28,7 @@ pub fn place(edit state: State, id: Str, now: Int) {
   bookings = state.bookings_in(window)
   plan = challenge_by(state, session, window, bookings, now).best_plan() else return
   for bump in plan.bumps {
-    booking = bookings[bump.booking]
-    save_session(edit state, booking.id, Session {
-      ..booking.session,
-      status: :waiting,
-      bumps: booking.session.bumps + 1,
-    })
-
-    notify(
-      edit state,
-      booking.id,
-      :bumped(Displacement { from: booking.slot, by: session.team, reason: bump.reason }),
-      now,
-    )
+    displace(edit state, bookings[bump.booking], session.team, bump.reason, now)
   }
 
   set_status(edit state, id, :booked(plan.slot))
@@ -49,6 +37,18 @@ pub fn place(edit state: State, id: Str, now: Int) {
   bumped = plan.bumps.map(bump => bookings[bump.booking])
   freed = spans.hull(plan.slot, bumped.map(booking => booking.slot))
   offer(edit state, freed, now, bumped: bumped.map(booking => booking.id))
+}
+
+fn displace(edit state: State, booking: Booking, by: TeamId, reason: Reason, now: Int) {
+  Booking { id, slot, session } = booking
+  save_session(edit state, id, Session {
+    ..session,
+    status: :waiting,
+    lost_minutes: 0,
+    bumps: session.bumps + 1,
+  })
+
+  notify(edit state, id, :bumped(Displacement { from: slot, by, reason }), now)
 }
 
 fn challenge_by(
@@ -82,7 +82,8 @@ fn challenge_by(
     })
   }
 
-  Challenge { policy: state.policy, now, window, minutes: session.minutes, held, contests }
+  outages = state.outages_in(window)
+  Challenge { policy: state.policy, now, window, minutes: session.minutes, held, contests, outages }
 }
 
 fn contender(state: State, team: TeamId, now: Int) -> Contender {
@@ -101,8 +102,35 @@ pub fn cancel(edit state: State, id: Str, now: Int) {
   if freed is some(slot) { offer(edit state, slot, now) }
 }
 
+// Records or corrects an outage, or withdraws it if `outage` is none. No booking is moved.
+pub fn set_outage(edit state: State, id: Str, outage: Outage?, now: Int) {
+  earlier = state.outages.get(id)
+  if outage is some(row) {
+    state.outages.put(id, row)
+    recount_lost(edit state, row.span, now)
+  } else {
+    state.outages.remove(id)
+  }
+
+  if earlier is some(row) {
+    recount_lost(edit state, row.span, now)
+    offer(edit state, row.span, now)
+  }
+}
+
+fn recount_lost(edit state: State, range: Span, now: Int) {
+  for booking in state.bookings_in(range) {
+    Booking { id, slot, session } = booking
+    lost_minutes = spans.covered_minutes(slot, state.outages_in(slot))
+    if lost_minutes == session.lost_minutes { continue }
+    save_session(edit state, id, Session { ..session, lost_minutes })
+    notify(edit state, id, :outage(slot, lost_minutes), now)
+  }
+}
+
+// A new slot is never in an outage, so nothing of it is lost.
 fn set_status(edit state: State, id: Str, status: Status) {
-  save_session(edit state, id, Session { ..state.session(id), status })
+  save_session(edit state, id, Session { ..state.session(id), status, lost_minutes: 0 })
 }
 
 fn notify(edit state: State, id: Str, take event: Event, now: Int) {
@@ -158,5 +186,5 @@ fn line_up(state: State, take wishes: List<(TeamId, Wish)>, now: Int) -> List<In
 }
 
 fn free_time(state: State, range: Span) -> FreeTime {
-  FreeTime(range, state.bookings_in(range).map(booking => booking.slot))
+  FreeTime(range, state.bookings_in(range).map(booking => booking.slot) + state.outages_in(range))
 }

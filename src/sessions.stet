@@ -10,7 +10,7 @@ import ./paging { Paged, Wanted }
 import ./policy { Policy }
 import ./schedule
 import ./spans { Span, day }
-import ./state { Length, Name, Session, TeamId, database, longest_session }
+import ./state { Length, Name, Session, TeamId, database, horizon, longest_session }
 import ./times { SpanView, minute_from, minute_of, span_view, timestamp }
 
 pub fn add_routes(edit router: http.Router<Text>) {
@@ -21,9 +21,6 @@ pub fn add_routes(edit router: http.Router<Text>) {
   router.write("POST /sessions/:id/retry", retry_session)
   router.read("GET /calendar", show_calendar)
 }
-
-// How far ahead a session may end.
-const horizon = 366 * day
 
 type Phase = waiting | expired | booked | running | finished | canceled
 
@@ -52,6 +49,7 @@ data SessionView {
   slot: SpanView?,
   is_protected: Bool,
   bumps: Int,
+  lost_minutes: Int,
 }
 
 SessionView is Json { writes_null = true }
@@ -68,6 +66,7 @@ fn view(policy: Policy, id: Str, session: Session, now: Int) -> SessionView {
     slot: session.slot().map(slot => span_view(slot)),
     is_protected: session.slot() is some(slot) and is_protected(policy, slot, now),
     bumps: session.bumps,
+    lost_minutes: session.lost_minutes,
   }
 }
 

@@ -8,6 +8,9 @@ pub data Span { start: Int, end: Int } where start < end
 
 pub fn Span.minutes(self) -> Int { @end - @start }
 
+pub fn Span.first_day(self) -> Int { @start.floor_div(day) }
+pub fn Span.last_day(self) -> Int { (@end - 1).floor_div(day) }
+
 pub fn Span.overlaps(self, other: Span) -> Bool { @start < other.end and other.start < @end }
 
 pub fn Span.contains(self, other: Span) -> Bool { @start <= other.start and other.end <= @end }
@@ -52,6 +55,11 @@ pub fn gaps(range: Span, taken: [Span]) -> List<Span> {
 
   if between(from, range.end) is some(gap) { found.push(gap) }
   found
+}
+
+// How much of `range` is inside any of `taken`. A minute that several of them cover counts once.
+pub fn covered_minutes(range: Span, taken: [Span]) -> Int {
+  range.minutes() - gaps(range, taken).sum(gap => gap.minutes())
 }
 
 // The time that's still free, for handing out to one request after another.

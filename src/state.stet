@@ -44,6 +44,9 @@ pub ResearcherIndexes is store.Indexes<(TeamId, Text), Seat> {
   fn add_keys(edit self, key: (TeamId, Text), _seat: Seat) { @member.add(key.1) }
 }
 
+// How far ahead a session or an outage may end.
+pub const horizon = 366 * day
+
 pub const longest_session = day
 
 pub type Length = Int where 5 <= it <= longest_session
@@ -59,7 +62,13 @@ pub data Session {
   window: Span,
   status: Status = :waiting,
   bumps: Size = 0,
-} where if status is :booked(slot) { window.contains(slot) and slot.start + minutes == slot.end }
+  lost_minutes: Size = 0,  // the part of its slot that's in an outage
+}
+  where if status is :booked(slot) {
+    window.contains(slot) and slot.start + minutes == slot.end and lost_minutes <= minutes
+  } else {
+    lost_minutes == 0
+  }
 
 pub fn Session.slot(self) -> Span? {
   if @status is :booked(slot) { slot } else { none }
@@ -78,10 +87,10 @@ pub fn Session.is_open(self, now: Int) -> Bool {
 
 // What the session adds to its team's use, and on which day since 1970.
 pub fn Session.counted_minutes(self) -> Int {
-  if @status is :booked(_) { @minutes } else { 0 }
+  if @status is :booked(_) { @minutes - @lost_minutes } else { 0 }
 }
 
-pub fn Session.counted_day(self) -> Int { (@slot() else @window).start.floor_div(day) }
+pub fn Session.counted_day(self) -> Int { (@slot() else @window).first_day() }
 
 pub data SessionIndexes {
   team: store.Index<TeamId>,
@@ -97,9 +106,24 @@ pub SessionIndexes is store.Indexes<Text, Session> {
   }
 }
 
+// Outages may overlap.
+pub data Outage { span: Span, reason: Text }
+
+pub data OutageIndexes {
+  start: store.Index<Int>,
+  day: store.Index<Int>,  // each day that it touches
+}
+
+pub OutageIndexes is store.Indexes<Text, Outage> {
+  fn add_keys(edit self, _id: Text, outage: Outage) {
+    @start.add(outage.span.start)
+    for number in outage.span.first_day()..=outage.span.last_day() { @day.add(number) }
+  }
+}
+
 pub data Displacement { from: Span, by: TeamId, reason: Reason }
 
-pub type Event = bumped(Displacement) | booked(Span)
+pub type Event = bumped(Displacement) | booked(Span) | outage(slot: Span, lost_minutes: Size)
 
 // Tells a team what happened to one of its sessions, and in which minute.
 pub data Notice { session: Text, at: Int, event: Event }
@@ -124,6 +148,7 @@ pub type State {
   // The sessions' counted minutes, added up by day.
   pub team_minutes: store.Table<(TeamId, Int), Int> = store.Table(),
   pub institution_minutes: store.Table<(Text, Int), Int> = store.Table(),
+  pub outages: store.Table<Text, Outage, store.InMemory, OutageIndexes> = store.Table(),
   // Each team's are numbered from 1.
   pub notices: store.Table<(TeamId, Int), Notice, store.InMemory, NoticeIndexes> = store.Table(),
 }
@@ -153,6 +178,20 @@ pub fn State.bookings_in(self, range: Span) -> List<Booking> {
   found
 }
 
+// The outages that overlap `range`.
+pub fn State.outages_in(self, range: Span) -> List<Span> {
+  var found = List<Span>()
+  for number in range.first_day()..=range.last_day() {
+    for row in @outages.all_with_key(it => it.day, number) {
+      span = row.value().span
+      is_new = number == max(range.first_day(), span.first_day())
+      if is_new and span.overlaps(range) { found.push(span) }
+    }
+  }
+
+  found
+}
+
 pub const database = saved_state.Database<State>.new()
 
 pub const operator_role = 1
@@ -171,12 +210,14 @@ pub State is saved_state.Stored {
       sessions: _,
       team_minutes: _,
       institution_minutes: _,
+      outages: _,
       notices: _,
     } = after
 
     guards.guard_authority(before, after, edit tx)
     guards.guard_bookings(before, after, edit tx)
     guards.guard_bumps(before, after, edit tx)
+    guards.guard_outages(before, after, edit tx)
     guards.guard_use(before, after, edit tx)
     guards.guard_quotas(before, after, edit tx)
   }

@@ -1,0 +1,58 @@
+import server/scenarios { move_clock }
+import ./scenes { add_partner, march, operator, outage_body, with_server }
+
+test "lost minutes stop counting, even if outages overlap or are recorded late" with scenarios {
+  with_server(() => {
+    olga = operator()
+    optics = add_partner(olga, "north", "optics")
+    session = optics.ask_for_hours(2, 9, 11)
+    move_clock(24h * 15)
+    expect optics.client.get(optics.path).int_at("team.recent_minutes") == 60
+
+    first = olga.post("/outages", outage_body(march(1, "23:00"), "2027-03-02T09:29:01Z"))
+    expect first.status() == 201 and first.text_at("end") == march(2, "09:30")
+    _ = olga.post("/outages", outage_body(march(2, "09:20"), march(2, "10:00")))
+    expect optics.latest(session).int_at("lost_minutes") == 60
+    standing = optics.client.get(optics.path)
+    expect standing.int_at("team.recent_minutes") == 30
+      and standing.int_at("institution.recent_minutes") == 30
+    expect optics.client.get("{optics.path}/notices").int_at("items.0.lost_minutes") == 60
+    expect optics.client.get("/outages").int_at("items.size") == 2
+
+    expect olga.delete("/outages/{first.text_at("id")}").status() == 204
+    expect optics.latest(session).int_at("lost_minutes") == 40
+  })
+}
+
+test "a planned outage moves nobody, and takes no bookings until it's shortened" with scenarios {
+  with_server(() => {
+    olga = operator()
+    (optics, ions) = (add_partner(olga, "north", "optics"), add_partner(olga, "south", "ions"))
+    _ = optics.ask_for_hours(2, 0, 20)
+    held = optics.ask_for_hours(21, 9, 10)
+    outage = olga.post("/outages", outage_body(march(21, "00:00"), march(22, "00:00")))
+    expect optics.latest(held).text_at("status") == "booked"
+    expect ions.ask_for_hours(21, 9, 10).text_at("status") == "waiting"
+    wanted = ions.ask_for_hours(21, 12, 13)
+    expect wanted.text_at("status") == "waiting"
+
+    shorter = outage_body(march(21, "00:00"), march(21, "09:15"))
+    expect olga.put("/outages/{outage.text_at("id")}", shorter).status() == 200
+    expect ions.latest(wanted).text_at("status") == "booked"
+    expect optics.latest(held).int_at("lost_minutes") == 15
+  })
+}
+
+test "an outage with impossible times is refused" with scenarios {
+  with_server(() => {
+    olga = operator()
+    for (start, end, code) in [
+      (march(2, "09:00"), march(2, "09:00"), "bad_times"),
+      ("0000-01-01T00:00:00Z", "0000-01-02T00:00:00Z", "bad_times"),
+      (march(1, "00:00"), "2027-04-01T00:01:00Z", "too_long"),
+      ("9999-12-31T00:00:00Z", "9999-12-31T23:59:59Z", "too_far_ahead"),
+    ] {
+      expect olga.post("/outages", outage_body(start, end)).text_at("error") == code
+    }
+  })
+}
