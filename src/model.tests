@@ -1,0 +1,150 @@
+// A slow, plain scheduler, written from README.md's words. It calls none of the real one's code.
+//
+// Its time is counted in blocks of two hours, and it tries every block. Use halves every day, the
+// protected period is three blocks, and a request may be bumped twice.
+
+pub const block_minutes = 120
+const blocks_in_day = 12
+
+pub data Request {
+  team: Size,
+  length: Int,
+  from: Int,
+  to: Int,
+  start: Int? = none,
+  is_canceled: Bool = false,
+  bumps: Int = 0,
+}
+
+// `next` is the first block that hasn't begun, and it's a minute away. An outage is a first block
+// and the one after its last.
+pub data Model {
+  institution_shares: List<Int> = [3, 2, 1],
+  team_shares: List<Int> = [1, 2, 1, 1, 1, 1],
+  requests: List<Request> = [],
+  outages: List<(Int, Int)> = [],
+  next: Int = 1,
+}
+
+pub fn institution_of(team: Size) -> Size { [0, 0, 0, 1, 1, 2][team] }
+
+fn Request.covers(self, block: Int) -> Bool {
+  @start is some(start) and start <= block < start + @length
+}
+
+fn Model.is_down(self, block: Int) -> Bool { @outages.any(((from, to)) => from <= block < to) }
+
+// In 65,536ths of a minute.
+fn Model.use_of(self, request: Request) -> Int {
+  start = request.start else return 0
+  var weight = 65_536, use = 0
+  for _ in start / blocks_in_day..(@next - 1) / blocks_in_day { weight /= 2 }
+  for block in start..start + request.length {
+    if not @is_down(block) { use += block_minutes * weight }
+  }
+
+  use
+}
+
+pub fn Model.team_use(self, team: Size) -> Int {
+  @requests.sum(request => if request.team == team { @use_of(request) } else { 0 })
+}
+
+pub fn Model.institution_use(self, institution: Size) -> Int {
+  @requests.sum(request => if institution_of(request.team) == institution {
+    @use_of(request)
+  } else {
+    0
+  })
+}
+
+// A team's use and shares, as they count against another team.
+fn Model.standing(self, team: Size, against: Size) -> (Int, Int) {
+  own = institution_of(team)
+  if own == institution_of(against) { return (@team_use(team), @team_shares[team]) }
+  (@institution_use(own), @institution_shares[own])
+}
+
+// For each start that's clear of outages, the requests that are in the way.
+fn Model.options(self, request: Request) -> List<(Int, List<Size>)> {
+  var found = List<(Int, List<Size>)>()
+  for start in max(request.from, @next)..=request.to - request.length {
+    var in_the_way = List<Size>(), is_up = true
+    for block in start..start + request.length {
+      if @is_down(block) { is_up = false }
+      if @requests.find_where(other => other.covers(block)) is some(at) {
+        _ = in_the_way.push_unique(at)
+      }
+    }
+
+    if is_up { found.push((start, in_the_way)) }
+  }
+
+  found
+}
+
+fn Model.free_start(self, request: Request) -> Int? {
+  (try @options(request).first_where(((_, in_the_way)) => in_the_way.is_empty())).0
+}
+
+fn Model.may_bump(self, request: Request, victim: Size, victims: [Size]) -> Bool {
+  held = @requests[victim]
+  lead = ((held.start else panic("it's booked")) - @next) * block_minutes + 1
+  is_sibling = institution_of(held.team) == institution_of(request.team)
+  if lead <= 360 or held.bumps >= if is_sibling { 1 } else { 2 } { return false }
+
+  var without = copy self
+  for other in victims {
+    if other != victim { without.requests[other].start = none }
+  }
+
+  (their_use, their_shares) = without.standing(held.team, against: request.team)
+  (our_use, our_shares) = @standing(request.team, against: held.team)
+  needed = 110 + (400 - 110) * 360 / lead
+  their_use * our_shares * 100
+    >= (our_use + request.length * block_minutes * 65_536) * their_shares * needed
+}
+
+pub fn Model.place(edit self, at: Size) {
+  request = copy @requests[at]
+  allowed = @options(request)
+    .filter(((_, victims)) => victims.all(victim => @may_bump(request, victim, victims)))
+  (start, victims) = allowed.min_by(((_, victims)) => victims.size) else return
+  for victim in victims {
+    @requests[victim].start = none
+    @requests[victim].bumps += 1
+  }
+
+  @requests[at].start = start
+}
+
+// Whether the first request is ahead of the second on the waiting list.
+fn Model.is_ahead(self, first: Size, second: Size) -> Bool {
+  (one, other) = (@requests[first].team, @requests[second].team)
+  (use, shares) = @standing(one, against: other)
+  (other_use, other_shares) = @standing(other, against: one)
+  (use * other_shares, first) < (other_use * shares, second)
+}
+
+fn Model.first_of(self, candidates: [Size]) -> Size? {
+  try candidates.first_where(at => candidates.all(other => other == at or @is_ahead(at, other)))
+}
+
+// Books waiting requests until none has room.
+pub fn Model.settle(edit self) {
+  loop {
+    var ready = List<Size>()
+    for at, request in @requests {
+      if request.start is none and not request.is_canceled and @free_start(request) is not none {
+        ready.push(at)
+      }
+    }
+
+    nominees = [0, 1, 2].filter_map(institution => {
+      @first_of(ready.filter(at => institution_of(@requests[at].team) == institution))
+    })
+
+    winner = @first_of(nominees) else return
+    @requests[winner].start = @free_start(@requests[winner])
+  }
+}
