@@ -1,8 +1,9 @@
 // The rules that every change has to pass, whichever route made it. A change that breaks one saves
 // nothing. They don't call the scheduler, so that a slip there can't be in its check too.
 import server/saved_state { Tx }
-import ./spans { Span }
+import ./spans { Span, day }
 import ./state { Outage, Session, State, operator_role }
+import ./times { minute_of }
 
 pub fn guard_authority(before: State, after: State, edit tx: Tx) {
   by_operator = tx.role >= operator_role
@@ -196,5 +197,31 @@ pub fn guard_quotas(before: State, after: State, edit tx: Tx) {
       after.researchers.count_under(team) <= 1_000
     }),
     message: "The team has too many researchers.",
+  )
+
+  // These are for whole institutions, since splitting a team would double a team's quota.
+  now = minute_of(tx.now)
+  tx.guard_rule(
+    "an institution has at most 1,000 open requests",
+    after.sessions.all_new_values(
+      before.sessions,
+      session => session.team.institution,
+      name => {
+        after.sessions.all_by(it => it.open_until).under(name).after((name, now)).count() <= 1_000
+      },
+    ),
+    message: "The institution has too many sessions that are waiting or still to come.",
+  )
+
+  tx.guard_rule(
+    "an institution makes at most 2,000 requests a day",
+    after.sessions.all_new_values(
+      before.sessions,
+      session => session.team.institution,
+      name => {
+        after.sessions.count_by(it => it.day_requested, (name, now.floor_div(day))) <= 2_000
+      },
+    ),
+    message: "The institution has made too many requests today.",
   )
 }

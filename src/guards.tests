@@ -2,7 +2,7 @@
 // would notice if a rule were weakened or removed.
 import ./displacement { Contest, Reason }
 import ./fairness { Standing }
-import ./state { Displacement, Notice, Institution, Seat, Session, Team, TeamId }
+import ./state { Displacement, Notice, Institution, Seat, Session, Status, Team, TeamId }
 import ./usage { save_session }
 
 const optics = TeamId { institution: "north", name: "optics" }
@@ -180,4 +180,18 @@ test "nothing new is booked in an outage" {
   })
 
   expect rule.contains("nothing new")
+}
+
+fn add_requests(edit state: State, count: Int, status: Status) {
+  for number in 0..count {
+    state.sessions.insert("new-{number}", Session { ..booked_at(0), status })
+  }
+}
+
+test "an institution's requests have quotas" {
+  expect broken_rule("ann", state => add_requests(edit state, 997, :waiting)) == ""
+  expect broken_rule("ann", state => add_requests(edit state, 998, :waiting))
+    .contains("too many sessions")
+  expect broken_rule("ann", state => add_requests(edit state, 1_997, :canceled)) == ""
+  expect broken_rule("ann", state => add_requests(edit state, 1_998, :canceled)).contains("today")
 }

@@ -5,6 +5,7 @@ import ./displacement { Reason }
 import ./guards
 import ./policy { Policy }
 import ./spans { Span, day }
+import ./times { minute_of }
 
 // The name of an institution or a team, which is also its part of a URL.
 pub type Name = Text
@@ -94,15 +95,28 @@ pub fn Session.counted_day(self) -> Int { (@slot() else @window).first_day() }
 
 pub data SessionIndexes {
   team: store.Index<TeamId>,
-  start: store.Index<Int>,       // only those that are booked
-  last_start: store.Index<Int>,  // only those that are waiting
+  start: store.Index<Int>,                  // only those that are booked
+  last_start: store.Index<Int>,             // only those that are waiting
+  open_until: store.Index<(Text, Int)>,     // by institution
+  day_requested: store.Index<(Text, Int)>,  // by institution
 }
 
 pub SessionIndexes is store.Indexes<Text, Session> {
   fn add_keys(edit self, _id: Text, session: Session) {
     @team.add(session.team)
-    if session.status is :booked(slot) { @start.add(slot.start) }
-    if session.status is :waiting { @last_start.add(session.last_start()) }
+    institution = session.team.institution
+    @day_requested.add((institution, minute_of(session.requested_at).floor_div(day)))
+    match session.status {
+      :booked(slot) => {
+        @start.add(slot.start)
+        @open_until.add((institution, slot.start))
+      }
+      :waiting => {
+        @last_start.add(session.last_start())
+        @open_until.add((institution, session.last_start()))
+      }
+      :canceled => {}
+    }
   }
 }
 
