@@ -1,6 +1,7 @@
 // Displacement, as the teams on both sides of it see it.
+import tasks
 import server/scenarios { day, move_clock }
-import ./scenes { add_lab, add_partner, march, operator, shares_body, with_server }
+import ./scenes { Lab, add_lab, add_partner, march, operator, shares_body, with_server }
 
 test "an underserved team takes a distant booking, whose team is moved and told why"
     with scenarios {
@@ -79,5 +80,38 @@ test "a waiting request can try again when standings have changed" with scenario
     expect ions.client.post(retry, "").text_at("status") == "booked"
     expect ions.client.post(retry, "").text_at("error") == "not_waiting"
     expect optics.latest(held).text_at("status") == "waiting"
+  })
+}
+
+test "when two challenge one booking at once, it's bumped once" with scenarios {
+  with_server(() => {
+    olga = operator()
+    optics = add_partner(olga, "north", "optics")
+    rivals = [add_partner(olga, "south", "ions"), add_partner(olga, "west", "traps")]
+    _ = optics.ask_for_hours(2, 0, 10)
+    held = optics.ask_for_hours(21, 9, 10)
+    replies = simulate(only: [], () => tasks.map_index(2, i => rivals[i].ask_for_hours(21, 9, 10)))
+    expect replies.count(reply => reply.text_at("status") == "booked") == 1
+    expect optics.latest(held).int_at("bumps") == 1
+  })
+}
+
+test "whatever fails, a displacement is saved whole, and a retry doesn't repeat it" with scenarios {
+  with_server(() => {
+    olga = operator()
+    (optics, ions) = (add_partner(olga, "north", "optics"), add_partner(olga, "south", "ions"))
+    _ = optics.ask_for_hours(2, 0, 10)
+    held = optics.ask(60, march(21, "09:00"), march(22, "09:00"))
+    keyed = Lab { ..ions, client: ions.client.with_header("idempotency-key", "once") }
+    first = simulate(() => keyed.ask_for_hours(21, 9, 10))
+
+    saved = ions.client.get("{ions.path}/sessions").int_at("items.size")
+    if first.end is :status(201) { expect saved == 1 }
+    expect optics.latest(held).int_at("bumps") == saved
+
+    expect keyed.ask_for_hours(21, 9, 10).text_at("status") == "booked"
+    expect ions.client.get(ions.path).int_at("team.booked_minutes") == 60
+    expect optics.latest(held).int_at("bumps") == 1
+    expect optics.client.get("{optics.path}/notices").int_at("items.size") == 2
   })
 }
