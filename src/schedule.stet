@@ -6,7 +6,7 @@ import ./state {
   Booking, Displacement, Event, Notice, Outage, Session, State, Status, TeamId, longest_session,
 }
 import ./usage { institution_standing, save_session, team_standing }
-import ./waiting_list { InstitutionLine, TeamLine, Wish }
+import ./waiting_list { InstitutionLine, Wish }
 
 pub fn add(edit state: State, id: Str, take session: Session, now: Int) {
   save_session(edit state, id, session)
@@ -176,10 +176,10 @@ fn line_up(state: State, take wishes: List<(TeamId, Wish)>, now: Int) -> List<In
   var lines = Map<Text, InstitutionLine>()
   for team, team_wishes in by_team {
     edit line = lines.get_or_insert_by(team.institution, () => {
-      InstitutionLine { standing: institution_standing(state, team.institution, now), teams: [] }
+      InstitutionLine(institution_standing(state, team.institution, now))
     })
 
-    line.teams.push(TeamLine { standing: team_standing(state, team, now), wishes: team_wishes })
+    line.add_team(team_standing(state, team, now), team_wishes)
   }
 
   lines.values()

@@ -10,26 +10,6 @@ import ./usage { full_weight }
 // Ids sort in the order that the sessions were requested.
 pub data Wish { id: Text, window: Span, minutes: Length }
 
-// The wishes are oldest first.
-pub data TeamLine { standing: Standing, wishes: Deque<Wish> }
-pub data InstitutionLine { standing: Standing, teams: List<TeamLine> }
-
-// Returns the slot for each request that gets one. None of the others fits in what's left.
-pub fn serve(take lines: List<InstitutionLine>, take free: FreeTime) -> List<(Text, Span)> {
-  var served = List<(Text, Span)>()
-  while next_turn(edit lines, free) is some(turn) {
-    edit line = lines[turn.institution]
-    edit team = line.teams[turn.team]
-    wish = team.wishes.pop_front() else panic("a team whose turn it is has a wish")
-    slot = free.take_slot(wish.window, wish.minutes) else panic("its wish has room")
-    team.standing.use += wish.minutes * full_weight
-    line.standing.use += wish.minutes * full_weight
-    served.push((wish.id, slot))
-  }
-
-  served
-}
-
 // A request's place in line.
 data Place { standing: Standing, id: Str }
 
@@ -38,52 +18,69 @@ fn Place.is_before(self, other: Place) -> Bool {
     or (not other.standing.ranks_before(@standing) and @id < other.id)
 }
 
-data Turn { institution: Size, team: Size }
+// The wishes are oldest first.
+data TeamLine { standing: Standing, wishes: Deque<Wish> }
 
-fn next_turn(edit lines: List<InstitutionLine>, free: FreeTime) -> Turn? {
-  var best: Turn? = none
-  for at in 0..lines.size {
-    if best is some(leader)
-        and lines[leader.institution].standing.ranks_before(lines[at].standing) {
-      continue
-    }
+fn TeamLine.place(self) -> Place { Place { standing: @standing, id: @wishes[0].id } }
 
-    turn = Turn { institution: at, team: lines[at].next_team(free) else continue }
-    if best is some(leader) and place_of(lines, leader).is_before(place_of(lines, turn)) {
-      continue
-    }
+fn goes_first(team: TeamLine, other: TeamLine) -> Bool { team.place().is_before(other.place()) }
 
-    best = turn
+// It only holds the teams that have a wish left.
+pub type InstitutionLine { standing: Standing, teams: Heap<TeamLine> = Heap() }
+
+pub fn InstitutionLine.new(standing: Standing) -> InstitutionLine { InstitutionLine { standing } }
+
+pub fn InstitutionLine.add_team(edit self, standing: Standing, take wishes: Deque<Wish>) {
+  if not wishes.is_empty() { @teams.push(TeamLine { standing, wishes }, goes_first) }
+}
+
+fn InstitutionLine.next_wish(self) -> read Wish? { (try @teams.peek()).wishes.first() }
+
+fn InstitutionLine.place(self) -> Place {
+  Place { standing: @standing, id: (@next_wish() else panic("the line has a wish")).id }
+}
+
+// Removes the next wish, and counts the minutes that it was given.
+fn InstitutionLine.advance(edit self, minutes: Size) {
+  TeamLine { standing, wishes } = @teams.pop(goes_first) else panic("the line has a wish")
+  var rest = take wishes
+  _ = rest.pop_front()
+  @standing.use += minutes * full_weight
+  @add_team(Standing { ..standing, use: standing.use + minutes * full_weight }, rest)
+}
+
+// Free time only shrinks, so a wish that has no room can be dropped for good. Returns false if none
+// is left.
+fn InstitutionLine.skip_to_room(edit self, free: FreeTime) -> Bool {
+  while @next_wish() is some(wish) {
+    if free.has_room(wish.window, wish.minutes) { return true }
+    @advance(0)
   }
 
-  best
+  false
 }
 
-fn place_of(lines: [InstitutionLine], turn: Turn) -> Place {
-  line = lines[turn.institution]
-  Place { standing: line.standing, id: line.teams[turn.team].wishes[0].id }
-}
-
-// Finds the team whose first wish the institution would book next. Free time only shrinks, so
-// wishes that have no room are dropped on the way.
-fn InstitutionLine.next_team(edit self, free: FreeTime) -> Size? {
-  loop {
-    at = try first_in_line(@teams)
-    wish = @teams[at].wishes[0]
-    if free.has_room(wish.window, wish.minutes) { return at }
-    _ = @teams[at].wishes.pop_front()
+// Returns the slot for each request that gets one. None of the others fits in what's left.
+pub fn serve(take lines: List<InstitutionLine>, take free: FreeTime) -> List<(Text, Span)> {
+  var served = List<(Text, Span)>()
+  while next_turn(edit lines, free) is some(at) {
+    wish = lines[at].next_wish() else panic("the line has a wish")
+    slot = free.take_slot(wish.window, wish.minutes) else panic("its wish has room")
+    served.push((wish.id, slot))
+    lines[at].advance(slot.minutes())
   }
+
+  served
 }
 
-fn first_in_line(teams: [TeamLine]) -> Size? {
+fn next_turn(edit lines: List<InstitutionLine>, free: FreeTime) -> Size? {
   var best: Size? = none
-  for at, team in teams {
-    if team.wishes.is_empty() { continue }
-    if best is some(leader) and teams[leader].place().is_before(team.place()) { continue }
+  for at in 0..lines.size {
+    if best is some(leader) and lines[leader].standing.ranks_before(lines[at].standing) { continue }
+    if not lines[at].skip_to_room(free) { continue }
+    if best is some(leader) and lines[leader].place().is_before(lines[at].place()) { continue }
     best = at
   }
 
   best
 }
-
-fn TeamLine.place(self) -> Place { Place { standing: @standing, id: @wishes[0].id } }
