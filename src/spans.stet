@@ -59,7 +59,52 @@ pub fn gaps(range: Span, taken: [Span]) -> List<Span> {
 
 // How much of `range` is inside any of `taken`. A minute that several of them cover counts once.
 pub fn covered_minutes(range: Span, taken: [Span]) -> Int {
-  range.minutes() - gaps(range, taken).sum(gap => gap.minutes())
+  claim result == count_covered(range.start, range.end, taken)
+
+  in_order = taken.sorted_by(span => span.start)
+  var covered = 0, done = range.start
+  for at, span in in_order {
+    invariant range.start <= done <= range.end
+      and covered == count_covered(range.start, done, taken)
+    invariant done == range.end or every earlier in in_order[..at] { earlier.end <= done }
+
+    start = span.start.clamp(done, range.end)
+    end = span.end.clamp(start, range.end)
+    proof count_none(range.start, done, start, taken)
+    proof count_all(range.start, start, end, taken)
+    covered += end - start
+    done = end
+  }
+
+  proof count_none(range.start, done, range.end, taken)
+  covered
+}
+
+// The same, one minute at a time.
+spec fn count_covered(start: Int, end: Int, taken: [Span]) -> Int {
+  decreases end - start
+
+  if end <= start { return 0 }
+  is_covered = any span in taken { span.start <= end - 1 < span.end }
+  count_covered(start, end - 1, taken) + if is_covered { 1 } else { 0 }
+}
+
+proof fn count_none(start: Int, from: Int, to: Int, taken: [Span]) {
+  require start <= from <= to
+  require from == to or every span in taken { span.end <= from or to <= span.start }
+  claim count_covered(start, to, taken) == count_covered(start, from, taken)
+  decreases to - from
+
+  if from < to { count_none(start, from, to - 1, taken) }
+}
+
+proof fn count_all(start: Int, from: Int, to: Int, taken: [Span]) {
+  require start <= from <= to
+  require from == to or any span in taken { span.start <= from and to <= span.end }
+  claim count_covered(start, to, taken) == count_covered(start, from, taken) + to - from
+  decreases to - from
+
+  if from < to { count_all(start, from, to - 1, taken) }
 }
 
 // The time that's still free, for handing out to one request after another.

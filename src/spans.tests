@@ -27,3 +27,9 @@ test "free time is handed out as a minute-by-minute search would" (
     if expected is some(slot) { busy.push(slot) }
   }
 }
+
+test "a minute that several spans cover is counted once" {
+  taken = [Span { start: 8, end: 20 }, Span { start: -2, end: 4 }, Span { start: 3, end: 5 }]
+  expect covered_minutes(Span { start: 0, end: 10 }, taken) == 7
+  expect covered_minutes(Span { start: 5, end: 8 }, taken) == 0
+}
