@@ -1,4 +1,6 @@
 // Signing up and logging in. A new account can do nothing until someone gives it a part.
+import error
+import server/account
 import server/http { Anyone, NoLimit, Request, Response, SignedIn }
 import server/members
 import server/verbs { Verbs }
@@ -16,6 +18,9 @@ pub fn add_routes(edit router: http.Router<Text>) {
 
 // server/members limits the rate of these two itself.
 fn join(_: Anyone<NoLimit>, request: Request) -> Response {
+  // The server sends no mail, so an address could never be confirmed, or be given a part.
+  name = account.text_in(request, "name")
+  error.check(not name.contains("@"), "a name can't have an @", code: "bad_name")
   members.sign_up_by_name(request, database)
 }
 

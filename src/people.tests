@@ -1,4 +1,4 @@
-import server/scenarios
+import server/scenarios { anonymous }
 import ./scenes { add_institution, add_lab, operator, shares_body, sign_up, with_server }
 
 test "a manager runs their own institution's teams, until they're removed" with scenarios {
@@ -33,5 +33,12 @@ test "the first operator appoints and dismisses others, who can't dismiss her" w
     expect otto.delete("/operators/olga").status() == 403
     expect olga.delete("/operators/otto").status() == 204
     expect otto.put("/institutions/north", shares_body(2)).status() == 403
+  })
+}
+
+test "nobody joins under an email address, which a manager couldn't add" with scenarios {
+  with_server(() => {
+    reply = anonymous().post("/join", `{"name":"ann@example.com","password":"a long password"}`)
+    expect reply.status() == 400 and reply.text_at("error") == "bad_name"
   })
 }
