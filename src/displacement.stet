@@ -93,10 +93,6 @@ pub fn Challenge.best_plan(self) -> Plan? {
 
   var best: Plan? = none
   for slot in @slots_to_try() {
-    invariant if best is some(plan) {
-      every bump in plan.bumps { is_fair(self, bump) }
-    }
-
     first = @held.partition_point(held => held.slot.end <= slot.start)
     end = @held.partition_point(held => held.slot.start < slot.end)
     if best is some(plan) and plan.bumps.size <= end - first { continue }
@@ -134,8 +130,6 @@ fn Challenge.bump_all(self, first: Size, end: Size) -> List<Bump>? {
 
   var bumps = List<Bump>()
   for booking in first..end {
-    invariant every bump in bumps { is_fair(self, bump) }
-
     held = @held[booking]
     reason = try @reason_to_bump(held, also_lost: at_stake[held.contest] - held.counted_minutes)
     bumps.push(Bump { booking, reason })

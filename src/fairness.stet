@@ -18,6 +18,7 @@ pub fn divide(whole: Entitlement, shares: [Shares]) -> List<Entitlement> {
   total: Int = shares.sum()
   var parts = List<Entitlement>()
   for at, share in shares {
+    // The parts so far are never more than their exact fraction of the whole.
     invariant parts.sum() * total <= whole * shares[..at].sum()
 
     parts.push(Entitlement(whole * share / total))

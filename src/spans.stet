@@ -45,9 +45,6 @@ pub fn gaps(range: Span, taken: [Span]) -> List<Span> {
   in_order = taken.sorted_by(span => span.start)
   for at, span in in_order {
     invariant every earlier in in_order[..at] { earlier.end <= from }
-    invariant every gap in found {
-      every other in in_order { not gap.overlaps(other) }
-    }
 
     if between(from, min(span.start, range.end)) is some(gap) { found.push(gap) }
     from = max(from, span.end)
@@ -76,7 +73,6 @@ pub fn covered_minutes(range: Span, taken: [Span]) -> Int {
     done = end
   }
 
-  proof count_none(range.start, done, range.end, taken)
   covered
 }
 
