@@ -2,12 +2,17 @@
 
 ## Open questions about the spec
 - **Should a late cancellation count as use?** The spec doesn't say, so a session that's canceled
-  before it starts costs nothing.
+  before it starts costs nothing, even in the protected period.
 - **Should an outage move the sessions that it covers?** That could move a protected session, or
   bump one too often. So they stay, their lost minutes aren't counted, and their teams are told.
 - **Does a team's standing count against other institutions?** If it did, an institution could split
   off a team with no history and outrank everyone. So teams of different institutions are compared
   by their institutions' standings, and teams of one institution by their own.
+- **May one institution's teams use up each other's bumps?** That would make their bookings safe
+  from everyone else, so the last bump is kept for other institutions. They can still use up the
+  earlier ones. With `max_bumps` at 1, an institution's teams can't displace each other at all.
+- **Does a new policy apply to existing bookings?** It does, at once. So a shorter protected period
+  exposes sessions that the longer one covered, and a lower `max_bumps` undoes no earlier bump.
 
 ## Rules that must always hold
 1. Splitting a team never increases its institution's share.
@@ -18,3 +23,28 @@
 6. I only lose a booking to someone who is worse served than I am, by a margin that grows as the
    date nears, and I'm told why.
 7. Only my team can book or cancel in its name.
+
+## Other rules that a user would notice
+- Time is in whole minutes. A request's window is rounded inward, and an outage outward. The first
+  minute that can be booked is the next one.
+- A session lasts from 5 minutes to 24 hours. An outage lasts up to 31 days, so a longer one is
+  recorded in parts. Neither may end more than 366 days ahead.
+- A session counts on the day that it starts, in UTC, whether or not the team turns up. Use fades at
+  midnight, evenly between one halving and the next, and is gone after 17 half-lives.
+- When a request would displace several of one rival's bookings, each is judged as if the rival had
+  already lost the others. Among slots that displace equally few, the earliest is taken.
+- A request only displaces others when it's made, or when its team retries it. A bump never sets off
+  another.
+- A team that's split off starts with no people and no use. Those stay with the original team.
+- Shares are from 1 to 1,000,000. Entitlements are shown rounded down to a millionth of the machine,
+  but ranks are worked out from the exact shares.
+- Institutions, teams, sessions and accounts are never removed. To retire a team, cancel its sessions
+  and remove its researchers.
+- An institution's or a team's name is up to 64 lower-case letters, digits or hyphens. A person's
+  name can't have an @.
+- Anyone may join, but sees nothing until they're given a part. A person may have several, in any
+  institutions, and managers and operators may add themselves to a team.
+- A session belongs to its team, and stays when the researcher who asked for it leaves.
+- There may be 100 institutions, 200 teams in each and 1,000 researchers in a team. An institution
+  may make 2,000 requests a day, and have 1,000 that are waiting or still to come. Past any of those,
+  the request gets 409.

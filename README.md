@@ -1,4 +1,108 @@
 # Fair shares of machine time
 
-An HTTP service that books research time on one quantum computer, by each group's share and its
-fading history of use.
+An HTTP service that books research time on one quantum computer. Operators divide the machine among
+institutions, whose managers divide their part among teams. Researchers ask for sessions, and when
+time is short it goes to those who have had the least for their shares.
+
+## Running it
+
+    stet build
+    OPERATOR_NAME=olga OPERATOR_PASSWORD='a long password' tmp/main
+
+Those two settings create the first operator. `HOST` and `PORT` default to 127.0.0.1:8080, and the
+data is kept in the folder `DATA`, which defaults to data/. In another shell:
+
+```sh
+url=http://127.0.0.1:8080
+token() { curl -s $url$1 --json "{\"name\":\"$2\",\"password\":\"a long password\"}" | sed 's/.*"token":"\([^"]*\)".*/\1/'; }
+call() { curl -s -w '\n' -H "Authorization: Bearer $1" -X $2 $url$3 ${4:+--json "$4"}; }
+olga=$(token /login olga) ann=$(token /join ann) bo=$(token /join bo)
+optics=/institutions/north/teams/optics ions=/institutions/south/teams/ions
+
+call $olga PUT /institutions/north '{"shares":1}'
+call $olga PUT /institutions/south '{"shares":3}'
+call $olga PUT $optics '{"shares":1}'
+call $olga PUT $ions '{"shares":1}'
+call $olga PUT $optics/researchers/ann
+call $olga PUT $ions/researchers/bo
+
+# Ann takes any hour of a morning. Bo needs that very hour, and his institution is worse served.
+day=$(date -u -d '+20 days' +%F)
+call $ann POST $optics/sessions '{"minutes":60,"not_before":"'$day'T09:00:00Z","finish_by":"'$day'T12:00:00Z"}'
+call $bo POST $ions/sessions '{"minutes":60,"not_before":"'$day'T09:00:00Z","finish_by":"'$day'T10:00:00Z"}'
+call $ann GET $optics/notices   # She was moved to 10:00, and this says why.
+call $ann GET $optics           # Her team's standing, and her institution's.
+```
+
+## How time is shared
+
+- **Standing** is minutes of use for each share, and less ranks first. Minutes booked for today or
+  later count in full. Earlier ones halve every `half_life_days`. Minutes in an outage don't count.
+- **Teams of different institutions are compared by their institutions' standings.** A team's own
+  standing only counts inside its institution.
+- **A request** is for some minutes in a row, anywhere in a window. It gets the earliest free time
+  there. If there's none, it displaces the fewest bookings that it can, and otherwise it waits.
+- **To be displaced,** a booking has to start more than `protected_hours` away, and to have been
+  bumped fewer than `max_bumps` times. The last of those bumps is kept for other institutions. And
+  its holder's standing has to be at least this percentage of what the challenger's would be with the
+  time: `far + (near - far) × protected period ÷ time until the booking`. By default that's 400% at
+  two days, 255% at four and 139% at twenty.
+- **A bumped request** waits like any other, and so is moved at once if its window has free time.
+  Free time goes to waiting requests by rank, and then by age.
+
+## Routes
+
+Bodies are JSON, and times are RFC 3339. TEAM stands for `/institutions/:institution/teams/:team`. A
+partner is any operator, manager or researcher, and operators may do all that managers may. Lists of
+sessions, notices, outages and the calendar take `limit`, and a page's `next` as `cursor`. A write
+that repeats an `idempotency-key` header gets the first reply.
+
+| Route | Who | What |
+|-|-|-|
+| `POST /join`, `POST /login` | anyone | `name` and `password`, for a bearer `token` |
+| `GET /me`, `POST /logout` | anyone signed in | Their own parts, and ending their login |
+| `PUT`, `DELETE /operators/:person` | operators | Appoint an operator. Only the first can dismiss one |
+| `GET`, `PATCH /policy` | partners, operators | `half_life_days` (14), `protected_hours` (48), `max_bumps` (3), `near_advantage_percent` (400), `far_advantage_percent` (110) |
+| `PUT /institutions/:institution` | operators | Create it, or set its `shares` |
+| `PUT`, `DELETE /institutions/:institution/managers/:person` | operators | Appoint or remove a manager |
+| `GET /institutions/:institution/managers` | its managers | Their names |
+| `PUT TEAM` | its managers | Create it, or set its `shares` |
+| `POST TEAM/split` | its managers | Move `shares` to a new team called `name` |
+| `PUT`, `DELETE TEAM/researchers/:person` | its managers | Add or remove a researcher |
+| `GET /institutions` | partners | The institutions' standings, by rank |
+| `GET /institutions/:institution/teams` | its people | Its teams' standings, by rank |
+| `GET TEAM`, `TEAM/researchers`, `TEAM/sessions`, `/sessions/:id` | the team, its managers | Its standing, people and sessions |
+| `GET TEAM/notices` | the team, its managers | Each bump with its reason, each booking from the waiting list, and each outage that hit it |
+| `POST TEAM/sessions` | the team | `minutes`, `finish_by` and, optionally, `not_before` |
+| `POST /sessions/:id/cancel` | the team | Give up a session that hasn't begun |
+| `POST /sessions/:id/retry` | the team | Have a waiting request try again to displace a booking |
+| `GET /calendar?from=` | partners | When the machine is booked, and by which institution |
+| `GET /outages` | partners | Past and planned outages |
+| `POST /outages`, `PUT`, `DELETE /outages/:id` | operators | `start`, `end` and `reason`, to record, correct or withdraw one |
+| `GET /healthz` | anyone | Whether the server is up |
+
+A session's `status` is `waiting`, `booked`, `running`, `finished`, `canceled`, or `expired` if it
+waited until it could no longer fit in its window.
+
+## How we know
+
+**Proved,** for every input:
+- Splitting a team changes nothing but the table of teams, so no institution's shares or use change.
+  However an institution's entitlement is divided, the parts never add up to more. A contest between
+  two institutions takes their standings, and not their teams'.
+- Every booking that's chosen for displacement is outside the protected period and has a bump left,
+  and its holder has had more for each share than the challenger will have with the slot. Gathering
+  the bookings and standings for that choice, and finding a slot whenever there's one, are only tested.
+- The advantage that's needed never falls as the date nears.
+- The count of a slot's minutes that a list of outages covers is exact, however they overlap.
+- The free gaps that are found overlap none of the bookings and outages that were given.
+
+**Checked on every change,** which saves nothing if it breaks one (src/guards.stet): a protected
+session isn't displaced; every bump is counted, within the limit, and has a notice; a session counts
+for just its minutes outside outages, and the totals of use follow; bookings don't overlap or newly
+land in an outage; and only the right people change shares, teams, outages or the policy, or request
+or cancel a session.
+
+**Only tested:** fading, the waiting list's order, the exact advantage and the choice of slot, all
+against a plain model; the replies, and who may read them; races, crashes and disk faults; and speed.
+With 99,000 open requests, the heaviest change took about 0.6 s (slow/largest.sh).
