@@ -105,4 +105,4 @@ or cancel a session.
 
 **Only tested:** fading, the waiting list's order, the exact advantage and the choice of slot, all
 against a plain model; the replies, and who may read them; races, crashes and disk faults; and speed.
-With 99,000 open requests, the heaviest change took about 0.6 s (slow/largest.sh).
+With 99,000 open requests, the heaviest change took about 0.7 s (slow/largest.sh).
