@@ -58,23 +58,23 @@ fn split_team(
 ) -> Response {
   database.write(request, caller, (state, _) => {
     access.check_manages(state, caller, institution)
-    split(edit state, TeamId { institution, name: team }, new)
+    split(edit state, TeamId { institution, name: team }, new.name, new.shares)
     http.json_of(201, TeamView { institution, team: new.name, shares: new.shares })
   })
 }
 
 // Moves some of a team's shares to a new team. Its people, sessions and use stay where they are.
-fn split(edit state: State, team: TeamId, new: NewTeam) {
+pub fn split(edit state: State, team: TeamId, name: Name, shares: Shares) {
   // No institution's shares or use change, and the teams have as many shares as they had.
   claim identical(state, State { ..old state, teams: state.teams })
   claim state.teams.sum_change(old state.teams, each => each.shares) == 0
 
   whole = error.found(state.teams.get(team))
-  new_id = TeamId { institution: team.institution, name: new.name }
+  new_id = TeamId { institution: team.institution, name }
   if state.teams.has(new_id) { fail error.conflict("that team exists", code: "taken") }
-  kept = Shares.of(whole.shares - new.shares)
+  kept = Shares.of(whole.shares - shares)
     else fail error.conflict("the team has to keep at least one share", code: "too_few_shares")
 
   state.teams.put(team, Team { shares: kept })
-  state.teams.insert(new_id, Team { shares: new.shares })
+  state.teams.insert(new_id, Team { shares })
 }

@@ -1,10 +1,7 @@
 // A slow, plain scheduler, written from README.md's words. It calls none of the real one's code.
 //
-// Its time is counted in blocks of two hours, and it tries every block. Use halves every day, the
-// protected period is three blocks, and a request may be bumped twice.
-
-pub const block_minutes = 120
-const blocks_in_day = 12
+// Its time is counted in blocks, which may be as short as a minute, and it tries every block.
+import ./policy { Policy }
 
 pub data Request {
   team: Size,
@@ -19,31 +16,44 @@ pub data Request {
 // `next` is the first block that hasn't begun, and it's a minute away. An outage is a first block
 // and the one after its last.
 pub data Model {
+  block_minutes: Int,
+  policy: Policy,
   institution_shares: List<Int> = [3, 2, 1],
   team_shares: List<Int> = [1, 2, 1, 1, 1, 1],
+  institution_of: List<Size> = [0, 0, 0, 1, 1, 2],
   requests: List<Request> = [],
   outages: List<(Int, Int)> = [],
   next: Int = 1,
 }
 
-pub fn institution_of(team: Size) -> Size { [0, 0, 0, 1, 1, 2][team] }
+pub fn Model.now(self) -> Int { @next * @block_minutes - 1 }
 
-fn Request.covers(self, block: Int) -> Bool {
-  @start is some(start) and start <= block < start + @length
+fn Request.is_in(self, from: Int, to: Int) -> Bool {
+  @start is some(start) and max(start, from) < min(start + @length, to)
 }
 
-fn Model.is_down(self, block: Int) -> Bool { @outages.any(((from, to)) => from <= block < to) }
+fn Model.is_down(self, from: Int, to: Int) -> Bool {
+  @outages.any(((start, end)) => max(start, from) < min(end, to))
+}
+
+pub fn Model.working_minutes(self, request: Request) -> Int {
+  start = request.start else return 0
+  var minutes = 0
+  for block in start..start + request.length {
+    if not @is_down(block, block + 1) { minutes += @block_minutes }
+  }
+
+  minutes
+}
 
 // In 65,536ths of a minute.
 fn Model.use_of(self, request: Request) -> Int {
   start = request.start else return 0
-  var weight = 65_536, use = 0
-  for _ in start / blocks_in_day..(@next - 1) / blocks_in_day { weight /= 2 }
-  for block in start..start + request.length {
-    if not @is_down(block) { use += block_minutes * weight }
-  }
-
-  use
+  age = max(@now() / 1440 - start * @block_minutes / 1440, 0)
+  half_life = @policy.half_life_days
+  var weight = 65_536 - 32_768 * (age % half_life) / half_life
+  for _ in 0..age / half_life { weight /= 2 }
+  @working_minutes(request) * weight
 }
 
 pub fn Model.team_use(self, team: Size) -> Int {
@@ -51,7 +61,7 @@ pub fn Model.team_use(self, team: Size) -> Int {
 }
 
 pub fn Model.institution_use(self, institution: Size) -> Int {
-  @requests.sum(request => if institution_of(request.team) == institution {
+  @requests.sum(request => if @institution_of[request.team] == institution {
     @use_of(request)
   } else {
     0
@@ -60,8 +70,8 @@ pub fn Model.institution_use(self, institution: Size) -> Int {
 
 // A team's use and shares, as they count against another team.
 fn Model.standing(self, team: Size, against: Size) -> (Int, Int) {
-  own = institution_of(team)
-  if own == institution_of(against) { return (@team_use(team), @team_shares[team]) }
+  own = @institution_of[team]
+  if own == @institution_of[against] { return (@team_use(team), @team_shares[team]) }
   (@institution_use(own), @institution_shares[own])
 }
 
@@ -69,15 +79,13 @@ fn Model.standing(self, team: Size, against: Size) -> (Int, Int) {
 fn Model.options(self, request: Request) -> List<(Int, List<Size>)> {
   var found = List<(Int, List<Size>)>()
   for start in max(request.from, @next)..=request.to - request.length {
-    var in_the_way = List<Size>(), is_up = true
-    for block in start..start + request.length {
-      if @is_down(block) { is_up = false }
-      if @requests.find_where(other => other.covers(block)) is some(at) {
-        _ = in_the_way.push_unique(at)
-      }
+    if @is_down(start, start + request.length) { continue }
+    var in_the_way = List<Size>()
+    for at, other in @requests {
+      if other.is_in(start, start + request.length) { in_the_way.push(at) }
     }
 
-    if is_up { found.push((start, in_the_way)) }
+    found.push((start, in_the_way))
   }
 
   found
@@ -87,11 +95,15 @@ fn Model.free_start(self, request: Request) -> Int? {
   (try @options(request).first_where(((_, in_the_way)) => in_the_way.is_empty())).0
 }
 
+// How many minutes away a block is.
+pub fn Model.lead(self, block: Int) -> Int { block * @block_minutes - @now() }
+
 fn Model.may_bump(self, request: Request, victim: Size, victims: [Size]) -> Bool {
   held = @requests[victim]
-  lead = ((held.start else panic("it's booked")) - @next) * block_minutes + 1
-  is_sibling = institution_of(held.team) == institution_of(request.team)
-  if lead <= 360 or held.bumps >= if is_sibling { 1 } else { 2 } { return false }
+  (lead, protected) = (@lead(held.start else panic("it's booked")), @policy.protected_hours * 60)
+  is_sibling = @institution_of[held.team] == @institution_of[request.team]
+  bumps_left = @policy.max_bumps - held.bumps
+  if lead <= protected or bumps_left < if is_sibling { 2 } else { 1 } { return false }
 
   var without = copy self
   for other in victims {
@@ -100,16 +112,19 @@ fn Model.may_bump(self, request: Request, victim: Size, victims: [Size]) -> Bool
 
   (their_use, their_shares) = without.standing(held.team, against: request.team)
   (our_use, our_shares) = @standing(request.team, against: held.team)
-  needed = 110 + (400 - 110) * 360 / lead
+  (near, far) = (@policy.near_advantage_percent, @policy.far_advantage_percent)
+  needed = far + (near - far) * protected / lead
   their_use * our_shares * 100
-    >= (our_use + request.length * block_minutes * 65_536) * their_shares * needed
+    >= (our_use + request.length * @block_minutes * 65_536) * their_shares * needed
 }
 
 pub fn Model.place(edit self, at: Size) {
   request = copy @requests[at]
-  allowed = @options(request)
-    .filter(((_, victims)) => victims.all(victim => @may_bump(request, victim, victims)))
-  (start, victims) = allowed.min_by(((_, victims)) => victims.size) else return
+  (start, victims) = @options(request)
+      .sorted_by(((start, victims)) => (victims.size, start))
+      .first_where(((_, victims)) => victims.all(victim => @may_bump(request, victim, victims)))
+    else return
+
   for victim in victims {
     @requests[victim].start = none
     @requests[victim].bumps += 1
@@ -141,7 +156,7 @@ pub fn Model.settle(edit self) {
     }
 
     nominees = [0, 1, 2].filter_map(institution => {
-      @first_of(ready.filter(at => institution_of(@requests[at].team) == institution))
+      @first_of(ready.filter(at => @institution_of[@requests[at].team] == institution))
     })
 
     winner = @first_of(nominees) else return

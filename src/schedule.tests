@@ -2,59 +2,109 @@
 // every step.
 import random
 import server/saved_state
-import ./model { Model, Request, block_minutes, institution_of }
+import ./fairness { Standing }
+import ./institutions
+import ./model { Model, Request }
 import ./policy { Policy }
 import ./state { Institution, Seat, Team, operator_role }
 
-type Both { state: State = State {}, model: Model = Model {} }
+// A history's blocks are two hours long, so that it reaches the longest session and many midnights,
+// or one minute, so that it reaches every edge. `reach` is how far ahead its requests may start.
+// The other columns are in blocks too.
+table Scale | block_minutes: Int | reach: Int | lengths: [Int; 8]           | slacks: [Int; 6] {
+  hours     | 120                | 24         | [1, 1, 1, 2, 2, 3, 4, 12]   | [0, 0, 1, 3, 8, 40]
+  minutes   | 1                  | 200        | [5, 5, 5, 6, 9, 14, 20, 45] | [0, 0, 1, 3, 8, 40]
+}
 
-fn team_id(team: Size) -> TeamId {
-  TeamId { institution: "i{institution_of(team)}", name: "t{team}" }
+type Both { scale: Scale, model: Model, state: State = State {} }
+
+fn Both.team_id(self, team: Size) -> TeamId {
+  TeamId { institution: "i{@model.institution_of[team]}", name: "t{team}" }
 }
 
 fn session_id(at: Size) -> Text { at.zero_pad(4) }
 
-fn blocks(from: Int, to: Int) -> Span {
-  Span { start: from * block_minutes, end: to * block_minutes }
+fn Both.blocks(self, from: Int, to: Int) -> Span {
+  Span { start: from * @scale.block_minutes, end: to * @scale.block_minutes }
 }
 
-fn Both.now(self) -> Int { @model.next * block_minutes - 1 }
+fn Both.now(self) -> Int { @model.now() }
 
 fn Both.copy_shares(edit self) {
   for at, shares in @model.institution_shares {
     @state.institutions.put("i{at}", Institution { shares })
   }
 
-  for at, shares in @model.team_shares { @state.teams.put(team_id(at), Team { shares }) }
+  for at, shares in @model.team_shares { @state.teams.put(@team_id(at), Team { shares }) }
 }
 
-fn Both.new() -> Both {
-  var both = Both {}
-  both.state.policy = Policy { half_life_days: 1, protected_hours: 6, max_bumps: 2 }
-  both.copy_shares()
-  for team in 0..6 {
-    both.state.researchers.put((team_id(team), "ann"), Seat { since: Moment.epoch() })
-  }
+fn Both.seat_ann(edit self, team: Size) {
+  @state.researchers.put((@team_id(team), "ann"), Seat { since: Moment.epoch() })
+}
 
+fn Both.new(scale: Scale) -> Both {
+  protected_hours = if scale is :hours { 6 } else { 1 }
+  policy = Policy { half_life_days: 1, protected_hours, max_bumps: 2 }
+  var both = Both { scale, model: Model { block_minutes: scale.block_minutes, policy } }
+  both.state.policy = policy
+  both.copy_shares()
+  for team in 0..6 { both.seat_ann(team) }
   both
 }
 
-fn Both.ask(edit self, edit rng: random.Rng) {
-  (team, length) = (rng.below(6), [1, 1, 1, 2, 2, 3, 4, 12][rng.below(8)])
-  from = @model.next + rng.below(24)
-  to = from + length + [0, 0, 1, 3, 8, 40][rng.below(6)]
+// The last block that's inside the protected period.
+fn Both.last_protected(self) -> Int {
+  (@now() + @model.policy.protected_hours * 60) / @scale.block_minutes
+}
+
+// Draws the start of something that's `length` blocks long. Half of the time, one of its ends is at
+// most a block from an end of a booking, an outage or the protected period.
+fn Both.draw_start(self, edit rng: random.Rng, earliest: Int, length: Int) -> Int {
+  var edges: List<Int> = [@last_protected()]
+  for (from, to) in @model.outages { edges.extend([from, to]) }
+  for request in @model.requests {
+    if request.start is some(start) { edges.extend([start, start + request.length]) }
+  }
+
+  edges.retain(edge => edge >= earliest)
+  if rng.chance(0.5) {
+    return earliest + rng.below(@model.next + @scale.reach - earliest)
+  }
+
+  max(earliest, edges[rng.below(edges.size)] - length * rng.below(2) + rng.below(3) - 1)
+}
+
+fn Both.ask(edit self, team: Size, length: Int, from: Int, to: Int) {
   at = @model.requests.size
   @model.requests.push(Request { team, length, from, to })
   @model.place(at)
   session = Session {
-    team: team_id(team),
+    team: @team_id(team),
     requested_by: "ann",
     requested_at: Moment.epoch(),
-    minutes: length * block_minutes,
-    window: blocks(from, to),
+    minutes: length * @scale.block_minutes,
+    window: @blocks(from, to),
   }
 
   add(edit @state, session_id(at), session, @now())
+}
+
+fn Both.draw_team(self, edit rng: random.Rng) -> Size { rng.below(@model.team_shares.size) }
+
+fn Both.ask_anywhere(edit self, edit rng: random.Rng) {
+  (team, length) = (@draw_team(edit rng), @scale.lengths[rng.below(8)])
+  from = @draw_start(edit rng, @model.next, length)
+  @ask(team, length, from, from + length + @scale.slacks[rng.below(6)])
+}
+
+// Waits until the nearest booking is the last that's protected or the first that isn't, and then
+// asks for its time.
+fn Both.challenge_at_edge(edit self, edit rng: random.Rng) {
+  edge = @last_protected() + rng.below(2)
+  start = @model.requests.filter_map(each => each.start).filter(at => at >= edge).min() else return
+  @model.next += start - edge
+  length = @scale.lengths[0]
+  if start >= @model.next { @ask(@draw_team(edit rng), length, start, start + length) }
 }
 
 fn Both.cancel_or_retry(edit self, at: Size, is_retry: Bool) {
@@ -75,31 +125,67 @@ fn Both.cancel_or_retry(edit self, at: Size, is_retry: Bool) {
 
 // Records, corrects or withdraws one of three outages, in the past or the future.
 fn Both.change_outage(edit self, edit rng: random.Rng) {
-  (at, from, length) = (rng.below(3), @model.next + rng.below(36) - 12, rng.below(5))
+  (at, length) = (rng.below(3), [0, 1, 2, @scale.lengths[5], @scale.lengths[6]][rng.below(5)])
+  from = @draw_start(edit rng, @model.next - @scale.reach / 2, length)
   @model.outages.grow_to(3, (0, 0))
   @model.outages[at] = (from, from + length)
   outage: Outage? = if length == 0 {
     none
   } else {
-    Outage { span: blocks(from, from + length), reason: "test" }
+    Outage { span: @blocks(from, from + length), reason: "test" }
   }
 
   set_outage(edit @state, "{at}", outage, @now())
 }
 
+fn Both.change_shares(edit self, edit rng: random.Rng) {
+  @model.institution_shares[rng.below(3)] = 1 + rng.below(9)
+  team = @draw_team(edit rng)
+  @model.team_shares[team] = 1 + rng.below(9)
+  @copy_shares()
+}
+
+fn Both.split_team(edit self, edit rng: random.Rng) {
+  (team, new_team) = (@draw_team(edit rng), @model.team_shares.size)
+  if @model.team_shares[team] == 1 { return }
+  shares = 1 + rng.below(@model.team_shares[team] - 1)
+  @model.team_shares[team] -= shares
+  @model.team_shares.push(shares)
+  @model.institution_of.push(@model.institution_of[team])
+  institutions.split(edit @state, @team_id(team), "t{new_team}", shares) catch e { panic("{e}") }
+  @seat_ann(new_team)
+}
+
+fn Both.change_policy(edit self, edit rng: random.Rng) {
+  far = [101, 110, 200][rng.below(3)]
+  @model.policy = Policy {
+    half_life_days: [1, 1, 2, 3, 14][rng.below(5)],
+    protected_hours: if @scale is :hours { 1 + rng.below(12) } else { [1, 1, 1, 2][rng.below(4)] },
+    max_bumps: [0, 1, 2, 2, 3, 3][rng.below(6)],
+    near_advantage_percent: far + [1, 50, 290][rng.below(3)],
+    far_advantage_percent: far,
+  }
+
+  @state.policy = @model.policy
+}
+
+// Now and then it waits for days, so that use fades at either scale.
+fn Both.wait(edit self, edit rng: random.Rng) {
+  @model.next += 1 + rng.below(if rng.chance(0.1) { 6_000 / @scale.block_minutes } else { 8 })
+}
+
 fn Both.take_step(edit self, edit rng: random.Rng) {
-  match rng.below(20) {
-    0..=10 => @ask(edit rng)
+  match rng.below(24) {
+    0..=10 => @ask_anywhere(edit rng)
     11..=14 => if @model.requests.size > 0 {
       @cancel_or_retry(rng.below(@model.requests.size), rng.chance(0.5))
     }
     15 | 16 => @change_outage(edit rng)
-    17 => {
-      @model.institution_shares[rng.below(3)] = 1 + rng.below(9)
-      @model.team_shares[rng.below(6)] = 1 + rng.below(9)
-      @copy_shares()
-    }
-    else => @model.next += 1 + rng.below(8)
+    17 => @change_shares(edit rng)
+    18 => @split_team(edit rng)
+    19 => @change_policy(edit rng)
+    20 | 21 => @challenge_at_edge(edit rng)
+    else => @wait(edit rng)
   }
 
   @model.settle()
@@ -108,39 +194,69 @@ fn Both.take_step(edit self, edit rng: random.Rng) {
 fn Both.compare(self) {
   for at, request in @model.requests {
     session = @state.session(session_id(at))
-    expect session.slot() == request.start.map(start => blocks(start, start + request.length))
+    expect session.slot() == request.start.map(start => @blocks(start, start + request.length))
     expect session.bumps == request.bumps
+    expect session.counted_minutes() == @model.working_minutes(request)
   }
 
-  for team in 0..6 {
-    id = team_id(team)
-    expect team_standing(@state, id, @now()).use == @model.team_use(team)
-    expect institution_standing(@state, id.institution, @now()).use
-      == @model.institution_use(institution_of(team))
+  for team, shares in @model.team_shares {
+    (id, institution) = (@team_id(team), @model.institution_of[team])
+    expect team_standing(@state, id, @now()) == Standing { use: @model.team_use(team), shares }
+    expect institution_standing(@state, id.institution, @now()) == Standing {
+      use: @model.institution_use(institution),
+      shares: @model.institution_shares[institution],
+    }
   }
 }
 
-// Returns how many bumps the history had.
-fn run_history(seed: Int) -> Int {
-  var rng = random.new(seed), both = Both()
-  for _ in 0..120 {
-    before = copy both.state
+// How often a history met the cases that it's meant to.
+data Tally { bumps: Int = 0, bumps_at_edge: Int = 0, single_minutes_lost: Int = 0, splits: Int = 0 }
+
+fn Tally.add_step(edit self, before: Both, after: Both) {
+  @splits += after.model.team_shares.size - before.model.team_shares.size
+  for at, was in before.model.requests {
+    if after.state.session(session_id(at)).lost_minutes == 1 { @single_minutes_lost += 1 }
+    if after.model.requests[at].bumps == was.bumps { continue }
+    @bumps += 1
+    if was.start == after.last_protected() + 1 { @bumps_at_edge += 1 }
+  }
+}
+
+fn run_history(scale: Scale, seed: Int, edit tally: Tally) {
+  var rng = random.new(seed), both = Both(scale)
+  for _ in 0..200 {
+    before = copy both
     both.take_step(edit rng)
     both.compare()
+    tally.add_step(before, both)
 
-    var tx = saved_state.fake_tx("ann", Moment.from_seconds(both.now() * 60), operator_role)
-    saved_state.run_rules(before, both.state, edit tx)
+    moment = Moment.from_seconds(both.now() * 60 + 59 * rng.below(2))
+    var tx = saved_state.fake_tx("ann", moment, operator_role)
+    saved_state.run_rules(before.state, both.state, edit tx)
     expect tx.broken_rule is none
   }
-
-  both.model.requests.sum(request => request.bumps)
 }
 
-test "the scheduler agrees with a plain model, and breaks no rule" (seed: Int) {
+fn tally_of(scale: Scale, seeds: [Int]) -> Tally {
+  var tally = Tally {}
+  for seed in seeds { run_history(scale, seed, edit tally) }
+  tally
+}
+
+test "the scheduler agrees with a plain model over days, and breaks no rule" (seed: Int) {
   set_time_limit(120s)
-  _ = run_history(seed)
+  _ = tally_of(:hours, [seed])
 }
 
-test "those histories have plenty of bumps" {
-  expect [1, 2, 3, 4, 5].sum(seed => run_history(seed)) >= 25
+test "the scheduler agrees with a plain model to the minute, and breaks no rule" (seed: Int) {
+  set_time_limit(120s)
+  _ = tally_of(:minutes, [seed])
+}
+
+test "those histories have plenty of bumps, splits and near misses" {
+  set_time_limit(120s)
+  scale = each(Scale.all)
+  tally = tally_of(scale, [1, 2, 3, 4, 5])
+  expect tally.bumps >= 25 and tally.bumps_at_edge >= 5 and tally.splits >= 5
+  expect scale is :hours or tally.single_minutes_lost >= 5
 }
