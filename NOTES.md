@@ -35,6 +35,8 @@
   already lost the others. Among slots that displace equally few, the earliest is taken.
 - A request only displaces others when it's made, or when its team retries it. A bump never sets off
   another.
+- When institutions tie on the waiting list, the turn goes to the one with the oldest request that
+  fits, whichever of its teams made it. Its best ranked team then uses that turn.
 - A team that's split off starts with no people and no use. Those stay with the original team.
 - Shares are from 1 to 1,000,000. Entitlements are shown rounded down to a millionth of the machine,
   but ranks are worked out from the exact shares.

@@ -145,6 +145,10 @@ fn Model.first_of(self, candidates: [Size]) -> Size? {
   try candidates.first_where(at => candidates.all(other => other == at or @is_ahead(at, other)))
 }
 
+fn Model.made_in(self, institution: Size, candidates: [Size]) -> List<Size> {
+  candidates.filter(at => @institution_of[@requests[at].team] == institution)
+}
+
 // Books waiting requests until none has room.
 pub fn Model.settle(edit self) {
   loop {
@@ -155,11 +159,11 @@ pub fn Model.settle(edit self) {
       }
     }
 
-    nominees = [0, 1, 2].filter_map(institution => {
-      @first_of(ready.filter(at => @institution_of[@requests[at].team] == institution))
-    })
-
-    winner = @first_of(nominees) else return
+    // An institution's oldest request decides its turn, and then its teams' ranks decide its
+    // choice.
+    oldest = [0, 1, 2].filter_map(institution => @made_in(institution, ready).min())
+    leader = @requests[@first_of(oldest) else return].team
+    winner = @first_of(@made_in(@institution_of[leader], ready)) else panic("it has a request")
     @requests[winner].start = @free_start(@requests[winner])
   }
 }

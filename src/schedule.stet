@@ -3,10 +3,11 @@
 import ./displacement { Challenge, Contender, Contest, Held, Reason }
 import ./spans { FreeTime, Span }
 import ./state {
-  Booking, Displacement, Event, Notice, Outage, Session, State, Status, TeamId, longest_session,
+  Booking, Displacement, Event, Length, Notice, Outage, Session, State, Status, TeamId,
+  longest_session,
 }
 import ./usage { institution_standing, save_session, team_standing }
-import ./waiting_list { InstitutionLine, Wish }
+import ./waiting_list { WaitingList, Wish }
 
 pub fn add(edit state: State, id: Str, take session: Session, now: Int) {
   save_session(edit state, id, session)
@@ -152,37 +153,49 @@ fn offer(edit state: State, freed: Span, now: Int, bumped: [Text] = []) {
   free = free_time(state, range)
   bumped_ids = Set.of(bumped)
 
-  var wishes = List<(TeamId, Wish)>()
+  var candidates = List<Candidate>()
   for row in state.sessions.all_by(it => it.last_start).from(range.start) {
-    session = row.value()
-    window =
-      session.window.shared_with(if bumped_ids.has(row.key()) { range } else { near }) else continue
-    if free.has_room(window, session.minutes) {
-      wishes.push((session.team, Wish { id: row.key(), window, minutes: session.minutes }))
+    Session { team, window: wanted, minutes, .. } = row.value()
+    window = wanted.shared_with(if bumped_ids.has(row.key()) { range } else { near }) else continue
+    if free.has_room(window, minutes) {
+      candidates.push(Candidate { id: row.key(), team, window, minutes })
     }
   }
 
-  for (id, slot) in waiting_list.serve(line_up(state, wishes, now), free) {
-    set_status(edit state, id, :booked(slot))
-    notify(edit state, id, :booked(slot), now)
+  // Ids sort in the order that the sessions were requested.
+  candidates.sort_by(candidate => candidate.id[..])
+  for (at, slot) in line_up(state, candidates, now).serve(free) {
+    set_status(edit state, candidates[at].id, :booked(slot))
+    notify(edit state, candidates[at].id, :booked(slot), now)
   }
 }
 
-fn line_up(state: State, take wishes: List<(TeamId, Wish)>, now: Int) -> List<InstitutionLine> {
-  wishes.sort_by(((_, wish)) => wish.id[..])
-  var by_team = Map<TeamId, Deque<Wish>>()
-  for (team, wish) in take wishes { by_team.get_or_insert(team, Deque()).push_back(wish) }
+// A waiting request, and the part of its window that it searches.
+data Candidate { id: Text, team: TeamId, window: Span, minutes: Length }
 
-  var lines = Map<Text, InstitutionLine>()
-  for team, team_wishes in by_team {
-    edit line = lines.get_or_insert_by(team.institution, () => {
-      InstitutionLine(institution_standing(state, team.institution, now))
+fn line_up(state: State, candidates: [Candidate], now: Int) -> WaitingList {
+  var wishes = List<Wish>(), institutions = Map<Text, Size>(), teams = Map<TeamId, Size>()
+  for Candidate { team, window, minutes, .. } in candidates {
+    wishes.push(Wish {
+      institution: number_of(edit institutions, team.institution),
+      team: number_of(edit teams, team),
+      window,
+      minutes,
     })
-
-    line.add_team(team_standing(state, team, now), team_wishes)
   }
 
-  lines.values()
+  WaitingList {
+    wishes,
+    institutions: institutions.keys().map(name => institution_standing(state, name, now)),
+    teams: teams.keys().map(team => team_standing(state, team, now)),
+  }
+}
+
+// Numbers keys from 0, in the order that they're first seen.
+fn number_of<K: Key + Copy + Owned>(edit numbers: Map<K, Size>, key: K) -> Size {
+  if numbers.get(key) is some(number) { return number }
+  numbers[key] = numbers.size
+  numbers.size - 1
 }
 
 fn free_time(state: State, range: Span) -> FreeTime {

@@ -1,86 +1,133 @@
 // Hands free time to the requests that are waiting, worst served first.
 //
-// The institution that ranks first goes first, and within it the team that ranks first. Ties go to
-// the older request. Each booking counts as use at once, so the order can change as it goes.
+// The institution that ranks first goes first, and within it the team that ranks first. A tie goes
+// to whichever has the oldest request that fits. Each booking counts as use at once, so the order
+// can change as it goes.
 import ./fairness { Standing }
 import ./spans { FreeTime, Span }
 import ./state { Length }
 import ./usage { full_weight }
 
-// Ids sort in the order that the sessions were requested.
-pub data Wish { id: Text, window: Span, minutes: Length }
+// `institution` and `team` are positions in the lists of a `WaitingList`.
+pub data Wish { institution: Size, team: Size, window: Span, minutes: Length }
 
-// A request's place in line.
-data Place { standing: Standing, id: Str }
+// The wishes are oldest first, and each is known by its position.
+pub data WaitingList { wishes: List<Wish>, institutions: List<Standing>, teams: List<Standing> }
 
-fn Place.is_before(self, other: Place) -> Bool {
-  @standing.ranks_before(other.standing)
-    or (not other.standing.ranks_before(@standing) and @id < other.id)
-}
-
-// The wishes are oldest first.
-data TeamLine { standing: Standing, wishes: Deque<Wish> }
-
-fn TeamLine.place(self) -> Place { Place { standing: @standing, id: @wishes[0].id } }
-
-fn goes_first(team: TeamLine, other: TeamLine) -> Bool { team.place().is_before(other.place()) }
-
-// It only holds the teams that have a wish left.
-pub type InstitutionLine { standing: Standing, teams: Heap<TeamLine> = Heap() }
-
-pub fn InstitutionLine.new(standing: Standing) -> InstitutionLine { InstitutionLine { standing } }
-
-pub fn InstitutionLine.add_team(edit self, standing: Standing, take wishes: Deque<Wish>) {
-  if not wishes.is_empty() { @teams.push(TeamLine { standing, wishes }, goes_first) }
-}
-
-fn InstitutionLine.next_wish(self) -> read Wish? { (try @teams.peek()).wishes.first() }
-
-fn InstitutionLine.place(self) -> Place {
-  Place { standing: @standing, id: (@next_wish() else panic("the line has a wish")).id }
-}
-
-// Removes the next wish, and counts the minutes that it was given.
-fn InstitutionLine.advance(edit self, minutes: Size) {
-  TeamLine { standing, wishes } = @teams.pop(goes_first) else panic("the line has a wish")
-  var rest = take wishes
-  _ = rest.pop_front()
-  @standing.use += minutes * full_weight
-  @add_team(Standing { ..standing, use: standing.use + minutes * full_weight }, rest)
-}
-
-// Free time only shrinks, so a wish that has no room can be dropped for good. Returns false if none
-// is left.
-fn InstitutionLine.skip_to_room(edit self, free: FreeTime) -> Bool {
-  while @next_wish() is some(wish) {
-    if free.has_room(wish.window, wish.minutes) { return true }
-    @advance(0)
-  }
-
-  false
-}
-
-// Returns the slot for each request that gets one. None of the others fits in what's left.
-pub fn serve(take lines: List<InstitutionLine>, take free: FreeTime) -> List<(Text, Span)> {
-  var served = List<(Text, Span)>()
-  while next_turn(edit lines, free) is some(at) {
-    wish = lines[at].next_wish() else panic("the line has a wish")
-    slot = free.take_slot(wish.window, wish.minutes) else panic("its wish has room")
-    served.push((wish.id, slot))
-    lines[at].advance(slot.minutes())
+// Returns the slot for each wish that gets one. None of the others fits in what's left.
+pub fn WaitingList.serve(self, take free: FreeTime) -> List<(Size, Span)> {
+  var turns = Turns(@wishes, @institutions, free), lines = @team_lines()
+  var served = List<(Size, Span)>()
+  while turns.next() is some(oldest) {
+    at = choose_wish(edit lines[@wishes[oldest].institution], turns)
+    served.push((at, turns.grant(at)))
   }
 
   served
 }
 
-fn next_turn(edit lines: List<InstitutionLine>, free: FreeTime) -> Size? {
-  var best: Size? = none
-  for at in 0..lines.size {
-    if best is some(leader) and lines[leader].standing.ranks_before(lines[at].standing) { continue }
-    if not lines[at].skip_to_room(free) { continue }
-    if best is some(leader) and lines[leader].place().is_before(lines[at].place()) { continue }
-    best = at
+// A group's place in line, where `oldest` is its oldest wish.
+data Place { standing: Standing, oldest: Size }
+
+fn Place.is_before(self, other: Place) -> Bool {
+  @standing.ranks_before(other.standing)
+    or (not other.standing.ranks_before(@standing) and @oldest < other.oldest)
+}
+
+// ## Between institutions
+
+// `searched` is how far each institution's search for its oldest wish has got. Free time only
+// shrinks, so a search never has to go back.
+type Turns {
+  wishes: List<Wish>,
+  standings: List<Standing>,
+  free: FreeTime,
+  is_served: List<Bool>,
+  searched: List<Size>,
+}
+
+fn Turns.new(
+  take wishes: List<Wish>,
+  take standings: List<Standing>,
+  take free: FreeTime,
+) -> Turns {
+  is_served = List.filled(wishes.size, false)
+  searched = List.filled(standings.size, Size(0))
+  Turns { wishes, standings, free, is_served, searched }
+}
+
+fn Turns.is_ready(self, at: Size) -> Bool {
+  not @is_served[at] and @free.has_room(@wishes[at].window, @wishes[at].minutes)
+}
+
+// Finds the institution whose turn it is, and returns its oldest wish that fits.
+fn Turns.next(edit self) -> Size? {
+  var best: Place? = none
+  for institution in 0..@standings.size {
+    standing = @standings[institution]
+    if best is some(leader) and leader.standing.ranks_before(standing) { continue }
+    place = Place { standing, oldest: @oldest_ready(institution) else continue }
+    if best is some(leader) and leader.is_before(place) { continue }
+    best = place
   }
 
-  best
+  best?.oldest
+}
+
+fn Turns.oldest_ready(edit self, institution: Size) -> Size? {
+  for at in @searched[institution]..@wishes.size {
+    if @wishes[at].institution == institution and @is_ready(at) {
+      @searched[institution] = at
+      return at
+    }
+  }
+
+  @searched[institution] = @wishes.size
+  none
+}
+
+fn Turns.grant(edit self, at: Size) -> Span {
+  require not @is_served[at]
+
+  wish = @wishes[at]
+  slot = @free.take_slot(wish.window, wish.minutes) else panic("the wish has room")
+  @is_served[at] = true
+  @standings[wish.institution].use += wish.minutes * full_weight
+  slot
+}
+
+// ## Within an institution
+
+// A team that has wishes left, which are oldest first.
+data TeamLine { standing: Standing, wishes: Deque<Size> }
+
+fn TeamLine.place(self) -> Place { Place { standing: @standing, oldest: @wishes[0] } }
+
+fn goes_first(team: TeamLine, other: TeamLine) -> Bool { team.place().is_before(other.place()) }
+
+// Each institution's teams.
+fn WaitingList.team_lines(self) -> List<Heap<TeamLine>> {
+  var teams = @teams.map(standing => TeamLine { standing, wishes: Deque() })
+  for at, wish in @wishes { teams[wish.team].wishes.push_back(at) }
+
+  var lines = @institutions.map(_ => Heap<TeamLine>())
+  for team in take teams {
+    oldest = team.wishes.first() else continue
+    lines[@wishes[oldest].institution].push(team, goes_first)
+  }
+
+  lines
+}
+
+// Removes the wish that an institution spends its turn on, and counts it against its team. Those
+// that are ahead of it have no room, and never will.
+fn choose_wish(edit teams: Heap<TeamLine>, turns: Turns) -> Size {
+  loop {
+    var team = teams.pop(goes_first) else panic("the institution has a wish that fits")
+    at = team.wishes.pop_front() else panic("a team in line has a wish")
+    is_ready = turns.is_ready(at)
+    if is_ready { team.standing.use += turns.wishes[at].minutes * full_weight }
+    if not team.wishes.is_empty() { teams.push(team, goes_first) }
+    if is_ready { return at }
+  }
 }

@@ -1,6 +1,6 @@
 import tasks
 import server/scenarios { move_clock }
-import ./scenes { add_lab, add_partner, march, operator, with_server }
+import ./scenes { add_institution, add_lab, add_partner, march, operator, with_server }
 
 test "canceled time goes to the best ranked request, and not the oldest" with scenarios {
   with_server(() => {
@@ -66,5 +66,28 @@ test "a session that's canceled twice at once frees its time once" with scenario
     expect statuses.has(200) and statuses.has(409)
     expect asked.map(each => optics.latest(each).text_at("status"))
       == ["canceled", "booked", "waiting"]
+  })
+}
+
+test "a split doesn't decide a tie between institutions" with scenarios {
+  is_split = each(false, true)
+  with_server(() => {
+    olga = operator()
+    add_institution(olga, "north", 1)
+    optics = add_lab(olga, "north", "optics", shares: 4)
+    lasers = add_lab(olga, "north", "lasers", shares: 2)
+    (ions, traps) = (add_partner(olga, "south", "ions"), add_partner(olga, "west", "traps"))
+    _ = [optics.ask_for_hours(9, 0, 1), lasers.ask_for_hours(9, 1, 2), ions.ask_for_hours(9, 2, 4)]
+    held = traps.ask_for_hours(2, 9, 10)
+    _ = [lasers, ions, optics].map(lab => lab.ask_for_hours(2, 9, 10))
+
+    // This puts lasers, which has the oldest request, ahead of optics, which has the newest.
+    if is_split {
+      expect olga.post("{optics.path}/split", `{"name":"lenses","shares":3}`).status() == 201
+    }
+
+    _ = traps.cancel(held)
+    expect olga.get("/calendar").text_at("items.0.institution") == "north"
+    expect olga.get(optics.path).int_at("team.booked_minutes") == if is_split { 60 } else { 120 }
   })
 }
