@@ -34,6 +34,13 @@ pub fn hull(first: Span, others: [Span]) -> Span {
   whole
 }
 
+// Whether each of these ends before the next one starts, or as it does.
+pub spec fn are_in_order(spans: [Span]) -> Bool {
+  every later in 0..spans.size {
+    every earlier in 0..later { spans[earlier].end <= spans[later].start }
+  }
+}
+
 // Returns the parts of `range` that nothing in `taken` covers, in order. Those may overlap.
 pub fn gaps(range: Span, taken: [Span]) -> List<Span> {
   claim every gap in result { range.contains(gap) }
@@ -41,10 +48,13 @@ pub fn gaps(range: Span, taken: [Span]) -> List<Span> {
     every span in taken { not gap.overlaps(span) }
   }
 
+  claim are_in_order(result)
+
   var found = List<Span>(), from = range.start
   in_order = taken.sorted_by(span => span.start)
   for at, span in in_order {
     invariant every earlier in in_order[..at] { earlier.end <= from }
+    invariant are_in_order(found) and every gap in found { gap.end <= from }
 
     if between(from, min(span.start, range.end)) is some(gap) { found.push(gap) }
     from = max(from, span.end)
@@ -105,29 +115,79 @@ proof fn count_all(start: Int, from: Int, to: Int, taken: [Span]) {
 
 // The time that's still free, for handing out to one request after another.
 pub type FreeTime { gaps: List<Span> }
+  claim are_in_order(@gaps)
+
+pub spec fn FreeTime.is_free(self, slot: Span) -> Bool {
+  any gap in @gaps { gap.contains(slot) }
+}
+
+pub spec fn FreeTime.fits(self, window: Span, minutes: Int) -> Bool {
+  any gap in @gaps {
+    max(gap.start, window.start) + minutes <= min(gap.end, window.end)
+  }
+}
 
 pub fn FreeTime.new(range: Span, taken: [Span]) -> FreeTime {
+  claim every slot: Span {
+    if result.is_free(slot) {
+      range.contains(slot) and every span in taken { not slot.overlaps(span) }
+    }
+  }
+
   FreeTime { gaps: gaps(range, taken) }
 }
 
 pub fn FreeTime.has_room(self, window: Span, minutes: Int) -> Bool {
+  claim result == @fits(window, minutes)
+
   @first_slot(window, minutes) is not none
 }
 
 // Takes the earliest free slot of that length in the window, if there is one.
 pub fn FreeTime.take_slot(edit self, window: Span, minutes: Int) -> Span? {
+  claim (result is not none) == (old self).fits(window, minutes)
+  claim if result is some(slot) {
+    (old self).is_free(slot) and window.contains(slot) and slot.start + minutes == slot.end
+  }
+
+  // No time is handed out twice, and free time only shrinks.
+  claim every other: Span {
+    if @is_free(other) {
+      (old self).is_free(other) and if result is some(slot) { not other.overlaps(slot) }
+    }
+  }
+
+  claim every other: Span {
+    every length: Int {
+      if @fits(other, length) { (old self).fits(other, length) }
+    }
+  }
+
   (at, slot) = try @first_slot(window, minutes)
   gap = @gaps.remove(at)
   if between(slot.end, gap.end) is some(rest) { @gaps.insert(at, rest) }
   if between(gap.start, slot.start) is some(rest) { @gaps.insert(at, rest) }
+  prove every part in @gaps {
+    not part.overlaps(slot) and any whole in old @gaps { whole.contains(part) }
+  }
+
   slot
 }
 
 // Returns the slot, after the position of the gap that it's in.
 fn FreeTime.first_slot(self, window: Span, minutes: Int) -> (Size, Span)? {
   require minutes > 0
+  claim (result is not none) == @fits(window, minutes)
+  claim if result is some((at, slot)) {
+    at < @gaps.size
+      and @gaps[at].contains(slot)
+      and window.contains(slot)
+      and slot.start + minutes == slot.end
+  }
 
   for at in @gaps.partition_point(gap => gap.end <= window.start)..@gaps.size {
+    invariant every i in 0..at { max(@gaps[i].start, window.start) + minutes > @gaps[i].end }
+
     start = max(@gaps[at].start, window.start)
     if start + minutes > window.end { break }
     if start + minutes <= @gaps[at].end { return (at, Span { start, end: start + minutes }) }
