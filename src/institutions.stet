@@ -69,6 +69,22 @@ pub fn split(edit state: State, team: TeamId, name: Name, shares: Shares) {
   claim identical(state, State { ..old state, teams: state.teams })
   claim state.teams.sum_change(old state.teams, each => each.shares) == 0
 
+  // The shares go to a new team of the same institution, and no other team's change.
+  spec offshoot = TeamId { institution: team.institution, name }
+  claim if succeeds {
+    shares_of(state, team) == shares_of(old state, team) - shares
+      and shares_of(state, offshoot) == shares
+  }
+
+  claim every other: TeamId {
+    if fails or (other != team and other != offshoot) {
+      shares_of(state, other) == shares_of(old state, other)
+    }
+  }
+
+  // It's only refused if the name is taken, or the team would have no shares left.
+  claim succeeds == (shares_of(old state, offshoot) == 0 and shares < shares_of(old state, team))
+
   whole = error.found(state.teams.get(team))
   new_id = TeamId { institution: team.institution, name }
   if state.teams.has(new_id) { fail error.conflict("that team exists", code: "taken") }
@@ -78,3 +94,6 @@ pub fn split(edit state: State, team: TeamId, name: Name, shares: Shares) {
   state.teams.put(team, Team { shares: kept })
   state.teams.insert(new_id, Team { shares })
 }
+
+// This is 0 if there's no such team.
+spec fn shares_of(state: State, team: TeamId) -> Int { state.teams.row(team)?.shares else 0 }
