@@ -1,4 +1,6 @@
 // Decides whether a request that has no free time may take other teams' bookings, and which.
+part displacement_rules, proofs/displacement
+
 import ./fairness { Standing }
 import ./policy { Advantage, Policy }
 import ./spans { Span, hour }
@@ -13,14 +15,10 @@ pub fn is_protected(policy: Policy, slot: Span, now: Int) -> Bool {
 // the far advantage doubles each time the lead halves.
 fn needed_advantage(policy: Policy, lead: Int) -> Advantage {
   require lead >= policy.protected_hours * hour
+  claim result == margin(policy, lead)
 
   extra = policy.near_advantage_percent - policy.far_advantage_percent
   policy.far_advantage_percent + extra * policy.protected_hours * hour / lead
-}
-
-pub proof fn nearer_is_never_easier(policy: Policy, near: Int, far: Int) {
-  require policy.protected_hours * hour <= near <= far
-  claim needed_advantage(policy, near) >= needed_advantage(policy, far)
 }
 
 pub data Contender { institution: Str, institution_standing: Standing, team_standing: Standing }
@@ -73,47 +71,161 @@ pub data Bump { booking: Size, reason: Reason }
 
 pub data Plan { slot: Span, bumps: List<Bump> }
 
-// What has to be true of any booking that's displaced. It's outside the protected period, it has a
-// bump left, and its holder has had more for each share than the challenger will have with the
-// slot.
-spec fn is_fair(challenge: Challenge, bump: Bump) -> Bool {
-  held = challenge.held.get(bump.booking) else return false
-  sides = challenge.contests.get(held.contest) else return false
-  held.slot.start > challenge.now + challenge.policy.protected_hours * 60
-    and held.bumps + 1 <= challenge.policy.max_bumps
-    and (sides.challenger.use + challenge.minutes * full_weight) * sides.holder.shares
-      < sides.holder.use * sides.challenger.shares
-}
-
 // Finds the slot that displaces the fewest bookings, and the earliest of those.
 pub fn Challenge.best_plan(self) -> Plan? {
   claim if result is some(plan) {
     every bump in plan.bumps { is_fair(self, bump) }
   }
 
+  // The slot is what was asked for. Just the bookings in its way are bumped, each by the full
+  // margin.
+  claim if @is_in_order() and result is some(plan) {
+    @suits(plan.slot) and @may_clear(plan.slot) and @bumps_those_in_way(plan)
+  }
+
+  // If any slot may be cleared, then one is, and no other has fewer in its way or is as good and
+  // earlier.
+  claim every slot: Span {
+    if @is_in_order() and @suits(slot) and @may_clear(slot) {
+      result is some(plan) and @is_as_good(plan.slot, slot)
+    }
+  }
+
   var best: Plan? = none
-  for slot in @slots_to_try() {
-    first = @held.partition_point(held => held.slot.end <= slot.start)
-    end = @held.partition_point(held => held.slot.start < slot.end)
+  slots = @slots_to_try()
+  for at, slot in slots {
+    invariant if best is some(plan) {
+      every bump in plan.bumps { is_fair(self, bump) }
+    }
+
+    invariant if @is_in_order() and best is some(plan) {
+      slots[..at].has(plan.slot)
+        and @suits(plan.slot)
+        and @may_clear(plan.slot)
+        and @bumps_those_in_way(plan)
+        and plan.bumps.size == @count_in_way(plan.slot)
+    }
+
+    invariant every i in 0..at {
+      if @is_in_order() and @may_clear(slots[i]) {
+        best is some(plan) and @is_as_good(plan.slot, slots[i])
+      }
+    }
+
+    (first, end) = @in_way(slot)
     if best is some(plan) and plan.bumps.size <= end - first { continue }
+    proof if @is_in_order() { stakes_are_in_range(self, slot, first, end) }
     if @bump_all(first, end) is some(bumps) { best = Plan { slot, bumps } }
+  }
+
+  prove every slot: Span {
+    if @is_in_order() and @suits(slot) and @may_clear(slot) {
+      best is some(plan) and @is_as_good(plan.slot, slot)
+    }
+  } by {
+    prove every held in @held {
+      if held.slot.overlaps(slot) { @gives_way(held, 0) }
+    } by {
+      alone_is_easier(self, slot, held)
+    }
+
+    prove any tried in slots { @slides_to(slot, tried) }
+    prove every tried in slots {
+      if @slides_to(slot, tried) { @may_clear(tried) and @is_as_good(tried, slot) }
+    } by {
+      sliding_is_no_worse(self, slot, tried)
+    }
   }
 
   best
 }
 
+// The positions of the first booking that overlaps the slot, and of the one after the last.
+fn Challenge.in_way(self, slot: Span) -> (Size, Size) {
+  claim if @is_in_order() { @is_range_in_way(slot, result.0, result.1) }
+
+  first = @held.partition_point(held => held.slot.end <= slot.start)
+  (first, @held.partition_point(held => held.slot.start < slot.end))
+}
+
 // Sliding a slot earlier adds no booking to those it overlaps until it passes the end of one. So
 // it's enough to try the slots that start a stretch of movable time, or start as a booking ends.
 fn Challenge.slots_to_try(self) -> List<Span> {
-  fixed = @held.filter(held => @reason_to_bump(held, also_lost: 0) is none).map(held => held.slot)
-  var slots = List<Span>()
-  for gap in spans.gaps(@window, fixed + @outages) {
-    var start = gap.start, next = @held.partition_point(held => held.slot.end <= gap.start)
-    while start + @minutes <= gap.end {
-      slots.push(Span { start, end: start + @minutes })
-      start = (@held.get(next) else break).slot.end
-      next += 1
+  claim if @is_in_order() {
+    (every slot in result { @suits(slot) }) and are_rising(result)
+  }
+
+  claim every slot: Span {
+    if @is_in_order() and @is_movable(slot) {
+      any tried in result { @slides_to(slot, tried) }
     }
+  }
+
+  fixed = @held.filter(held => @reason_to_bump(held, also_lost: 0) is none).map(held => held.slot)
+  gaps = spans.gaps(@window, fixed + @outages)
+  prove every slot: Span {
+    if @is_movable(slot) {
+      any gap in gaps { gap.contains(slot) }
+    }
+  }
+
+  var slots = List<Span>()
+  for at, gap in gaps {
+    invariant if @is_in_order() {
+      (every slot in slots { @suits(slot) }) and are_rising(slots)
+    }
+
+    invariant if @is_in_order() {
+      every slot in slots { at > 0 and slot.end <= gaps[at - 1].end }
+    }
+
+    invariant every slot: Span {
+      every i in 0..at {
+        if @is_in_order() and @suits(slot) and gaps[i].contains(slot) {
+          any tried in slots { @slides_to(slot, tried) }
+        }
+      }
+    }
+
+    slots.append(@slots_in(gap))
+  }
+
+  slots
+}
+
+fn Challenge.slots_in(self, gap: Span) -> List<Span> {
+  claim if @is_in_order() {
+    are_rising(result)
+      and every slot in result { gap.contains(slot) and slot.start + @minutes == slot.end }
+  }
+
+  claim every slot: Span {
+    if @is_in_order() and @suits(slot) and gap.contains(slot) {
+      any tried in result { @slides_to(slot, tried) }
+    }
+  }
+
+  var slots = List<Span>()
+  var start = gap.start, next = @held.partition_point(held => held.slot.end <= gap.start)
+  while start + @minutes <= gap.end {
+    invariant if @is_in_order() {
+      gap.start <= start
+        and (every at, held in @held { (held.slot.end <= start) == (at < next) })
+        and are_rising(slots)
+        and every slot in slots {
+          gap.contains(slot) and slot.start + @minutes == slot.end and slot.start <= start
+        }
+    }
+
+    invariant every slot: Span {
+      if @is_in_order() and gap.start <= slot.start < start {
+        any tried in slots { @slides_to(slot, tried) }
+      }
+    }
+
+    slots.push(Span { start, end: start + @minutes })
+    start = (@held.get(next) else break).slot.end
+    next += 1
   }
 
   slots
@@ -125,11 +237,34 @@ fn Challenge.bump_all(self, first: Size, end: Size) -> List<Bump>? {
     every bump in bumps { is_fair(self, bump) }
   }
 
+  claim if result is some(bumps) {
+    bumps.size == end - first and every at, bump in bumps { bump.booking == first + at }
+  }
+
+  claim (result is not none) == every at in first..end {
+    @gives_way(
+      @held[at],
+      stake_of(@held[first..end], @held[at].contest) - @held[at].counted_minutes,
+    )
+  }
+
+  in_way = @held[first..end]
   var at_stake = List.filled(@contests.size, 0)
-  for held in @held[first..end] { at_stake[held.contest] += held.counted_minutes }
+  for at, held in in_way {
+    invariant at_stake.size == @contests.size
+    invariant every contest, minutes in at_stake { minutes == stake_of(in_way[..at], contest) }
+
+    at_stake[held.contest] += held.counted_minutes
+  }
 
   var bumps = List<Bump>()
   for booking in first..end {
+    invariant bumps.size == booking - first
+      and every at, bump in bumps { bump.booking == first + at and is_fair(self, bump) }
+    invariant every at in first..booking {
+      @gives_way(@held[at], stake_of(in_way, @held[at].contest) - @held[at].counted_minutes)
+    }
+
     held = @held[booking]
     reason = try @reason_to_bump(held, also_lost: at_stake[held.contest] - held.counted_minutes)
     bumps.push(Bump { booking, reason })
@@ -141,6 +276,8 @@ fn Challenge.bump_all(self, first: Size, end: Size) -> List<Bump>? {
 // `also_lost` is the minutes that the same rival would lose along with this booking. They don't
 // count against it, or it could lose several bookings and at once be able to take one back.
 fn Challenge.reason_to_bump(self, held: Held, also_lost: Size) -> Reason? {
+  claim (result is not none) == @gives_way(held, also_lost)
+
   var sides = @contests[held.contest]
 
   // The last bump is kept for other institutions. Otherwise an institution could split a team, and

@@ -41,6 +41,10 @@ pub spec fn are_in_order(spans: [Span]) -> Bool {
   }
 }
 
+pub spec fn is_clear(slot: Span, taken: [Span]) -> Bool {
+  every span in taken { not slot.overlaps(span) }
+}
+
 // Returns the parts of `range` that nothing in `taken` covers, in order. Those may overlap.
 pub fn gaps(range: Span, taken: [Span]) -> List<Span> {
   claim every gap in result { range.contains(gap) }
@@ -50,11 +54,23 @@ pub fn gaps(range: Span, taken: [Span]) -> List<Span> {
 
   claim are_in_order(result)
 
+  // No free time is missed, or cut in two.
+  claim every slot: Span {
+    if range.contains(slot) and is_clear(slot, taken) {
+      any gap in result { gap.contains(slot) }
+    }
+  }
+
   var found = List<Span>(), from = range.start
   in_order = taken.sorted_by(span => span.start)
   for at, span in in_order {
     invariant every earlier in in_order[..at] { earlier.end <= from }
     invariant are_in_order(found) and every gap in found { gap.end <= from }
+    invariant every slot: Span {
+      if range.contains(slot) and is_clear(slot, taken) and slot.start < from {
+        any gap in found { gap.contains(slot) }
+      }
+    }
 
     if between(from, min(span.start, range.end)) is some(gap) { found.push(gap) }
     from = max(from, span.end)
@@ -129,9 +145,7 @@ pub spec fn FreeTime.fits(self, window: Span, minutes: Int) -> Bool {
 
 pub fn FreeTime.new(range: Span, taken: [Span]) -> FreeTime {
   claim every slot: Span {
-    if result.is_free(slot) {
-      range.contains(slot) and every span in taken { not slot.overlaps(span) }
-    }
+    if result.is_free(slot) { range.contains(slot) and is_clear(slot, taken) }
   }
 
   FreeTime { gaps: gaps(range, taken) }

@@ -1,0 +1,108 @@
+// README.md's rules on displacement, in the terms that the claims use. None of this runs.
+part of displacement
+
+// What has to be true of any booking that's displaced. It's outside the protected period, it has a
+// bump left, and its holder has had more for each share than the challenger will have with the
+// slot.
+spec fn is_fair(challenge: Challenge, bump: Bump) -> Bool {
+  held = challenge.held.get(bump.booking) else return false
+  sides = challenge.contests.get(held.contest) else return false
+  held.slot.start > challenge.now + challenge.policy.protected_hours * 60
+    and held.bumps + 1 <= challenge.policy.max_bumps
+    and (sides.challenger.use + challenge.minutes * full_weight) * sides.holder.shares
+      < sides.holder.use * sides.challenger.shares
+}
+
+// The percentage that's needed against a booking that's `lead` minutes away.
+pub spec fn margin(policy: Policy, lead: Int) -> Int {
+  (near, far) = (policy.near_advantage_percent, policy.far_advantage_percent)
+  far + (near - far) * policy.protected_hours * 60 / max(lead, 1)
+}
+
+// This follows from no two bookings overlapping.
+pub spec fn Challenge.is_in_order(self) -> Bool {
+  every later in 0..@held.size {
+    every earlier in 0..later { @held[earlier].slot.end <= @held[later].slot.start }
+  }
+}
+
+// Whether the slot is what was asked for, and is clear of outages.
+pub spec fn Challenge.suits(self, slot: Span) -> Bool {
+  @window.contains(slot) and slot.start + @minutes == slot.end and spans.is_clear(slot, @outages)
+}
+
+// Whether a booking may be displaced, if its holder would also lose that many other minutes.
+pub spec fn Challenge.gives_way(self, held: Held, also_lost: Int) -> Bool {
+  sides = @contests.get(held.contest) else return false
+  lead = held.slot.start - @now
+  lead > @policy.protected_hours * 60
+    and @policy.max_bumps - held.bumps >= (if sides.is_internal { 2 } else { 1 })
+    and (sides.holder.use - also_lost * full_weight) * sides.challenger.shares * 100
+      >= (sides.challenger.use + @minutes * full_weight) * sides.holder.shares
+        * margin(@policy, lead)
+}
+
+// The minutes that one rival would lose to this slot.
+spec fn Challenge.at_stake(self, slot: Span, contest: Int) -> Int {
+  @held.sum(held => if held.slot.overlaps(slot) and held.contest == contest {
+    held.counted_minutes
+  } else {
+    0
+  })
+}
+
+spec fn Challenge.also_lost(self, slot: Span, held: Held) -> Int {
+  @at_stake(slot, held.contest) - held.counted_minutes
+}
+
+pub spec fn Challenge.may_clear(self, slot: Span) -> Bool {
+  every held in @held {
+    if held.slot.overlaps(slot) { @gives_way(held, @also_lost(slot, held)) }
+  }
+}
+
+// Whether the plan bumps each booking that's in its way once, and no others.
+pub spec fn Challenge.bumps_those_in_way(self, plan: Plan) -> Bool {
+  first = plan.bumps.first()?.booking else 0
+  first + plan.bumps.size <= @held.size
+    and (every at, bump in plan.bumps { bump.booking == first + at })
+    and every at, held in @held {
+      held.slot.overlaps(plan.slot) == (first <= at < first + plan.bumps.size)
+    }
+}
+
+spec fn Challenge.count_in_way(self, slot: Span) -> Int {
+  @held.count(held => held.slot.overlaps(slot))
+}
+
+// Whether the slot has fewer bookings in its way, or has as many and is no later.
+spec fn Challenge.is_as_good(self, slot: Span, other: Span) -> Bool {
+  @count_in_way(slot) < @count_in_way(other)
+    or (@count_in_way(slot) == @count_in_way(other) and slot.start <= other.start)
+}
+
+pub proof fn nearer_is_never_easier(policy: Policy, near: Int, far: Int) {
+  require policy.protected_hours * hour <= near <= far
+  claim needed_advantage(policy, near) >= needed_advantage(policy, far)
+}
+
+// Whoever can displace a booking now could have done so at any earlier time, on the same standings.
+pub proof fn waiting_never_helps(challenge: Challenge, earlier: Int) {
+  require challenge.is_in_order() and earlier <= challenge.now
+
+  spec sooner = Challenge { ..challenge, now: earlier }
+  claim if challenge.best_plan() returns some(_) and sooner.best_plan() returns plan {
+    plan is not none
+  }
+
+  if challenge.best_plan() returns some(plan) {
+    prove every held in challenge.held {
+      if held.slot.overlaps(plan.slot) {
+        margin(challenge.policy, held.slot.start - earlier)
+          <= margin(challenge.policy, held.slot.start - challenge.now)
+      }
+    }
+
+    prove sooner.may_clear(plan.slot)
+  }
+}
