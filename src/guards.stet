@@ -1,9 +1,13 @@
 // The rules that every change has to pass, whichever route made it. A change that breaks one saves
 // nothing. They don't call the scheduler, so that a slip there can't be in its check too.
 import server/saved_state { Tx }
+import ./displacement { Contest }
+import ./fairness { Standing }
+import ./policy { Policy }
 import ./spans { Span, day }
-import ./state { Outage, Session, State, operator_role }
+import ./state { Displacement, Outage, Session, State, TeamId, operator_role }
 import ./times { minute_of }
+import ./usage { full_weight, institution_standing, team_standing }
 
 pub fn guard_authority(before: State, after: State, edit tx: Tx) {
   by_operator = tx.role >= operator_role
@@ -107,6 +111,98 @@ pub fn guard_bumps(before: State, after: State, edit tx: Tx) {
 fn lost_slot(was: Session?, is_now: Session?) -> Span? {
   slot = try (try was).slot()
   if is_now?.status == :booked(slot) or is_now?.status == :canceled { none } else { slot }
+}
+
+pub fn guard_contests(before: State, after: State, edit tx: Tx) {
+  now = minute_of(tx.now)
+  tx.guard_rule(
+    "a booking is only lost to a group that's worse served, by the margin",
+    after.sessions.all_changes(before.sessions, (_, was, is_now) => {
+      (holder, slot) = (was?.team else return true, lost_slot(was, is_now) else return true)
+      newcomers(before, after, slot).any(winner => {
+        is_won(
+          contest_between(before, winner, holder, now),
+          percent_needed(before.policy, slot, now),
+        )
+      })
+    }),
+  )
+
+  tx.guard_rule(
+    "the notice of a bump gives the true reason",
+    after.notices.all_changes(before.notices, ((team, _), _, added) => {
+      notice = added else return true
+      :bumped(bump) = notice.event else return true
+      was = before.sessions.get(notice.session)
+      was?.team == team
+        and lost_slot(was, after.sessions.get(notice.session)) == bump.from
+        and newcomers(before, after, bump.from)
+          .any(winner => is_explained(before, bump, winner, team, now))
+    }),
+  )
+
+  tx.guard_rule(
+    "only a team's researchers displace others in its name",
+    after.notices.all_changes(before.notices, (_, _, notice) => {
+      if notice?.event is some(:bumped(bump)) {
+        before.researchers.has((bump.by, tx.user_id))
+      } else {
+        true
+      }
+    }),
+  )
+}
+
+// The sessions that this change booked in some of the slot, and that had no booking before.
+fn newcomers(before: State, after: State, slot: Span) -> List<Session> {
+  after.bookings_in(slot)
+    .filter(booking => before.sessions.get(booking.id)?.slot() is none)
+    .map(booking => booking.session)
+}
+
+// The standings before the change, where the winner's counts the time that it won.
+fn contest_between(before: State, winner: Session, holder: TeamId, now: Int) -> Contest {
+  is_internal = winner.team.institution == holder.institution
+  var challenger = standing_of(before, winner.team, is_internal, now)
+  challenger.use += winner.minutes * full_weight
+  Contest { is_internal, challenger, holder: standing_of(before, holder, is_internal, now) }
+}
+
+fn standing_of(state: State, team: TeamId, is_internal: Bool, now: Int) -> Standing {
+  if is_internal {
+    team_standing(state, team, now)
+  } else {
+    institution_standing(state, team.institution, now)
+  }
+}
+
+fn percent_needed(policy: Policy, slot: Span, now: Int) -> Int {
+  (near, far) = (policy.near_advantage_percent, policy.far_advantage_percent)
+  far + (near - far) * policy.protected_hours * 60 / max(slot.start - now, 1)
+}
+
+fn is_won(sides: Contest, percent: Int) -> Bool {
+  i128(sides.holder.use) * sides.challenger.shares * 100
+    >= i128(sides.challenger.use) * sides.holder.shares * percent
+}
+
+// The notice may give less use for the holder, since it leaves out the other bookings that were
+// lost.
+fn is_explained(
+  before: State,
+  bump: Displacement,
+  winner: Session,
+  holder: TeamId,
+  now: Int,
+) -> Bool {
+  (told, real) = (bump.reason.contest, contest_between(before, winner, holder, now))
+  bump.by == winner.team
+    and told.is_internal == real.is_internal
+    and told.challenger == real.challenger
+    and told.holder.shares == real.holder.shares
+    and told.holder.use <= real.holder.use
+    and bump.reason.needed == percent_needed(before.policy, bump.from, now)
+    and is_won(told, bump.reason.needed)
 }
 
 pub fn guard_outages(before: State, after: State, edit tx: Tx) {

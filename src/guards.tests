@@ -1,11 +1,11 @@
 // These tests break each rule in `State.rules` on purpose. The routes never do, so nothing else
 // would notice if a rule were weakened or removed.
-import ./displacement { Contest, Reason }
-import ./fairness { Standing }
-import ./state { Displacement, Notice, Institution, Seat, Session, Status, Team, TeamId }
+import ./displacement { Reason }
+import ./state { Notice, Institution, Seat, Status, Team }
 import ./usage { save_session }
 
 const optics = TeamId { institution: "north", name: "optics" }
+const ions = TeamId { institution: "south", name: "ions" }
 const seat = Seat { since: Moment.epoch() }
 
 // An hour's booking for optics. The rules run at minute 0.
@@ -20,13 +20,19 @@ fn booked_at(start: Int) -> Session {
   }
 }
 
-// Mia manages north, and Ann is in its team, which has three bookings.
+// Mia manages north, and Ann is in its team, which has three bookings. Bo and Olga are in south's
+// team, which is waiting for one.
 fn example_state() -> State {
   var state = State {}
   state.institutions.put("north", Institution { shares: 1 })
   state.teams.put(optics, Team { shares: 1 })
   state.managers.put(("north", "mia"), seat)
   state.researchers.put((optics, "ann"), seat)
+  state.institutions.put("south", Institution { shares: 1 })
+  state.teams.put(ions, Team { shares: 1 })
+  state.researchers.put((ions, "bo"), seat)
+  state.researchers.put((ions, "olga"), seat)
+  save_session(edit state, "wish", Session { ..booked_at(0), team: ions, status: :waiting })
   save_session(edit state, "far", booked_at(10_000))
   save_session(edit state, "near", booked_at(48 * 60))
   save_session(edit state, "worn", Session { ..booked_at(20_000), bumps: 3 })
@@ -36,7 +42,10 @@ fn example_state() -> State {
 // Returns the rule that this edit of the example breaks, or "" if it breaks none. Olga is an
 // operator.
 fn broken_rule(who: Str, make_edit: fn(edit State)) -> Text {
-  before = example_state()
+  broken_rule_from(example_state(), who, make_edit)
+}
+
+fn broken_rule_from(before: State, who: Str, make_edit: fn(edit State)) -> Text {
   role = if who == "olga" { operator_role } else { 0 }
   var after = copy before, tx = saved_state.fake_tx(who, Moment.epoch(), role)
   make_edit(edit after)
@@ -58,8 +67,8 @@ test "only an operator changes an institution's shares or managers" {
 }
 
 test "there are at most 100 institutions" {
-  expect broken_rule("olga", state => add_institutions(edit state, 99)) == ""
-  expect broken_rule("olga", state => add_institutions(edit state, 100)).contains("too many")
+  expect broken_rule("olga", state => add_institutions(edit state, 98)) == ""
+  expect broken_rule("olga", state => add_institutions(edit state, 99)).contains("too many")
 }
 
 fn add_teams(edit state: State, institution: Str, count: Int) {
@@ -125,17 +134,33 @@ fn move(edit state: State, id: Str, bumps: Size) {
   save_session(edit state, id, Session { ..booked_at(50_000), bumps })
 }
 
-fn bump(edit state: State, id: Str) {
+// Gives the start of a booking to the request that's waiting, and returns the true account of that.
+fn take_over(edit state: State, id: Str, minutes: Int = 60) -> Displacement {
   session = state.session(id)
+  from = session.slot() else panic("it's booked")
   move(edit state, id, session.bumps + 1)
-  standing = Standing { use: 1, shares: 1 }
-  reason = Reason {
-    contest: Contest { is_internal: false, challenger: standing, holder: standing },
-    needed: 101,
+  status: Status = :booked(Span { start: from.start, end: from.start + minutes })
+  save_session(edit state, "wish", Session { ..state.session("wish"), minutes, status })
+  contest = Contest {
+    is_internal: false,
+    challenger: Standing { use: minutes * full_weight, shares: 1 },
+    holder: Standing { use: 180 * full_weight, shares: 1 },
   }
 
-  event = Displacement { from: session.window, by: optics, reason }
-  state.notices.insert((optics, 1), Notice { session: id, at: 0, event: :bumped(event) })
+  Displacement {
+    from,
+    by: ions,
+    reason: Reason { contest, needed: 110 + 290 * 2_880 / from.start },
+  }
+}
+
+fn tell(edit state: State, id: Str, take account: Displacement, team: TeamId = optics) {
+  state.notices.insert((team, 1), Notice { session: id, at: 0, event: :bumped(account) })
+}
+
+fn bump(edit state: State, id: Str, minutes: Int = 60) {
+  account = take_over(edit state, id, minutes)
+  tell(edit state, id, account)
 }
 
 test "a session inside the protected period isn't displaced, though its team may cancel it" {
@@ -148,6 +173,69 @@ test "every bump is counted and explained, and none is over the limit" {
   expect broken_rule("olga", state => move(edit state, "far", bumps: 0)).contains("counted")
   expect broken_rule("olga", state => bump(edit state, "worn")).contains("over the limit")
   expect broken_rule("olga", state => move(edit state, "far", bumps: 1)).contains("told")
+}
+
+// North has had 180 minutes, and this far ahead that has to be 193% of what south wins.
+test "a booking is only lost to a group that's worse served, by the margin" {
+  expect broken_rule("bo", state => bump(edit state, "far", minutes: 93)) == ""
+  expect broken_rule("bo", state => bump(edit state, "far", minutes: each(94, 180, 500)))
+    .contains("margin")
+}
+
+test "a booking is only lost to a request that needs its time" {
+  rule = broken_rule("bo", state => {
+    bump(edit state, "far")
+    save_session(edit state, "wish", Session { ..booked_at(each(9_940, 10_060)), team: ions })
+  })
+
+  expect rule.contains("only lost to")
+}
+
+test "another institution's team is judged by its institution's standing" {
+  fresh = TeamId { institution: "south", name: "fresh" }
+  var before = example_state()
+  before.teams.put(fresh, Team { shares: 1_000 })
+  before.researchers.put((fresh, "bo"), seat)
+  save_session(edit before, "used", Session { ..booked_at(30_000), team: ions })
+  save_session(edit before, "wish", Session { ..before.session("wish"), team: fresh })
+  expect broken_rule_from(before, "bo", state => bump(edit state, "far")).contains("margin")
+}
+
+type Lie =
+  | slot
+  | winner
+  | kind
+  | their_use
+  | your_use
+  | your_shares
+  | too_little_use
+  | margin
+  | team
+
+test "the notice of a bump gives the true reason" {
+  rule = broken_rule("bo", state => {
+    var account = take_over(edit state, "far"), team = optics
+    match each(Lie.all) {
+      :slot => account.from.end += 1
+      :winner => account.by = optics
+      :kind => account.reason.contest.is_internal = true
+      :their_use => account.reason.contest.challenger.use -= 1
+      :your_use => account.reason.contest.holder.use += 1
+      :your_shares => account.reason.contest.holder.shares += 1
+      :too_little_use => account.reason.contest.holder.use = 0
+      :margin => account.reason.needed -= 1
+      :team => team = ions
+    }
+
+    tell(edit state, "far", account, team)
+  })
+
+  expect rule.contains("true reason")
+}
+
+test "only a team's researchers displace others in its name" {
+  expect broken_rule(each("ann", "mia"), state => bump(edit state, "far"))
+    .contains("displace others")
 }
 
 fn add_outage(edit state: State, start: Int) {

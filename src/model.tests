@@ -11,7 +11,11 @@ pub data Request {
   start: Int? = none,
   is_canceled: Bool = false,
   bumps: Int = 0,
+  last_reason: Why? = none,
 }
+
+// Each side is its use and its shares.
+pub data Why { holder: (Int, Int), challenger: (Int, Int), needed: Int }
 
 // `next` is the first block that hasn't begun, and it's a minute away. An outage is a first block
 // and the one after its last.
@@ -98,12 +102,13 @@ fn Model.free_start(self, request: Request) -> Int? {
 // How many minutes away a block is.
 pub fn Model.lead(self, block: Int) -> Int { block * @block_minutes - @now() }
 
-fn Model.may_bump(self, request: Request, victim: Size, victims: [Size]) -> Bool {
+// Returns none if the victim may not be bumped.
+fn Model.why_bump(self, request: Request, victim: Size, victims: [Size]) -> Why? {
   held = @requests[victim]
   (lead, protected) = (@lead(held.start else panic("it's booked")), @policy.protected_hours * 60)
   is_sibling = @institution_of[held.team] == @institution_of[request.team]
   bumps_left = @policy.max_bumps - held.bumps
-  if lead <= protected or bumps_left < if is_sibling { 2 } else { 1 } { return false }
+  if lead <= protected or bumps_left < if is_sibling { 2 } else { 1 } { return none }
 
   var without = copy self
   for other in victims {
@@ -114,18 +119,23 @@ fn Model.may_bump(self, request: Request, victim: Size, victims: [Size]) -> Bool
   (our_use, our_shares) = @standing(request.team, against: held.team)
   (near, far) = (@policy.near_advantage_percent, @policy.far_advantage_percent)
   needed = far + (near - far) * protected / lead
-  their_use * our_shares * 100
-    >= (our_use + request.length * @block_minutes * 65_536) * their_shares * needed
+  with_slot = our_use + request.length * @block_minutes * 65_536
+  if their_use * our_shares * 100 < with_slot * their_shares * needed { return none }
+  Why { holder: (their_use, their_shares), challenger: (with_slot, our_shares), needed }
 }
 
 pub fn Model.place(edit self, at: Size) {
   request = copy @requests[at]
   (start, victims) = @options(request)
       .sorted_by(((start, victims)) => (victims.size, start))
-      .first_where(((_, victims)) => victims.all(victim => @may_bump(request, victim, victims)))
+      .first_where(
+        ((_, victims)) => victims.all(victim => @why_bump(request, victim, victims) is not none)
+      )
     else return
 
-  for victim in victims {
+  reasons = victims.map(victim => @why_bump(request, victim, victims))
+  for number, victim in victims {
+    @requests[victim].last_reason = reasons[number]
     @requests[victim].start = none
     @requests[victim].bumps += 1
   }

@@ -4,7 +4,7 @@ import random
 import server/saved_state
 import ./fairness { Standing }
 import ./institutions
-import ./model { Model, Request }
+import ./model { Model, Request, Why }
 import ./policy { Policy }
 import ./state { Institution, Seat, Team, operator_role }
 
@@ -191,11 +191,23 @@ fn Both.take_step(edit self, edit rng: random.Rng) {
   @model.settle()
 }
 
+fn Both.last_reason(self, id: Str) -> Why? {
+  notice = try @state.notices.all_with_key(it => it.bumped_session, id).values().last()
+  :bumped(bump) = notice.event else return none
+  Contest { holder, challenger, .. } = bump.reason.contest
+  Why {
+    holder: (holder.use, holder.shares),
+    challenger: (challenger.use, challenger.shares),
+    needed: bump.reason.needed,
+  }
+}
+
 fn Both.compare(self) {
   for at, request in @model.requests {
     session = @state.session(session_id(at))
     expect session.slot() == request.start.map(start => @blocks(start, start + request.length))
     expect session.bumps == request.bumps
+    expect @last_reason(session_id(at)) == request.last_reason
     expect session.counted_minutes() == @model.working_minutes(request)
   }
 

@@ -231,6 +231,7 @@ pub State is saved_state.Stored {
     guards.guard_authority(before, after, edit tx)
     guards.guard_bookings(before, after, edit tx)
     guards.guard_bumps(before, after, edit tx)
+    guards.guard_contests(before, after, edit tx)
     guards.guard_outages(before, after, edit tx)
     guards.guard_use(before, after, edit tx)
     guards.guard_quotas(before, after, edit tx)
