@@ -73,31 +73,29 @@ fn is_alone(state: State, slot: Span) -> Bool {
     and previous.all(session => session.slot() is some(span) and span.end <= slot.start)
 }
 
-pub fn guard_bumps(before: State, after: State, edit tx: Tx) {
-  protected_until = tx.now + 1h * before.policy.protected_hours
-  tx.guard_rule(
-    "a session inside the protected period isn't displaced",
-    after.sessions.all_changes(before.sessions, (_, was, is_now) => {
-      if lost_slot(was, is_now) is some(slot) {
-        Moment.from_seconds(slot.start * 60) > protected_until
-      } else {
-        true
-      }
-    }),
-  )
+pub fn spares_protected(before: State, after: State, now: Moment) -> Bool {
+  protected_until = now + 1h * before.policy.protected_hours
+  after.sessions.all_changes(before.sessions, (_, was, is_now) => {
+    if lost_slot(was, is_now) is some(slot) {
+      Moment.from_seconds(slot.start * 60) > protected_until
+    } else {
+      true
+    }
+  })
+}
 
-  tx.guard_rule(
-    "every bump is counted, and none is over the limit",
-    after.sessions.all_changes(before.sessions, (_, was, is_now) => {
-      (earlier, bumps) = (was?.bumps else 0, is_now?.bumps else 0)
-      if lost_slot(was, is_now) is none {
-        bumps == earlier
-      } else {
-        bumps == earlier + 1 <= before.policy.max_bumps
-      }
-    }),
-  )
+pub fn counts_bumps(before: State, after: State) -> Bool {
+  after.sessions.all_changes(before.sessions, (_, was, is_now) => {
+    (earlier, bumps) = (was?.bumps else 0, is_now?.bumps else 0)
+    if lost_slot(was, is_now) is none {
+      bumps == earlier
+    } else {
+      bumps == earlier + 1 <= before.policy.max_bumps
+    }
+  })
+}
 
+pub fn guard_notices(before: State, after: State, edit tx: Tx) {
   tx.guard_rule(
     "a team is told of every bump",
     after.notices.all_old_rows(before.notices, _ => false)

@@ -1,5 +1,9 @@
 // Decides when each requested session runs. `now` is always the current minute, which has already
 // begun, so the first that can be booked is the one after it.
+import ./calendar_rules {
+  has_no_overlap, has_same_setting, is_bumped, is_kept_or_booked, is_same_request, is_unbooked,
+  is_up, may_be_bumped, slot_of,
+}
 import ./displacement { Challenge, Contender, Contest, Held, Reason }
 import ./spans { FreeTime, Span }
 import ./state {
@@ -10,6 +14,8 @@ import ./usage { institution_standing, save_session, team_standing }
 import ./waiting_list { WaitingList, Wish }
 
 pub fn add(edit state: State, id: Str, take session: Session, now: Int) {
+  require not state.sessions.has(id)
+
   save_session(edit state, id, session)
   place(edit state, id, now)
 }
@@ -18,6 +24,13 @@ pub fn add(edit state: State, id: Str, take session: Session, now: Int) {
 // other bookings if it may, and otherwise goes on waiting.
 pub fn place(edit state: State, id: Str, now: Int) {
   require state.session(id).status is :waiting and state.session(id).is_open(now)
+  claim has_same_setting(old state, state)
+  claim if has_no_overlap(old state) { has_no_overlap(state) }
+  claim every other: Text {
+    if has_no_overlap(old state) {
+      is_kept_or_booked(old state, state, other) or is_bumped(old state, state, other, now)
+    }
+  }
 
   session = state.session(id)
   window = Span { start: max(session.window.start, now + 1), end: session.window.end }
@@ -26,18 +39,75 @@ pub fn place(edit state: State, id: Str, now: Int) {
     return set_status(edit state, id, :booked(slot))
   }
 
-  bookings = state.bookings_in(window)
-  plan = challenge_by(state, session, window, bookings, now).best_plan() else return
-  for bump in plan.bumps {
-    displace(edit state, bookings[bump.booking], session.team, bump.reason, now)
-  }
-
-  set_status(edit state, id, :booked(plan.slot))
+  Takeover { slot, victims } = find_takeover(state, session, window, now) else return
+  displace_all(edit state, victims, session.team, now)
+  prove if has_no_overlap(old state) { is_unbooked(state, slot) and has_no_overlap(state) }
+  set_status(edit state, id, :booked(slot))
+  prove if has_no_overlap(old state) { has_no_overlap(state) }
+  prove slot_of(state, id) == slot
 
   // Those that were bumped may only take free time, so that one request can't set off a chain.
-  bumped = plan.bumps.map(bump => bookings[bump.booking])
-  freed = spans.hull(plan.slot, bumped.map(booking => booking.slot))
-  offer(edit state, freed, now, bumped: bumped.map(booking => booking.id))
+  freed = spans.hull(slot, victims.map(victim => victim.booking.slot))
+  offer(edit state, freed, now, bumped: victims.map(victim => victim.booking.id))
+}
+
+data Victim { booking: Booking, reason: Reason }
+data Takeover { slot: Span, victims: List<Victim> }
+
+spec fn is_victim(victims: [Victim], id: Text) -> Bool {
+  any victim in victims { victim.booking.id == id }
+}
+
+fn find_takeover(state: State, session: Session, window: Span, now: Int) -> Takeover? {
+  claim if has_no_overlap(state) and result is some(found) {
+    is_up(state, found.slot)
+      and (every victim in found.victims {
+        state.sessions.row(victim.booking.id) == victim.booking.session
+          and victim.booking.session.status == :booked(victim.booking.slot)
+          and victim.booking.slot.overlaps(found.slot)
+          and may_be_bumped(state, victim.booking.session, now)
+      })
+      and every id: Text {
+        if slot_of(state, id) is some(slot) and slot.overlaps(found.slot) {
+          is_victim(found.victims, id)
+        }
+      }
+  }
+
+  bookings = state.bookings_in(window)
+  challenge = challenge_by(state, session, window, bookings, now)
+  prove if has_no_overlap(state) { challenge.is_in_order() }
+  plan = try challenge.best_plan()
+  victims = plan.bumps.map(bump => Victim { booking: bookings[bump.booking], reason: bump.reason })
+  prove every at, booking in bookings {
+    if has_no_overlap(state) and booking.slot.overlaps(plan.slot) { is_victim(victims, booking.id) }
+  } by {
+    prove victims[at - plan.bumps[0].booking].booking == booking
+  }
+
+  Takeover { slot: plan.slot, victims }
+}
+
+fn displace_all(edit state: State, victims: [Victim], by: TeamId, now: Int) {
+  claim has_same_setting(old state, state)
+  claim every id: Text { is_displaced_if_listed(old state, state, victims, id) }
+
+  for at, victim in victims {
+    invariant has_same_setting(old state, state)
+    invariant every id: Text { is_displaced_if_listed(old state, state, victims[..at], id) }
+
+    displace(edit state, victim.booking, by, victim.reason, now)
+  }
+}
+
+spec fn is_displaced_if_listed(before: State, after: State, victims: [Victim], id: Text) -> Bool {
+  if not is_victim(victims, id) { return after.sessions.row(id) == before.sessions.row(id) }
+  is_now = after.sessions.row(id) else return false
+  is_now.status is :waiting and any victim in victims {
+    victim.booking.id == id
+      and is_same_request(victim.booking.session, is_now)
+      and is_now.bumps == victim.booking.session.bumps + 1
+  }
 }
 
 fn displace(edit state: State, booking: Booking, by: TeamId, reason: Reason, now: Int) {
@@ -59,9 +129,27 @@ fn challenge_by(
   bookings: [Booking],
   now: Int,
 ) -> Challenge {
+  claim result.policy == state.policy
+    and result.now == now
+    and result.window == window
+    and result.minutes == session.minutes
+  claim every slot: Span {
+    if window.contains(slot) and spans.is_clear(slot, result.outages) { is_up(state, slot) }
+  }
+
+  claim result.held.size == bookings.size
+  claim every at, held in result.held {
+    held.slot == bookings[at].slot and held.bumps == bookings[at].session.bumps
+  }
+
   challenger = contender(state, session.team, now)
   var held = List<Held>(), contests = List<Contest>(), positions = Map<TeamId, Size>()
-  for booking in bookings {
+  for done, booking in bookings {
+    invariant held.size == done
+    invariant every at, each in held {
+      each.slot == bookings[at].slot and each.bumps == bookings[at].session.bumps
+    }
+
     // Another institution is one rival, whichever of its teams holds the booking.
     holder = booking.session.team
     rival = if holder.institution == session.team.institution {
@@ -97,6 +185,14 @@ fn contender(state: State, team: TeamId, now: Int) -> Contender {
 
 pub fn cancel(edit state: State, id: Str, now: Int) {
   require state.session(id).is_open(now)
+  claim has_same_setting(old state, state)
+  claim if has_no_overlap(old state) { has_no_overlap(state) }
+  claim every other: Text { other == id or is_kept_or_booked(old state, state, other) }
+  claim (old state).sessions.row(id) is some(was)
+    and state.sessions.row(id) is some(is_now)
+    and is_now.status is :canceled
+    and is_same_request(was, is_now)
+    and is_now.bumps == was.bumps
 
   freed = state.session(id).slot()
   set_status(edit state, id, :canceled)
@@ -105,6 +201,10 @@ pub fn cancel(edit state: State, id: Str, now: Int) {
 
 // Records or corrects an outage, or withdraws it if `outage` is none. No booking is moved.
 pub fn set_outage(edit state: State, id: Str, outage: Outage?, now: Int) {
+  claim state.policy == old state.policy
+  claim if has_no_overlap(old state) { has_no_overlap(state) }
+  claim every other: Text { is_unmoved(old state, state, other) }
+
   earlier = state.outages.get(id)
   if outage is some(row) {
     state.outages.put(id, row)
@@ -119,8 +219,26 @@ pub fn set_outage(edit state: State, id: Str, outage: Outage?, now: Int) {
   }
 }
 
+spec fn is_unmoved(before: State, after: State, id: Text) -> Bool {
+  was = before.sessions.row(id) else return after.sessions.row(id) is none
+  is_now = after.sessions.row(id) else return false
+  is_same_request(was, is_now)
+    and is_now.bumps == was.bumps
+    and (is_now.status == was.status or (was.status is :waiting and is_now.status is :booked(_)))
+}
+
 fn recount_lost(edit state: State, range: Span, now: Int) {
+  claim has_same_setting(old state, state)
+  claim every id: Text {
+    is_unmoved(old state, state, id) and slot_of(state, id) == slot_of(old state, id)
+  }
+
   for booking in state.bookings_in(range) {
+    invariant has_same_setting(old state, state)
+    invariant every id: Text {
+      is_unmoved(old state, state, id) and slot_of(state, id) == slot_of(old state, id)
+    }
+
     Booking { id, slot, session } = booking
     lost_minutes = spans.covered_minutes(slot, state.outages_in(slot))
     if lost_minutes == session.lost_minutes { continue }
@@ -135,6 +253,8 @@ fn set_status(edit state: State, id: Str, status: Status) {
 }
 
 fn notify(edit state: State, id: Str, take event: Event, now: Int) {
+  claim identical(state, State { ..old state, notices: state.notices })
+
   team = state.session(id).team
   state.notices.insert((team, state.notices.count_under(team) + 1), Notice {
     session: id,
@@ -147,14 +267,51 @@ fn notify(edit state: State, id: Str, take event: Event, now: Int) {
 // `bumped` search their whole windows. None of the others had room before, so any slot that one of
 // them gets overlaps `freed`, and they only search the time near it.
 fn offer(edit state: State, freed: Span, now: Int, bumped: [Text] = []) {
+  claim has_same_setting(old state, state)
+  claim if has_no_overlap(old state) { has_no_overlap(state) }
+  claim every id: Text { is_kept_or_booked(old state, state, id) }
+  claim every id: Text {
+    if slot_of(state, id) is some(slot) and slot_of(old state, id) is none {
+      is_unbooked(old state, slot)
+    }
+  }
+
+  offers = find_offers(state, freed, now, bumped)
+  for at, (id, slot) in offers {
+    invariant has_same_setting(old state, state)
+    invariant if has_no_overlap(old state) { has_no_overlap(state) }
+    invariant every other: Text { is_kept_or_booked(old state, state, other) }
+    invariant every other: Text {
+      if slot_of(state, other) is some(given) and slot_of(old state, other) is none {
+        any i in 0..at { offers[i].1 == given }
+      }
+    }
+
+    prove is_unbooked(state, slot)
+    set_status(edit state, id, :booked(slot))
+    notify(edit state, id, :booked(slot), now)
+  }
+}
+
+fn find_offers(state: State, freed: Span, now: Int, bumped: [Text]) -> List<(Text, Span)> {
+  claim every (id, slot) in result {
+    state.sessions.row(id)?.status == :waiting and is_unbooked(state, slot) and is_up(state, slot)
+  }
+
+  claim every j in 0..result.size {
+    every i in 0..j { not result[i].1.overlaps(result[j].1) }
+  }
+
   near = Span { start: freed.start - longest_session, end: freed.end + longest_session }
   searched = spans.hull(near, bumped.map(id => state.session(id).window))
-  range = spans.between(max(searched.start, now + 1), searched.end) else return
+  range = spans.between(max(searched.start, now + 1), searched.end) else return []
   free = free_time(state, range)
   bumped_ids = Set.of(bumped)
 
   var candidates = List<Candidate>()
   for row in state.sessions.all_by(it => it.last_start).from(range.start) {
+    invariant every candidate in candidates { state.sessions.row(candidate.id)?.status == :waiting }
+
     Session { team, window: wanted, minutes, .. } = row.value()
     window = wanted.shared_with(if bumped_ids.has(row.key()) { range } else { near }) else continue
     if free.has_room(window, minutes) {
@@ -164,10 +321,7 @@ fn offer(edit state: State, freed: Span, now: Int, bumped: [Text] = []) {
 
   // Ids sort in the order that the sessions were requested.
   candidates.sort_by(candidate => candidate.id[..])
-  for (at, slot) in line_up(state, candidates, now).serve(free) {
-    set_status(edit state, candidates[at].id, :booked(slot))
-    notify(edit state, candidates[at].id, :booked(slot), now)
-  }
+  line_up(state, candidates, now).serve(free).map(((at, slot)) => (copy candidates[at].id, slot))
 }
 
 // A waiting request, and the part of its window that it searches.
@@ -199,5 +353,9 @@ fn number_of<K: Key + Copy + Owned>(edit numbers: Map<K, Size>, key: K) -> Size 
 }
 
 fn free_time(state: State, range: Span) -> FreeTime {
+  claim every slot: Span {
+    if result.is_free(slot) { is_unbooked(state, slot) and is_up(state, slot) }
+  }
+
   FreeTime(range, state.bookings_in(range).map(booking => booking.slot) + state.outages_in(range))
 }

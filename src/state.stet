@@ -1,6 +1,7 @@
 // The stored data. guards.stet has the rules that every change to it has to pass.
 import server/saved_state { Tx }
 import server/store
+import ./calendar_rules { has_no_overlap, is_valid, slot_of }
 import ./displacement { Reason }
 import ./guards
 import ./policy { Policy }
@@ -130,6 +131,11 @@ pub data OutageIndexes {
 
 pub OutageIndexes is store.Indexes<Text, Outage> {
   fn add_keys(edit self, _id: Text, outage: Outage) {
+    claim every number: Int {
+      @day.has(number)
+        == ((old @day).has(number) or outage.span.first_day() <= number <= outage.span.last_day())
+    }
+
     @start.add(outage.span.start)
     for number in outage.span.first_day()..=outage.span.last_day() { @day.add(number) }
   }
@@ -178,24 +184,101 @@ pub data Booking { id: Text, slot: Span, session: Session }
 
 // The bookings that overlap `range`, in order.
 pub fn State.bookings_in(self, range: Span) -> List<Booking> {
+  claim every booking in result {
+    @sessions.row(booking.id) == booking.session
+      and booking.session.status == :booked(booking.slot)
+      and booking.slot.overlaps(range)
+  }
+
+  claim every id: Text {
+    if slot_of(self, id) is some(slot) and slot.overlaps(range) {
+      any booking in result { booking.id == id }
+    }
+  }
+
+  claim if has_no_overlap(self) { are_in_order(result) }
+
+  ids = @sessions
+    .all_by(it => it.start)
+    .after(range.start - longest_session)
+    .before(range.end)
+    .keys()
+  prove every id: Text {
+    if slot_of(self, id) is some(slot) and slot.overlaps(range) { ids.has(id) }
+  }
+
+  prove every j in 0..ids.size {
+    every i in 0..j { start_of(self, ids[i]) <= start_of(self, ids[j]) }
+  }
+
   var found = List<Booking>()
-  for row in @sessions
-      .all_by(it => it.start)
-      .after(range.start - longest_session)
-      .before(range.end) {
-    session = row.value()
+  for at, id in ids {
+    invariant every booking in found {
+      @sessions.row(booking.id) == booking.session
+        and booking.session.status == :booked(booking.slot)
+        and booking.slot.overlaps(range)
+    }
+
+    invariant every i in 0..at {
+      if slot_of(self, ids[i]) is some(slot) and slot.overlaps(range) {
+        any booking in found { booking.id == ids[i] }
+      }
+    }
+
+    invariant every booking in found {
+      at > 0 and booking.slot.start <= start_of(self, ids[at - 1])
+    }
+
+    invariant if has_no_overlap(self) { are_in_order(found) }
+
+    session = @session(id)
     if session.status is :booked(slot) and slot.overlaps(range) {
-      found.push(Booking { id: row.key(), slot, session })
+      if found.last() is some(last) and last.id == id { panic("the index gives each session once") }
+      prove if has_no_overlap(self) and found.last() is some(last) {
+        slot_of(self, last.id) == last.slot
+          and slot_of(self, id) == slot
+          and last.slot.end <= slot.start
+      }
+
+      found.push(Booking { id, slot, session })
     }
   }
 
   found
 }
 
+spec fn start_of(state: State, id: Text) -> Int { slot_of(state, id)?.start else 0 }
+
+pub spec fn are_in_order(bookings: [Booking]) -> Bool {
+  every later in 0..bookings.size {
+    every earlier in 0..later { bookings[earlier].slot.end <= bookings[later].slot.start }
+  }
+}
+
 // The outages that overlap `range`.
 pub fn State.outages_in(self, range: Span) -> List<Span> {
+  claim every span in result {
+    span.overlaps(range) and any id: Text { @outages.row(id)?.span == span }
+  }
+
+  claim every id: Text {
+    if @outages.row(id) is some(outage) and outage.span.overlaps(range) { result.has(outage.span) }
+  }
+
   var found = List<Span>()
-  for number in range.first_day()..=range.last_day() {
+  for number in range.first_day()..range.last_day() + 1 {
+    invariant every span in found {
+      span.overlaps(range) and any id: Text { @outages.row(id)?.span == span }
+    }
+
+    invariant every id: Text {
+      if @outages.row(id) is some(outage)
+          and outage.span.overlaps(range)
+          and max(range.first_day(), outage.span.first_day()) < number {
+        found.has(outage.span)
+      }
+    }
+
     for row in @outages.all_with_key(it => it.day, number) {
       span = row.value().span
       is_new = number == max(range.first_day(), span.first_day())
@@ -230,10 +313,23 @@ pub State is saved_state.Stored {
 
     guards.guard_authority(before, after, edit tx)
     guards.guard_bookings(before, after, edit tx)
-    guards.guard_bumps(before, after, edit tx)
+
+    spares_protected = guards.spares_protected(before, after, tx.now)
+    tx.guard_rule("a session inside the protected period isn't displaced", spares_protected)
+    counts_bumps = guards.counts_bumps(before, after)
+    tx.guard_rule("every bump is counted, and none is over the limit", counts_bumps)
+
+    guards.guard_notices(before, after, edit tx)
     guards.guard_contests(before, after, edit tx)
     guards.guard_outages(before, after, edit tx)
     guards.guard_use(before, after, edit tx)
     guards.guard_quotas(before, after, edit tx)
+
+    // These are proved for every route, including any that's added later.
+    if not tx.skips_proof {
+      proved require if is_valid(before) { is_valid(after) }
+      proved require if is_valid(before) { spares_protected }
+      proved require if is_valid(before) { counts_bumps }
+    }
   }
 }

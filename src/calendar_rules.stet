@@ -1,0 +1,85 @@
+// What's true of every stored calendar, in the terms that the claims use. None of this runs.
+import ./spans { Span }
+import ./state { Session, State }
+
+pub spec fn is_valid(state: State) -> Bool { has_no_overlap(state) }
+
+pub proof fn new_state_is_valid() { claim is_valid(State {}) }
+
+pub spec fn slot_of(state: State, id: Text) -> Span? {
+  if state.sessions.row(id)?.status is some(:booked(slot)) { slot } else { none }
+}
+
+// Nobody else is booked during a session.
+pub spec fn has_no_overlap(state: State) -> Bool {
+  every one: Text {
+    every other: Text {
+      if one != other
+          and slot_of(state, one) is some(mine)
+          and slot_of(state, other) is some(theirs) {
+        mine.end <= theirs.start or theirs.end <= mine.start
+      }
+    }
+  }
+}
+
+// Whether no booking overlaps the span.
+pub spec fn is_unbooked(state: State, span: Span) -> Bool {
+  every id: Text {
+    if slot_of(state, id) is some(slot) { not slot.overlaps(span) }
+  }
+}
+
+// Whether no outage overlaps the span.
+pub spec fn is_up(state: State, span: Span) -> Bool {
+  every id: Text {
+    if state.outages.row(id) is some(outage) { not outage.span.overlaps(span) }
+  }
+}
+
+// Whether all that differs is the sessions, their use and their notices.
+pub spec fn has_same_setting(before: State, after: State) -> Bool {
+  identical(after, State {
+    ..before,
+    sessions: after.sessions,
+    team_minutes: after.team_minutes,
+    institution_minutes: after.institution_minutes,
+    notices: after.notices,
+  })
+}
+
+// Whether a session is as it was, or was waiting and is now booked clear of outages.
+pub spec fn is_kept_or_booked(before: State, after: State, id: Text) -> Bool {
+  if after.sessions.row(id) == before.sessions.row(id) { return true }
+  was = before.sessions.row(id) else return false
+  is_now = after.sessions.row(id) else return false
+  was.status is :waiting
+    and is_now.status is :booked(slot)
+    and is_up(before, slot)
+    and is_now.lost_minutes == 0
+    and is_same_request(was, is_now)
+    and is_now.bumps == was.bumps
+}
+
+pub spec fn is_same_request(was: Session, is_now: Session) -> Bool {
+  is_now.team == was.team and is_now.minutes == was.minutes
+}
+
+// Whether a booking that could be bumped was, and is now waiting or is booked at another time.
+pub spec fn is_bumped(before: State, after: State, id: Text, now: Int) -> Bool {
+  was = before.sessions.row(id) else return false
+  is_now = after.sessions.row(id) else return false
+  was.status is :booked(from)
+    and may_be_bumped(before, was, now)
+    and is_same_request(was, is_now)
+    and is_now.bumps == was.bumps + 1
+    and is_now.lost_minutes == 0
+    and (is_now.status is :waiting
+      or (is_now.status is :booked(slot) and slot != from and is_up(before, slot)))
+}
+
+pub spec fn may_be_bumped(state: State, session: Session, now: Int) -> Bool {
+  session.status is :booked(slot)
+    and slot.start > now + state.policy.protected_hours * 60
+    and session.bumps < state.policy.max_bumps
+}
