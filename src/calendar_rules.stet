@@ -1,8 +1,8 @@
 // What's true of every stored calendar, in the terms that the claims use. None of this runs.
 import ./spans { Span }
-import ./state { Session, State }
+import ./state { Outage, Session, State }
 
-pub spec fn is_valid(state: State) -> Bool { has_no_overlap(state) }
+pub spec fn is_valid(state: State) -> Bool { has_no_overlap(state) and counts_outages(state) }
 
 pub proof fn new_state_is_valid() { claim is_valid(State {}) }
 
@@ -20,6 +20,31 @@ pub spec fn has_no_overlap(state: State) -> Bool {
         mine.end <= theirs.start or theirs.end <= mine.start
       }
     }
+  }
+}
+
+// Each session counts for just those of its minutes that are in no outage.
+pub spec fn counts_outages(state: State) -> Bool {
+  every id: Text { is_counted(state, id) }
+}
+
+pub spec fn is_counted(state: State, id: Text) -> Bool {
+  session = state.sessions.row(id) else return true
+  :booked(slot) = session.status else return session.counted_minutes() == 0
+  session.counted_minutes()
+    == slot.end - slot.start - minutes_down(state.outages.contents(), slot.start, slot.end)
+}
+
+pub spec fn minutes_down(outages: SpecMap<Text, Outage>, start: Int, end: Int) -> Int {
+  decreases end - start
+
+  if end <= start { return 0 }
+  minutes_down(outages, start, end - 1) + if is_down(outages, end - 1) { 1 } else { 0 }
+}
+
+pub spec fn is_down(outages: SpecMap<Text, Outage>, minute: Int) -> Bool {
+  any id: Text {
+    outages.get(id) is some(outage) and outage.span.start <= minute < outage.span.end
   }
 }
 
@@ -82,4 +107,59 @@ pub spec fn may_be_bumped(state: State, session: Session, now: Int) -> Bool {
   session.status is :booked(slot)
     and slot.start > now + state.policy.protected_hours * 60
     and session.bumps < state.policy.max_bumps
+}
+
+// ## Lemmas
+
+pub proof fn none_down(outages: SpecMap<Text, Outage>, start: Int, end: Int) {
+  require every minute in start..end { not is_down(outages, minute) }
+  claim minutes_down(outages, start, end) == 0
+  decreases end - start
+
+  if start < end { none_down(outages, start, end - 1) }
+}
+
+pub proof fn same_down(
+  one: SpecMap<Text, Outage>,
+  other: SpecMap<Text, Outage>,
+  start: Int,
+  end: Int,
+) {
+  require every minute in start..end { is_down(one, minute) == is_down(other, minute) }
+  claim minutes_down(one, start, end) == minutes_down(other, start, end)
+  decreases end - start
+
+  if start < end { same_down(one, other, start, end - 1) }
+}
+
+pub proof fn covered_is_down(outages: SpecMap<Text, Outage>, found: [Span], start: Int, end: Int) {
+  require every minute in start..end {
+    is_down(outages, minute) == any span in found { span.start <= minute < span.end }
+  }
+
+  claim spans.count_covered(start, end, found) == minutes_down(outages, start, end)
+  decreases end - start
+
+  if start < end { covered_is_down(outages, found, start, end - 1) }
+}
+
+// A change that leaves the outages alone keeps the counts, if it books nothing in one.
+pub proof fn still_counted(before: State, after: State) {
+  require identical(before.outages, after.outages)
+  require every id: Text {
+    after.sessions.row(id) == before.sessions.row(id)
+      or if slot_of(after, id) is some(slot) {
+        is_up(before, slot) and after.sessions.row(id)?.lost_minutes == 0
+      }
+  }
+
+  claim if counts_outages(before) { counts_outages(after) }
+
+  prove every id: Text {
+    if is_counted(before, id) { is_counted(after, id) }
+  } by {
+    if after.sessions.row(id) != before.sessions.row(id) and slot_of(after, id) is some(slot) {
+      none_down(after.outages.contents(), slot.start, slot.end)
+    }
+  }
 }

@@ -1,6 +1,7 @@
 // Decides when each requested session runs. `now` is always the current minute, which has already
 // begun, so the first that can be booked is the one after it.
 import ./calendar_rules {
+  counts_outages, covered_is_down, is_counted, is_valid, minutes_down, same_down, still_counted,
   has_no_overlap, has_same_setting, is_bumped, is_kept_or_booked, is_same_request, is_unbooked,
   is_up, may_be_bumped, slot_of,
 }
@@ -14,9 +15,11 @@ import ./usage { institution_standing, save_session, team_standing }
 import ./waiting_list { WaitingList, Wish }
 
 pub fn add(edit state: State, id: Str, take session: Session, now: Int) {
-  require not state.sessions.has(id)
+  require not state.sessions.has(id) and session.status is :waiting
+  claim if is_valid(old state) { is_valid(state) }
 
   save_session(edit state, id, session)
+  proof still_counted(old state, state)
   place(edit state, id, now)
 }
 
@@ -26,6 +29,10 @@ pub fn place(edit state: State, id: Str, now: Int) {
   require state.session(id).status is :waiting and state.session(id).is_open(now)
   claim has_same_setting(old state, state)
   claim if has_no_overlap(old state) { has_no_overlap(state) }
+  claim if is_valid(old state) { counts_outages(state) } by {
+    if has_no_overlap(old state) { still_counted(old state, state) }
+  }
+
   claim every other: Text {
     if has_no_overlap(old state) {
       is_kept_or_booked(old state, state, other) or is_bumped(old state, state, other, now)
@@ -187,6 +194,10 @@ pub fn cancel(edit state: State, id: Str, now: Int) {
   require state.session(id).is_open(now)
   claim has_same_setting(old state, state)
   claim if has_no_overlap(old state) { has_no_overlap(state) }
+  claim if counts_outages(old state) { counts_outages(state) } by {
+    still_counted(old state, state)
+  }
+
   claim every other: Text { other == id or is_kept_or_booked(old state, state, other) }
   claim (old state).sessions.row(id) is some(was)
     and state.sessions.row(id) is some(is_now)
@@ -204,19 +215,38 @@ pub fn set_outage(edit state: State, id: Str, outage: Outage?, now: Int) {
   claim state.policy == old state.policy
   claim if has_no_overlap(old state) { has_no_overlap(state) }
   claim every other: Text { is_unmoved(old state, state, other) }
+  claim if counts_outages(old state) { counts_outages(state) }
 
   earlier = state.outages.get(id)
-  if outage is some(row) {
-    state.outages.put(id, row)
-    recount_lost(edit state, row.span, now)
-  } else {
-    state.outages.remove(id)
+  if outage is some(row) { state.outages.put(id, row) } else { state.outages.remove(id) }
+
+  // Only the bookings that overlap the outage, as it was or as it is, can be miscounted now.
+  prove every other: Text {
+    if is_counted(old state, other)
+        and not is_hit(state, other, earlier)
+        and not is_hit(state, other, outage) {
+      is_counted(state, other)
+    }
+  } by {
+    if slot_of(state, other) is some(slot) {
+      same_down((old state).outages.contents(), state.outages.contents(), slot.start, slot.end)
+    }
   }
 
+  if outage is some(row) { recount_lost(edit state, row.span, now) }
   if earlier is some(row) {
     recount_lost(edit state, row.span, now)
+    prove if counts_outages(old state) { counts_outages(state) }
     offer(edit state, row.span, now)
   }
+}
+
+spec fn is_hit(state: State, id: Text, outage: Outage?) -> Bool {
+  outage is some(row) and is_in(state, id, row.span)
+}
+
+spec fn is_in(state: State, id: Text, range: Span) -> Bool {
+  slot_of(state, id) is some(slot) and slot.overlaps(range)
 }
 
 spec fn is_unmoved(before: State, after: State, id: Text) -> Bool {
@@ -233,18 +263,36 @@ fn recount_lost(edit state: State, range: Span, now: Int) {
     is_unmoved(old state, state, id) and slot_of(state, id) == slot_of(old state, id)
   }
 
-  for booking in state.bookings_in(range) {
+  claim every id: Text {
+    if is_counted(old state, id) or is_in(old state, id, range) { is_counted(state, id) }
+  }
+
+  bookings = state.bookings_in(range)
+  for at, booking in bookings {
+    invariant every id: Text {
+      if is_counted(old state, id) { is_counted(state, id) }
+    }
+
+    invariant every done in bookings[..at] { is_counted(state, done.id) }
     invariant has_same_setting(old state, state)
     invariant every id: Text {
       is_unmoved(old state, state, id) and slot_of(state, id) == slot_of(old state, id)
     }
 
     Booking { id, slot, session } = booking
-    lost_minutes = spans.covered_minutes(slot, state.outages_in(slot))
-    if lost_minutes == session.lost_minutes { continue }
+    lost_minutes = minutes_lost(state, slot)
+    if lost_minutes == state.session(id).lost_minutes { continue }
     save_session(edit state, id, Session { ..session, lost_minutes })
     notify(edit state, id, :outage(slot, lost_minutes), now)
   }
+}
+
+fn minutes_lost(state: State, slot: Span) -> Int {
+  claim result == minutes_down(state.outages.contents(), slot.start, slot.end)
+
+  outages = state.outages_in(slot)
+  proof covered_is_down(state.outages.contents(), outages, slot.start, slot.end)
+  spans.covered_minutes(slot, outages)
 }
 
 // A new slot is never in an outage, so nothing of it is lost.
@@ -270,6 +318,10 @@ fn offer(edit state: State, freed: Span, now: Int, bumped: [Text] = []) {
   claim has_same_setting(old state, state)
   claim if has_no_overlap(old state) { has_no_overlap(state) }
   claim every id: Text { is_kept_or_booked(old state, state, id) }
+  claim if counts_outages(old state) { counts_outages(state) } by {
+    still_counted(old state, state)
+  }
+
   claim every id: Text {
     if slot_of(state, id) is some(slot) and slot_of(old state, id) is none {
       is_unbooked(old state, slot)

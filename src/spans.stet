@@ -103,7 +103,7 @@ pub fn covered_minutes(range: Span, taken: [Span]) -> Int {
 }
 
 // The same, one minute at a time.
-spec fn count_covered(start: Int, end: Int, taken: [Span]) -> Int {
+pub spec fn count_covered(start: Int, end: Int, taken: [Span]) -> Int {
   decreases end - start
 
   if end <= start { return 0 }
