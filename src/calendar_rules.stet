@@ -1,8 +1,10 @@
 // What's true of every stored calendar, in the terms that the claims use. None of this runs.
 import ./spans { Span }
-import ./state { Outage, Session, State }
+import ./state { Outage, Session, State, TeamId }
 
-pub spec fn is_valid(state: State) -> Bool { has_no_overlap(state) and counts_outages(state) }
+pub spec fn is_valid(state: State) -> Bool {
+  has_no_overlap(state) and counts_outages(state) and use_adds_up(state)
+}
 
 pub proof fn new_state_is_valid() { claim is_valid(State {}) }
 
@@ -48,6 +50,24 @@ pub spec fn is_down(outages: SpecMap<Text, Outage>, minute: Int) -> Bool {
   }
 }
 
+// Each day's total, for a team and for an institution, is what its sessions count for.
+pub spec fn use_adds_up(state: State) -> Bool {
+  teams_add_up = every key: (TeamId, Int) {
+    (state.team_minutes.row(key) else 0)
+      == state.sessions.sum(each => minutes_if(each, (each.team, each.counted_day()) == key))
+  }
+
+  teams_add_up and every key: (Text, Int) {
+    (state.institution_minutes.row(key) else 0) == state.sessions.sum(
+      each => minutes_if(each, (each.team.institution, each.counted_day()) == key)
+    )
+  }
+}
+
+spec fn minutes_if(session: Session, is_included: Bool) -> Int {
+  if is_included { session.counted_minutes() } else { 0 }
+}
+
 // Whether no booking overlaps the span.
 pub spec fn is_unbooked(state: State, span: Span) -> Bool {
   every id: Text {
@@ -62,15 +82,15 @@ pub spec fn is_up(state: State, span: Span) -> Bool {
   }
 }
 
-// Whether all that differs is the sessions, their use and their notices.
-pub spec fn has_same_setting(before: State, after: State) -> Bool {
+// Whether all that differs is the sessions, their notices and their use, which still adds up.
+pub spec fn only_saves_sessions(before: State, after: State) -> Bool {
   identical(after, State {
     ..before,
     sessions: after.sessions,
     team_minutes: after.team_minutes,
     institution_minutes: after.institution_minutes,
     notices: after.notices,
-  })
+  }) and if use_adds_up(before) { use_adds_up(after) }
 }
 
 // Whether a session is as it was, or was waiting and is now booked clear of outages.

@@ -2,8 +2,8 @@
 // begun, so the first that can be booked is the one after it.
 import ./calendar_rules {
   counts_outages, covered_is_down, is_counted, is_valid, minutes_down, same_down, still_counted,
-  has_no_overlap, has_same_setting, is_bumped, is_kept_or_booked, is_same_request, is_unbooked,
-  is_up, may_be_bumped, slot_of,
+  use_adds_up, has_no_overlap, only_saves_sessions, is_bumped, is_kept_or_booked, is_same_request,
+  is_unbooked, is_up, may_be_bumped, slot_of,
 }
 import ./displacement { Challenge, Contender, Contest, Held, Reason }
 import ./spans { FreeTime, Span }
@@ -27,7 +27,7 @@ pub fn add(edit state: State, id: Str, take session: Session, now: Int) {
 // other bookings if it may, and otherwise goes on waiting.
 pub fn place(edit state: State, id: Str, now: Int) {
   require state.session(id).status is :waiting and state.session(id).is_open(now)
-  claim has_same_setting(old state, state)
+  claim only_saves_sessions(old state, state)
   claim if has_no_overlap(old state) { has_no_overlap(state) }
   claim if is_valid(old state) { counts_outages(state) } by {
     if has_no_overlap(old state) { still_counted(old state, state) }
@@ -96,11 +96,11 @@ fn find_takeover(state: State, session: Session, window: Span, now: Int) -> Take
 }
 
 fn displace_all(edit state: State, victims: [Victim], by: TeamId, now: Int) {
-  claim has_same_setting(old state, state)
+  claim only_saves_sessions(old state, state)
   claim every id: Text { is_displaced_if_listed(old state, state, victims, id) }
 
   for at, victim in victims {
-    invariant has_same_setting(old state, state)
+    invariant only_saves_sessions(old state, state)
     invariant every id: Text { is_displaced_if_listed(old state, state, victims[..at], id) }
 
     displace(edit state, victim.booking, by, victim.reason, now)
@@ -192,7 +192,7 @@ fn contender(state: State, team: TeamId, now: Int) -> Contender {
 
 pub fn cancel(edit state: State, id: Str, now: Int) {
   require state.session(id).is_open(now)
-  claim has_same_setting(old state, state)
+  claim only_saves_sessions(old state, state)
   claim if has_no_overlap(old state) { has_no_overlap(state) }
   claim if counts_outages(old state) { counts_outages(state) } by {
     still_counted(old state, state)
@@ -213,6 +213,7 @@ pub fn cancel(edit state: State, id: Str, now: Int) {
 // Records or corrects an outage, or withdraws it if `outage` is none. No booking is moved.
 pub fn set_outage(edit state: State, id: Str, outage: Outage?, now: Int) {
   claim state.policy == old state.policy
+  claim if use_adds_up(old state) { use_adds_up(state) }
   claim if has_no_overlap(old state) { has_no_overlap(state) }
   claim every other: Text { is_unmoved(old state, state, other) }
   claim if counts_outages(old state) { counts_outages(state) }
@@ -258,7 +259,7 @@ spec fn is_unmoved(before: State, after: State, id: Text) -> Bool {
 }
 
 fn recount_lost(edit state: State, range: Span, now: Int) {
-  claim has_same_setting(old state, state)
+  claim only_saves_sessions(old state, state)
   claim every id: Text {
     is_unmoved(old state, state, id) and slot_of(state, id) == slot_of(old state, id)
   }
@@ -274,7 +275,7 @@ fn recount_lost(edit state: State, range: Span, now: Int) {
     }
 
     invariant every done in bookings[..at] { is_counted(state, done.id) }
-    invariant has_same_setting(old state, state)
+    invariant only_saves_sessions(old state, state)
     invariant every id: Text {
       is_unmoved(old state, state, id) and slot_of(state, id) == slot_of(old state, id)
     }
@@ -315,7 +316,7 @@ fn notify(edit state: State, id: Str, take event: Event, now: Int) {
 // `bumped` search their whole windows. None of the others had room before, so any slot that one of
 // them gets overlaps `freed`, and they only search the time near it.
 fn offer(edit state: State, freed: Span, now: Int, bumped: [Text] = []) {
-  claim has_same_setting(old state, state)
+  claim only_saves_sessions(old state, state)
   claim if has_no_overlap(old state) { has_no_overlap(state) }
   claim every id: Text { is_kept_or_booked(old state, state, id) }
   claim if counts_outages(old state) { counts_outages(state) } by {
@@ -330,7 +331,7 @@ fn offer(edit state: State, freed: Span, now: Int, bumped: [Text] = []) {
 
   offers = find_offers(state, freed, now, bumped)
   for at, (id, slot) in offers {
-    invariant has_same_setting(old state, state)
+    invariant only_saves_sessions(old state, state)
     invariant if has_no_overlap(old state) { has_no_overlap(state) }
     invariant every other: Text { is_kept_or_booked(old state, state, other) }
     invariant every other: Text {

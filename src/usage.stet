@@ -3,7 +3,7 @@
 // The State keeps their minutes by day, so adding them up takes no longer when there are more
 // sessions. A session counts on the day that it starts.
 import server/store
-import ./calendar_rules { has_same_setting }
+import ./calendar_rules { only_saves_sessions }
 import ./fairness { Standing }
 import ./policy { HalfLife }
 import ./spans { day }
@@ -83,7 +83,7 @@ fn add_up<K: store.SavedKey>(
 pub fn save_session(edit state: State, id: Str, take session: Session) {
   claim state.sessions.row(id) == old session
     and state.sessions.differs_only_at(old state.sessions, id)
-  claim has_same_setting(old state, state)
+  claim only_saves_sessions(old state, state)
 
   if state.sessions.get(id) is some(earlier) {
     count(edit state, earlier, -earlier.counted_minutes())
