@@ -1,4 +1,6 @@
 // What's true of every stored calendar, in the terms that the claims use. None of this runs.
+import ./displacement { margin }
+import ./usage { full_weight, standing_against }
 import ./spans { Span }
 import ./state { Outage, Session, State, TeamId }
 
@@ -9,7 +11,7 @@ pub spec fn is_valid(state: State) -> Bool {
 pub proof fn new_state_is_valid() { claim is_valid(State {}) }
 
 pub spec fn slot_of(state: State, id: Text) -> Span? {
-  if state.sessions.row(id)?.status is some(:booked(slot)) { slot } else { none }
+  if state.sessions.contents().get(id)?.status is some(:booked(slot)) { slot } else { none }
 }
 
 // Nobody else is booked during a session.
@@ -66,6 +68,45 @@ pub spec fn use_adds_up(state: State) -> Bool {
 
 spec fn minutes_if(session: Session, is_included: Bool) -> Int {
   if is_included { session.counted_minutes() } else { 0 }
+}
+
+// Any booking that's lost, other than by being canceled, goes to a request that beats its holder.
+pub spec fn loses_only_by_margin(before: State, after: State, now: Int) -> Bool {
+  every id: Text {
+    if slot_of(before, id) is some(slot)
+        and slot_of(after, id) != slot
+        and after.sessions.row(id)?.status != :canceled {
+      any winner: Text { takes_over(before, after, winner, id, now) }
+    }
+  }
+}
+
+pub spec fn takes_over(before: State, after: State, winner: Text, loser: Text, now: Int) -> Bool {
+  challenger = after.sessions.contents().get(winner) else return false
+  holder = before.sessions.contents().get(loser) else return false
+  slot_of(before, winner) is none
+    and challenger.status is :booked(won)
+    and holder.status is :booked(lost)
+    and won.overlaps(lost)
+    and beats(before, challenger.team, challenger.minutes, holder.team, lost, now)
+}
+
+// Whether the holder has had more for each share than the challenger would with those minutes, by
+// the margin for the holder's slot.
+pub spec fn beats(
+  state: State,
+  challenger: TeamId,
+  minutes: Int,
+  holder: TeamId,
+  slot: Span,
+  now: Int,
+) -> Bool {
+  opaque
+
+  (our_use, our_shares) = standing_against(state, challenger, holder, now) else return false
+  (their_use, their_shares) = standing_against(state, holder, challenger, now) else return false
+  their_use * our_shares * 100
+    >= (our_use + minutes * full_weight) * their_shares * margin(state.policy, slot.start - now)
 }
 
 // Whether no booking overlaps the span.

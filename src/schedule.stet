@@ -2,8 +2,8 @@
 // begun, so the first that can be booked is the one after it.
 import ./calendar_rules {
   counts_outages, covered_is_down, is_counted, is_valid, minutes_down, same_down, still_counted,
-  use_adds_up, has_no_overlap, only_saves_sessions, is_bumped, is_kept_or_booked, is_same_request,
-  is_unbooked, is_up, may_be_bumped, slot_of,
+  use_adds_up, beats, loses_only_by_margin, takes_over, has_no_overlap, only_saves_sessions,
+  is_bumped, is_kept_or_booked, is_same_request, is_unbooked, is_up, may_be_bumped, slot_of,
 }
 import ./displacement { Challenge, Contender, Contest, Held, Reason }
 import ./spans { FreeTime, Span }
@@ -11,16 +11,37 @@ import ./state {
   Booking, Displacement, Event, Length, Notice, Outage, Session, State, Status, TeamId,
   longest_session,
 }
-import ./usage { institution_standing, save_session, team_standing }
+import ./usage { institution_standing, save_session, standing_against, team_standing }
 import ./waiting_list { WaitingList, Wish }
 
 pub fn add(edit state: State, id: Str, take session: Session, now: Int) {
   require not state.sessions.has(id) and session.status is :waiting
-  claim if is_valid(old state) { is_valid(state) }
+  claim if is_valid(old state) {
+    is_valid(state) and loses_only_by_margin(old state, state, now)
+  }
+
+  claim only_saves_sessions(old state, state)
+  claim if is_valid(old state) {
+    state.sessions.row(id) is some(added)
+      and is_same_request(old session, added)
+      and added.bumps == old session.bumps
+      and added.status is not :canceled
+  }
+
+  claim every other: Text {
+    if is_valid(old state) and other != id {
+      is_kept_or_booked(old state, state, other) or is_bumped(old state, state, other, now)
+    }
+  }
 
   save_session(edit state, id, session)
   proof still_counted(old state, state)
+  prove identical(state, State { ..old state, sessions: state.sessions })
+  spec saved = state
   place(edit state, id, now)
+  prove every other: Text {
+    if takes_over(saved, state, id, other, now) { takes_over(old state, state, id, other, now) }
+  }
 }
 
 // Books a waiting request in the earliest free time in its window. If there's none, it displaces
@@ -29,13 +50,16 @@ pub fn place(edit state: State, id: Str, now: Int) {
   require state.session(id).status is :waiting and state.session(id).is_open(now)
   claim only_saves_sessions(old state, state)
   claim if has_no_overlap(old state) { has_no_overlap(state) }
+  claim if is_valid(old state) { loses_only_by_margin(old state, state, now) }
   claim if is_valid(old state) { counts_outages(state) } by {
     if has_no_overlap(old state) { still_counted(old state, state) }
   }
 
   claim every other: Text {
     if has_no_overlap(old state) {
-      is_kept_or_booked(old state, state, other) or is_bumped(old state, state, other, now)
+      is_kept_or_booked(old state, state, other)
+        or (is_bumped(old state, state, other, now)
+          and takes_over(old state, state, id, other, now))
     }
   }
 
@@ -73,6 +97,10 @@ fn find_takeover(state: State, session: Session, window: Span, now: Int) -> Take
           and victim.booking.session.status == :booked(victim.booking.slot)
           and victim.booking.slot.overlaps(found.slot)
           and may_be_bumped(state, victim.booking.session, now)
+          and beats(
+            state, session.team, session.minutes, victim.booking.session.team, victim.booking.slot,
+            now,
+          )
       })
       and every id: Text {
         if slot_of(state, id) is some(slot) and slot.overlaps(found.slot) {
@@ -85,6 +113,14 @@ fn find_takeover(state: State, session: Session, window: Span, now: Int) -> Take
   challenge = challenge_by(state, session, window, bookings, now)
   prove if has_no_overlap(state) { challenge.is_in_order() }
   plan = try challenge.best_plan()
+  prove every at, held in challenge.held {
+    if has_no_overlap(state) and held.slot.overlaps(plan.slot) {
+      beats(state, session.team, session.minutes, bookings[at].session.team, held.slot, now)
+    }
+  } by {
+    displacement.alone_is_easier(challenge, plan.slot, held)
+  }
+
   victims = plan.bumps.map(bump => Victim { booking: bookings[bump.booking], reason: bump.reason })
   prove every at, booking in bookings {
     if has_no_overlap(state) and booking.slot.overlaps(plan.slot) { is_victim(victims, booking.id) }
@@ -149,12 +185,30 @@ fn challenge_by(
     held.slot == bookings[at].slot and held.bumps == bookings[at].session.bumps
   }
 
+  claim every at, held in result.held {
+    is_between(
+      state,
+      result.contests.get(held.contest),
+      session.team,
+      bookings[at].session.team,
+      now,
+    )
+  }
+
   challenger = contender(state, session.team, now)
   var held = List<Held>(), contests = List<Contest>(), positions = Map<TeamId, Size>()
   for done, booking in bookings {
     invariant held.size == done
     invariant every at, each in held {
       each.slot == bookings[at].slot and each.bumps == bookings[at].session.bumps
+    }
+
+    invariant every at, each in held {
+      is_between(state, contests.get(each.contest), session.team, bookings[at].session.team, now)
+    }
+
+    invariant every rival, position in positions {
+      is_between(state, contests.get(position), session.team, rival, now)
     }
 
     // Another institution is one rival, whichever of its teams holds the booking.
@@ -180,6 +234,19 @@ fn challenge_by(
 
   outages = state.outages_in(window)
   Challenge { policy: state.policy, now, window, minutes: session.minutes, held, contests, outages }
+}
+
+spec fn is_between(
+  state: State,
+  contest: Contest?,
+  challenger: TeamId,
+  holder: TeamId,
+  now: Int,
+) -> Bool {
+  contest is some(sides)
+    and standing_against(state, challenger, holder, now)
+      == (sides.challenger.use, sides.challenger.shares)
+    and standing_against(state, holder, challenger, now) == (sides.holder.use, sides.holder.shares)
 }
 
 fn contender(state: State, team: TeamId, now: Int) -> Contender {

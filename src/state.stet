@@ -1,7 +1,7 @@
 // The stored data. guards.stet has the rules that every change to it has to pass.
 import server/saved_state { Tx }
 import server/store
-import ./calendar_rules { has_no_overlap, is_valid, slot_of }
+import ./calendar_rules { has_no_overlap, is_valid, loses_only_by_margin, slot_of }
 import ./displacement { Reason }
 import ./guards
 import ./policy { Policy }
@@ -330,6 +330,7 @@ pub State is saved_state.Stored {
       proved require if is_valid(before) { is_valid(after) }
       proved require if is_valid(before) { spares_protected }
       proved require if is_valid(before) { counts_bumps }
+      proved require if is_valid(before) { loses_only_by_margin(before, after, minute_of(tx.now)) }
     }
   }
 }

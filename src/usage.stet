@@ -51,6 +51,21 @@ pub fn of_institution(state: State, institution: Str, now: Int) -> Use {
   )
 }
 
+// A team's use and shares as they count against a rival: its own if they're of one institution, and
+// otherwise its institution's.
+pub spec fn standing_against(state: State, team: TeamId, rival: TeamId, now: Int) -> (Int, Int)? {
+  (today, half_life) = (now.floor_div(day), state.policy.half_life_days)
+  if team.institution == rival.institution {
+    if add_up(state.team_minutes, team, today, half_life) returns use {
+      return (use.recent + use.booked, (try state.teams.row(team)).shares)
+    }
+  } else if add_up(state.institution_minutes, team.institution, today, half_life) returns use {
+    return (use.recent + use.booked, (try state.institutions.row(team.institution)).shares)
+  }
+
+  none
+}
+
 pub fn team_standing(state: State, team: TeamId, now: Int) -> Standing {
   row = state.teams.get(team) else panic("teams are never removed")
   Standing { use: of_team(state, team, now).total(), shares: row.shares }
@@ -94,6 +109,7 @@ pub fn save_session(edit state: State, id: Str, take session: Session) {
 }
 
 fn count(edit state: State, session: Session, minutes: Int) {
+  if minutes == 0 { return }
   add_to(edit state.team_minutes, (session.team, session.counted_day()), minutes)
   add_to(edit state.institution_minutes, (session.team.institution, session.counted_day()), minutes)
 }

@@ -25,7 +25,7 @@ spec fn Challenge.is_movable(self, slot: Span) -> Bool {
   }
 }
 
-proof fn alone_is_easier(challenge: Challenge, slot: Span, held: Held) {
+pub proof fn alone_is_easier(challenge: Challenge, slot: Span, held: Held) {
   require challenge.held.has(held) and held.slot.overlaps(slot) and challenge.may_clear(slot)
   claim challenge.gives_way(held, 0)
 
