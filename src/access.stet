@@ -4,6 +4,7 @@
 // institution or the team doesn't exist.
 import error
 import server/http { SignedIn }
+import server/saved_state { Tx }
 import ./state { State, TeamId, operator_role }
 
 pub fn is_operator(caller: SignedIn<Text>) -> Bool { caller.role >= operator_role }
@@ -33,8 +34,8 @@ pub fn check_sees_team(state: State, caller: SignedIn<Text>, team: TeamId) {
 }
 
 // Only a team's own researchers act on its sessions. Not even an operator does.
-pub fn check_works_in(state: State, caller: SignedIn<Text>, team: TeamId) {
-  if not state.researchers.has((team, caller.id)) { fail error.forbidden() }
+pub fn check_works_in(state: State, tx: Tx, team: TeamId) {
+  if not state.researchers.has((team, tx.user_id)) { fail error.forbidden() }
 }
 
 // What's known about the whole machine is for anyone who has a part in it.

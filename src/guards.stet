@@ -33,23 +33,21 @@ pub fn guard_authority(before: State, after: State, edit tx: Tx) {
           before.managers.has((team.institution, tx.user_id))
         })),
   )
+}
 
-  tx.guard_rule(
-    "only a team's researchers ask for time in its name",
-    after.sessions.all_new_values(
-      before.sessions,
-      session => session.team,
-      team => { before.researchers.has((team, tx.user_id)) },
-    ),
+pub fn only_researchers_ask(before: State, after: State, user: Str) -> Bool {
+  after.sessions.all_new_values(
+    before.sessions,
+    session => session.team,
+    team => before.researchers.has((team, user)),
   )
+}
 
-  tx.guard_rule(
-    "only a team's researchers cancel its sessions",
-    after.sessions.all_changes(before.sessions, (_, _, changed) => {
-      changed is some(session)
-        and (session.status is not :canceled or before.researchers.has((session.team, tx.user_id)))
-    }),
-  )
+pub fn only_researchers_cancel(before: State, after: State, user: Str) -> Bool {
+  after.sessions.all_changes(before.sessions, (_, _, changed) => {
+    changed is some(session)
+      and (session.status is not :canceled or before.researchers.has((session.team, user)))
+  })
 }
 
 pub fn guard_bookings(before: State, after: State, edit tx: Tx) {

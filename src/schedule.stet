@@ -320,6 +320,7 @@ spec fn is_in(state: State, id: Text, range: Span) -> Bool {
 spec fn is_unmoved(before: State, after: State, id: Text) -> Bool {
   was = before.sessions.row(id) else return after.sessions.row(id) is none
   is_now = after.sessions.row(id) else return false
+  if was.status is :canceled { return is_now == was }
   is_same_request(was, is_now)
     and is_now.bumps == was.bumps
     and (is_now.status == was.status or (was.status is :waiting and is_now.status is :booked(_)))

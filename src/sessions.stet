@@ -90,7 +90,7 @@ fn request_session(
 ) -> Response {
   database.write(request, caller, (state, tx) => {
     team_id = TeamId { institution, name: team }
-    access.check_works_in(state, caller, team_id)
+    access.check_works_in(state, tx, team_id)
     (id, now) = (tx.new_id(), minute_of(tx.now))
     session = Session {
       team: team_id,
@@ -135,7 +135,7 @@ fn show_session(caller: SignedIn<Text>, request: Request, id: Str) -> SessionVie
 fn cancel_session(caller: SignedIn<Text>, request: Request, id: Str) -> Response {
   database.write(request, caller, (state, tx) => {
     (session, now) = (error.found(state.sessions.get(id)), minute_of(tx.now))
-    access.check_works_in(state, caller, session.team)
+    access.check_works_in(state, tx, session.team)
     if not session.is_open(now) {
       fail error.conflict("the session has begun, expired or been canceled", code: "not_open")
     }
@@ -150,7 +150,7 @@ fn cancel_session(caller: SignedIn<Text>, request: Request, id: Str) -> Response
 fn retry_session(caller: SignedIn<Text>, request: Request, id: Str) -> Response {
   database.write(request, caller, (state, tx) => {
     (session, now) = (error.found(state.sessions.get(id)), minute_of(tx.now))
-    access.check_works_in(state, caller, session.team)
+    access.check_works_in(state, tx, session.team)
     if phase(session, now) is not :waiting {
       fail error.conflict("the session isn't waiting", code: "not_waiting")
     }

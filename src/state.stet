@@ -312,6 +312,11 @@ pub State is saved_state.Stored {
     } = after
 
     guards.guard_authority(before, after, edit tx)
+    only_researchers_ask = guards.only_researchers_ask(before, after, tx.user_id)
+    tx.guard_rule("only a team's researchers ask for time in its name", only_researchers_ask)
+    only_researchers_cancel = guards.only_researchers_cancel(before, after, tx.user_id)
+    tx.guard_rule("only a team's researchers cancel its sessions", only_researchers_cancel)
+
     guards.guard_bookings(before, after, edit tx)
 
     spares_protected = guards.spares_protected(before, after, tx.now)
@@ -330,6 +335,7 @@ pub State is saved_state.Stored {
       proved require if is_valid(before) { is_valid(after) }
       proved require if is_valid(before) { spares_protected }
       proved require if is_valid(before) { counts_bumps }
+      proved require if is_valid(before) { only_researchers_ask and only_researchers_cancel }
       proved require if is_valid(before) { loses_only_by_margin(before, after, minute_of(tx.now)) }
     }
   }
