@@ -170,11 +170,13 @@ fn show_calendar(
   request: Request,
   query: CalendarQuery,
 ) -> Paged<CalendarEntry> {
-  from = minute_of(query.from else Clock.now())
+  // The store's own cursor would give away a session's id, so this one is when the last entry ends.
+  first = query.from else Clock.now()
+  from = minute_of(max(first, time.parse(query.cursor) else first))
   database.read(request, state => {
     access.check_is_partner(state, caller)
     rows = state.sessions.all_by(it => it.start).after(from - longest_session)
-    paging.reply(rows.page(query.cursor, query.limit, (_, session) => {
+    page = rows.page("", query.limit, (_, session) => {
       slot = try session.slot()
       if slot.end <= from { return none }
       CalendarEntry {
@@ -182,6 +184,14 @@ fn show_calendar(
         end: timestamp(slot.end),
         institution: session.team.institution,
       }
-    }))
+    })
+
+    next: Text? = if page.next is not none and page.items.last() is some(last) {
+      "{last.end}"
+    } else {
+      none
+    }
+
+    Paged { items: page.items, next }
   })
 }

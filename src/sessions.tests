@@ -59,6 +59,21 @@ test "other partners see that the machine is taken, and strangers see nothing" w
   })
 }
 
+test "the calendar's pages miss nothing, and their cursors hold only a time" with scenarios {
+  with_server(() => {
+    olga = operator()
+    optics = add_partner(olga, "north", "optics")
+    for hour in [9, 10, 11, 14] { _ = optics.ask_for_hours(5, hour, hour + 1) }
+    first = olga.get("/calendar?limit=2")
+    expect first.int_at("items.size") == 2 and first.text_at("next") == march(5, "11:00")
+
+    second = olga.get("/calendar?limit=2&from={march(5, "00:00")}&cursor={first.text_at("next")}")
+    expect second.text_at("items.0.start") == march(5, "11:00")
+    expect second.text_at("items.1.start") == march(5, "14:00") and second.json_at("next") == "null"
+    expect olga.get("/calendar?limit=2&cursor=nonsense").body == first.body
+  })
+}
+
 test "when several ask for one hour at once, just one gets it" with scenarios {
   with_server(() => {
     olga = operator()
