@@ -46,7 +46,7 @@ fn set_up_institution(name: Str) -> Customer {
 }
 
 // A bump rightly shows in another team's replies, where it would look like a leak. Turning bumps
-// off lets the test go on checking those routes.
+// off lets the test go on checking those routes. privacy.tests has them on.
 fn set_up_without_bumps(name: Str) -> Customer {
   expect operator().patch("/policy", `{"max_bumps":0}`).status() == 200
   set_up_institution(name)
@@ -75,7 +75,8 @@ test "each route keeps institutions apart" with scenarios {
     :shared_reply("GET /institutions"),
     :shared_reply("GET /outages"),
     :shared_reply("GET /policy"),
-    // An entitlement and a rank depend on the others'. standings.tests has who may see these.
+    // An entitlement and a rank depend on the others'. standings.tests has who may see these, and
+    // privacy.tests shows that they say nothing of another institution's teams.
     :shared_reply("GET /institutions/:institution/teams"),
     :shared_reply("GET /institutions/:institution/teams/:team"),
     // One team's request or cancellation may move another's session.

@@ -35,6 +35,15 @@ fn reason_view(bump: Displacement) -> ReasonView {
   }
 }
 
+// A team that's bumped by another institution is told the same, whichever of its teams won.
+pub proof fn winning_team_is_hidden(bump: Displacement, name: Name) {
+  require not bump.reason.contest.is_internal
+  claim identical(
+    reason_view(bump),
+    reason_view(Displacement { ..bump, by: TeamId { ..bump.by, name } }),
+  )
+}
+
 fn ReasonView.sentence(self) -> Text {
   group = if @compared is :teams { "team" } else { "institution" }
   "Displaced by {@by}. Counting this time, your {group} had {@your_minutes_per_share} minutes of use"

@@ -60,6 +60,18 @@ fn rank_institutions(state: State, now: Int) -> List<Ranked> {
   rank(whole_machine, groups)
 }
 
+// The institutions' standings and entitlements are the same, whatever their teams are and have
+// used.
+pub proof fn teams_are_hidden(state: State, other: State, now: Int) {
+  require identical(state.institutions, other.institutions)
+    and identical(state.institution_minutes, other.institution_minutes)
+    and state.policy == other.policy
+  claim if rank_institutions(state, now) returns shown
+      and rank_institutions(other, now) returns also_shown {
+    identical(shown, also_shown)
+  }
+}
+
 fn rank_teams(state: State, institution: Ranked, now: Int) -> List<Ranked> {
   teams = state.teams.all_with_key(it => it.institution, institution.view.name).to_list()
   groups = teams.map(((id, team)) => {
