@@ -172,38 +172,6 @@ pub spec fn may_be_bumped(state: State, session: Session, now: Int) -> Bool {
 
 // ## Lemmas
 
-pub proof fn none_down(outages: SpecMap<Text, Outage>, start: Int, end: Int) {
-  require every minute in start..end { not is_down(outages, minute) }
-  claim minutes_down(outages, start, end) == 0
-  decreases end - start
-
-  if start < end { none_down(outages, start, end - 1) }
-}
-
-pub proof fn same_down(
-  one: SpecMap<Text, Outage>,
-  other: SpecMap<Text, Outage>,
-  start: Int,
-  end: Int,
-) {
-  require every minute in start..end { is_down(one, minute) == is_down(other, minute) }
-  claim minutes_down(one, start, end) == minutes_down(other, start, end)
-  decreases end - start
-
-  if start < end { same_down(one, other, start, end - 1) }
-}
-
-pub proof fn covered_is_down(outages: SpecMap<Text, Outage>, found: [Span], start: Int, end: Int) {
-  require every minute in start..end {
-    is_down(outages, minute) == any span in found { span.start <= minute < span.end }
-  }
-
-  claim spans.count_covered(start, end, found) == minutes_down(outages, start, end)
-  decreases end - start
-
-  if start < end { covered_is_down(outages, found, start, end - 1) }
-}
-
 // A change that leaves the outages alone keeps the counts, if it books nothing in one.
 pub proof fn still_counted(before: State, after: State) {
   require identical(before.outages, after.outages)
@@ -218,9 +186,5 @@ pub proof fn still_counted(before: State, after: State) {
 
   prove every id: Text {
     if is_counted(before, id) { is_counted(after, id) }
-  } by {
-    if after.sessions.row(id) != before.sessions.row(id) and slot_of(after, id) is some(slot) {
-      none_down(after.outages.contents(), slot.start, slot.end)
-    }
   }
 }

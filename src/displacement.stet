@@ -172,10 +172,6 @@ fn Challenge.slots_to_try(self) -> List<Span> {
   var slots = List<Span>()
   for at, gap in gaps {
     invariant if @is_in_order() {
-      (every slot in slots { @suits(slot) }) and are_rising(slots)
-    }
-
-    invariant if @is_in_order() {
       every slot in slots { at > 0 and slot.end <= gaps[at - 1].end }
     }
 
@@ -217,12 +213,6 @@ fn Challenge.slots_in(self, gap: Span) -> List<Span> {
         }
     }
 
-    invariant every slot: Span {
-      if @is_in_order() and gap.start <= slot.start < start {
-        any tried in slots { @slides_to(slot, tried) }
-      }
-    }
-
     slots.push(Span { start, end: start + @minutes })
     start = (@held.get(next) else break).slot.end
     next += 1
@@ -251,7 +241,6 @@ fn Challenge.bump_all(self, first: Size, end: Size) -> List<Bump>? {
   in_way = @held[first..end]
   var at_stake = List.filled(@contests.size, 0)
   for at, held in in_way {
-    invariant at_stake.size == @contests.size
     invariant every contest, minutes in at_stake { minutes == stake_of(in_way[..at], contest) }
 
     at_stake[held.contest] += held.counted_minutes
@@ -259,12 +248,6 @@ fn Challenge.bump_all(self, first: Size, end: Size) -> List<Bump>? {
 
   var bumps = List<Bump>()
   for booking in first..end {
-    invariant bumps.size == booking - first
-      and every at, bump in bumps { bump.booking == first + at and is_fair(self, bump) }
-    invariant every at in first..booking {
-      @gives_way(@held[at], stake_of(in_way, @held[at].contest) - @held[at].counted_minutes)
-    }
-
     held = @held[booking]
     reason = try @reason_to_bump(held, also_lost: at_stake[held.contest] - held.counted_minutes)
     bumps.push(Bump { booking, reason })

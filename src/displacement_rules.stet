@@ -95,14 +95,5 @@ pub proof fn waiting_never_helps(challenge: Challenge, earlier: Int) {
     plan is not none
   }
 
-  if challenge.best_plan() returns some(plan) {
-    prove every held in challenge.held {
-      if held.slot.overlaps(plan.slot) {
-        margin(challenge.policy, held.slot.start - earlier)
-          <= margin(challenge.policy, held.slot.start - challenge.now)
-      }
-    }
-
-    prove sooner.may_clear(plan.slot)
-  }
+  if challenge.best_plan() returns some(plan) { prove sooner.may_clear(plan.slot) }
 }

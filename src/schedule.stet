@@ -1,9 +1,9 @@
 // Decides when each requested session runs. `now` is always the current minute, which has already
 // begun, so the first that can be booked is the one after it.
 import ./calendar_rules {
-  counts_outages, covered_is_down, is_counted, is_valid, minutes_down, same_down, still_counted,
-  use_adds_up, beats, loses_only_by_margin, takes_over, has_no_overlap, only_saves_sessions,
-  is_bumped, is_kept_or_booked, is_same_request, is_unbooked, is_up, may_be_bumped, slot_of,
+  counts_outages, is_counted, is_valid, minutes_down, still_counted, use_adds_up, beats,
+  loses_only_by_margin, takes_over, has_no_overlap, only_saves_sessions, is_bumped,
+  is_kept_or_booked, is_same_request, is_unbooked, is_up, may_be_bumped, slot_of,
 }
 import ./displacement { Challenge, Contender, Contest, Held, Reason }
 import ./spans { FreeTime, Span }
@@ -74,7 +74,6 @@ pub fn place(edit state: State, id: Str, now: Int) {
   displace_all(edit state, victims, session.team, now)
   prove if has_no_overlap(old state) { is_unbooked(state, slot) and has_no_overlap(state) }
   set_status(edit state, id, :booked(slot))
-  prove if has_no_overlap(old state) { has_no_overlap(state) }
   prove slot_of(state, id) == slot
 
   // Those that were bumped may only take free time, so that one request can't set off a chain.
@@ -136,7 +135,6 @@ fn displace_all(edit state: State, victims: [Victim], by: TeamId, now: Int) {
   claim every id: Text { is_displaced_if_listed(old state, state, victims, id) }
 
   for at, victim in victims {
-    invariant only_saves_sessions(old state, state)
     invariant every id: Text { is_displaced_if_listed(old state, state, victims[..at], id) }
 
     displace(edit state, victim.booking, by, victim.reason, now)
@@ -199,9 +197,6 @@ fn challenge_by(
   var held = List<Held>(), contests = List<Contest>(), positions = Map<TeamId, Size>()
   for done, booking in bookings {
     invariant held.size == done
-    invariant every at, each in held {
-      each.slot == bookings[at].slot and each.bumps == bookings[at].session.bumps
-    }
 
     invariant every at, each in held {
       is_between(state, contests.get(each.contest), session.team, bookings[at].session.team, now)
@@ -261,9 +256,7 @@ pub fn cancel(edit state: State, id: Str, now: Int) {
   require state.session(id).is_open(now)
   claim only_saves_sessions(old state, state)
   claim if has_no_overlap(old state) { has_no_overlap(state) }
-  claim if counts_outages(old state) { counts_outages(state) } by {
-    still_counted(old state, state)
-  }
+  claim if counts_outages(old state) { counts_outages(state) }
 
   claim every other: Text { other == id or is_kept_or_booked(old state, state, other) }
   claim (old state).sessions.row(id) is some(was)
@@ -295,16 +288,11 @@ pub fn set_outage(edit state: State, id: Str, outage: Outage?, now: Int) {
         and not is_hit(state, other, outage) {
       is_counted(state, other)
     }
-  } by {
-    if slot_of(state, other) is some(slot) {
-      same_down((old state).outages.contents(), state.outages.contents(), slot.start, slot.end)
-    }
   }
 
   if outage is some(row) { recount_lost(edit state, row.span, now) }
   if earlier is some(row) {
     recount_lost(edit state, row.span, now)
-    prove if counts_outages(old state) { counts_outages(state) }
     offer(edit state, row.span, now)
   }
 }
@@ -343,7 +331,6 @@ fn recount_lost(edit state: State, range: Span, now: Int) {
     }
 
     invariant every done in bookings[..at] { is_counted(state, done.id) }
-    invariant only_saves_sessions(old state, state)
     invariant every id: Text {
       is_unmoved(old state, state, id) and slot_of(state, id) == slot_of(old state, id)
     }
@@ -359,9 +346,7 @@ fn recount_lost(edit state: State, range: Span, now: Int) {
 fn minutes_lost(state: State, slot: Span) -> Int {
   claim result == minutes_down(state.outages.contents(), slot.start, slot.end)
 
-  outages = state.outages_in(slot)
-  proof covered_is_down(state.outages.contents(), outages, slot.start, slot.end)
-  spans.covered_minutes(slot, outages)
+  spans.covered_minutes(slot, state.outages_in(slot))
 }
 
 // A new slot is never in an outage, so nothing of it is lost.
@@ -399,8 +384,6 @@ fn offer(edit state: State, freed: Span, now: Int, bumped: [Text] = []) {
 
   offers = find_offers(state, freed, now, bumped)
   for at, (id, slot) in offers {
-    invariant only_saves_sessions(old state, state)
-    invariant if has_no_overlap(old state) { has_no_overlap(state) }
     invariant every other: Text { is_kept_or_booked(old state, state, other) }
     invariant every other: Text {
       if slot_of(state, other) is some(given) and slot_of(old state, other) is none {

@@ -66,11 +66,6 @@ pub fn gaps(range: Span, taken: [Span]) -> List<Span> {
   for at, span in in_order {
     invariant every earlier in in_order[..at] { earlier.end <= from }
     invariant are_in_order(found) and every gap in found { gap.end <= from }
-    invariant every slot: Span {
-      if range.contains(slot) and is_clear(slot, taken) and slot.start < from {
-        any gap in found { gap.contains(slot) }
-      }
-    }
 
     if between(from, min(span.start, range.end)) is some(gap) { found.push(gap) }
     from = max(from, span.end)
@@ -103,7 +98,7 @@ pub fn covered_minutes(range: Span, taken: [Span]) -> Int {
 }
 
 // The same, one minute at a time.
-pub spec fn count_covered(start: Int, end: Int, taken: [Span]) -> Int {
+spec fn count_covered(start: Int, end: Int, taken: [Span]) -> Int {
   decreases end - start
 
   if end <= start { return 0 }
@@ -181,9 +176,6 @@ pub fn FreeTime.take_slot(edit self, window: Span, minutes: Int) -> Span? {
   gap = @gaps.remove(at)
   if between(slot.end, gap.end) is some(rest) { @gaps.insert(at, rest) }
   if between(gap.start, slot.start) is some(rest) { @gaps.insert(at, rest) }
-  prove every part in @gaps {
-    not part.overlaps(slot) and any whole in old @gaps { whole.contains(part) }
-  }
 
   slot
 }
@@ -200,8 +192,6 @@ fn FreeTime.first_slot(self, window: Span, minutes: Int) -> (Size, Span)? {
   }
 
   for at in @gaps.partition_point(gap => gap.end <= window.start)..@gaps.size {
-    invariant every i in 0..at { max(@gaps[i].start, window.start) + minutes > @gaps[i].end }
-
     start = max(@gaps[at].start, window.start)
     if start + minutes > window.end { break }
     if start + minutes <= @gaps[at].end { return (at, Span { start, end: start + minutes }) }

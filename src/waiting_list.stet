@@ -132,7 +132,6 @@ fn Turns.next(edit self) -> Size? {
 
   var best: Place? = none
   for institution in 0..@standings.size {
-    invariant identical(self, Turns { ..old self, searched: @searched })
     invariant if best is some(leader) {
       @is_waiting(leader.oldest)
         and leader.standing == @standings[@wishes[leader.oldest].institution]

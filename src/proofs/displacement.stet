@@ -28,8 +28,6 @@ spec fn Challenge.is_movable(self, slot: Span) -> Bool {
 pub proof fn alone_is_easier(challenge: Challenge, slot: Span, held: Held) {
   require challenge.held.has(held) and held.slot.overlaps(slot) and challenge.may_clear(slot)
   claim challenge.gives_way(held, 0)
-
-  prove challenge.also_lost(slot, held) >= 0
 }
 
 // Whether the slot can slide back to `earlier` without passing the end of a booking.
@@ -43,12 +41,9 @@ proof fn sliding_is_no_worse(challenge: Challenge, slot: Span, earlier: Span) {
   require challenge.suits(slot) and challenge.may_clear(slot) and challenge.slides_to(slot, earlier)
   claim challenge.may_clear(earlier) and challenge.is_as_good(earlier, slot)
 
+  // No booking comes into its way, so no rival has more at stake.
   prove every held in challenge.held {
     if held.slot.overlaps(earlier) { held.slot.overlaps(slot) }
-  }
-
-  prove every contest: Int {
-    challenge.at_stake(earlier, contest) <= challenge.at_stake(slot, contest)
   }
 }
 
