@@ -1,8 +1,9 @@
 // What's true of every stored calendar, in the terms that the claims use. None of this runs.
+// `State.rules` proves that every route keeps it.
 import ./displacement { margin }
-import ./usage { full_weight, standing_against }
 import ./spans { Span }
 import ./state { Outage, Session, State, TeamId }
+import ./usage { full_weight, standing_against }
 
 pub spec fn is_valid(state: State) -> Bool {
   has_no_overlap(state) and counts_outages(state) and use_adds_up(state)
@@ -10,6 +11,7 @@ pub spec fn is_valid(state: State) -> Bool {
 
 pub proof fn new_state_is_valid() { claim is_valid(State {}) }
 
+// This and `takes_over` read `contents()`, since `row` makes a rule prove that the id isn't huge.
 pub spec fn slot_of(state: State, id: Text) -> Span? {
   if state.sessions.contents().get(id)?.status is some(:booked(slot)) { slot } else { none }
 }
@@ -132,59 +134,4 @@ pub spec fn only_saves_sessions(before: State, after: State) -> Bool {
     institution_minutes: after.institution_minutes,
     notices: after.notices,
   }) and if use_adds_up(before) { use_adds_up(after) }
-}
-
-// Whether a session is as it was, or was waiting and is now booked clear of outages.
-pub spec fn is_kept_or_booked(before: State, after: State, id: Text) -> Bool {
-  if after.sessions.row(id) == before.sessions.row(id) { return true }
-  was = before.sessions.row(id) else return false
-  is_now = after.sessions.row(id) else return false
-  was.status is :waiting
-    and is_now.status is :booked(slot)
-    and is_up(before, slot)
-    and is_now.lost_minutes == 0
-    and is_same_request(was, is_now)
-    and is_now.bumps == was.bumps
-}
-
-pub spec fn is_same_request(was: Session, is_now: Session) -> Bool {
-  is_now.team == was.team and is_now.minutes == was.minutes
-}
-
-// Whether a booking that could be bumped was, and is now waiting or is booked at another time.
-pub spec fn is_bumped(before: State, after: State, id: Text, now: Int) -> Bool {
-  was = before.sessions.row(id) else return false
-  is_now = after.sessions.row(id) else return false
-  was.status is :booked(from)
-    and may_be_bumped(before, was, now)
-    and is_same_request(was, is_now)
-    and is_now.bumps == was.bumps + 1
-    and is_now.lost_minutes == 0
-    and (is_now.status is :waiting
-      or (is_now.status is :booked(slot) and slot != from and is_up(before, slot)))
-}
-
-pub spec fn may_be_bumped(state: State, session: Session, now: Int) -> Bool {
-  session.status is :booked(slot)
-    and slot.start > now + state.policy.protected_hours * 60
-    and session.bumps < state.policy.max_bumps
-}
-
-// ## Lemmas
-
-// A change that leaves the outages alone keeps the counts, if it books nothing in one.
-pub proof fn still_counted(before: State, after: State) {
-  require identical(before.outages, after.outages)
-  require every id: Text {
-    after.sessions.row(id) == before.sessions.row(id)
-      or if slot_of(after, id) is some(slot) {
-        is_up(before, slot) and after.sessions.row(id)?.lost_minutes == 0
-      }
-  }
-
-  claim if counts_outages(before) { counts_outages(after) }
-
-  prove every id: Text {
-    if is_counted(before, id) { is_counted(after, id) }
-  }
 }

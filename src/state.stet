@@ -233,6 +233,7 @@ pub fn State.bookings_in(self, range: Span) -> List<Booking> {
 
     session = @session(id)
     if session.status is :booked(slot) and slot.overlaps(range) {
+      // The store doesn't claim this, and the proof of their order needs it.
       if found.last() is some(last) and last.id == id { panic("the index gives each session once") }
       prove if has_no_overlap(self) and found.last() is some(last) {
         slot_of(self, last.id) == last.slot
@@ -330,7 +331,7 @@ pub State is saved_state.Stored {
     guards.guard_use(before, after, edit tx)
     guards.guard_quotas(before, after, edit tx)
 
-    // These are proved for every route, including any that's added later.
+    // These are proved for every route, including any that's added later. Only tests skip them.
     if not tx.skips_proof {
       proved require if is_valid(before) { is_valid(after) }
       proved require if is_valid(before) { spares_protected }

@@ -1,0 +1,93 @@
+// Puts the stored requests and standings to waiting_list.stet, and books what it hands out.
+part of schedule
+
+// Offers time that has just been freed to the requests that are waiting. Those that were just
+// `bumped` search their whole windows. None of the others had room before, so any slot that one of
+// them gets overlaps `freed`, and they only search the time near it.
+fn offer(edit state: State, freed: Span, now: Int, bumped: [Text] = []) {
+  claim only_saves_sessions(old state, state)
+  claim if has_no_overlap(old state) { has_no_overlap(state) }
+  claim every id: Text { is_kept_or_booked(old state, state, id) }
+  claim if counts_outages(old state) { counts_outages(state) } by {
+    still_counted(old state, state)
+  }
+
+  claim every id: Text {
+    if slot_of(state, id) is some(slot) and slot_of(old state, id) is none {
+      is_unbooked(old state, slot)
+    }
+  }
+
+  offers = find_offers(state, freed, now, bumped)
+  for at, (id, slot) in offers {
+    invariant every other: Text { is_kept_or_booked(old state, state, other) }
+    invariant every other: Text {
+      if slot_of(state, other) is some(given) and slot_of(old state, other) is none {
+        any i in 0..at { offers[i].1 == given }
+      }
+    }
+
+    prove is_unbooked(state, slot)
+    set_status(edit state, id, :booked(slot))
+    notify(edit state, id, :booked(slot), now)
+  }
+}
+
+fn find_offers(state: State, freed: Span, now: Int, bumped: [Text]) -> List<(Text, Span)> {
+  claim every (id, slot) in result {
+    state.sessions.row(id)?.status == :waiting and is_unbooked(state, slot) and is_up(state, slot)
+  }
+
+  claim every j in 0..result.size {
+    every i in 0..j { not result[i].1.overlaps(result[j].1) }
+  }
+
+  near = Span { start: freed.start - longest_session, end: freed.end + longest_session }
+  searched = spans.hull(near, bumped.map(id => state.session(id).window))
+  range = spans.between(max(searched.start, now + 1), searched.end) else return []
+  free = free_time(state, range)
+  bumped_ids = Set.of(bumped)
+
+  var candidates = List<Candidate>()
+  for row in state.sessions.all_by(it => it.last_start).from(range.start) {
+    invariant every candidate in candidates { state.sessions.row(candidate.id)?.status == :waiting }
+
+    Session { team, window: wanted, minutes, .. } = row.value()
+    window = wanted.shared_with(if bumped_ids.has(row.key()) { range } else { near }) else continue
+    if free.has_room(window, minutes) {
+      candidates.push(Candidate { id: row.key(), team, window, minutes })
+    }
+  }
+
+  // Ids sort in the order that the sessions were requested.
+  candidates.sort_by(candidate => candidate.id[..])
+  line_up(state, candidates, now).serve(free).map(((at, slot)) => (copy candidates[at].id, slot))
+}
+
+// A waiting request, and the part of its window that it searches.
+data Candidate { id: Text, team: TeamId, window: Span, minutes: Length }
+
+fn line_up(state: State, candidates: [Candidate], now: Int) -> WaitingList {
+  var wishes = List<Wish>(), institutions = Map<Text, Size>(), teams = Map<TeamId, Size>()
+  for Candidate { team, window, minutes, .. } in candidates {
+    wishes.push(Wish {
+      institution: number_of(edit institutions, team.institution),
+      team: number_of(edit teams, team),
+      window,
+      minutes,
+    })
+  }
+
+  WaitingList {
+    wishes,
+    institutions: institutions.keys().map(name => institution_standing(state, name, now)),
+    teams: teams.keys().map(team => team_standing(state, team, now)),
+  }
+}
+
+// Numbers keys from 0, in the order that they're first seen.
+fn number_of<K: Key + Copy + Owned>(edit numbers: Map<K, Size>, key: K) -> Size {
+  if numbers.get(key) is some(number) { return number }
+  numbers[key] = numbers.size
+  numbers.size - 1
+}

@@ -1,0 +1,101 @@
+// What each of the scheduler's steps may do to one session, for the claims that link them.
+part of schedule
+
+// Whether a session is as it was, or was waiting and is now booked clear of outages.
+spec fn is_kept_or_booked(before: State, after: State, id: Text) -> Bool {
+  if after.sessions.row(id) == before.sessions.row(id) { return true }
+  was = before.sessions.row(id) else return false
+  is_now = after.sessions.row(id) else return false
+  was.status is :waiting
+    and is_now.status is :booked(slot)
+    and is_up(before, slot)
+    and is_now.lost_minutes == 0
+    and is_same_request(was, is_now)
+    and is_now.bumps == was.bumps
+}
+
+spec fn is_same_request(was: Session, is_now: Session) -> Bool {
+  is_now.team == was.team and is_now.minutes == was.minutes
+}
+
+// Whether a booking that could be bumped was, and is now waiting or is booked at another time.
+spec fn is_bumped(before: State, after: State, id: Text, now: Int) -> Bool {
+  was = before.sessions.row(id) else return false
+  is_now = after.sessions.row(id) else return false
+  was.status is :booked(from)
+    and may_be_bumped(before, was, now)
+    and is_same_request(was, is_now)
+    and is_now.bumps == was.bumps + 1
+    and is_now.lost_minutes == 0
+    and (is_now.status is :waiting
+      or (is_now.status is :booked(slot) and slot != from and is_up(before, slot)))
+}
+
+spec fn may_be_bumped(state: State, session: Session, now: Int) -> Bool {
+  session.status is :booked(slot)
+    and slot.start > now + state.policy.protected_hours * 60
+    and session.bumps < state.policy.max_bumps
+}
+
+// A change that leaves the outages alone keeps the counts, if it books nothing in one.
+proof fn still_counted(before: State, after: State) {
+  require identical(before.outages, after.outages)
+  require every id: Text {
+    after.sessions.row(id) == before.sessions.row(id)
+      or if slot_of(after, id) is some(slot) {
+        is_up(before, slot) and after.sessions.row(id)?.lost_minutes == 0
+      }
+  }
+
+  claim if counts_outages(before) { counts_outages(after) }
+
+  prove every id: Text {
+    if is_counted(before, id) { is_counted(after, id) }
+  }
+}
+
+spec fn is_victim(victims: [Victim], id: Text) -> Bool {
+  any victim in victims { victim.booking.id == id }
+}
+
+spec fn is_displaced_if_listed(before: State, after: State, victims: [Victim], id: Text) -> Bool {
+  if not is_victim(victims, id) { return after.sessions.row(id) == before.sessions.row(id) }
+  is_now = after.sessions.row(id) else return false
+  is_now.status is :waiting and any victim in victims {
+    victim.booking.id == id
+      and is_same_request(victim.booking.session, is_now)
+      and is_now.bumps == victim.booking.session.bumps + 1
+  }
+}
+
+// Whether a contest has the stored standings of these two teams.
+spec fn is_between(
+  state: State,
+  contest: Contest?,
+  challenger: TeamId,
+  holder: TeamId,
+  now: Int,
+) -> Bool {
+  contest is some(sides)
+    and standing_against(state, challenger, holder, now)
+      == (sides.challenger.use, sides.challenger.shares)
+    and standing_against(state, holder, challenger, now) == (sides.holder.use, sides.holder.shares)
+}
+
+spec fn is_hit(state: State, id: Text, outage: Outage?) -> Bool {
+  outage is some(row) and is_in(state, id, row.span)
+}
+
+spec fn is_in(state: State, id: Text, range: Span) -> Bool {
+  slot_of(state, id) is some(slot) and slot.overlaps(range)
+}
+
+// Whether a session is where it was, or was waiting and is now booked.
+spec fn is_unmoved(before: State, after: State, id: Text) -> Bool {
+  was = before.sessions.row(id) else return after.sessions.row(id) is none
+  is_now = after.sessions.row(id) else return false
+  if was.status is :canceled { return is_now == was }
+  is_same_request(was, is_now)
+    and is_now.bumps == was.bumps
+    and (is_now.status == was.status or (was.status is :waiting and is_now.status is :booked(_)))
+}
