@@ -11,7 +11,12 @@ pub fn Span.minutes(self) -> Int { @end - @start }
 pub fn Span.first_day(self) -> Int { @start.floor_div(day) }
 pub fn Span.last_day(self) -> Int { (@end - 1).floor_div(day) }
 
-pub fn Span.overlaps(self, other: Span) -> Bool { @start < other.end and other.start < @end }
+pub fn Span.overlaps(self, other: Span) -> Bool {
+  // They have a minute in common.
+  claim result == (max(@start, other.start) < min(@end, other.end))
+
+  @start < other.end and other.start < @end
+}
 
 pub fn Span.contains(self, other: Span) -> Bool { @start <= other.start and other.end <= @end }
 

@@ -73,6 +73,8 @@ pub data Session {
   }
 
 pub fn Session.slot(self) -> Span? {
+  claim every span: Span { (result == span) == (@status == :booked(span)) }
+
   if @status is :booked(slot) { slot } else { none }
 }
 
@@ -92,7 +94,11 @@ pub fn Session.counted_minutes(self) -> Int {
   if @status is :booked(_) { @minutes - @lost_minutes } else { 0 }
 }
 
-pub fn Session.counted_day(self) -> Int { (@slot() else @window).first_day() }
+pub fn Session.counted_day(self) -> Int {
+  claim if @status is :booked(slot) { result * 1_440 <= slot.start < (result + 1) * 1_440 }
+
+  (@slot() else @window).first_day()
+}
 
 pub data SessionIndexes {
   team: store.Index<TeamId>,

@@ -4,7 +4,11 @@ import time { Timestamp }
 import ./spans { Span }
 
 // The minute that this moment is in.
-pub fn minute_of(moment: Moment) -> Int { moment.micros().floor_div(60_000_000) }
+pub fn minute_of(moment: Moment) -> Int {
+  claim result * 60_000_000 <= moment.micros() < (result + 1) * 60_000_000
+
+  moment.micros().floor_div(60_000_000)
+}
 
 // The first minute that starts at this moment or later.
 pub fn minute_from(moment: Moment) -> Int { minute_of(moment.round_up(1m)) }
