@@ -8,6 +8,9 @@
 - **Does a team's standing count against other institutions?** If it did, an institution could split
   off a team with no history and outrank everyone. So teams of different institutions are compared
   by their institutions' standings, and teams of one institution by their own.
+- **Who wins a tie between institutions on the waiting list?** The one with the oldest request that
+  fits, whichever of its teams made it, so that a split can't decide the tie. Its best ranked team
+  then uses the turn, perhaps for a newer request.
 - **May one institution's teams use up each other's bumps?** That would make their bookings safe
   from everyone else, so the last bump is kept for other institutions. They can still use up the
   earlier ones. With `max_bumps` at 1, an institution's teams can't displace each other at all.
@@ -23,6 +26,7 @@
 6. I only lose a booking to someone who is worse served than I am, by a margin that grows as the
    date nears, and I'm told why.
 7. Only my team can book or cancel in its name.
+8. No reply shows another institution my institution's teams, or which of them holds or won a booking.
 
 ## Other rules that a user would notice
 - Time is in whole minutes. A request's window is rounded inward, and an outage outward. The first
@@ -35,8 +39,6 @@
   already lost the others. Among slots that displace equally few, the earliest is taken.
 - A request only displaces others when it's made, or when its team retries it. A bump never sets off
   another.
-- When institutions tie on the waiting list, the turn goes to the one with the oldest request that
-  fits, whichever of its teams made it. Its best ranked team then uses that turn.
 - A team that's split off starts with no people and no use. Those stay with the original team.
 - Shares are from 1 to 1,000,000. Entitlements are shown rounded down to a millionth of the machine,
   but ranks are worked out from the exact shares.

@@ -86,23 +86,46 @@ waited until it could no longer fit in its window.
 
 ## How we know
 
-**Proved,** for every input:
-- Splitting a team changes nothing but the table of teams, so no institution's shares or use change.
-  However an institution's entitlement is divided, the parts never add up to more. A contest between
-  two institutions takes their standings, and not their teams'.
-- Every booking that's chosen for displacement is outside the protected period and has a bump left,
-  and its holder has had more for each share than the challenger will have with the slot. Gathering
-  the bookings and standings for that choice, and finding a slot whenever there's one, are only tested.
-- The advantage that's needed never falls as the date nears.
-- The count of a slot's minutes that a list of outages covers is exact, however they overlap.
-- The free gaps that are found overlap none of the bookings and outages that were given.
+**Proved of every route,** including any that's added later (`State.rules`, in src/state.stet):
+- No two bookings overlap.
+- A session inside the protected period isn't displaced.
+- Every displacement is counted as a bump, and none takes a request over the limit that's then set.
+- A session counts for just its minutes outside outages, however they overlap or are corrected. Each
+  team's and institution's daily totals are the sums of those.
+- Unless it's canceled, a booking is only lost to a request that takes some of its time, and that
+  beats its holder by the margin above. Between institutions, that's on their standings and not their
+  teams'. Fading the daily totals into a standing is only tested.
+- Only a team's researchers request or cancel a session in its name.
 
-**Checked on every change,** which saves nothing if it breaks one (src/guards.stet): a protected
-session isn't displaced; every bump is counted, within the limit, and has a notice; a session counts
-for just its minutes outside outages, and the totals of use follow; bookings don't overlap or newly
-land in an outage; and only the right people change shares, teams, outages or the policy, or request
-or cancel a session.
+Those start from an empty store, or from data that has no overlaps and whose minutes add up. They
+trust the store and sign-in to work as documented. They're about what's saved, so that a valid request
+succeeds, and what its reply says, are only tested.
 
-**Only tested:** fading, the waiting list's order, the exact advantage and the choice of slot, all
-against a plain model; the replies, and who may read them; races, crashes and disk faults; and speed.
-With 99,000 open requests, the heaviest change took about 0.7 s (slow/largest.sh).
+**Proved of the deciding functions,** for every input on which they return:
+- A split moves shares from one team to a new one in the same institution, and changes nothing else.
+  It's only refused if the name is taken, or the team is missing or would have no shares left. However
+  an institution's entitlement is divided, the parts never add up to more.
+- If the rules above let a request clear any slot, a plan is found, with the fewest bumps and then the
+  earliest start. It bumps just the bookings in its way. The margin never falls as the date nears, so
+  on the same standings, waiting never makes a displacement possible. That the search is offered all
+  it could use, and is told rightly which bookings are one rival's or a sibling team's, is only tested.
+- On the waiting list, the turn goes to the institution with the least use for each share, and then
+  with the oldest request that fits. So it doesn't depend on how they're divided. Which request it
+  spends the turn on does, and that's only tested, as is gathering the requests and their standings.
+- The reason that's shown for a bump between institutions doesn't depend on the winning team's name.
+  The institutions' standings are worked out from their own shares and totals, and not their teams'.
+
+**Checked on every change,** which saves nothing if it breaks one (src/guards.stet): all that's proved
+of every route; every bump has a notice, which names the real winner and margin and doesn't overstate
+the case; nothing new is booked in an outage; the quotas; and only the right people change shares,
+teams, outages or the policy, or displace a booking in a team's name.
+
+**Only tested:**
+- The scheduler as a whole, against a plain model (src/schedule.tests): fading, the earliest free
+  slot, the order within an institution, and a notice's exact figures. Its random histories go by the
+  minute or by two hours, aim at the edges of bookings, outages and the protected period, change the
+  policy and split teams.
+- Who may read what, and that no reply tells one institution about another's teams. For that,
+  src/privacy.tests compares the routes' replies in two worlds, with bumps turned on.
+- Races, crashes and disk faults.
+- Speed. With 99,000 open requests, the heaviest change took about 0.5 s (slow/largest.sh).
