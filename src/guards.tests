@@ -130,6 +130,31 @@ test "only a team's researchers cancel its sessions" {
   expect broken_rule("ann", state => state.sessions.remove("far")).contains("cancel")
 }
 
+test "no team takes over another's session, whether to use it or to cancel it" {
+  rule = broken_rule("bo", state => {
+    id = each("near", "worn")
+    save_session(edit state, id, Session { ..state.session(id), team: ions })
+    if each(false, true) { cancel(edit state, id) }
+  })
+
+  expect rule.contains("stays with the team")
+}
+
+type Rewording = minutes | window | revival
+
+test "only a team's researchers change what it asked for, or bring back what it canceled" {
+  var before = example_state(), reworded = before.session("wish")
+  match each(Rewording.all) {
+    :minutes => reworded.minutes += 1
+    :window => reworded.window.end += 1
+    :revival => cancel(edit before, "wish")
+  }
+
+  expect broken_rule_from(before, "bo", state => save_session(edit state, "wish", reworded)) == ""
+  expect broken_rule_from(before, "ann", state => save_session(edit state, "wish", reworded))
+    .contains("ask for time")
+}
+
 fn move(edit state: State, id: Str, bumps: Size) {
   save_session(edit state, id, Session { ..booked_at(50_000), bumps })
 }
