@@ -95,7 +95,8 @@ waited until it could no longer fit in its window.
 - Unless it's canceled, a booking is only lost to a request that takes some of its time, and that
   beats its holder by the margin above. Between institutions, that's on their standings and not their
   teams'. Fading the daily totals into a standing is only tested.
-- Only a team's researchers request or cancel a session in its name.
+- A session stays with the team that asked for it. Only that team's researchers ask for it or cancel
+  it, though its managers and the operators can make themselves researchers.
 
 Those start from an empty store, or from data that has no overlaps and whose minutes add up. They
 trust the store and sign-in to work as documented. They're about what's saved, so that a valid request

@@ -35,12 +35,30 @@ pub fn guard_authority(before: State, after: State, edit tx: Tx) {
   )
 }
 
+// The rules on who acts for a team, and on how it loses a booking, all rest on this one.
+pub fn keeps_teams(before: State, after: State) -> Bool {
+  after.sessions.all_changes(before.sessions, (_, was, is_now) => {
+    if was is some(earlier) and is_now is some(session) {
+      session.team == earlier.team
+    } else {
+      true
+    }
+  })
+}
+
 pub fn only_researchers_ask(before: State, after: State, user: Str) -> Bool {
-  after.sessions.all_new_values(
-    before.sessions,
-    session => session.team,
-    team => before.researchers.has((team, user)),
-  )
+  after.sessions.all_changes(before.sessions, (_, was, is_now) => {
+    session = is_now else return true
+    not asks_anew(was, session) or before.researchers.has((session.team, user))
+  })
+}
+
+// Changing a request, or bringing back one that was canceled, is asking too.
+fn asks_anew(was: Session?, is_now: Session) -> Bool {
+  earlier = was else return true
+  is_now.minutes != earlier.minutes
+    or is_now.window != earlier.window
+    or (earlier.status is :canceled and is_now.status is not :canceled)
 }
 
 pub fn only_researchers_cancel(before: State, after: State, user: Str) -> Bool {

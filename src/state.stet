@@ -319,6 +319,8 @@ pub State is saved_state.Stored {
     } = after
 
     guards.guard_authority(before, after, edit tx)
+    keeps_teams = guards.keeps_teams(before, after)
+    tx.guard_rule("a session stays with the team that asked for it", keeps_teams)
     only_researchers_ask = guards.only_researchers_ask(before, after, tx.user_id)
     tx.guard_rule("only a team's researchers ask for time in its name", only_researchers_ask)
     only_researchers_cancel = guards.only_researchers_cancel(before, after, tx.user_id)
@@ -342,6 +344,7 @@ pub State is saved_state.Stored {
       proved require if is_valid(before) { is_valid(after) }
       proved require if is_valid(before) { spares_protected }
       proved require if is_valid(before) { counts_bumps }
+      proved require if is_valid(before) { keeps_teams }
       proved require if is_valid(before) { only_researchers_ask and only_researchers_cancel }
       proved require if is_valid(before) { loses_only_by_margin(before, after, minute_of(tx.now)) }
     }

@@ -15,7 +15,7 @@ spec fn is_kept_or_booked(before: State, after: State, id: Text) -> Bool {
 }
 
 spec fn is_same_request(was: Session, is_now: Session) -> Bool {
-  is_now.team == was.team and is_now.minutes == was.minutes
+  is_now.team == was.team and is_now.minutes == was.minutes and is_now.window == was.window
 }
 
 // Whether a booking that could be bumped was, and is now waiting or is booked at another time.
