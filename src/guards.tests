@@ -130,6 +130,14 @@ test "only a team's researchers cancel its sessions" {
   expect broken_rule("ann", state => state.sessions.remove("far")).contains("cancel")
 }
 
+test "a session that has begun isn't canceled, which would erase its use" {
+  var before = example_state()
+  start = each(-500, -30, 0, 1)
+  book(edit before, start)
+  rule = broken_rule_from(before, "ann", state => cancel(edit state, "new"))
+  expect if start > 0 { rule == "" } else { rule.contains("has begun") }
+}
+
 test "no team takes over another's session, whether to use it or to cancel it" {
   rule = broken_rule("bo", state => {
     id = each("near", "worn")
