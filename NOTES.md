@@ -27,6 +27,7 @@
    date nears, and I'm told why.
 7. Only my team can book or cancel in its name.
 8. No reply shows another institution my institution's teams, or which of them holds or won a booking.
+9. Nobody erases their use by canceling a session that has begun.
 
 ## Other rules that a user would notice
 - Time is in whole minutes. A request's window is rounded inward, and an outage outward. The first

@@ -88,7 +88,8 @@ waited until it could no longer fit in its window.
 
 **Proved of every route,** including any that's added later (`State.rules`, in src/state.stet):
 - No two bookings overlap.
-- A session inside the protected period isn't displaced.
+- A session inside the protected period, as that's then set, isn't displaced. One that has begun can't
+  be canceled either, so a team can't erase its use.
 - Every displacement is counted as a bump, and none takes a request over the limit that's then set.
 - A session counts for just its minutes outside outages, however they overlap or are corrected. Each
   team's and institution's daily totals are the sums of those.

@@ -100,6 +100,14 @@ pub fn spares_protected(before: State, after: State, now: Moment) -> Bool {
   })
 }
 
+// Otherwise a team could erase its use, by canceling a session that it has had.
+pub fn keeps_begun(before: State, after: State, now: Moment) -> Bool {
+  after.sessions.all_changes(before.sessions, (_, was, is_now) => {
+    slot = was?.slot() else return true
+    slot.start > minute_of(now) or is_now?.status == :booked(slot)
+  })
+}
+
 pub fn counts_bumps(before: State, after: State) -> Bool {
   after.sessions.all_changes(before.sessions, (_, was, is_now) => {
     (earlier, bumps) = (was?.bumps else 0, is_now?.bumps else 0)

@@ -330,6 +330,8 @@ pub State is saved_state.Stored {
 
     spares_protected = guards.spares_protected(before, after, tx.now)
     tx.guard_rule("a session inside the protected period isn't displaced", spares_protected)
+    keeps_begun = guards.keeps_begun(before, after, tx.now)
+    tx.guard_rule("a session that has begun stays booked", keeps_begun)
     counts_bumps = guards.counts_bumps(before, after)
     tx.guard_rule("every bump is counted, and none is over the limit", counts_bumps)
 
@@ -342,7 +344,7 @@ pub State is saved_state.Stored {
     // These are proved for every route, including any that's added later. Only tests skip them.
     if not tx.skips_proof {
       proved require if is_valid(before) { is_valid(after) }
-      proved require if is_valid(before) { spares_protected }
+      proved require if is_valid(before) { spares_protected and keeps_begun }
       proved require if is_valid(before) { counts_bumps }
       proved require if is_valid(before) { keeps_teams }
       proved require if is_valid(before) { only_researchers_ask and only_researchers_cancel }
