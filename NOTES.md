@@ -1,6 +1,26 @@
 # Notes
 
 ## Open questions about the spec
+src/open_questions.tests plays out the first five.
+
+- **May one institution's teams use up each other's bumps?** They may, all but the last, which is
+  kept for other institutions. So if "share" in rule 1 means time on the machine, a split can gain
+  some. The halves bump each other, one bump from outside then moves the booking, and it's safe where
+  an unsplit team's could still be taken. Each cure gives up something else: teams of one
+  institution never displace each other (as with `max_bumps` at 1), or their bumps don't count toward
+  the limit, or a request that they've bumped isn't booked again after its last bump.
+- **May a split change which request gets an institution's turn on the waiting list?** It may, since
+  its best ranked team uses the turn. A longer request can then take time that another institution
+  would have had next. That time counts as use, and can be displaced.
+- **Should a short request displace a long booking so easily?** The margin only counts the minutes
+  that the challenger asks for. So five minutes can displace ten hours, and the same team can then
+  have the rest as free time. The alternative is to judge it as if it took all that it displaces.
+- **Should a bump still count if the winner cancels?** It does. So a friendly institution can bump a
+  booking and cancel until it's safe from everyone, at no cost. Charging for a canceled session that
+  displaced another would put a price on that.
+- **How much warning should a moved session get?** None is promised. A bumped or waiting request
+  takes the earliest free time in its window, which may be the next minute, and it counts in full.
+  A team's only defense is `not_before`. The alternative is a minimum warning in the policy.
 - **Should a late cancellation count as use?** The spec doesn't say, so a session that's canceled
   before it starts costs nothing, even in the protected period.
 - **Should an outage move the sessions that it covers?** That could move a protected session, or
@@ -9,13 +29,15 @@
   off a team with no history and outrank everyone. So teams of different institutions are compared
   by their institutions' standings, and teams of one institution by their own.
 - **Who wins a tie between institutions on the waiting list?** The one with the oldest request that
-  fits, whichever of its teams made it, so that a split can't decide the tie. Its best ranked team
-  then uses the turn, perhaps for a newer request.
-- **May one institution's teams use up each other's bumps?** That would make their bookings safe
-  from everyone else, so the last bump is kept for other institutions. They can still use up the
-  earlier ones. With `max_bumps` at 1, an institution's teams can't displace each other at all.
+  fits, whichever of its teams made it, so that a split can't decide the tie.
 - **Does a new policy apply to existing bookings?** It does, at once. So a shorter protected period
   exposes sessions that the longer one covered, and a lower `max_bumps` undoes no earlier bump.
+- **Should a team be told who canceled its session?** It gets no notice. So a manager or an operator
+  can add themselves to the team, cancel even a protected session and leave, and only the log shows it.
+- **Should each team have part of its institution's quotas?** It has none, so that a split adds
+  nothing. One team can use them up, and the others then get 409, however underserved they are.
+- **How is a leaked password dealt with?** No password can be changed. Anyone's parts can be taken
+  away, except the first operator's, whom nobody can dismiss.
 
 ## Rules that must always hold
 1. Splitting a team never increases its institution's share.
@@ -49,6 +71,8 @@
   name can't have an @.
 - Anyone may join, but sees nothing until they're given a part. A person may have several, in any
   institutions, and managers and operators may add themselves to a team.
+- When someone is removed from any team, or as a manager, a repeat of any of their earlier writes gets
+  409 in place of its first reply. It isn't done again.
 - A session belongs to its team, and stays when the researcher who asked for it leaves.
 - There may be 100 institutions, 200 teams in each and 1,000 researchers in a team. An institution
   may make 2,000 requests a day, and have 1,000 that are waiting or still to come. Past any of those,

@@ -1,0 +1,93 @@
+// What the service does today in the cases that NOTES.md puts to the owner. These aren't rules, so
+// change a scene when its question is answered.
+import server/scenarios { move_clock }
+import ./scenes {
+  Lab, add_institution, add_lab, add_partner, march, operator, outage_body, shares_body,
+  with_server,
+}
+
+fn Lab.institution_minutes(self) -> Int { @client.get(@path).int_at("institution.booked_minutes") }
+
+// Returns a team of north's to make more requests: either one that's split off, or the same one.
+fn Lab.second_team(self, olga: scenarios.TestClient, is_split: Bool) -> Lab {
+  if not is_split { return self }
+  expect olga.put(@path, shares_body(100)).status() == 200
+  expect olga.post("{@path}/split", `{"name":"half","shares":99}`).status() == 201
+  path = "/institutions/north/teams/half"
+  expect olga.put("{path}/researchers/optics", "").status() == 204
+  Lab { client: @client, path }
+}
+
+test "a split team can use up its own bumps, and keep an hour that it would have lost"
+    with scenarios {
+  is_split = each(false, true)
+  with_server(() => {
+    olga = operator()
+    optics = add_partner(olga, "north", "optics")
+    add_institution(olga, "south", 100)
+    (ions, half) = (add_lab(olga, "south", "ions"), optics.second_team(olga, is_split))
+
+    _ = optics.ask(60, march(21, "09:00"), march(21, "12:00"))
+    (first, second) = (half.ask_for_hours(21, 9, 10), half.ask_for_hours(21, 10, 11))
+    expect half.cancel(second).status() == 200 and half.cancel(first).status() == 200
+
+    for hour in [11, 9, 10] { _ = ions.ask_for_hours(21, hour, hour + 1) }
+    expect optics.institution_minutes() == if is_split { 60 } else { 0 }
+  })
+}
+
+test "a split can spend an institution's turn on a longer request" with scenarios {
+  is_split = each(false, true)
+  with_server(() => {
+    olga = operator()
+    (optics, ions) = (add_partner(olga, "north", "optics"), add_partner(olga, "south", "ions"))
+    half = optics.second_team(olga, is_split)
+    _ = optics.ask_for_hours(5, 9, 10)
+    _ = ions.ask_for_hours(6, 9, 10)
+
+    (from, to) = (march(21, "09:00"), march(21, "11:00"))
+    outage = olga.post("/outages", outage_body(from, to))
+    for (lab, minutes) in [(optics, 60), (half, 120), (ions, 60)] { _ = lab.ask(minutes, from, to) }
+    expect olga.delete("/outages/{outage.text_at("id")}").status() == 204
+    expect optics.institution_minutes() == if is_split { 180 } else { 120 }
+  })
+}
+
+test "five minutes can displace ten hours, and the rest then needs no margin" with scenarios {
+  with_server(() => {
+    olga = operator()
+    (optics, ions) = (add_partner(olga, "north", "optics"), add_partner(olga, "south", "ions"))
+    _ = optics.ask_for_hours(21, 9, 19)
+    expect ions.ask(595, march(21, "09:05"), march(21, "19:00")).text_at("status") == "waiting"
+    _ = ions.ask(5, march(21, "09:00"), march(21, "09:05"))
+    expect optics.institution_minutes() == 0 and ions.institution_minutes() == 600
+  })
+}
+
+test "an ally can make a booking safe from everyone, at no cost" with scenarios {
+  with_server(() => {
+    olga = operator()
+    (optics, ally) = (add_partner(olga, "north", "optics"), add_partner(olga, "south", "ions"))
+    held = optics.ask_for_hours(21, 9, 19)
+    for _ in 0..3 { _ = ally.cancel(ally.ask_for_hours(21, 9, 10)) }
+    expect optics.latest(held).int_at("bumps") == 3 and ally.institution_minutes() == 0
+    expect add_partner(olga, "west", "traps").ask_for_hours(21, 9, 10).text_at("status")
+      == "waiting"
+  })
+}
+
+test "a distant booking can be moved to the next minute, and counts in full" with scenarios {
+  with_server(() => {
+    olga = operator()
+    (optics, ions) = (add_partner(olga, "north", "optics"), add_partner(olga, "south", "ions"))
+    outage = olga.post("/outages", outage_body(march(1, "00:00"), march(21, "09:00")))
+    held = optics.ask(600, march(1, "00:00"), march(22, "00:00"))
+    expect olga.delete("/outages/{outage.text_at("id")}").status() == 204
+    expect optics.latest(held).text_at("slot.start") == march(21, "09:00")
+
+    _ = ions.ask_for_hours(21, 9, 10)
+    expect optics.latest(held).text_at("slot.start") == march(1, "09:01")
+    move_clock(1m)
+    expect optics.cancel(held).status() == 409 and optics.institution_minutes() == 600
+  })
+}
