@@ -9,8 +9,9 @@ time is short it goes to those who have had the least for their shares.
     stet build
     OPERATOR_NAME=olga OPERATOR_PASSWORD='a long password' tmp/main
 
-Those two settings create the first operator. `HOST` and `PORT` default to 127.0.0.1:8080, and the
-data is kept in the folder `DATA`, which defaults to data/. In another shell:
+Those two settings create the first operator, and a later start doesn't change the password. `HOST`
+and `PORT` default to 127.0.0.1:8080, and the data is kept in the folder `DATA`, which defaults to
+data/. In another shell:
 
 ```sh
 url=http://127.0.0.1:8080
@@ -45,8 +46,8 @@ call $ann GET $optics           # Her team's standing, and her institution's.
 - **To be displaced,** a booking has to start more than `protected_hours` away, and to have been
   bumped fewer than `max_bumps` times. The last of those bumps is kept for other institutions. And
   its holder's standing has to be at least this percentage of what the challenger's would be with the
-  time: `far + (near - far) × protected period ÷ time until the booking`. By default that's 400% at
-  two days, 255% at four and 139% at twenty.
+  time: `far + (near - far) × protected period ÷ time until the booking`, rounded down to a whole
+  percent. By default that's 400% at two days, 255% at four and 139% at twenty.
 - **A bumped request** waits like any other, and so is moved at once if its window has free time.
   Free time goes to waiting requests by rank, and then by age.
 
@@ -95,7 +96,8 @@ waited until it could no longer fit in its window.
   team's and institution's daily totals are the sums of those.
 - Unless it's canceled, a booking is only lost to a request that takes some of its time, and that
   beats its holder by the margin above. Between institutions, that's on their standings and not their
-  teams'. Fading the daily totals into a standing is only tested.
+  teams'. The rest of its time becomes free, and takes no margin. Fading the daily totals into a
+  standing is only tested.
 - A session stays with the team that asked for it. Only that team's researchers ask for it or cancel
   it, though its managers and the operators can make themselves researchers.
 
@@ -105,15 +107,18 @@ succeeds, and what its reply says, are only tested.
 
 **Proved of the deciding functions,** for every input on which they return:
 - A split moves shares from one team to a new one in the same institution, and changes nothing else.
-  It's only refused if the name is taken, or the team is missing or would have no shares left. However
-  an institution's entitlement is divided, the parts never add up to more.
+  Apart from the quota on teams, it's only refused if the name is taken, or the team is missing or
+  would have no shares left. However an institution's entitlement is divided, the parts never add up
+  to more. That's about shares: a split can still win some time, as the first two questions in
+  NOTES.md explain.
 - If the rules above let a request clear any slot, a plan is found, with the fewest bumps and then the
   earliest start. It bumps just the bookings in its way. The margin never falls as the date nears, so
   on the same standings, waiting never makes a displacement possible. That the search is offered all
   it could use, and is told rightly which bookings are one rival's or a sibling team's, is only tested.
 - On the waiting list, the turn goes to the institution with the least use for each share, and then
-  with the oldest request that fits. So it doesn't depend on how they're divided. Which request it
-  spends the turn on does, and that's only tested, as is gathering the requests and their standings.
+  with the oldest request that fits. So it doesn't depend on how they're divided. It's only tested
+  that the turn is spent on the right one of its requests, that every request that fits is served,
+  and that the requests and their standings are gathered rightly.
 - The reason that's shown for a bump between institutions doesn't depend on the winning team's name.
   The institutions' standings are worked out from their own shares and totals, and not their teams'.
 
