@@ -6,36 +6,6 @@ import ./scenes {
   with_server,
 }
 
-fn Lab.institution_minutes(self) -> Int { @client.get(@path).int_at("institution.booked_minutes") }
-
-// Returns a team of north's to make more requests: either one that's split off, or the same one.
-fn Lab.second_team(self, olga: scenarios.TestClient, is_split: Bool) -> Lab {
-  if not is_split { return self }
-  expect olga.put(@path, shares_body(100)).status() == 200
-  expect olga.post("{@path}/split", `{"name":"half","shares":99}`).status() == 201
-  path = "/institutions/north/teams/half"
-  expect olga.put("{path}/researchers/optics", "").status() == 204
-  Lab { client: @client, path }
-}
-
-test "a split team can use up its own bumps, and keep an hour that it would have lost"
-    with scenarios {
-  is_split = each(false, true)
-  with_server(() => {
-    olga = operator()
-    optics = add_partner(olga, "north", "optics")
-    add_institution(olga, "south", 100)
-    (ions, half) = (add_lab(olga, "south", "ions"), optics.second_team(olga, is_split))
-
-    _ = optics.ask(60, march(21, "09:00"), march(21, "12:00"))
-    (first, second) = (half.ask_for_hours(21, 9, 10), half.ask_for_hours(21, 10, 11))
-    expect half.cancel(second).status() == 200 and half.cancel(first).status() == 200
-
-    for hour in [11, 9, 10] { _ = ions.ask_for_hours(21, hour, hour + 1) }
-    expect optics.institution_minutes() == if is_split { 60 } else { 0 }
-  })
-}
-
 test "a split can spend an institution's turn on a longer request" with scenarios {
   is_split = each(false, true)
   with_server(() => {

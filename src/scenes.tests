@@ -71,3 +71,18 @@ pub fn add_partner(olga: TestClient, institution: Str, team: Str) -> Lab {
 pub fn outage_body(start: Str, end: Str) -> Text {
   json.object().put("start", start).put("end", end).put("reason", "the fridge warmed up").finish()
 }
+
+pub fn Lab.institution_minutes(self) -> Int {
+  @client.get(@path).int_at("institution.booked_minutes")
+}
+
+// Returns a team of north's to make more requests: either one that's split off with 99 of this
+// one's 100 shares, or the same one.
+pub fn Lab.second_team(self, olga: TestClient, is_split: Bool) -> Lab {
+  if not is_split { return self }
+  expect olga.put(@path, shares_body(100)).status() == 200
+  expect olga.post("{@path}/split", `{"name":"half","shares":99}`).status() == 201
+  path = "/institutions/north/teams/half"
+  expect olga.put("{path}/researchers/optics", "").status() == 204
+  Lab { client: @client, path }
+}
