@@ -73,6 +73,7 @@ spec fn minutes_if(session: Session, is_included: Bool) -> Int {
 }
 
 // Any booking that's lost, other than by being canceled, goes to a request that beats its holder.
+// It's counted as an internal bump just if they're of one institution.
 pub spec fn loses_only_by_margin(before: State, after: State, now: Int) -> Bool {
   every id: Text {
     if slot_of(before, id) is some(slot)
@@ -86,7 +87,10 @@ pub spec fn loses_only_by_margin(before: State, after: State, now: Int) -> Bool 
 pub spec fn takes_over(before: State, after: State, winner: Text, loser: Text, now: Int) -> Bool {
   challenger = after.sessions.contents().get(winner) else return false
   holder = before.sessions.contents().get(loser) else return false
+  is_internal = challenger.team.institution == holder.team.institution
   slot_of(before, winner) is none
+    and after.sessions.contents().get(loser) is some(bumped)
+    and bumped.internal_bumps == holder.internal_bumps + (if is_internal { 1 } else { 0 })
     and challenger.status is :booked(won)
     and holder.status is :booked(lost)
     and won.overlaps(lost)

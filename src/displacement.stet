@@ -50,7 +50,13 @@ pub fn contest(challenger: Contender, holder: Contender) -> Contest {
 
 // A booking in the request's window. `contest` is a position in `Challenge.contests`, which all the
 // bookings of one rival share.
-pub data Held { slot: Span, counted_minutes: Size, bumps: Size, contest: Size }
+pub data Held {
+  slot: Span,
+  counted_minutes: Size,
+  bumps: Size,
+  internal_bumps: Size,
+  contest: Size,
+}
 
 // `held` is in order of time.
 pub data Challenge {

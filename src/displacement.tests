@@ -5,8 +5,9 @@ expect needed_advantage(Policy {}, 4 * day) == 255
 expect needed_advantage(Policy {}, 20 * day) == 139
 expect needed_advantage(Policy {}, 366 * day) == 111
 
-fn hour_at(start: Int, bumps: Size = 0) -> Held {
-  Held { slot: Span { start, end: start + hour }, counted_minutes: hour, bumps, contest: 0 }
+fn hour_at(start: Int, bumps: Size = 0, internal_bumps: Size = 0) -> Held {
+  slot = Span { start, end: start + hour }
+  Held { slot, counted_minutes: hour, bumps, internal_bumps, contest: 0 }
 }
 
 // A team with no use asks for an hour that these bookings cover. Their holder has as many shares.
@@ -33,11 +34,11 @@ test "no advantage displaces a booking in the protected period" {
   expect not wins(against(1_000_000, [hour_at(each(-30, 1, 2 * day))]))
 }
 
-test "a booking is bumped three times at most, and the last is kept for other institutions" {
-  expect wins(against(1_000, [hour_at(9 * day, bumps: 2)]))
-  expect not wins(against(1_000, [hour_at(9 * day, bumps: 3)]))
-  expect wins(against(1_000, [hour_at(9 * day, bumps: 1)], is_internal: true))
-  expect not wins(against(1_000, [hour_at(9 * day, bumps: 2)], is_internal: true))
+test "a booking is bumped twice at most by other institutions, and once by its own" {
+  (outside, internal_bumps) = (each(0..=3), each(0..=1))
+  held = [hour_at(9 * day, bumps: outside + internal_bumps, internal_bumps)]
+  expect wins(against(1_000, held)) == (outside < 2)
+  expect wins(against(1_000, held, is_internal: true)) == (internal_bumps == 0 and outside < 3)
 }
 
 test "each booking is judged without the others that its holder would lose" {

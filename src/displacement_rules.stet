@@ -13,6 +13,32 @@ spec fn is_fair(challenge: Challenge, bump: Bump) -> Bool {
       < sides.holder.use * sides.challenger.shares
 }
 
+// How many more times a request may be bumped by its own institution, or else by others.
+pub spec fn bumps_left(policy: Policy, bumps: Int, internal_bumps: Int, is_internal: Bool) -> Int {
+  own_part = if policy.max_bumps >= 2 { 1 } else { 0 }
+  in_part = if is_internal {
+    own_part - internal_bumps
+  } else {
+    (policy.max_bumps - own_part) - (bumps - internal_bumps)
+  }
+
+  max(0, min(in_part, policy.max_bumps - bumps))
+}
+
+// While the limit stays the same, nothing that an institution does to its own request makes that
+// safer from the others, and nothing that they do takes away its own bump.
+pub proof fn sides_take_nothing_from_each_other(policy: Policy, bumps: Size, internal_bumps: Size) {
+  claim if bumps_left(policy, bumps, internal_bumps, true) > 0 {
+    bumps_left(policy, bumps + 1, internal_bumps + 1, false)
+      == bumps_left(policy, bumps, internal_bumps, false)
+  }
+
+  claim if bumps_left(policy, bumps, internal_bumps, false) > 0 {
+    bumps_left(policy, bumps + 1, internal_bumps, true)
+      == bumps_left(policy, bumps, internal_bumps, true)
+  }
+}
+
 // The percentage that's needed against a booking that's `lead` minutes away.
 pub spec fn margin(policy: Policy, lead: Int) -> Int {
   (near, far) = (policy.near_advantage_percent, policy.far_advantage_percent)
@@ -36,7 +62,7 @@ pub spec fn Challenge.gives_way(self, held: Held, also_lost: Int) -> Bool {
   sides = @contests.get(held.contest) else return false
   lead = held.slot.start - @now
   lead > @policy.protected_hours * 60
-    and @policy.max_bumps - held.bumps >= (if sides.is_internal { 2 } else { 1 })
+    and bumps_left(@policy, held.bumps, held.internal_bumps, sides.is_internal) > 0
     and (sides.holder.use - also_lost * full_weight) * sides.challenger.shares * 100
       >= (sides.challenger.use + @minutes * full_weight) * sides.holder.shares
         * margin(@policy, lead)

@@ -119,6 +119,24 @@ pub fn counts_bumps(before: State, after: State) -> Bool {
   })
 }
 
+// If the limit is 2 or more, one bump is for the request's own institution. The rest are for
+// others.
+pub fn divides_bumps(before: State, after: State) -> Bool {
+  own_part = if before.policy.max_bumps >= 2 { 1 } else { 0 }
+  after.sessions.all_changes(before.sessions, (_, was, is_now) => {
+    session = is_now else return true
+    stays_within(was?.internal_bumps else 0, session.internal_bumps, own_part)
+      and stays_within(
+        was?.outside_bumps() else 0,
+        session.outside_bumps(),
+        before.policy.max_bumps - own_part,
+      )
+  })
+}
+
+// A count may be over its part already, if the limit was lowered.
+fn stays_within(was: Int, is_now: Int, part: Int) -> Bool { is_now == was or was < is_now <= part }
+
 pub fn guard_notices(before: State, after: State, edit tx: Tx) {
   tx.guard_rule(
     "a team is told of every bump",
@@ -160,6 +178,16 @@ pub fn guard_contests(before: State, after: State, edit tx: Tx) {
         and lost_slot(was, after.sessions.get(notice.session)) == bump.from
         and newcomers(before, after, bump.from)
           .any(winner => is_explained(before, bump, winner, team, now))
+    }),
+  )
+
+  tx.guard_rule(
+    "a bump comes out of the part of the side that made it",
+    after.notices.all_changes(before.notices, ((team, _), _, added) => {
+      notice = added else return true
+      :bumped(bump) = notice.event else return true
+      (was, is_now) = (before.sessions.get(notice.session), after.sessions.get(notice.session))
+      (is_now?.internal_bumps != was?.internal_bumps) == (bump.by.institution == team.institution)
     }),
   )
 

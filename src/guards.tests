@@ -188,7 +188,8 @@ fn take_over(edit state: State, id: Str, minutes: Int = 60) -> Displacement {
 }
 
 fn tell(edit state: State, id: Str, take account: Displacement, team: TeamId = optics) {
-  state.notices.insert((team, 1), Notice { session: id, at: 0, event: :bumped(account) })
+  number = state.notices.count_under(team) + 1
+  state.notices.insert((team, number), Notice { session: id, at: 0, event: :bumped(account) })
 }
 
 fn bump(edit state: State, id: Str, minutes: Int = 60) {
@@ -206,6 +207,55 @@ test "every bump is counted and explained, and none is over the limit" {
   expect broken_rule("olga", state => move(edit state, "far", bumps: 0)).contains("counted")
   expect broken_rule("olga", state => bump(edit state, "worn")).contains("over the limit")
   expect broken_rule("olga", state => move(edit state, "far", bumps: 1)).contains("told")
+}
+
+// Gives "far" earlier bumps, each with its notice.
+fn state_after_bumps(outside: Size, internal_bumps: Size) -> State {
+  var state = example_state(), scratch = example_state()
+  bumps = outside + internal_bumps
+  save_session(edit state, "far", Session { ..state.session("far"), bumps, internal_bumps })
+  account = take_over(edit scratch, "far")
+  for _ in 0..bumps { tell(edit state, "far", account) }
+  state
+}
+
+fn count_as_internal(edit state: State, id: Str, internal_bumps: Size) {
+  save_session(edit state, id, Session { ..state.session(id), internal_bumps })
+}
+
+test "other institutions only use their own part of a request's bumps" {
+  expect broken_rule_from(state_after_bumps(1, 0), "bo", state => bump(edit state, "far")) == ""
+  expect broken_rule_from(state_after_bumps(2, 0), "bo", state => bump(edit state, "far"))
+    .contains("its own part")
+
+  rule = broken_rule_from(state_after_bumps(2, 0), "bo", state => {
+    bump(edit state, "far")
+    count_as_internal(edit state, "far", 1)
+  })
+
+  expect rule.contains("the side that made it")
+}
+
+test "an institution has one bump of its own request, unless the limit is 1" {
+  (limit, earlier) = each((3, 1), (1, 0))
+  var before = state_after_bumps(0, earlier)
+  before.policy.max_bumps = limit
+  rule = broken_rule_from(before, "bo", state => {
+    bump(edit state, "far")
+    count_as_internal(edit state, "far", earlier + 1)
+  })
+
+  expect rule.contains("its own part")
+}
+
+test "a bump isn't moved to the other side afterward" {
+  internal = each(0..=1)
+  before = state_after_bumps(1 - internal, internal)
+  expect broken_rule_from(
+    before,
+    "ann",
+    state => count_as_internal(edit state, "far", 1 - internal),
+  ).contains("its own part")
 }
 
 // North has had 180 minutes, and this far ahead that has to be 193% of what south wins.

@@ -11,6 +11,7 @@ pub data Request {
   start: Int? = none,
   is_canceled: Bool = false,
   bumps: Int = 0,
+  sibling_bumps: Int = 0,
   last_reason: Why? = none,
 }
 
@@ -102,13 +103,22 @@ fn Model.free_start(self, request: Request) -> Int? {
 // How many minutes away a block is.
 pub fn Model.lead(self, block: Int) -> Int { block * @block_minutes - @now() }
 
+fn Model.are_siblings(self, one: Request, other: Request) -> Bool {
+  @institution_of[one.team] == @institution_of[other.team]
+}
+
+fn Model.has_bump_for(self, held: Request, challenger: Request) -> Bool {
+  if held.bumps >= @policy.max_bumps { return false }
+  if @policy.max_bumps == 1 { return not @are_siblings(held, challenger) }
+  if @are_siblings(held, challenger) { return held.sibling_bumps == 0 }
+  held.bumps - held.sibling_bumps < @policy.max_bumps - 1
+}
+
 // Returns none if the victim may not be bumped.
 fn Model.why_bump(self, request: Request, victim: Size, victims: [Size]) -> Why? {
   held = @requests[victim]
   (lead, protected) = (@lead(held.start else panic("it's booked")), @policy.protected_hours * 60)
-  is_sibling = @institution_of[held.team] == @institution_of[request.team]
-  bumps_left = @policy.max_bumps - held.bumps
-  if lead <= protected or bumps_left < if is_sibling { 2 } else { 1 } { return none }
+  if lead <= protected or not @has_bump_for(held, request) { return none }
 
   var without = copy self
   for other in victims {
@@ -138,6 +148,7 @@ pub fn Model.place(edit self, at: Size) {
     @requests[victim].last_reason = reasons[number]
     @requests[victim].start = none
     @requests[victim].bumps += 1
+    if @are_siblings(@requests[victim], request) { @requests[victim].sibling_bumps += 1 }
   }
 
   @requests[at].start = start

@@ -6,7 +6,7 @@ import ./calendar_rules {
   beats, counts_outages, has_no_overlap, is_counted, is_unbooked, is_up, is_valid,
   loses_only_by_margin, minutes_down, only_saves_sessions, slot_of, takes_over, use_adds_up,
 }
-import ./displacement { Challenge, Contender, Contest, Held, Reason }
+import ./displacement { Challenge, Contender, Contest, Held, Reason, bumps_left }
 import ./spans { FreeTime, Span }
 import ./state {
   Booking, Displacement, Event, Length, Notice, Outage, Session, State, Status, TeamId,
@@ -26,13 +26,14 @@ pub fn add(edit state: State, id: Str, take session: Session, now: Int) {
   claim if is_valid(old state) {
     state.sessions.row(id) is some(added)
       and is_same_request(old session, added)
-      and added.bumps == old session.bumps
+      and has_same_bumps(old session, added)
       and added.status is not :canceled
   }
 
   claim every other: Text {
     if is_valid(old state) and other != id {
-      is_kept_or_booked(old state, state, other) or is_bumped(old state, state, other, now)
+      is_kept_or_booked(old state, state, other)
+        or is_bumped(old state, state, other, old session.team, now)
     }
   }
 
@@ -60,7 +61,7 @@ pub fn place(edit state: State, id: Str, now: Int) {
   claim every other: Text {
     if has_no_overlap(old state) {
       is_kept_or_booked(old state, state, other)
-        or (is_bumped(old state, state, other, now)
+        or (is_bumped(old state, state, other, (old state).session(id).team, now)
           and takes_over(old state, state, id, other, now))
     }
   }
@@ -94,7 +95,7 @@ pub fn cancel(edit state: State, id: Str, now: Int) {
     and state.sessions.row(id) is some(is_now)
     and is_now.status is :canceled
     and is_same_request(was, is_now)
-    and is_now.bumps == was.bumps
+    and has_same_bumps(was, is_now)
 
   freed = state.session(id).slot()
   set_status(edit state, id, :canceled)

@@ -206,7 +206,7 @@ fn Both.compare(self) {
   for at, request in @model.requests {
     session = @state.session(session_id(at))
     expect session.slot() == request.start.map(start => @blocks(start, start + request.length))
-    expect session.bumps == request.bumps
+    expect session.bumps == request.bumps and session.internal_bumps == request.sibling_bumps
     expect @last_reason(session_id(at)) == request.last_reason
     expect session.counted_minutes() == @model.working_minutes(request)
   }

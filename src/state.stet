@@ -64,7 +64,8 @@ pub data Session {
   window: Span,
   status: Status = :waiting,
   bumps: Size = 0,
-  lost_minutes: Size = 0,  // the part of its slot that's in an outage
+  internal_bumps: Size = 0,  // those of its bumps that came from its own institution
+  lost_minutes: Size = 0,    // the part of its slot that's in an outage
 }
   where if status is :booked(slot) {
     window.contains(slot) and slot.start + minutes == slot.end and lost_minutes <= minutes
@@ -77,6 +78,8 @@ pub fn Session.slot(self) -> Span? {
 
   if @status is :booked(slot) { slot } else { none }
 }
+
+pub fn Session.outside_bumps(self) -> Int { @bumps - @internal_bumps }
 
 pub fn Session.last_start(self) -> Int { @window.end - @minutes }
 
@@ -334,6 +337,8 @@ pub State is saved_state.Stored {
     tx.guard_rule("a session that has begun stays booked", keeps_begun)
     counts_bumps = guards.counts_bumps(before, after)
     tx.guard_rule("every bump is counted, and none is over the limit", counts_bumps)
+    divides_bumps = guards.divides_bumps(before, after)
+    tx.guard_rule("each side only uses its own part of a request's bumps", divides_bumps)
 
     guards.guard_notices(before, after, edit tx)
     guards.guard_contests(before, after, edit tx)
@@ -345,7 +350,7 @@ pub State is saved_state.Stored {
     if not tx.skips_proof {
       proved require if is_valid(before) { is_valid(after) }
       proved require if is_valid(before) { spares_protected and keeps_begun }
-      proved require if is_valid(before) { counts_bumps }
+      proved require if is_valid(before) { counts_bumps and divides_bumps }
       proved require if is_valid(before) { keeps_teams }
       proved require if is_valid(before) { only_researchers_ask and only_researchers_cancel }
       proved require if is_valid(before) { loses_only_by_margin(before, after, minute_of(tx.now)) }

@@ -12,7 +12,7 @@ fn find_takeover(state: State, session: Session, window: Span, now: Int) -> Take
         state.sessions.row(victim.booking.id) == victim.booking.session
           and victim.booking.session.status == :booked(victim.booking.slot)
           and victim.booking.slot.overlaps(found.slot)
-          and may_be_bumped(state, victim.booking.session, now)
+          and may_be_bumped(state, victim.booking.session, session.team, now)
           and beats(
             state, session.team, session.minutes, victim.booking.session.team, victim.booking.slot,
             now,
@@ -64,7 +64,9 @@ fn challenge_by(
 
   claim result.held.size == bookings.size
   claim every at, held in result.held {
-    held.slot == bookings[at].slot and held.bumps == bookings[at].session.bumps
+    held.slot == bookings[at].slot
+      and held.bumps == bookings[at].session.bumps
+      and held.internal_bumps == bookings[at].session.internal_bumps
   }
 
   claim every at, held in result.held {
@@ -107,6 +109,7 @@ fn challenge_by(
       slot: booking.slot,
       counted_minutes: booking.session.counted_minutes(),
       bumps: booking.session.bumps,
+      internal_bumps: booking.session.internal_bumps,
       contest: positions[rival],
     })
   }
@@ -125,10 +128,12 @@ fn contender(state: State, team: TeamId, now: Int) -> Contender {
 
 fn displace_all(edit state: State, victims: [Victim], by: TeamId, now: Int) {
   claim only_saves_sessions(old state, state)
-  claim every id: Text { is_displaced_if_listed(old state, state, victims, id) }
+  claim every id: Text { is_displaced_if_listed(old state, state, victims, by, id) }
 
   for at, victim in victims {
-    invariant every id: Text { is_displaced_if_listed(old state, state, victims[..at], id) }
+    invariant every id: Text {
+      is_displaced_if_listed(old state, state, victims[..at], by, id)
+    }
 
     displace(edit state, victim.booking, by, victim.reason, now)
   }
@@ -136,11 +141,13 @@ fn displace_all(edit state: State, victims: [Victim], by: TeamId, now: Int) {
 
 fn displace(edit state: State, booking: Booking, by: TeamId, reason: Reason, now: Int) {
   Booking { id, slot, session } = booking
+  is_internal = by.institution == session.team.institution
   save_session(edit state, id, Session {
     ..session,
     status: :waiting,
     lost_minutes: 0,
     bumps: session.bumps + 1,
+    internal_bumps: session.internal_bumps + if is_internal { 1 } else { 0 },
   })
 
   notify(edit state, id, :bumped(Displacement { from: slot, by, reason }), now)

@@ -11,30 +11,41 @@ spec fn is_kept_or_booked(before: State, after: State, id: Text) -> Bool {
     and is_up(before, slot)
     and is_now.lost_minutes == 0
     and is_same_request(was, is_now)
-    and is_now.bumps == was.bumps
+    and has_same_bumps(was, is_now)
 }
 
 spec fn is_same_request(was: Session, is_now: Session) -> Bool {
   is_now.team == was.team and is_now.minutes == was.minutes and is_now.window == was.window
 }
 
+spec fn has_same_bumps(was: Session, is_now: Session) -> Bool {
+  is_now.bumps == was.bumps and is_now.internal_bumps == was.internal_bumps
+}
+
+spec fn has_one_more_bump(was: Session, is_now: Session, by: TeamId) -> Bool {
+  is_internal = by.institution == was.team.institution
+  is_now.bumps == was.bumps + 1
+    and is_now.internal_bumps == was.internal_bumps + if is_internal { 1 } else { 0 }
+}
+
 // Whether a booking that could be bumped was, and is now waiting or is booked at another time.
-spec fn is_bumped(before: State, after: State, id: Text, now: Int) -> Bool {
+spec fn is_bumped(before: State, after: State, id: Text, by: TeamId, now: Int) -> Bool {
   was = before.sessions.row(id) else return false
   is_now = after.sessions.row(id) else return false
   was.status is :booked(from)
-    and may_be_bumped(before, was, now)
+    and may_be_bumped(before, was, by, now)
     and is_same_request(was, is_now)
-    and is_now.bumps == was.bumps + 1
+    and has_one_more_bump(was, is_now, by)
     and is_now.lost_minutes == 0
     and (is_now.status is :waiting
       or (is_now.status is :booked(slot) and slot != from and is_up(before, slot)))
 }
 
-spec fn may_be_bumped(state: State, session: Session, now: Int) -> Bool {
+spec fn may_be_bumped(state: State, session: Session, by: TeamId, now: Int) -> Bool {
+  is_internal = by.institution == session.team.institution
   session.status is :booked(slot)
     and slot.start > now + state.policy.protected_hours * 60
-    and session.bumps < state.policy.max_bumps
+    and bumps_left(state.policy, session.bumps, session.internal_bumps, is_internal) > 0
 }
 
 // A change that leaves the outages alone keeps the counts, if it books nothing in one.
@@ -58,17 +69,23 @@ spec fn is_victim(victims: [Victim], id: Text) -> Bool {
   any victim in victims { victim.booking.id == id }
 }
 
-spec fn is_displaced_if_listed(before: State, after: State, victims: [Victim], id: Text) -> Bool {
+spec fn is_displaced_if_listed(
+  before: State,
+  after: State,
+  victims: [Victim],
+  by: TeamId,
+  id: Text,
+) -> Bool {
   if not is_victim(victims, id) { return after.sessions.row(id) == before.sessions.row(id) }
   is_now = after.sessions.row(id) else return false
   is_now.status is :waiting and any victim in victims {
     victim.booking.id == id
       and is_same_request(victim.booking.session, is_now)
-      and is_now.bumps == victim.booking.session.bumps + 1
+      and has_one_more_bump(victim.booking.session, is_now, by)
   }
 }
 
-// Whether a contest has the stored standings of these two teams.
+// Whether a contest is between these two teams, and has their stored standings.
 spec fn is_between(
   state: State,
   contest: Contest?,
@@ -77,6 +94,7 @@ spec fn is_between(
   now: Int,
 ) -> Bool {
   contest is some(sides)
+    and sides.is_internal == (challenger.institution == holder.institution)
     and standing_against(state, challenger, holder, now)
       == (sides.challenger.use, sides.challenger.shares)
     and standing_against(state, holder, challenger, now) == (sides.holder.use, sides.holder.shares)
@@ -96,6 +114,6 @@ spec fn is_unmoved(before: State, after: State, id: Text) -> Bool {
   is_now = after.sessions.row(id) else return false
   if was.status is :canceled { return is_now == was }
   is_same_request(was, is_now)
-    and is_now.bumps == was.bumps
+    and has_same_bumps(was, is_now)
     and (is_now.status == was.status or (was.status is :waiting and is_now.status is :booked(_)))
 }
