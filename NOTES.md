@@ -1,14 +1,8 @@
 # Notes
 
 ## Open questions about the spec
-src/open_questions.tests plays out the first five.
+src/open_questions.tests plays out the first four.
 
-- **May one institution's teams use up each other's bumps?** They may, all but the last, which is
-  kept for other institutions. So if "share" in rule 1 means time on the machine, a split can gain
-  some. The halves bump each other, one bump from outside then moves the booking, and it's safe where
-  an unsplit team's could still be taken. Each cure gives up something else: teams of one
-  institution never displace each other (as with `max_bumps` at 1), or their bumps don't count toward
-  the limit, or a request that they've bumped isn't booked again after its last bump.
 - **May a split change which request gets an institution's turn on the waiting list?** It may, since
   its best ranked team uses the turn. A longer request can then take time that another institution
   would have had next. That time counts as use, and can be displaced.
@@ -16,7 +10,7 @@ src/open_questions.tests plays out the first five.
   that the challenger asks for. So five minutes can displace ten hours, and the same team can then
   have the rest as free time. The alternative is to judge it as if it took all that it displaces.
 - **Should a bump still count if the winner cancels?** It does. So a friendly institution can bump a
-  booking and cancel until it's safe from everyone, at no cost. Charging for a canceled session that
+  booking and cancel until it's safe from all other institutions, at no cost. Charging for a canceled session that
   displaced another would put a price on that.
 - **How much warning should a moved session get?** None is promised. A bumped or waiting request
   takes the earliest free time in its window, which may be the next minute, and it counts in full.
@@ -42,7 +36,8 @@ src/open_questions.tests plays out the first five.
 ## Rules that must always hold
 1. Splitting a team never increases its institution's share.
 2. My session can't be displaced once it's inside the protected period.
-3. My request isn't bumped more than the set number of times.
+3. My request isn't bumped more than the set number of times. While that limit stays the same, bumps
+   within my institution never reduce how often other institutions may bump it.
 4. Minutes lost to outages never count as my use.
 5. Nobody else is booked on the machine during my session.
 6. I only lose a booking to someone who is worse served than I am, by a margin that grows as the
@@ -62,6 +57,7 @@ src/open_questions.tests plays out the first five.
   already lost the others. Among slots that displace equally few, the earliest is taken.
 - A request only displaces others when it's made, or when its team retries it. A bump never sets off
   another.
+- Bumps that were saved before the limit was divided count as from other institutions.
 - A team that's split off starts with no people and no use. Those stay with the original team.
 - Shares are from 1 to 1,000,000. Entitlements are shown rounded down to a millionth of the machine,
   but ranks are worked out from the exact shares.

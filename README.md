@@ -43,11 +43,14 @@ call $ann GET $optics           # Her team's standing, and her institution's.
   standing only counts inside its institution.
 - **A request** is for some minutes in a row, anywhere in a window. It gets the earliest free time
   there. If there's none, it displaces the fewest bookings that it can, and otherwise it waits.
-- **To be displaced,** a booking has to start more than `protected_hours` away, and to have been
-  bumped fewer than `max_bumps` times. The last of those bumps is kept for other institutions. And
-  its holder's standing has to be at least this percentage of what the challenger's would be with the
-  time: `far + (near - far) × protected period ÷ time until the booking`, rounded down to a whole
+- **To be displaced,** a booking has to start more than `protected_hours` away, and to have a bump
+  left for the challenger's side. And its holder's standing has to be at least this percentage of
+  what the challenger's would be with the time:
+  `far + (near - far) × protected period ÷ time until the booking`, rounded down to a whole
   percent. By default that's 400% at two days, 255% at four and 139% at twenty.
+- **A request's `max_bumps` are divided in advance.** If that's 2 or more, one is for its own
+  institution and the rest are for others. If it's 1, that's for others. Neither side may use the
+  other's part, and no bump takes the total, `bumps`, over the limit that's then set.
 - **A bumped request** waits like any other, and so is moved at once if its window has free time.
   Free time goes to waiting requests by rank, and then by age.
 
@@ -92,6 +95,7 @@ waited until it could no longer fit in its window.
 - A session inside the protected period, as that's then set, isn't displaced. One that has begun can't
   be canceled either, so a team can't erase its use.
 - Every displacement is counted as a bump, and none takes a request over the limit that's then set.
+  It comes out of the part of the side that made it, and never takes that side over its part.
 - A session counts for just its minutes outside outages, however they overlap or are corrected. Each
   team's and institution's daily totals are the sums of those.
 - Unless it's canceled, a booking is only lost to a request that takes some of its time, and that
@@ -109,8 +113,8 @@ succeeds, and what its reply says, are only tested.
 - A split moves shares from one team to a new one in the same institution, and changes nothing else.
   Apart from the quota on teams, it's only refused if the name is taken, or the team is missing or
   would have no shares left. However an institution's entitlement is divided, the parts never add up
-  to more. That's about shares: a split can still win some time, as the first two questions in
-  NOTES.md explain.
+  to more. While the limit stays the same, a bump within an institution doesn't reduce the number
+  that others have left. A split may still change which of its requests uses a turn (NOTES.md).
 - If the rules above let a request clear any slot, a plan is found, with the fewest bumps and then the
   earliest start. It bumps just the bookings in its way. The margin never falls as the date nears, so
   on the same standings, waiting never makes a displacement possible. That the search is offered all

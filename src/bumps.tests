@@ -60,3 +60,15 @@ test "if a request may be bumped once, that's for other institutions" with scena
     expect optics.latest(held).int_at("bumps") == 1
   })
 }
+
+test "no bump takes the total over a limit that has been lowered" with scenarios {
+  with_server(() => {
+    olga = operator()
+    Labs { optics, half, ions } = set_up(olga)
+    held = optics.ask(60, march(21, "09:00"), march(21, "13:00"))
+    expect half.ask_for_hours(21, 9, 10).text_at("status") == "booked"
+    expect olga.patch("/policy", `{"max_bumps":1}`).status() == 200
+    expect ions.ask_for_hours(21, 10, 11).text_at("status") == "waiting"
+    expect optics.latest(held).int_at("bumps") == 1
+  })
+}

@@ -268,16 +268,26 @@ fn Challenge.reason_to_bump(self, held: Held, also_lost: Size) -> Reason? {
   claim (result is not none) == @gives_way(held, also_lost)
 
   var sides = @contests[held.contest]
-
-  // The last bump is kept for other institutions. Otherwise an institution could split a team, and
-  // have the halves bump each other until their bookings were safe from everyone.
-  bump_limit = if sides.is_internal { @policy.max_bumps - 1 } else { @policy.max_bumps }
-  if held.bumps >= bump_limit or is_protected(@policy, held.slot, @now) { return none }
+  if not has_bump_left(@policy, held, sides.is_internal) or is_protected(@policy, held.slot, @now) {
+    return none
+  }
 
   sides.challenger.use += @minutes * full_weight
   sides.holder.use -= also_lost * full_weight
   needed = needed_advantage(@policy, held.slot.start - @now)
   if has_advantage(sides, needed) { Reason { contest: sides, needed } } else { none }
+}
+
+// The limit is divided in advance. Otherwise an institution could split a team, and have the halves
+// bump each other until their bookings were safe from everyone.
+fn has_bump_left(policy: Policy, held: Held, is_internal: Bool) -> Bool {
+  own_part = if policy.max_bumps >= 2 { 1 } else { 0 }
+  held.bumps < policy.max_bumps
+    and if is_internal {
+      held.internal_bumps < own_part
+    } else {
+      held.bumps - held.internal_bumps < policy.max_bumps - own_part
+    }
 }
 
 fn has_advantage(sides: Contest, percent: Advantage) -> Bool {

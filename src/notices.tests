@@ -46,7 +46,13 @@ test "a request is bumped no more than the set number of times" with scenarios {
     _ = optics.ask_for_hours(2, 0, 20)
     held = optics.ask(60, march(21, "09:00"), march(22, "09:00"))
     statuses = [9, 10, 11].map(hour => ions.ask_for_hours(21, hour, hour + 1).text_at("status"))
-    expect statuses == ["booked", "booked", "waiting"] and optics.latest(held).int_at("bumps") == 2
+    expect statuses == ["booked", "waiting", "booked"] and optics.latest(held).int_at("bumps") == 1
+
+    // The other bump is for its own institution.
+    lasers = add_lab(olga, "north", "lasers", shares: 100)
+    statuses_within =
+      [10, 12].map(hour => lasers.ask_for_hours(21, hour, hour + 1).text_at("status"))
+    expect statuses_within == ["booked", "waiting"] and optics.latest(held).int_at("bumps") == 2
   })
 }
 

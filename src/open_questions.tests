@@ -34,13 +34,13 @@ test "five minutes can displace ten hours, and the rest then needs no margin" wi
   })
 }
 
-test "an ally can make a booking safe from everyone, at no cost" with scenarios {
+test "an ally can make a booking safe from other institutions, at no cost" with scenarios {
   with_server(() => {
     olga = operator()
     (optics, ally) = (add_partner(olga, "north", "optics"), add_partner(olga, "south", "ions"))
     held = optics.ask_for_hours(21, 9, 19)
-    for _ in 0..3 { _ = ally.cancel(ally.ask_for_hours(21, 9, 10)) }
-    expect optics.latest(held).int_at("bumps") == 3 and ally.institution_minutes() == 0
+    for _ in 0..2 { _ = ally.cancel(ally.ask_for_hours(21, 9, 10)) }
+    expect optics.latest(held).int_at("bumps") == 2 and ally.institution_minutes() == 0
     expect add_partner(olga, "west", "traps").ask_for_hours(21, 9, 10).text_at("status")
       == "waiting"
   })

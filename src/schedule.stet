@@ -61,7 +61,8 @@ pub fn place(edit state: State, id: Str, now: Int) {
   claim every other: Text {
     if has_no_overlap(old state) {
       is_kept_or_booked(old state, state, other)
-        or (is_bumped(old state, state, other, (old state).session(id).team, now)
+        or ((old state).sessions.row(id) is some(request)
+          and is_bumped(old state, state, other, request.team, now)
           and takes_over(old state, state, id, other, now))
     }
   }
