@@ -1,6 +1,9 @@
-// How often a request may be bumped, and by whom.
+// How often a request may be bumped, by whom, and on how many minutes a challenger is judged.
 import server/scenarios { TestClient }
-import ./scenes { Lab, add_institution, add_lab, add_partner, march, operator, with_server }
+import ./scenes {
+  Lab, add_institution, add_lab, add_partner, march, operator, outage_body, shares_body,
+  with_server,
+}
 
 // North has one share, and south has 100.
 data Labs { optics: Lab, half: Lab, ions: Lab }
@@ -70,5 +73,60 @@ test "no bump takes the total over a limit that has been lowered" with scenarios
     expect olga.patch("/policy", `{"max_bumps":1}`).status() == 200
     expect ions.ask_for_hours(21, 10, 11).text_at("status") == "waiting"
     expect optics.latest(held).int_at("bumps") == 1
+  })
+}
+
+// The holder's minutes per share, the challenger's and the margin, from the team's latest notice.
+fn Lab.figures(self) -> [Int; 3] {
+  notices = @notices()
+  [
+    notices.int_at("items.0.reason.your_minutes_per_share"),
+    notices.int_at("items.0.reason.their_minutes_per_share"),
+    notices.int_at("items.0.reason.needed_percent"),
+  ]
+}
+
+test "five minutes are judged as the ten hours that they would displace" with scenarios {
+  with_server(() => {
+    olga = operator()
+    (optics, ions) = (add_partner(olga, "north", "optics"), add_partner(olga, "south", "ions"))
+    held = optics.ask_for_hours(21, 9, 19)
+    expect ions.ask(595, march(21, "09:05"), march(21, "19:00")).text_at("status") == "waiting"
+    short = ions.ask(5, march(21, "09:00"), march(21, "09:05"))
+    expect short.text_at("status") == "waiting"
+
+    expect olga.put("/institutions/south", shares_body(2)).status() == 200
+    expect ions.retry(short).text_at("status") == "booked"
+    expect optics.latest(held).text_at("status") == "waiting"
+    expect optics.figures() == [600, 300, 139]
+  })
+}
+
+test "a challenger is judged on all that it displaces, whoever holds it" with scenarios {
+  with_server(() => {
+    olga = operator()
+    holders = [add_partner(olga, "north", "optics"), add_partner(olga, "west", "traps")]
+    add_institution(olga, "south", 2)
+    ions = add_lab(olga, "south", "ions")
+    _ = [holders[0].ask_for_hours(21, 9, 14), holders[1].ask_for_hours(21, 14, 19)]
+    short = ions.ask(10, march(21, "13:55"), march(21, "14:05"))
+    expect short.text_at("status") == "waiting"
+
+    expect olga.put("/institutions/south", shares_body(3)).status() == 200
+    expect ions.retry(short).text_at("status") == "booked"
+    for holder in holders { expect holder.figures() == [300, 200, 139] }
+    expect ions.institution_minutes() == 10
+  })
+}
+
+test "a challenger isn't judged on displaced minutes that are in an outage" with scenarios {
+  with_server(() => {
+    olga = operator()
+    (optics, ions) = (add_partner(olga, "north", "optics"), add_partner(olga, "south", "ions"))
+    _ = [optics.ask_for_hours(2, 0, 1), optics.ask_for_hours(21, 9, 19)]
+    expect olga.post("/outages", outage_body(march(21, "11:00"), march(21, "19:00"))).status()
+      == 201
+    expect ions.ask(5, march(21, "09:00"), march(21, "09:05")).text_at("status") == "booked"
+    expect optics.figures() == [180, 120, 139]
   })
 }

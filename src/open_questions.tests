@@ -23,17 +23,6 @@ test "a split can spend an institution's turn on a longer request" with scenario
   })
 }
 
-test "five minutes can displace ten hours, and the rest then needs no margin" with scenarios {
-  with_server(() => {
-    olga = operator()
-    (optics, ions) = (add_partner(olga, "north", "optics"), add_partner(olga, "south", "ions"))
-    _ = optics.ask_for_hours(21, 9, 19)
-    expect ions.ask(595, march(21, "09:05"), march(21, "19:00")).text_at("status") == "waiting"
-    _ = ions.ask(5, march(21, "09:00"), march(21, "09:05"))
-    expect optics.institution_minutes() == 0 and ions.institution_minutes() == 600
-  })
-}
-
 test "an ally can make a booking safe from other institutions, at no cost" with scenarios {
   with_server(() => {
     olga = operator()

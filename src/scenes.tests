@@ -62,6 +62,12 @@ pub fn Lab.cancel(self, session: Reply) -> Reply {
   @client.post("/sessions/{session.text_at("id")}/cancel", "")
 }
 
+pub fn Lab.retry(self, session: Reply) -> Reply {
+  @client.post("/sessions/{session.text_at("id")}/retry", "")
+}
+
+pub fn Lab.notices(self) -> Reply { @client.get("{@path}/notices") }
+
 // Sets up an institution with one share, and one team.
 pub fn add_partner(olga: TestClient, institution: Str, team: Str) -> Lab {
   add_institution(olga, institution, 1)
