@@ -94,7 +94,28 @@ pub spec fn takes_over(before: State, after: State, winner: Text, loser: Text, n
     and challenger.status is :booked(won)
     and holder.status is :booked(lost)
     and won.overlaps(lost)
-    and beats(before, challenger.team, challenger.minutes, holder.team, lost, now)
+    and beats(
+      before,
+      challenger.team,
+      judged_minutes(before, challenger, won),
+      holder.team,
+      lost,
+      now,
+    )
+}
+
+// A challenger is counted with all the time that it displaces, if that's more than it asks for.
+pub spec fn judged_minutes(state: State, challenger: Session, won: Span) -> Int {
+  max(challenger.minutes, minutes_booked_over(state.sessions.contents(), won))
+}
+
+// All the minutes, outside outages, of the bookings that overlap the span.
+pub spec fn minutes_booked_over(sessions: SpecMap<Text, Session>, span: Span) -> Int {
+  sessions.entry_list().sum(entry => minutes_if_over(entry.value, span))
+}
+
+pub spec fn minutes_if_over(session: Session, span: Span) -> Int {
+  minutes_if(session, session.status is :booked(slot) and slot.overlaps(span))
 }
 
 // Whether the holder has had more for each share than the challenger would with those minutes, by

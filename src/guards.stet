@@ -5,7 +5,7 @@ import ./displacement { Contest }
 import ./fairness { Standing }
 import ./policy { Policy }
 import ./spans { Span, day }
-import ./state { Displacement, Outage, Session, State, TeamId, operator_role }
+import ./state { Booking, Displacement, Outage, Session, State, TeamId, operator_role }
 import ./times { minute_of }
 import ./usage { full_weight, institution_standing, team_standing }
 
@@ -204,17 +204,17 @@ pub fn guard_contests(before: State, after: State, edit tx: Tx) {
 }
 
 // The sessions that this change booked in some of the slot, and that had no booking before.
-fn newcomers(before: State, after: State, slot: Span) -> List<Session> {
-  after.bookings_in(slot)
-    .filter(booking => before.sessions.get(booking.id)?.slot() is none)
-    .map(booking => booking.session)
+fn newcomers(before: State, after: State, slot: Span) -> List<Booking> {
+  after.bookings_in(slot).filter(booking => before.sessions.get(booking.id)?.slot() is none)
 }
 
-// The standings before the change, where the winner's counts the time that it won.
-fn contest_between(before: State, winner: Session, holder: TeamId, now: Int) -> Contest {
-  is_internal = winner.team.institution == holder.institution
-  var challenger = standing_of(before, winner.team, is_internal, now)
-  challenger.use += winner.minutes * full_weight
+// The standings before the change, where the winner's counts the time that it won, or all that it
+// displaced if that's more.
+fn contest_between(before: State, winner: Booking, holder: TeamId, now: Int) -> Contest {
+  is_internal = winner.session.team.institution == holder.institution
+  displaced = before.bookings_in(winner.slot).sum(booking => booking.session.counted_minutes())
+  var challenger = standing_of(before, winner.session.team, is_internal, now)
+  challenger.use += max(winner.session.minutes, displaced) * full_weight
   Contest { is_internal, challenger, holder: standing_of(before, holder, is_internal, now) }
 }
 
@@ -241,12 +241,12 @@ fn is_won(sides: Contest, percent: Int) -> Bool {
 fn is_explained(
   before: State,
   bump: Displacement,
-  winner: Session,
+  winner: Booking,
   holder: TeamId,
   now: Int,
 ) -> Bool {
   (told, real) = (bump.reason.contest, contest_between(before, winner, holder, now))
-  bump.by == winner.team
+  bump.by == winner.session.team
     and told.is_internal == real.is_internal
     and told.challenger == real.challenger
     and told.holder.shares == real.holder.shares

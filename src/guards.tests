@@ -176,7 +176,7 @@ fn take_over(edit state: State, id: Str, minutes: Int = 60) -> Displacement {
   save_session(edit state, "wish", Session { ..state.session("wish"), minutes, status })
   contest = Contest {
     is_internal: false,
-    challenger: Standing { use: minutes * full_weight, shares: 1 },
+    challenger: Standing { use: max(minutes, 60) * full_weight, shares: 1 },
     holder: Standing { use: 180 * full_weight, shares: 1 },
   }
 
@@ -263,6 +263,22 @@ test "a booking is only lost to a group that's worse served, by the margin" {
   expect broken_rule("bo", state => bump(edit state, "far", minutes: 93)) == ""
   expect broken_rule("bo", state => bump(edit state, "far", minutes: each(94, 180, 500)))
     .contains("margin")
+}
+
+// South has had 34 minutes. It beats north by the margin with 59 more, but not with 60.
+test "a challenger is counted with all the time that it displaces" {
+  var before = example_state()
+  used = Span { start: 30_000, end: 30_034 }
+  save_session(edit before, "used", Session {
+    ..booked_at(0),
+    team: ions,
+    minutes: 34,
+    status: :booked(used),
+  })
+
+  expect broken_rule_from(before, "bo", state => bump(edit state, "far", minutes: each(5, 59)))
+    .contains("margin")
+  expect broken_rule("bo", state => bump(edit state, "far", minutes: 5)) == ""
 }
 
 test "a booking is only lost to a request that needs its time" {

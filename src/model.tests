@@ -129,7 +129,8 @@ fn Model.why_bump(self, request: Request, victim: Size, victims: [Size]) -> Why?
   (our_use, our_shares) = @standing(request.team, against: held.team)
   (near, far) = (@policy.near_advantage_percent, @policy.far_advantage_percent)
   needed = far + (near - far) * protected / lead
-  with_slot = our_use + request.length * @block_minutes * 65_536
+  displaced = victims.sum(other => @working_minutes(@requests[other]))
+  with_slot = our_use + max(request.length * @block_minutes, displaced) * 65_536
   if their_use * our_shares * 100 < with_slot * their_shares * needed { return none }
   Why { holder: (their_use, their_shares), challenger: (with_slot, our_shares), needed }
 }
