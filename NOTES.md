@@ -1,14 +1,11 @@
 # Notes
 
 ## Open questions about the spec
-src/open_questions.tests plays out the first four.
+src/open_questions.tests plays out the first three.
 
 - **May a split change which request gets an institution's turn on the waiting list?** It may, since
   its best ranked team uses the turn. A longer request can then take time that another institution
   would have had next. That time counts as use, and can be displaced.
-- **Should a short request displace a long booking so easily?** The margin only counts the minutes
-  that the challenger asks for. So five minutes can displace ten hours, and the same team can then
-  have the rest as free time. The alternative is to judge it as if it took all that it displaces.
 - **Should a bump still count if the winner cancels?** It does. So a friendly institution can bump a
   booking and cancel until it's safe from all other institutions, at no cost. Charging for a canceled session that
   displaced another would put a price on that.
@@ -41,7 +38,7 @@ src/open_questions.tests plays out the first four.
 4. Minutes lost to outages never count as my use.
 5. Nobody else is booked on the machine during my session.
 6. I only lose a booking to someone who is worse served than I am, by a margin that grows as the
-   date nears, and I'm told why.
+   date nears, even when they're counted with all the time that they displace. And I'm told why.
 7. Only my team can book or cancel in its name.
 8. No reply shows another institution my institution's teams, or which of them holds or won a booking.
 9. Nobody erases their use by canceling a session that has begun.

@@ -48,6 +48,9 @@ call $ann GET $optics           # Her team's standing, and her institution's.
   what the challenger's would be with the time:
   `far + (near - far) × protected period ÷ time until the booking`, rounded down to a whole
   percent. By default that's 400% at two days, 255% at four and 139% at twenty.
+- **A challenger is judged** as if it took the minutes that it asks for, or all the minutes outside
+  outages of the bookings that it would displace, whichever is more. The notice's
+  `their_minutes_per_share` shows that figure, but its real use only counts what it books.
 - **A request's `max_bumps` are divided in advance.** If that's 2 or more, one is for its own
   institution and the rest are for others. If it's 1, that's for others. Neither side may use the
   other's part, and no bump takes the total, `bumps`, over the limit that's then set.
@@ -99,9 +102,9 @@ waited until it could no longer fit in its window.
 - A session counts for just its minutes outside outages, however they overlap or are corrected. Each
   team's and institution's daily totals are the sums of those.
 - Unless it's canceled, a booking is only lost to a request that takes some of its time, and that
-  beats its holder by the margin above. Between institutions, that's on their standings and not their
-  teams'. The rest of its time becomes free, and takes no margin. Fading the daily totals into a
-  standing is only tested.
+  beats its holder by the margin above, even when it's counted with all the time that it displaces.
+  Between institutions, that's on their standings and not their teams'. Fading the daily totals into
+  a standing is only tested.
 - A session stays with the team that asked for it. Only that team's researchers ask for it or cancel
   it, though its managers and the operators can make themselves researchers.
 
@@ -118,7 +121,7 @@ succeeds, and what its reply says, are only tested.
 - If the rules above let a request clear any slot, a plan is found, with the fewest bumps and then the
   earliest start. It bumps just the bookings in its way. The margin never falls as the date nears, so
   on the same standings, waiting never makes a displacement possible. That the search is offered all
-  it could use, and is told rightly which bookings are one rival's or a sibling team's, is only tested.
+  it could use, and is told rightly which bookings are one rival's, is only tested.
 - On the waiting list, the turn goes to the institution with the least use for each share, and then
   with the oldest request that fits. So it doesn't depend on how they're divided. It's only tested
   that the turn is spent on the right one of its requests, that every request that fits is served,

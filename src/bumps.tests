@@ -114,7 +114,7 @@ test "a challenger is judged on all that it displaces, whoever holds it" with sc
 
     expect olga.put("/institutions/south", shares_body(3)).status() == 200
     expect ions.retry(short).text_at("status") == "booked"
-    for holder in holders { expect holder.figures() == [300, 200, 139] }
+    expect holders[0].figures() == [300, 200, 139] and holders[1].figures() == [300, 200, 138]
     expect ions.institution_minutes() == 10
   })
 }

@@ -70,6 +70,7 @@ pub data Challenge {
 }
 
 // Why a booking is displaced. Each side's standing is what it would be if that side had the time.
+// For the challenger, that's all the time that it displaces, if it asks for less.
 pub data Reason { contest: Contest, needed: Advantage }
 
 // `booking` is a position in `Challenge.held`.
@@ -130,7 +131,7 @@ pub fn Challenge.best_plan(self) -> Plan? {
     }
   } by {
     prove every held in @held {
-      if held.slot.overlaps(slot) { @gives_way(held, 0) }
+      if held.slot.overlaps(slot) { @gives_way_alone(held) }
     } by {
       alone_is_easier(self, slot, held)
     }
@@ -167,7 +168,9 @@ fn Challenge.slots_to_try(self) -> List<Span> {
     }
   }
 
-  fixed = @held.filter(held => @reason_to_bump(held, also_lost: 0) is none).map(held => held.slot)
+  fixed = @held
+    .filter(held => @reason_to_bump(held, also_lost: 0, displaced: held.counted_minutes) is none)
+    .map(held => held.slot)
   gaps = spans.gaps(@window, fixed + @outages)
   prove every slot: Span {
     if @is_movable(slot) {
@@ -241,6 +244,7 @@ fn Challenge.bump_all(self, first: Size, end: Size) -> List<Bump>? {
     @gives_way(
       @held[at],
       stake_of(@held[first..end], @held[at].contest) - @held[at].counted_minutes,
+      @held[first..end].sum(held => held.counted_minutes),
     )
   }
 
@@ -252,10 +256,12 @@ fn Challenge.bump_all(self, first: Size, end: Size) -> List<Bump>? {
     at_stake[held.contest] += held.counted_minutes
   }
 
+  displaced = in_way.sum(held => held.counted_minutes)
   var bumps = List<Bump>()
   for booking in first..end {
     held = @held[booking]
-    reason = try @reason_to_bump(held, also_lost: at_stake[held.contest] - held.counted_minutes)
+    also_lost = at_stake[held.contest] - held.counted_minutes
+    reason = try @reason_to_bump(held, also_lost, displaced)
     bumps.push(Bump { booking, reason })
   }
 
@@ -264,15 +270,18 @@ fn Challenge.bump_all(self, first: Size, end: Size) -> List<Bump>? {
 
 // `also_lost` is the minutes that the same rival would lose along with this booking. They don't
 // count against it, or it could lose several bookings and at once be able to take one back.
-fn Challenge.reason_to_bump(self, held: Held, also_lost: Size) -> Reason? {
-  claim (result is not none) == @gives_way(held, also_lost)
+//
+// `displaced` is the minutes that all the holders would lose. They count against the challenger,
+// which could otherwise ask for a few of them, and then take the rest as free time.
+fn Challenge.reason_to_bump(self, held: Held, also_lost: Size, displaced: Size) -> Reason? {
+  claim (result is not none) == @gives_way(held, also_lost, displaced)
 
   var sides = @contests[held.contest]
   if not has_bump_left(@policy, held, sides.is_internal) or is_protected(@policy, held.slot, @now) {
     return none
   }
 
-  sides.challenger.use += @minutes * full_weight
+  sides.challenger.use += max(@minutes, displaced) * full_weight
   sides.holder.use -= also_lost * full_weight
   needed = needed_advantage(@policy, held.slot.start - @now)
   if has_advantage(sides, needed) { Reason { contest: sides, needed } } else { none }

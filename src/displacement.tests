@@ -47,6 +47,16 @@ test "each booking is judged without the others that its holder would lose" {
   expect wins(Challenge { ..against(227, held), minutes: 2 * hour })
 }
 
+test "a short request is judged on all that it displaces, and a long one on its own length" {
+  held = [hour_at(20 * day)]
+  expect wins(Challenge { ..against(84, held), minutes: 5 })
+  expect not wins(Challenge { ..against(83, held), minutes: 5 })
+
+  window = Span { start: 20 * day, end: 20 * day + 2 * hour }
+  expect wins(Challenge { ..against(167, held), window, minutes: 2 * hour })
+  expect not wins(Challenge { ..against(166, held), window, minutes: 2 * hour })
+}
+
 test "the slot that displaces the fewest is chosen, and then the earliest" {
   start = 20 * day
   held = [0, 60, 120, 240, 360].map(offset => hour_at(start + offset))

@@ -57,14 +57,15 @@ pub spec fn Challenge.suits(self, slot: Span) -> Bool {
   @window.contains(slot) and slot.start + @minutes == slot.end and spans.is_clear(slot, @outages)
 }
 
-// Whether a booking may be displaced, if its holder would also lose that many other minutes.
-pub spec fn Challenge.gives_way(self, held: Held, also_lost: Int) -> Bool {
+// Whether a booking may be displaced, if its holder would also lose that many other minutes, and
+// `displaced` minutes would be lost in all.
+pub spec fn Challenge.gives_way(self, held: Held, also_lost: Int, displaced: Int) -> Bool {
   sides = @contests.get(held.contest) else return false
   lead = held.slot.start - @now
   lead > @policy.protected_hours * 60
     and bumps_left(@policy, held.bumps, held.internal_bumps, sides.is_internal) > 0
     and (sides.holder.use - also_lost * full_weight) * sides.challenger.shares * 100
-      >= (sides.challenger.use + @minutes * full_weight) * sides.holder.shares
+      >= (sides.challenger.use + max(@minutes, displaced) * full_weight) * sides.holder.shares
         * margin(@policy, lead)
 }
 
@@ -81,9 +82,14 @@ spec fn Challenge.also_lost(self, slot: Span, held: Held) -> Int {
   @at_stake(slot, held.contest) - held.counted_minutes
 }
 
+// The minutes that all the rivals would lose to this slot.
+pub spec fn Challenge.displaced(self, slot: Span) -> Int {
+  @held.sum(held => if held.slot.overlaps(slot) { held.counted_minutes } else { 0 })
+}
+
 pub spec fn Challenge.may_clear(self, slot: Span) -> Bool {
   every held in @held {
-    if held.slot.overlaps(slot) { @gives_way(held, @also_lost(slot, held)) }
+    if held.slot.overlaps(slot) { @gives_way(held, @also_lost(slot, held), @displaced(slot)) }
   }
 }
 

@@ -26,19 +26,20 @@ test "a split can spend an institution's turn on a longer request" with scenario
 test "an ally can make a booking safe from other institutions, at no cost" with scenarios {
   with_server(() => {
     olga = operator()
-    (optics, ally) = (add_partner(olga, "north", "optics"), add_partner(olga, "south", "ions"))
+    for name in ["south", "west"] { add_institution(olga, name, 100) }
+    (optics, ally) = (add_partner(olga, "north", "optics"), add_lab(olga, "south", "ions"))
     held = optics.ask_for_hours(21, 9, 19)
     for _ in 0..2 { _ = ally.cancel(ally.ask_for_hours(21, 9, 10)) }
     expect optics.latest(held).int_at("bumps") == 2 and ally.institution_minutes() == 0
-    expect add_partner(olga, "west", "traps").ask_for_hours(21, 9, 10).text_at("status")
-      == "waiting"
+    expect add_lab(olga, "west", "traps").ask_for_hours(21, 9, 10).text_at("status") == "waiting"
   })
 }
 
 test "a distant booking can be moved to the next minute, and counts in full" with scenarios {
   with_server(() => {
     olga = operator()
-    (optics, ions) = (add_partner(olga, "north", "optics"), add_partner(olga, "south", "ions"))
+    add_institution(olga, "south", 100)
+    (optics, ions) = (add_partner(olga, "north", "optics"), add_lab(olga, "south", "ions"))
     outage = olga.post("/outages", outage_body(march(1, "00:00"), march(21, "09:00")))
     held = optics.ask(600, march(1, "00:00"), march(22, "00:00"))
     expect olga.delete("/outages/{outage.text_at("id")}").status() == 204

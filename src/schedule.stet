@@ -3,14 +3,15 @@
 part takeovers, offers, proofs/schedule
 
 import ./calendar_rules {
-  beats, counts_outages, has_no_overlap, is_counted, is_unbooked, is_up, is_valid,
-  loses_only_by_margin, minutes_down, only_saves_sessions, slot_of, takes_over, use_adds_up,
+  beats, counts_outages, has_no_overlap, is_counted, is_unbooked, is_up, is_valid, judged_minutes,
+  minutes_booked_over, minutes_if_over, loses_only_by_margin, minutes_down, only_saves_sessions,
+  slot_of, takes_over, use_adds_up,
 }
 import ./displacement { Challenge, Contender, Contest, Held, Reason, bumps_left }
 import ./spans { FreeTime, Span }
 import ./state {
   Booking, Displacement, Event, Length, Notice, Outage, Session, State, Status, TeamId,
-  longest_session,
+  are_in_order, longest_session,
 }
 import ./usage { institution_standing, save_session, standing_against, team_standing }
 import ./waiting_list { WaitingList, Wish }
@@ -40,6 +41,13 @@ pub fn add(edit state: State, id: Str, take session: Session, now: Int) {
   save_session(edit state, id, session)
   proof still_counted(old state, state)
   prove identical(state, State { ..old state, sessions: state.sessions })
+  prove every span: Span {
+    minutes_booked_over(state.sessions.contents(), span)
+      == minutes_booked_over((old state).sessions.contents(), span)
+  } by {
+    waiting_adds_nothing((old state).sessions.contents(), state.sessions.contents(), id, span)
+  }
+
   spec saved = state
   place(edit state, id, now)
   prove every other: Text {

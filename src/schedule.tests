@@ -44,7 +44,7 @@ fn Both.seat_ann(edit self, team: Size) {
 
 fn Both.new(scale: Scale) -> Both {
   protected_hours = if scale is :hours { 6 } else { 1 }
-  policy = Policy { half_life_days: 1, protected_hours, max_bumps: 2 }
+  policy = Policy { half_life_days: 1, protected_hours, max_bumps: 3 }
   var both = Both { scale, model: Model { block_minutes: scale.block_minutes, policy } }
   both.state.policy = policy
   both.copy_shares()
@@ -139,7 +139,7 @@ fn Both.change_outage(edit self, edit rng: random.Rng) {
 }
 
 fn Both.change_shares(edit self, edit rng: random.Rng) {
-  @model.institution_shares[rng.below(3)] = 1 + rng.below(9)
+  @model.institution_shares[rng.below(3)] = 1 + rng.below(if rng.chance(0.5) { 9 } else { 99 })
   team = @draw_team(edit rng)
   @model.team_shares[team] = 1 + rng.below(9)
   @copy_shares()
@@ -161,7 +161,7 @@ fn Both.change_policy(edit self, edit rng: random.Rng) {
   @model.policy = Policy {
     half_life_days: [1, 1, 2, 3, 14][rng.below(5)],
     protected_hours: if @scale is :hours { 1 + rng.below(12) } else { [1, 1, 1, 2][rng.below(4)] },
-    max_bumps: [0, 1, 2, 2, 3, 3][rng.below(6)],
+    max_bumps: [0, 1, 2, 2, 3, 3, 4, 5][rng.below(8)],
     near_advantage_percent: far + [1, 50, 290][rng.below(3)],
     far_advantage_percent: far,
   }

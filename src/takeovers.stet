@@ -14,7 +14,11 @@ fn find_takeover(state: State, session: Session, window: Span, now: Int) -> Take
           and victim.booking.slot.overlaps(found.slot)
           and may_be_bumped(state, victim.booking.session, session.team, now)
           and beats(
-            state, session.team, session.minutes, victim.booking.session.team, victim.booking.slot,
+            state,
+            session.team,
+            judged_minutes(state, session, found.slot),
+            victim.booking.session.team,
+            victim.booking.slot,
             now,
           )
       })
@@ -29,9 +33,16 @@ fn find_takeover(state: State, session: Session, window: Span, now: Int) -> Take
   challenge = challenge_by(state, session, window, bookings, now)
   prove if has_no_overlap(state) { challenge.is_in_order() }
   plan = try challenge.best_plan()
+  spec judged = judged_minutes(state, session, plan.slot)
+  prove if has_no_overlap(state) {
+    judged == max(session.minutes, challenge.displaced(plan.slot))
+  } by {
+    bookings_add_up(state.sessions.contents(), bookings, challenge.held, plan.slot)
+  }
+
   prove every at, held in challenge.held {
     if has_no_overlap(state) and held.slot.overlaps(plan.slot) {
-      beats(state, session.team, session.minutes, bookings[at].session.team, held.slot, now)
+      beats(state, session.team, judged, bookings[at].session.team, held.slot, now)
     }
   } by {
     displacement.alone_is_easier(challenge, plan.slot, held)
@@ -65,6 +76,7 @@ fn challenge_by(
   claim result.held.size == bookings.size
   claim every at, held in result.held {
     held.slot == bookings[at].slot
+      and held.counted_minutes == bookings[at].session.counted_minutes()
       and held.bumps == bookings[at].session.bumps
       and held.internal_bumps == bookings[at].session.internal_bumps
   }

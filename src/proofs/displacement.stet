@@ -13,21 +13,26 @@ spec fn stake_of(bookings: [Held], contest: Int) -> Int {
 proof fn stakes_are_in_range(challenge: Challenge, slot: Span, first: Int, end: Int) {
   require challenge.is_range_in_way(slot, first, end)
   claim challenge.count_in_way(slot) == end - first
+  claim challenge.displaced(slot) == challenge.held[first..end].sum(held => held.counted_minutes)
   claim every contest: Int {
     challenge.at_stake(slot, contest) == stake_of(challenge.held[first..end], contest)
   }
 }
 
+spec fn Challenge.gives_way_alone(self, held: Held) -> Bool {
+  @gives_way(held, 0, held.counted_minutes)
+}
+
 // Whether each booking in the slot's way could be displaced if it were the only one.
 spec fn Challenge.is_movable(self, slot: Span) -> Bool {
   @suits(slot) and every held in @held {
-    if held.slot.overlaps(slot) { @gives_way(held, 0) }
+    if held.slot.overlaps(slot) { @gives_way_alone(held) }
   }
 }
 
 pub proof fn alone_is_easier(challenge: Challenge, slot: Span, held: Held) {
   require challenge.held.has(held) and held.slot.overlaps(slot) and challenge.may_clear(slot)
-  claim challenge.gives_way(held, 0)
+  claim challenge.gives_way(held, 0, challenge.displaced(slot)) and challenge.gives_way_alone(held)
 }
 
 // Whether the slot can slide back to `earlier` without passing the end of a booking.
@@ -41,7 +46,7 @@ proof fn sliding_is_no_worse(challenge: Challenge, slot: Span, earlier: Span) {
   require challenge.suits(slot) and challenge.may_clear(slot) and challenge.slides_to(slot, earlier)
   claim challenge.may_clear(earlier) and challenge.is_as_good(earlier, slot)
 
-  // No booking comes into its way, so no rival has more at stake.
+  // No booking comes into its way, so no rival has more at stake, and no more is displaced.
   prove every held in challenge.held {
     if held.slot.overlaps(earlier) { held.slot.overlaps(slot) }
   }

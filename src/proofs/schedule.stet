@@ -100,6 +100,57 @@ spec fn is_between(
     and standing_against(state, holder, challenger, now) == (sides.holder.use, sides.holder.shares)
 }
 
+// The stored minutes over a span are those of a list that has each booking there once.
+proof fn bookings_add_up(
+  sessions: SpecMap<Text, Session>,
+  bookings: [Booking],
+  held: [Held],
+  span: Span,
+) {
+  require are_in_order(bookings) and held.size == bookings.size
+  require every at, booking in bookings {
+    sessions.get(booking.id) == booking.session
+      and booking.session.status == :booked(booking.slot)
+      and held[at].slot == booking.slot
+      and held[at].counted_minutes == booking.session.counted_minutes()
+  }
+
+  require every id: Text {
+    if sessions.get(id)?.status is some(:booked(slot)) and slot.overlaps(span) {
+      any booking in bookings { booking.id == id }
+    }
+  }
+
+  claim minutes_booked_over(sessions, span)
+    == held.sum(each => if each.slot.overlaps(span) { each.counted_minutes } else { 0 })
+  decreases bookings.size
+
+  if bookings.last() is some(last) {
+    rest = bookings.size - 1
+    bookings_add_up(sessions.without(last.id), bookings[..rest], held[..rest], span)
+    map_sum_without(sessions.entry_list(), last.id, entry => minutes_if_over(entry.value, span))
+  }
+}
+
+proof fn waiting_adds_nothing(
+  before: SpecMap<Text, Session>,
+  after: SpecMap<Text, Session>,
+  added: Text,
+  span: Span,
+) {
+  require before.get(added) is none and after.get(added)?.status == :waiting
+  require every id: Text { id == added or after.get(id) == before.get(id) }
+  claim minutes_booked_over(after, span) == minutes_booked_over(before, span)
+  decreases before.size()
+
+  id = before.entry_list().last()?.key else added
+  map_sum_without(before.entry_list(), id, entry => minutes_if_over(entry.value, span))
+  map_sum_without(after.entry_list(), id, entry => minutes_if_over(entry.value, span))
+  if id != added {
+    waiting_adds_nothing(before.without(id), after.without(id), added, span)
+  }
+}
+
 spec fn is_hit(state: State, id: Text, outage: Outage?) -> Bool {
   outage is some(row) and is_in(state, id, row.span)
 }
