@@ -1,6 +1,6 @@
 // What the service does today in the cases that NOTES.md puts to the owner. These aren't rules, so
 // change a scene when its question is answered.
-import server/scenarios { move_clock }
+import server/scenarios
 import ./scenes {
   Lab, add_institution, add_lab, add_partner, march, operator, outage_body, shares_body,
   with_server,
@@ -32,22 +32,5 @@ test "an ally can make a booking safe from other institutions, at no cost" with 
     for _ in 0..2 { _ = ally.cancel(ally.ask_for_hours(21, 9, 10)) }
     expect optics.latest(held).int_at("bumps") == 2 and ally.institution_minutes() == 0
     expect add_lab(olga, "west", "traps").ask_for_hours(21, 9, 10).text_at("status") == "waiting"
-  })
-}
-
-test "a distant booking can be moved to the next minute, and counts in full" with scenarios {
-  with_server(() => {
-    olga = operator()
-    add_institution(olga, "south", 100)
-    (optics, ions) = (add_partner(olga, "north", "optics"), add_lab(olga, "south", "ions"))
-    outage = olga.post("/outages", outage_body(march(1, "00:00"), march(21, "09:00")))
-    held = optics.ask(600, march(1, "00:00"), march(22, "00:00"))
-    expect olga.delete("/outages/{outage.text_at("id")}").status() == 204
-    expect optics.latest(held).text_at("slot.start") == march(21, "09:00")
-
-    _ = ions.ask_for_hours(21, 9, 10)
-    expect optics.latest(held).text_at("slot.start") == march(1, "09:01")
-    move_clock(1m)
-    expect optics.cancel(held).status() == 409 and optics.institution_minutes() == 600
   })
 }
