@@ -79,6 +79,33 @@ pub fn guard_bookings(before: State, after: State, edit tx: Tx) {
       },
     ),
   )
+
+  // `gives_warning` can't tell a retry from a booking that the team's own cancellation set off.
+  tx.guard_rule(
+    "the waiting list gives the set warning",
+    after.notices.all_changes(before.notices, (_, _, notice) => {
+      if notice?.event is some(:booked(slot)) {
+        has_warning(after.policy, slot, tx.now)
+      } else {
+        true
+      }
+    }),
+  )
+}
+
+// Nobody is moved to a time without the warning, or booked there by anyone but their own team.
+pub fn gives_warning(before: State, after: State, user: Str, now: Moment) -> Bool {
+  after.sessions.all_changes(before.sessions, (_, was, is_now) => {
+    session = is_now else return true
+    slot = session.slot() else return true
+    was?.slot() == slot
+      or has_warning(after.policy, slot, now)
+      or (was?.slot() is none and before.researchers.has((session.team, user)))
+  })
+}
+
+fn has_warning(policy: Policy, slot: Span, now: Moment) -> Bool {
+  slot.start > minute_of(now) and slot.start >= minute_of(now) + policy.warning_hours * 60
 }
 
 // Whether no other booking starts during this one, and the one before it has ended.

@@ -1,7 +1,7 @@
 // These tests break each rule in `State.rules` on purpose. The routes never do, so nothing else
 // would notice if a rule were weakened or removed.
 import ./displacement { Reason }
-import ./state { Notice, Institution, Seat, Status, Team }
+import ./state { Event, Notice, Institution, Seat, Status, Team }
 import ./usage { save_session }
 
 const optics = TeamId { institution: "north", name: "optics" }
@@ -106,6 +106,39 @@ test "no two bookings overlap" {
   expect broken_rule("ann", state => book(edit state, each(9_940, 10_060))) == ""
   expect broken_rule("ann", state => book(edit state, each(9_941, 10_000, 10_059)))
     .contains("overlap")
+}
+
+fn book_wish(edit state: State, start: Int) {
+  save_session(edit state, "wish", Session { ..booked_at(start), team: ions })
+}
+
+test "only a team books its own request with less than the set warning" {
+  expect broken_rule("ann", state => book_wish(edit state, 720)) == ""
+  expect broken_rule("ann", state => book_wish(edit state, 719)).contains("warning")
+  expect broken_rule("bo", state => book_wish(edit state, 1)) == ""
+}
+
+test "a bumped session gets the warning, even if one of its own researchers bumped it" {
+  var before = example_state()
+  before.researchers.put((optics, "bo"), seat)
+  start = each(719, 720)
+  rule = broken_rule_from(before, "bo", state => {
+    bump(edit state, "far")
+    save_session(edit state, "far", Session { ..booked_at(start), bumps: 1 })
+  })
+
+  expect if start == 720 { rule == "" } else { rule.contains("warning") }
+}
+
+test "the waiting list gives the set warning, even to the team that set it off" {
+  start = each(719, 720)
+  rule = broken_rule("bo", state => {
+    book_wish(edit state, start)
+    event: Event = :booked(Span { start, end: start + 60 })
+    state.notices.insert((ions, 1), Notice { session: "wish", at: 0, event })
+  })
+
+  expect if start == 720 { rule == "" } else { rule.contains("waiting list gives") }
 }
 
 test "only an operator changes the policy" {

@@ -96,8 +96,13 @@ fn Model.options(self, request: Request) -> List<(Int, List<Size>)> {
   found
 }
 
+// Where the service may book a request by itself.
 fn Model.free_start(self, request: Request) -> Int? {
-  (try @options(request).first_where(((_, in_the_way)) => in_the_way.is_empty())).0
+  (start, _) = try @options(request).first_where(((start, in_the_way)) => {
+    in_the_way.is_empty() and @lead(start) >= @policy.warning_hours * 60
+  })
+
+  start
 }
 
 // How many minutes away a block is.

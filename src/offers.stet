@@ -8,6 +8,7 @@ fn offer(edit state: State, freed: Span, now: Int, bumped: [Text] = []) {
   claim only_saves_sessions(old state, state)
   claim if has_no_overlap(old state) { has_no_overlap(state) }
   claim every id: Text { is_kept_or_booked(old state, state, id) }
+  claim every id: Text { is_warned(old state, state, id, now) }
   claim if counts_outages(old state) { counts_outages(state) } by {
     still_counted(old state, state)
   }

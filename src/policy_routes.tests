@@ -13,3 +13,17 @@ test "an operator changes the policy, and partners read it" with scenarios {
     expect optics.client.get("/policy").int_at("half_life_days") == 7
   })
 }
+
+test "the warning is a whole number of hours, up to a week" with scenarios {
+  with_server(() => {
+    olga = operator()
+    for hours in ["-1", "169", "1.5", "null"] {
+      expect olga.patch("/policy", "\{\"warning_hours\":{hours}}").status() == 400
+    }
+
+    expect olga.get("/policy").int_at("warning_hours") == 12
+    for hours in [168, 0] {
+      expect olga.patch("/policy", "\{\"warning_hours\":{hours}}").int_at("warning_hours") == hours
+    }
+  })
+}

@@ -38,6 +38,10 @@ pub fn add(edit state: State, id: Str, take session: Session, now: Int) {
     }
   }
 
+  claim every other: Text {
+    if has_no_overlap(old state) and other != id { is_warned(old state, state, other, now) }
+  }
+
   save_session(edit state, id, session)
   proof still_counted(old state, state)
   prove identical(state, State { ..old state, sessions: state.sessions })
@@ -75,6 +79,10 @@ pub fn place(edit state: State, id: Str, now: Int) {
     }
   }
 
+  claim every other: Text {
+    if has_no_overlap(old state) and other != id { is_warned(old state, state, other, now) }
+  }
+
   session = state.session(id)
   window = Span { start: max(session.window.start, now + 1), end: session.window.end }
   var free = free_time(state, window)
@@ -100,6 +108,7 @@ pub fn cancel(edit state: State, id: Str, now: Int) {
   claim if counts_outages(old state) { counts_outages(state) }
 
   claim every other: Text { other == id or is_kept_or_booked(old state, state, other) }
+  claim every other: Text { is_warned(old state, state, other, now) }
   claim (old state).sessions.row(id) is some(was)
     and state.sessions.row(id) is some(is_now)
     and is_now.status is :canceled
@@ -117,6 +126,7 @@ pub fn set_outage(edit state: State, id: Str, outage: Outage?, now: Int) {
   claim if use_adds_up(old state) { use_adds_up(state) }
   claim if has_no_overlap(old state) { has_no_overlap(state) }
   claim every other: Text { is_unmoved(old state, state, other) }
+  claim every other: Text { is_warned(old state, state, other, now) }
   claim if counts_outages(old state) { counts_outages(state) }
 
   earlier = state.outages.get(id)

@@ -44,7 +44,8 @@ fn Both.seat_ann(edit self, team: Size) {
 
 fn Both.new(scale: Scale) -> Both {
   protected_hours = if scale is :hours { 6 } else { 1 }
-  policy = Policy { half_life_days: 1, protected_hours, max_bumps: 3 }
+  warning_hours = if scale is :hours { 0 } else { 1 }
+  policy = Policy { half_life_days: 1, protected_hours, max_bumps: 3, warning_hours }
   var both = Both { scale, model: Model { block_minutes: scale.block_minutes, policy } }
   both.state.policy = policy
   both.copy_shares()
@@ -57,10 +58,15 @@ fn Both.last_protected(self) -> Int {
   (@now() + @model.policy.protected_hours * 60) / @scale.block_minutes
 }
 
+// The first block that has the set warning, or the one before it if that's no warning at all.
+fn Both.first_warned(self) -> Int {
+  (@now() + @model.policy.warning_hours * 60) / @scale.block_minutes
+}
+
 // Draws the start of something that's `length` blocks long. Half of the time, one of its ends is at
-// most a block from an end of a booking, an outage or the protected period.
+// most a block from an end of a booking, an outage, the warning or the protected period.
 fn Both.draw_start(self, edit rng: random.Rng, earliest: Int, length: Int) -> Int {
-  var edges: List<Int> = [@last_protected()]
+  var edges: List<Int> = [@last_protected(), @first_warned()]
   for (from, to) in @model.outages { edges.extend([from, to]) }
   for request in @model.requests {
     if request.start is some(start) { edges.extend([start, start + request.length]) }
@@ -164,6 +170,8 @@ fn Both.change_policy(edit self, edit rng: random.Rng) {
     max_bumps: [0, 1, 2, 2, 3, 3, 4, 5][rng.below(8)],
     near_advantage_percent: far + [1, 50, 290][rng.below(3)],
     far_advantage_percent: far,
+    // Any other warning would end inside a block of two hours.
+    warning_hours: if @scale is :hours { 0 } else { rng.below(4) },
   }
 
   @state.policy = @model.policy

@@ -330,6 +330,8 @@ pub State is saved_state.Stored {
     tx.guard_rule("only a team's researchers cancel its sessions", only_researchers_cancel)
 
     guards.guard_bookings(before, after, edit tx)
+    gives_warning = guards.gives_warning(before, after, tx.user_id, tx.now)
+    tx.guard_rule("only a team books its request with less than the set warning", gives_warning)
 
     spares_protected = guards.spares_protected(before, after, tx.now)
     tx.guard_rule("a session inside the protected period isn't displaced", spares_protected)
@@ -351,6 +353,7 @@ pub State is saved_state.Stored {
       proved require if is_valid(before) { is_valid(after) }
       proved require if is_valid(before) { spares_protected and keeps_begun }
       proved require if is_valid(before) { counts_bumps and divides_bumps }
+      proved require if is_valid(before) { gives_warning }
       proved require if is_valid(before) { keeps_teams }
       proved require if is_valid(before) { only_researchers_ask and only_researchers_cancel }
       proved require if is_valid(before) { loses_only_by_margin(before, after, minute_of(tx.now)) }

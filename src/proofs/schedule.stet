@@ -14,6 +14,13 @@ spec fn is_kept_or_booked(before: State, after: State, id: Text) -> Bool {
     and has_same_bumps(was, is_now)
 }
 
+// Whether any new slot that a session has is in the future, by the warning that's now set.
+spec fn is_warned(before: State, after: State, id: Text, now: Int) -> Bool {
+  if slot_of(after, id) is some(slot) and slot_of(before, id) != slot {
+    slot.start > now and slot.start - now >= after.policy.warning_hours * 60
+  }
+}
+
 spec fn is_same_request(was: Session, is_now: Session) -> Bool {
   is_now.team == was.team and is_now.minutes == was.minutes and is_now.window == was.window
 }
