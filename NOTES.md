@@ -1,7 +1,7 @@
 # Notes
 
 ## Open questions about the spec
-src/open_questions.tests plays out the first three.
+src/open_questions.tests plays out the first two.
 
 - **May a split change which request gets an institution's turn on the waiting list?** It may, since
   its best ranked team uses the turn. A longer request can then take time that another institution
@@ -9,9 +9,6 @@ src/open_questions.tests plays out the first three.
 - **Should a bump still count if the winner cancels?** It does. So a friendly institution can bump a
   booking and cancel until it's safe from all other institutions, at no cost. Charging for a canceled session that
   displaced another would put a price on that.
-- **How much warning should a moved session get?** None is promised. A bumped or waiting request
-  takes the earliest free time in its window, which may be the next minute, and it counts in full.
-  A team's only defense is `not_before`. The alternative is a minimum warning in the policy.
 - **Should a late cancellation count as use?** The spec doesn't say, so a session that's canceled
   before it starts costs nothing, even in the protected period.
 - **Should an outage move the sessions that it covers?** That could move a protected session, or
@@ -42,6 +39,7 @@ src/open_questions.tests plays out the first three.
 7. Only my team can book or cancel in its name.
 8. No reply shows another institution my institution's teams, or which of them holds or won a booking.
 9. Nobody erases their use by canceling a session that has begun.
+10. The service never books my session by itself with less than the set warning.
 
 ## Other rules that a user would notice
 - Time is in whole minutes. A request's window is rounded inward, and an outage outward. The first

@@ -56,6 +56,11 @@ call $ann GET $optics           # Her team's standing, and her institution's.
   other's part, and no bump takes the total, `bumps`, over the limit that's then set.
 - **A bumped request** waits like any other, and so is moved at once if its window has free time.
   Free time goes to waiting requests by rank, and then by age.
+- **The service gives warning.** When it books a waiting or bumped request by itself, that's in the
+  earliest free time that starts at least `warning_hours` after the current whole minute. A request
+  with no such time keeps waiting, and has no part in whose turn it is. Lowering the setting serves
+  the waiting list at once, and raising it moves nothing. A team's own request or retry may take the
+  next minute.
 
 ## Routes
 
@@ -69,7 +74,7 @@ that repeats an `idempotency-key` header gets the first reply.
 | `POST /join`, `POST /login` | anyone | `name` and `password`, for a bearer `token` |
 | `GET /me`, `POST /logout` | anyone signed in | Their own parts, and ending their login |
 | `PUT`, `DELETE /operators/:person` | operators | Appoint an operator. Only the first can dismiss one |
-| `GET`, `PATCH /policy` | partners, operators | `half_life_days` (14), `protected_hours` (48), `max_bumps` (3), `near_advantage_percent` (400), `far_advantage_percent` (110) |
+| `GET`, `PATCH /policy` | partners, operators | `half_life_days` (14), `protected_hours` (48), `max_bumps` (3), `near_advantage_percent` (400), `far_advantage_percent` (110), `warning_hours` (12, from 0 to 168) |
 | `PUT /institutions/:institution` | operators | Create it, or set its `shares` |
 | `PUT`, `DELETE /institutions/:institution/managers/:person` | operators | Appoint or remove a manager |
 | `GET /institutions/:institution/managers` | its managers | Their names |
@@ -82,7 +87,7 @@ that repeats an `idempotency-key` header gets the first reply.
 | `GET TEAM/notices` | the team, its managers | Each bump with its reason, each booking from the waiting list, and each outage that hit it |
 | `POST TEAM/sessions` | the team | `minutes`, `finish_by` and, optionally, `not_before` |
 | `POST /sessions/:id/cancel` | the team | Give up a session that hasn't begun |
-| `POST /sessions/:id/retry` | the team | Have a waiting request try again to displace a booking |
+| `POST /sessions/:id/retry` | the team | Have a waiting request take free time with no warning, or try again to displace a booking |
 | `GET /calendar?from=` | partners | When the machine is booked, and by which institution |
 | `GET /outages` | partners | Past and planned outages |
 | `POST /outages`, `PUT`, `DELETE /outages/:id` | operators | `start`, `end` and `reason`, to record, correct or withdraw one |
@@ -105,6 +110,8 @@ waited until it could no longer fit in its window.
   beats its holder by the margin above, even when it's counted with all the time that it displaces.
   Between institutions, that's on their standings and not their teams'. Fading the daily totals into
   a standing is only tested.
+- No booking is moved to a time with less than the set warning, and a waiting request is only booked
+  at such a time by one of its own team's researchers.
 - A session stays with the team that asked for it. Only that team's researchers ask for it or cancel
   it, though its managers and the operators can make themselves researchers.
 
@@ -122,6 +129,8 @@ succeeds, and what its reply says, are only tested.
   earliest start. It bumps just the bookings in its way. The margin never falls as the date nears, so
   on the same standings, waiting never makes a displacement possible. That the search is offered all
   it could use, and is told rightly which bookings are one rival's, is only tested.
+- A request, a retry, a cancellation, an outage or a new policy gives the set warning to every session
+  that it books, apart from the one that was requested or retried.
 - On the waiting list, the turn goes to the institution with the least use for each share, and then
   with the oldest request that fits. So it doesn't depend on how they're divided. It's only tested
   that the turn is spent on the right one of its requests, that every request that fits is served,
@@ -131,14 +140,14 @@ succeeds, and what its reply says, are only tested.
 
 **Checked on every change,** which saves nothing if it breaks one (src/guards.stet): all that's proved
 of every route; every bump has a notice, which names the real winner and margin and doesn't overstate
-the case; nothing new is booked in an outage; the quotas; and only the right people change shares,
+the case; each notice of a booking gives the set warning; nothing new is booked in an outage; the quotas; and only the right people change shares,
 teams, outages or the policy, or displace a booking in a team's name.
 
 **Only tested:**
 - The scheduler as a whole, against a plain model (src/schedule.tests): fading, the earliest free
   slot, the order within an institution, and a notice's exact figures. Its random histories go by the
   minute or by two hours, aim at the edges of bookings, outages and the protected period, change the
-  policy and split teams.
+  policy and split teams. Only those that go by the minute have a warning, of up to three hours.
 - Who may read what, and that no reply tells one institution about another's teams. For that,
   src/privacy.tests compares the routes' replies in two worlds, with bumps turned on.
 - Races, crashes and disk faults.

@@ -24,12 +24,12 @@ fn add_routes(edit router: http.Router<Text>) {
   institutions.add_routes(edit router)
   notices.add_routes(edit router)
   people.add_routes(edit router)
-  policy_routes.add_routes(edit router)
   standings.add_routes(edit router)
 
   // One of these may move thousands of sessions in a change.
   router.with(http.Options { cpu: 10s }, group => {
     outages.add_routes(edit group)
+    policy_routes.add_routes(edit group)
     sessions.add_routes(edit group)
   })
 

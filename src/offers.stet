@@ -34,10 +34,15 @@ fn offer(edit state: State, freed: Span, now: Int, bumped: [Text] = []) {
   }
 }
 
+// The first minute at which the service may book a request by itself.
+fn earliest_offer(policy: Policy, now: Int) -> Int { now + max(policy.warning_hours * hour, 1) }
+
 fn find_offers(state: State, freed: Span, now: Int, bumped: [Text]) -> List<(Text, Span)> {
   claim every (id, slot) in result {
     state.sessions.row(id)?.status == :waiting and is_unbooked(state, slot) and is_up(state, slot)
   }
+
+  claim every (_, slot) in result { slot.start >= earliest_offer(state.policy, now) }
 
   claim every j in 0..result.size {
     every i in 0..j { not result[i].1.overlaps(result[j].1) }
@@ -45,7 +50,8 @@ fn find_offers(state: State, freed: Span, now: Int, bumped: [Text]) -> List<(Tex
 
   near = Span { start: freed.start - longest_session, end: freed.end + longest_session }
   searched = spans.hull(near, bumped.map(id => state.session(id).window))
-  range = spans.between(max(searched.start, now + 1), searched.end) else return []
+  start = max(searched.start, earliest_offer(state.policy, now))
+  range = spans.between(start, searched.end) else return []
   free = free_time(state, range)
   bumped_ids = Set.of(bumped)
 

@@ -3,7 +3,9 @@ import server/http { Request, Response, SignedIn, Staff }
 import server/verbs { Verbs }
 import ./access
 import ./policy { Policy }
+import ./schedule
 import ./state { database }
+import ./times { minute_of }
 
 pub fn add_routes(edit router: http.Router<Text>) {
   router.read("GET /policy", show_policy)
@@ -18,9 +20,10 @@ fn show_policy(caller: SignedIn<Text>, request: Request) -> Policy {
 }
 
 fn change_policy(caller: Staff<Text>, request: Request, patch: http.Patch<Policy>) -> Response {
-  database.write(request, caller, (state, _) => {
+  database.write(request, caller, (state, tx) => {
     // allow(mass-assignment): operators are meant to set every field of the policy.
-    state.policy = patch.applied_to(state.policy)
+    policy = patch.applied_to(state.policy)
+    schedule.set_policy(edit state, policy, minute_of(tx.now))
     http.json_of(200, state.policy)
   })
 }

@@ -8,7 +8,8 @@ import ./calendar_rules {
   slot_of, takes_over, use_adds_up,
 }
 import ./displacement { Challenge, Contender, Contest, Held, Reason, bumps_left }
-import ./spans { FreeTime, Span }
+import ./policy { Policy }
+import ./spans { FreeTime, Span, hour }
 import ./state {
   Booking, Displacement, Event, Length, Notice, Outage, Session, State, Status, TeamId,
   are_in_order, longest_session,
@@ -120,6 +121,19 @@ pub fn cancel(edit state: State, id: Str, now: Int) {
   if freed is some(slot) { offer(edit state, slot, now) }
 }
 
+// A shorter warning opens more time to the waiting list. No booking is moved.
+pub fn set_policy(edit state: State, policy: Policy, now: Int) {
+  claim state.policy == policy
+  claim if is_valid(old state) { is_valid(state) }
+  claim every id: Text {
+    is_unmoved(old state, state, id) and is_warned(old state, state, id, now)
+  }
+
+  opened = spans.between(earliest_offer(policy, now), earliest_offer(state.policy, now))
+  state.policy = policy
+  if opened is some(span) { offer(edit state, span, now) }
+}
+
 // Records or corrects an outage, or withdraws it if `outage` is none. No booking is moved.
 pub fn set_outage(edit state: State, id: Str, outage: Outage?, now: Int) {
   claim state.policy == old state.policy
@@ -201,7 +215,9 @@ fn notify(edit state: State, id: Str, take event: Event, now: Int) {
 
 fn free_time(state: State, range: Span) -> FreeTime {
   claim every slot: Span {
-    if result.is_free(slot) { is_unbooked(state, slot) and is_up(state, slot) }
+    if result.is_free(slot) {
+      range.contains(slot) and is_unbooked(state, slot) and is_up(state, slot)
+    }
   }
 
   FreeTime(range, state.bookings_in(range).map(booking => booking.slot) + state.outages_in(range))

@@ -58,7 +58,7 @@ fn Both.last_protected(self) -> Int {
   (@now() + @model.policy.protected_hours * 60) / @scale.block_minutes
 }
 
-// The first block that has the set warning, or the one before it if that's no warning at all.
+// The block in which the warning runs out.
 fn Both.first_warned(self) -> Int {
   (@now() + @model.policy.warning_hours * 60) / @scale.block_minutes
 }
@@ -113,6 +113,15 @@ fn Both.challenge_at_edge(edit self, edit rng: random.Rng) {
   if start >= @model.next { @ask(@draw_team(edit rng), length, start, start + length) }
 }
 
+// Asks for the start of the last booking, or for time just after that.
+fn Both.ask_for_booked_time(edit self, edit rng: random.Rng) {
+  start = @model.requests.filter_map(each => each.start).max() else return
+  (length, slack) = (@scale.lengths[0], rng.below(3))
+  if start >= @model.next {
+    @ask(@draw_team(edit rng), length, start, start + length + slack)
+  }
+}
+
 fn Both.cancel_or_retry(edit self, at: Size, is_retry: Bool) {
   request = copy @model.requests[at]
   is_open =
@@ -127,6 +136,15 @@ fn Both.cancel_or_retry(edit self, at: Size, is_retry: Bool) {
     @model.requests[at] = Request { ..request, start: none, is_canceled: true }
     cancel(edit @state, session_id(at), @now())
   }
+}
+
+// Waits until some booking has just the set warning, or a block more or less, and then cancels it.
+fn Both.cancel_at_edge(edit self, edit rng: random.Rng) {
+  edge = @first_warned() + rng.below(3) - 1
+  start = @model.requests.filter_map(each => each.start).filter(at => at >= edge).min() else return
+  @model.next += start - edge
+  at = @model.requests.find_where(each => each.start == start) else panic("it's one of them")
+  @cancel_or_retry(at, is_retry: false)
 }
 
 // Records, corrects or withdraws one of three outages, in the past or the future.
@@ -174,7 +192,7 @@ fn Both.change_policy(edit self, edit rng: random.Rng) {
     warning_hours: if @scale is :hours { 0 } else { rng.below(4) },
   }
 
-  @state.policy = @model.policy
+  set_policy(edit @state, @model.policy, @now())
 }
 
 // Now and then it waits for days, so that use fades at either scale.
@@ -183,16 +201,18 @@ fn Both.wait(edit self, edit rng: random.Rng) {
 }
 
 fn Both.take_step(edit self, edit rng: random.Rng) {
-  match rng.below(24) {
+  match rng.below(32) {
     0..=10 => @ask_anywhere(edit rng)
     11..=14 => if @model.requests.size > 0 {
       @cancel_or_retry(rng.below(@model.requests.size), rng.chance(0.5))
     }
     15 | 16 => @change_outage(edit rng)
-    17 => @change_shares(edit rng)
-    18 => @split_team(edit rng)
-    19 => @change_policy(edit rng)
-    20 | 21 => @challenge_at_edge(edit rng)
+    17 | 18 => @change_shares(edit rng)
+    19 => @split_team(edit rng)
+    20 | 21 => @change_policy(edit rng)
+    22..=25 => @challenge_at_edge(edit rng)
+    26 | 27 => @cancel_at_edge(edit rng)
+    28 | 29 => @ask_for_booked_time(edit rng)
     else => @wait(edit rng)
   }
 
@@ -230,12 +250,24 @@ fn Both.compare(self) {
 }
 
 // How often a history met the cases that it's meant to.
-data Tally { bumps: Int = 0, bumps_at_edge: Int = 0, single_minutes_lost: Int = 0, splits: Int = 0 }
+data Tally {
+  bumps: Int = 0,
+  bumps_at_edge: Int = 0,
+  single_minutes_lost: Int = 0,
+  splits: Int = 0,
+  offers_at_edge: Int = 0,
+  offers_on_shorter_warning: Int = 0,
+}
 
 fn Tally.add_step(edit self, before: Both, after: Both) {
   @splits += after.model.team_shares.size - before.model.team_shares.size
   for at, was in before.model.requests {
     if after.state.session(session_id(at)).lost_minutes == 1 { @single_minutes_lost += 1 }
+    if after.model.requests[at].start is some(start) and was.start != start {
+      if start == after.first_warned() { @offers_at_edge += 1 }
+      if after.first_warned() < before.first_warned() { @offers_on_shorter_warning += 1 }
+    }
+
     if after.model.requests[at].bumps == was.bumps { continue }
     @bumps += 1
     if was.start == after.last_protected() + 1 { @bumps_at_edge += 1 }
@@ -279,4 +311,5 @@ test "those histories have plenty of bumps, splits and near misses" {
   tally = tally_of(scale, [1, 2, 3, 4, 5])
   expect tally.bumps >= 25 and tally.bumps_at_edge >= 5 and tally.splits >= 5
   expect scale is :hours or tally.single_minutes_lost >= 5
+  expect scale is :hours or (tally.offers_at_edge >= 3 and tally.offers_on_shorter_warning >= 3)
 }

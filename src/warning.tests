@@ -1,5 +1,6 @@
 // How much warning a team gets when the service books its request by itself.
-import server/scenarios { TestClient }
+import tasks
+import server/scenarios { TestClient, move_clock }
 import ./scenes {
   Lab, add_institution, add_lab, add_partner, march, operator, outage_body, with_server,
 }
@@ -20,4 +21,99 @@ fn start_after_bump(olga: TestClient) -> Text {
 
 test "a bumped booking is moved no nearer than twelve hours from now" with scenarios {
   with_server(() => { expect start_after_bump(operator()) == march(1, "21:00") })
+}
+
+fn set_warning(olga: TestClient, hours: Int) {
+  expect olga.patch("/policy", "\{\"warning_hours\":{hours}}").status() == 200
+}
+
+test "with no warning set, a bumped booking is moved as near as the next minute" with scenarios {
+  with_server(() => {
+    olga = operator()
+    set_warning(olga, 0)
+    expect start_after_bump(olga) == march(1, "09:01")
+  })
+}
+
+// Optics waits for an hour that's three hours away, and has just become free.
+fn wait_for_noon(olga: TestClient) -> (Lab, scenarios.Reply) {
+  (optics, ions) = (add_partner(olga, "north", "optics"), add_partner(olga, "south", "ions"))
+  held = ions.ask_for_hours(1, 12, 13)
+  wanted = optics.ask_for_hours(1, 12, 13)
+  expect ions.cancel(held).status() == 200
+  expect optics.latest(wanted).text_at("status") == "waiting"
+  (optics, wanted)
+}
+
+test "a shorter warning serves the waiting list at once, and a longer one moves nothing"
+    with scenarios {
+  with_server(() => {
+    olga = operator()
+    (optics, wanted) = wait_for_noon(olga)
+    set_warning(olga, 4)
+    expect optics.latest(wanted).text_at("status") == "waiting"
+    set_warning(olga, 3)
+    expect optics.latest(wanted).text_at("slot.start") == march(1, "12:00")
+    set_warning(olga, 168)
+    expect optics.latest(wanted).text_at("slot.start") == march(1, "12:00")
+    expect optics.notices().int_at("items.size") == 1
+    expect optics.notices().text_at("items.0.kind") == "booked"
+  })
+}
+
+test "a team's own retry needs no warning, until its request expires" with scenarios {
+  minutes = each(0, 179, 180)
+  with_server(() => {
+    (optics, wanted) = wait_for_noon(operator())
+    move_clock(1m * minutes)
+    _ = optics.retry(wanted)
+    expect optics.latest(wanted).text_at("status")
+      == if minutes < 180 { "booked" } else { "expired" }
+  })
+}
+
+test "a retry and a shorter warning at the same time book a request once" with scenarios {
+  with_server(() => {
+    olga = operator()
+    (optics, wanted) = wait_for_noon(olga)
+    statuses = simulate(only: [], () => tasks.map_index(2, i => {
+      if i == 0 {
+        optics.retry(wanted).status()
+      } else {
+        olga.patch("/policy", `{"warning_hours":0}`).status()
+      }
+    }))
+
+    expect statuses[1] == 200 and optics.institution_minutes() == 60
+    expect (statuses[0], optics.notices().int_at("items.size")) is (200, 0) | (409, 1)
+  })
+}
+
+test "a shorter warning reaches all the time that it opens" with scenarios {
+  with_server(() => {
+    olga = operator()
+    optics = add_partner(olga, "north", "optics")
+    set_warning(olga, 168)
+    outage = olga.post("/outages", outage_body(march(1, "09:00"), march(10, "00:00")))
+    first = optics.ask(5, march(1, "09:01"), march(1, "09:06"))
+    last = optics.ask(1_440, march(8, "08:59"), march(9, "08:59"))
+    expect olga.delete("/outages/{outage.text_at("id")}").status() == 204
+    expect optics.institution_minutes() == 0
+
+    set_warning(olga, 0)
+    for session in [first, last] { expect optics.latest(session).text_at("status") == "booked" }
+  })
+}
+
+test "a request that can't be given warning doesn't decide whose turn it is" with scenarios {
+  with_server(() => {
+    olga = operator()
+    (optics, ions) = (add_partner(olga, "north", "optics"), add_partner(olga, "south", "ions"))
+    outage = olga.post("/outages", outage_body(march(1, "12:00"), march(2, "12:00")))
+    _ = optics.ask_for_hours(1, 12, 13)
+    (older, newer) = (ions.ask_for_hours(2, 9, 10), optics.ask_for_hours(2, 9, 10))
+    expect olga.delete("/outages/{outage.text_at("id")}").status() == 204
+    expect ions.latest(older).text_at("status") == "booked"
+    expect optics.latest(newer).text_at("status") == "waiting" and optics.institution_minutes() == 0
+  })
 }
