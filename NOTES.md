@@ -1,34 +1,13 @@
 # Notes
 
 ## Open questions about the spec
-src/open_questions.tests plays out the first two.
-
-- **May a split change which request gets an institution's turn on the waiting list?** It may, since
-  its best ranked team uses the turn. A longer request can then take time that another institution
-  would have had next. That time counts as use, and can be displaced.
-- **Should a bump still count if the winner cancels?** It does. So a friendly institution can bump a
-  booking and cancel until it's safe from all other institutions, at no cost. Charging for a canceled session that
-  displaced another would put a price on that.
-- **Should a late cancellation count as use?** The spec doesn't say, so a session that's canceled
-  before it starts costs nothing, even in the protected period.
-- **Should an outage move the sessions that it covers?** That could move a protected session, or
-  bump one too often. So they stay, their lost minutes aren't counted, and their teams are told.
-- **Does a team's standing count against other institutions?** If it did, an institution could split
-  off a team with no history and outrank everyone. So teams of different institutions are compared
-  by their institutions' standings, and teams of one institution by their own.
-- **Who wins a tie between institutions on the waiting list?** The one with the oldest request that
-  fits, whichever of its teams made it, so that a split can't decide the tie.
-- **Does a new policy apply to existing bookings?** It does, at once. So a shorter protected period
-  exposes sessions that the longer one covered, and a lower `max_bumps` undoes no earlier bump.
-- **Should a team be told who canceled its session?** It gets no notice. So a manager or an operator
-  can add themselves to the team, cancel even a protected session and leave, and only the log shows it.
-- **Should each team have part of its institution's quotas?** It has none, so that a split adds
-  nothing. One team can use them up, and the others then get 409, however underserved they are.
-- **How is a leaked password dealt with?** No password can be changed. Anyone's parts can be taken
-  away, except the first operator's, whom nobody can dismiss.
+- **How does someone get their account back if a thief changes the password first?** They can't, since
+  the server sends no mail and nobody may set another's password. They join under a new name, and the
+  old one's parts are taken away. That doesn't work for the first operator, who can't be dismissed.
 
 ## Rules that must always hold
-1. Splitting a team never increases its institution's share.
+1. Splitting a team never increases its institution's share. That's its entitlement, its standing, its
+   turn on the waiting list, and how often others may bump its requests.
 2. My session can't be displaced once it's inside the protected period.
 3. My request isn't bumped more than the set number of times. While that limit stays the same, bumps
    within my institution never reduce how often other institutions may bump it.
@@ -40,6 +19,8 @@ src/open_questions.tests plays out the first two.
 8. No reply shows another institution my institution's teams, or which of them holds or won a booking.
 9. Nobody erases their use by canceling a session that has begun.
 10. The service never books my session by itself with less than the set warning.
+11. My team is told of every cancellation of its sessions, and who made it.
+12. Changing my password ends all my earlier logins, and only the new one logs in.
 
 ## Other rules that a user would notice
 - Time is in whole minutes. A request's window is rounded inward, and an outage outward. The first
@@ -52,7 +33,16 @@ src/open_questions.tests plays out the first two.
   already lost the others. Among slots that displace equally few, the earliest is taken.
 - A request only displaces others when it's made, or when its team retries it. A bump never sets off
   another.
+- A bump counts even if the winner cancels.
 - Bumps that were saved before the limit was divided count as from other institutions.
+- Institutions are compared by their own standings, and a tie on the waiting list goes to the one with
+  the oldest request that fits. Which of its requests uses a turn is its own affair, even if a split
+  changes that.
+- Canceling a session that hasn't begun costs nothing, even in the protected period.
+- An outage moves nobody. The sessions that it covers stay, and their teams are told.
+- A new policy applies at once. So a shorter protected period exposes sessions that the longer one
+  covered. A lower `max_bumps` undoes no earlier bump, and a bump within the institution counts toward
+  it, even if it's now 1.
 - A team that's split off starts with no people and no use. Those stay with the original team.
 - Shares are from 1 to 1,000,000. Entitlements are shown rounded down to a millionth of the machine,
   but ranks are worked out from the exact shares.
@@ -62,9 +52,12 @@ src/open_questions.tests plays out the first two.
   name can't have an @.
 - Anyone may join, but sees nothing until they're given a part. A person may have several, in any
   institutions, and managers and operators may add themselves to a team.
+- The first operator can't be dismissed.
+- A change of password that's refused changes nothing. A wrong old password gets 403, and a new one
+  has to be one that joining would accept.
 - When someone is removed from any team, or as a manager, a repeat of any of their earlier writes gets
   409 in place of its first reply. It isn't done again.
 - A session belongs to its team, and stays when the researcher who asked for it leaves.
 - There may be 100 institutions, 200 teams in each and 1,000 researchers in a team. An institution
   may make 2,000 requests a day, and have 1,000 that are waiting or still to come. Past any of those,
-  the request gets 409.
+  the request gets 409. Quotas belong to the institution, so one team can use them up.

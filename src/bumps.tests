@@ -130,3 +130,15 @@ test "a challenger isn't judged on displaced minutes that are in an outage" with
     expect optics.figures() == [180, 120, 139]
   })
 }
+
+test "a bump counts even if the winner cancels, which costs it nothing" with scenarios {
+  with_server(() => {
+    olga = operator()
+    for name in ["south", "west"] { add_institution(olga, name, 100) }
+    (optics, ally) = (add_partner(olga, "north", "optics"), add_lab(olga, "south", "ions"))
+    held = optics.ask_for_hours(21, 9, 19)
+    for _ in 0..2 { _ = ally.cancel(ally.ask_for_hours(21, 9, 10)) }
+    expect optics.latest(held).int_at("bumps") == 2 and ally.institution_minutes() == 0
+    expect add_lab(olga, "west", "traps").ask_for_hours(21, 9, 10).text_at("status") == "waiting"
+  })
+}

@@ -1,6 +1,6 @@
 import tasks
 import server/scenarios { move_clock }
-import ./scenes { add_institution, add_lab, add_partner, march, operator, with_server }
+import ./scenes { add_institution, add_lab, add_partner, march, operator, outage_body, with_server }
 
 test "canceled time goes to the best ranked request, and not the oldest" with scenarios {
   with_server(() => {
@@ -89,5 +89,23 @@ test "a split doesn't decide a tie between institutions" with scenarios {
     _ = traps.cancel(held)
     expect olga.get("/calendar").text_at("items.0.institution") == "north"
     expect olga.get(optics.path).int_at("team.booked_minutes") == if is_split { 60 } else { 120 }
+  })
+}
+
+test "which request uses an institution's turn is its own affair, even after a split"
+    with scenarios {
+  is_split = each(false, true)
+  with_server(() => {
+    olga = operator()
+    (optics, ions) = (add_partner(olga, "north", "optics"), add_partner(olga, "south", "ions"))
+    half = optics.second_team(olga, is_split)
+    _ = optics.ask_for_hours(5, 9, 10)
+    _ = ions.ask_for_hours(6, 9, 10)
+
+    (from, to) = (march(21, "09:00"), march(21, "11:00"))
+    outage = olga.post("/outages", outage_body(from, to))
+    for (lab, minutes) in [(optics, 60), (half, 120), (ions, 60)] { _ = lab.ask(minutes, from, to) }
+    expect olga.delete("/outages/{outage.text_at("id")}").status() == 204
+    expect optics.institution_minutes() == if is_split { 180 } else { 120 }
   })
 }
