@@ -84,7 +84,7 @@ that repeats an `idempotency-key` header gets the first reply.
 | `GET /institutions` | partners | The institutions' standings, by rank |
 | `GET /institutions/:institution/teams` | its people | Its teams' standings, by rank |
 | `GET TEAM`, `TEAM/researchers`, `TEAM/sessions`, `/sessions/:id` | the team, its managers | Its standing, people and sessions |
-| `GET TEAM/notices` | the team, its managers | Each bump with its reason, each booking from the waiting list, and each outage that hit it |
+| `GET TEAM/notices` | the team, its managers | Each bump with its reason, each booking from the waiting list, each outage that hit it, and each cancellation, with whom it was `by` and any `slot` that it had |
 | `POST TEAM/sessions` | the team | `minutes`, `finish_by` and, optionally, `not_before` |
 | `POST /sessions/:id/cancel` | the team | Give up a session that hasn't begun |
 | `POST /sessions/:id/retry` | the team | Have a waiting request take free time with no warning, or try again to displace a booking |
@@ -140,7 +140,7 @@ succeeds, and what its reply says, are only tested.
 
 **Checked on every change,** which saves nothing if it breaks one (src/guards.stet): all that's proved
 of every route; every bump has a notice, which names the real winner and margin and doesn't overstate
-the case; each notice of a booking gives the set warning; nothing new is booked in an outage; the quotas; and only the right people change shares,
+the case; every cancellation has a notice, which names who made it; each notice of a booking gives the set warning; nothing new is booked in an outage; the quotas; and only the right people change shares,
 teams, outages or the policy, or displace a booking in a team's name.
 
 **Only tested:**

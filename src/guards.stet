@@ -5,7 +5,7 @@ import ./displacement { Contest }
 import ./fairness { Standing }
 import ./policy { Policy }
 import ./spans { Span, day }
-import ./state { Booking, Displacement, Outage, Session, State, TeamId, operator_role }
+import ./state { Booking, Displacement, Notice, Outage, Session, State, TeamId, operator_role }
 import ./times { minute_of }
 import ./usage { full_weight, institution_standing, team_standing }
 
@@ -171,6 +171,18 @@ pub fn guard_notices(before: State, after: State, edit tx: Tx) {
       and after.sessions.all_changes(before.sessions, (id, _, session) => {
         after.notices.count_by(it => it.bumped_session, id) == session?.bumps
       }),
+  )
+
+  (user, now) = (copy tx.user_id, minute_of(tx.now))
+  tx.guard_rule(
+    "a team is told of every cancellation, and who made it",
+    after.sessions.all_changes(before.sessions, (id, was, is_now) => {
+      (earlier, session) = (was else return true, is_now else return true)
+      if session.status is not :canceled or earlier.status is :canceled { return true }
+      due = Notice { session: id, at: now, event: :canceled(user, earlier.slot()) }
+      last = (session.team, before.notices.count_under(session.team))
+      after.notices.all().under(session.team).after(last).values().has(due)
+    }),
   )
 }
 

@@ -134,8 +134,7 @@ test "the waiting list gives the set warning, even to the team that set it off" 
   start = each(719, 720)
   rule = broken_rule("bo", state => {
     book_wish(edit state, start)
-    event: Event = :booked(Span { start, end: start + 60 })
-    state.notices.insert((ions, 1), Notice { session: "wish", at: 0, event })
+    notify(edit state, ions, "wish", :booked(Span { start, end: start + 60 }))
   })
 
   expect if start == 720 { rule == "" } else { rule.contains("waiting list gives") }
@@ -153,8 +152,36 @@ test "use adds up" {
   expect broken_rule("ann", state => state.sessions.put("new", booked_at(500))).contains("adds up")
 }
 
-fn cancel(edit state: State, id: Str) {
+fn cancel_silently(edit state: State, id: Str) {
   save_session(edit state, id, Session { ..state.session(id), status: :canceled })
+}
+
+fn notify(edit state: State, team: TeamId, id: Str, take event: Event) {
+  number = state.notices.count_under(team) + 1
+  state.notices.insert((team, number), Notice { session: id, at: 0, event })
+}
+
+// The notice says that Ann did it.
+fn cancel(edit state: State, id: Str) {
+  session = state.session(id)
+  cancel_silently(edit state, id)
+  notify(edit state, session.team, id, :canceled("ann", session.slot()))
+}
+
+test "a team is told of every cancellation, with the right session, person and slot" {
+  rule = broken_rule("ann", state => {
+    slot = state.session("far").slot()
+    cancel_silently(edit state, "far")
+    match each(0..5) {
+      0 => notify(edit state, ions, "far", :canceled("ann", slot))
+      1 => notify(edit state, optics, "near", :canceled("ann", slot))
+      2 => notify(edit state, optics, "far", :canceled("mia", slot))
+      3 => notify(edit state, optics, "far", :canceled("ann", none))
+      else => {}
+    }
+  })
+
+  expect rule.contains("every cancellation")
 }
 
 test "only a team's researchers cancel its sessions" {
@@ -221,8 +248,7 @@ fn take_over(edit state: State, id: Str, minutes: Int = 60) -> Displacement {
 }
 
 fn tell(edit state: State, id: Str, take account: Displacement, team: TeamId = optics) {
-  number = state.notices.count_under(team) + 1
-  state.notices.insert((team, number), Notice { session: id, at: 0, event: :bumped(account) })
+  notify(edit state, team, id, :bumped(account))
 }
 
 fn bump(edit state: State, id: Str, minutes: Int = 60) {

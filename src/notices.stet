@@ -2,6 +2,7 @@
 import json { Json }
 import time { Timestamp }
 import server/http { Request, SignedIn }
+import server/members { Members }
 import server/verbs { Verbs }
 import ./access
 import ./paging { Paged, Wanted }
@@ -51,20 +52,21 @@ fn ReasonView.sentence(self) -> Text {
     + " {@needed_percent}% of the other's use."
 }
 
-type Kind = bumped | booked | outage
+type Kind = bumped | booked | outage | canceled
 
 data NoticeView is Json {
   number: Int,
   at: Timestamp,
   session: Text,
   kind: Kind,
-  slot: SpanView,
+  slot: SpanView?,
   message: Text,
   reason: ReasonView? = none,
   lost_minutes: Int? = none,
+  by: Text? = none,
 }
 
-fn view(number: Int, notice: Notice) -> NoticeView {
+fn view(number: Int, notice: Notice, accounts: Members) -> NoticeView {
   (at, session) = (timestamp(notice.at), notice.session)
   match notice.event {
     :bumped(bump) => {
@@ -96,6 +98,18 @@ fn view(number: Int, notice: Notice) -> NoticeView {
       message: "Outages now cover {lost_minutes} of its minutes, which don't count as use.",
       lost_minutes,
     }
+    :canceled(by, slot) => {
+      name = (accounts.get(by) else panic("accounts are never removed")).name
+      NoticeView {
+        number,
+        at,
+        session,
+        kind: :canceled,
+        slot: slot.map(span => span_view(span)),
+        message: "Canceled by {name}.",
+        by: name,
+      }
+    }
   }
 }
 
@@ -106,12 +120,17 @@ fn list_notices(
   team: Name,
   wanted: Wanted,
 ) -> Paged<NoticeView> {
-  database.read(request, state => {
+  page = database.read(request, state => {
     team_id = TeamId { institution, name: team }
     access.check_sees_team(state, caller, team_id)
     rows = state.notices.all().under(team_id).reversed()
-    paging.reply(
-      rows.page(wanted.cursor, wanted.limit, ((_, number), notice) => view(number, notice))
-    )
+    rows.page(wanted.cursor, wanted.limit, ((_, number), notice) => (number, copy notice))
   })
+
+  // The accounts are read last, so that they have everyone whom those notices name.
+  accounts = database.members()
+  Paged {
+    items: page.items.map(((number, notice)) => view(number, notice, accounts)),
+    next: page.next,
+  }
 }

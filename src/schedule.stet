@@ -102,7 +102,7 @@ pub fn place(edit state: State, id: Str, now: Int) {
   offer(edit state, freed, now, bumped: victims.map(victim => victim.booking.id))
 }
 
-pub fn cancel(edit state: State, id: Str, now: Int) {
+pub fn cancel(edit state: State, id: Str, by: Str, now: Int) {
   require state.session(id).is_open(now)
   claim only_saves_sessions(old state, state)
   claim if has_no_overlap(old state) { has_no_overlap(state) }
@@ -118,6 +118,7 @@ pub fn cancel(edit state: State, id: Str, now: Int) {
 
   freed = state.session(id).slot()
   set_status(edit state, id, :canceled)
+  notify(edit state, id, :canceled(by, freed), now)
   if freed is some(slot) { offer(edit state, slot, now) }
 }
 

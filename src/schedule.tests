@@ -134,7 +134,7 @@ fn Both.cancel_or_retry(edit self, at: Size, is_retry: Bool) {
     place(edit @state, session_id(at), @now())
   } else {
     @model.requests[at] = Request { ..request, start: none, is_canceled: true }
-    cancel(edit @state, session_id(at), @now())
+    cancel(edit @state, session_id(at), "ann", @now())
   }
 }
 

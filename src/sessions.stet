@@ -141,7 +141,7 @@ fn cancel_session(caller: SignedIn<Text>, request: Request, id: Str) -> Response
     }
 
     // allow(slow-guard): it looks up one session.
-    schedule.cancel(edit state, id, now)
+    schedule.cancel(edit state, id, tx.user_id, now)
     http.json_of(200, view(state.policy, id, state.session(id), now))
   })
 }

@@ -152,7 +152,12 @@ pub OutageIndexes is store.Indexes<Text, Outage> {
 
 pub data Displacement { from: Span, by: TeamId, reason: Reason }
 
-pub type Event = bumped(Displacement) | booked(Span) | outage(slot: Span, lost_minutes: Size)
+// A cancellation is `by` a member's id, and has a slot if the session was booked.
+pub type Event =
+  | bumped(Displacement)
+  | booked(Span)
+  | outage(slot: Span, lost_minutes: Size)
+  | canceled(by: Text, slot: Span?)
 
 // Tells a team what happened to one of its sessions, and in which minute.
 pub data Notice { session: Text, at: Int, event: Event }

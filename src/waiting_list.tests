@@ -66,6 +66,8 @@ test "a session that's canceled twice at once frees its time once" with scenario
     expect statuses.has(200) and statuses.has(409)
     expect asked.map(each => optics.latest(each).text_at("status"))
       == ["canceled", "booked", "waiting"]
+    expect optics.notices().int_at("items.size") == 2
+    expect optics.notices().text_at("items.1.kind") == "canceled"
   })
 }
 
