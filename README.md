@@ -73,6 +73,7 @@ that repeats an `idempotency-key` header gets the first reply.
 |-|-|-|
 | `POST /join`, `POST /login` | anyone | `name` and `password`, for a bearer `token` |
 | `GET /me`, `POST /logout` | anyone signed in | Their own parts, and ending their login |
+| `POST /password` | anyone signed in | `old_password` and `new_password`, for a new `token`. It ends all their earlier logins |
 | `PUT`, `DELETE /operators/:person` | operators | Appoint an operator. Only the first can dismiss one |
 | `GET`, `PATCH /policy` | partners, operators | `half_life_days` (14), `protected_hours` (48), `max_bumps` (3), `near_advantage_percent` (400), `far_advantage_percent` (110), `warning_hours` (12, from 0 to 168) |
 | `PUT /institutions/:institution` | operators | Create it, or set its `shares` |
@@ -150,5 +151,6 @@ teams, outages or the policy, or displace a booking in a team's name.
   policy and split teams. Only those that go by the minute have a warning, of up to three hours.
 - Who may read what, and that no reply tells one institution about another's teams. For that,
   src/privacy.tests compares the routes' replies in two worlds, with bumps turned on.
+- Changing a password, which is left to the server library.
 - Races, crashes and disk faults.
 - Speed. With 99,000 open requests, the heaviest change took about 0.5 s (slow/largest.sh).

@@ -1,4 +1,5 @@
-// Signing up and logging in. A new account can do nothing until someone gives it a part.
+// Signing up, logging in and changing a password. A new account can do nothing until someone gives
+// it a part.
 import error
 import server/account
 import server/http { Anyone, NoLimit, Request, Response, SignedIn }
@@ -13,6 +14,7 @@ pub fn add_routes(edit router: http.Router<Text>) {
   router.with(members.slow, group => {
     group.write("POST /join", join)
     group.write("POST /login", log_in)
+    group.write("POST /password", change_password)
   })
 }
 
@@ -30,4 +32,18 @@ fn log_in(_: Anyone<NoLimit>, request: Request) -> Response {
 
 fn log_out(caller: SignedIn<Text>, request: Request) -> Response {
   members.log_out(request, caller, database)
+}
+
+// This ends all of the caller's logins, and server/members adds a new token to the reply.
+fn change_password(caller: SignedIn<Text>, request: Request) -> Response {
+  old_password = account.password_in(request, "old_password")
+  new_password = account.password_in(request, "new_password")
+  members.new_password(
+    request,
+    caller,
+    old_password,
+    new_password,
+    database,
+    (_, member) => member.to_response(),
+  )
 }

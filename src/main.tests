@@ -11,8 +11,15 @@ fn date_for(name: Str) -> Int {
   11 + (access_test.names.find(name) else panic("it's one of the two"))
 }
 
+// Shows the tests a change of password that works.
+fn sign_up_and_renew(name: Str) -> scenarios.TestClient {
+  body = "old_password={name}+password&new_password={name}+password"
+  scenarios.as_user(name).with_login(sign_up(name).post("/password", body, :form))
+}
+
 fn set_up_institution(name: Str) -> Customer {
-  (olga, manager, spare) = (operator(), sign_up("{name}-manager"), sign_up("{name}-spare"))
+  (olga, manager, spare) =
+    (operator(), sign_up("{name}-manager"), sign_up_and_renew("{name}-spare"))
   add_institution(olga, name, 2)
   expect olga.put("/institutions/{name}/managers/{name}-manager", "").status() == 204
   lab = add_lab(manager, name, "{name}-lab", shares: 5)
