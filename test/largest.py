@@ -128,6 +128,15 @@ def full_waiting_list(client):
         client.call("POST", f"/sessions/{session['id']}/cancel")
     assert session["status"] == "booked" and booked_minutes(client) == LONGEST_OUTAGE
 
+    # The first four days are less than a week away, so with that warning they stay free.
+    client.call("PATCH", "/policy", {"warning_hours": 168})
+    for session in [client.ask(newcomer, DAY, start, start + DAY) for start in range(0, 4 * DAY, DAY)]:
+        client.call("POST", f"/sessions/{session['id']}/cancel")
+    assert booked_minutes(client) == LONGEST_OUTAGE - 4 * DAY
+    with timed("lowering the warning"):
+        client.call("PATCH", "/policy", {"warning_hours": 0})
+    assert booked_minutes(client) == LONGEST_OUTAGE
+
 
 for scene in (full_calendar, full_waiting_list):
     with server() as client:
