@@ -130,12 +130,14 @@ pub fn Challenge.best_plan(self) -> Plan? {
       best is some(plan) and @is_as_good(plan.slot, slot)
     }
   } by {
+    // Each booking in the slot's way would give way alone, so the slot is in movable time.
     prove every held in @held {
       if held.slot.overlaps(slot) { @gives_way_alone(held) }
     } by {
       alone_is_easier(self, slot, held)
     }
 
+    // So it slides back to one that was tried.
     prove any tried in slots { @slides_to(slot, tried) }
     prove every tried in slots {
       if @slides_to(slot, tried) { @may_clear(tried) and @is_as_good(tried, slot) }

@@ -135,10 +135,10 @@ proof fn bookings_add_up(
   if bookings.last() is some(last) {
     rest = bookings.size - 1
     bookings_add_up(sessions.without(last.id), bookings[..rest], held[..rest], span)
-    map_sum_without(sessions.entry_list(), last.id, entry => minutes_if_over(entry.value, span))
   }
 }
 
+// Adding a request that's waiting leaves the minutes over a span as they were.
 proof fn waiting_adds_nothing(
   before: SpecMap<Text, Session>,
   after: SpecMap<Text, Session>,
@@ -151,8 +151,6 @@ proof fn waiting_adds_nothing(
   decreases before.size()
 
   id = before.entry_list().last()?.key else added
-  map_sum_without(before.entry_list(), id, entry => minutes_if_over(entry.value, span))
-  map_sum_without(after.entry_list(), id, entry => minutes_if_over(entry.value, span))
   if id != added {
     waiting_adds_nothing(before.without(id), after.without(id), added, span)
   }
