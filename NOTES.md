@@ -31,6 +31,7 @@
   midnight, evenly between one halving and the next, and is gone after 17 half-lives.
 - When a request would displace several of one rival's bookings, each is judged as if the rival had
   already lost the others. Among slots that displace equally few, the earliest is taken.
+- The time that a challenger is judged on includes any of its own institution's that it displaces.
 - A request only displaces others when it's made, or when its team retries it. A bump never sets off
   another.
 - A bump counts even if the winner cancels.
@@ -54,7 +55,8 @@
   institutions, and managers and operators may add themselves to a team.
 - The first operator can't be dismissed.
 - A change of password that's refused changes nothing. A wrong old password gets 403, and a new one
-  has to be one that joining would accept.
+  has to be one that joining would accept, which may be the old one. After five wrong guesses, more
+  have to wait or get 429. If the reply is lost, log in again, since a repeat gets 401.
 - When someone is removed from any team, or as a manager, a repeat of any of their earlier writes gets
   409 in place of its first reply. It isn't done again.
 - A session belongs to its team, and stays when the researcher who asked for it leaves.

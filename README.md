@@ -54,8 +54,8 @@ call $ann GET $optics           # Her team's standing, and her institution's.
 - **A request's `max_bumps` are divided in advance.** If that's 2 or more, one is for its own
   institution and the rest are for others. If it's 1, that's for others. Neither side may use the
   other's part, and no bump takes the total, `bumps`, over the limit that's then set.
-- **A bumped request** waits like any other, and so is moved at once if its window has free time.
-  Free time goes to waiting requests by rank, and then by age.
+- **A bumped request** waits like any other, and so is moved at once if its window has free time
+  after the warning. Free time goes to waiting requests by rank, and then by age.
 - **The service gives warning.** When it books a waiting or bumped request by itself, that's in the
   earliest free time that starts at least `warning_hours` after the current whole minute. A request
   with no such time keeps waiting, and has no part in whose turn it is. Lowering the setting serves
@@ -67,7 +67,7 @@ call $ann GET $optics           # Her team's standing, and her institution's.
 Bodies are JSON, and times are RFC 3339. TEAM stands for `/institutions/:institution/teams/:team`. A
 partner is any operator, manager or researcher, and operators may do all that managers may. Lists of
 sessions, notices, outages and the calendar take `limit`, and a page's `next` as `cursor`. A write
-that repeats an `idempotency-key` header gets the first reply.
+that repeats an `idempotency-key` header gets the first reply, unless it changed a password.
 
 | Route | Who | What |
 |-|-|-|
@@ -112,7 +112,7 @@ waited until it could no longer fit in its window.
   Between institutions, that's on their standings and not their teams'. Fading the daily totals into
   a standing is only tested.
 - No booking is moved to a time with less than the set warning, and a waiting request is only booked
-  at such a time by one of its own team's researchers.
+  at such a time in a change that one of its own team's researchers makes.
 - A session stays with the team that asked for it. Only that team's researchers ask for it or cancel
   it, though its managers and the operators can make themselves researchers.
 
@@ -135,14 +135,16 @@ succeeds, and what its reply says, are only tested.
 - On the waiting list, the turn goes to the institution with the least use for each share, and then
   with the oldest request that fits. So it doesn't depend on how they're divided. It's only tested
   that the turn is spent on the right one of its requests, that every request that fits is served,
-  and that the requests and their standings are gathered rightly.
+  also when the warning is lowered, and that the requests and their standings are gathered
+  rightly.
 - The reason that's shown for a bump between institutions doesn't depend on the winning team's name.
   The institutions' standings are worked out from their own shares and totals, and not their teams'.
 
 **Checked on every change,** which saves nothing if it breaks one (src/guards.stet): all that's proved
 of every route; every bump has a notice, which names the real winner and margin and doesn't overstate
-the case; every cancellation has a notice, which names who made it; each notice of a booking gives the set warning; nothing new is booked in an outage; the quotas; and only the right people change shares,
-teams, outages or the policy, or displace a booking in a team's name.
+the case; every cancellation has a notice, which names who made it; each booking from the waiting
+list gives the set warning; nothing new is booked in an outage; the quotas; and only the right people
+change shares, teams, outages or the policy, or displace a booking in a team's name.
 
 **Only tested:**
 - The scheduler as a whole, against a plain model (src/schedule.tests): fading, the earliest free
