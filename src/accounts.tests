@@ -1,6 +1,6 @@
 import json
 import tasks
-import server/scenarios { Reply, TestClient, anonymous, as_user, kill, start }
+import server/scenarios { Reply, TestClient, anonymous, as_user, kill, start, wait }
 import ./scenes { add_partner, operator, with_server }
 
 fn change(client: TestClient, old_password: Str, new_password: Str) -> Reply {
@@ -75,6 +75,9 @@ test "whatever fails, the password changes and the logins end together" with sce
   with_server(() => {
     olga = operator()
     reply = simulate(() => change(olga, "olga password", "a fresh secret"))
+
+    // A change whose connection was lost may still be on its way to the disk.
+    wait(1m)
     is_changed = logs_in("olga", "a fresh secret")
     if reply.end is :status(200) { expect is_changed }
     expect logs_in("olga", "olga password") != is_changed
