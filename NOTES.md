@@ -1,9 +1,10 @@
 # Notes
 
 ## Open questions about the spec
-- **How does someone get their account back if a thief changes the password first?** They can't, since
-  the server sends no mail and nobody may set another's password. They join under a new name, and the
-  old one's parts are taken away. That doesn't work for the first operator, who can't be dismissed.
+- **What happens to a session's make-ups when that session is bumped?** It loses its slot, so its
+  `lost_minutes` fall to 0, which the ticket's list of such falls leaves out. Today it can be bumped
+  like any other, and its live make-ups become ordinary requests, as if it had been canceled. The other
+  way to keep rule 13 is to forbid the bump, but then a five-minute make-up would shield a whole day.
 
 ## Rules that must always hold
 1. Splitting a team never increases its institution's share. That's its entitlement, its standing, its
@@ -13,14 +14,18 @@
    within my institution never reduce how often other institutions may bump it.
 4. Minutes lost to outages never count as my use.
 5. Nobody else is booked on the machine during my session.
-6. I only lose a booking to someone who is worse served than I am, by a margin that grows as the
-   date nears, even when they're counted with all the time that they displace. And I'm told why.
+6. Unless my team cancels it, I only lose my slot in two ways, and neither happens inside the protected
+   period. One is to someone who is worse served than I am, by a margin that grows as the date nears,
+   even when they're counted with all the time that they displace. The other is by a move out of an
+   outage, which leaves me a whole booking in my window. And I'm told why.
 7. Only my team can book or cancel in its name.
 8. No reply shows another institution my institution's teams, or which of them holds or won a booking.
 9. Nobody erases their use by canceling a session that has begun.
 10. The service never books my session by itself with less than the set warning.
 11. My team is told of every cancellation of its sessions, and who made it.
 12. Changing my password ends all my earlier logins, and only the new one logs in.
+13. My session's live make-ups never add up to more minutes than it lost.
+14. A booked make-up is never displaced.
 
 ## Other rules that a user would notice
 - Time is in whole minutes. A request's window is rounded inward, and an outage outward. The first
@@ -40,7 +45,15 @@
   the oldest request that fits. Which of its requests uses a turn is its own affair, even if a split
   changes that.
 - Canceling a session that hasn't begun costs nothing, even in the protected period.
-- An outage moves nobody. The sessions that it covers stay, and their teams are told.
+- Recording or correcting an outage moves the bookings that it overlaps, where it can. Nothing else
+  does, not even starting up. Those that stay lose minutes, and their teams are told.
+- A correction decides its moves first. So a booking that had a live make-up stays, even if the same
+  correction ends that make-up.
+- A move may be to an earlier time, or into the protected period.
+- Lost minutes are owed, including those from before there were make-ups. A make-up lasts at least 5
+  minutes, like any session, so less than that can't be claimed.
+- A make-up that's canceled or expired keeps its `makes_up`. One that's running or finished can still
+  become ordinary, and its notice then has its `slot`.
 - A new policy applies at once. So a shorter protected period exposes sessions that the longer one
   covered. A lower `max_bumps` undoes no earlier bump, and a bump within the institution counts toward
   it, even if it's now 1.
@@ -54,6 +67,8 @@
 - Anyone may join, but sees nothing until they're given a part. A person may have several, in any
   institutions, and managers and operators may add themselves to a team.
 - The first operator can't be dismissed.
+- A stolen account isn't recovered. If a thief changes the password first, its owner joins under a new
+  name, and the old one's parts are taken away. That doesn't work for the first operator.
 - A change of password that's refused changes nothing. A wrong old password gets 403, and a new one
   has to be one that joining would accept, which may be the old one. After five wrong guesses, more
   have to wait or get 429. If the reply is lost, log in again, since a repeat gets 401.
