@@ -3,8 +3,8 @@ part of schedule
 
 // Offers time that has just been freed to the requests that are waiting. Those that were just
 // `bumped` search their whole windows. None of the others had room before, so any slot that one of
-// them gets overlaps `freed`, and they only search the time near it.
-fn offer(edit state: State, freed: Span, now: Int, bumped: [Text] = []) {
+// them gets overlaps some of `freed`, and they only search the time near that.
+fn offer(edit state: State, freed: [Span], now: Int, bumped: [Text] = []) {
   claim only_saves_sessions(old state, state)
   claim if has_no_overlap(old state) { has_no_overlap(state) }
   claim every id: Text { is_kept_or_booked(old state, state, id) }
@@ -37,7 +37,7 @@ fn offer(edit state: State, freed: Span, now: Int, bumped: [Text] = []) {
 // The first minute at which the service may book a request by itself.
 fn earliest_offer(policy: Policy, now: Int) -> Int { now + max(policy.warning_hours * hour, 1) }
 
-fn find_offers(state: State, freed: Span, now: Int, bumped: [Text]) -> List<(Text, Span)> {
+fn find_offers(state: State, freed: [Span], now: Int, bumped: [Text]) -> List<(Text, Span)> {
   claim every (id, slot) in result {
     state.sessions.row(id)?.status == :waiting and is_unbooked(state, slot) and is_up(state, slot)
   }
@@ -48,11 +48,14 @@ fn find_offers(state: State, freed: Span, now: Int, bumped: [Text]) -> List<(Tex
     every i in 0..j { not result[i].1.overlaps(result[j].1) }
   }
 
-  near = Span { start: freed.start - longest_session, end: freed.end + longest_session }
-  searched = spans.hull(near, bumped.map(id => state.session(id).window))
+  whole = spans.hull(freed.first() else return [], freed)
+  near = Span { start: whole.start - longest_session, end: whole.end + longest_session }
+  bumped_windows = bumped.map(id => state.session(id).window)
+  searched = spans.hull(near, bumped_windows)
   start = max(searched.start, earliest_offer(state.policy, now))
   range = spans.between(start, searched.end) else return []
-  free = free_time(state, range)
+  var free = free_time(state, range)
+  free.keep_around(freed + bumped_windows)
   bumped_ids = Set.of(bumped)
 
   var candidates = List<Candidate>()

@@ -99,7 +99,7 @@ pub fn place(edit state: State, id: Str, now: Int) {
 
   // Those that were bumped may only take free time, so that one request can't set off a chain.
   freed = spans.hull(slot, victims.map(victim => victim.booking.slot))
-  offer(edit state, freed, now, bumped: victims.map(victim => victim.booking.id))
+  offer(edit state, [freed], now, bumped: victims.map(victim => victim.booking.id))
 }
 
 pub fn cancel(edit state: State, id: Str, by: Str, now: Int) {
@@ -119,7 +119,7 @@ pub fn cancel(edit state: State, id: Str, by: Str, now: Int) {
   freed = state.session(id).slot()
   set_status(edit state, id, :canceled)
   notify(edit state, id, :canceled(by, freed), now)
-  if freed is some(slot) { offer(edit state, slot, now) }
+  if freed is some(slot) { offer(edit state, [slot], now) }
 }
 
 // A shorter warning opens more time to the waiting list. No booking is moved.
@@ -132,7 +132,7 @@ pub fn set_policy(edit state: State, policy: Policy, now: Int) {
 
   opened = spans.between(earliest_offer(policy, now), earliest_offer(state.policy, now))
   state.policy = policy
-  if opened is some(span) { offer(edit state, span, now) }
+  if opened is some(span) { offer(edit state, [span], now) }
 }
 
 // Records or corrects an outage, or withdraws it if `outage` is none. No booking is moved.
@@ -159,7 +159,7 @@ pub fn set_outage(edit state: State, id: Str, outage: Outage?, now: Int) {
   if outage is some(row) { recount_lost(edit state, row.span, now) }
   if earlier is some(row) {
     recount_lost(edit state, row.span, now)
-    offer(edit state, row.span, now)
+    offer(edit state, [row.span], now)
   }
 }
 

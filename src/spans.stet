@@ -151,6 +151,15 @@ pub fn FreeTime.new(range: Span, taken: [Span]) -> FreeTime {
   FreeTime { gaps: gaps(range, taken) }
 }
 
+// Forgets each stretch of free time that overlaps none of these.
+pub fn FreeTime.keep_around(edit self, wanted: [Span]) {
+  claim every slot: Span {
+    if @is_free(slot) { (old self).is_free(slot) }
+  }
+
+  @gaps.retain(gap => wanted.any(span => span.overlaps(gap)))
+}
+
 pub fn FreeTime.has_room(self, window: Span, minutes: Int) -> Bool {
   claim result == @fits(window, minutes)
 

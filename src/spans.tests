@@ -33,3 +33,10 @@ test "a minute that several spans cover is counted once" {
   expect covered_minutes(Span { start: 0, end: 10 }, taken) == 7
   expect covered_minutes(Span { start: 5, end: 8 }, taken) == 0
 }
+
+test "the free time that's kept is each whole stretch that overlaps a wanted span" {
+  range = Span { start: 0, end: 50 }
+  var free = FreeTime(range, [Span { start: 10, end: 20 }, Span { start: 30, end: 40 }])
+  free.keep_around([Span { start: 45, end: 46 }, Span { start: 9, end: 20 }])
+  expect [0, 1, 2].map(_ => free.take_slot(range, 10)?.start) == [0, 40, none]
+}
