@@ -84,6 +84,32 @@ pub spec fn loses_only_by_margin(before: State, after: State, now: Int) -> Bool 
   }
 }
 
+// The same, except that a booking may also be moved out of an outage.
+pub spec fn loses_only_by_margin_or_move(before: State, after: State, now: Int) -> Bool {
+  every id: Text {
+    if slot_of(before, id) is some(slot)
+        and slot_of(after, id) != slot
+        and after.sessions.row(id)?.status != :canceled {
+      escapes_outage(before, after, id)
+        or any winner: Text { takes_over(before, after, winner, id, now) }
+    }
+  }
+}
+
+// Whether a booking has left a slot that an outage overlaps for a whole one in the same window, and
+// hasn't been charged a bump for that.
+pub spec fn escapes_outage(before: State, after: State, id: Text) -> Bool {
+  was = before.sessions.contents().get(id) else return false
+  is_now = after.sessions.contents().get(id) else return false
+  was.status is :booked(from)
+    and is_now.status is :booked(slot)
+    and not is_up(after, from)
+    and is_up(after, slot)
+    and was.window.contains(slot)
+    and slot.start + was.minutes == slot.end
+    and is_now.bumps == was.bumps
+}
+
 pub spec fn takes_over(before: State, after: State, winner: Text, loser: Text, now: Int) -> Bool {
   challenger = after.sessions.contents().get(winner) else return false
   holder = before.sessions.contents().get(loser) else return false
@@ -137,9 +163,11 @@ pub spec fn beats(
 }
 
 // Whether no booking overlaps the span.
-pub spec fn is_unbooked(state: State, span: Span) -> Bool {
+pub spec fn is_unbooked(state: State, span: Span) -> Bool { is_unbooked_except(state, span, none) }
+
+pub spec fn is_unbooked_except(state: State, span: Span, ignored: Text?) -> Bool {
   every id: Text {
-    if slot_of(state, id) is some(slot) { not slot.overlaps(span) }
+    if id != ignored and slot_of(state, id) is some(slot) { not slot.overlaps(span) }
   }
 }
 

@@ -138,7 +138,7 @@ pub fn keeps_begun(before: State, after: State, now: Moment) -> Bool {
 pub fn counts_bumps(before: State, after: State) -> Bool {
   after.sessions.all_changes(before.sessions, (_, was, is_now) => {
     (earlier, bumps) = (was?.bumps else 0, is_now?.bumps else 0)
-    if lost_slot(was, is_now) is none {
+    if bumped_from(was, is_now) is none {
       bumps == earlier
     } else {
       bumps == earlier + 1 <= before.policy.max_bumps
@@ -192,12 +192,51 @@ fn lost_slot(was: Session?, is_now: Session?) -> Span? {
   if is_now?.status == :booked(slot) or is_now?.status == :canceled { none } else { slot }
 }
 
+// The slots that a session went from and to, if it was moved without a bump.
+fn move_of(was: Session?, is_now: Session?) -> (Span, Span)? {
+  (from, to) = (try lost_slot(was, is_now), try is_now?.slot())
+  if is_now?.bumps == was?.bumps { (from, to) } else { none }
+}
+
+// The slot that a session lost in any other way, which has to pass all the rules on bumps.
+fn bumped_from(was: Session?, is_now: Session?) -> Span? {
+  if move_of(was, is_now) is none { lost_slot(was, is_now) } else { none }
+}
+
+// Other rules keep a move out of the protected period, and its new slot free, whole and in time.
+pub fn guard_moves(before: State, after: State, edit tx: Tx) {
+  by_operator = tx.role >= operator_role
+  tx.guard_rule(
+    "a move is counted as a bump, unless an operator's change takes it out of an outage",
+    after.sessions.all_changes(before.sessions, (_, was, is_now) => {
+      (from, _) = move_of(was, is_now) else return true
+      by_operator
+        and not after.outages_in(from).is_empty()
+        and is_now?.minutes == was?.minutes
+        and is_now?.window == was?.window
+    }),
+  )
+
+  now = minute_of(tx.now)
+  tx.guard_rule(
+    "a team is told of every move",
+    after.sessions.all_changes(before.sessions, (id, was, is_now) => {
+      (team, (from, to)) = (was?.team else return true, move_of(was, is_now) else return true)
+      added = after.notices
+        .all_with_key(it => it.moved_session, id)
+        .under(team)
+        .after((team, before.notices.count_under(team)))
+      added.values() == [Notice { session: id, at: now, event: :moved(from, to) }]
+    }),
+  )
+}
+
 pub fn guard_contests(before: State, after: State, edit tx: Tx) {
   now = minute_of(tx.now)
   tx.guard_rule(
     "a booking is only lost to a group that's worse served, by the margin",
     after.sessions.all_changes(before.sessions, (_, was, is_now) => {
-      (holder, slot) = (was?.team else return true, lost_slot(was, is_now) else return true)
+      (holder, slot) = (was?.team else return true, bumped_from(was, is_now) else return true)
       newcomers(before, after, slot).any(winner => {
         is_won(
           contest_between(before, winner, holder, now),
@@ -214,7 +253,7 @@ pub fn guard_contests(before: State, after: State, edit tx: Tx) {
       :bumped(bump) = notice.event else return true
       was = before.sessions.get(notice.session)
       was?.team == team
-        and lost_slot(was, after.sessions.get(notice.session)) == bump.from
+        and bumped_from(was, after.sessions.get(notice.session)) == bump.from
         and newcomers(before, after, bump.from)
           .any(winner => is_explained(before, bump, winner, team, now))
     }),

@@ -428,6 +428,76 @@ test "nothing new is booked in an outage" {
   expect rule.contains("nothing new")
 }
 
+// Puts an outage over the start of a booking and moves it, and returns the true account of that.
+fn escape(edit state: State, id: Str) -> Event {
+  from = state.session(id).slot() else panic("it's booked")
+  add_outage(edit state, from.start)
+  slot = Span { start: 50_000, end: 50_060 }
+  save_session(edit state, id, Session {
+    ..state.session(id),
+    status: :booked(slot),
+    lost_minutes: 0,
+  })
+
+  :moved(from, slot)
+}
+
+fn move_out(edit state: State, id: Str) {
+  account = escape(edit state, id)
+  notify(edit state, optics, id, account)
+}
+
+test "a move out of an outage needs no bump, but spares the protected period" {
+  before = each(example_state(), state_after_bumps(2, 1))
+  expect broken_rule_from(before, "olga", state => move_out(edit state, "far")) == ""
+  expect broken_rule("olga", state => move_out(edit state, "near")).contains("protected")
+}
+
+test "only an operator's change moves a booking out of an outage, and it stays whole" {
+  var before = example_state()
+  before.researchers.put((optics, "olga"), seat)
+  add_outage(edit before, 10_000)
+  lose(edit before, "far", 20)
+  expect broken_rule_from(before, "ann", state => move_out(edit state, "far")).contains("a move is")
+
+  rule = broken_rule_from(before, "olga", state => {
+    move_out(edit state, "far")
+    var session = state.session("far")
+    if each(false, true) {
+      session.window.end += 1
+    } else {
+      session = Session {
+        ..session,
+        minutes: 5,
+        status: :booked(Span { start: 50_000, end: 50_005 }),
+      }
+    }
+
+    save_session(edit state, "far", session)
+  })
+
+  expect rule.contains("a move is")
+}
+
+test "a team is told of every move, with the right session and slots" {
+  rule = broken_rule("olga", state => {
+    account = escape(edit state, "far")
+    match each(0..4) {
+      0 => notify(edit state, ions, "far", account)
+      1 => notify(edit state, optics, "near", account)
+      2 => notify(
+        edit state,
+        optics,
+        "far",
+        :moved(Span { start: 0, end: 60 }, Span { start: 50_000, end: 50_060 }),
+      )
+      else => {}
+    }
+  })
+
+  expect rule.contains("every move")
+}
+
 fn add_requests(edit state: State, count: Int, status: Status) {
   for number in 0..count {
     state.sessions.insert("new-{number}", Session { ..booked_at(0), status })

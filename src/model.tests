@@ -13,6 +13,7 @@ pub data Request {
   bumps: Int = 0,
   sibling_bumps: Int = 0,
   last_reason: Why? = none,
+  moves: Int = 0,
 }
 
 // Each side is its use and its shares.
@@ -158,6 +159,25 @@ pub fn Model.place(edit self, at: Size) {
   }
 
   @requests[at].start = start
+}
+
+// Moves the bookings that overlap an outage's blocks, where they can be.
+pub fn Model.move_out(edit self, from: Int, to: Int) {
+  var hit = List<(Int, Size)>()
+  for at, request in @requests {
+    if request.start is some(start) and request.is_in(from, to) { hit.push((start, at)) }
+  }
+
+  for (start, at) in hit.sorted() {
+    if start < @next or @lead(start) <= @policy.protected_hours * 60 { continue }
+    @requests[at].start = none
+    if @free_start(@requests[at]) is some(free) {
+      @requests[at].start = free
+      @requests[at].moves += 1
+    } else {
+      @requests[at].start = start
+    }
+  }
 }
 
 // Whether the first request is ahead of the second on the waiting list.

@@ -52,7 +52,7 @@ fn ReasonView.sentence(self) -> Text {
     + " {@needed_percent}% of the other's use."
 }
 
-type Kind = bumped | booked | outage | canceled
+type Kind = bumped | booked | outage | canceled | moved
 
 data NoticeView is Json {
   number: Int,
@@ -61,6 +61,7 @@ data NoticeView is Json {
   kind: Kind,
   slot: SpanView?,
   message: Text,
+  from: SpanView? = none,
   reason: ReasonView? = none,
   lost_minutes: Int? = none,
   by: Text? = none,
@@ -109,6 +110,15 @@ fn view(number: Int, notice: Notice, accounts: Members) -> NoticeView {
         message: "Canceled by {name}.",
         by: name,
       }
+    }
+    :moved(from, slot) => NoticeView {
+      number,
+      at,
+      session,
+      kind: :moved,
+      slot: span_view(slot),
+      message: "Moved out of an outage, to free time in its window. This isn't a bump.",
+      from: span_view(from),
     }
   }
 }

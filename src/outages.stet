@@ -18,7 +18,7 @@ pub fn add_routes(edit router: http.Router<Text>) {
   router.write("DELETE /outages/:id", withdraw_outage)
 }
 
-// This bounds how many sessions one change recounts. A longer outage is recorded in parts.
+// This bounds how many sessions one change moves or recounts. A longer outage is recorded in parts.
 const longest_outage = 31 * day
 
 type Explanation = Text where 1 <= it.size <= 1_000

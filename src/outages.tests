@@ -24,7 +24,8 @@ test "lost minutes stop counting, even if outages overlap or are recorded late" 
   })
 }
 
-test "a planned outage moves nobody, and takes no bookings until it's shortened" with scenarios {
+test "a planned outage keeps those with nowhere to go, and takes no bookings until it's shortened"
+    with scenarios {
   with_server(() => {
     olga = operator()
     (optics, ions) = (add_partner(olga, "north", "optics"), add_partner(olga, "south", "ions"))

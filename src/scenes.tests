@@ -78,6 +78,24 @@ pub fn outage_body(start: Str, end: Str) -> Text {
   json.object().put("start", start).put("end", end).put("reason", "the fridge warmed up").finish()
 }
 
+// An outage between two times of a day in March.
+pub fn record_outage(olga: TestClient, date: Int, from: Str, to: Str) -> Reply {
+  outage = olga.post("/outages", outage_body(march(date, from), march(date, to)))
+  expect outage.status() == 201
+  outage
+}
+
+pub fn correct_outage(olga: TestClient, outage: Reply, date: Int, from: Str, to: Str) {
+  body = outage_body(march(date, from), march(date, to))
+  expect olga.put("/outages/{outage.text_at("id")}", body).status() == 200
+}
+
+pub fn withdraw_outage(olga: TestClient, outage: Reply) {
+  expect olga.delete("/outages/{outage.text_at("id")}").status() == 204
+}
+
+pub fn Lab.start_of(self, session: Reply) -> Text { @latest(session).text_at("slot.start") }
+
 pub fn Lab.institution_minutes(self) -> Int {
   @client.get(@path).int_at("institution.booked_minutes")
 }

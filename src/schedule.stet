@@ -1,13 +1,13 @@
 // Decides when each requested session runs. `now` is always the current minute, which has already
 // begun, so the first that can be booked is the one after it.
-part takeovers, offers, proofs/schedule
+part takeovers, moves, offers, proofs/schedule
 
 import ./calendar_rules {
-  beats, counts_outages, has_no_overlap, is_counted, is_unbooked, is_up, is_valid, judged_minutes,
-  minutes_booked_over, minutes_if_over, loses_only_by_margin, minutes_down, only_saves_sessions,
-  slot_of, takes_over, use_adds_up,
+  beats, counts_outages, has_no_overlap, is_counted, is_unbooked, is_unbooked_except, is_up,
+  is_valid, judged_minutes, escapes_outage, minutes_booked_over, minutes_if_over,
+  loses_only_by_margin, minutes_down, only_saves_sessions, slot_of, takes_over, use_adds_up,
 }
-import ./displacement { Challenge, Contender, Contest, Held, Reason, bumps_left }
+import ./displacement { Challenge, Contender, Contest, Held, Reason, bumps_left, is_protected }
 import ./policy { Policy }
 import ./spans { FreeTime, Span, hour }
 import ./state {
@@ -135,12 +135,17 @@ pub fn set_policy(edit state: State, policy: Policy, now: Int) {
   if opened is some(span) { offer(edit state, [span], now) }
 }
 
-// Records or corrects an outage, or withdraws it if `outage` is none. No booking is moved.
+// Records or corrects an outage, or withdraws it if `outage` is none. The bookings that it now
+// overlaps are moved where they can be, before the waiting list is served.
 pub fn set_outage(edit state: State, id: Str, outage: Outage?, now: Int) {
   claim state.policy == old state.policy
   claim if use_adds_up(old state) { use_adds_up(state) }
   claim if has_no_overlap(old state) { has_no_overlap(state) }
-  claim every other: Text { is_unmoved(old state, state, other) }
+  claim every other: Text {
+    is_unmoved(old state, state, other)
+      or (outage is not none and is_moved(old state, state, other, now))
+  }
+
   claim every other: Text { is_warned(old state, state, other, now) }
   claim if counts_outages(old state) { counts_outages(state) }
 
@@ -156,11 +161,18 @@ pub fn set_outage(edit state: State, id: Str, outage: Outage?, now: Int) {
     }
   }
 
-  if outage is some(row) { recount_lost(edit state, row.span, now) }
+  var freed = List<Span>()
+  if outage is some(row) {
+    freed = move_out(edit state, row.span, now)
+    recount_lost(edit state, row.span, now)
+  }
+
   if earlier is some(row) {
     recount_lost(edit state, row.span, now)
-    offer(edit state, [row.span], now)
+    freed.push(row.span)
   }
+
+  offer(edit state, freed, now)
 }
 
 fn recount_lost(edit state: State, range: Span, now: Int) {
@@ -214,12 +226,15 @@ fn notify(edit state: State, id: Str, take event: Event, now: Int) {
   })
 }
 
-fn free_time(state: State, range: Span) -> FreeTime {
+// A session that's `moving` isn't in its own way.
+fn free_time(state: State, range: Span, moving: Text? = none) -> FreeTime {
   claim every slot: Span {
     if result.is_free(slot) {
-      range.contains(slot) and is_unbooked(state, slot) and is_up(state, slot)
+      range.contains(slot) and is_unbooked_except(state, slot, moving) and is_up(state, slot)
     }
   }
 
-  FreeTime(range, state.bookings_in(range).map(booking => booking.slot) + state.outages_in(range))
+  var bookings = state.bookings_in(range)
+  bookings.retain(booking => booking.id != moving)
+  FreeTime(range, bookings.map(booking => booking.slot) + state.outages_in(range))
 }

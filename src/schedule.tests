@@ -150,9 +150,28 @@ fn Both.cancel_at_edge(edit self, edit rng: random.Rng) {
 // Records, corrects or withdraws one of three outages, in the past or the future.
 fn Both.change_outage(edit self, edit rng: random.Rng) {
   (at, length) = (rng.below(3), [0, 1, 2, @scale.lengths[5], @scale.lengths[6]][rng.below(5)])
-  from = @draw_start(edit rng, @model.next - @scale.reach / 2, length)
+  @put_outage(at, @draw_start(edit rng, @model.next - @scale.reach / 2, length), length)
+}
+
+// Asks for time with room to move, at the end of the protected period or well after it.
+fn Both.ask_with_room(edit self, edit rng: random.Rng) {
+  from = @last_protected() + [0, 1, @scale.reach, @scale.reach][rng.below(4)]
+  length = @scale.lengths[rng.below(6)]
+  @ask(@draw_team(edit rng), length, from, from + length + @scale.slacks[4 + rng.below(2)])
+}
+
+// Puts an outage over some of a booking that's no nearer than the end of the protected period.
+fn Both.hit_booking(edit self, edit rng: random.Rng) {
+  starts = @model.requests.filter_map(each => each.start).filter(at => at >= @last_protected())
+  start = rng.choice(starts) else return
+  @put_outage(rng.below(3), start + rng.below(@scale.lengths[0] + 1), @scale.lengths[rng.below(7)])
+}
+
+// A length of 0 withdraws it.
+fn Both.put_outage(edit self, at: Size, from: Int, length: Int) {
   @model.outages.grow_to(3, (0, 0))
   @model.outages[at] = (from, from + length)
+  @model.move_out(from, from + length)
   outage: Outage? = if length == 0 {
     none
   } else {
@@ -201,7 +220,7 @@ fn Both.wait(edit self, edit rng: random.Rng) {
 }
 
 fn Both.take_step(edit self, edit rng: random.Rng) {
-  match rng.below(32) {
+  match rng.below(38) {
     0..=10 => @ask_anywhere(edit rng)
     11..=14 => if @model.requests.size > 0 {
       @cancel_or_retry(rng.below(@model.requests.size), rng.chance(0.5))
@@ -213,6 +232,8 @@ fn Both.take_step(edit self, edit rng: random.Rng) {
     22..=25 => @challenge_at_edge(edit rng)
     26 | 27 => @cancel_at_edge(edit rng)
     28 | 29 => @ask_for_booked_time(edit rng)
+    30..=32 => @ask_with_room(edit rng)
+    33..=35 => @hit_booking(edit rng)
     else => @wait(edit rng)
   }
 
@@ -236,6 +257,7 @@ fn Both.compare(self) {
     expect session.slot() == request.start.map(start => @blocks(start, start + request.length))
     expect session.bumps == request.bumps and session.internal_bumps == request.sibling_bumps
     expect @last_reason(session_id(at)) == request.last_reason
+    expect @state.notices.count_by(it => it.moved_session, session_id(at)) == request.moves
     expect session.counted_minutes() == @model.working_minutes(request)
   }
 
@@ -257,6 +279,7 @@ data Tally {
   splits: Int = 0,
   offers_at_edge: Int = 0,
   offers_on_shorter_warning: Int = 0,
+  moves: Int = 0,
 }
 
 fn Tally.add_step(edit self, before: Both, after: Both) {
@@ -268,6 +291,7 @@ fn Tally.add_step(edit self, before: Both, after: Both) {
       if after.first_warned() < before.first_warned() { @offers_on_shorter_warning += 1 }
     }
 
+    @moves += after.model.requests[at].moves - was.moves
     if after.model.requests[at].bumps == was.bumps { continue }
     @bumps += 1
     if was.start == after.last_protected() + 1 { @bumps_at_edge += 1 }
@@ -276,7 +300,7 @@ fn Tally.add_step(edit self, before: Both, after: Both) {
 
 fn run_history(scale: Scale, seed: Int, edit tally: Tally) {
   var rng = random.new(seed), both = Both(scale)
-  for _ in 0..200 {
+  for _ in 0..240 {
     before = copy both
     both.take_step(edit rng)
     both.compare()
@@ -310,6 +334,7 @@ test "those histories have plenty of bumps, splits and near misses" {
   scale = each(Scale.all)
   tally = tally_of(scale, [1, 2, 3, 4, 5])
   expect tally.bumps >= 25 and tally.bumps_at_edge >= 5 and tally.splits >= 5
+  expect tally.moves >= 5
   expect scale is :hours or tally.single_minutes_lost >= 5
   expect scale is :hours or (tally.offers_at_edge >= 3 and tally.offers_on_shorter_warning >= 3)
 }

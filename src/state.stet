@@ -1,7 +1,7 @@
 // The stored data. guards.stet has the rules that every change to it has to pass.
 import server/saved_state { Tx }
 import server/store
-import ./calendar_rules { has_no_overlap, is_valid, loses_only_by_margin, slot_of }
+import ./calendar_rules { has_no_overlap, is_valid, loses_only_by_margin_or_move, slot_of }
 import ./displacement { Reason }
 import ./guards
 import ./policy { Policy }
@@ -158,15 +158,17 @@ pub type Event =
   | booked(Span)
   | outage(slot: Span, lost_minutes: Size)
   | canceled(by: Text, slot: Span?)
+  | moved(from: Span, slot: Span)
 
 // Tells a team what happened to one of its sessions, and in which minute.
 pub data Notice { session: Text, at: Int, event: Event }
 
-pub data NoticeIndexes { bumped_session: store.Index<Text> }
+pub data NoticeIndexes { bumped_session: store.Index<Text>, moved_session: store.Index<Text> }
 
 pub NoticeIndexes is store.Indexes<(TeamId, Int), Notice> {
   fn add_keys(edit self, _key: (TeamId, Int), notice: Notice) {
     if notice.event is :bumped(_) { @bumped_session.add(notice.session) }
+    if notice.event is :moved(_, _) { @moved_session.add(notice.session) }
   }
 }
 
@@ -339,7 +341,10 @@ pub State is saved_state.Stored {
     tx.guard_rule("only a team books its request with less than the set warning", gives_warning)
 
     spares_protected = guards.spares_protected(before, after, tx.now)
-    tx.guard_rule("a session inside the protected period isn't displaced", spares_protected)
+    tx.guard_rule(
+      "a session inside the protected period isn't displaced or moved",
+      spares_protected,
+    )
     keeps_begun = guards.keeps_begun(before, after, tx.now)
     tx.guard_rule("a session that has begun stays booked", keeps_begun)
     counts_bumps = guards.counts_bumps(before, after)
@@ -347,6 +352,7 @@ pub State is saved_state.Stored {
     divides_bumps = guards.divides_bumps(before, after)
     tx.guard_rule("each side only uses its own part of a request's bumps", divides_bumps)
 
+    guards.guard_moves(before, after, edit tx)
     guards.guard_notices(before, after, edit tx)
     guards.guard_contests(before, after, edit tx)
     guards.guard_outages(before, after, edit tx)
@@ -361,7 +367,9 @@ pub State is saved_state.Stored {
       proved require if is_valid(before) { gives_warning }
       proved require if is_valid(before) { keeps_teams }
       proved require if is_valid(before) { only_researchers_ask and only_researchers_cancel }
-      proved require if is_valid(before) { loses_only_by_margin(before, after, minute_of(tx.now)) }
+      proved require if is_valid(before) {
+        loses_only_by_margin_or_move(before, after, minute_of(tx.now))
+      }
     }
   }
 }

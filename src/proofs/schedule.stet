@@ -55,6 +55,19 @@ spec fn may_be_bumped(state: State, session: Session, by: TeamId, now: Int) -> B
     and bumps_left(state.policy, session.bumps, session.internal_bumps, is_internal) > 0
 }
 
+// Whether a booking that wasn't protected has been moved out of an outage, with the set warning.
+spec fn is_moved(before: State, after: State, id: Text, now: Int) -> Bool {
+  was = before.sessions.row(id) else return false
+  is_now = after.sessions.row(id) else return false
+  was.status is :booked(from)
+    and from.start > now + before.policy.protected_hours * 60
+    and escapes_outage(before, after, id)
+    and is_warned(before, after, id, now)
+    and is_now.lost_minutes == 0
+    and is_same_request(was, is_now)
+    and has_same_bumps(was, is_now)
+}
+
 // A change that leaves the outages alone keeps the counts, if it books nothing in one.
 proof fn still_counted(before: State, after: State) {
   require identical(before.outages, after.outages)
