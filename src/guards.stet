@@ -5,7 +5,9 @@ import ./displacement { Contest }
 import ./fairness { Standing }
 import ./policy { Policy }
 import ./spans { Span, day }
-import ./state { Booking, Displacement, Notice, Outage, Session, State, TeamId, operator_role }
+import ./state {
+  Booking, Displacement, Notice, Outage, Session, State, TeamId, make_up_period, operator_role,
+}
 import ./times { minute_of }
 import ./usage { full_weight, institution_standing, team_standing }
 
@@ -219,6 +221,13 @@ pub fn guard_moves(before: State, after: State, edit tx: Tx) {
 
   now = minute_of(tx.now)
   tx.guard_rule(
+    "a booking that has a live make-up isn't moved",
+    after.sessions.all_changes(before.sessions, (id, was, is_now) => {
+      move_of(was, is_now) is none or before.live_make_ups(id, now).is_empty()
+    }),
+  )
+
+  tx.guard_rule(
     "a team is told of every move",
     after.sessions.all_changes(before.sessions, (id, was, is_now) => {
       (team, (from, to)) = (was?.team else return true, move_of(was, is_now) else return true)
@@ -229,6 +238,37 @@ pub fn guard_moves(before: State, after: State, edit tx: Tx) {
       added.values() == [Notice { session: id, at: now, event: :moved(from, to) }]
     }),
   )
+}
+
+pub fn guard_make_ups(before: State, after: State, edit tx: Tx) {
+  now = minute_of(tx.now)
+  tx.guard_rule(
+    "a make-up is a new request, by the team that lost the time, and ends within 30 days of that",
+    after.sessions.all_changes(before.sessions, (_, was, is_now) => {
+      session = is_now else return true
+      id = session.makes_up else return true
+      if was?.makes_up == id and not asks_anew(was, session) { return true }
+      lost = before.sessions.get(id) else return false
+      was is none
+        and lost.team == session.team
+        and lost.slot() is some(slot)
+        and session.window.end <= slot.end + make_up_period
+    }),
+  )
+
+  tx.guard_rule(
+    "a session's live make-ups add up to no more than it lost",
+    after.sessions.all_changes(before.sessions, (_, was, is_now) => {
+      lost = is_now?.makes_up else return true
+      was?.is_live(now) == true or covers_make_ups(after, lost, now)
+    }),
+  )
+}
+
+fn lost_minutes(state: State, id: Str) -> Int { state.sessions.get(id)?.lost_minutes else 0 }
+
+fn covers_make_ups(state: State, id: Str, now: Int) -> Bool {
+  state.live_make_ups(id, now).sum(make_up => make_up.minutes) <= lost_minutes(state, id)
 }
 
 pub fn guard_contests(before: State, after: State, edit tx: Tx) {

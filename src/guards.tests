@@ -454,10 +454,8 @@ test "a move out of an outage needs no bump, but spares the protected period" {
 }
 
 test "only an operator's change moves a booking out of an outage, and it stays whole" {
-  var before = example_state()
+  var before = state_after_outage()
   before.researchers.put((optics, "olga"), seat)
-  add_outage(edit before, 10_000)
-  lose(edit before, "far", 20)
   expect broken_rule_from(before, "ann", state => move_out(edit state, "far")).contains("a move is")
 
   rule = broken_rule_from(before, "olga", state => {
@@ -496,6 +494,57 @@ test "a team is told of every move, with the right session and slots" {
   })
 
   expect rule.contains("every move")
+}
+
+// "far" has lost 20 minutes.
+fn state_after_outage() -> State {
+  var state = example_state()
+  add_outage(edit state, 10_000)
+  lose(edit state, "far", 20)
+  state
+}
+
+// A make-up of "far" that's waiting, and may finish as late as it's allowed to.
+fn make_up(minutes: Int) -> Session {
+  window = Span { start: 1, end: 10_060 + 30 * day }
+  Session { ..booked_at(0), minutes, window, status: :waiting, makes_up: "far" }
+}
+
+test "a session's live make-ups add up to no more than it lost" {
+  var before = state_after_outage()
+  save_session(edit before, "live", make_up(10))
+  save_session(edit before, "canceled", Session { ..make_up(10), status: :canceled })
+  save_session(edit before, "expired", Session {
+    ..make_up(10),
+    window: Span { start: -9, end: 10 },
+  })
+
+  expect broken_rule_from(before, "ann", state => save_session(edit state, "new", make_up(10)))
+    == ""
+  expect broken_rule_from(before, "ann", state => save_session(edit state, "new", make_up(11)))
+    .contains("no more than it lost")
+}
+
+test "a make-up is a new request, by the team that lost the time, and ends within 30 days" {
+  var before = state_after_outage(), session = make_up(10)
+  before.researchers.put((ions, "ann"), seat)
+  match each(0..5) {
+    0 => session.team = ions
+    1 => session.window.end += 1
+    2 => session.makes_up = "nothing"
+    3 => save_session(edit before, "new", make_up(5))
+    else => save_session(edit before, "new", Session { ..session, makes_up: none })
+  }
+
+  expect broken_rule_from(before, "ann", state => save_session(edit state, "new", session))
+    .contains("a make-up is a new request")
+}
+
+test "a booking that has a live make-up isn't moved" {
+  var before = state_after_outage()
+  save_session(edit before, "live", make_up(10))
+  expect broken_rule_from(before, "olga", state => move_out(edit state, "far"))
+    .contains("isn't moved")
 }
 
 fn add_requests(edit state: State, count: Int, status: Status) {

@@ -3,7 +3,8 @@ import server/access_test { Customer }
 import server/request_search
 import server/scenarios
 import ./scenes {
-  march, add_institution, add_lab, log_in, operator, outage_body, shares_body, sign_up, with_server,
+  march, add_institution, add_lab, log_in, operator, outage_body, record_outage, shares_body,
+  sign_up, with_server,
 }
 
 // Each institution has a day in March to itself.
@@ -37,6 +38,12 @@ fn set_up_institution(name: Str) -> Customer {
   )
   longer = outage_body(march(date_for(name), "08:00"), march(date_for(name), "09:00"))
   expect olga.put("/outages/{outage.text_at("id")}", longer).status() == 200
+
+  // A session loses an hour, and some of that is made up.
+  lost = lab.ask_for_hours(date_for(name), 14, 15)
+  _ = record_outage(olga, date_for(name), "14:00", "15:00")
+  (from, to) = (march(date_for(name), "16:00"), march(date_for(name), "20:00"))
+  expect lab.make_up(lost, 5, from, to).status() == 201
 
   Customer {
     people: [manager, lab.client],

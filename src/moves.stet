@@ -35,4 +35,5 @@ fn move_out(edit state: State, outage: Span, now: Int) -> List<Span> {
 // One that has begun is protected too.
 fn may_move(state: State, booking: Booking, now: Int) -> Bool {
   not is_protected(state.policy, booking.slot, now)
+    and state.live_make_ups(booking.id, now).is_empty()
 }

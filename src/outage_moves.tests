@@ -41,7 +41,7 @@ test "bookings are moved in order of start, and one that has no room left stays"
     _ = record_outage(olga, 21, "10:30", "11:30")
     expect optics.start_of(asked[0]) == march(21, "13:00")
     expect ions.start_of(asked[1]) == march(21, "11:00")
-    expect ions.latest(asked[1]).int_at("lost_minutes") == 30
+    expect ions.latest(asked[1]).int_at("lost_minutes") == 30 and ions.owed(asked[1]) == 30
     expect ions.notices().text_at("items.0.kind") == "outage"
   })
 }
@@ -70,7 +70,7 @@ test "a booking inside the protected period isn't moved" with scenarios {
     held = optics.ask(60, march(3, from), march(3, "18:00"))
     _ = record_outage(olga, 3, "09:00", "09:30")
     expect optics.start_of(held) == march(3, start)
-    expect optics.latest(held).int_at("lost_minutes") == lost
+    expect optics.latest(held).int_at("lost_minutes") == lost and optics.owed(held) == lost
   })
 }
 

@@ -42,11 +42,36 @@ pub fn add_lab(manager: TestClient, institution: Str, team: Str, shares: Int = 1
 // A time in March 2027. Each scene starts just after 09:00 on the 1st.
 pub fn march(date: Int, clock: Str) -> Text { "2027-03-{date.zero_pad(2)}T{clock}:00Z" }
 
-pub fn Lab.ask(self, minutes: Int, not_before: Str, finish_by: Str) -> Reply {
-  body =
-    json.object().put("minutes", minutes).put("not_before", not_before).put("finish_by", finish_by)
-  @client.post("{@path}/sessions", body.finish())
+fn request_body(minutes: Int, not_before: Str, finish_by: Str) -> Text {
+  json.object()
+    .put("minutes", minutes)
+    .put("not_before", not_before)
+    .put("finish_by", finish_by)
+    .finish()
 }
+
+pub fn Lab.ask(self, minutes: Int, not_before: Str, finish_by: Str) -> Reply {
+  @client.post("{@path}/sessions", request_body(minutes, not_before, finish_by))
+}
+
+pub fn Lab.make_up(self, lost: Reply, minutes: Int, not_before: Str, finish_by: Str) -> Reply {
+  @client.post(
+    "/sessions/{lost.text_at("id")}/make-up",
+    request_body(minutes, not_before, finish_by),
+  )
+}
+
+// Asks for exactly the hour that starts then, as a make-up.
+pub fn Lab.make_up_hour(self, lost: Reply, date: Int, from: Int) -> Reply {
+  @make_up(
+    lost,
+    60,
+    march(date, "{from.zero_pad(2)}:00"),
+    march(date, "{(from + 1).zero_pad(2)}:00"),
+  )
+}
+
+pub fn Lab.owed(self, session: Reply) -> Int { @latest(session).int_at("owed_minutes") }
 
 // Asks for exactly these hours of a day in March.
 pub fn Lab.ask_for_hours(self, date: Int, from: Int, to: Int) -> Reply {

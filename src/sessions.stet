@@ -3,14 +3,16 @@ import error
 import json { Json }
 import time { Timestamp }
 import server/http { Created, Reply, Request, Response, SignedIn }
+import server/saved_state { Tx }
 import server/verbs { Verbs }
 import ./access
 import ./displacement { is_protected }
 import ./paging { Paged, Wanted }
-import ./policy { Policy }
 import ./schedule
 import ./spans { Span, day }
-import ./state { Length, Name, Session, TeamId, database, horizon, longest_session }
+import ./state {
+  Length, Name, Session, State, TeamId, database, horizon, longest_session, make_up_period,
+}
 import ./times { SpanView, minute_from, minute_of, span_view, timestamp }
 
 pub fn add_routes(edit router: http.Router<Text>) {
@@ -19,6 +21,7 @@ pub fn add_routes(edit router: http.Router<Text>) {
   router.read("GET /sessions/:id", show_session)
   router.write("POST /sessions/:id/cancel", cancel_session)
   router.write("POST /sessions/:id/retry", retry_session)
+  router.write("POST /sessions/:id/make-up", request_make_up)
   router.read("GET /calendar", show_calendar)
 }
 
@@ -50,11 +53,13 @@ data SessionView {
   is_protected: Bool,
   bumps: Int,
   lost_minutes: Int,
+  owed_minutes: Int,
+  makes_up: Text?,
 }
 
 SessionView is Json { writes_null = true }
 
-fn view(policy: Policy, id: Str, session: Session, now: Int) -> SessionView {
+fn view(state: State, id: Str, session: Session, now: Int) -> SessionView {
   SessionView {
     id,
     institution: session.team.institution,
@@ -64,9 +69,11 @@ fn view(policy: Policy, id: Str, session: Session, now: Int) -> SessionView {
     finish_by: timestamp(session.window.end),
     status: phase(session, now),
     slot: session.slot().map(slot => span_view(slot)),
-    is_protected: session.slot() is some(slot) and is_protected(policy, slot, now),
+    is_protected: session.slot() is some(slot) and is_protected(state.policy, slot, now),
     bumps: session.bumps,
     lost_minutes: session.lost_minutes,
+    owed_minutes: state.owed_minutes(id, now),
+    makes_up: session.makes_up,
   }
 }
 
@@ -81,6 +88,11 @@ fn NewSession.window(self, now: Int) -> Span {
   Span { start, end }
 }
 
+fn NewSession.checked(self, team: TeamId, tx: Tx) -> Session {
+  window = @window(minute_of(tx.now))
+  Session { team, requested_by: tx.user_id, requested_at: tx.now, minutes: @minutes, window }
+}
+
 fn request_session(
   caller: SignedIn<Text>,
   request: Request,
@@ -92,16 +104,29 @@ fn request_session(
     team_id = TeamId { institution, name: team }
     access.check_works_in(state, tx, team_id)
     (id, now) = (tx.new_id(), minute_of(tx.now))
-    session = Session {
-      team: team_id,
-      requested_by: tx.user_id,
-      requested_at: tx.now,
-      minutes: new.minutes,
-      window: new.window(now),
+    schedule.add(edit state, id, new.checked(team_id, tx), now)
+    Created(view(state, id, state.session(id), now)).respond()
+  })
+}
+
+// Claims back minutes that the session `id` lost to outages.
+fn request_make_up(caller: SignedIn<Text>, request: Request, id: Str, new: NewSession) -> Response {
+  database.write(request, caller, (state, tx) => {
+    (lost, now) = (error.found(state.sessions.get(id)), minute_of(tx.now))
+    access.check_works_in(state, tx, lost.team)
+    make_up = Session { ..new.checked(lost.team, tx), makes_up: id }
+    if make_up.minutes > state.owed_minutes(id, now) {
+      fail error.conflict("the session isn't owed that many minutes", code: "not_owed")
     }
 
-    schedule.add(edit state, id, session, now)
-    Created(view(state.policy, id, state.session(id), now)).respond()
+    slot = lost.slot() else panic("only a booking loses minutes")
+    if make_up.window.end > slot.end + make_up_period {
+      fail error.conflict("finish_by is over 30 days after the session's slot", code: "too_late")
+    }
+
+    new_id = tx.new_id()
+    schedule.add(edit state, new_id, make_up, now)
+    Created(view(state, new_id, state.session(new_id), now)).respond()
   })
 }
 
@@ -118,7 +143,7 @@ fn list_sessions(
     access.check_sees_team(state, caller, team_id)
     rows = state.sessions.all_with_key(it => it.team, team_id).reversed()
     paging.reply(
-      rows.page(wanted.cursor, wanted.limit, (id, session) => view(state.policy, id, session, now))
+      rows.page(wanted.cursor, wanted.limit, (id, session) => view(state, id, session, now))
     )
   })
 }
@@ -128,7 +153,7 @@ fn show_session(caller: SignedIn<Text>, request: Request, id: Str) -> SessionVie
   database.read(request, state => {
     session = error.found(state.sessions.get(id))
     access.check_sees_team(state, caller, session.team)
-    view(state.policy, id, session, now)
+    view(state, id, session, now)
   })
 }
 
@@ -142,7 +167,7 @@ fn cancel_session(caller: SignedIn<Text>, request: Request, id: Str) -> Response
 
     // allow(slow-guard): it looks up one session.
     schedule.cancel(edit state, id, tx.user_id, now)
-    http.json_of(200, view(state.policy, id, state.session(id), now))
+    http.json_of(200, view(state, id, state.session(id), now))
   })
 }
 
@@ -156,7 +181,7 @@ fn retry_session(caller: SignedIn<Text>, request: Request, id: Str) -> Response 
     }
 
     schedule.place(edit state, id, now)
-    http.json_of(200, view(state.policy, id, state.session(id), now))
+    http.json_of(200, view(state, id, state.session(id), now))
   })
 }
 

@@ -51,6 +51,9 @@ pub const horizon = 366 * day
 
 pub const longest_session = day
 
+// How long after the end of a session's slot its make-ups may finish.
+pub const make_up_period = 30 * day
+
 pub type Length = Int where 5 <= it <= longest_session
 
 pub type Status = waiting | booked(Span) | canceled
@@ -66,6 +69,7 @@ pub data Session {
   bumps: Size = 0,
   internal_bumps: Size = 0,  // those of its bumps that came from its own institution
   lost_minutes: Size = 0,    // the part of its slot that's in an outage
+  makes_up: Text? = none,    // the session whose lost minutes it claims back
 }
   where if status is :booked(slot) {
     window.contains(slot) and slot.start + minutes == slot.end and lost_minutes <= minutes
@@ -92,6 +96,9 @@ pub fn Session.is_open(self, now: Int) -> Bool {
   }
 }
 
+// Whether it's neither canceled nor expired.
+pub fn Session.is_live(self, now: Int) -> Bool { @status is :booked(_) or @is_open(now) }
+
 // What the session adds to its team's use, and on which day since 1970.
 pub fn Session.counted_minutes(self) -> Int {
   if @status is :booked(_) { @minutes - @lost_minutes } else { 0 }
@@ -109,6 +116,7 @@ pub data SessionIndexes {
   last_start: store.Index<Int>,             // only those that are waiting
   open_until: store.Index<(Text, Int)>,     // by institution
   day_requested: store.Index<(Text, Int)>,  // by institution
+  live_until: store.Index<(Text, Int)>,     // only make-ups, by the session that they make up
 }
 
 pub SessionIndexes is store.Indexes<Text, Session> {
@@ -120,10 +128,12 @@ pub SessionIndexes is store.Indexes<Text, Session> {
       :booked(slot) => {
         @start.add(slot.start)
         @open_until.add((institution, slot.start))
+        if session.makes_up is some(lost) { @live_until.add((lost, Int.max_value())) }
       }
       :waiting => {
         @last_start.add(session.last_start())
         @open_until.add((institution, session.last_start()))
+        if session.makes_up is some(lost) { @live_until.add((lost, session.last_start())) }
       }
       :canceled => {}
     }
@@ -194,6 +204,18 @@ pub State is store.Tables
 // For an id that came from the store, and not from a caller.
 pub fn State.session(self, id: Str) -> Session {
   @sessions.get(id) else panic("sessions are never removed")
+}
+
+pub data MakeUp { id: Text, minutes: Length }
+
+// A session's live make-ups, oldest first.
+pub fn State.live_make_ups(self, id: Str, now: Int) -> List<MakeUp> {
+  rows = @sessions.all_by(it => it.live_until).after((id, now)).through((id, Int.max_value()))
+  rows.keys().sorted().map(key => MakeUp { id: key, minutes: @session(key).minutes })
+}
+
+pub fn State.owed_minutes(self, id: Str, now: Int) -> Int {
+  @session(id).lost_minutes - @live_make_ups(id, now).sum(make_up => make_up.minutes)
 }
 
 pub data Booking { id: Text, slot: Span, session: Session }
@@ -353,6 +375,7 @@ pub State is saved_state.Stored {
     tx.guard_rule("each side only uses its own part of a request's bumps", divides_bumps)
 
     guards.guard_moves(before, after, edit tx)
+    guards.guard_make_ups(before, after, edit tx)
     guards.guard_notices(before, after, edit tx)
     guards.guard_contests(before, after, edit tx)
     guards.guard_outages(before, after, edit tx)

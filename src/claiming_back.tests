@@ -1,0 +1,112 @@
+// How a team claims back the minutes that it loses to outages.
+import tasks
+import server/scenarios { Reply, TestClient, move_clock }
+import ./scenes {
+  Lab, add_lab, add_partner, correct_outage, march, operator, record_outage, with_server,
+}
+
+test "a team makes up no more than it's owed, within 30 days" with scenarios {
+  with_server(() => {
+    olga = operator()
+    (optics, ions) = (add_partner(olga, "north", "optics"), add_partner(olga, "south", "ions"))
+    lost = optics.ask_for_hours(1, 10, 12)
+    expect lost.json_at("makes_up") == "null" and lost.int_at("owed_minutes") == 0
+    move_clock(4h)
+    _ = record_outage(olga, 1, "10:30", "12:00")
+    expect optics.owed(lost) == 90
+
+    (from, to) = (march(1, "00:00"), march(31, "12:00"))
+    expect optics.make_up(lost, 91, from, to).status() == 409
+    expect optics.make_up(lost, 60, from, march(31, "12:01")).status() == 409
+    expect optics.client.get("{optics.path}/sessions").int_at("items.size") == 1
+
+    made = optics.make_up(lost, 60, from, each(march(31, "12:00"), "2027-03-31T12:00:59Z"))
+    expect made.status() == 201 and made.text_at("slot.start") == march(1, "13:01")
+    expect made.text_at("makes_up") == lost.text_at("id")
+    expect optics.owed(lost) == 30 and optics.institution_minutes() == 90
+    expect optics.make_up(lost, 31, from, to).status() == 409
+
+    expect optics.cancel(made).text_at("makes_up") == lost.text_at("id")
+    expect optics.owed(lost) == 90
+    expect ions.make_up(lost, 60, from, to).status() == 403
+  })
+}
+
+// Optics holds 09:00 to 11:00 on the 21st, and loses the time from 09:00 `until` then.
+data Loss { optics: Lab, lost: Reply, outage: Reply }
+
+fn lose_time(olga: TestClient, until: Str) -> Loss {
+  optics = add_partner(olga, "north", "optics")
+  lost = optics.ask_for_hours(21, 9, 11)
+  Loss { optics, lost, outage: record_outage(olga, 21, "09:00", until) }
+}
+
+test "a make-up is refused as a cancellation or a new request would be" with scenarios {
+  with_server(() => {
+    olga = operator()
+    Loss { optics, lost, .. } = lose_time(olga, "10:00")
+    for other in [add_lab(olga, "north", "lasers"), Lab { ..optics, client: olga }] {
+      expect other.make_up_hour(lost, 22, 9).status() == 403
+    }
+
+    body = `{"minutes":5,"finish_by":"2027-03-22T00:00:00Z"}`
+    expect optics.client.post("/sessions/nothing/make-up", body).status() == 404
+    expect optics.make_up(lost, 4, march(22, "09:00"), march(22, "10:00")).status() == 400
+
+    // These two would get 409, if they were otherwise sound.
+    expect optics.make_up(lost, 61, march(22, "09:00"), march(22, "10:00")).text_at("error")
+      == "window_too_short"
+    expect optics.make_up(lost, 60, march(22, "09:00"), "2029-01-01T00:00:00Z").text_at("error")
+      == "too_far_ahead"
+
+    waiting = optics.ask_for_hours(21, 9, 10)
+    expect optics.make_up_hour(waiting, 22, 9).text_at("error") == "not_owed"
+  })
+}
+
+test "a finished make-up stays live, and the minutes that it loses may be made up in turn"
+    with scenarios {
+  with_server(() => {
+    olga = operator()
+    Loss { optics, lost, .. } = lose_time(olga, "10:00")
+    first = optics.make_up_hour(lost, 1, 10)
+    move_clock(4h)
+    expect optics.latest(first).text_at("status") == "finished" and optics.owed(lost) == 0
+
+    _ = record_outage(olga, 1, "10:00", "11:00")
+    expect optics.owed(first) == 60 and optics.owed(lost) == 0
+    expect optics.make_up_hour(first, 2, 10).text_at("makes_up") == first.text_at("id")
+    expect optics.owed(first) == 0
+  })
+}
+
+test "an outage moves a make-up, but not a booking that has a live one" with scenarios {
+  with_server(() => {
+    olga = operator()
+    (optics, ions) = (add_partner(olga, "north", "optics"), add_partner(olga, "south", "ions"))
+    lost = optics.ask(60, march(21, "09:00"), march(21, "11:00"))
+    in_the_way = ions.ask_for_hours(21, 10, 11)
+    outage = record_outage(olga, 21, "09:00", "10:00")
+    made = optics.make_up(lost, 60, march(21, "15:00"), march(21, "18:00"))
+    _ = ions.cancel(in_the_way)
+    correct_outage(olga, outage, 21, "09:00", "10:00")
+    expect optics.start_of(lost) == march(21, "09:00")
+
+    _ = record_outage(olga, 21, "15:00", "15:30")
+    expect optics.start_of(made) == march(21, "15:30") and optics.owed(lost) == 0
+    _ = optics.cancel(made)
+    correct_outage(olga, outage, 21, "09:00", "10:00")
+    expect optics.start_of(lost) == march(21, "10:00") and optics.owed(lost) == 0
+  })
+}
+
+test "when several claim the same minutes at once, just one gets them" with scenarios {
+  with_server(() => {
+    Loss { optics, lost, .. } = lose_time(operator(), "10:00")
+    statuses = simulate(
+      only: [],
+      () => tasks.map_index(3, i => optics.make_up_hour(lost, 22, 9 + i).status()),
+    )
+    expect statuses.sorted() == [201, 409, 409] and optics.owed(lost) == 0
+  })
+}
