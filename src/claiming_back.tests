@@ -2,7 +2,8 @@
 import tasks
 import server/scenarios { Reply, TestClient, move_clock }
 import ./scenes {
-  Lab, add_lab, add_partner, correct_outage, march, operator, record_outage, with_server,
+  Lab, add_institution, add_lab, add_partner, correct_outage, march, operator, record_outage,
+  with_server, withdraw_outage,
 }
 
 test "a team makes up no more than it's owed, within 30 days" with scenarios {
@@ -108,5 +109,92 @@ test "when several claim the same minutes at once, just one gets them" with scen
       () => tasks.map_index(3, i => optics.make_up_hour(lost, 22, 9 + i).status()),
     )
     expect statuses.sorted() == [201, 409, 409] and optics.owed(lost) == 0
+  })
+}
+
+test "when less is lost, make-ups become ordinary for good, newest first" with scenarios {
+  with_server(() => {
+    olga = operator()
+    Loss { optics, lost, outage } = lose_time(olga, "11:00")
+    oldest = optics.make_up_hour(lost, 22, 9)
+    booked = optics.make_up(lost, 50, march(22, "10:00"), march(22, "11:00"))
+    waiting = optics.make_up(lost, 10, march(22, "09:00"), march(22, "10:00"))
+
+    // The newest would fit beside the oldest, but it goes first.
+    correct_outage(olga, outage, 21, "09:00", "10:10")
+    notices = optics.notices()
+    expect optics.owed(lost) == 10 and notices.text_at("items.2.kind") == "outage"
+    for at, ended in [booked, waiting] {
+      expect notices.text_at("items.{at}.kind") == "make_up_ended"
+      expect notices.text_at("items.{at}.session") == ended.text_at("id")
+      expect optics.latest(ended).json_at("slot") == ended.json_at("slot")
+    }
+
+    expect notices.json_at("items.0.slot") == booked.json_at("slot")
+    expect not notices.json_at("items.1").contains("slot")
+
+    correct_outage(olga, outage, 21, "09:00", "11:00")
+    expect optics.owed(lost) == 60
+    expect [oldest, booked, waiting].map(each => optics.latest(each).json_at("makes_up"))
+      == [lost.json_at("id"), "null", "null"]
+  })
+}
+
+test "canceling a session leaves its make-up booked, as an ordinary request" with scenarios {
+  with_server(() => {
+    Loss { optics, lost, .. } = lose_time(operator(), "10:00")
+    made = optics.make_up_hour(lost, 21, 15)
+    expect optics.cancel(lost).int_at("owed_minutes") == 0
+    expect optics.start_of(made) == march(21, "15:00")
+    expect optics.latest(made).json_at("makes_up") == "null"
+    expect optics.notices().text_at("items.0.kind") == "make_up_ended"
+  })
+}
+
+// South has 100 shares, so it beats anyone who may be displaced.
+fn add_strong_rival(olga: TestClient) -> Lab {
+  add_institution(olga, "south", 100)
+  add_lab(olga, "south", "ions")
+}
+
+test "a session that's bumped has lost nothing, so its make-up becomes ordinary" with scenarios {
+  with_server(() => {
+    olga = operator()
+    Loss { optics, lost, .. } = lose_time(olga, "10:00")
+    made = optics.make_up_hour(lost, 21, 15)
+    expect add_strong_rival(olga).ask_for_hours(21, 10, 11).text_at("status") == "booked"
+    expect optics.latest(lost).int_at("bumps") == 1 and optics.owed(lost) == 0
+    expect optics.start_of(made) == march(21, "15:00")
+    expect optics.latest(made).json_at("makes_up") == "null"
+  })
+}
+
+test "one withdrawal ends a make-up that it also hit, and that one's own make-up" with scenarios {
+  with_server(() => {
+    olga = operator()
+    Loss { optics, lost, outage } = lose_time(olga, "10:00")
+    first = optics.make_up_hour(lost, 21, 12)
+    correct_outage(olga, outage, 21, "09:00", "13:00")
+    second = optics.make_up_hour(first, 21, 15)
+    withdraw_outage(olga, outage)
+    for made in [first, second] { expect optics.latest(made).json_at("makes_up") == "null" }
+    expect optics.institution_minutes() == 240
+  })
+}
+
+test "a make-up that races a withdrawal is refused, or else becomes ordinary" with scenarios {
+  with_server(() => {
+    olga = operator()
+    Loss { optics, lost, outage } = lose_time(olga, "10:00")
+    replies = simulate(only: [], () => tasks.map_index(2, i => {
+      if i == 0 {
+        optics.make_up_hour(lost, 22, 9)
+      } else {
+        olga.delete("/outages/{outage.text_at("id")}")
+      }
+    }))
+
+    expect replies[1].status() == 204 and optics.owed(lost) == 0
+    expect (replies[0].status(), optics.institution_minutes()) is (201, 180) | (409, 120)
   })
 }

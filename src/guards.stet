@@ -258,14 +258,30 @@ pub fn guard_make_ups(before: State, after: State, edit tx: Tx) {
 
   tx.guard_rule(
     "a session's live make-ups add up to no more than it lost",
-    after.sessions.all_changes(before.sessions, (_, was, is_now) => {
+    after.sessions.all_changes(before.sessions, (id, was, is_now) => {
+      if has_lost_less(before, after, id) and not covers_make_ups(after, id, now) { return false }
       lost = is_now?.makes_up else return true
       was?.is_live(now) == true or covers_make_ups(after, lost, now)
+    }),
+  )
+
+  tx.guard_rule(
+    "a make-up only ends when its session's lost minutes fall, and its team is told",
+    after.sessions.all_changes(before.sessions, (id, was, is_now) => {
+      (lost, session) = (was?.makes_up else return true, is_now else return true)
+      session.makes_up is not none
+        or (has_lost_less(before, after, lost)
+          and after.notices.all_with_key(it => it.ended_make_up, id).under(session.team).count()
+            == 1)
     }),
   )
 }
 
 fn lost_minutes(state: State, id: Str) -> Int { state.sessions.get(id)?.lost_minutes else 0 }
+
+fn has_lost_less(before: State, after: State, id: Str) -> Bool {
+  lost_minutes(after, id) < lost_minutes(before, id)
+}
 
 fn covers_make_ups(state: State, id: Str, now: Int) -> Bool {
   state.live_make_ups(id, now).sum(make_up => make_up.minutes) <= lost_minutes(state, id)

@@ -153,7 +153,7 @@ test "use adds up" {
 }
 
 fn cancel_silently(edit state: State, id: Str) {
-  save_session(edit state, id, Session { ..state.session(id), status: :canceled })
+  save_session(edit state, id, Session { ..state.session(id), status: :canceled, lost_minutes: 0 })
 }
 
 fn notify(edit state: State, team: TeamId, id: Str, take event: Event) {
@@ -538,6 +538,29 @@ test "a make-up is a new request, by the team that lost the time, and ends withi
 
   expect broken_rule_from(before, "ann", state => save_session(edit state, "new", session))
     .contains("a make-up is a new request")
+}
+
+fn end_make_up(edit state: State, id: Str) {
+  save_session(edit state, id, Session { ..state.session(id), makes_up: none })
+}
+
+test "a make-up ends just when its session's lost minutes fall, and its team is told" {
+  var before = state_after_outage()
+  save_session(edit before, "live", make_up(10))
+  (falls, ends, told, expected) = each(
+    (true, true, optics, ""),
+    (true, true, ions, "its team is told"),
+    (false, true, optics, "only ends when"),
+    (true, false, optics, "no more than it lost"),
+  )
+
+  rule = broken_rule_from(before, "ann", state => {
+    if falls { cancel(edit state, "far") }
+    if ends { end_make_up(edit state, "live") }
+    notify(edit state, told, "live", :make_up_ended(none))
+  })
+
+  expect if expected.is_empty() { rule == "" } else { rule.contains(expected) }
 }
 
 test "a booking that has a live make-up isn't moved" {

@@ -14,6 +14,7 @@ pub data Request {
   sibling_bumps: Int = 0,
   last_reason: Why? = none,
   moves: Int = 0,
+  makes_up: Size? = none,
 }
 
 // Each side is its use and its shares.
@@ -161,6 +162,37 @@ pub fn Model.place(edit self, at: Size) {
   @requests[at].start = start
 }
 
+// A request's make-ups that are neither canceled nor expired, oldest first.
+fn Model.live_make_ups(self, lost: Size) -> List<Size> {
+  var found = List<Size>()
+  for at, request in @requests {
+    is_expired = request.start is none and request.to - request.length < @next
+    if request.makes_up == lost and not request.is_canceled and not is_expired { found.push(at) }
+  }
+
+  found
+}
+
+pub fn Model.owed_minutes(self, at: Size) -> Int {
+  request = @requests[at]
+  lost = if request.start is none {
+    0
+  } else {
+    request.length * @block_minutes - @working_minutes(request)
+  }
+
+  lost - @live_make_ups(at).sum(make_up => @requests[make_up].length * @block_minutes)
+}
+
+fn Model.end_make_ups(edit self) {
+  for lost in @requests.filter_map(request => request.makes_up) {
+    while @owed_minutes(lost) < 0 {
+      newest = @live_make_ups(lost).max() else panic("it has one")
+      @requests[newest].makes_up = none
+    }
+  }
+}
+
 // Moves the bookings that overlap an outage's blocks, where they can be.
 pub fn Model.move_out(edit self, from: Int, to: Int) {
   var hit = List<(Int, Size)>()
@@ -170,6 +202,7 @@ pub fn Model.move_out(edit self, from: Int, to: Int) {
 
   for (start, at) in hit.sorted() {
     if start < @next or @lead(start) <= @policy.protected_hours * 60 { continue }
+    if not @live_make_ups(at).is_empty() { continue }
     @requests[at].start = none
     if @free_start(@requests[at]) is some(free) {
       @requests[at].start = free
@@ -196,8 +229,9 @@ fn Model.made_in(self, institution: Size, candidates: [Size]) -> List<Size> {
   candidates.filter(at => @institution_of[@requests[at].team] == institution)
 }
 
-// Books waiting requests until none has room.
+// Ends the make-ups that are no longer owed, and then books waiting requests until none has room.
 pub fn Model.settle(edit self) {
+  @end_make_ups()
   loop {
     var ready = List<Size>()
     for at, request in @requests {

@@ -52,7 +52,7 @@ fn ReasonView.sentence(self) -> Text {
     + " {@needed_percent}% of the other's use."
 }
 
-type Kind = bumped | booked | outage | canceled | moved
+type Kind = bumped | booked | outage | canceled | moved | make_up_ended
 
 data NoticeView is Json {
   number: Int,
@@ -119,6 +119,14 @@ fn view(number: Int, notice: Notice, accounts: Members) -> NoticeView {
       slot: span_view(slot),
       message: "Moved out of an outage, to free time in its window. This isn't a bump.",
       from: span_view(from),
+    }
+    :make_up_ended(slot) => NoticeView {
+      number,
+      at,
+      session,
+      kind: :make_up_ended,
+      slot: slot.map(span => span_view(span)),
+      message: "Its minutes are no longer owed, so it's now an ordinary request.",
     }
   }
 }

@@ -119,6 +119,7 @@ pub fn cancel(edit state: State, id: Str, by: Str, now: Int) {
   freed = state.session(id).slot()
   set_status(edit state, id, :canceled)
   notify(edit state, id, :canceled(by, freed), now)
+  end_unowed_make_ups(edit state, id, now)
   if freed is some(slot) { offer(edit state, [slot], now) }
 }
 
@@ -196,11 +197,27 @@ fn recount_lost(edit state: State, range: Span, now: Int) {
       is_unmoved(old state, state, id) and slot_of(state, id) == slot_of(old state, id)
     }
 
-    Booking { id, slot, session } = booking
-    lost_minutes = minutes_lost(state, slot)
-    if lost_minutes == state.session(id).lost_minutes { continue }
+    // The booking's own copy of its session is out of date, if it's a make-up that has just ended.
+    Booking { id, slot, .. } = booking
+    (session, lost_minutes) = (state.session(id), minutes_lost(state, slot))
+    if lost_minutes == session.lost_minutes { continue }
     save_session(edit state, id, Session { ..session, lost_minutes })
     notify(edit state, id, :outage(slot, lost_minutes), now)
+    end_unowed_make_ups(edit state, id, now)
+  }
+}
+
+// Turns a session's live make-ups into ordinary requests, newest first, until the rest fit in the
+// minutes that it has lost. Call this wherever those may have fallen.
+fn end_unowed_make_ups(edit state: State, id: Str, now: Int) {
+  lost_minutes = state.session(id).lost_minutes
+  var live = state.live_make_ups(id, now), claimed = live.sum(make_up => make_up.minutes)
+  while claimed > lost_minutes {
+    newest = live.pop() else panic("some make-up claims those minutes")
+    claimed -= newest.minutes
+    session = state.session(newest.id)
+    save_session(edit state, newest.id, Session { ..session, makes_up: none })
+    notify(edit state, newest.id, :make_up_ended(session.slot()), now)
   }
 }
 

@@ -80,9 +80,9 @@ fn Both.draw_start(self, edit rng: random.Rng, earliest: Int, length: Int) -> In
   max(earliest, edges[rng.below(edges.size)] - length * rng.below(2) + rng.below(3) - 1)
 }
 
-fn Both.ask(edit self, team: Size, length: Int, from: Int, to: Int) {
+fn Both.ask(edit self, team: Size, length: Int, from: Int, to: Int, makes_up: Size? = none) {
   at = @model.requests.size
-  @model.requests.push(Request { team, length, from, to })
+  @model.requests.push(Request { team, length, from, to, makes_up })
   @model.place(at)
   session = Session {
     team: @team_id(team),
@@ -90,6 +90,7 @@ fn Both.ask(edit self, team: Size, length: Int, from: Int, to: Int) {
     requested_at: Moment.epoch(),
     minutes: length * @scale.block_minutes,
     window: @blocks(from, to),
+    makes_up: makes_up.map(lost => session_id(lost)),
   }
 
   add(edit @state, session_id(at), session, @now())
@@ -101,6 +102,21 @@ fn Both.ask_anywhere(edit self, edit rng: random.Rng) {
   (team, length) = (@draw_team(edit rng), @scale.lengths[rng.below(8)])
   from = @draw_start(edit rng, @model.next, length)
   @ask(team, length, from, from + length + @scale.slacks[rng.below(6)])
+}
+
+// Claims back some or all of what a session is owed, if one is owed enough.
+fn Both.make_up(edit self, edit rng: random.Rng) {
+  (shortest, block_minutes) = (@scale.lengths[0], @scale.block_minutes)
+  owed =
+    List.filled_by(@model.requests.size, at => (Size(at), @model.owed_minutes(at) / block_minutes))
+  (lost, most) = rng.choice(owed.filter(((_, blocks)) => blocks >= shortest)) else return
+  length = min(@scale.lengths[rng.below(8)], most)
+  from = @draw_start(edit rng, @model.next, length)
+  to = from + length + @scale.slacks[rng.below(4)]
+  slot = @state.session(session_id(lost)).slot() else panic("it's booked")
+  if to * block_minutes <= slot.end + 30 * 1_440 {
+    @ask(@model.requests[lost].team, length, from, to, makes_up: lost)
+  }
 }
 
 // Waits until the nearest booking is the last that's protected or the first that isn't, and then
@@ -220,7 +236,7 @@ fn Both.wait(edit self, edit rng: random.Rng) {
 }
 
 fn Both.take_step(edit self, edit rng: random.Rng) {
-  match rng.below(38) {
+  match rng.below(44) {
     0..=10 => @ask_anywhere(edit rng)
     11..=14 => if @model.requests.size > 0 {
       @cancel_or_retry(rng.below(@model.requests.size), rng.chance(0.5))
@@ -234,6 +250,7 @@ fn Both.take_step(edit self, edit rng: random.Rng) {
     28 | 29 => @ask_for_booked_time(edit rng)
     30..=32 => @ask_with_room(edit rng)
     33..=35 => @hit_booking(edit rng)
+    36..=41 => @make_up(edit rng)
     else => @wait(edit rng)
   }
 
@@ -258,6 +275,8 @@ fn Both.compare(self) {
     expect session.bumps == request.bumps and session.internal_bumps == request.sibling_bumps
     expect @last_reason(session_id(at)) == request.last_reason
     expect @state.notices.count_by(it => it.moved_session, session_id(at)) == request.moves
+    expect session.makes_up == request.makes_up.map(lost => session_id(lost))
+    expect @state.owed_minutes(session_id(at), @now()) == @model.owed_minutes(at)
     expect session.counted_minutes() == @model.working_minutes(request)
   }
 
@@ -280,6 +299,7 @@ data Tally {
   offers_at_edge: Int = 0,
   offers_on_shorter_warning: Int = 0,
   moves: Int = 0,
+  make_ups_ended: Int = 0,
 }
 
 fn Tally.add_step(edit self, before: Both, after: Both) {
@@ -291,6 +311,7 @@ fn Tally.add_step(edit self, before: Both, after: Both) {
       if after.first_warned() < before.first_warned() { @offers_on_shorter_warning += 1 }
     }
 
+    if after.model.requests[at].makes_up != was.makes_up { @make_ups_ended += 1 }
     @moves += after.model.requests[at].moves - was.moves
     if after.model.requests[at].bumps == was.bumps { continue }
     @bumps += 1
@@ -300,7 +321,7 @@ fn Tally.add_step(edit self, before: Both, after: Both) {
 
 fn run_history(scale: Scale, seed: Int, edit tally: Tally) {
   var rng = random.new(seed), both = Both(scale)
-  for _ in 0..240 {
+  for _ in 0..275 {
     before = copy both
     both.take_step(edit rng)
     both.compare()
@@ -334,7 +355,7 @@ test "those histories have plenty of bumps, splits and near misses" {
   scale = each(Scale.all)
   tally = tally_of(scale, [1, 2, 3, 4, 5])
   expect tally.bumps >= 25 and tally.bumps_at_edge >= 5 and tally.splits >= 5
-  expect tally.moves >= 5
+  expect tally.moves >= 5 and tally.make_ups_ended >= 5
   expect scale is :hours or tally.single_minutes_lost >= 5
   expect scale is :hours or (tally.offers_at_edge >= 3 and tally.offers_on_shorter_warning >= 3)
 }

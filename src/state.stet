@@ -169,16 +169,22 @@ pub type Event =
   | outage(slot: Span, lost_minutes: Size)
   | canceled(by: Text, slot: Span?)
   | moved(from: Span, slot: Span)
+  | make_up_ended(slot: Span?)
 
 // Tells a team what happened to one of its sessions, and in which minute.
 pub data Notice { session: Text, at: Int, event: Event }
 
-pub data NoticeIndexes { bumped_session: store.Index<Text>, moved_session: store.Index<Text> }
+pub data NoticeIndexes {
+  bumped_session: store.Index<Text>,
+  moved_session: store.Index<Text>,
+  ended_make_up: store.Index<Text>,
+}
 
 pub NoticeIndexes is store.Indexes<(TeamId, Int), Notice> {
   fn add_keys(edit self, _key: (TeamId, Int), notice: Notice) {
     if notice.event is :bumped(_) { @bumped_session.add(notice.session) }
     if notice.event is :moved(_, _) { @moved_session.add(notice.session) }
+    if notice.event is :make_up_ended(_) { @ended_make_up.add(notice.session) }
   }
 }
 

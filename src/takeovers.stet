@@ -163,4 +163,5 @@ fn displace(edit state: State, booking: Booking, by: TeamId, reason: Reason, now
   })
 
   notify(edit state, id, :bumped(Displacement { from: slot, by, reason }), now)
+  end_unowed_make_ups(edit state, id, now)
 }
