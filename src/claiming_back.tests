@@ -198,3 +198,36 @@ test "a make-up that races a withdrawal is refused, or else becomes ordinary" wi
     expect (replies[0].status(), optics.institution_minutes()) is (201, 180) | (409, 120)
   })
 }
+
+test "a booked make-up can't be displaced, until it becomes ordinary" with scenarios {
+  with_server(() => {
+    olga = operator()
+    Loss { optics, lost, outage } = lose_time(olga, "11:00")
+    ions = add_strong_rival(olga)
+    (first, second) = (optics.make_up_hour(lost, 21, 12), optics.make_up_hour(lost, 21, 13))
+    expect second.text_at("status") == "booked" and second.json_at("is_protected") == "false"
+    wanted = ions.ask_for_hours(21, 13, 14)
+    expect wanted.text_at("status") == "waiting"
+
+    correct_outage(olga, outage, 21, "09:00", "10:30")
+    expect optics.start_of(second) == march(21, "13:00")
+    expect optics.latest(second).json_at("makes_up") == "null" and optics.owed(lost) == 30
+    expect optics.notices().text_at("items.0.kind") == "make_up_ended"
+
+    expect ions.retry(wanted).text_at("status") == "booked"
+    expect optics.latest(second).text_at("status") == "waiting"
+    expect ions.ask_for_hours(21, 12, 13).text_at("status") == "waiting"
+    expect optics.start_of(first) == march(21, "12:00")
+  })
+}
+
+test "a make-up needs the usual margin to displace anyone" with scenarios {
+  (hours, status) = each((2, "waiting"), (3, "booked"))
+  with_server(() => {
+    olga = operator()
+    Loss { optics, lost, .. } = lose_time(olga, "10:00")
+    ions = add_partner(olga, "south", "ions")
+    for hour in 0..hours { _ = ions.ask_for_hours(22, hour, hour + 1) }
+    expect optics.make_up_hour(lost, 22, 0).text_at("status") == status
+  })
+}

@@ -56,6 +56,7 @@ pub data Held {
   bumps: Size,
   internal_bumps: Size,
   contest: Size,
+  is_make_up: Bool,
 }
 
 // `held` is in order of time.
@@ -279,9 +280,8 @@ fn Challenge.reason_to_bump(self, held: Held, also_lost: Size, displaced: Size) 
   claim (result is not none) == @gives_way(held, also_lost, displaced)
 
   var sides = @contests[held.contest]
-  if not has_bump_left(@policy, held, sides.is_internal) or is_protected(@policy, held.slot, @now) {
-    return none
-  }
+  if held.is_make_up or is_protected(@policy, held.slot, @now) { return none }
+  if not has_bump_left(@policy, held, sides.is_internal) { return none }
 
   sides.challenger.use += max(@minutes, displaced) * full_weight
   sides.holder.use -= also_lost * full_weight

@@ -7,7 +7,7 @@ expect needed_advantage(Policy {}, 366 * day) == 111
 
 fn hour_at(start: Int, bumps: Size = 0, internal_bumps: Size = 0) -> Held {
   slot = Span { start, end: start + hour }
-  Held { slot, counted_minutes: hour, bumps, internal_bumps, contest: 0 }
+  Held { slot, counted_minutes: hour, bumps, internal_bumps, contest: 0, is_make_up: false }
 }
 
 // A team with no use asks for an hour that these bookings cover. Their holder has as many shares.
@@ -32,6 +32,13 @@ test "the advantage that's needed grows as the date nears" {
 test "no advantage displaces a booking in the protected period" {
   expect wins(against(1_000_000, [hour_at(2 * day + 1)]))
   expect not wins(against(1_000_000, [hour_at(each(-30, 1, 2 * day))]))
+}
+
+test "no advantage displaces a make-up, so a booking beside it gives way" {
+  make_up = Held { ..hour_at(300 * day), is_make_up: true }
+  expect not wins(against(1_000_000, [make_up]))
+  expect against(1_000_000, [make_up, hour_at(300 * day + hour)]).best_plan()?.slot.start
+    == 300 * day + hour
 }
 
 test "a booking is bumped twice at most by other institutions, and once by its own" {

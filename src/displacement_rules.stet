@@ -1,13 +1,14 @@
 // README.md's rules on displacement, in the terms that the claims use. None of this runs.
 part of displacement
 
-// What has to be true of any booking that's displaced. It's outside the protected period, it has a
-// bump left, and its holder has had more for each share than the challenger will have with the
-// slot.
+// What has to be true of any booking that's displaced. It's outside the protected period, it isn't
+// a make-up, it has a bump left, and its holder has had more for each share than the challenger
+// will have with the slot.
 spec fn is_fair(challenge: Challenge, bump: Bump) -> Bool {
   held = challenge.held.get(bump.booking) else return false
   sides = challenge.contests.get(held.contest) else return false
   held.slot.start > challenge.now + challenge.policy.protected_hours * 60
+    and not held.is_make_up
     and held.bumps + 1 <= challenge.policy.max_bumps
     and (sides.challenger.use + challenge.minutes * full_weight) * sides.holder.shares
       < sides.holder.use * sides.challenger.shares
@@ -63,6 +64,7 @@ pub spec fn Challenge.gives_way(self, held: Held, also_lost: Int, displaced: Int
   sides = @contests.get(held.contest) else return false
   lead = held.slot.start - @now
   lead > @policy.protected_hours * 60
+    and not held.is_make_up
     and bumps_left(@policy, held.bumps, held.internal_bumps, sides.is_internal) > 0
     and (sides.holder.use - also_lost * full_weight) * sides.challenger.shares * 100
       >= (sides.challenger.use + max(@minutes, displaced) * full_weight) * sides.holder.shares

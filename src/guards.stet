@@ -129,6 +129,12 @@ pub fn spares_protected(before: State, after: State, now: Moment) -> Bool {
   })
 }
 
+pub fn spares_make_ups(before: State, after: State) -> Bool {
+  after.sessions.all_changes(before.sessions, (_, was, is_now) => {
+    was?.makes_up is none or bumped_from(was, is_now) is none
+  })
+}
+
 // Otherwise a team could erase its use, by canceling a session that it has had.
 pub fn keeps_begun(before: State, after: State, now: Moment) -> Bool {
   after.sessions.all_changes(before.sessions, (_, was, is_now) => {

@@ -262,6 +262,13 @@ test "a session inside the protected period isn't displaced, though its team may
   expect broken_rule("ann", state => cancel(edit state, "near")) == ""
 }
 
+test "a booked make-up is never displaced, even by a change that ends it" {
+  var before = example_state()
+  save_session(edit before, "far", Session { ..before.session("far"), makes_up: "near" })
+  expect broken_rule_from(before, "bo", state => bump(edit state, "far"))
+    .contains("never displaced")
+}
+
 test "every bump is counted and explained, and none is over the limit" {
   expect broken_rule("olga", state => move(edit state, "far", bumps: 0)).contains("counted")
   expect broken_rule("olga", state => bump(edit state, "worn")).contains("over the limit")

@@ -75,6 +75,11 @@ fn set_up_with_rivals(name: Str) -> Customer {
   expect manager.put(rival.path, shares_body(50)).status() == 200
   expect rival.client.post("/sessions/{wanted.text_at("id")}/retry", "").text_at("status")
     == "booked"
+
+  // This one is left waiting for free time that's too near for the warning, so a retry books it.
+  hour = date - 1
+  asked = [0, 1].map(_ => rival.ask_for_hours(1, hour, hour + 1))
+  expect rival.cancel(asked[0]).status() == 200
   customer.people.push(rival.client)
   customer
 }

@@ -126,6 +126,7 @@ fn Model.why_bump(self, request: Request, victim: Size, victims: [Size]) -> Why?
   held = @requests[victim]
   (lead, protected) = (@lead(held.start else panic("it's booked")), @policy.protected_hours * 60)
   if lead <= protected or not @has_bump_for(held, request) { return none }
+  if held.makes_up is not none { return none }
 
   var without = copy self
   for other in victims {

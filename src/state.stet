@@ -373,6 +373,8 @@ pub State is saved_state.Stored {
       "a session inside the protected period isn't displaced or moved",
       spares_protected,
     )
+    spares_make_ups = guards.spares_make_ups(before, after)
+    tx.guard_rule("a booked make-up is never displaced", spares_make_ups)
     keeps_begun = guards.keeps_begun(before, after, tx.now)
     tx.guard_rule("a session that has begun stays booked", keeps_begun)
     counts_bumps = guards.counts_bumps(before, after)
@@ -392,6 +394,7 @@ pub State is saved_state.Stored {
     if not tx.skips_proof {
       proved require if is_valid(before) { is_valid(after) }
       proved require if is_valid(before) { spares_protected and keeps_begun }
+      proved require if is_valid(before) { spares_make_ups }
       proved require if is_valid(before) { counts_bumps and divides_bumps }
       proved require if is_valid(before) { gives_warning }
       proved require if is_valid(before) { keeps_teams }

@@ -79,6 +79,7 @@ fn challenge_by(
       and held.counted_minutes == bookings[at].session.counted_minutes()
       and held.bumps == bookings[at].session.bumps
       and held.internal_bumps == bookings[at].session.internal_bumps
+      and held.is_make_up == (bookings[at].session.makes_up is not none)
   }
 
   claim every at, held in result.held {
@@ -123,6 +124,7 @@ fn challenge_by(
       bumps: booking.session.bumps,
       internal_bumps: booking.session.internal_bumps,
       contest: positions[rival],
+      is_make_up: booking.session.makes_up is not none,
     })
   }
 

@@ -52,6 +52,7 @@ spec fn may_be_bumped(state: State, session: Session, by: TeamId, now: Int) -> B
   is_internal = by.institution == session.team.institution
   session.status is :booked(slot)
     and slot.start > now + state.policy.protected_hours * 60
+    and session.makes_up is none
     and bumps_left(state.policy, session.bumps, session.internal_bumps, is_internal) > 0
 }
 
