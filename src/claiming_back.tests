@@ -231,3 +231,76 @@ test "a make-up needs the usual margin to displace anyone" with scenarios {
     expect optics.make_up_hour(lost, 22, 0).text_at("status") == status
   })
 }
+
+// Ions waits for an hour that traps holds, and then optics does too, for a make-up.
+data Queued { loss: Loss, made: Reply, traps: Lab, held: Reply, ions: Lab, wanted: Reply }
+
+fn wait_for_held_hour(olga: TestClient) -> Queued {
+  loss = lose_time(olga, "10:00")
+  (ions, traps) = (add_strong_rival(olga), add_partner(olga, "west", "traps"))
+  (held, wanted) = (traps.ask_for_hours(2, 12, 13), ions.ask_for_hours(2, 12, 13))
+  made = loss.optics.make_up_hour(loss.lost, 2, 12)
+  expect made.status() == 201 and made.text_at("status") == "waiting"
+  Queued { loss, made, traps, held, ions, wanted }
+}
+
+test "a make-up goes first on the waiting list, unless it has ended" with scenarios {
+  is_withdrawn = each(false, true)
+  with_server(() => {
+    olga = operator()
+    Queued { loss, made, traps, held, ions, wanted } = wait_for_held_hour(olga)
+    if is_withdrawn { withdraw_outage(olga, loss.outage) }
+    _ = traps.cancel(held)
+    expect [loss.optics.latest(made), ions.latest(wanted)].map(each => each.text_at("status"))
+      == if is_withdrawn { ["waiting", "booked"] } else { ["booked", "waiting"] }
+  })
+}
+
+test "a make-up that expires leaves its minutes owed again" with scenarios {
+  with_server(() => {
+    olga = operator()
+    Queued { loss, made, .. } = wait_for_held_hour(olga)
+    Loss { optics, lost, outage } = loss
+    move_clock(27h - 1m)
+    expect optics.owed(lost) == 0
+    move_clock(1m)
+    expect optics.latest(made).text_at("status") == "expired" and optics.owed(lost) == 60
+
+    withdraw_outage(olga, outage)
+    expect optics.latest(made).text_at("makes_up") == lost.text_at("id")
+  })
+}
+
+test "a make-up ends before the time that its outage gives back is handed out" with scenarios {
+  with_server(() => {
+    olga = operator()
+    Loss { optics, lost, outage } = lose_time(olga, "11:00")
+    ions = add_strong_rival(olga)
+    correct_outage(olga, outage, 21, "09:00", "12:00")
+    (wanted, made) = (ions.ask_for_hours(21, 11, 12), optics.make_up_hour(lost, 21, 11))
+    withdraw_outage(olga, outage)
+    expect ions.latest(wanted).text_at("status") == "booked"
+    expect optics.latest(made).text_at("status") == "waiting"
+  })
+}
+
+test "make-ups take turns in the usual order, and what they get counts against the rest"
+    with scenarios {
+  with_server(() => {
+    olga = operator()
+    (optics, ions) = (add_partner(olga, "north", "optics"), add_partner(olga, "south", "ions"))
+    (north_lost, south_lost) = (optics.ask_for_hours(21, 9, 11), ions.ask_for_hours(21, 11, 13))
+    _ = record_outage(olga, 21, "09:30", "13:00")
+    outage = record_outage(olga, 22, "09:00", "13:00")
+
+    // North has had 30 minutes and south none, until south makes up two hours and north one.
+    (from, to) = (march(22, "09:00"), march(22, "13:00"))
+    for lab in [ions, optics] { _ = lab.ask(60, from, to) }
+    _ = [optics.make_up(north_lost, 60, from, to), ions.make_up(south_lost, 120, from, to)]
+    withdraw_outage(olga, outage)
+    calendar = olga.get("/calendar?from={from}")
+    for at, name in ["south", "north", "north"] {
+      expect calendar.text_at("items.{at}.institution") == name
+    }
+  })
+}

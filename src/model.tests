@@ -241,6 +241,9 @@ pub fn Model.settle(edit self) {
       }
     }
 
+    make_ups = ready.filter(at => @requests[at].makes_up is not none)
+    if not make_ups.is_empty() { ready = make_ups }
+
     // An institution's oldest request decides its turn, and then its teams' ranks decide its
     // choice.
     oldest = [0, 1, 2].filter_map(institution => @made_in(institution, ready).min())

@@ -5,6 +5,12 @@ part of schedule
 // `bumped` search their whole windows. None of the others had room before, so any slot that one of
 // them gets overlaps some of `freed`, and they only search the time near that.
 fn offer(edit state: State, freed: [Span], now: Int, bumped: [Text] = []) {
+  // Free time only shrinks, so no make-up fits again once the others start taking turns.
+  offer_to(edit state, :make_ups, freed, now, bumped)
+  offer_to(edit state, :ordinary, freed, now, bumped)
+}
+
+fn offer_to(edit state: State, queue: Queue, freed: [Span], now: Int, bumped: [Text]) {
   claim only_saves_sessions(old state, state)
   claim if has_no_overlap(old state) { has_no_overlap(state) }
   claim every id: Text { is_kept_or_booked(old state, state, id) }
@@ -19,7 +25,7 @@ fn offer(edit state: State, freed: [Span], now: Int, bumped: [Text] = []) {
     }
   }
 
-  offers = find_offers(state, freed, now, bumped)
+  offers = find_offers(state, queue, freed, now, bumped)
   for at, (id, slot) in offers {
     invariant every other: Text { is_kept_or_booked(old state, state, other) }
     invariant every other: Text {
@@ -37,7 +43,13 @@ fn offer(edit state: State, freed: [Span], now: Int, bumped: [Text] = []) {
 // The first minute at which the service may book a request by itself.
 fn earliest_offer(policy: Policy, now: Int) -> Int { now + max(policy.warning_hours * hour, 1) }
 
-fn find_offers(state: State, freed: [Span], now: Int, bumped: [Text]) -> List<(Text, Span)> {
+fn find_offers(
+  state: State,
+  queue: Queue,
+  freed: [Span],
+  now: Int,
+  bumped: [Text],
+) -> List<(Text, Span)> {
   claim every (id, slot) in result {
     state.sessions.row(id)?.status == :waiting and is_unbooked(state, slot) and is_up(state, slot)
   }
@@ -54,12 +66,18 @@ fn find_offers(state: State, freed: [Span], now: Int, bumped: [Text]) -> List<(T
   searched = spans.hull(near, bumped_windows)
   start = max(searched.start, earliest_offer(state.policy, now))
   range = spans.between(start, searched.end) else return []
+  waiting = state.sessions
+    .all_by(it => it.last_start)
+    .from((Int(queue), range.start))
+    .through((Int(queue), Int.max_value()))
+  if waiting.count() == 0 { return [] }
+
   var free = free_time(state, range)
   free.keep_around(freed + bumped_windows)
   bumped_ids = Set.of(bumped)
 
   var candidates = List<Candidate>()
-  for row in state.sessions.all_by(it => it.last_start).from(range.start) {
+  for row in waiting {
     invariant every candidate in candidates { state.sessions.row(candidate.id)?.status == :waiting }
 
     Session { team, window: wanted, minutes, .. } = row.value()

@@ -11,7 +11,7 @@ import ./displacement { Challenge, Contender, Contest, Held, Reason, bumps_left,
 import ./policy { Policy }
 import ./spans { FreeTime, Span, hour }
 import ./state {
-  Booking, Displacement, Event, Length, Notice, Outage, Session, State, Status, TeamId,
+  Booking, Displacement, Event, Length, Notice, Outage, Queue, Session, State, Status, TeamId,
   are_in_order, longest_session,
 }
 import ./usage { institution_standing, save_session, standing_against, team_standing }

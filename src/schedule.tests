@@ -300,6 +300,7 @@ data Tally {
   offers_on_shorter_warning: Int = 0,
   moves: Int = 0,
   make_ups_ended: Int = 0,
+  make_ups_served: Int = 0,
 }
 
 fn Tally.add_step(edit self, before: Both, after: Both) {
@@ -312,6 +313,11 @@ fn Tally.add_step(edit self, before: Both, after: Both) {
     }
 
     if after.model.requests[at].makes_up != was.makes_up { @make_ups_ended += 1 }
+    if was.start is none
+        and after.model.requests[at] is Request { start: some(_), makes_up: some(_), .. } {
+      @make_ups_served += 1
+    }
+
     @moves += after.model.requests[at].moves - was.moves
     if after.model.requests[at].bumps == was.bumps { continue }
     @bumps += 1
@@ -355,7 +361,7 @@ test "those histories have plenty of bumps, splits and near misses" {
   scale = each(Scale.all)
   tally = tally_of(scale, [1, 2, 3, 4, 5])
   expect tally.bumps >= 25 and tally.bumps_at_edge >= 5 and tally.splits >= 5
-  expect tally.moves >= 5 and tally.make_ups_ended >= 5
+  expect tally.moves >= 5 and tally.make_ups_ended >= 5 and tally.make_ups_served >= 2
   expect scale is :hours or tally.single_minutes_lost >= 5
   expect scale is :hours or (tally.offers_at_edge >= 3 and tally.offers_on_shorter_warning >= 3)
 }

@@ -110,10 +110,17 @@ pub fn Session.counted_day(self) -> Int {
   (@slot() else @window).first_day()
 }
 
+// The waiting list has two queues, and make-ups go first.
+pub type Queue = make_ups | ordinary
+
+fn Session.queue(self) -> Queue {
+  if @makes_up is none { :ordinary } else { :make_ups }
+}
+
 pub data SessionIndexes {
   team: store.Index<TeamId>,
   start: store.Index<Int>,                  // only those that are booked
-  last_start: store.Index<Int>,             // only those that are waiting
+  last_start: store.Index<(Int, Int)>,      // only those that are waiting, by queue
   open_until: store.Index<(Text, Int)>,     // by institution
   day_requested: store.Index<(Text, Int)>,  // by institution
   live_until: store.Index<(Text, Int)>,     // only make-ups, by the session that they make up
@@ -131,7 +138,7 @@ pub SessionIndexes is store.Indexes<Text, Session> {
         if session.makes_up is some(lost) { @live_until.add((lost, Int.max_value())) }
       }
       :waiting => {
-        @last_start.add(session.last_start())
+        @last_start.add((Int(session.queue()), session.last_start()))
         @open_until.add((institution, session.last_start()))
         if session.makes_up is some(lost) { @live_until.add((lost, session.last_start())) }
       }
