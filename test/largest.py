@@ -10,6 +10,7 @@ from datetime import datetime, timedelta, timezone
 INSTITUTIONS = int(os.environ.get("INSTITUTIONS", "20"))
 QUOTA, MOST_TEAMS, DAY = 1000, 200, 1440
 LONGEST_OUTAGE = 31 * DAY
+MOST_HIT = LONGEST_OUTAGE // 5
 OPERATOR = {"name": "olga", "password": "a long password"}
 FIRST_MINUTE = datetime.now(timezone.utc).replace(second=0, microsecond=0) + timedelta(days=3)
 
@@ -47,16 +48,16 @@ class Client:
         body = {"minutes": minutes, "not_before": at(start), "finish_by": at(end)}
         return self.call("POST", f"{team}/sessions", body, status)
 
-    def fill(self, window_of):
-        """Has all but one of the institutions make all the requests that they may."""
+    def fill(self, window_of, numbers=range(INSTITUTIONS - 1)):
+        """Has those institutions, or else all but one, make all the requests that they may."""
         def fill_one(number):
             teams = self.add_institution(f"partner-{number}", 3, MOST_TEAMS)
             for count in range(QUOTA):
                 self.ask(teams[count % MOST_TEAMS], 5, *window_of(number * QUOTA + count))
-            self.ask(teams[0], 5, *window_of(0), status=409)
+            self.ask(teams[0], 5, *window_of(number * QUOTA), status=409)
 
         with timed("filling"), ThreadPoolExecutor(8) as pool:
-            list(pool.map(fill_one, range(INSTITUTIONS - 1)))
+            list(pool.map(fill_one, numbers))
 
 
 @contextlib.contextmanager
@@ -138,6 +139,58 @@ def full_waiting_list(client):
     assert booked_minutes(client) == LONGEST_OUTAGE
 
 
-for scene in (full_calendar, full_waiting_list):
+def most_moves(client):
+    """Each booking in the longest outage has to search a year of gaps that are too short for it."""
+    year = range(0, 11 * LONGEST_OUTAGE, LONGEST_OUTAGE)
+    last_month, end = year[-1], year[-1] + LONGEST_OUTAGE
+    outages = [client.call("POST", "/outages", outage_from(start)) for start in year]
+    client.call("POST", "/outages", outage_from(end) | {"end": at(end + 5)})
+
+    # Any request that isn't needed waits for time that's never free.
+    client.fill(lambda number: (0, end) if number < MOST_HIT else (end, end + 5), range(9))
+    for outage in outages:
+        client.call("DELETE", f"/outages/{outage['id']}")
+
+    def window_of(number):
+        start = LONGEST_OUTAGE + 6 * (number - 9 * QUOTA)
+        return (start, start + 5) if start + 5 <= last_month else (end, end + 5)
+
+    client.fill(window_of, range(9, INSTITUTIONS - 1))
+    booked = booked_minutes(client)
+    with timed("moving a month's bookings"):
+        outage = client.call("POST", "/outages", outage_from(2))
+    assert booked_minutes(client) == booked - 2  # It also takes two minutes of one that can't move.
+
+    moved_to = min(LONGEST_OUTAGE + 6 * (INSTITUTIONS - 10) * QUOTA, last_month)
+    with timed("moving them back, by a correction"):
+        client.call("PUT", f"/outages/{outage['id']}", outage_from(moved_to))
+    assert booked_minutes(client) == booked
+    notices = client.call("GET", "/institutions/partner-0/teams/team-0/notices")["items"]
+    assert [each["kind"] for each in notices] == ["moved"] * 10 + ["booked"] * 5
+
+
+def most_make_ups(client):
+    """A month of whole days is lost, and each is made up five minutes at a time."""
+    days = range(0, LONGEST_OUTAGE, DAY)
+    teams = [client.add_institution(f"partner-{start}", 1, 1)[0] for start in days]
+    lost = [client.ask(team, DAY, start, start + DAY) for team, start in zip(teams, days)]
+    outage = client.call("POST", "/outages", outage_from(0))
+
+    def make_up(start, session):
+        # Thirty days after the first is still in the outage, so that one takes the day before.
+        first = start + 30 * DAY if start else -DAY
+        for minute in range(first, first + DAY, 5):
+            body = {"minutes": 5, "not_before": at(minute), "finish_by": at(minute + 5)}
+            assert client.call("POST", f"/sessions/{session['id']}/make-up", body)["status"] == "booked"
+
+    with timed("making up a month"), ThreadPoolExecutor(8) as pool:
+        list(pool.map(make_up, days, lost))
+    with timed("ending a month's make-ups"):
+        client.call("DELETE", f"/outages/{outage['id']}")
+    assert booked_minutes(client) == 2 * LONGEST_OUTAGE
+    assert all(each["makes_up"] is None for each in client.call("GET", f"{teams[0]}/sessions")["items"])
+
+
+for scene in (full_calendar, full_waiting_list, most_moves, most_make_ups):
     with server() as client:
         scene(client)
