@@ -4,11 +4,10 @@ part of schedule
 // Moves each booking that the outage overlaps, if it may move and its window has room. Returns the
 // old slots that reach outside the outage, since those have left some time free.
 fn move_out(edit state: State, outage: Span, now: Int) -> List<Span> {
+  proved require is_recorded(state, outage)
   claim only_saves_sessions(old state, state)
   claim if has_no_overlap(old state) { has_no_overlap(state) }
-  claim every id: Text {
-    state.sessions.row(id) == (old state).sessions.row(id) or is_moved(old state, state, id, now)
-  }
+  claim every id: Text { is_left_or_moved(old state, state, id, now) }
 
   bookings = state.bookings_in(outage).filter(booking => may_move(state, booking, now))
   windows = spans.hull(outage, bookings.map(booking => booking.session.window))
@@ -16,7 +15,34 @@ fn move_out(edit state: State, outage: Span, now: Int) -> List<Span> {
     spans.between(max(windows.start, earliest_offer(state.policy, now)), windows.end) else return []
 
   var left = List<Span>(), free = FreeTime(range, [range]), was_inside = false
-  for Booking { id, slot: from, session } in bookings {
+  prove if has_no_overlap(state) { are_in_order(bookings) }
+  prove every booking in bookings {
+    state.sessions.row(booking.id) == booking.session
+      and booking.session.status == :booked(booking.slot)
+      and booking.slot.start > now + state.policy.protected_hours * 60
+      and not is_up(state, booking.slot)
+  }
+
+  for at, booking in bookings {
+    invariant only_saves_sessions(old state, state)
+    invariant every id: Text { is_left_or_moved(old state, state, id, now) }
+    invariant every slot: Span {
+      if free.is_free(slot) { range.contains(slot) and is_up(old state, slot) }
+    }
+
+    invariant if has_no_overlap(old state) {
+      has_no_overlap(state)
+        and every i in at..bookings.size { slot_of(state, bookings[i].id) == bookings[i].slot }
+    }
+
+    invariant every slot: Span {
+      if has_no_overlap(old state) and was_inside and free.is_free(slot) {
+        is_unbooked(state, slot)
+      }
+    }
+
+    Booking { id, slot: from, session } = booking
+
     // A booking that's all inside the outage holds no usable time, and leaves none. So a run of
     // them shares one look at the calendar, and only the first and the last can need their own.
     is_inside = outage.contains(from)
@@ -24,7 +50,9 @@ fn move_out(edit state: State, outage: Span, now: Int) -> List<Span> {
     was_inside = is_inside
 
     slot = free.take_slot(session.window, session.minutes) else continue
+    prove if has_no_overlap(old state) { is_unbooked_except(state, slot, id) }
     set_status(edit state, id, :booked(slot))
+    prove is_moved(old state, state, id, now)
     notify(edit state, id, :moved(from, slot), now)
     if not is_inside { left.push(from) }
   }
@@ -34,6 +62,8 @@ fn move_out(edit state: State, outage: Span, now: Int) -> List<Span> {
 
 // One that has begun is protected too.
 fn may_move(state: State, booking: Booking, now: Int) -> Bool {
+  claim if result { booking.slot.start > now + state.policy.protected_hours * 60 }
+
   not is_protected(state.policy, booking.slot, now)
     and state.live_make_ups(booking.id, now).is_empty()
 }

@@ -164,7 +164,14 @@ pub fn set_outage(edit state: State, id: Str, outage: Outage?, now: Int) {
 
   var freed = List<Span>()
   if outage is some(row) {
+    spec unmoved = state
     freed = move_out(edit state, row.span, now)
+    prove every other: Text {
+      if is_counted(unmoved, other) or slot_of(state, other) != slot_of(unmoved, other) {
+        is_counted(state, other)
+      }
+    }
+
     recount_lost(edit state, row.span, now)
   }
 
@@ -173,6 +180,7 @@ pub fn set_outage(edit state: State, id: Str, outage: Outage?, now: Int) {
     freed.push(row.span)
   }
 
+  prove if counts_outages(old state) { counts_outages(state) }
   offer(edit state, freed, now)
 }
 
@@ -210,9 +218,20 @@ fn recount_lost(edit state: State, range: Span, now: Int) {
 // Turns a session's live make-ups into ordinary requests, newest first, until the rest fit in the
 // minutes that it has lost. Call this wherever those may have fallen.
 fn end_unowed_make_ups(edit state: State, id: Str, now: Int) {
+  claim only_saves_sessions(old state, state)
+  claim every other: Text { is_kept(old state, state, other) }
+
   lost_minutes = state.session(id).lost_minutes
   var live = state.live_make_ups(id, now), claimed = live.sum(make_up => make_up.minutes)
   while claimed > lost_minutes {
+    invariant only_saves_sessions(old state, state)
+    invariant every other: Text { is_kept(old state, state, other) }
+    invariant every make_up in live {
+      (old state).sessions.row(make_up.id) is some(was)
+        and was.makes_up == id
+        and was.status is not :canceled
+    }
+
     newest = live.pop() else panic("some make-up claims those minutes")
     claimed -= newest.minutes
     session = state.session(newest.id)

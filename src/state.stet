@@ -223,8 +223,21 @@ pub data MakeUp { id: Text, minutes: Length }
 
 // A session's live make-ups, oldest first.
 pub fn State.live_make_ups(self, id: Str, now: Int) -> List<MakeUp> {
-  rows = @sessions.all_by(it => it.live_until).after((id, now)).through((id, Int.max_value()))
-  rows.keys().sorted().map(key => MakeUp { id: key, minutes: @session(key).minutes })
+  claim every make_up in result {
+    @sessions.row(make_up.id) is some(session)
+      and session.makes_up == id
+      and session.status is not :canceled
+  }
+
+  rows = @sessions.all_by(it => it.live_until).under(id).after((id, now))
+  keys = rows.keys()
+  prove every key in keys {
+    @sessions.row(key) is some(session)
+      and session.makes_up == id
+      and session.status is not :canceled
+  }
+
+  keys.sorted().map(key => MakeUp { id: key, minutes: @session(key).minutes })
 }
 
 pub fn State.owed_minutes(self, id: Str, now: Int) -> Int {

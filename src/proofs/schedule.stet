@@ -1,9 +1,23 @@
 // What each of the scheduler's steps may do to one session, for the claims that link them.
 part of schedule
 
-// Whether a session is as it was, or was waiting and is now booked clear of outages.
-spec fn is_kept_or_booked(before: State, after: State, id: Text) -> Bool {
+// Whether a session is as it was, except that a make-up may have become an ordinary request.
+spec fn is_kept(before: State, after: State, id: Text) -> Bool {
   if after.sessions.row(id) == before.sessions.row(id) { return true }
+  was = before.sessions.row(id) else return false
+  is_now = after.sessions.row(id) else return false
+  was.makes_up is not none
+    and is_now.makes_up is none
+    and was.status is not :canceled
+    and is_now.status == was.status
+    and is_now.lost_minutes == was.lost_minutes
+    and is_same_request(was, is_now)
+    and has_same_bumps(was, is_now)
+}
+
+// Whether a session is kept, or was waiting and is now booked clear of outages.
+spec fn is_kept_or_booked(before: State, after: State, id: Text) -> Bool {
+  if is_kept(before, after, id) { return true }
   was = before.sessions.row(id) else return false
   is_now = after.sessions.row(id) else return false
   was.status is :waiting
@@ -64,16 +78,20 @@ spec fn is_moved(before: State, after: State, id: Text, now: Int) -> Bool {
     and from.start > now + before.policy.protected_hours * 60
     and escapes_outage(before, after, id)
     and is_warned(before, after, id, now)
-    and is_now.lost_minutes == 0
     and is_same_request(was, is_now)
     and has_same_bumps(was, is_now)
+}
+
+spec fn is_left_or_moved(before: State, after: State, id: Text, now: Int) -> Bool {
+  after.sessions.row(id) == before.sessions.row(id)
+    or (is_moved(before, after, id, now) and after.sessions.row(id)?.lost_minutes == 0)
 }
 
 // A change that leaves the outages alone keeps the counts, if it books nothing in one.
 proof fn still_counted(before: State, after: State) {
   require identical(before.outages, after.outages)
   require every id: Text {
-    after.sessions.row(id) == before.sessions.row(id)
+    is_kept(before, after, id)
       or if slot_of(after, id) is some(slot) {
         is_up(before, slot) and after.sessions.row(id)?.lost_minutes == 0
       }
@@ -97,7 +115,7 @@ spec fn is_displaced_if_listed(
   by: TeamId,
   id: Text,
 ) -> Bool {
-  if not is_victim(victims, id) { return after.sessions.row(id) == before.sessions.row(id) }
+  if not is_victim(victims, id) { return is_kept(before, after, id) }
   is_now = after.sessions.row(id) else return false
   is_now.status is :waiting and any victim in victims {
     victim.booking.id == id
@@ -168,6 +186,10 @@ proof fn waiting_adds_nothing(
   if id != added {
     waiting_adds_nothing(before.without(id), after.without(id), added, span)
   }
+}
+
+spec fn is_recorded(state: State, outage: Span) -> Bool {
+  any id: Text { state.outages.row(id)?.span == outage }
 }
 
 spec fn is_hit(state: State, id: Text, outage: Outage?) -> Bool {
