@@ -1,15 +1,19 @@
 // What's true of every stored calendar, in the terms that the claims use. None of this runs.
 // `State.rules` proves that every route keeps it.
+part proofs/make_ups
+
 import ./displacement { margin }
 import ./spans { Span }
-import ./state { Outage, Session, State, TeamId }
+import ./state { MakeUp, Outage, Session, State, TeamId }
 import ./usage { full_weight, standing_against }
 
 pub spec fn is_valid(state: State) -> Bool {
   has_no_overlap(state) and counts_outages(state) and use_adds_up(state)
 }
 
-pub proof fn new_state_is_valid() { claim is_valid(State {}) }
+pub proof fn new_state_is_valid(now: Int) {
+  claim is_valid(State {}) and covers_make_ups(State {}, now)
+}
 
 // This and `takes_over` read `contents()`, since `row` makes a rule prove that the id isn't huge.
 pub spec fn slot_of(state: State, id: Text) -> Span? {
@@ -70,6 +74,33 @@ pub spec fn use_adds_up(state: State) -> Bool {
 
 spec fn minutes_if(session: Session, is_included: Bool) -> Int {
   if is_included { session.counted_minutes() } else { 0 }
+}
+
+// No session's live make-ups add up to more minutes than it lost.
+pub spec fn covers_make_ups(state: State, now: Int) -> Bool {
+  every id: Text { is_covered(state, id, now) }
+}
+
+pub spec fn is_covered(state: State, id: Text, now: Int) -> Bool { still_owed(state, id, now) >= 0 }
+
+pub spec fn still_owed(state: State, id: Text, now: Int) -> Int {
+  sessions = state.sessions.contents()
+  (sessions.get(id)?.lost_minutes else 0) - minutes_claimed(sessions, id, now)
+}
+
+pub spec fn minutes_claimed(sessions: SpecMap<Text, Session>, id: Text, now: Int) -> Int {
+  sessions.entry_list().sum(entry => claim_on(entry.value, id, now))
+}
+
+// A session's minutes, if it makes up that one and is neither canceled nor expired.
+pub spec fn claim_on(row: Session?, id: Text, now: Int) -> Int {
+  session = row else return 0
+  is_expired = session.status is :waiting and session.window.end <= now + session.minutes
+  if session.makes_up != id or session.status is :canceled or is_expired {
+    0
+  } else {
+    session.minutes
+  }
 }
 
 // Any booking that's lost, other than by being canceled, goes to a request that beats its holder.

@@ -265,9 +265,9 @@ pub fn guard_make_ups(before: State, after: State, edit tx: Tx) {
   tx.guard_rule(
     "a session's live make-ups add up to no more than it lost",
     after.sessions.all_changes(before.sessions, (id, was, is_now) => {
-      if has_lost_less(before, after, id) and not covers_make_ups(after, id, now) { return false }
+      if has_lost_less(before, after, id) and not has_lost_enough(after, id, now) { return false }
       lost = is_now?.makes_up else return true
-      was?.is_live(now) == true or covers_make_ups(after, lost, now)
+      was?.is_live(now) == true or has_lost_enough(after, lost, now)
     }),
   )
 
@@ -289,7 +289,7 @@ fn has_lost_less(before: State, after: State, id: Str) -> Bool {
   lost_minutes(after, id) < lost_minutes(before, id)
 }
 
-fn covers_make_ups(state: State, id: Str, now: Int) -> Bool {
+fn has_lost_enough(state: State, id: Str, now: Int) -> Bool {
   state.live_make_ups(id, now).sum(make_up => make_up.minutes) <= lost_minutes(state, id)
 }
 

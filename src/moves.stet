@@ -8,6 +8,18 @@ fn move_out(edit state: State, outage: Span, now: Int) -> List<Span> {
   claim only_saves_sessions(old state, state)
   claim if has_no_overlap(old state) { has_no_overlap(state) }
   claim every id: Text { is_left_or_moved(old state, state, id, now) }
+  claim every id: Text {
+    is_counted(state, id) or state.sessions.row(id) == (old state).sessions.row(id)
+  } by {
+    prove is_left_or_moved(old state, state, id, now)
+    clear_slot_is_counted(state, id)
+  }
+
+  claim if has_no_overlap(old state) and covers_make_ups(old state, now) {
+    covers_make_ups(state, now)
+  } by {
+    totals_fall(old state, state, now)
+  }
 
   bookings = state.bookings_in(outage).filter(booking => may_move(state, booking, now))
   windows = spans.hull(outage, bookings.map(booking => booking.session.window))
@@ -21,10 +33,16 @@ fn move_out(edit state: State, outage: Span, now: Int) -> List<Span> {
       and booking.session.status == :booked(booking.slot)
       and booking.slot.start > now + state.policy.protected_hours * 60
       and not is_up(state, booking.slot)
+      and minutes_claimed(state.sessions.contents(), booking.id, now) <= 0
   }
 
   for at, booking in bookings {
     invariant only_saves_sessions(old state, state)
+    invariant every id: Text {
+      state.sessions.row(id) == (old state).sessions.row(id)
+        or minutes_claimed((old state).sessions.contents(), id, now) <= 0
+    }
+
     invariant every id: Text { is_left_or_moved(old state, state, id, now) }
     invariant every slot: Span {
       if free.is_free(slot) { range.contains(slot) and is_up(old state, slot) }
@@ -63,6 +81,11 @@ fn move_out(edit state: State, outage: Span, now: Int) -> List<Span> {
 // One that has begun is protected too.
 fn may_move(state: State, booking: Booking, now: Int) -> Bool {
   claim if result { booking.slot.start > now + state.policy.protected_hours * 60 }
+  claim if result {
+    minutes_claimed(state.sessions.contents(), booking.id, now) <= 0
+  } by {
+    list_bounds_total(state.sessions.contents(), [], booking.id, now)
+  }
 
   not is_protected(state.policy, booking.slot, now)
     and state.live_make_ups(booking.id, now).is_empty()

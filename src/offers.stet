@@ -25,6 +25,10 @@ fn offer_to(edit state: State, queue: Queue, freed: [Span], now: Int, bumped: [T
     }
   }
 
+  claim if covers_make_ups(old state, now) { covers_make_ups(state, now) } by {
+    totals_fall(old state, state, now)
+  }
+
   offers = find_offers(state, queue, freed, now, bumped)
   for at, (id, slot) in offers {
     invariant every other: Text { is_kept_or_booked(old state, state, other) }

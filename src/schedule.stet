@@ -3,9 +3,11 @@
 part takeovers, moves, offers, proofs/schedule
 
 import ./calendar_rules {
-  beats, counts_outages, has_no_overlap, is_counted, is_unbooked, is_unbooked_except, is_up,
-  is_valid, judged_minutes, escapes_outage, minutes_booked_over, minutes_if_over,
-  loses_only_by_margin, minutes_down, only_saves_sessions, slot_of, takes_over, use_adds_up,
+  beats, covers_make_ups, is_covered, lists_claims, list_bounds_total, minutes_claimed, still_owed,
+  totals_fall, totals_gain, counts_outages, has_no_overlap, is_counted, is_unbooked,
+  is_unbooked_except, is_up, is_valid, judged_minutes, escapes_outage, minutes_booked_over,
+  minutes_if_over, loses_only_by_margin, minutes_down, only_saves_sessions, slot_of, takes_over,
+  use_adds_up,
 }
 import ./displacement { Challenge, Contender, Contest, Held, Reason, bumps_left, is_protected }
 import ./policy { Policy }
@@ -43,7 +45,18 @@ pub fn add(edit state: State, id: Str, take session: Session, now: Int) {
     if has_no_overlap(old state) and other != id { is_warned(old state, state, other, now) }
   }
 
+  claim if is_valid(old state)
+      and covers_make_ups(old state, now)
+      and is_owed(old state, old session, now) {
+    covers_make_ups(state, now)
+  }
+
   save_session(edit state, id, session)
+  proof totals_gain(old state, state, id, now)
+  prove if covers_make_ups(old state, now) and is_owed(old state, old session, now) {
+    covers_make_ups(state, now)
+  }
+
   proof still_counted(old state, state)
   prove identical(state, State { ..old state, sessions: state.sessions })
   prove every span: Span {
@@ -84,17 +97,29 @@ pub fn place(edit state: State, id: Str, now: Int) {
     if has_no_overlap(old state) and other != id { is_warned(old state, state, other, now) }
   }
 
+  claim if has_no_overlap(old state) and covers_make_ups(old state, now) {
+    covers_make_ups(state, now)
+  }
+
   session = state.session(id)
   window = Span { start: max(session.window.start, now + 1), end: session.window.end }
   var free = free_time(state, window)
   if free.take_slot(window, session.minutes) is some(slot) {
-    return set_status(edit state, id, :booked(slot))
+    set_status(edit state, id, :booked(slot))
+    proof totals_fall(old state, state, now)
+    return
   }
 
   Takeover { slot, victims } = find_takeover(state, session, window, now) else return
   displace_all(edit state, victims, session.team, now)
   prove if has_no_overlap(old state) { is_unbooked(state, slot) and has_no_overlap(state) }
+  spec cleared = state
   set_status(edit state, id, :booked(slot))
+  proof if has_no_overlap(old state) { totals_fall(cleared, state, now) }
+  prove if has_no_overlap(old state) and covers_make_ups(old state, now) {
+    covers_make_ups(state, now)
+  }
+
   prove slot_of(state, id) == slot
 
   // Those that were bumped may only take free time, so that one request can't set off a chain.
@@ -115,17 +140,21 @@ pub fn cancel(edit state: State, id: Str, by: Str, now: Int) {
     and is_now.status is :canceled
     and is_same_request(was, is_now)
     and has_same_bumps(was, is_now)
+  claim if covers_make_ups(old state, now) { covers_make_ups(state, now) }
 
   freed = state.session(id).slot()
   set_status(edit state, id, :canceled)
   notify(edit state, id, :canceled(by, freed), now)
   end_unowed_make_ups(edit state, id, now)
+  proof totals_fall(old state, state, now)
+  prove if covers_make_ups(old state, now) { covers_make_ups(state, now) }
   if freed is some(slot) { offer(edit state, [slot], now) }
 }
 
 // A shorter warning opens more time to the waiting list. No booking is moved.
 pub fn set_policy(edit state: State, policy: Policy, now: Int) {
   claim state.policy == policy
+  claim if covers_make_ups(old state, now) { covers_make_ups(state, now) }
   claim if is_valid(old state) { is_valid(state) }
   claim every id: Text {
     is_unmoved(old state, state, id) and is_warned(old state, state, id, now)
@@ -140,6 +169,10 @@ pub fn set_policy(edit state: State, policy: Policy, now: Int) {
 // overlaps are moved where they can be, before the waiting list is served.
 pub fn set_outage(edit state: State, id: Str, outage: Outage?, now: Int) {
   claim state.policy == old state.policy
+  claim if has_no_overlap(old state) and covers_make_ups(old state, now) {
+    covers_make_ups(state, now)
+  }
+
   claim if use_adds_up(old state) { use_adds_up(state) }
   claim if has_no_overlap(old state) { has_no_overlap(state) }
   claim every other: Text {
@@ -164,14 +197,7 @@ pub fn set_outage(edit state: State, id: Str, outage: Outage?, now: Int) {
 
   var freed = List<Span>()
   if outage is some(row) {
-    spec unmoved = state
     freed = move_out(edit state, row.span, now)
-    prove every other: Text {
-      if is_counted(unmoved, other) or slot_of(state, other) != slot_of(unmoved, other) {
-        is_counted(state, other)
-      }
-    }
-
     recount_lost(edit state, row.span, now)
   }
 
@@ -194,8 +220,11 @@ fn recount_lost(edit state: State, range: Span, now: Int) {
     if is_counted(old state, id) or is_in(old state, id, range) { is_counted(state, id) }
   }
 
+  claim if covers_make_ups(old state, now) { covers_make_ups(state, now) }
+
   bookings = state.bookings_in(range)
   for at, booking in bookings {
+    invariant if covers_make_ups(old state, now) { covers_make_ups(state, now) }
     invariant every id: Text {
       if is_counted(old state, id) { is_counted(state, id) }
     }
@@ -209,9 +238,11 @@ fn recount_lost(edit state: State, range: Span, now: Int) {
     Booking { id, slot, .. } = booking
     (session, lost_minutes) = (state.session(id), minutes_lost(state, slot))
     if lost_minutes == session.lost_minutes { continue }
+    spec uncounted = state
     save_session(edit state, id, Session { ..session, lost_minutes })
     notify(edit state, id, :outage(slot, lost_minutes), now)
     end_unowed_make_ups(edit state, id, now)
+    proof totals_fall(uncounted, state, now)
   }
 }
 
@@ -220,12 +251,15 @@ fn recount_lost(edit state: State, range: Span, now: Int) {
 fn end_unowed_make_ups(edit state: State, id: Str, now: Int) {
   claim only_saves_sessions(old state, state)
   claim every other: Text { is_kept(old state, state, other) }
+  claim is_covered(state, id, now)
 
   lost_minutes = state.session(id).lost_minutes
   var live = state.live_make_ups(id, now), claimed = live.sum(make_up => make_up.minutes)
   while claimed > lost_minutes {
     invariant only_saves_sessions(old state, state)
     invariant every other: Text { is_kept(old state, state, other) }
+    invariant lists_claims(state.sessions.contents(), live, id, now)
+    invariant claimed == live.sum(make_up => make_up.minutes)
     invariant every make_up in live {
       (old state).sessions.row(make_up.id) is some(was)
         and was.makes_up == id
@@ -238,6 +272,8 @@ fn end_unowed_make_ups(edit state: State, id: Str, now: Int) {
     save_session(edit state, newest.id, Session { ..session, makes_up: none })
     notify(edit state, newest.id, :make_up_ended(session.slot()), now)
   }
+
+  proof list_bounds_total(state.sessions.contents(), live, id, now)
 }
 
 fn minutes_lost(state: State, slot: Span) -> Int {

@@ -1,7 +1,10 @@
 // The stored data. guards.stet has the rules that every change to it has to pass.
 import server/saved_state { Tx }
 import server/store
-import ./calendar_rules { has_no_overlap, is_valid, loses_only_by_margin_or_move, slot_of }
+import ./calendar_rules {
+  covers_make_ups, lists_claims, still_owed, has_no_overlap, is_valid, loses_only_by_margin_or_move,
+  slot_of,
+}
 import ./displacement { Reason }
 import ./guards
 import ./policy { Policy }
@@ -223,11 +226,14 @@ pub data MakeUp { id: Text, minutes: Length }
 
 // A session's live make-ups, oldest first.
 pub fn State.live_make_ups(self, id: Str, now: Int) -> List<MakeUp> {
+  require now < Int.max_value()
   claim every make_up in result {
     @sessions.row(make_up.id) is some(session)
       and session.makes_up == id
       and session.status is not :canceled
   }
+
+  claim lists_claims(@sessions.contents(), result, id, now)
 
   rows = @sessions.all_by(it => it.live_until).under(id).after((id, now))
   keys = rows.keys()
@@ -237,11 +243,19 @@ pub fn State.live_make_ups(self, id: Str, now: Int) -> List<MakeUp> {
       and session.status is not :canceled
   }
 
+  prove every key: Text {
+    if calendar_rules.claim_on(@sessions.contents().get(key), id, now) > 0 { keys.has(key) }
+  }
+
   keys.sorted().map(key => MakeUp { id: key, minutes: @session(key).minutes })
 }
 
 pub fn State.owed_minutes(self, id: Str, now: Int) -> Int {
-  @session(id).lost_minutes - @live_make_ups(id, now).sum(make_up => make_up.minutes)
+  claim result <= still_owed(self, id, now)
+
+  live = @live_make_ups(id, now)
+  proof calendar_rules.list_bounds_total(@sessions.contents(), live, id, now)
+  @session(id).lost_minutes - live.sum(make_up => make_up.minutes)
 }
 
 pub data Booking { id: Text, slot: Span, session: Session }
@@ -415,6 +429,10 @@ pub State is saved_state.Stored {
       proved require if is_valid(before) { is_valid(after) }
       proved require if is_valid(before) { spares_protected and keeps_begun }
       proved require if is_valid(before) { spares_make_ups }
+      proved require if is_valid(before) and covers_make_ups(before, minute_of(tx.now)) {
+        covers_make_ups(after, minute_of(tx.now))
+      }
+
       proved require if is_valid(before) { counts_bumps and divides_bumps }
       proved require if is_valid(before) { gives_warning }
       proved require if is_valid(before) { keeps_teams }

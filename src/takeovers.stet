@@ -143,8 +143,13 @@ fn contender(state: State, team: TeamId, now: Int) -> Contender {
 fn displace_all(edit state: State, victims: [Victim], by: TeamId, now: Int) {
   claim only_saves_sessions(old state, state)
   claim every id: Text { is_displaced_if_listed(old state, state, victims, by, id) }
+  claim if covers_make_ups(old state, now) and are_ordinary(victims) { covers_make_ups(state, now) }
 
   for at, victim in victims {
+    invariant if covers_make_ups(old state, now) and are_ordinary(victims) {
+      covers_make_ups(state, now)
+    }
+
     invariant every id: Text {
       is_displaced_if_listed(old state, state, victims[..at], by, id)
     }
@@ -154,6 +159,12 @@ fn displace_all(edit state: State, victims: [Victim], by: TeamId, now: Int) {
 }
 
 fn displace(edit state: State, booking: Booking, by: TeamId, reason: Reason, now: Int) {
+  claim if covers_make_ups(old state, now) and booking.session.makes_up is none {
+    covers_make_ups(state, now)
+  } by {
+    totals_fall(old state, state, now)
+  }
+
   Booking { id, slot, session } = booking
   is_internal = by.institution == session.team.institution
   save_session(edit state, id, Session {

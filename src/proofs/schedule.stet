@@ -36,7 +36,10 @@ spec fn is_warned(before: State, after: State, id: Text, now: Int) -> Bool {
 }
 
 spec fn is_same_request(was: Session, is_now: Session) -> Bool {
-  is_now.team == was.team and is_now.minutes == was.minutes and is_now.window == was.window
+  is_now.team == was.team
+    and is_now.minutes == was.minutes
+    and is_now.window == was.window
+    and (is_now.makes_up == was.makes_up or is_now.makes_up is none)
 }
 
 spec fn has_same_bumps(was: Session, is_now: Session) -> Bool {
@@ -87,6 +90,14 @@ spec fn is_left_or_moved(before: State, after: State, id: Text, now: Int) -> Boo
     or (is_moved(before, after, id, now) and after.sessions.row(id)?.lost_minutes == 0)
 }
 
+proof fn clear_slot_is_counted(state: State, id: Text) {
+  claim if slot_of(state, id) is some(slot)
+      and is_up(state, slot)
+      and state.sessions.row(id)?.lost_minutes == 0 {
+    is_counted(state, id)
+  }
+}
+
 // A change that leaves the outages alone keeps the counts, if it books nothing in one.
 proof fn still_counted(before: State, after: State) {
   require identical(before.outages, after.outages)
@@ -106,6 +117,10 @@ proof fn still_counted(before: State, after: State) {
 
 spec fn is_victim(victims: [Victim], id: Text) -> Bool {
   any victim in victims { victim.booking.id == id }
+}
+
+spec fn are_ordinary(victims: [Victim]) -> Bool {
+  every victim in victims { victim.booking.session.makes_up is none }
 }
 
 spec fn is_displaced_if_listed(
@@ -208,4 +223,9 @@ spec fn is_unmoved(before: State, after: State, id: Text) -> Bool {
   is_same_request(was, is_now)
     and has_same_bumps(was, is_now)
     and (is_now.status == was.status or (was.status is :waiting and is_now.status is :booked(_)))
+}
+
+// Whether a new request is an ordinary one, or asks for no more than is owed.
+spec fn is_owed(state: State, session: Session, now: Int) -> Bool {
+  if session.makes_up is some(lost) { session.minutes <= still_owed(state, lost, now) }
 }
