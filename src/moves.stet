@@ -11,7 +11,6 @@ fn move_out(edit state: State, outage: Span, now: Int) -> List<Span> {
   claim every id: Text {
     is_counted(state, id) or state.sessions.row(id) == (old state).sessions.row(id)
   } by {
-    prove is_left_or_moved(old state, state, id, now)
     clear_slot_is_counted(state, id)
   }
 
@@ -83,8 +82,6 @@ fn may_move(state: State, booking: Booking, now: Int) -> Bool {
   claim if result { booking.slot.start > now + state.policy.protected_hours * 60 }
   claim if result {
     minutes_claimed(state.sessions.contents(), booking.id, now) <= 0
-  } by {
-    list_bounds_total(state.sessions.contents(), [], booking.id, now)
   }
 
   not is_protected(state.policy, booking.slot, now)

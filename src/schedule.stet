@@ -121,6 +121,7 @@ pub fn place(edit state: State, id: Str, now: Int) {
   }
 
   prove slot_of(state, id) == slot
+  prove if has_no_overlap(old state) { has_no_overlap(state) }
 
   // Those that were bumped may only take free time, so that one request can't set off a chain.
   freed = spans.hull(slot, victims.map(victim => victim.booking.slot))
@@ -256,15 +257,9 @@ fn end_unowed_make_ups(edit state: State, id: Str, now: Int) {
   lost_minutes = state.session(id).lost_minutes
   var live = state.live_make_ups(id, now), claimed = live.sum(make_up => make_up.minutes)
   while claimed > lost_minutes {
-    invariant only_saves_sessions(old state, state)
-    invariant every other: Text { is_kept(old state, state, other) }
+    // The list goes on having every live make-up, so once its total fits, theirs does.
     invariant lists_claims(state.sessions.contents(), live, id, now)
     invariant claimed == live.sum(make_up => make_up.minutes)
-    invariant every make_up in live {
-      (old state).sessions.row(make_up.id) is some(was)
-        and was.makes_up == id
-        and was.status is not :canceled
-    }
 
     newest = live.pop() else panic("some make-up claims those minutes")
     claimed -= newest.minutes

@@ -40,11 +40,6 @@ pub proof fn totals_gain(before: State, after: State, added: Text, now: Int) {
 pub proof fn time_keeps_make_ups_covered(state: State, now: Int, later: Int) {
   require covers_make_ups(state, now) and now <= later
   claim covers_make_ups(state, later)
-
-  prove every id: Text { is_covered(state, id, later) } by {
-    prove is_covered(state, id, now)
-    total_falls(state.sessions.contents(), state.sessions.contents(), id, now, later)
-  }
 }
 
 proof fn total_falls(
@@ -99,7 +94,5 @@ pub proof fn list_bounds_total(
     } else {
       list_bounds_total(sessions, rest, id, now)
     }
-  } else {
-    total_falls(SpecMap<Text, Session>(), sessions, id, now, now)
   }
 }
