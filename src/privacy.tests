@@ -4,7 +4,7 @@
 // Every name and id in a scene is then tried in every route, so these have as few as they can.
 import server/scenarios { TestClient }
 import server/two_worlds { Worlds }
-import ./scenes { Lab, add_institution, operator, shares_body, sign_up, with_server }
+import ./scenes { Lab, add_institution, operator, record_outage, shares_body, sign_up, with_server }
 
 // Adds someone who manages an institution of that name.
 fn add_manager(olga: TestClient, name: Str, shares: Int) -> TestClient {
@@ -81,5 +81,16 @@ test "other institutions can't tell that one has split a team" with scenarios {
     _ = ions.compete()
     expect north.latest(held).int_at("bumps") == 1
     expect north.split("traps").status() == 201  // The name isn't taken, whatever south has done.
+  })
+}
+
+test "a team can't tell which of another institution's teams its make-up bumped" with scenarios {
+  set_time_limit(5m)
+  two_worlds.run(with_server, worlds => {
+    partners = set_up(north_shares: 7, south_shares: 1)
+    lost = partners.north.ask_for_hours(20, 9, 11)
+    _ = record_outage(operator(), 20, "09:00", "11:00")
+    partners.either_competes(edit worlds)
+    expect partners.north.make_up_hour(lost, 21, 9).text_at("status") == "booked"
   })
 }
