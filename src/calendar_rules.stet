@@ -104,7 +104,7 @@ pub spec fn claim_on(row: Session?, id: Text, now: Int) -> Int {
 }
 
 // Any booking that's lost, other than by being canceled, goes to a request that beats its holder.
-// It's counted as an internal bump just if they're of one institution.
+// It's counted as a bump, and as an internal one just if they're of one institution.
 pub spec fn loses_only_by_margin(before: State, after: State, now: Int) -> Bool {
   every id: Text {
     if slot_of(before, id) is some(slot)
@@ -147,6 +147,7 @@ pub spec fn takes_over(before: State, after: State, winner: Text, loser: Text, n
   is_internal = challenger.team.institution == holder.team.institution
   slot_of(before, winner) is none
     and after.sessions.contents().get(loser) is some(bumped)
+    and bumped.bumps == holder.bumps + 1
     and bumped.internal_bumps == holder.internal_bumps + (if is_internal { 1 } else { 0 })
     and challenger.status is :booked(won)
     and holder.status is :booked(lost)

@@ -5,6 +5,18 @@ part of schedule
 // `bumped` search their whole windows. None of the others had room before, so any slot that one of
 // them gets overlaps some of `freed`, and they only search the time near that.
 fn offer(edit state: State, freed: [Span], now: Int, bumped: [Text] = []) {
+  claim only_saves_sessions(old state, state)
+  claim if has_no_overlap(old state) { has_no_overlap(state) }
+  claim every id: Text { is_kept_or_booked(old state, state, id) }
+  claim every id: Text { is_warned(old state, state, id, now) }
+  claim if counts_outages(old state) { counts_outages(state) }
+  claim if covers_make_ups(old state, now) { covers_make_ups(state, now) }
+  claim every id: Text {
+    if slot_of(state, id) is some(slot) and slot_of(old state, id) is none {
+      is_unbooked(old state, slot)
+    }
+  }
+
   // Free time only shrinks, so no make-up fits again once the others start taking turns.
   offer_to(edit state, :make_ups, freed, now, bumped)
   offer_to(edit state, :ordinary, freed, now, bumped)
