@@ -43,9 +43,9 @@ call $ann GET $optics           # Her team's standing, and her institution's.
   standing only counts inside its institution.
 - **A request** is for some minutes in a row, anywhere in a window. It gets the earliest free time
   there. If there's none, it displaces the fewest bookings that it can, and otherwise it waits.
-- **To be displaced,** a booking has to start more than `protected_hours` away, and to have a bump
-  left for the challenger's side. And its holder's standing has to be at least this percentage of
-  what the challenger's would be with the time:
+- **To be displaced,** a booking can't be a make-up. It has to start more than `protected_hours` away,
+  and to have a bump left for the challenger's side. And its holder's standing has to be at least this
+  percentage of what the challenger's would be with the time:
   `far + (near - far) × protected period ÷ time until the booking`, rounded down to a whole
   percent. By default that's 400% at two days, 255% at four and 139% at twenty.
 - **A challenger is judged** as if it took the minutes that it asks for, or all the minutes outside
@@ -55,12 +55,25 @@ call $ann GET $optics           # Her team's standing, and her institution's.
   institution and the rest are for others. If it's 1, that's for others. Neither side may use the
   other's part, and no bump takes the total, `bumps`, over the limit that's then set.
 - **A bumped request** waits like any other, and so is moved at once if its window has free time
-  after the warning. Free time goes to waiting requests by rank, and then by age.
+  after the warning. Free time goes to waiting make-ups first, and then to the other requests. Among
+  each, it goes by rank and then by age.
 - **The service gives warning.** When it books a waiting or bumped request by itself, that's in the
   earliest free time that starts at least `warning_hours` after the current whole minute. A request
   with no such time keeps waiting, and has no part in whose turn it is. Lowering the setting serves
   the waiting list at once, and raising it moves nothing. A team's own request or retry may take the
   next minute.
+- **Recording or correcting an outage moves the bookings that it overlaps,** in order of start, and
+  then serves the waiting list. Each goes to the earliest free time in its window that gives the
+  warning, counting its own slot and those that earlier moves left. That displaces nobody and isn't a
+  bump. A booking stays, and loses minutes, if it has begun, is protected, has a live make-up or has no
+  such time. Withdrawing an outage moves nobody back.
+- **A make-up** claims back a session's `owed_minutes`, which are its `lost_minutes` less those of its
+  live make-ups. One is live unless it's canceled or expired. It's a request like any other, except that
+  it goes first on the waiting list, and can't be displaced once it's booked. Its `makes_up` is the
+  lost session's id.
+- **If a session's `lost_minutes` fall** below what its live make-ups add up to, those become ordinary
+  requests for good, newest first, until the rest fit. They fall when an outage is corrected or
+  withdrawn, or when the session is canceled or bumped.
 
 ## Routes
 
@@ -85,8 +98,9 @@ that repeats an `idempotency-key` header gets the first reply, unless it changed
 | `GET /institutions` | partners | The institutions' standings, by rank |
 | `GET /institutions/:institution/teams` | its people | Its teams' standings, by rank |
 | `GET TEAM`, `TEAM/researchers`, `TEAM/sessions`, `/sessions/:id` | the team, its managers | Its standing, people and sessions |
-| `GET TEAM/notices` | the team, its managers | Each bump with its reason, each booking from the waiting list, each outage that hit it, and each cancellation, with whom it was `by` and any `slot` that it had |
+| `GET TEAM/notices` | the team, its managers | Each bump with its reason, each booking from the waiting list, each outage that hit it, each time it was `moved` `from` one slot to another, each `make_up_ended`, and each cancellation, with whom it was `by` and any `slot` that it had |
 | `POST TEAM/sessions` | the team | `minutes`, `finish_by` and, optionally, `not_before` |
+| `POST /sessions/:id/make-up` | the team | The same, for minutes that this session is owed. It gets 409 if it asks for more (`not_owed`), or if `finish_by` is over 30 days after the end of this session's slot (`too_late`) |
 | `POST /sessions/:id/cancel` | the team | Give up a session that hasn't begun |
 | `POST /sessions/:id/retry` | the team | Have a waiting request take free time with no warning, or try again to displace a booking |
 | `GET /calendar?from=` | partners | When the machine is booked, and by which institution |
@@ -101,16 +115,20 @@ waited until it could no longer fit in its window.
 
 **Proved of every route,** including any that's added later (`State.rules`, in src/state.stet):
 - No two bookings overlap.
-- A session inside the protected period, as that's then set, isn't displaced. One that has begun can't
-  be canceled either, so a team can't erase its use.
+- A session inside the protected period, as that's then set, isn't displaced or moved. One that has
+  begun can't be canceled either, so a team can't erase its use.
 - Every displacement is counted as a bump, and none takes a request over the limit that's then set.
   It comes out of the part of the side that made it, and never takes that side over its part.
 - A session counts for just its minutes outside outages, however they overlap or are corrected. Each
   team's and institution's daily totals are the sums of those.
-- Unless it's canceled, a booking is only lost to a request that takes some of its time, and that
-  beats its holder by the margin above, even when it's counted with all the time that it displaces.
-  Between institutions, that's on their standings and not their teams'. Fading the daily totals into
-  a standing is only tested.
+- Unless it's canceled, a slot is only lost in two ways. One is to a request that takes some of its
+  time, and that beats its holder by the margin above, even when it's counted with all the time that it
+  displaces. Between institutions, that's on their standings and not their teams'. Fading the daily
+  totals into a standing is only tested. The other is by a move from a slot that an outage overlaps, to
+  a whole one in the same window that's clear of outages, with no bump counted.
+- A booked make-up is never displaced.
+- A session's live make-ups never add up to more minutes than it lost. That assumes that the machine's
+  clock isn't set back, which could bring an expired one back to life.
 - No booking is moved to a time with less than the set warning, and a waiting request is only booked
   at such a time in a change that one of its own team's researchers makes.
 - A session stays with the team that asked for it. Only that team's researchers ask for it or cancel
@@ -132,27 +150,33 @@ succeeds, and what its reply says, are only tested.
   it could use, and is told rightly which bookings are one rival's, is only tested.
 - A request, a retry, a cancellation, an outage or a new policy gives the set warning to every session
   that it books, apart from the one that was requested or retried.
-- On the waiting list, the turn goes to the institution with the least use for each share, and then
-  with the oldest request that fits. So it doesn't depend on how they're divided. It's only tested
-  that the turn is spent on the right one of its requests, that every request that fits is served,
-  also when the warning is lowered, and that the requests and their standings are gathered
-  rightly.
+- Among waiting make-ups, or among the other requests, the turn goes to the institution with the least
+  use for each share, and then with the oldest request that fits. So it doesn't depend on how they're
+  divided. It's only tested that the turn is spent on the right one of its requests, that every request
+  that fits is served, also when the warning is lowered, and that the requests and their standings are
+  gathered rightly.
 - The reason that's shown for a bump between institutions doesn't depend on the winning team's name.
   The institutions' standings are worked out from their own shares and totals, and not their teams'.
 
 **Checked on every change,** which saves nothing if it breaks one (src/guards.stet): all that's proved
 of every route; every bump has a notice, which names the real winner and margin and doesn't overstate
-the case; every cancellation has a notice, which names who made it; each booking from the waiting
-list gives the set warning; nothing new is booked in an outage; the quotas; and only the right people
-change shares, teams, outages or the policy, or displace a booking in a team's name.
+the case; every cancellation has a notice, which names who made it; every move has a notice with both
+slots, is made by an operator's change, and is of a booking with no live make-up; a make-up is for the
+team that lost the time, and within the 30 days; it only ends when its session's lost minutes fall, and
+with a notice; each booking from the waiting list gives the set warning; nothing new is booked in an
+outage; the quotas; and only the right people change shares, teams, outages or the policy, or displace a
+booking in a team's name.
 
 **Only tested:**
-- The scheduler as a whole, against a plain model (src/schedule.tests): fading, the earliest free
-  slot, the order within an institution, and a notice's exact figures. Its random histories go by the
-  minute or by two hours, aim at the edges of bookings, outages and the protected period, change the
-  policy and split teams. Only those that go by the minute have a warning, of up to three hours.
+- The scheduler as a whole, against a plain model (src/schedule.tests): fading, the earliest free slot,
+  the order within an institution, a notice's exact figures, which bookings an outage moves and where
+  to, that make-ups go first, that the newest end first and no more than have to, and the exact
+  `owed_minutes`. Its random histories go by the minute or by two hours, aim at the edges of bookings,
+  outages and the protected period, change the policy and split teams. Only those that go by the minute
+  have a warning, of up to three hours.
 - Who may read what, and that no reply tells one institution about another's teams. For that,
   src/privacy.tests compares the routes' replies in two worlds, with bumps turned on.
 - Changing a password, which is left to the server library.
 - Races, crashes and disk faults.
-- Speed. With 99,000 open requests, the heaviest change took about 0.5 s (slow/largest.sh).
+- Speed. With 99,000 open requests, the heaviest change took about 2 s (slow/largest.sh). That was an
+  outage that moved 8,928 bookings, each past a year of gaps too short for it.
