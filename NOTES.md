@@ -1,10 +1,12 @@
 # Notes
 
 ## Open questions about the spec
-- **What happens to a session's make-ups when that session is bumped?** It loses its slot, so its
-  `lost_minutes` fall to 0, which the ticket's list of such falls leaves out. Today it can be bumped
-  like any other, and its live make-ups become ordinary requests, as if it had been canceled. The other
-  way to keep rule 13 is to forbid the bump, but then a five-minute make-up would shield a whole day.
+- **Does a charge change if its slot's outages change after the cancellation?** The ticket says that the
+  charge stays, and doesn't mention outages. But they're often recorded afterward, and a fixed charge
+  would then count minutes when the machine was down (rule 4), and could cost more than not turning up.
+  So today it's never more than half of the slot's minutes outside outages, as they're now recorded.
+  Nor is it ever more than it was at the cancellation, since a team may have canceled because of an
+  outage that's later withdrawn.
 
 ## Rules that must always hold
 1. Splitting a team never increases its institution's share. That's its entitlement, its standing, its
@@ -12,7 +14,7 @@
 2. My session can't be displaced once it's inside the protected period.
 3. My request isn't bumped more than the set number of times. While that limit stays the same, bumps
    within my institution never reduce how often other institutions may bump it.
-4. Minutes lost to outages never count as my use.
+4. Minutes lost to outages never count as my use, not even in the charge for a late cancellation.
 5. Nobody else is booked on the machine during my session.
 6. Unless my team cancels it, I only lose my slot in two ways, and neither happens inside the protected
    period. One is to someone who is worse served than I am, by a margin that grows as the date nears,
@@ -26,6 +28,9 @@
 12. Changing my password ends all my earlier logins, and only the new one logs in.
 13. My session's live make-ups never add up to more minutes than it lost.
 14. A booked make-up is never displaced.
+15. Canceling a waiting request, or a booking that isn't yet protected, costs me nothing.
+16. A late cancellation never costs me more than half of the session's minutes.
+17. The time that I cancel is free for others at once, whether or not I'm charged.
 
 ## Other rules that a user would notice
 - Time is in whole minutes. A request's window is rounded inward, and an outage outward. The first
@@ -44,7 +49,11 @@
 - Institutions are compared by their own standings, and a tie on the waiting list goes to the one with
   the oldest request that fits. Which of its requests uses a turn is its own affair, even if a split
   changes that.
-- Canceling a session that hasn't begun costs nothing, even in the protected period.
+- Canceling a booking that's protected at that moment is late, however it came to be booked. Half of its
+  use, rounded down, stays on the day that it would have started, whoever then books the time.
+- A late cancellation of a make-up is charged too, and all its minutes are owed again.
+- An outage that changes a charge gives no notice, and leaves nothing owed.
+- Cancellations that were saved before there were charges stay free.
 - Recording or correcting an outage moves the bookings that it overlaps, where it can. Nothing else
   does, not even starting up. Those that stay lose minutes, and their teams are told.
 - A correction decides its moves first. So a booking that had a live make-up stays, even if the same
@@ -52,6 +61,7 @@
 - A move may be to an earlier time, or into the protected period.
 - Lost minutes are owed, including those from before there were make-ups. A make-up lasts at least 5
   minutes, like any session, so less than that can't be claimed.
+- A session with live make-ups may be bumped, and those then become ordinary requests.
 - A make-up that's canceled or expired keeps its `makes_up`. One that's running or finished can still
   become ordinary, and its notice then has its `slot`.
 - A new policy applies at once. So a shorter protected period exposes sessions that the longer one
