@@ -161,11 +161,13 @@ test "a session that's bumped has lost nothing, so its make-up becomes ordinary"
   with_server(() => {
     olga = operator()
     Loss { optics, lost, .. } = lose_time(olga, "10:00")
-    made = optics.make_up_hour(lost, 21, 15)
+    made = optics.make_up_hour(lost, 21, 12)
     expect add_strong_rival(olga).ask_for_hours(21, 10, 11).text_at("status") == "booked"
     expect optics.latest(lost).int_at("bumps") == 1 and optics.owed(lost) == 0
-    expect optics.start_of(made) == march(21, "15:00")
+    expect optics.start_of(made) == march(21, "12:00")
     expect optics.latest(made).json_at("makes_up") == "null"
+    expect optics.notices().text_at("items.0.kind") == "make_up_ended"
+    expect optics.charged(lost) == 0 and optics.charged(made) == 0
   })
 }
 

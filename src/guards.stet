@@ -425,7 +425,8 @@ fn is_counted_rightly(state: State, outage: Outage?) -> Bool {
 }
 
 fn counts_working_minutes(state: State, session: Session) -> Bool {
-  slot = session.slot() else return session.counted_minutes() == 0
+  slot =
+    session.slot() else return session.counted_minutes() == (session.canceled_late?.charge else 0)
   outages = state.outages_in(slot)
   var working = 0
   for minute in slot.start..slot.end {

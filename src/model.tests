@@ -15,6 +15,8 @@ pub data Request {
   last_reason: Why? = none,
   moves: Int = 0,
   makes_up: Size? = none,
+  late_start: Int? = none,  // where it was booked, if it was canceled late
+  first_charge: Int = 0,
 }
 
 // Each side is its use and its shares.
@@ -53,14 +55,25 @@ pub fn Model.working_minutes(self, request: Request) -> Int {
   minutes
 }
 
+pub fn Model.charged_minutes(self, request: Request) -> Int { request.first_charge }
+
+pub fn Model.cancel(edit self, at: Size) {
+  request = copy @requests[at]
+  @requests[at] = Request { ..request, start: none, is_canceled: true }
+  if request.start is some(start) and @lead(start) <= @policy.protected_hours * 60 {
+    @requests[at].late_start = start
+    @requests[at].first_charge = @working_minutes(request) / 2
+  }
+}
+
 // In 65,536ths of a minute.
 fn Model.use_of(self, request: Request) -> Int {
-  start = request.start else return 0
+  start = request.start else request.late_start else return 0
   age = max(@now() / 1440 - start * @block_minutes / 1440, 0)
   half_life = @policy.half_life_days
   var weight = 65_536 - 32_768 * (age % half_life) / half_life
   for _ in 0..age / half_life { weight /= 2 }
-  @working_minutes(request) * weight
+  (@working_minutes(request) + @charged_minutes(request)) * weight
 }
 
 pub fn Model.team_use(self, team: Size) -> Int {

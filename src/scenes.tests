@@ -73,6 +73,8 @@ pub fn Lab.make_up_hour(self, lost: Reply, date: Int, from: Int) -> Reply {
 
 pub fn Lab.owed(self, session: Reply) -> Int { @latest(session).int_at("owed_minutes") }
 
+pub fn Lab.charged(self, session: Reply) -> Int { @latest(session).int_at("charged_minutes") }
+
 // Asks for exactly these hours of a day in March.
 pub fn Lab.ask_for_hours(self, date: Int, from: Int, to: Int) -> Reply {
   @ask((to - from) * 60, march(date, "{from.zero_pad(2)}:00"), march(date, "{to.zero_pad(2)}:00"))

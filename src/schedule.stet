@@ -13,8 +13,8 @@ import ./displacement { Challenge, Contender, Contest, Held, Reason, bumps_left,
 import ./policy { Policy }
 import ./spans { FreeTime, Span, hour }
 import ./state {
-  Booking, Displacement, Event, Length, Notice, Outage, Queue, Session, State, Status, TeamId,
-  are_in_order, longest_session,
+  Booking, Displacement, Event, LateCancellation, Length, Notice, Outage, Queue, Session, State,
+  Status, TeamId, are_in_order, longest_session,
 }
 import ./usage { institution_standing, save_session, standing_against, team_standing }
 import ./waiting_list { WaitingList, Wish }
@@ -128,6 +128,7 @@ pub fn place(edit state: State, id: Str, now: Int) {
   offer(edit state, [freed], now, bumped: victims.map(victim => victim.booking.id))
 }
 
+// Frees a session's time. If that's late, it's charged before the waiting list is served.
 pub fn cancel(edit state: State, id: Str, by: Str, now: Int) {
   require state.session(id).is_open(now)
   claim only_saves_sessions(old state, state)
@@ -143,13 +144,27 @@ pub fn cancel(edit state: State, id: Str, by: Str, now: Int) {
     and has_same_bumps(was, is_now)
   claim if covers_make_ups(old state, now) { covers_make_ups(state, now) }
 
-  freed = state.session(id).slot()
-  set_status(edit state, id, :canceled)
+  session = state.session(id)
+  (freed, canceled_late) = (session.slot(), late_cancellation(state.policy, session, now))
+  save_session(edit state, id, Session {
+    ..session,
+    status: :canceled,
+    lost_minutes: 0,
+    canceled_late,
+  })
+
   notify(edit state, id, :canceled(by, freed), now)
   end_unowed_make_ups(edit state, id, now)
   proof totals_fall(old state, state, now)
   prove if covers_make_ups(old state, now) { covers_make_ups(state, now) }
   if freed is some(slot) { offer(edit state, [slot], now) }
+}
+
+// Returns none if canceling the session now is free.
+fn late_cancellation(policy: Policy, session: Session, now: Int) -> LateCancellation? {
+  slot = try session.slot()
+  if not is_protected(policy, slot, now) { return none }
+  LateCancellation { slot, charge: session.counted_minutes() / 2 }
 }
 
 // A shorter warning opens more time to the waiting list. No booking is moved.

@@ -149,7 +149,7 @@ fn Both.cancel_or_retry(edit self, at: Size, is_retry: Bool) {
     @model.place(at)
     place(edit @state, session_id(at), @now())
   } else {
-    @model.requests[at] = Request { ..request, start: none, is_canceled: true }
+    @model.cancel(at)
     cancel(edit @state, session_id(at), "ann", @now())
   }
 }
@@ -277,7 +277,8 @@ fn Both.compare(self) {
     expect @state.notices.count_by(it => it.moved_session, session_id(at)) == request.moves
     expect session.makes_up == request.makes_up.map(lost => session_id(lost))
     expect @state.owed_minutes(session_id(at), @now()) == @model.owed_minutes(at)
-    expect session.counted_minutes() == @model.working_minutes(request)
+    expect session.counted_minutes()
+      == @model.working_minutes(request) + @model.charged_minutes(request)
   }
 
   for team, shares in @model.team_shares {

@@ -55,6 +55,7 @@ data SessionView {
   lost_minutes: Int,
   owed_minutes: Int,
   makes_up: Text?,
+  charged_minutes: Int,
 }
 
 SessionView is Json { writes_null = true }
@@ -74,6 +75,7 @@ fn view(state: State, id: Str, session: Session, now: Int) -> SessionView {
     lost_minutes: session.lost_minutes,
     owed_minutes: state.owed_minutes(id, now),
     makes_up: session.makes_up,
+    charged_minutes: session.canceled_late?.charge else 0,
   }
 }
 

@@ -61,6 +61,9 @@ pub type Length = Int where 5 <= it <= longest_session
 
 pub type Status = waiting | booked(Span) | canceled
 
+// The slot that a session gave up inside the protected period, and what it was charged then.
+pub data LateCancellation { slot: Span, charge: Size }
+
 // A request for `minutes` in a row, anywhere in `window`.
 pub data Session {
   team: TeamId,
@@ -73,12 +76,18 @@ pub data Session {
   internal_bumps: Size = 0,  // those of its bumps that came from its own institution
   lost_minutes: Size = 0,    // the part of its slot that's in an outage
   makes_up: Text? = none,    // the session whose lost minutes it claims back
+  canceled_late: LateCancellation? = none,
 }
   where if status is :booked(slot) {
     window.contains(slot) and slot.start + minutes == slot.end and lost_minutes <= minutes
   } else {
     lost_minutes == 0
-  }
+  },
+    if canceled_late is some(late) {
+      status is :canceled
+        and late.slot.start + minutes == late.slot.end
+        and late.charge <= minutes / 2
+    }
 
 pub fn Session.slot(self) -> Span? {
   claim every span: Span { (result == span) == (@status == :booked(span)) }
@@ -104,13 +113,14 @@ pub fn Session.is_live(self, now: Int) -> Bool { @status is :booked(_) or @is_op
 
 // What the session adds to its team's use, and on which day since 1970.
 pub fn Session.counted_minutes(self) -> Int {
-  if @status is :booked(_) { @minutes - @lost_minutes } else { 0 }
+  if @status is :booked(_) { @minutes - @lost_minutes } else { @canceled_late?.charge else 0 }
 }
 
 pub fn Session.counted_day(self) -> Int {
   claim if @status is :booked(slot) { result * 1_440 <= slot.start < (result + 1) * 1_440 }
+  claim if @canceled_late is some(late) { result * 1_440 <= late.slot.start < (result + 1) * 1_440 }
 
-  (@slot() else @window).first_day()
+  (@slot() else @canceled_late?.slot else @window).first_day()
 }
 
 // The waiting list has two queues, and make-ups go first.

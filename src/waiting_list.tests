@@ -14,7 +14,7 @@ test "canceled time goes to the best ranked request, and not the oldest" with sc
     expect optics.cancel(held).text_at("status") == "canceled"
     expect ions.latest(older).text_at("status") == "waiting"
     expect traps.latest(newer).text_at("status") == "booked"
-    expect optics.client.get(optics.path).int_at("team.booked_minutes") == 0
+    expect optics.client.get(optics.path).int_at("team.booked_minutes") == 30  // It was late.
   })
 }
 
@@ -23,6 +23,7 @@ test "institutions take turns, however many teams each has" with scenarios {
     olga = operator()
     (optics, ions) = (add_partner(olga, "north", "optics"), add_partner(olga, "south", "ions"))
     north = [optics, add_lab(olga, "north", "lasers"), add_lab(olga, "north", "lenses")]
+    _ = ions.ask_for_hours(9, 0, 2)  // This matches what north is charged for canceling.
     held = optics.ask_for_hours(2, 10, 14)
     for lab in north[..] + [ions, ions, ions] {
       _ = lab.ask(60, march(2, "10:00"), march(2, "14:00"))
