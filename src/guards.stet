@@ -6,7 +6,8 @@ import ./fairness { Standing }
 import ./policy { Policy }
 import ./spans { Span, day }
 import ./state {
-  Booking, Displacement, Notice, Outage, Session, State, TeamId, make_up_period, operator_role,
+  Booking, Displacement, LateCancellation, Notice, Outage, Session, State, TeamId, make_up_period,
+  operator_role,
 }
 import ./times { minute_of }
 import ./usage { full_weight, institution_standing, team_standing }
@@ -67,6 +68,24 @@ pub fn only_researchers_cancel(before: State, after: State, user: Str) -> Bool {
   after.sessions.all_changes(before.sessions, (_, _, changed) => {
     changed is some(session)
       and (session.status is not :canceled or before.researchers.has((session.team, user)))
+  })
+}
+
+// Canceling a booking inside the protected period costs half of its use. Nothing else is charged,
+// and no later change makes a cancellation late, or free.
+pub fn charges_late_cancellations(before: State, after: State, now: Moment) -> Bool {
+  protected_until = now + 1h * before.policy.protected_hours
+  after.sessions.all_changes(before.sessions, (_, was, is_now) => {
+    session = is_now else return true
+    if session.status is :canceled
+        and was is some(earlier)
+        and earlier.status is :booked(slot)
+        and Moment.from_seconds(slot.start * 60) <= protected_until {
+      session.canceled_late
+        == LateCancellation { slot, charge: (earlier.minutes - earlier.lost_minutes) / 2 }
+    } else {
+      session.canceled_late == was?.canceled_late
+    }
   })
 }
 

@@ -152,8 +152,13 @@ test "use adds up" {
   expect broken_rule("ann", state => state.sessions.put("new", booked_at(500))).contains("adds up")
 }
 
-fn cancel_silently(edit state: State, id: Str) {
-  save_session(edit state, id, Session { ..state.session(id), status: :canceled, lost_minutes: 0 })
+fn cancel_silently(edit state: State, id: Str, canceled_late: LateCancellation? = none) {
+  save_session(edit state, id, Session {
+    ..state.session(id),
+    status: :canceled,
+    lost_minutes: 0,
+    canceled_late,
+  })
 }
 
 fn notify(edit state: State, team: TeamId, id: Str, take event: Event) {
@@ -162,10 +167,44 @@ fn notify(edit state: State, team: TeamId, id: Str, take event: Event) {
 }
 
 // The notice says that Ann did it.
-fn cancel(edit state: State, id: Str) {
+fn cancel(edit state: State, id: Str, canceled_late: LateCancellation? = none) {
   session = state.session(id)
-  cancel_silently(edit state, id)
+  cancel_silently(edit state, id, canceled_late)
   notify(edit state, session.team, id, :canceled("ann", session.slot()))
+}
+
+// The charge for the hour that starts then.
+fn late_at(start: Int, charge: Size = 30) -> LateCancellation {
+  LateCancellation { slot: Span { start, end: start + 60 }, charge }
+}
+
+test "a late cancellation is charged half of its use, for its own slot" {
+  expect broken_rule("ann", state => cancel(edit state, "near", late_at(2_880))) == ""
+  expect broken_rule("ann", state => cancel(edit state, "near")).contains("is charged half")
+  wrong = each(late_at(2_880, charge: 29), late_at(2_879))
+  expect broken_rule("ann", state => cancel(edit state, "near", wrong)).contains("is charged half")
+}
+
+test "a waiting request, or a booking that isn't yet protected, isn't charged" {
+  var before = example_state()
+  session = each(booked_at(2_881), Session { ..booked_at(0), status: :waiting })
+  save_session(edit before, "near", session)
+  expect broken_rule_from(before, "ann", state => cancel(edit state, "near")) == ""
+  expect broken_rule_from(before, "ann", state => cancel(edit state, "near", late_at(2_881)))
+    .contains("no other is")
+}
+
+test "no later change makes a cancellation late, or free" {
+  var before = example_state()
+  cancel(edit before, "near", late_at(2_880))
+  cancel(edit before, "far")
+  expect broken_rule_from(before, "ann", state => cancel_silently(edit state, "near"))
+    .contains("is charged half")
+  expect broken_rule_from(
+    before,
+    "ann",
+    state => cancel_silently(edit state, "far", late_at(10_000)),
+  ).contains("no other is")
 }
 
 test "a team is told of every cancellation, with the right session, person and slot" {
@@ -194,7 +233,7 @@ test "a session that has begun isn't canceled, which would erase its use" {
   var before = example_state()
   start = each(-500, -30, 0, 1)
   book(edit before, start)
-  rule = broken_rule_from(before, "ann", state => cancel(edit state, "new"))
+  rule = broken_rule_from(before, "ann", state => cancel(edit state, "new", late_at(start)))
   expect if start > 0 { rule == "" } else { rule.contains("has begun") }
 }
 
@@ -259,7 +298,7 @@ fn bump(edit state: State, id: Str, minutes: Int = 60) {
 test "a session inside the protected period isn't displaced, though its team may cancel it" {
   expect broken_rule("olga", state => bump(edit state, "far")) == ""
   expect broken_rule("olga", state => bump(edit state, "near")).contains("protected")
-  expect broken_rule("ann", state => cancel(edit state, "near")) == ""
+  expect broken_rule("ann", state => cancel(edit state, "near", late_at(2_880))) == ""
 }
 
 test "a booked make-up is never displaced, even by a change that ends it" {

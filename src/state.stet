@@ -421,6 +421,8 @@ pub State is saved_state.Stored {
     tx.guard_rule("a booked make-up is never displaced", spares_make_ups)
     keeps_begun = guards.keeps_begun(before, after, tx.now)
     tx.guard_rule("a session that has begun stays booked", keeps_begun)
+    charges_late = guards.charges_late_cancellations(before, after, tx.now)
+    tx.guard_rule("a late cancellation is charged half of its use, and no other is", charges_late)
     counts_bumps = guards.counts_bumps(before, after)
     tx.guard_rule("every bump is counted, and none is over the limit", counts_bumps)
     divides_bumps = guards.divides_bumps(before, after)
