@@ -65,10 +65,20 @@ fn asks_anew(was: Session?, is_now: Session) -> Bool {
 }
 
 pub fn only_researchers_cancel(before: State, after: State, user: Str) -> Bool {
-  after.sessions.all_changes(before.sessions, (_, _, changed) => {
-    changed is some(session)
-      and (session.status is not :canceled or before.researchers.has((session.team, user)))
+  after.sessions.all_changes(before.sessions, (_, was, changed) => {
+    session = changed else return false
+    session.status is not :canceled
+      or before.researchers.has((session.team, user))
+      or differs_only_in_charge(was, session)
   })
+}
+
+// An operator's outage may change a charge, and the rule on lost minutes says to what.
+fn differs_only_in_charge(was: Session?, is_now: Session) -> Bool {
+  earlier = was else return false
+  earlier.canceled_late is not none
+    and is_now.canceled_late == earlier.canceled_late
+    and is_now == Session { ..earlier, charged_minutes: is_now.charged_minutes }
 }
 
 // Canceling a booking inside the protected period costs half of its use. Nothing else is charged,
@@ -82,7 +92,7 @@ pub fn charges_late_cancellations(before: State, after: State, now: Moment) -> B
         and earlier.status is :booked(slot)
         and Moment.from_seconds(slot.start * 60) <= protected_until {
       session.canceled_late
-        == LateCancellation { slot, charge: (earlier.minutes - earlier.lost_minutes) / 2 }
+        == LateCancellation { slot, first_charge: (earlier.minutes - earlier.lost_minutes) / 2 }
     } else {
       session.canceled_late == was?.canceled_late
     }
@@ -441,11 +451,17 @@ pub fn guard_outages(before: State, after: State, edit tx: Tx) {
 fn is_counted_rightly(state: State, outage: Outage?) -> Bool {
   span = outage?.span else return true
   state.bookings_in(span).all(booking => counts_working_minutes(state, booking.session))
+    and state.canceled_late_in(span).all(id => counts_working_minutes(state, state.session(id)))
 }
 
 fn counts_working_minutes(state: State, session: Session) -> Bool {
-  slot =
-    session.slot() else return session.counted_minutes() == (session.canceled_late?.charge else 0)
+  if session.canceled_late is some(late) {
+    // These may overlap by the thousand, so going minute by minute would be too slow.
+    down = spans.covered_minutes(late.slot, state.outages_in(late.slot))
+    return session.counted_minutes() == min(late.first_charge, (session.minutes - down) / 2)
+  }
+
+  slot = session.slot() else return session.counted_minutes() == 0
   outages = state.outages_in(slot)
   var working = 0
   for minute in slot.start..slot.end {

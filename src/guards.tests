@@ -158,6 +158,7 @@ fn cancel_silently(edit state: State, id: Str, canceled_late: LateCancellation? 
     status: :canceled,
     lost_minutes: 0,
     canceled_late,
+    charged_minutes: canceled_late?.first_charge else 0,
   })
 }
 
@@ -175,7 +176,7 @@ fn cancel(edit state: State, id: Str, canceled_late: LateCancellation? = none) {
 
 // The charge for the hour that starts then.
 fn late_at(start: Int, charge: Size = 30) -> LateCancellation {
-  LateCancellation { slot: Span { start, end: start + 60 }, charge }
+  LateCancellation { slot: Span { start, end: start + 60 }, first_charge: charge }
 }
 
 test "a late cancellation is charged half of its use, for its own slot" {
@@ -462,6 +463,38 @@ test "minutes lost to outages don't count as use, and all others do" {
     add_outage(edit state, 9_990)
     lose(edit state, "far", 10)
   }) == ""
+}
+
+fn recharge(edit state: State, id: Str, charged_minutes: Size) {
+  save_session(edit state, id, Session { ..state.session(id), charged_minutes })
+}
+
+test "a charge leaves out the minutes of a later outage, and no others" {
+  var before = example_state()
+  cancel(edit before, "near", late_at(2_880))
+  (has_outage, charge) = (each(false, true), each(19, 20, 21, 30))
+  rule = broken_rule_from(before, "olga", state => {
+    if has_outage { add_outage(edit state, 2_890) }
+    if charge != 30 { recharge(edit state, "near", charge) }
+  })
+
+  is_right = charge == if has_outage { 20 } else { 30 }
+  expect if is_right { rule == "" } else { rule.contains("minutes lost") }
+}
+
+test "an operator changes nothing of a canceled session but its charge" {
+  var before = example_state()
+  cancel(edit before, "near", late_at(2_880))
+  rule = broken_rule_from(before, "olga", state => {
+    add_outage(edit state, 2_890)
+    save_session(edit state, "near", Session {
+      ..state.session("near"),
+      charged_minutes: 20,
+      requested_by: "olga",
+    })
+  })
+
+  expect rule.contains("researchers cancel")
 }
 
 test "nothing new is booked in an outage" {

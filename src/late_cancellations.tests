@@ -1,7 +1,10 @@
 // What it costs a team to cancel inside the protected period.
 import tasks
 import server/scenarios { day, kill, move_clock, start }
-import ./scenes { Lab, add_partner, log_in, march, operator, record_outage, with_server }
+import ./scenes {
+  Lab, add_partner, correct_outage, log_in, march, operator, record_outage, with_server,
+  withdraw_outage,
+}
 
 fn cost_of_canceling(lab: Lab, session: scenarios.Reply) -> Int {
   lab.cancel(session).int_at("charged_minutes")
@@ -149,6 +152,53 @@ test "lost minutes aren't charged, and a make-up is charged like any other sessi
     expect cost_of_canceling(optics, optics.make_up_hour(lost, 2, 15)) == 30
     expect optics.owed(lost) == 75
     expect cost_of_canceling(optics, lost) == 22 and optics.institution_minutes() == 52
+  })
+}
+
+test "an outage that's recorded afterward isn't charged either, until it's withdrawn"
+    with scenarios {
+  with_server(() => {
+    olga = operator()
+    optics = add_partner(olga, "north", "optics")
+    held = optics.ask_for_hours(1, 10, 12)
+    expect cost_of_canceling(optics, held) == 60
+    move_clock(4h)
+    outage = record_outage(olga, 1, "09:00", "13:00")
+    expect optics.charged(held) == 0 and optics.institution_minutes() == 0
+
+    correct_outage(olga, outage, 1, "11:59", "13:00")
+    expect optics.charged(held) == 59 and optics.institution_minutes() == 59
+    expect optics.latest(held).int_at("lost_minutes") == 0 and optics.owed(held) == 0
+
+    withdraw_outage(olga, outage)
+    expect optics.charged(held) == 60 and optics.institution_minutes() == 60
+    expect optics.notices().int_at("items.size") == 1
+  })
+}
+
+test "withdrawing the outage that a team canceled for doesn't raise its charge" with scenarios {
+  with_server(() => {
+    olga = operator()
+    optics = add_partner(olga, "north", "optics")
+    held = optics.ask_for_hours(2, 10, 12)
+    outage = record_outage(olga, 2, "10:00", "11:00")
+    expect cost_of_canceling(optics, held) == 30
+    withdraw_outage(olga, outage)
+    expect optics.charged(held) == 30 and optics.institution_minutes() == 30
+  })
+}
+
+test "a correction lowers a charge before the time that it frees is handed out" with scenarios {
+  with_server(() => {
+    olga = operator()
+    (optics, ions) = (add_partner(olga, "north", "optics"), add_partner(olga, "south", "ions"))
+    _ = ions.ask(40, march(21, "09:00"), march(21, "09:40"))
+    _ = optics.cancel(optics.ask_for_hours(2, 10, 12))
+    outage = record_outage(olga, 5, "09:00", "10:00")
+    (older, newer) = (ions.ask_for_hours(5, 9, 10), optics.ask_for_hours(5, 9, 10))
+    correct_outage(olga, outage, 2, "10:00", "11:00")
+    expect optics.latest(newer).text_at("status") == "booked"
+    expect ions.latest(older).text_at("status") == "waiting"
   })
 }
 

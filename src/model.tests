@@ -55,7 +55,10 @@ pub fn Model.working_minutes(self, request: Request) -> Int {
   minutes
 }
 
-pub fn Model.charged_minutes(self, request: Request) -> Int { request.first_charge }
+pub fn Model.charged_minutes(self, request: Request) -> Int {
+  had_it_stayed = Request { ..request, start: request.late_start }
+  min(request.first_charge, @working_minutes(had_it_stayed) / 2)
+}
 
 pub fn Model.cancel(edit self, at: Size) {
   request = copy @requests[at]

@@ -151,6 +151,7 @@ pub fn cancel(edit state: State, id: Str, by: Str, now: Int) {
     status: :canceled,
     lost_minutes: 0,
     canceled_late,
+    charged_minutes: canceled_late?.first_charge else 0,
   })
 
   notify(edit state, id, :canceled(by, freed), now)
@@ -164,7 +165,7 @@ pub fn cancel(edit state: State, id: Str, by: Str, now: Int) {
 fn late_cancellation(policy: Policy, session: Session, now: Int) -> LateCancellation? {
   slot = try session.slot()
   if not is_protected(policy, slot, now) { return none }
-  LateCancellation { slot, charge: session.counted_minutes() / 2 }
+  LateCancellation { slot, first_charge: session.counted_minutes() / 2 }
 }
 
 // A shorter warning opens more time to the waiting list. No booking is moved.
@@ -215,10 +216,12 @@ pub fn set_outage(edit state: State, id: Str, outage: Outage?, now: Int) {
   if outage is some(row) {
     freed = move_out(edit state, row.span, now)
     recount_lost(edit state, row.span, now)
+    recount_charges(edit state, row.span)
   }
 
   if earlier is some(row) {
     recount_lost(edit state, row.span, now)
+    recount_charges(edit state, row.span)
     freed.push(row.span)
   }
 
@@ -259,6 +262,18 @@ fn recount_lost(edit state: State, range: Span, now: Int) {
     notify(edit state, id, :outage(slot, lost_minutes), now)
     end_unowed_make_ups(edit state, id, now)
     proof totals_fall(uncounted, state, now)
+  }
+}
+
+// An outage is often recorded after a cancellation, and its minutes mustn't count then either. But
+// no charge grows past the first, since a team may have canceled because of an outage.
+fn recount_charges(edit state: State, range: Span) {
+  for id in state.canceled_late_in(range) {
+    session = state.session(id)
+    late = session.canceled_late else panic("it was canceled late")
+    charged_minutes = min(late.first_charge, (session.minutes - minutes_lost(state, late.slot)) / 2)
+    if charged_minutes == session.charged_minutes { continue }
+    save_session(edit state, id, Session { ..session, charged_minutes })
   }
 }
 

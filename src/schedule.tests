@@ -69,7 +69,9 @@ fn Both.draw_start(self, edit rng: random.Rng, earliest: Int, length: Int) -> In
   var edges: List<Int> = [@last_protected(), @first_warned()]
   for (from, to) in @model.outages { edges.extend([from, to]) }
   for request in @model.requests {
-    if request.start is some(start) { edges.extend([start, start + request.length]) }
+    if (request.start else request.late_start) is some(start) {
+      edges.extend([start, start + request.length])
+    }
   }
 
   edges.retain(edge => edge >= earliest)
@@ -163,6 +165,17 @@ fn Both.cancel_at_edge(edit self, edit rng: random.Rng) {
   @cancel_or_retry(at, is_retry: false)
 }
 
+// Cancels a booking that's in the window of the newest make-up that's waiting.
+fn Both.clear_way_for_make_up(edit self) {
+  Request { from, to, .. } = @model.requests.last_where(
+    each => each.makes_up is not none and each.start is none and not each.is_canceled
+  ) else return
+  at = @model.requests.find_where(
+    each => each.start is some(start) and start < to and start + each.length > from
+  ) else return
+  @cancel_or_retry(at, is_retry: false)
+}
+
 // Records, corrects or withdraws one of three outages, in the past or the future.
 fn Both.change_outage(edit self, edit rng: random.Rng) {
   (at, length) = (rng.below(3), [0, 1, 2, @scale.lengths[5], @scale.lengths[6]][rng.below(5)])
@@ -180,6 +193,12 @@ fn Both.ask_with_room(edit self, edit rng: random.Rng) {
 fn Both.hit_booking(edit self, edit rng: random.Rng) {
   starts = @model.requests.filter_map(each => each.start).filter(at => at >= @last_protected())
   start = rng.choice(starts) else return
+  @put_outage(rng.below(3), start + rng.below(@scale.lengths[0] + 1), @scale.lengths[rng.below(7)])
+}
+
+// Puts an outage over some of a slot that was canceled late.
+fn Both.hit_charge(edit self, edit rng: random.Rng) {
+  start = rng.choice(@model.requests.filter_map(each => each.late_start)) else return
   @put_outage(rng.below(3), start + rng.below(@scale.lengths[0] + 1), @scale.lengths[rng.below(7)])
 }
 
@@ -236,7 +255,7 @@ fn Both.wait(edit self, edit rng: random.Rng) {
 }
 
 fn Both.take_step(edit self, edit rng: random.Rng) {
-  match rng.below(44) {
+  match rng.below(50) {
     0..=10 => @ask_anywhere(edit rng)
     11..=14 => if @model.requests.size > 0 {
       @cancel_or_retry(rng.below(@model.requests.size), rng.chance(0.5))
@@ -251,6 +270,8 @@ fn Both.take_step(edit self, edit rng: random.Rng) {
     30..=32 => @ask_with_room(edit rng)
     33..=35 => @hit_booking(edit rng)
     36..=41 => @make_up(edit rng)
+    42 | 43 => @hit_charge(edit rng)
+    44..=47 => @clear_way_for_make_up()
     else => @wait(edit rng)
   }
 
@@ -277,6 +298,7 @@ fn Both.compare(self) {
     expect @state.notices.count_by(it => it.moved_session, session_id(at)) == request.moves
     expect session.makes_up == request.makes_up.map(lost => session_id(lost))
     expect @state.owed_minutes(session_id(at), @now()) == @model.owed_minutes(at)
+    expect session.charged_minutes == @model.charged_minutes(request)
     expect session.counted_minutes()
       == @model.working_minutes(request) + @model.charged_minutes(request)
   }
@@ -302,6 +324,9 @@ data Tally {
   moves: Int = 0,
   make_ups_ended: Int = 0,
   make_ups_served: Int = 0,
+  charges: Int = 0,
+  charges_lowered: Int = 0,
+  charges_restored: Int = 0,
 }
 
 fn Tally.add_step(edit self, before: Both, after: Both) {
@@ -319,6 +344,11 @@ fn Tally.add_step(edit self, before: Both, after: Both) {
       @make_ups_served += 1
     }
 
+    rise = after.model.charged_minutes(after.model.requests[at]) - before.model.charged_minutes(was)
+    if rise < 0 { @charges_lowered += 1 }
+    if rise > 0 and was.is_canceled { @charges_restored += 1 }
+    if rise > 0 and not was.is_canceled { @charges += 1 }
+
     @moves += after.model.requests[at].moves - was.moves
     if after.model.requests[at].bumps == was.bumps { continue }
     @bumps += 1
@@ -328,7 +358,7 @@ fn Tally.add_step(edit self, before: Both, after: Both) {
 
 fn run_history(scale: Scale, seed: Int, edit tally: Tally) {
   var rng = random.new(seed), both = Both(scale)
-  for _ in 0..275 {
+  for _ in 0..310 {
     before = copy both
     both.take_step(edit rng)
     both.compare()
@@ -363,6 +393,7 @@ test "those histories have plenty of bumps, splits and near misses" {
   tally = tally_of(scale, [1, 2, 3, 4, 5])
   expect tally.bumps >= 25 and tally.bumps_at_edge >= 5 and tally.splits >= 5
   expect tally.moves >= 5 and tally.make_ups_ended >= 5 and tally.make_ups_served >= 2
+  expect tally.charges >= 5 and tally.charges_lowered >= 5 and tally.charges_restored >= 2
   expect scale is :hours or tally.single_minutes_lost >= 5
   expect scale is :hours or (tally.offers_at_edge >= 3 and tally.offers_on_shorter_warning >= 3)
 }

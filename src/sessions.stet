@@ -75,7 +75,7 @@ fn view(state: State, id: Str, session: Session, now: Int) -> SessionView {
     lost_minutes: session.lost_minutes,
     owed_minutes: state.owed_minutes(id, now),
     makes_up: session.makes_up,
-    charged_minutes: session.canceled_late?.charge else 0,
+    charged_minutes: session.charged_minutes,
   }
 }
 

@@ -62,7 +62,7 @@ pub type Length = Int where 5 <= it <= longest_session
 pub type Status = waiting | booked(Span) | canceled
 
 // The slot that a session gave up inside the protected period, and what it was charged then.
-pub data LateCancellation { slot: Span, charge: Size }
+pub data LateCancellation { slot: Span, first_charge: Size }
 
 // A request for `minutes` in a row, anywhere in `window`.
 pub data Session {
@@ -77,6 +77,7 @@ pub data Session {
   lost_minutes: Size = 0,    // the part of its slot that's in an outage
   makes_up: Text? = none,    // the session whose lost minutes it claims back
   canceled_late: LateCancellation? = none,
+  charged_minutes: Size = 0,  // the first charge, or less if outages have come since
 }
   where if status is :booked(slot) {
     window.contains(slot) and slot.start + minutes == slot.end and lost_minutes <= minutes
@@ -86,7 +87,9 @@ pub data Session {
     if canceled_late is some(late) {
       status is :canceled
         and late.slot.start + minutes == late.slot.end
-        and late.charge <= minutes / 2
+        and charged_minutes <= late.first_charge <= minutes / 2
+    } else {
+      charged_minutes == 0
     }
 
 pub fn Session.slot(self) -> Span? {
@@ -113,7 +116,7 @@ pub fn Session.is_live(self, now: Int) -> Bool { @status is :booked(_) or @is_op
 
 // What the session adds to its team's use, and on which day since 1970.
 pub fn Session.counted_minutes(self) -> Int {
-  if @status is :booked(_) { @minutes - @lost_minutes } else { @canceled_late?.charge else 0 }
+  if @status is :booked(_) { @minutes - @lost_minutes } else { @charged_minutes }
 }
 
 pub fn Session.counted_day(self) -> Int {
@@ -137,6 +140,7 @@ pub data SessionIndexes {
   open_until: store.Index<(Text, Int)>,     // by institution
   day_requested: store.Index<(Text, Int)>,  // by institution
   live_until: store.Index<(Text, Int)>,     // only make-ups, by the session that they make up
+  late_start: store.Index<Int>,             // only those that were canceled late
 }
 
 pub SessionIndexes is store.Indexes<Text, Session> {
@@ -155,7 +159,7 @@ pub SessionIndexes is store.Indexes<Text, Session> {
         @open_until.add((institution, session.last_start()))
         if session.makes_up is some(lost) { @live_until.add((lost, session.last_start())) }
       }
-      :canceled => {}
+      :canceled => if session.canceled_late is some(late) { @late_start.add(late.slot.start) }
     }
   }
 }
@@ -342,6 +346,16 @@ pub spec fn are_in_order(bookings: [Booking]) -> Bool {
   every later in 0..bookings.size {
     every earlier in 0..later { bookings[earlier].slot.end <= bookings[later].slot.start }
   }
+}
+
+// The sessions that were canceled late, and whose slots overlapped `range`.
+pub fn State.canceled_late_in(self, range: Span) -> List<Text> {
+  @sessions
+    .all_by(it => it.late_start)
+    .after(range.start - longest_session)
+    .before(range.end)
+    .keys()
+    .filter(id => @session(id).canceled_late is some(late) and late.slot.overlaps(range))
 }
 
 // The outages that overlap `range`.
