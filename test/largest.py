@@ -1,15 +1,18 @@
 #!/usr/bin/env python3
 """Fills the built server with the shortest sessions, and times its heaviest requests.
 
-Each institution uses its whole quota of open requests. INSTITUTIONS says how many there are.
+Each institution uses its whole quota of open requests. INSTITUTIONS says how many there are, and
+CANCELLATIONS how many sessions each one cancels late.
 """
 import contextlib, http.client, json, os, subprocess, tempfile, threading, time
 from concurrent.futures import ThreadPoolExecutor
 from datetime import datetime, timedelta, timezone
 
 INSTITUTIONS = int(os.environ.get("INSTITUTIONS", "20"))
+CANCELLATIONS = int(os.environ.get("CANCELLATIONS", "250"))
 QUOTA, MOST_TEAMS, DAY = 1000, 200, 1440
 LONGEST_OUTAGE = 31 * DAY
+SHARE_OF_OUTAGE = min(DAY, LONGEST_OUTAGE // INSTITUTIONS)
 MOST_HIT = LONGEST_OUTAGE // 5
 OPERATOR = {"name": "olga", "password": "a long password"}
 FIRST_MINUTE = datetime.now(timezone.utc).replace(second=0, microsecond=0) + timedelta(days=3)
@@ -191,6 +194,29 @@ def most_make_ups(client):
     assert all(each["makes_up"] is None for each in client.call("GET", f"{teams[0]}/sessions")["items"])
 
 
-for scene in (full_calendar, full_waiting_list, most_moves, most_make_ups):
+def most_charges(client):
+    """Each institution cancels one slot late again and again, and one outage covers them all."""
+    client.call("PATCH", "/policy", {"protected_hours": 366 * 24})
+
+    def cancel_late(number):
+        teams = client.add_institution(f"partner-{number}", 1, MOST_TEAMS)
+        start = number * SHARE_OF_OUTAGE
+        for count in range(CANCELLATIONS):
+            session = client.ask(teams[count % MOST_TEAMS], SHARE_OF_OUTAGE, start, start + SHARE_OF_OUTAGE)
+            client.call("POST", f"/sessions/{session['id']}/cancel")
+
+    with timed("canceling late"), ThreadPoolExecutor(8) as pool:
+        list(pool.map(cancel_late, range(INSTITUTIONS)))
+    charged = INSTITUTIONS * CANCELLATIONS * (SHARE_OF_OUTAGE // 2)
+    assert booked_minutes(client) == charged
+    with timed("an outage over every charge"):
+        outage = client.call("POST", "/outages", outage_from(0))
+    assert booked_minutes(client) == 0
+    with timed("withdrawing it"):
+        client.call("DELETE", f"/outages/{outage['id']}")
+    assert booked_minutes(client) == charged
+
+
+for scene in (full_calendar, full_waiting_list, most_moves, most_make_ups, most_charges):
     with server() as client:
         scene(client)
