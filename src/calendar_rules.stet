@@ -20,6 +20,11 @@ pub spec fn slot_of(state: State, id: Text) -> Span? {
   if state.sessions.contents().get(id)?.status is some(:booked(slot)) { slot } else { none }
 }
 
+// Whether a session was canceled late, and its slot overlapped the range.
+pub spec fn is_charged_in(state: State, id: Text, range: Span) -> Bool {
+  state.sessions.row(id)?.canceled_late is some(late) and late.slot.overlaps(range)
+}
+
 // Nobody else is booked during a session.
 pub spec fn has_no_overlap(state: State) -> Bool {
   every one: Text {
@@ -33,13 +38,19 @@ pub spec fn has_no_overlap(state: State) -> Bool {
   }
 }
 
-// Each session counts for just those of its minutes that are in no outage.
+// Each session counts for just those of its minutes that are in no outage. One that was canceled
+// late counts for half of those, or for its first charge if that's less.
 pub spec fn counts_outages(state: State) -> Bool {
   every id: Text { is_counted(state, id) }
 }
 
 pub spec fn is_counted(state: State, id: Text) -> Bool {
   session = state.sessions.row(id) else return true
+  if session.canceled_late is some(late) {
+    down = minutes_down(state.outages.contents(), late.slot.start, late.slot.end)
+    return session.counted_minutes() == min(late.first_charge, (session.minutes - down) / 2)
+  }
+
   :booked(slot) = session.status else return session.counted_minutes() == 0
   session.counted_minutes()
     == slot.end - slot.start - minutes_down(state.outages.contents(), slot.start, slot.end)

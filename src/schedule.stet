@@ -4,7 +4,7 @@ part takeovers, moves, offers, proofs/schedule
 
 import ./calendar_rules {
   beats, covers_make_ups, is_covered, lists_claims, list_bounds_total, minutes_claimed, still_owed,
-  totals_fall, totals_gain, counts_outages, has_no_overlap, is_counted, is_unbooked,
+  totals_fall, totals_gain, counts_outages, has_no_overlap, is_charged_in, is_counted, is_unbooked,
   is_unbooked_except, is_up, is_valid, judged_minutes, escapes_outage, minutes_booked_over,
   minutes_if_over, loses_only_by_margin, minutes_down, only_saves_sessions, slot_of, takes_over,
   use_adds_up,
@@ -142,7 +142,16 @@ pub fn cancel(edit state: State, id: Str, by: Str, now: Int) {
     and is_now.status is :canceled
     and is_same_request(was, is_now)
     and has_same_bumps(was, is_now)
+    and is_now.canceled_late == late_cancellation(state.policy, was, now)
   claim if covers_make_ups(old state, now) { covers_make_ups(state, now) }
+
+  // Canceling is free unless the session is protected, and then it costs no more than half.
+  claim (old state).sessions.row(id) is some(was)
+    and state.sessions.row(id) is some(is_now)
+    and 2 * is_now.counted_minutes() <= was.counted_minutes() <= was.minutes
+    and if is_now.counted_minutes() > 0 {
+      was.status is :booked(slot) and slot.start <= now + state.policy.protected_hours * 60
+    }
 
   session = state.session(id)
   (freed, canceled_late) = (session.slot(), late_cancellation(state.policy, session, now))
@@ -268,7 +277,32 @@ fn recount_lost(edit state: State, range: Span, now: Int) {
 // An outage is often recorded after a cancellation, and its minutes mustn't count then either. But
 // no charge grows past the first, since a team may have canceled because of an outage.
 fn recount_charges(edit state: State, range: Span) {
-  for id in state.canceled_late_in(range) {
+  claim only_saves_sessions(old state, state)
+  claim if has_no_overlap(old state) { has_no_overlap(state) }
+  claim every id: Text {
+    is_unmoved(old state, state, id) and slot_of(state, id) == slot_of(old state, id)
+  }
+
+  claim every id: Text {
+    if is_counted(old state, id) or is_charged_in(old state, id, range) { is_counted(state, id) }
+  }
+
+  claim every now: Int {
+    if covers_make_ups(old state, now) { covers_make_ups(state, now) }
+  } by {
+    totals_fall(old state, state, now)
+  }
+
+  ids = state.canceled_late_in(range)
+  for at, id in ids {
+    invariant only_saves_sessions(old state, state)
+    invariant every other: Text { is_left_or_recharged(old state, state, other) }
+    invariant every other: Text {
+      if is_counted(old state, other) { is_counted(state, other) }
+    }
+
+    invariant every done in ids[..at] { is_counted(state, done) }
+
     session = state.session(id)
     late = session.canceled_late else panic("it was canceled late")
     charged_minutes = min(late.first_charge, (session.minutes - minutes_lost(state, late.slot)) / 2)

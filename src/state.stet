@@ -2,8 +2,8 @@
 import server/saved_state { Tx }
 import server/store
 import ./calendar_rules {
-  covers_make_ups, lists_claims, still_owed, has_no_overlap, is_valid, loses_only_by_margin_or_move,
-  slot_of,
+  covers_make_ups, lists_claims, still_owed, has_no_overlap, is_charged_in, is_valid,
+  loses_only_by_margin_or_move, slot_of,
 }
 import ./displacement { Reason }
 import ./guards
@@ -350,12 +350,29 @@ pub spec fn are_in_order(bookings: [Booking]) -> Bool {
 
 // The sessions that were canceled late, and whose slots overlapped `range`.
 pub fn State.canceled_late_in(self, range: Span) -> List<Text> {
-  @sessions
+  claim every id: Text {
+    if is_charged_in(self, id, range) { result.has(id) }
+  }
+
+  ids = @sessions
     .all_by(it => it.late_start)
     .after(range.start - longest_session)
     .before(range.end)
     .keys()
-    .filter(id => @session(id).canceled_late is some(late) and late.slot.overlaps(range))
+  prove every id: Text {
+    if is_charged_in(self, id, range) { ids.has(id) }
+  }
+
+  var found = List<Text>()
+  for at, id in ids {
+    invariant every done in ids[..at] {
+      if is_charged_in(self, done, range) { found.has(done) }
+    }
+
+    if @session(id).canceled_late is some(late) and late.slot.overlaps(range) { found.push(id) }
+  }
+
+  found
 }
 
 // The outages that overlap `range`.
@@ -455,6 +472,7 @@ pub State is saved_state.Stored {
       proved require if is_valid(before) { is_valid(after) }
       proved require if is_valid(before) { spares_protected and keeps_begun }
       proved require if is_valid(before) { spares_make_ups }
+      proved require if is_valid(before) { charges_late }
       proved require if is_valid(before) and covers_make_ups(before, minute_of(tx.now)) {
         covers_make_ups(after, minute_of(tx.now))
       }

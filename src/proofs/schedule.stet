@@ -105,6 +105,8 @@ proof fn still_counted(before: State, after: State) {
     is_kept(before, after, id)
       or if slot_of(after, id) is some(slot) {
         is_up(before, slot) and after.sessions.row(id)?.lost_minutes == 0
+      } else {
+        after.sessions.row(id)?.canceled_late is none
       }
   }
 
@@ -208,7 +210,7 @@ spec fn is_recorded(state: State, outage: Span) -> Bool {
 }
 
 spec fn is_hit(state: State, id: Text, outage: Outage?) -> Bool {
-  outage is some(row) and is_in(state, id, row.span)
+  outage is some(row) and (is_in(state, id, row.span) or is_charged_in(state, id, row.span))
 }
 
 spec fn is_in(state: State, id: Text, range: Span) -> Bool {
@@ -219,10 +221,29 @@ spec fn is_in(state: State, id: Text, range: Span) -> Bool {
 spec fn is_unmoved(before: State, after: State, id: Text) -> Bool {
   was = before.sessions.row(id) else return after.sessions.row(id) is none
   is_now = after.sessions.row(id) else return false
-  if was.status is :canceled { return is_now == was }
+  if was.status is :canceled { return is_now == was or is_recharged(was, is_now) }
   is_same_request(was, is_now)
     and has_same_bumps(was, is_now)
     and (is_now.status == was.status or (was.status is :waiting and is_now.status is :booked(_)))
+}
+
+// Whether a session that was canceled late is as it was, apart from its charge.
+spec fn is_recharged(was: Session, is_now: Session) -> Bool {
+  was.canceled_late is not none
+    and is_now.canceled_late == was.canceled_late
+    and is_now.status is :canceled
+    and is_now.makes_up == was.makes_up
+    and is_now.requested_by == was.requested_by
+    and is_now.requested_at == was.requested_at
+    and is_same_request(was, is_now)
+    and has_same_bumps(was, is_now)
+}
+
+spec fn is_left_or_recharged(before: State, after: State, id: Text) -> Bool {
+  after.sessions.row(id) == before.sessions.row(id)
+    or (before.sessions.row(id) is some(was)
+      and after.sessions.row(id) is some(is_now)
+      and is_recharged(was, is_now))
 }
 
 // Whether a new request is an ordinary one, or asks for no more than is owed.
