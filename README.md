@@ -57,6 +57,11 @@ call $ann GET $optics           # Her team's standing, and her institution's.
 - **A bumped request** waits like any other, and so is moved at once if its window has free time
   after the warning. Free time goes to waiting make-ups first, and then to the other requests. Among
   each, it goes by rank and then by age.
+- **Canceling late costs half.** A cancellation is late if the session is booked and inside the protected
+  period at that moment. Half of its minutes outside outages, rounded down, then stay as its team's use,
+  on the day that it would have started, and it shows them as `charged_minutes`. They already count when
+  the time that it frees is handed out. A later outage over that slot lowers the charge to half of what's
+  left, and withdrawing one never takes it above what it first was. Any other cancellation is free.
 - **The service gives warning.** When it books a waiting or bumped request by itself, that's in the
   earliest free time that starts at least `warning_hours` after the current whole minute. A request
   with no such time keeps waiting, and has no part in whose turn it is. Lowering the setting serves
@@ -101,7 +106,7 @@ that repeats an `idempotency-key` header gets the first reply, unless it changed
 | `GET TEAM/notices` | the team, its managers | Each bump with its reason, each booking from the waiting list, each outage that hit it, each time it was `moved` `from` one slot to another, each `make_up_ended`, and each cancellation, with whom it was `by` and any `slot` that it had |
 | `POST TEAM/sessions` | the team | `minutes`, `finish_by` and, optionally, `not_before` |
 | `POST /sessions/:id/make-up` | the team | The same, for minutes that this session is owed. It gets 409 if it asks for more (`not_owed`), or if `finish_by` is over 30 days after the end of this session's slot (`too_late`) |
-| `POST /sessions/:id/cancel` | the team | Give up a session that hasn't begun |
+| `POST /sessions/:id/cancel` | the team | Give up a session that hasn't begun, for a charge if it's protected |
 | `POST /sessions/:id/retry` | the team | Have a waiting request take free time with no warning, or try again to displace a booking |
 | `GET /calendar?from=` | partners | When the machine is booked, and by which institution |
 | `GET /outages` | partners | Past and planned outages |
@@ -119,8 +124,13 @@ waited until it could no longer fit in its window.
   begun can't be canceled either, so a team can't erase its use.
 - Every displacement is counted as a bump, and none takes a request over the limit that's then set.
   It comes out of the part of the side that made it, and never takes that side over its part.
-- A session counts for just its minutes outside outages, however they overlap or are corrected. Each
-  team's and institution's daily totals are the sums of those.
+- A booking counts for just its minutes outside outages, however they overlap or are corrected.
+- Canceling a waiting request, or a booking that isn't yet protected, costs nothing, then or later.
+  Canceling a protected one is charged half of its use, rounded down. From then on it counts for that, or
+  for half of its slot's minutes outside outages if that's less, and so never for more than half of its
+  minutes.
+- Each team's and institution's daily totals are the sums of what its sessions count for, charges
+  included.
 - Unless it's canceled, a slot is only lost in two ways. One is to a request that takes some of its
   time, and that beats its holder by the margin above, even when it's counted with all the time that it
   displaces. Between institutions, that's on their standings and not their teams'. Fading the daily
@@ -150,6 +160,8 @@ succeeds, and what its reply says, are only tested.
   it could use, and is told rightly which bookings are one rival's, is only tested.
 - A request, a retry, a cancellation, an outage or a new policy gives the set warning to every session
   that it books, apart from the one that was requested or retried.
+- A cancellation leaves its session with no slot, whether or not it's charged. That others can then book
+  the time at once is only tested.
 - Among waiting make-ups, or among the other requests, the turn goes to the institution with the least
   use for each share, and then with the oldest request that fits. So it doesn't depend on how they're
   divided. It's only tested that the turn is spent on the right one of its requests, that every request
@@ -170,13 +182,16 @@ booking in a team's name.
 **Only tested:**
 - The scheduler as a whole, against a plain model (src/schedule.tests): fading, the earliest free slot,
   the order within an institution, a notice's exact figures, which bookings an outage moves and where
-  to, that make-ups go first, that the newest end first and no more than have to, and the exact
-  `owed_minutes`. Its random histories go by the minute or by two hours, aim at the edges of bookings,
-  outages and the protected period, change the policy and split teams. Only those that go by the minute
-  have a warning, of up to three hours.
+  to, that make-ups go first, that the newest end first and no more than have to, the exact
+  `owed_minutes`, and that a charge counts before the waiting list is served. Its random histories go by
+  the minute or by two hours, aim at the edges of bookings, outages and the protected period, change the
+  policy and split teams. Only those that go by the minute have a warning, of up to three hours.
 - Who may read what, and that no reply tells one institution about another's teams. For that,
   src/privacy.tests compares the routes' replies in two worlds, with bumps turned on.
 - Changing a password, which is left to the server library.
 - Races, crashes and disk faults.
 - Speed. With 99,000 open requests, the heaviest change took about 2 s (slow/largest.sh). That was an
-  outage that moved 8,928 bookings, each past a year of gaps too short for it.
+  outage that moved 8,928 bookings, each past a year of gaps too short for it. An outage also
+  recounts each late cancellation that it overlaps. For 200,000, which is every institution's quota for
+  a day, that took about 6 s. A change is refused after 10 s, so an outage over many more than that has
+  to be recorded in parts.
