@@ -120,64 +120,73 @@ waited until it could no longer fit in its window.
 
 **Proved of every route,** including any that's added later (`State.rules`, in src/state.stet):
 - No two bookings overlap.
-- A session inside the protected period, as that's then set, isn't displaced or moved. One that has
-  begun can't be canceled either, so a team can't erase its use.
-- Every displacement is counted as a bump, and none takes a request over the limit that's then set.
-  It comes out of the part of the side that made it, and never takes that side over its part.
+- A session inside the protected period isn't displaced or moved. One that has begun can't be canceled
+  either, so a team can't erase its use.
+- Every displacement counts as a bump, and none takes a request over `max_bumps`. The request's own
+  institution and the others each use only their own part of that limit.
 - A booking counts for just its minutes outside outages, however they overlap or are corrected.
 - Canceling a waiting request, or a booking that isn't yet protected, costs nothing, then or later.
-  Canceling a protected one is charged half of its use, rounded down. From then on it counts for that, or
-  for half of its slot's minutes outside outages if that's less, and so never for more than half of its
-  minutes.
+- Canceling a protected booking costs half of its minutes outside outages, rounded down. If outages
+  change afterward, it costs half of the minutes that they now leave, but never more than it first did.
 - Each team's and institution's daily totals are the sums of what its sessions count for, charges
   included.
-- Unless it's canceled, a slot is only lost in two ways. One is to a request that takes some of its
-  time, and that beats its holder by the margin above, even when it's counted with all the time that it
-  displaces. Between institutions, that's on their standings and not their teams'. Fading the daily
-  totals into a standing is only tested. The other is by a move from a slot that an outage overlaps, to
-  a whole one in the same window that's clear of outages, with no bump counted.
-- A booked make-up is never displaced.
-- A session's live make-ups never add up to more minutes than it lost. That assumes that the machine's
-  clock isn't set back, which could bring an expired one back to life.
-- No booking is moved to a time with less than the set warning, and a waiting request is only booked
-  at such a time in a change that one of its own team's researchers makes.
+- Unless it's canceled, a booking only loses its slot in two ways:
+  - A request takes some of its time, and beats its holder by the margin above, even when it's counted
+    with all the time that it displaces. Between institutions, that's on their standings and not their
+    teams'. Fading the daily totals into a standing is only tested.
+  - An outage overlaps it, and it's moved to a whole slot in its window that's clear of outages. That
+    isn't counted as a bump.
+- A booked make-up is never displaced. Once it has become an ordinary request, it can be.
+- A session's live make-ups never add up to more minutes than it lost.
+- No booking is moved to a time with less than the set warning. A waiting request only gets such a time
+  through something that one of its own team's researchers does.
 - A session stays with the team that asked for it. Only that team's researchers ask for it or cancel
   it, though its managers and the operators can make themselves researchers.
 
-Those start from an empty store, or from data that has no overlaps and whose minutes add up. They
-trust the store and sign-in to work as documented. They're about what's saved, so that a valid request
-succeeds, and what its reply says, are only tested.
+Those proofs have these limits:
+- Each change is judged by the policy and the standings at that moment. So a shorter protected period
+  exposes bookings, and a team that wins a bump may book more time straight afterward.
+- They assume that the machine's clock isn't set back. If it is, a session that has run can be canceled,
+  and an expired make-up can come back to life.
+- They start from an empty store, or from data that has no overlaps and whose minutes add up. They trust
+  the store and sign-in to work as documented.
+- They're about what's saved. It's only tested that a valid request succeeds, and that its reply is right.
 
 **Proved of the deciding functions,** for every input on which they return:
 - A split moves shares from one team to a new one in the same institution, and changes nothing else.
   Apart from the quota on teams, it's only refused if the name is taken, or the team is missing or
-  would have no shares left. However an institution's entitlement is divided, the parts never add up
-  to more. While the limit stays the same, a bump within an institution doesn't reduce the number
-  that others have left. A split may still change which of its requests uses a turn (NOTES.md).
-- If the rules above let a request clear any slot, a plan is found, with the fewest bumps and then the
-  earliest start. It bumps just the bookings in its way. The margin never falls as the date nears, so
-  on the same standings, waiting never makes a displacement possible. That the search is offered all
-  it could use, and is told rightly which bookings are one rival's, is only tested.
+  would have no shares left.
+- The teams' entitlements never add up to more than their institution's.
+- While `max_bumps` stays the same, a bump within an institution doesn't reduce the number that others
+  have left.
+- If the rules above let a request displace its way into any slot, the search finds one, with the fewest
+  bumps and then the earliest start. It bumps just the bookings in its way. It's only tested that the
+  search is given the whole window, and is told rightly which bookings belong to the same rival.
+- The margin never falls as the date nears. So on the same standings, waiting never makes a
+  displacement possible.
 - A request, a retry, a cancellation, an outage or a new policy gives the set warning to every session
   that it books, apart from the one that was requested or retried.
 - A cancellation leaves its session with no slot, whether or not it's charged. That others can then book
   the time at once is only tested.
-- Among waiting make-ups, or among the other requests, the turn goes to the institution with the least
-  use for each share, and then with the oldest request that fits. So it doesn't depend on how they're
-  divided. It's only tested that the turn is spent on the right one of its requests, that every request
-  that fits is served, also when the warning is lowered, and that the requests and their standings are
-  gathered rightly.
+- Among waiting make-ups, or among the other requests, each turn goes to the institution with the least
+  use for each share, and then to the one with the oldest request that fits. Teams play no part in that
+  choice. The rest is only tested: that the right requests and standings are compared, that the time
+  then goes to that institution and to the right one of its requests, and that every request that fits
+  is served. A split may change which request uses a turn, and so how many minutes that turn wins.
 - The reason that's shown for a bump between institutions doesn't depend on the winning team's name.
   The institutions' standings are worked out from their own shares and totals, and not their teams'.
 
-**Checked on every change,** which saves nothing if it breaks one (src/guards.stet): all that's proved
-of every route; every bump has a notice, which names the real winner and margin and doesn't overstate
-the case; every cancellation has a notice, which names who made it; every move has a notice with both
-slots, is made by an operator's change, and is of a booking with no live make-up; a make-up is for the
-team that lost the time, and within the 30 days; it only ends when its session's lost minutes fall, and
-with a notice; each booking from the waiting list gives the set warning; nothing new is booked in an
-outage; the quotas; and only the right people change shares, teams, outages or the policy, or displace a
-booking in a team's name.
+**Checked on every change** (src/guards.stet). A change that breaks one of these saves nothing:
+- All that's proved of every route.
+- Every bump has a notice, which names the real winner and margin and doesn't overstate the case. Every
+  cancellation has one that names who made it, and every move has one with both slots.
+- Only an operator's change moves a booking, and never one that has a live make-up.
+- A make-up is for the team that lost the time, and within the 30 days. It only becomes an ordinary
+  request when its session's lost minutes fall, and its team is told.
+- Each booking from the waiting list gives the set warning, and nothing new is booked in an outage.
+- The quotas in NOTES.md hold.
+- Only the right people change shares, teams, outages or the policy, or displace a booking in a team's
+  name.
 
 **Only tested:**
 - The scheduler as a whole, against a plain model (src/schedule.tests): fading, the earliest free slot,
