@@ -1,6 +1,7 @@
 // Who may appoint and dismiss operators, and how the machine is taken back from a thief.
+import random
 import server/scenarios { TestClient, as_user, start }
-import ./scenes { log_in, operator, shares_body, with_server }
+import ./scenes { log_in, operator, shares_body, sign_up, with_server }
 
 fn restart_with(name: Str) {
   start(["OPERATOR_NAME={name}", "OPERATOR_PASSWORD={name} password"])
@@ -27,5 +28,69 @@ test "a new founder takes the machine back from a thief, for good" with scenario
 
     restart_with("olga")
     expect is_operator(nina) and not is_operator(thief)
+  })
+}
+
+const names: List<Text> = ["olga", "nina", "pia", "eve", "spare"]
+
+// Who should have which part, by README.md's words. The founders are oldest first.
+data Office { clients: Map<Text, TestClient>, founders: List<Text>, operators: Set<Text> }
+
+fn Office.restart(edit self, name: Str) {
+  restart_with(name)
+  if @clients.has(name) { return }
+  @clients[name] = log_in(name)
+  @founders.push(name)
+  _ = @operators.add(name)
+}
+
+fn Office.due_status(self, by: Str, name: Str) -> Int {
+  rank = @founders.find(by) else return 403
+  if not @clients.has(name) { return 404 }
+  if @founders[rank..].has(name) { 403 } else { 204 }
+}
+
+fn Office.try_to_appoint(edit self, by: Str, name: Str) {
+  due = @due_status(by, name)
+  expect appoint(@clients[by], name) == due
+  if due == 204 { _ = @operators.add(name) }
+}
+
+fn Office.try_to_dismiss(edit self, by: Str, name: Str) {
+  due = @due_status(by, name)
+  expect dismiss(@clients[by], name) == due
+  if due != 204 { return }
+  @founders.retain(founder => founder != name)
+  _ = @operators.swap_remove(name)
+}
+
+test "after any history, the operators are those whom the founders chose" (seed: Int)
+    with scenarios {
+  set_time_limit(120s)
+  with_server(() => {
+    var rng = random.new(seed)
+    var office = Office {
+      clients: Map.of_pairs([
+        ("olga", operator()),
+        ("eve", sign_up("eve")),
+        ("spare", sign_up("spare")),
+      ]),
+      founders: ["olga"],
+      operators: Set.of(["olga"]),
+    }
+
+    for _ in 0..30 {
+      by = copy rng.choice(office.founders) else panic("the last founder stays")
+      name = names[rng.below(names.size)]
+      match rng.below(5) {
+        0 => office.restart(name)
+        1 | 2 => office.try_to_appoint(by, name)
+        else => office.try_to_dismiss(by, name)
+      }
+
+      for person, client in office.clients {
+        expect is_operator(client) == office.operators.has(person)
+      }
+    }
   })
 }
