@@ -76,9 +76,10 @@
   name can't have an @.
 - Anyone may join, but sees nothing until they're given a part. A person may have several, in any
   institutions, and managers and operators may add themselves to a team.
-- The first operator can't be dismissed.
+- A founder who's appointed stays a founder. Appointing yourself or a later founder gets 403.
+- Founders who were saved before they had ranks are equals, so only a new one can dismiss them.
 - A stolen account isn't recovered. If a thief changes the password first, its owner joins under a new
-  name, and the old one's parts are taken away. That doesn't work for the first operator.
+  name, and the old one's parts are taken away. For a founder, see README.md.
 - A change of password that's refused changes nothing. A wrong old password gets 403, and a new one
   has to be one that joining would accept, which may be the old one. After five wrong guesses, more
   have to wait or get 429. If the reply is lost, log in again, since a repeat gets 401.

@@ -9,9 +9,9 @@ time is short it goes to those who have had the least for their shares.
     stet build
     OPERATOR_NAME=olga OPERATOR_PASSWORD='a long password' tmp/main
 
-Those two settings create the first operator, and a later start doesn't change the password. `HOST`
-and `PORT` default to 127.0.0.1:8080, and the data is kept in the folder `DATA`, which defaults to
-data/. In another shell:
+Those two settings create an operator who's called a founder. If the name is taken they change nothing,
+not even the password. `HOST` and `PORT` default to 127.0.0.1:8080, and the data is kept in the folder
+`DATA`, which defaults to data/. In another shell:
 
 ```sh
 url=http://127.0.0.1:8080
@@ -34,6 +34,17 @@ call $bo POST $ions/sessions '{"minutes":60,"not_before":"'$day'T09:00:00Z","fin
 call $ann GET $optics/notices   # She was moved to 10:00, and this says why.
 call $ann GET $optics           # Her team's standing, and her institution's.
 ```
+
+### Taking the machine back
+
+A new founder outranks every earlier one, and may dismiss them. Nobody may dismiss themselves or a later
+founder. So if a founder's account is stolen:
+
+1. Restart with an `OPERATOR_NAME` that nobody has joined under, and a new `OPERATOR_PASSWORD`.
+2. Log in under that name, and dismiss the stolen account with `DELETE /operators/:person`. Its tokens
+   lose an operator's rights at once.
+3. A dismissal leaves a person's other parts, so check each institution's managers and each team's
+   researchers. Check the shares, the outages and the policy too.
 
 ## How time is shared
 

@@ -49,13 +49,7 @@ pub fn main() {
   // Check the settings first, since opening the data may upgrade it, and that can't be undone.
   http_config.validate(host)
   with saved_state.Store = database.open() {
-    // The first operator outranks those who are appointed later, and so can dismiss them.
-    members.add_admin_from_env(
-      "OPERATOR_NAME",
-      "OPERATOR_PASSWORD",
-      database,
-      role: operator_role + 1,
-    )
+    people.add_founder_from_env()
     cores.each(config.core_count(port), _ => {
       http.serve(
         host,

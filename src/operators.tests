@@ -1,6 +1,10 @@
 // Who may appoint and dismiss operators, and how the machine is taken back from a thief.
 import random
+import server/members
+import server/saved_state
 import server/scenarios { TestClient, as_user, start }
+import ./main
+import ./state { database }
 import ./scenes { log_in, operator, shares_body, sign_up, with_server }
 
 fn restart_with(name: Str) {
@@ -28,6 +32,34 @@ test "a new founder takes the machine back from a thief, for good" with scenario
 
     restart_with("olga")
     expect is_operator(nina) and not is_operator(thief)
+  })
+}
+
+// Earlier releases gave every founder role 2.
+fn earlier_or_this_release() -> u8 {
+  if Env.get("EARLIER") is none { return main.main() }
+  with saved_state.Store = database.open() {
+    members.add_admin_from_env("EARLIER", "PASSWORD", database, role: 2)
+  }
+
+  0
+}
+
+test "a new founder outranks those in saved data, who stay each other's equals" with scenarios {
+  scenarios.run(() => earlier_or_this_release() catch _ { 1 }, autostart: false, () => {
+    for name in ["olga", "otto"] {
+      expect scenarios.run_command("DATA=data EARLIER={name} PASSWORD='{name} password'").exit_code
+        == 0
+    }
+
+    restart_with("otto")
+    (thief, otto) = (steal_from_olga(), log_in("otto"))
+    expect dismiss(thief, "otto") == 403 and dismiss(otto, "olga") == 403
+
+    restart_with("nina")
+    expect dismiss(thief, "nina") == 403
+    for name in ["olga", "otto"] { expect dismiss(log_in("nina"), name) == 204 }
+    expect not is_operator(thief) and not is_operator(otto)
   })
 }
 

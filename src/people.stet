@@ -7,7 +7,7 @@ import server/members
 import server/saved_state { Tx }
 import server/verbs { Verbs }
 import ./access
-import ./state { Name, Seat, TeamId, database, operator_role }
+import ./state { Name, Seat, TeamId, database, founder_role, operator_role }
 
 pub fn add_routes(edit router: http.Router<Text>) {
   router.read("GET /me", show_me)
@@ -40,18 +40,28 @@ fn show_me(caller: SignedIn<Text>, request: Request) -> Me {
   })
 }
 
+// A new founder outranks everyone, and so can dismiss one whose account was stolen. This does
+// nothing if the name is taken.
+pub fn add_founder_from_env() {
+  var role = founder_role
+  for member in database.members().list().items { role = max(role, member.role + 1) }
+  members.add_admin_from_env("OPERATOR_NAME", "OPERATOR_PASSWORD", database, role)
+}
+
+// A founder who's appointed stays one.
 fn add_operator(caller: Staff<Text>, request: Request, person: Str) -> Response {
-  set_role(caller, request, person, operator_role)
+  change_role(caller, request, person, role => max(role, operator_role))
 }
 
 fn remove_operator(caller: Staff<Text>, request: Request, person: Str) -> Response {
-  set_role(caller, request, person, 0)
+  change_role(caller, request, person, _ => 0)
 }
 
-fn set_role(caller: Staff<Text>, request: Request, person: Str, role: Int) -> Response {
+// server/members refuses this with 403, unless the caller outranks the person.
+fn change_role(caller: Staff<Text>, request: Request, person: Str, new_role: pure fn(Int) -> Int) -> Response {
   database.write(request, caller, (_, tx) => {
-    id = member_id(tx, person)
-    members.set_role(edit tx, id, role, members.as_staff(caller), database)
+    member = error.found(tx.members.by_name(person))
+    members.set_role(edit tx, member.id, new_role(member.role), members.as_staff(caller), database)
     http.empty(204)
   })
 }

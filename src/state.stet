@@ -413,6 +413,10 @@ pub const database = saved_state.Database<State>.new()
 
 pub const operator_role = 1
 
+// A founder is an operator whom the start-up settings created. This is the first one's role, and
+// each later one's is higher.
+pub const founder_role = operator_role + 1
+
 pub State is saved_state.Stored {
   keeps_members = true
 
