@@ -2,10 +2,10 @@
 import random
 import server/members
 import server/saved_state
-import server/scenarios { TestClient, as_user, start }
+import server/scenarios { TestClient, anonymous, as_user, start }
 import ./main
 import ./state { database }
-import ./scenes { log_in, operator, shares_body, sign_up, with_server }
+import ./scenes { add_partner, log_in, operator, shares_body, sign_up, with_server }
 
 fn restart_with(name: Str) {
   start(["OPERATOR_NAME={name}", "OPERATOR_PASSWORD={name} password"])
@@ -15,6 +15,8 @@ fn appoint(by: TestClient, name: Str) -> Int { by.put("/operators/{name}", "").s
 fn dismiss(by: TestClient, name: Str) -> Int { by.delete("/operators/{name}").status() }
 
 fn is_operator(client: TestClient) -> Bool { client.get("/me").json_at("is_operator") == "true" }
+
+fn operators(client: TestClient) -> Text { client.get("/operators").json_at("people") }
 
 fn steal_from_olga() -> TestClient {
   body = "old_password=olga+password&new_password=a+stolen+secret"
@@ -32,6 +34,41 @@ test "a new founder takes the machine back from a thief, for good" with scenario
 
     restart_with("olga")
     expect is_operator(nina) and not is_operator(thief)
+    expect operators(nina) == `["nina"]`
+    expect appoint(nina, "olga") == 204 and is_operator(thief)
+    _ = sign_up("spare")
+    expect appoint(thief, "spare") == 403 and dismiss(thief, "spare") == 403
+  })
+}
+
+test "a dismissed operator can't come back through a spare account" with scenarios {
+  with_server(() => {
+    (olga, eve, spare) = (operator(), sign_up("eve"), sign_up("spare"))
+    expect appoint(olga, "eve") == 204 and appoint(eve, "spare") == 403
+    expect operators(olga) == `["eve","olga"]` and operators(eve) == `["eve","olga"]`
+
+    // This saves just what Eve's appointment did in earlier releases.
+    expect appoint(olga, "spare") == 204 and operators(olga) == `["eve","olga","spare"]`
+    expect dismiss(olga, "eve") == 204 and appoint(spare, "eve") == 403
+    expect operators(spare) == `["olga","spare"]`
+  })
+}
+
+test "a dismissed operator keeps their other parts, which don't show them the operators"
+    with scenarios {
+  with_server(() => {
+    (olga, eve) = (operator(), sign_up("eve"))
+    expect appoint(olga, "eve") == 204
+    optics = add_partner(eve, "north", "optics")
+    for seat in ["/institutions/north/managers/eve", "{optics.path}/researchers/eve"] {
+      expect eve.put(seat, "").status() == 204
+    }
+
+    expect dismiss(olga, "eve") == 204
+    expect eve.get("/me").body
+      == `{"is_operator":false,"manages":["north"],"teams":[{"institution":"north","team":"optics"}]}`
+    for client in [eve, optics.client] { expect client.get("/operators").status() == 403 }
+    expect anonymous().get("/operators").status() == 401
   })
 }
 
