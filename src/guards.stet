@@ -6,14 +6,19 @@ import ./fairness { Standing }
 import ./policy { Policy }
 import ./spans { Span, day }
 import ./state {
-  Booking, Displacement, LateCancellation, Notice, Outage, Session, State, TeamId, make_up_period,
-  operator_role,
+  Booking, Displacement, LateCancellation, Notice, Outage, Session, State, TeamId, founder_role,
+  make_up_period, operator_role,
 }
 import ./times { minute_of }
 import ./usage { full_weight, institution_standing, team_standing }
 
 pub fn guard_authority(before: State, after: State, edit tx: Tx) {
   by_operator = tx.role >= operator_role
+  tx.guard_rule(
+    "only a founder appoints or dismisses operators",
+    tx.role >= founder_role or tx.members.new_roles().is_empty(),
+  )
+
   tx.guard_rule("only an operator changes the policy", by_operator or after.policy == before.policy)
   tx.guard_rule(
     "only an operator records outages",

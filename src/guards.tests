@@ -1,7 +1,8 @@
 // These tests break each rule in `State.rules` on purpose. The routes never do, so nothing else
 // would notice if a rule were weakened or removed.
+import server/members
 import ./displacement { Reason }
-import ./state { Event, Notice, Institution, Seat, Status, Team }
+import ./state { Event, Notice, Institution, Seat, Status, Team, database }
 import ./usage { save_session }
 
 const optics = TeamId { institution: "north", name: "optics" }
@@ -51,6 +52,15 @@ fn broken_rule_from(before: State, who: Str, make_edit: fn(edit State)) -> Text 
   make_edit(edit after)
   saved_state.run_rules(before, after, edit tx)
   if tx.broken_rule is some(rule) { "{rule.text()}" } else { "" }
+}
+
+test "only a founder appoints or dismisses operators" {
+  (role, given) = (each(0, operator_role, founder_role, founder_role + 1), each(0, operator_role))
+  var tx = saved_state.fake_tx("olga", Moment.epoch(), role)
+  eve = members.add_account(edit tx, "eve", members.no_password(), database)
+  members.set_role(edit tx, eve.id, given, members.allowed_by_app(), database)
+  saved_state.run_rules(State {}, State {}, edit tx)
+  expect (tx.broken_rule is none) == (role > operator_role)
 }
 
 fn add_institutions(edit state: State, count: Int) {

@@ -149,7 +149,8 @@ test "after any history, the operators are those whom the founders chose" (seed:
     }
 
     for _ in 0..30 {
-      by = copy rng.choice(office.founders) else panic("the last founder stays")
+      people = if rng.chance(0.5) { office.founders } else { office.clients.keys() }
+      by = copy rng.choice(people) else panic("the last founder stays")
       name = names[rng.below(names.size)]
       match rng.below(5) {
         0 => office.restart(name)

@@ -58,7 +58,12 @@ fn remove_operator(caller: Staff<Text>, request: Request, person: Str) -> Respon
 }
 
 // server/members refuses this with 403, unless the caller outranks the person.
-fn change_role(caller: Staff<Text>, request: Request, person: Str, new_role: pure fn(Int) -> Int) -> Response {
+fn change_role(
+  caller: Staff<Text>,
+  request: Request,
+  person: Str,
+  new_role: pure fn(Int) -> Int,
+) -> Response {
   database.write(request, caller, (_, tx) => {
     member = error.found(tx.members.by_name(person))
     members.set_role(edit tx, member.id, new_role(member.role), members.as_staff(caller), database)
