@@ -31,6 +31,7 @@
 15. Canceling a waiting request, or a booking that isn't yet protected, costs me nothing.
 16. A late cancellation never costs me more than half of the session's minutes.
 17. The time that I cancel is free for others at once, whether or not I'm charged.
+18. A dismissed operator stays dismissed until a founder appoints them.
 
 ## Other rules that a user would notice
 - Time is in whole minutes. A request's window is rounded inward, and an outage outward. The first

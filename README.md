@@ -43,7 +43,8 @@ founder. So if a founder's account is stolen:
 1. Restart with an `OPERATOR_NAME` that nobody has joined under, and a new `OPERATOR_PASSWORD`.
 2. Log in under that name, and dismiss the stolen account with `DELETE /operators/:person`. Its tokens
    lose an operator's rights at once.
-3. A dismissal leaves a person's other parts, so check each institution's managers and each team's
+3. The operators whom it appointed stay, so dismiss any in `GET /operators` that you don't trust.
+4. A dismissal leaves a person's other parts, so check each institution's managers and each team's
    researchers. Check the shares, the outages and the policy too.
 
 ## How time is shared
@@ -103,7 +104,8 @@ that repeats an `idempotency-key` header gets the first reply, unless it changed
 | `POST /join`, `POST /login` | anyone | `name` and `password`, for a bearer `token` |
 | `GET /me`, `POST /logout` | anyone signed in | Their own parts, and ending their login |
 | `POST /password` | anyone signed in | `old_password` and `new_password`, for a new `token`. It ends all their earlier logins |
-| `PUT`, `DELETE /operators/:person` | operators | Appoint an operator. Only the first can dismiss one |
+| `GET /operators` | operators | All their names, sorted, as `people` |
+| `PUT`, `DELETE /operators/:person` | founders | Appoint or dismiss an operator. A dismissed founder is no longer one, even if appointed again |
 | `GET`, `PATCH /policy` | partners, operators | `half_life_days` (14), `protected_hours` (48), `max_bumps` (3), `near_advantage_percent` (400), `far_advantage_percent` (110), `warning_hours` (12, from 0 to 168) |
 | `PUT /institutions/:institution` | operators | Create it, or set its `shares` |
 | `PUT`, `DELETE /institutions/:institution/managers/:person` | operators | Appoint or remove a manager |

@@ -5,9 +5,14 @@
 import error
 import server/http { SignedIn }
 import server/saved_state { Tx }
-import ./state { State, TeamId, operator_role }
+import ./state { State, TeamId, founder_role, operator_role }
 
 pub fn is_operator(caller: SignedIn<Text>) -> Bool { caller.role >= operator_role }
+
+// Only founders appoint and dismiss operators, so nobody can leave a way back in.
+pub fn check_is_founder(tx: Tx) {
+  if tx.role < founder_role { fail error.forbidden() }
+}
 
 fn manages(state: State, caller: SignedIn<Text>, institution: Str) -> Bool {
   is_operator(caller) or state.managers.has((institution, caller.id))

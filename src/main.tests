@@ -49,6 +49,7 @@ fn set_up_institution(name: Str) -> Customer {
     people: [manager, lab.client],
     staff: [olga],
     staff_only: [
+      "GET /operators",
       "PATCH /policy",
       "POST PUT DELETE /outages/*",
       "PUT /institutions/:institution",
@@ -92,6 +93,7 @@ test "each route keeps institutions apart" with scenarios {
     // Partners share one machine.
     :shared_reply("GET /calendar"),
     :shared_reply("GET /institutions"),
+    :shared_reply("GET /operators"),
     :shared_reply("GET /outages"),
     :shared_reply("GET /policy"),
     // An entitlement and a rank depend on the others'. standings.tests has who may see these, and
@@ -103,8 +105,8 @@ test "each route keeps institutions apart" with scenarios {
     :shared_table("notices"),
     :shared_table("team_minutes"),
     :shared_table("institution_minutes"),
-    // Trying these would make the test's own people operators. people.tests has a scene for them.
-    :untested("/operators/*"),
+    // Trying these would make the test's own people operators. operators.tests has scenes for them.
+    :untested("/operators/:person"),
   ])
 }
 

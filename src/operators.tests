@@ -1,4 +1,5 @@
 // Who may appoint and dismiss operators, and how the machine is taken back from a thief.
+import json
 import random
 import server/members
 import server/saved_state
@@ -158,6 +159,8 @@ test "after any history, the operators are those whom the founders chose" (seed:
         else => office.try_to_dismiss(by, name)
       }
 
+      expect operators(office.clients[office.founders[0]])
+        == json.encode(office.operators.keys().sorted())
       for person, client in office.clients {
         expect is_operator(client) == office.operators.has(person)
       }

@@ -11,6 +11,7 @@ import ./state { Name, Seat, TeamId, database, founder_role, operator_role }
 
 pub fn add_routes(edit router: http.Router<Text>) {
   router.read("GET /me", show_me)
+  router.read("GET /operators", list_operators)
   router.write("PUT /operators/:person", add_operator)
   router.write("DELETE /operators/:person", remove_operator)
   router.read("GET /institutions/:institution/managers", list_managers)
@@ -65,6 +66,7 @@ fn change_role(
   new_role: pure fn(Int) -> Int,
 ) -> Response {
   database.write(request, caller, (_, tx) => {
+    access.check_is_founder(tx)
     member = error.found(tx.members.by_name(person))
     members.set_role(edit tx, member.id, new_role(member.role), members.as_staff(caller), database)
     http.empty(204)
@@ -77,6 +79,15 @@ fn people_named(ids: [Text]) -> People {
   accounts = database.members()
   names = ids.map(id => (accounts.get(id) else panic("accounts are never removed")).name)
   People { people: names.sorted() }
+}
+
+// Roles have no index, so this reads every account.
+fn list_operators(_: Staff<Text>, request: Request) -> People {
+  accounts = database.members()
+  request.compute(() => {
+    operators = accounts.list().items.filter(member => member.role >= operator_role)
+    People { people: operators.map(member => member.name).sorted() }
+  })
 }
 
 fn list_managers(caller: SignedIn<Text>, request: Request, institution: Name) -> People {
