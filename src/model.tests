@@ -17,6 +17,7 @@ pub data Request {
   makes_up: Size? = none,
   late_start: Int? = none,  // where it was booked, if it was canceled late
   first_charge: Int = 0,
+  given_at: Int? = none,  // when the service chose its start, unless its team did
 }
 
 // Each side is its use and its shares.
@@ -63,6 +64,7 @@ pub fn Model.charged_minutes(self, request: Request) -> Int {
 pub fn Model.cancel(edit self, at: Size) {
   request = copy @requests[at]
   @requests[at] = Request { ..request, start: none, is_canceled: true }
+  if request.given_at is some(given) and @now() < given + @policy.warning_hours * 60 { return }
   if request.start is some(start) and @lead(start) <= @policy.protected_hours * 60 {
     @requests[at].late_start = start
     @requests[at].first_charge = @working_minutes(request) / 2
@@ -177,6 +179,7 @@ pub fn Model.place(edit self, at: Size) {
   }
 
   @requests[at].start = start
+  @requests[at].given_at = none
 }
 
 // A request's make-ups that are neither canceled nor expired, oldest first.
@@ -223,6 +226,7 @@ pub fn Model.move_out(edit self, from: Int, to: Int) {
     @requests[at].start = none
     if @free_start(@requests[at]) is some(free) {
       @requests[at].start = free
+      @requests[at].given_at = @now()
       @requests[at].moves += 1
     } else {
       @requests[at].start = start
@@ -266,5 +270,6 @@ pub fn Model.settle(edit self) {
     leader = @requests[@first_of(oldest) else return].team
     winner = @first_of(@made_in(@institution_of[leader], ready)) else panic("it has a request")
     @requests[winner].start = @free_start(@requests[winner])
+    @requests[winner].given_at = @now()
   }
 }

@@ -165,6 +165,20 @@ fn Both.cancel_at_edge(edit self, edit rng: random.Rng) {
   @cancel_or_retry(at, is_retry: false)
 }
 
+// Cancels the booking that the service gave last: at once, in the last minute that's free, or in
+// the one after.
+fn Both.decline(edit self, edit rng: random.Rng) {
+  given = @model.requests
+      .filter_map(each => if each.start is none { none } else { each.given_at })
+      .max()
+    else return
+  at = @model.requests.find_where(each => each.start is not none and each.given_at == given)
+    else panic("it's one of them")
+  wait = [0, @model.policy.warning_hours * 60 - 1, @model.policy.warning_hours * 60][rng.below(3)]
+  @model.next += max(given + wait - @now(), 0) / @scale.block_minutes
+  @cancel_or_retry(at, is_retry: false)
+}
+
 // Cancels a booking that's in the window of the newest make-up that's waiting.
 fn Both.clear_way_for_make_up(edit self) {
   Request { from, to, .. } = @model.requests.last_where(
@@ -255,7 +269,7 @@ fn Both.wait(edit self, edit rng: random.Rng) {
 }
 
 fn Both.take_step(edit self, edit rng: random.Rng) {
-  match rng.below(50) {
+  match rng.below(53) {
     0..=10 => @ask_anywhere(edit rng)
     11..=14 => if @model.requests.size > 0 {
       @cancel_or_retry(rng.below(@model.requests.size), rng.chance(0.5))
@@ -272,6 +286,7 @@ fn Both.take_step(edit self, edit rng: random.Rng) {
     36..=41 => @make_up(edit rng)
     42 | 43 => @hit_charge(edit rng)
     44..=47 => @clear_way_for_make_up()
+    48..=50 => @decline(edit rng)
     else => @wait(edit rng)
   }
 
@@ -327,6 +342,7 @@ data Tally {
   charges: Int = 0,
   charges_lowered: Int = 0,
   charges_restored: Int = 0,
+  declines: Int = 0,
 }
 
 fn Tally.add_step(edit self, before: Both, after: Both) {
@@ -348,6 +364,12 @@ fn Tally.add_step(edit self, before: Both, after: Both) {
     if rise < 0 { @charges_lowered += 1 }
     if rise > 0 and was.is_canceled { @charges_restored += 1 }
     if rise > 0 and not was.is_canceled { @charges += 1 }
+
+    if was.start is some(start)
+        and start <= after.last_protected()
+        and after.model.requests[at] is Request { is_canceled: true, late_start: none, .. } {
+      @declines += 1
+    }
 
     @moves += after.model.requests[at].moves - was.moves
     if after.model.requests[at].bumps == was.bumps { continue }
@@ -394,6 +416,7 @@ test "those histories have plenty of bumps, splits and near misses" {
   expect tally.bumps >= 25 and tally.bumps_at_edge >= 5 and tally.splits >= 5
   expect tally.moves >= 5 and tally.make_ups_ended >= 5 and tally.make_ups_served >= 2
   expect tally.charges >= 5 and tally.charges_lowered >= 5 and tally.charges_restored >= 2
+  expect scale is :hours or tally.declines >= 5
   expect scale is :hours or tally.single_minutes_lost >= 5
   expect scale is :hours or (tally.offers_at_edge >= 3 and tally.offers_on_shorter_warning >= 3)
 }
