@@ -32,6 +32,7 @@
 16. A late cancellation never costs me more than half of the session's minutes.
 17. The time that I cancel is free for others at once, whether or not I'm charged.
 18. A dismissed operator stays dismissed until a founder appoints them.
+19. Declining a time that the service chose, within the warning, costs me nothing.
 
 ## Other rules that a user would notice
 - Time is in whole minutes. A request's window is rounded inward, and an outage outward. The first
@@ -50,8 +51,8 @@
 - Institutions are compared by their own standings, and a tie on the waiting list goes to the one with
   the oldest request that fits. Which of its requests uses a turn is its own affair, even if a split
   changes that.
-- Canceling a booking that's protected at that moment is late, however it came to be booked. Half of its
-  use, rounded down, stays on the day that it would have started, whoever then books the time.
+- The time that a bumped request is then given comes from the waiting list, so it may be declined.
+- Slots that were saved before they could be declined are charged as if the team had taken them.
 - A late cancellation of a make-up is charged too, and all its minutes are owed again.
 - An outage that changes a charge gives no notice, and leaves nothing owed.
 - Cancellations that were saved before there were charges stay free.

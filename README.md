@@ -70,10 +70,15 @@ founder. So if a founder's account is stolen:
   after the warning. Free time goes to waiting make-ups first, and then to the other requests. Among
   each, it goes by rank and then by age.
 - **Canceling late costs half.** A cancellation is late if the session is booked and inside the protected
-  period at that moment. Half of its minutes outside outages, rounded down, then stay as its team's use,
+  period at that moment, unless it declines a time as below. Half of its minutes outside outages, rounded
+  down, then stay as its team's use,
   on the day that it would have started, and it shows them as `charged_minutes`. They already count when
   the time that it frees is handed out. A later outage over that slot lowers the charge to half of what's
   left, and withdrawing one never takes it above what it first was. Any other cancellation is free.
+- **A time that the service chose may be declined.** When a session gets its slot from the waiting list or
+  by a move, canceling isn't late while less than `warning_hours` have passed since that whole minute.
+  That goes by the setting at the cancellation, which then stays free. Each new slot from the service
+  starts the count again. A slot that a team takes by its own request or retry has no such time.
 - **The service gives warning.** When it books a waiting or bumped request by itself, that's in the
   earliest free time that starts at least `warning_hours` after the current whole minute. A request
   with no such time keeps waiting, and has no part in whose turn it is. Lowering the setting serves
@@ -119,7 +124,7 @@ that repeats an `idempotency-key` header gets the first reply, unless it changed
 | `GET TEAM/notices` | the team, its managers | Each bump with its reason, each booking from the waiting list, each outage that hit it, each time it was `moved` `from` one slot to another, each `make_up_ended`, and each cancellation, with whom it was `by` and any `slot` that it had |
 | `POST TEAM/sessions` | the team | `minutes`, `finish_by` and, optionally, `not_before` |
 | `POST /sessions/:id/make-up` | the team | The same, for minutes that this session is owed. It gets 409 if it asks for more (`not_owed`), or if `finish_by` is over 30 days after the end of this session's slot (`too_late`) |
-| `POST /sessions/:id/cancel` | the team | Give up a session that hasn't begun, for a charge if it's protected |
+| `POST /sessions/:id/cancel` | the team | Give up a session that hasn't begun, for a charge if that's late |
 | `POST /sessions/:id/retry` | the team | Have a waiting request take free time with no warning, or try again to displace a booking |
 | `GET /calendar?from=` | partners | When the machine is booked, and by which institution |
 | `GET /outages` | partners | Past and planned outages |

@@ -86,8 +86,9 @@ fn differs_only_in_charge(was: Session?, is_now: Session) -> Bool {
     and is_now == Session { ..earlier, charged_minutes: is_now.charged_minutes }
 }
 
-// Canceling a booking inside the protected period costs half of its use. Nothing else is charged,
-// and no later change makes a cancellation late, or free.
+// Canceling a booking inside the protected period costs half of its use, unless the service gave it
+// that slot less than the warning ago. Nothing else is charged, and no later change makes a
+// cancellation late, or free.
 pub fn charges_late_cancellations(before: State, after: State, now: Moment) -> Bool {
   protected_until = now + 1h * before.policy.protected_hours
   after.sessions.all_changes(before.sessions, (_, was, is_now) => {
@@ -95,12 +96,28 @@ pub fn charges_late_cancellations(before: State, after: State, now: Moment) -> B
     if session.status is :canceled
         and was is some(earlier)
         and earlier.status is :booked(slot)
-        and Moment.from_seconds(slot.start * 60) <= protected_until {
+        and Moment.from_seconds(slot.start * 60) <= protected_until
+        and not is_declined(before.policy, earlier, now) {
       session.canceled_late
         == LateCancellation { slot, first_charge: (earlier.minutes - earlier.lost_minutes) / 2 }
     } else {
       session.canceled_late == was?.canceled_late
     }
+  })
+}
+
+fn is_declined(policy: Policy, session: Session, now: Moment) -> Bool {
+  session.given_at is some(given) and given > minute_of(now) - policy.warning_hours * 60
+}
+
+// A new slot is dated, unless the team took it by itself. The date then stays while the slot does.
+pub fn dates_given_slots(before: State, after: State, user: Str, now: Moment) -> Bool {
+  after.sessions.all_changes(before.sessions, (_, was, is_now) => {
+    session = is_now else return true
+    slot = session.slot() else return true
+    if was?.slot() == slot { return session.given_at == was?.given_at }
+    if session.given_at is some(given) { return given == minute_of(now) }
+    was?.slot() is none and before.researchers.has((session.team, user))
   })
 }
 
@@ -116,15 +133,15 @@ pub fn guard_bookings(before: State, after: State, edit tx: Tx) {
     ),
   )
 
-  // `gives_warning` can't tell a retry from a booking that the team's own cancellation set off.
+  // `gives_warning` and `dates_given_slots` can't tell a retry from a booking that the team's own
+  // cancellation set off.
   tx.guard_rule(
-    "the waiting list gives the set warning",
-    after.notices.all_changes(before.notices, (_, _, notice) => {
-      if notice?.event is some(:booked(slot)) {
-        has_warning(after.policy, slot, tx.now)
-      } else {
-        true
-      }
+    "the waiting list gives the set warning, and the time to decline",
+    after.notices.all_changes(before.notices, (_, _, added) => {
+      notice = added else return true
+      :booked(slot) = notice.event else return true
+      has_warning(after.policy, slot, tx.now)
+        and after.sessions.get(notice.session)?.given_at == minute_of(tx.now)
     }),
   )
 }

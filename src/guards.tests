@@ -118,8 +118,8 @@ test "no two bookings overlap" {
     .contains("overlap")
 }
 
-fn book_wish(edit state: State, start: Int) {
-  save_session(edit state, "wish", Session { ..booked_at(start), team: ions })
+fn book_wish(edit state: State, start: Int, given_at: Int? = 0) {
+  save_session(edit state, "wish", Session { ..booked_at(start), team: ions, given_at })
 }
 
 test "only a team books its own request with less than the set warning" {
@@ -134,7 +134,7 @@ test "a bumped session gets the warning, even if one of its own researchers bump
   start = each(719, 720)
   rule = broken_rule_from(before, "bo", state => {
     bump(edit state, "far")
-    save_session(edit state, "far", Session { ..booked_at(start), bumps: 1 })
+    save_session(edit state, "far", Session { ..booked_at(start), bumps: 1, given_at: 0 })
   })
 
   expect if start == 720 { rule == "" } else { rule.contains("warning") }
@@ -167,6 +167,7 @@ fn cancel_silently(edit state: State, id: Str, canceled_late: LateCancellation? 
     ..state.session(id),
     status: :canceled,
     lost_minutes: 0,
+    given_at: none,
     canceled_late,
     charged_minutes: canceled_late?.first_charge else 0,
   })
@@ -203,6 +204,42 @@ test "a waiting request, or a booking that isn't yet protected, isn't charged" {
   expect broken_rule_from(before, "ann", state => cancel(edit state, "near")) == ""
   expect broken_rule_from(before, "ann", state => cancel(edit state, "near", late_at(2_881)))
     .contains("no other is")
+}
+
+fn redate(edit state: State, id: Str, given_at: Int?) {
+  save_session(edit state, id, Session { ..state.session(id), given_at })
+}
+
+test "a slot from the service isn't charged until the warning has passed" {
+  var before = example_state()
+  (given_at, is_charged) = (each(0, -719, -720), each(false, true))
+  redate(edit before, "near", given_at)
+  charge: LateCancellation? = if is_charged { late_at(2_880) } else { none }
+  rule = broken_rule_from(before, "ann", state => cancel(edit state, "near", charge))
+  expect if is_charged == (given_at == -720) {
+    rule == ""
+  } else {
+    rule.contains("is charged half")
+  }
+}
+
+test "each slot from the service starts the time to decline it, and nothing else does" {
+  expect broken_rule("bo", state => book_wish(edit state, 720, given_at: none)) == ""
+  wrong: Int? = each(none, -1, 1)
+  rule = match each(0..4) {
+    0 => broken_rule("ann", state => book_wish(edit state, 720, given_at: wrong))
+    1 => broken_rule("bo", state => {
+      book_wish(edit state, 720, given_at: wrong)
+      notify(edit state, ions, "wish", :booked(Span { start: 720, end: 780 }))
+    })
+    2 => broken_rule("olga", state => {
+      move_out(edit state, "far")
+      redate(edit state, "far", wrong)
+    })
+    else => broken_rule("ann", state => redate(edit state, "near", 0))
+  }
+
+  expect rule.contains("time to decline")
 }
 
 test "no later change makes a cancellation late, or free" {
@@ -274,7 +311,7 @@ test "only a team's researchers change what it asked for, or bring back what it 
 }
 
 fn move(edit state: State, id: Str, bumps: Size) {
-  save_session(edit state, id, Session { ..booked_at(50_000), bumps })
+  save_session(edit state, id, Session { ..booked_at(50_000), bumps, given_at: 0 })
 }
 
 // Gives the start of a booking to the request that's waiting, and returns the true account of that.
@@ -526,6 +563,7 @@ fn escape(edit state: State, id: Str) -> Event {
     ..state.session(id),
     status: :booked(slot),
     lost_minutes: 0,
+    given_at: 0,
   })
 
   :moved(from, slot)

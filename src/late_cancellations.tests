@@ -128,7 +128,8 @@ test "time that's canceled a minute before it starts can be booked at once" with
   })
 }
 
-test "a booking from the waiting list is charged too, on its slot's day" with scenarios {
+test "a booking from the waiting list is charged after the warning, on its slot's day"
+    with scenarios {
   with_server(() => {
     olga = operator()
     (optics, ions) = (add_partner(olga, "north", "optics"), add_partner(olga, "south", "ions"))
@@ -136,8 +137,9 @@ test "a booking from the waiting list is charged too, on its slot's day" with sc
     in_the_way = ions.ask_for_hours(2, 0, 1)
     wanted = optics.ask(60, march(1, "22:00"), march(2, "01:00"))
     _ = ions.cancel(in_the_way)
+    move_clock(12h)
     expect cost_of_canceling(optics, wanted) == 30
-    move_clock(day)
+    move_clock(12h)
     expect optics.institution_minutes() == 30
   })
 }

@@ -68,7 +68,7 @@ fn move_out(edit state: State, outage: Span, now: Int) -> List<Span> {
 
     slot = free.take_slot(session.window, session.minutes) else continue
     prove if has_no_overlap(old state) { is_unbooked_except(state, slot, id) }
-    set_status(edit state, id, :booked(slot))
+    book(edit state, id, slot, given_at: now)
     prove is_moved(old state, state, id, now)
     notify(edit state, id, :moved(from, slot), now)
     if not is_inside { left.push(from) }

@@ -51,7 +51,7 @@ fn offer_to(edit state: State, queue: Queue, freed: [Span], now: Int, bumped: [T
     }
 
     prove is_unbooked(state, slot)
-    set_status(edit state, id, :booked(slot))
+    book(edit state, id, slot, given_at: now)
     notify(edit state, id, :booked(slot), now)
   }
 }

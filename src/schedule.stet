@@ -14,7 +14,7 @@ import ./policy { Policy }
 import ./spans { FreeTime, Span, hour }
 import ./state {
   Booking, Displacement, Event, LateCancellation, Length, Notice, Outage, Queue, Session, State,
-  Status, TeamId, are_in_order, longest_session,
+  TeamId, are_in_order, longest_session,
 }
 import ./usage { institution_standing, save_session, standing_against, team_standing }
 import ./waiting_list { WaitingList, Wish }
@@ -105,7 +105,7 @@ pub fn place(edit state: State, id: Str, now: Int) {
   window = Span { start: max(session.window.start, now + 1), end: session.window.end }
   var free = free_time(state, window)
   if free.take_slot(window, session.minutes) is some(slot) {
-    set_status(edit state, id, :booked(slot))
+    book(edit state, id, slot, given_at: none)
     proof totals_fall(old state, state, now)
     return
   }
@@ -114,7 +114,7 @@ pub fn place(edit state: State, id: Str, now: Int) {
   displace_all(edit state, victims, session.team, now)
   prove if has_no_overlap(old state) { is_unbooked(state, slot) and has_no_overlap(state) }
   spec cleared = state
-  set_status(edit state, id, :booked(slot))
+  book(edit state, id, slot, given_at: none)
   proof if has_no_overlap(old state) { totals_fall(cleared, state, now) }
   prove if has_no_overlap(old state) and covers_make_ups(old state, now) {
     covers_make_ups(state, now)
@@ -159,6 +159,7 @@ pub fn cancel(edit state: State, id: Str, by: Str, now: Int) {
     ..session,
     status: :canceled,
     lost_minutes: 0,
+    given_at: none,
     canceled_late,
     charged_minutes: canceled_late?.first_charge else 0,
   })
@@ -174,6 +175,7 @@ pub fn cancel(edit state: State, id: Str, by: Str, now: Int) {
 fn late_cancellation(policy: Policy, session: Session, now: Int) -> LateCancellation? {
   slot = try session.slot()
   if not is_protected(policy, slot, now) { return none }
+  if session.given_at is some(given) and now - given < policy.warning_hours * hour { return none }
   LateCancellation { slot, first_charge: session.counted_minutes() / 2 }
 }
 
@@ -342,8 +344,13 @@ fn minutes_lost(state: State, slot: Span) -> Int {
 }
 
 // A new slot is never in an outage, so nothing of it is lost.
-fn set_status(edit state: State, id: Str, status: Status) {
-  save_session(edit state, id, Session { ..state.session(id), status, lost_minutes: 0 })
+fn book(edit state: State, id: Str, slot: Span, given_at: Int?) {
+  save_session(edit state, id, Session {
+    ..state.session(id),
+    status: :booked(slot),
+    lost_minutes: 0,
+    given_at,
+  })
 }
 
 fn notify(edit state: State, id: Str, take event: Event, now: Int) {

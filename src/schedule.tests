@@ -106,14 +106,21 @@ fn Both.ask_anywhere(edit self, edit rng: random.Rng) {
   @ask(team, length, from, from + length + @scale.slacks[rng.below(6)])
 }
 
-// Claims back some or all of what a session is owed, if one is owed enough.
+// Claims back some or all of what a session is owed, if one is owed enough. Half of the time, it
+// wants the last booking's time, so that it's likely to wait.
 fn Both.make_up(edit self, edit rng: random.Rng) {
   (shortest, block_minutes) = (@scale.lengths[0], @scale.block_minutes)
   owed =
     List.filled_by(@model.requests.size, at => (Size(at), @model.owed_minutes(at) / block_minutes))
   (lost, most) = rng.choice(owed.filter(((_, blocks)) => blocks >= shortest)) else return
   length = min(@scale.lengths[rng.below(8)], most)
-  from = @draw_start(edit rng, @model.next, length)
+  last = @model.requests.filter_map(each => each.start).filter(at => at >= @model.next).max()
+  from = if last is some(start) and rng.chance(0.5) {
+    start
+  } else {
+    @draw_start(edit rng, @model.next, length)
+  }
+
   to = from + length + @scale.slacks[rng.below(4)]
   slot = @state.session(session_id(lost)).slot() else panic("it's booked")
   if to * block_minutes <= slot.end + 30 * 1_440 {
@@ -165,17 +172,16 @@ fn Both.cancel_at_edge(edit self, edit rng: random.Rng) {
   @cancel_or_retry(at, is_retry: false)
 }
 
-// Cancels the booking that the service gave last: at once, in the last minute that's free, or in
-// the one after.
+// Cancels the nearest booking that may still be declined, in the last minute for that or the next.
 fn Both.decline(edit self, edit rng: random.Rng) {
-  given = @model.requests
-      .filter_map(each => if each.start is none { none } else { each.given_at })
-      .max()
+  warning = @model.policy.warning_hours * 60
+  (start, deadline) = @model.requests
+      .filter_map(each => (try each.start, (try each.given_at) + warning))
+      .filter(((_, deadline)) => deadline > @now())
+      .min()
     else return
-  at = @model.requests.find_where(each => each.start is not none and each.given_at == given)
-    else panic("it's one of them")
-  wait = [0, @model.policy.warning_hours * 60 - 1, @model.policy.warning_hours * 60][rng.below(3)]
-  @model.next += max(given + wait - @now(), 0) / @scale.block_minutes
+  @model.next += (deadline - rng.below(2) - @now()) / @scale.block_minutes
+  at = @model.requests.find_where(each => each.start == start) else panic("it's one of them")
   @cancel_or_retry(at, is_retry: false)
 }
 
@@ -263,13 +269,24 @@ fn Both.change_policy(edit self, edit rng: random.Rng) {
   set_policy(edit @state, @model.policy, @now())
 }
 
+// Takes an hour off the warning, if that gives a waiting request its time.
+fn Both.shorten_warning(edit self) {
+  if @model.policy.warning_hours == 0 { return }
+  var tried = copy @model
+  tried.policy.warning_hours -= 1
+  tried.settle()
+  if tried.requests == @model.requests { return }
+  @model.policy = tried.policy
+  set_policy(edit @state, @model.policy, @now())
+}
+
 // Now and then it waits for days, so that use fades at either scale.
 fn Both.wait(edit self, edit rng: random.Rng) {
   @model.next += 1 + rng.below(if rng.chance(0.1) { 6_000 / @scale.block_minutes } else { 8 })
 }
 
 fn Both.take_step(edit self, edit rng: random.Rng) {
-  match rng.below(53) {
+  match rng.below(57) {
     0..=10 => @ask_anywhere(edit rng)
     11..=14 => if @model.requests.size > 0 {
       @cancel_or_retry(rng.below(@model.requests.size), rng.chance(0.5))
@@ -286,7 +303,8 @@ fn Both.take_step(edit self, edit rng: random.Rng) {
     36..=41 => @make_up(edit rng)
     42 | 43 => @hit_charge(edit rng)
     44..=47 => @clear_way_for_make_up()
-    48..=50 => @decline(edit rng)
+    48..=52 => @decline(edit rng)
+    53 | 54 => @shorten_warning()
     else => @wait(edit rng)
   }
 
@@ -380,7 +398,7 @@ fn Tally.add_step(edit self, before: Both, after: Both) {
 
 fn run_history(scale: Scale, seed: Int, edit tally: Tally) {
   var rng = random.new(seed), both = Both(scale)
-  for _ in 0..310 {
+  for _ in 0..355 {
     before = copy both
     both.take_step(edit rng)
     both.compare()

@@ -78,11 +78,13 @@ pub data Session {
   makes_up: Text? = none,    // the session whose lost minutes it claims back
   canceled_late: LateCancellation? = none,
   charged_minutes: Size = 0,  // the first charge, or less if outages have come since
+  // the minute in which the service gave it its slot, unless its team took that
+  given_at: Int? = none,
 }
   where if status is :booked(slot) {
     window.contains(slot) and slot.start + minutes == slot.end and lost_minutes <= minutes
   } else {
-    lost_minutes == 0
+    lost_minutes == 0 and given_at is none
   },
     if canceled_late is some(late) {
       status is :canceled
@@ -467,6 +469,8 @@ pub State is saved_state.Stored {
     guards.guard_make_ups(before, after, edit tx)
     guards.guard_notices(before, after, edit tx)
     guards.guard_contests(before, after, edit tx)
+    dates_given_slots = guards.dates_given_slots(before, after, tx.user_id, tx.now)
+    tx.guard_rule("each slot from the service starts the time to decline it", dates_given_slots)
     guards.guard_outages(before, after, edit tx)
     guards.guard_use(before, after, edit tx)
     guards.guard_quotas(before, after, edit tx)

@@ -171,6 +171,7 @@ fn displace(edit state: State, booking: Booking, by: TeamId, reason: Reason, now
     ..session,
     status: :waiting,
     lost_minutes: 0,
+    given_at: none,
     bumps: session.bumps + 1,
     internal_bumps: session.internal_bumps + if is_internal { 1 } else { 0 },
   })
