@@ -2,8 +2,8 @@
 import tasks
 import server/scenarios { Reply, TestClient, move_clock }
 import ./scenes {
-  Lab, add_institution, add_lab, add_partner, correct_outage, march, operator, record_outage,
-  with_server, withdraw_outage,
+  Lab, add_institution, add_lab, add_partner, correct_outage, march, operator, outage_body,
+  record_outage, with_server, withdraw_outage,
 }
 
 test "a team makes up no more than it's owed, within 30 days" with scenarios {
@@ -30,6 +30,28 @@ test "a team makes up no more than it's owed, within 30 days" with scenarios {
     expect optics.cancel(made).text_at("makes_up") == lost.text_at("id")
     expect optics.owed(lost) == 90
     expect ions.make_up(lost, 60, from, to).status() == 403
+  })
+}
+
+test "a long repair doesn't use up the 30 days, and withdrawing it takes nothing back"
+    with scenarios {
+  with_server(() => {
+    olga = operator()
+    optics = add_partner(olga, "north", "optics")
+    lost = optics.ask_for_hours(2, 10, 12)
+    (now, repaired) = (march(1, "09:00"), "2027-04-05T09:00:00Z")
+    _ = olga.post("/outages", outage_body(now, march(21, "09:00")))
+    second = olga.post("/outages", outage_body(march(20, "09:00"), repaired))
+    expect optics.owed(lost) == 120
+
+    refused = optics.make_up(lost, 120, now, "2027-05-05T09:01:00Z")
+    expect refused.status() == 409 and refused.text_at("error") == "too_late"
+    made = optics.make_up(lost, 120, now, "2027-05-05T09:00:00Z")
+    expect made.status() == 201 and made.text_at("slot.start") == repaired
+
+    withdraw_outage(olga, second)
+    expect optics.latest(made).body == made.body
+    expect optics.cancel(made).text_at("makes_up") == lost.text_at("id")
   })
 }
 
