@@ -1,6 +1,9 @@
 // How a team claims back the minutes that it loses to outages.
+import random
 import tasks
+import time
 import server/scenarios { Reply, TestClient, move_clock }
+import ./spans { day }
 import ./scenes {
   Lab, add_institution, add_lab, add_partner, correct_outage, march, operator, outage_body,
   record_outage, with_server, withdraw_outage,
@@ -52,6 +55,48 @@ test "a long repair doesn't use up the 30 days, and withdrawing it takes nothing
     withdraw_outage(olga, second)
     expect optics.latest(made).body == made.body
     expect optics.cancel(made).text_at("makes_up") == lost.text_at("id")
+  })
+}
+
+// The lost slot ends at noon on 2 March, and these minutes are counted from then.
+fn after_slot(minute: Int, seconds: Int = 0) -> Text {
+  noon = time.parse(march(2, "12:00")) else panic("it's a time")
+  time.format(noon + 1m * minute + 1s * seconds)
+}
+
+// The last minute that has no more than 30 days of working time before it.
+fn last_finish(outages: [(Int, Int)]) -> Int {
+  var minute = 0, working = 0
+  loop {
+    if not outages.any(((start, end)) => start <= minute < end) { working += 1 }
+    if working > 30 * day { return minute }
+    minute += 1
+  }
+}
+
+test "whatever the outages, a team has just 30 days of working time for a make-up" (seed: Int)
+    with scenarios {
+  set_time_limit(120s)
+  with_server(() => {
+    olga = operator()
+    optics = add_partner(olga, "north", "optics")
+    lost = optics.ask_for_hours(2, 10, 12)
+    var rng = random.new(seed), outages = List<(Int, Int)>(), start = -120, length = 120
+    for _ in 0..6 {
+      body = outage_body(after_slot(start), after_slot(start + length))
+      expect olga.post("/outages", body).status() == 201
+      outages.push((start, start + length))
+      last = last_finish(outages)
+      expect optics.make_up(lost, 5, after_slot(0), after_slot(last + 1)).text_at("error")
+        == "too_late"
+      expect optics.make_up(lost, 5, after_slot(0), after_slot(last, 59 * rng.below(2))).status()
+        == 201
+
+      // The next one starts or ends near the slot, the deadline or this outage, or else anywhere.
+      edge = [0, last, start, start + length, rng.below(last)][rng.below(5)]
+      length = [1, 2, 1 + rng.below(31 * day), 31 * day][rng.below(4)]
+      start = edge - length * rng.below(2) + rng.below(3) - 1
+    }
   })
 }
 
