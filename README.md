@@ -93,6 +93,9 @@ founder. So if a founder's account is stolen:
   live make-ups. One is live unless it's canceled or expired. It's a request like any other, except that
   it goes first on the waiting list, and can't be displaced once it's booked. Its `makes_up` is the
   lost session's id.
+- **A make-up is too late** if more than 30 days' worth of minutes outside outages lie between the end of
+  the lost slot and its `finish_by`, rounded down. That's judged once, by the outages that are recorded
+  when it's asked for. Like any request, it may not end more than 366 days ahead.
 - **If a session's `lost_minutes` fall** below what its live make-ups add up to, those become ordinary
   requests for good, newest first, until the rest fit. They fall when an outage is corrected or
   withdrawn, or when the session is canceled or bumped.
@@ -123,7 +126,7 @@ that repeats an `idempotency-key` header gets the first reply, unless it changed
 | `GET TEAM`, `TEAM/researchers`, `TEAM/sessions`, `/sessions/:id` | the team, its managers | Its standing, people and sessions |
 | `GET TEAM/notices` | the team, its managers | Each bump with its reason, each booking from the waiting list, each outage that hit it, each time it was `moved` `from` one slot to another, each `make_up_ended`, and each cancellation, with whom it was `by` and any `slot` that it had |
 | `POST TEAM/sessions` | the team | `minutes`, `finish_by` and, optionally, `not_before` |
-| `POST /sessions/:id/make-up` | the team | The same, for minutes that this session is owed. It gets 409 if it asks for more (`not_owed`), or if `finish_by` is over 30 days after the end of this session's slot (`too_late`) |
+| `POST /sessions/:id/make-up` | the team | The same, for minutes that this session is owed. It gets 409 if it asks for more (`not_owed`), or if its `finish_by` is `too_late` |
 | `POST /sessions/:id/cancel` | the team | Give up a session that hasn't begun, for a charge if that's late |
 | `POST /sessions/:id/retry` | the team | Have a waiting request take free time with no warning, or try again to displace a booking |
 | `GET /calendar?from=` | partners | When the machine is booked, and by which institution |

@@ -57,6 +57,7 @@ pub spec fn is_counted(state: State, id: Text) -> Bool {
 }
 
 pub spec fn minutes_down(outages: SpecMap<Text, Outage>, start: Int, end: Int) -> Int {
+  claim result >= 0
   decreases end - start
 
   if end <= start { return 0 }

@@ -309,7 +309,7 @@ pub fn guard_make_ups(before: State, after: State, edit tx: Tx) {
       was is none
         and lost.team == session.team
         and lost.slot() is some(slot)
-        and session.window.end <= slot.end + make_up_period
+        and is_in_make_up_period(before, slot, session.window.end)
     }),
   )
 
@@ -332,6 +332,12 @@ pub fn guard_make_ups(before: State, after: State, edit tx: Tx) {
             == 1)
     }),
   )
+}
+
+fn is_in_make_up_period(state: State, lost: Span, finish_by: Int) -> Bool {
+  delay = spans.between(lost.end, finish_by) else return true
+  delay.minutes() <= make_up_period
+    or spans.gaps(delay, state.outages_in(delay)).sum(gap => gap.minutes()) <= make_up_period
 }
 
 fn lost_minutes(state: State, id: Str) -> Int { state.sessions.get(id)?.lost_minutes else 0 }

@@ -667,6 +667,19 @@ test "a make-up is a new request, by the team that lost the time, and ends withi
     .contains("a make-up is a new request")
 }
 
+test "the minutes of outages after the lost slot don't count toward its 30 days" {
+  var before = state_after_outage(), session = make_up(10)
+  before.outages.put("repair", Outage {
+    span: Span { start: 30_000, end: 30_100 },
+    reason: "repair",
+  })
+
+  extra = each(100, 101)
+  session.window.end += extra
+  rule = broken_rule_from(before, "ann", state => save_session(edit state, "new", session))
+  expect if extra == 100 { rule == "" } else { rule.contains("within 30 days") }
+}
+
 fn end_make_up(edit state: State, id: Str) {
   save_session(edit state, id, Session { ..state.session(id), makes_up: none })
 }

@@ -14,7 +14,7 @@ import ./policy { Policy }
 import ./spans { FreeTime, Span, hour }
 import ./state {
   Booking, Displacement, Event, LateCancellation, Length, Notice, Outage, Queue, Session, State,
-  TeamId, are_in_order, longest_session,
+  TeamId, are_in_order, longest_session, make_up_period,
 }
 import ./usage { institution_standing, save_session, standing_against, team_standing }
 import ./waiting_list { WaitingList, Wish }
@@ -335,6 +335,17 @@ fn end_unowed_make_ups(edit state: State, id: Str, now: Int) {
   }
 
   proof list_bounds_total(state.sessions.contents(), live, id, now)
+}
+
+// Whether a make-up of the `lost` slot would be allowed to finish too long after it.
+pub fn is_too_late(state: State, lost: Span, finish_by: Int) -> Bool {
+  claim result
+    == (finish_by - lost.end - minutes_down(state.outages.contents(), lost.end, finish_by)
+      > 30 * 1_440)
+
+  if finish_by <= lost.end + make_up_period { return false }
+  delay = Span { start: lost.end, end: finish_by }
+  delay.minutes() - minutes_lost(state, delay) > make_up_period
 }
 
 fn minutes_lost(state: State, slot: Span) -> Int {

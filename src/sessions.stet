@@ -10,9 +10,7 @@ import ./displacement { is_protected }
 import ./paging { Paged, Wanted }
 import ./schedule
 import ./spans { Span, day }
-import ./state {
-  Length, Name, Session, State, TeamId, database, horizon, longest_session, make_up_period,
-}
+import ./state { Length, Name, Session, State, TeamId, database, horizon, longest_session }
 import ./times { SpanView, minute_from, minute_of, span_view, timestamp }
 
 pub fn add_routes(edit router: http.Router<Text>) {
@@ -122,8 +120,11 @@ fn request_make_up(caller: SignedIn<Text>, request: Request, id: Str, new: NewSe
     }
 
     slot = lost.slot() else panic("only a booking loses minutes")
-    if make_up.window.end > slot.end + make_up_period {
-      fail error.conflict("finish_by is over 30 days after the session's slot", code: "too_late")
+    if schedule.is_too_late(state, slot, make_up.window.end) {
+      fail error.conflict(
+        "finish_by is over 30 days after the session's slot, not counting outages",
+        code: "too_late",
+      )
     }
 
     new_id = tx.new_id()

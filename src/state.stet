@@ -54,7 +54,7 @@ pub const horizon = 366 * day
 
 pub const longest_session = day
 
-// How long after the end of a session's slot its make-ups may finish.
+// How long after the end of a session's slot its make-ups may finish, not counting outages.
 pub const make_up_period = 30 * day
 
 pub type Length = Int where 5 <= it <= longest_session
