@@ -1,6 +1,11 @@
 // What happens when the machine's clock is set back.
-import server/scenarios { kill, move_clock, start }
-import ./scenes { add_partner, correct_outage, march, operator, record_outage, with_server }
+import json
+import random
+import time
+import server/scenarios { Reply, TestClient, kill, move_clock, start }
+import ./scenes {
+  Lab, add_partner, correct_outage, march, operator, outage_body, record_outage, with_server,
+}
 
 test "setting the clock back reopens no session, even after a restart" with scenarios {
   is_restarted = each(false, true)
@@ -59,4 +64,113 @@ test "only a change to a session, an outage or the policy holds the present" wit
     move_clock(-3h)
     expect optics.latest(noon).text_at("status") == "booked"
   })
+}
+
+// A history's `minute` is the true time, counted from its start. `replies` has all that it was
+// sent.
+data History {
+  olga: TestClient,
+  labs: List<Lab>,
+  minute: Int = 0,
+  sessions: List<(Lab, Reply)> = [],
+  outages: List<Text> = [],
+  replies: List<Text> = [],
+}
+
+fn History.time_in(self, minutes: Int) -> Text {
+  began = time.parse(march(1, "09:00")) else panic("it's a time")
+  time.format(began + 1m * (@minute + minutes))
+}
+
+fn History.session_ids(self) -> List<Text> { @sessions.map(((_, reply)) => reply.text_at("id")) }
+
+// Ids are random, so they're numbered.
+fn History.note(edit self, reply: Reply) {
+  var body = copy reply.body
+  for at, id in @session_ids() + @outages { body = body.replace(id, "{at}") }
+  @replies.push("{reply.status()} {body}")
+}
+
+// The first three kinds always save a change. The others may be refused.
+fn History.act(edit self, edit rng: random.Rng, kinds: Int) {
+  (from, minutes) = (rng.below(300) - 60, 5 + rng.below(60))
+  (not_before, finish_by) = (@time_in(from), @time_in(max(from, 1) + minutes + rng.below(2) * 200))
+  (lab, session) = copy rng.choice(@sessions.last_items(4)) else panic("it starts with one")
+  outage = "/outages/{rng.choice(@outages) else "none"}"
+  asker = copy @labs[rng.below(2)]
+  kind = rng.below(kinds)
+  reply = match kind {
+    0 => asker.ask(minutes, not_before, finish_by)
+    1 => @olga.post("/outages", outage_body(not_before, finish_by))
+    2 => @olga.patch(
+      "/policy",
+      json.object()
+        .put("near_advantage_percent", 500 + @replies.size)
+        .put("warning_hours", rng.below(2))
+        .finish(),
+    )
+    3 => lab.make_up(session, 5, not_before, finish_by)
+    4 => lab.cancel(session)
+    5 => lab.retry(session)
+    6 => @olga.put(outage, outage_body(not_before, finish_by))
+    else => @olga.delete(outage)
+  }
+
+  if kind < 3 { expect reply.status() < 300 }
+  if reply.status() == 201 {
+    if kind == 1 {
+      @outages.push(reply.text_at("id"))
+    } else {
+      @sessions.push((if kind == 0 { asker } else { lab }, reply))
+    }
+  }
+
+  @note(reply)
+}
+
+// This finds the routes by itself, including any that's added later.
+fn History.read_everything(edit self) {
+  for (method, pattern) in scenarios.served_routes() {
+    if method != "GET" { continue }
+    path = pattern.replace(":institution", "north").replace(":team", "optics")
+    for each in scenarios.fill_in_path(path, @session_ids().last_items(3)) {
+      @note(@olga.get(each))
+    }
+  }
+}
+
+// In each round, time passes and something is changed. The clock may then be wrong for the rest.
+fn replies_to_history(seed: Int, is_set_back: Bool) -> List<Text> {
+  var replies = List<Text>()
+  with_server(() => {
+    olga = operator()
+    labs: List<Lab> = [add_partner(olga, "north", "optics"), add_partner(olga, "south", "ions")]
+    expect olga.patch("/policy", `{"protected_hours":1}`).status() == 200
+    var rng = random.new(seed)
+    var history = History { olga, labs, sessions: [(labs[0], labs[0].ask_for_hours(1, 10, 11))] }
+    for _ in 0..8 {
+      passed = rng.below(if rng.chance(0.2) { 1_440 } else { 120 })
+      history.minute += passed
+      move_clock(1m * passed)
+      history.act(edit rng, kinds: 3)
+
+      step = 1m * [1, 1 + rng.below(1_440), 1_440][rng.below(3)]
+      if is_set_back { move_clock(-step) }
+      if rng.chance(0.2) { start([]) }
+      for _ in 0..5 { history.act(edit rng, kinds: 8) }
+      history.read_everything()
+      if is_set_back { move_clock(step) }
+    }
+
+    replies = history.replies
+  })
+
+  replies
+}
+
+test "no reply shows that the clock was set back by up to 24 hours" (seed: Int) with scenarios {
+  set_time_limit(120s)
+  (right, shown) =
+    (replies_to_history(seed, is_set_back: false), replies_to_history(seed, is_set_back: true))
+  for at, reply in right { expect shown[at] == reply }
 }
