@@ -33,12 +33,16 @@
 17. The time that I cancel is free for others at once, whether or not I'm charged.
 18. A dismissed operator stays dismissed until a founder appoints them.
 19. Declining a time that the service chose, within the warning, costs me nothing.
+20. A clock that's up to 24 hours behind the last saved change never reopens a session that had begun
+    or expired by then.
 
 ## Other rules that a user would notice
 - Time is in whole minutes. A request's window is rounded inward, and an outage outward. The first
   minute that can be booked is the next one.
 - A session lasts from 5 minutes to 24 hours. An outage lasts up to 31 days, so a longer one is
   recorded in parts. Neither may end more than 366 days ahead.
+- A write that changes nothing, such as a retry that goes on waiting, doesn't count as the last change
+  when the clock is set back. One that's made while the present is held counts as made in that minute.
 - A session counts on the day that it starts, in UTC, whether or not the team turns up. Use fades at
   midnight, evenly between one halving and the next, and is gone after 17 half-lives.
 - When a request would displace several of one rival's bookings, each is judged as if the rival had

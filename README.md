@@ -100,6 +100,18 @@ founder. So if a founder's account is stolen:
   requests for good, newest first, until the rest fit. They fall when an outage is corrected or
   withdrawn, or when the session is canceled or bumped.
 
+## If the clock is set back
+
+While the clock is behind the minute of the last saved change to a session, an outage or the policy, by
+24 hours or less, that minute is the present. That holds for all scheduling, standings and sessions shown,
+and after a restart. It has these limits:
+- A clock that's further behind is followed, since it may be a fast one that's been put right. A session
+  that has run can then be canceled, and an expired make-up can come back to life.
+- The same goes for a session that only began or expired after that change.
+- If a change was saved while the clock ran fast by up to 24 hours, the present stays at that minute until
+  the true time catches up, and nothing can be booked before it.
+- Data from an earlier release is only covered from its next such change.
+
 ## Routes
 
 Bodies are JSON, and times are RFC 3339. TEAM stands for `/institutions/:institution/teams/:team`. A

@@ -140,8 +140,8 @@ pub fn guard_bookings(before: State, after: State, edit tx: Tx) {
     after.notices.all_changes(before.notices, (_, _, added) => {
       notice = added else return true
       :booked(slot) = notice.event else return true
-      has_warning(after.policy, slot, tx.now)
-        and after.sessions.get(notice.session)?.given_at == minute_of(tx.now)
+      has_warning(after.policy, slot, before.present(tx.now))
+        and after.sessions.get(notice.session)?.given_at == before.present_minute(tx.now)
     }),
   )
 }
@@ -194,6 +194,19 @@ pub fn keeps_begun(before: State, after: State, now: Moment) -> Bool {
   })
 }
 
+// What had begun or expired by the last change stays so. This goes by the clock itself, and not by
+// `State.present`, so that it checks that too.
+pub fn reopens_nothing(before: State, after: State, clock: Moment) -> Bool {
+  last = minute_of(before.changed_at else return true)
+  last - minute_of(clock) > day or after.sessions.all_changes(before.sessions, (_, was, is_now) => {
+    earlier = was else return true
+    earlier.is_open(last)
+      or (is_now is some(session)
+        and session.status == earlier.status
+        and not session.is_open(last))
+  })
+}
+
 pub fn counts_bumps(before: State, after: State) -> Bool {
   after.sessions.all_changes(before.sessions, (_, was, is_now) => {
     (earlier, bumps) = (was?.bumps else 0, is_now?.bumps else 0)
@@ -232,7 +245,7 @@ pub fn guard_notices(before: State, after: State, edit tx: Tx) {
       }),
   )
 
-  (user, now) = (copy tx.user_id, minute_of(tx.now))
+  (user, now) = (copy tx.user_id, before.present_minute(tx.now))
   tx.guard_rule(
     "a team is told of every cancellation, and who made it",
     after.sessions.all_changes(before.sessions, (id, was, is_now) => {
@@ -276,7 +289,7 @@ pub fn guard_moves(before: State, after: State, edit tx: Tx) {
     }),
   )
 
-  now = minute_of(tx.now)
+  now = before.present_minute(tx.now)
   tx.guard_rule(
     "a booking that has a live make-up isn't moved",
     after.sessions.all_changes(before.sessions, (id, was, is_now) => {
@@ -298,7 +311,7 @@ pub fn guard_moves(before: State, after: State, edit tx: Tx) {
 }
 
 pub fn guard_make_ups(before: State, after: State, edit tx: Tx) {
-  now = minute_of(tx.now)
+  now = before.present_minute(tx.now)
   tx.guard_rule(
     "a make-up is a new request, by the team that lost the time, and ends within 30 days of that",
     after.sessions.all_changes(before.sessions, (_, was, is_now) => {
@@ -351,7 +364,7 @@ fn has_lost_enough(state: State, id: Str, now: Int) -> Bool {
 }
 
 pub fn guard_contests(before: State, after: State, edit tx: Tx) {
-  now = minute_of(tx.now)
+  now = before.present_minute(tx.now)
   tx.guard_rule(
     "a booking is only lost to a group that's worse served, by the margin",
     after.sessions.all_changes(before.sessions, (_, was, is_now) => {
@@ -550,7 +563,7 @@ pub fn guard_quotas(before: State, after: State, edit tx: Tx) {
   )
 
   // These are for whole institutions, since splitting a team would double a team's quota.
-  now = minute_of(tx.now)
+  now = before.present_minute(tx.now)
   tx.guard_rule(
     "an institution has at most 1,000 open requests",
     after.sessions.all_new_values(

@@ -285,6 +285,26 @@ test "a session that has begun isn't canceled, which would erase its use" {
   expect if start > 0 { rule == "" } else { rule.contains("has begun") }
 }
 
+test "a clock that's set back by up to 24 hours reopens no session" {
+  var before = example_state()
+  (last, id) = (each(day, day + 1), each("new", "wish"))
+  before.changed_at = Moment.from_seconds(last * 60)
+  book(edit before, day)
+  before.researchers.put((ions, "ann"), seat)
+  save_session(edit before, "wish", Session {
+    ..before.session("wish"),
+    window: Span { start: 0, end: day + 60 },
+  })
+
+  var after = copy before
+  cancel(edit after, id)
+  expect reopens_nothing(before, after, Moment.epoch()) == (last > day)
+  rule = broken_rule_from(before, "ann", state => cancel(edit state, id))
+  if last == day {
+    expect rule.contains(if id == "new" { "has begun" } else { "reopens" })
+  }
+}
+
 test "no team takes over another's session, whether to use it or to cancel it" {
   rule = broken_rule("bo", state => {
     id = each("near", "worn")

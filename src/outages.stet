@@ -60,7 +60,7 @@ fn list_outages(caller: SignedIn<Text>, request: Request, wanted: Wanted) -> Pag
 
 fn record_outage(caller: Staff<Text>, request: Request, new: NewOutage) -> Response {
   database.write(request, caller, (state, tx) => {
-    (id, now) = (tx.new_id(), minute_of(tx.now))
+    (id, now) = (tx.new_id(), state.present_minute(tx.now))
     outage = new.checked(now)
     schedule.set_outage(edit state, id, outage, now)
     Created(view(id, outage)).respond()
@@ -70,7 +70,7 @@ fn record_outage(caller: Staff<Text>, request: Request, new: NewOutage) -> Respo
 fn correct_outage(caller: Staff<Text>, request: Request, id: Str, new: NewOutage) -> Response {
   database.write(request, caller, (state, tx) => {
     if not state.outages.has(id) { fail error.not_found() }
-    now = minute_of(tx.now)
+    now = state.present_minute(tx.now)
     outage = new.checked(now)
     schedule.set_outage(edit state, id, outage, now)
     http.json_of(200, view(id, outage))
@@ -80,7 +80,7 @@ fn correct_outage(caller: Staff<Text>, request: Request, id: Str, new: NewOutage
 fn withdraw_outage(caller: Staff<Text>, request: Request, id: Str) -> Response {
   database.write(request, caller, (state, tx) => {
     if not state.outages.has(id) { fail error.not_found() }
-    schedule.set_outage(edit state, id, none, minute_of(tx.now))
+    schedule.set_outage(edit state, id, none, state.present_minute(tx.now))
     http.empty(204)
   })
 }

@@ -5,7 +5,6 @@ import ./access
 import ./policy { Policy }
 import ./schedule
 import ./state { database }
-import ./times { minute_of }
 
 pub fn add_routes(edit router: http.Router<Text>) {
   router.read("GET /policy", show_policy)
@@ -23,7 +22,7 @@ fn change_policy(caller: Staff<Text>, request: Request, patch: http.Patch<Policy
   database.write(request, caller, (state, tx) => {
     // allow(mass-assignment): operators are meant to set every field of the policy.
     policy = patch.applied_to(state.policy)
-    schedule.set_policy(edit state, policy, minute_of(tx.now))
+    schedule.set_policy(edit state, policy, state.present_minute(tx.now))
     http.json_of(200, state.policy)
   })
 }

@@ -88,9 +88,10 @@ fn NewSession.window(self, now: Int) -> Span {
   Span { start, end }
 }
 
-fn NewSession.checked(self, team: TeamId, tx: Tx) -> Session {
-  window = @window(minute_of(tx.now))
-  Session { team, requested_by: tx.user_id, requested_at: tx.now, minutes: @minutes, window }
+fn NewSession.checked(self, state: State, team: TeamId, tx: Tx) -> Session {
+  requested_at = state.present(tx.now)
+  window = @window(minute_of(requested_at))
+  Session { team, requested_by: tx.user_id, requested_at, minutes: @minutes, window }
 }
 
 fn request_session(
@@ -103,8 +104,8 @@ fn request_session(
   database.write(request, caller, (state, tx) => {
     team_id = TeamId { institution, name: team }
     access.check_works_in(state, tx, team_id)
-    (id, now) = (tx.new_id(), minute_of(tx.now))
-    schedule.add(edit state, id, new.checked(team_id, tx), now)
+    (id, now) = (tx.new_id(), state.present_minute(tx.now))
+    schedule.add(edit state, id, new.checked(state, team_id, tx), now)
     Created(view(state, id, state.session(id), now)).respond()
   })
 }
@@ -112,9 +113,9 @@ fn request_session(
 // Claims back minutes that the session `id` lost to outages.
 fn request_make_up(caller: SignedIn<Text>, request: Request, id: Str, new: NewSession) -> Response {
   database.write(request, caller, (state, tx) => {
-    (lost, now) = (error.found(state.sessions.get(id)), minute_of(tx.now))
+    (lost, now) = (error.found(state.sessions.get(id)), state.present_minute(tx.now))
     access.check_works_in(state, tx, lost.team)
-    make_up = Session { ..new.checked(lost.team, tx), makes_up: id }
+    make_up = Session { ..new.checked(state, lost.team, tx), makes_up: id }
     if make_up.minutes > state.owed_minutes(id, now) {
       fail error.conflict("the session isn't owed that many minutes", code: "not_owed")
     }
@@ -140,8 +141,9 @@ fn list_sessions(
   team: Name,
   wanted: Wanted,
 ) -> Paged<SessionView> {
-  now = minute_of(Clock.now())
+  clock = Clock.now()
   database.read(request, state => {
+    now = state.present_minute(clock)
     team_id = TeamId { institution, name: team }
     access.check_sees_team(state, caller, team_id)
     rows = state.sessions.all_with_key(it => it.team, team_id).reversed()
@@ -152,8 +154,9 @@ fn list_sessions(
 }
 
 fn show_session(caller: SignedIn<Text>, request: Request, id: Str) -> SessionView {
-  now = minute_of(Clock.now())
+  clock = Clock.now()
   database.read(request, state => {
+    now = state.present_minute(clock)
     session = error.found(state.sessions.get(id))
     access.check_sees_team(state, caller, session.team)
     view(state, id, session, now)
@@ -162,7 +165,7 @@ fn show_session(caller: SignedIn<Text>, request: Request, id: Str) -> SessionVie
 
 fn cancel_session(caller: SignedIn<Text>, request: Request, id: Str) -> Response {
   database.write(request, caller, (state, tx) => {
-    (session, now) = (error.found(state.sessions.get(id)), minute_of(tx.now))
+    (session, now) = (error.found(state.sessions.get(id)), state.present_minute(tx.now))
     access.check_works_in(state, tx, session.team)
     if not session.is_open(now) {
       fail error.conflict("the session has begun, expired or been canceled", code: "not_open")
@@ -177,7 +180,7 @@ fn cancel_session(caller: SignedIn<Text>, request: Request, id: Str) -> Response
 // Lets a waiting request try again to displace a booking, by today's standings.
 fn retry_session(caller: SignedIn<Text>, request: Request, id: Str) -> Response {
   database.write(request, caller, (state, tx) => {
-    (session, now) = (error.found(state.sessions.get(id)), minute_of(tx.now))
+    (session, now) = (error.found(state.sessions.get(id)), state.present_minute(tx.now))
     access.check_works_in(state, tx, session.team)
     if phase(session, now) is not :waiting {
       fail error.conflict("the session isn't waiting", code: "not_waiting")
@@ -198,11 +201,13 @@ fn show_calendar(
   request: Request,
   query: CalendarQuery,
 ) -> Paged<CalendarEntry> {
-  // The store's own cursor would give away a session's id, so this one is when the last entry ends.
-  first = query.from else Clock.now()
-  from = minute_of(max(first, time.parse(query.cursor) else first))
+  clock = Clock.now()
   database.read(request, state => {
     access.check_is_partner(state, caller)
+
+    // The store's cursor would give away a session's id, so this one is when the last entry ends.
+    first = query.from else state.present(clock)
+    from = minute_of(max(first, time.parse(query.cursor) else first))
     rows = state.sessions.all_by(it => it.start).after(from - longest_session)
     page = rows.page("", query.limit, (_, session) => {
       slot = try session.slot()

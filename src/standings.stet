@@ -5,7 +5,6 @@ import server/verbs { Verbs }
 import ./access
 import ./fairness { Entitlement, Standing, whole_machine }
 import ./state { Name, Shares, State, TeamId, database }
-import ./times { minute_of }
 import ./usage { Use, shown_minutes, shown_minutes_per_share }
 
 pub fn add_routes(edit router: http.Router<Text>) {
@@ -88,16 +87,18 @@ fn named(peers: [Ranked], name: Str) -> Ranked {
 data Standings is Json { items: List<StandingView> }
 
 fn list_institutions(caller: SignedIn<Text>, request: Request) -> Standings {
-  now = minute_of(Clock.now())
+  clock = Clock.now()
   database.read(request, state => {
+    now = state.present_minute(clock)
     access.check_is_partner(state, caller)
     Standings { items: rank_institutions(state, now).map(each => each.view) }
   })
 }
 
 fn list_teams(caller: SignedIn<Text>, request: Request, institution: Name) -> Standings {
-  now = minute_of(Clock.now())
+  clock = Clock.now()
   database.read(request, state => {
+    now = state.present_minute(clock)
     access.check_belongs_to(state, caller, institution)
     parent = named(rank_institutions(state, now), institution)
     Standings { items: rank_teams(state, parent, now).map(each => each.view) }
@@ -113,8 +114,9 @@ fn show_team(
   institution: Name,
   team: Name,
 ) -> TeamStanding {
-  now = minute_of(Clock.now())
+  clock = Clock.now()
   database.read(request, state => {
+    now = state.present_minute(clock)
     access.check_sees_team(state, caller, TeamId { institution, name: team })
     parent = named(rank_institutions(state, now), institution)
     TeamStanding {

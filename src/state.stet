@@ -229,9 +229,20 @@ pub type State {
   pub outages: store.Table<Text, Outage, store.InMemory, OutageIndexes> = store.Table(),
   // Each team's are numbered from 1.
   pub notices: store.Table<(TeamId, Int), Notice, store.InMemory, NoticeIndexes> = store.Table(),
+  // The start of the minute in which a session, an outage or the policy was last changed.
+  pub changed_at: Moment? = none,
 }
 
 pub State is store.Tables
+
+// The time to schedule and show everything by, in place of the clock's. It waits for a clock that's
+// been set back to catch up with the last change. But one that's over a day behind that is
+// followed, since it may be a fast clock that's been put right.
+pub fn State.present(self, clock: Moment) -> Moment {
+  if @changed_at is some(last) and clock < last <= clock + 24h { last } else { clock }
+}
+
+pub fn State.present_minute(self, clock: Moment) -> Int { minute_of(@present(clock)) }
 
 // For an id that came from the store, and not from a caller.
 pub fn State.session(self, id: Str) -> Session {
@@ -422,6 +433,17 @@ pub const founder_role = operator_role + 1
 pub State is saved_state.Stored {
   keeps_members = true
 
+  fn add_to_change(before: State, edit after: State, edit tx: Tx) {
+    is_same = after.policy == before.policy
+      and after.sessions.all_changes(before.sessions, (_, _, _) => false)
+      and after.outages.all_changes(before.outages, (_, _, _) => false)
+    after.changed_at = if is_same {
+      before.changed_at
+    } else {
+      before.present(tx.now).round_down(1m)
+    }
+  }
+
   fn rules(before: State, after: State, edit tx: Tx) {
     // A new table won't compile until it's listed here, and then it needs a rule.
     State {
@@ -435,8 +457,10 @@ pub State is saved_state.Stored {
       institution_minutes: _,
       outages: _,
       notices: _,
+      changed_at: _,
     } = after
 
+    now = before.present(tx.now)
     guards.guard_authority(before, after, edit tx)
     keeps_teams = guards.keeps_teams(before, after)
     tx.guard_rule("a session stays with the team that asked for it", keeps_teams)
@@ -446,19 +470,21 @@ pub State is saved_state.Stored {
     tx.guard_rule("only a team's researchers cancel its sessions", only_researchers_cancel)
 
     guards.guard_bookings(before, after, edit tx)
-    gives_warning = guards.gives_warning(before, after, tx.user_id, tx.now)
+    gives_warning = guards.gives_warning(before, after, tx.user_id, now)
     tx.guard_rule("only a team books its request with less than the set warning", gives_warning)
 
-    spares_protected = guards.spares_protected(before, after, tx.now)
+    spares_protected = guards.spares_protected(before, after, now)
     tx.guard_rule(
       "a session inside the protected period isn't displaced or moved",
       spares_protected,
     )
     spares_make_ups = guards.spares_make_ups(before, after)
     tx.guard_rule("a booked make-up is never displaced", spares_make_ups)
-    keeps_begun = guards.keeps_begun(before, after, tx.now)
+    keeps_begun = guards.keeps_begun(before, after, now)
     tx.guard_rule("a session that has begun stays booked", keeps_begun)
-    charges_late = guards.charges_late_cancellations(before, after, tx.now)
+    reopens_nothing = guards.reopens_nothing(before, after, tx.now)
+    tx.guard_rule("a clock that's set back by up to 24 hours reopens no session", reopens_nothing)
+    charges_late = guards.charges_late_cancellations(before, after, now)
     tx.guard_rule("a late cancellation is charged half of its use, and no other is", charges_late)
     counts_bumps = guards.counts_bumps(before, after)
     tx.guard_rule("every bump is counted, and none is over the limit", counts_bumps)
@@ -469,7 +495,7 @@ pub State is saved_state.Stored {
     guards.guard_make_ups(before, after, edit tx)
     guards.guard_notices(before, after, edit tx)
     guards.guard_contests(before, after, edit tx)
-    dates_given_slots = guards.dates_given_slots(before, after, tx.user_id, tx.now)
+    dates_given_slots = guards.dates_given_slots(before, after, tx.user_id, now)
     tx.guard_rule("each slot from the service starts the time to decline it", dates_given_slots)
     guards.guard_outages(before, after, edit tx)
     guards.guard_use(before, after, edit tx)
@@ -481,8 +507,8 @@ pub State is saved_state.Stored {
       proved require if is_valid(before) { spares_protected and keeps_begun }
       proved require if is_valid(before) { spares_make_ups }
       proved require if is_valid(before) { charges_late }
-      proved require if is_valid(before) and covers_make_ups(before, minute_of(tx.now)) {
-        covers_make_ups(after, minute_of(tx.now))
+      proved require if is_valid(before) and covers_make_ups(before, minute_of(now)) {
+        covers_make_ups(after, minute_of(now))
       }
 
       proved require if is_valid(before) { counts_bumps and divides_bumps }
@@ -490,7 +516,7 @@ pub State is saved_state.Stored {
       proved require if is_valid(before) { keeps_teams }
       proved require if is_valid(before) { only_researchers_ask and only_researchers_cancel }
       proved require if is_valid(before) {
-        loses_only_by_margin_or_move(before, after, minute_of(tx.now))
+        loses_only_by_margin_or_move(before, after, minute_of(now))
       }
     }
   }
