@@ -1,12 +1,11 @@
 # Notes
 
 ## Open questions about the spec
-- **Does a charge change if its slot's outages change after the cancellation?** The ticket says that the
-  charge stays, and doesn't mention outages. But they're often recorded afterward, and a fixed charge
-  would then count minutes when the machine was down (rule 4), and could cost more than not turning up.
-  So today it's never more than half of the slot's minutes outside outages, as they're now recorded.
-  Nor is it ever more than it was at the cancellation, since a team may have canceled because of an
-  outage that's later withdrawn.
+- **Should a team be able to pass one slot from one of its requests to the next, for free?** It can queue
+  several requests for a slot that it holds, and cancel the first just before it's protected. The waiting
+  list gives the slot to the next, which may be declined for `warning_hours`, and so on. So unless someone
+  else is ahead on the waiting list, it can keep the slot until just before it starts, and never be
+  charged. That follows from rule 19, so it's allowed today.
 
 ## Rules that must always hold
 1. Splitting a team never increases its institution's share. That's its entitlement, its standing, its
@@ -35,6 +34,9 @@
 19. Declining a time that the service chose, within the warning, costs me nothing.
 20. A clock that's up to 24 hours behind the last saved change never reopens a session that had begun
     or expired by then.
+21. Later outages lower a charge to half of the minutes that they leave. Withdrawing or correcting one
+    never takes it above what it first was.
+22. A repeat of joining, logging in or logging out is handled afresh, whatever its `idempotency-key`.
 
 ## Other rules that a user would notice
 - Time is in whole minutes. A request's window is rounded inward, and an outage outward. The first

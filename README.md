@@ -74,7 +74,7 @@ founder. So if a founder's account is stolen:
   down, then stay as its team's use,
   on the day that it would have started, and it shows them as `charged_minutes`. They already count when
   the time that it frees is handed out. A later outage over that slot lowers the charge to half of what's
-  left, and withdrawing one never takes it above what it first was. Any other cancellation is free.
+  left, and withdrawing or correcting one never takes it above what it first was. Any other cancellation is free.
 - **A time that the service chose may be declined.** When a session gets its slot from the waiting list or
   by a move, canceling isn't late while less than `warning_hours` have passed since that whole minute.
   That goes by the setting at the cancellation, which then stays free. Each new slot from the service
@@ -117,7 +117,8 @@ and after a restart. It has these limits:
 Bodies are JSON, and times are RFC 3339. TEAM stands for `/institutions/:institution/teams/:team`. A
 partner is any operator, manager or researcher, and operators may do all that managers may. Lists of
 sessions, notices, outages and the calendar take `limit`, and a page's `next` as `cursor`. A write
-that repeats an `idempotency-key` header gets the first reply, unless it changed a password.
+that repeats an `idempotency-key` header gets the first reply, unless it changed a password. But a
+repeat of joining, logging in or logging out is handled afresh, whatever its key.
 
 | Route | Who | What |
 |-|-|-|

@@ -84,3 +84,19 @@ test "whatever fails, the password changes and the logins end together" with sce
     expect olga.get("/me").status() == if is_changed { 401 } else { 200 }
   })
 }
+
+test "a repeat of joining, logging in or logging out is handled afresh" with scenarios {
+  with_server(() => {
+    client = anonymous().with_header("idempotency-key", "the-same-key")
+    body = `{"name":"zed","password":"a long password"}`
+    expect client.post("/join", body).status() == 200
+    expect client.post("/join", body).text_at("error") == "taken"
+
+    logins = [0, 1].map(_ => client.post("/login", body))
+    expect logins[0].text_at("token") != logins[1].text_at("token")
+    for login in logins {
+      zed = as_user("zed").with_login(login).with_header("idempotency-key", "the-same-key")
+      expect zed.post("/logout", "").status() == 204 and zed.post("/logout", "").status() == 401
+    }
+  })
+}

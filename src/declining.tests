@@ -101,3 +101,15 @@ test "a bumped team may decline its new time, unless it took that by a retry" wi
     expect optics.cancel(held).int_at("charged_minutes") == charge
   })
 }
+
+// NOTES.md asks the owner about this.
+test "a team's next request may decline the slot that its last one declined" with scenarios {
+  with_server(() => {
+    optics = add_partner(operator(), "north", "optics")
+    for request in List.filled_by(5, _ => optics.ask_for_hours(3, 10, 12)) {
+      expect optics.start_of(request) == march(3, "10:00")
+      expect optics.cancel(request).int_at("charged_minutes") == 0
+      move_clock(11h + 59m)
+    }
+  })
+}

@@ -178,13 +178,16 @@ test "an outage that's recorded afterward isn't charged either, until it's withd
   })
 }
 
-test "withdrawing the outage that a team canceled for doesn't raise its charge" with scenarios {
+test "correcting or withdrawing the outage that a team canceled for doesn't raise its charge"
+    with scenarios {
   with_server(() => {
     olga = operator()
     optics = add_partner(olga, "north", "optics")
     held = optics.ask_for_hours(2, 10, 12)
     outage = record_outage(olga, 2, "10:00", "11:00")
     expect cost_of_canceling(optics, held) == 30
+    correct_outage(olga, outage, 2, "10:00", "10:10")
+    expect optics.charged(held) == 30
     withdraw_outage(olga, outage)
     expect optics.charged(held) == 30 and optics.institution_minutes() == 30
   })
