@@ -32,6 +32,7 @@ pub fn add(edit state: State, id: Str, take session: Session, now: Int) {
       and is_same_request(old session, added)
       and has_same_bumps(old session, added)
       and added.status is not :canceled
+      and added.given_at is none
   }
 
   claim every other: Text {
@@ -97,6 +98,8 @@ pub fn place(edit state: State, id: Str, now: Int) {
     if has_no_overlap(old state) and other != id { is_warned(old state, state, other, now) }
   }
 
+  // A slot that a team takes by itself can't be declined.
+  claim if has_no_overlap(old state) { state.sessions.row(id)?.given_at is none }
   claim if has_no_overlap(old state) and covers_make_ups(old state, now) {
     covers_make_ups(state, now)
   }
@@ -152,6 +155,14 @@ pub fn cancel(edit state: State, id: Str, by: Str, now: Int) {
     and if is_now.counted_minutes() > 0 {
       was.status is :booked(slot) and slot.start <= now + state.policy.protected_hours * 60
     }
+
+  // Nor does it cost anything to decline a time that the service chose, within the warning.
+  claim if (old state).sessions.row(id)?.given_at is some(given)
+      and now < given + state.policy.warning_hours * 60 {
+    state.sessions.row(id) is some(is_now)
+      and is_now.canceled_late is none
+      and is_now.counted_minutes() == 0
+  }
 
   session = state.session(id)
   (freed, canceled_late) = (session.slot(), late_cancellation(state.policy, session, now))

@@ -229,7 +229,7 @@ pub type State {
   pub outages: store.Table<Text, Outage, store.InMemory, OutageIndexes> = store.Table(),
   // Each team's are numbered from 1.
   pub notices: store.Table<(TeamId, Int), Notice, store.InMemory, NoticeIndexes> = store.Table(),
-  // The start of the minute in which a session, an outage or the policy was last changed.
+  // When a session, an outage or the policy was last changed.
   pub changed_at: Moment? = none,
 }
 
@@ -239,7 +239,8 @@ pub State is store.Tables
 // been set back to catch up with the last change. But one that's over a day behind that is
 // followed, since it may be a fast clock that's been put right.
 pub fn State.present(self, clock: Moment) -> Moment {
-  if @changed_at is some(last) and clock < last <= clock + 24h { last } else { clock }
+  last = @changed_at else return clock
+  if 0 < minute_of(last) - minute_of(clock) <= day { last } else { clock }
 }
 
 pub fn State.present_minute(self, clock: Moment) -> Int { minute_of(@present(clock)) }
@@ -437,11 +438,7 @@ pub State is saved_state.Stored {
     is_same = after.policy == before.policy
       and after.sessions.all_changes(before.sessions, (_, _, _) => false)
       and after.outages.all_changes(before.outages, (_, _, _) => false)
-    after.changed_at = if is_same {
-      before.changed_at
-    } else {
-      before.present(tx.now).round_down(1m)
-    }
+    after.changed_at = if is_same { before.changed_at } else { before.present(tx.now) }
   }
 
   fn rules(before: State, after: State, edit tx: Tx) {
@@ -506,7 +503,8 @@ pub State is saved_state.Stored {
       proved require if is_valid(before) { is_valid(after) }
       proved require if is_valid(before) { spares_protected and keeps_begun }
       proved require if is_valid(before) { spares_make_ups }
-      proved require if is_valid(before) { charges_late }
+      proved require if is_valid(before) { reopens_nothing }
+      proved require if is_valid(before) { charges_late and dates_given_slots }
       proved require if is_valid(before) and covers_make_ups(before, minute_of(now)) {
         covers_make_ups(after, minute_of(now))
       }

@@ -11,6 +11,7 @@ spec fn is_kept(before: State, after: State, id: Text) -> Bool {
     and was.status is not :canceled
     and is_now.status == was.status
     and is_now.lost_minutes == was.lost_minutes
+    and is_now.given_at == was.given_at
     and is_same_request(was, is_now)
     and has_same_bumps(was, is_now)
 }
@@ -28,10 +29,13 @@ spec fn is_kept_or_booked(before: State, after: State, id: Text) -> Bool {
     and has_same_bumps(was, is_now)
 }
 
-// Whether any new slot that a session has is in the future, by the warning that's now set.
+// Whether any new slot that a session has is in the future, by the warning that's now set, and is
+// dated so that it may be declined.
 spec fn is_warned(before: State, after: State, id: Text, now: Int) -> Bool {
   if slot_of(after, id) is some(slot) and slot_of(before, id) != slot {
-    slot.start > now and slot.start - now >= after.policy.warning_hours * 60
+    slot.start > now
+      and slot.start - now >= after.policy.warning_hours * 60
+      and after.sessions.row(id)?.given_at == now
   }
 }
 
@@ -224,7 +228,8 @@ spec fn is_unmoved(before: State, after: State, id: Text) -> Bool {
   if was.status is :canceled { return is_now == was or is_recharged(was, is_now) }
   is_same_request(was, is_now)
     and has_same_bumps(was, is_now)
-    and (is_now.status == was.status or (was.status is :waiting and is_now.status is :booked(_)))
+    and ((is_now.status == was.status and is_now.given_at == was.given_at)
+      or (was.status is :waiting and is_now.status is :booked(_)))
 }
 
 // Whether a session that was canceled late is as it was, apart from its charge.
