@@ -102,6 +102,7 @@ pub fn Challenge.best_plan(self) -> Plan? {
   var best: Plan? = none
   slots = @slots_to_try()
   for at, slot in slots {
+    // Only a plan whose bumps are all fair becomes the best.
     invariant if best is some(plan) {
       every bump in plan.bumps { is_fair(self, bump) }
     }
@@ -135,6 +136,7 @@ pub fn Challenge.best_plan(self) -> Plan? {
     prove every held in @held {
       if held.slot.overlaps(slot) { @gives_way_alone(held) }
     } by {
+      // Displacing it alone never takes more than displacing them all.
       alone_is_easier(self, slot, held)
     }
 

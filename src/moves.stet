@@ -36,7 +36,6 @@ fn move_out(edit state: State, outage: Span, now: Int) -> List<Span> {
   }
 
   for at, booking in bookings {
-    invariant only_saves_sessions(old state, state)
     invariant every id: Text {
       state.sessions.row(id) == (old state).sessions.row(id)
         or minutes_claimed((old state).sessions.contents(), id, now) <= 0

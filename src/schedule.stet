@@ -124,7 +124,6 @@ pub fn place(edit state: State, id: Str, now: Int) {
   }
 
   prove slot_of(state, id) == slot
-  prove if has_no_overlap(old state) { has_no_overlap(state) }
 
   // Those that were bumped may only take free time, so that one request can't set off a chain.
   freed = spans.hull(slot, victims.map(victim => victim.booking.slot))

@@ -70,6 +70,8 @@ pub fn gaps(range: Span, taken: [Span]) -> List<Span> {
   in_order = taken.sorted_by(span => span.start)
   for at, span in in_order {
     invariant every earlier in in_order[..at] { earlier.end <= from }
+
+    // Each new gap starts at `from`, so it comes after the others.
     invariant are_in_order(found) and every gap in found { gap.end <= from }
 
     if between(from, min(span.start, range.end)) is some(gap) { found.push(gap) }
