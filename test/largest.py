@@ -194,6 +194,24 @@ def most_make_ups(client):
     assert all(each["makes_up"] is None for each in client.call("GET", f"{teams[0]}/sessions")["items"])
 
 
+def latest_make_up(client):
+    """The machine is down for 12 minutes in every 13, so a make-up's 30 days stretch to as much as a year."""
+    [team] = client.add_institution("partner", 1, 1)
+    lost = client.ask(team, DAY, -DAY, 0)
+    client.call("POST", "/outages", outage_from(-DAY) | {"end": at(0)})
+    count = 360 * INSTITUTIONS
+
+    def record(number):
+        client.call("POST", "/outages", {"start": at(13 * number), "end": at(13 * number + 12), "reason": "x"})
+
+    with timed("recording short outages"), ThreadPoolExecutor(8) as pool:
+        list(pool.map(record, range(count)))
+    with timed("the latest make-up, and one that's too late"):
+        for extra, status in (1, 409), (0, 201):
+            body = {"minutes": 5, "finish_by": at(30 * DAY + 12 * count + extra), "not_before": at(0)}
+            client.call("POST", f"/sessions/{lost['id']}/make-up", body, status)
+
+
 def most_charges(client):
     """Each institution cancels one slot late again and again, and one outage covers them all."""
     client.call("PATCH", "/policy", {"protected_hours": 366 * 24})
@@ -217,6 +235,6 @@ def most_charges(client):
     assert booked_minutes(client) == charged
 
 
-for scene in (full_calendar, full_waiting_list, most_moves, most_make_ups, most_charges):
+for scene in (full_calendar, full_waiting_list, most_moves, most_make_ups, latest_make_up, most_charges):
     with server() as client:
         scene(client)
