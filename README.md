@@ -71,10 +71,10 @@ founder. So if a founder's account is stolen:
   each, it goes by rank and then by age.
 - **Canceling late costs half.** A cancellation is late if the session is booked and inside the protected
   period at that moment, unless it declines a time as below. Half of its minutes outside outages, rounded
-  down, then stay as its team's use,
-  on the day that it would have started, and it shows them as `charged_minutes`. They already count when
-  the time that it frees is handed out. A later outage over that slot lowers the charge to half of what's
-  left, and withdrawing or correcting one never takes it above what it first was. Any other cancellation is free.
+  down, then stay as its team's use, on the day that it would have started, and it shows them as
+  `charged_minutes`. They already count when the time that it frees is handed out. Later outages over that
+  slot lower the charge to half of the minutes that they leave, and withdrawing or correcting one never
+  takes it above what it first was. Any other cancellation is free.
 - **A time that the service chose may be declined.** When a session gets its slot from the waiting list or
   by a move, canceling isn't late while less than `warning_hours` have passed since that whole minute.
   That goes by the setting at the cancellation, which then stays free. Each new slot from the service
@@ -160,8 +160,14 @@ waited until it could no longer fit in its window.
   institution and the others each use only their own part of that limit.
 - A booking counts for just its minutes outside outages, however they overlap or are corrected.
 - Canceling a waiting request, or a booking that isn't yet protected, costs nothing, then or later.
-- Canceling a protected booking costs half of its minutes outside outages, rounded down. If outages
-  change afterward, it costs half of the minutes that they now leave, but never more than it first did.
+- Nor does declining a slot within `warning_hours`, if it came by a move, or by a change that someone
+  outside the team made. That any other slot from the waiting list may be declined is checked on every change.
+- Canceling a protected booking, other than to decline it, costs half of its minutes outside outages,
+  rounded down. If outages change afterward, it costs half of the minutes that they now leave, but never
+  more than it first did.
+- While the clock is no more than 24 hours behind the last saved change, no change cancels, moves or books
+  a session that had begun or expired by then. It's only tested that the time of that change is saved, and
+  that replies show the same present.
 - Each team's and institution's daily totals are the sums of what its sessions count for, charges
   included.
 - Unless it's canceled, a booking only loses its slot in two ways:
@@ -180,8 +186,7 @@ waited until it could no longer fit in its window.
 Those proofs have these limits:
 - Each change is judged by the policy and the standings at that moment. So a shorter protected period
   exposes bookings, and a team that wins a bump may book more time straight afterward.
-- They assume that the machine's clock isn't set back. If it is, a session that has run can be canceled,
-  and an expired make-up can come back to life.
+- They go by the present, and assume that it doesn't fall. "If the clock is set back" says when it can.
 - They start from an empty store, or from data that has no overlaps and whose minutes add up. They trust
   the store and sign-in to work as documented.
 - They're about what's saved. It's only tested that a valid request succeeds, and that its reply is right.
@@ -200,6 +205,9 @@ Those proofs have these limits:
   displacement possible.
 - A request, a retry, a cancellation, an outage or a new policy gives the set warning to every session
   that it books, apart from the one that was requested or retried.
+- A slot that a team takes by its own request or retry can't be declined.
+- A make-up is judged too late just when over 30 days of minutes outside outages come before its
+  `finish_by`, counted from the end of the lost slot.
 - A cancellation leaves its session with no slot, whether or not it's charged. That others can then book
   the time at once is only tested.
 - Among waiting make-ups, or among the other requests, each turn goes to the institution with the least
@@ -214,10 +222,12 @@ Those proofs have these limits:
 - All that's proved of every route.
 - Every bump has a notice, which names the real winner and margin and doesn't overstate the case. Every
   cancellation has one that names who made it, and every move has one with both slots.
+- Only a founder appoints or dismisses an operator.
 - Only an operator's change moves a booking, and never one that has a live make-up.
 - A make-up is for the team that lost the time, and within the 30 days. It only becomes an ordinary
   request when its session's lost minutes fall, and its team is told.
-- Each booking from the waiting list gives the set warning, and nothing new is booked in an outage.
+- Each booking from the waiting list gives the set warning and the time to decline it, and nothing new is
+  booked in an outage.
 - The quotas in NOTES.md hold.
 - Only the right people change shares, teams, outages or the policy, or displace a booking in a team's
   name.
@@ -231,6 +241,9 @@ Those proofs have these limits:
   policy and split teams. Only those that go by the minute have a warning, of up to three hours.
 - Who may read what, and that no reply tells one institution about another's teams. For that,
   src/privacy.tests compares the routes' replies in two worlds, with bumps turned on.
+- Which founder outranks which, against a plain list (src/operators.tests).
+- That no reply shows a clock that was set back by up to 24 hours just after a change. For that,
+  src/clock.tests plays each random history twice.
 - Changing a password, which is left to the server library.
 - Races, crashes and disk faults.
 - Speed. With 99,000 open requests, the heaviest change took about 2 s (slow/largest.sh). That was an
