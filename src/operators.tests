@@ -1,6 +1,7 @@
 // Who may appoint and dismiss operators, and how the machine is taken back from a thief.
 import json
 import random
+import tasks
 import server/members
 import server/saved_state
 import server/scenarios { TestClient, anonymous, as_user, start }
@@ -70,6 +71,23 @@ test "a dismissed operator keeps their other parts, which don't show them the op
       == `{"is_operator":false,"manages":["north"],"teams":[{"institution":"north","team":"optics"}]}`
     for client in [eve, optics.client] { expect client.get("/operators").status() == 403 }
     expect anonymous().get("/operators").status() == 401
+  })
+}
+
+test "a thief who races their dismissal appoints nobody unseen, and stays dismissed"
+    with scenarios {
+  with_server(() => {
+    (thief, spare) = (steal_from_olga(), sign_up("spare"))
+    restart_with("nina")
+    nina = log_in("nina")
+    statuses = simulate(only: [], () => tasks.map_index(3, i => match i {
+      0 => dismiss(nina, "olga")
+      1 => appoint(thief, "spare")
+      else => appoint(spare, "olga")
+    }))
+
+    expect (statuses[0], statuses[1], statuses[2]) is (204, 204 | 403, 403)
+    expect operators(nina) == if statuses[1] == 204 { `["nina","spare"]` } else { `["nina"]` }
   })
 }
 

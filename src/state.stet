@@ -78,8 +78,7 @@ pub data Session {
   makes_up: Text? = none,    // the session whose lost minutes it claims back
   canceled_late: LateCancellation? = none,
   charged_minutes: Size = 0,  // the first charge, or less if outages have come since
-  // the minute in which the service gave it its slot, unless its team took that
-  given_at: Int? = none,
+  given_at: Int? = none,      // the minute in which it got its slot, if the service chose that
 }
   where if status is :booked(slot) {
     window.contains(slot) and slot.start + minutes == slot.end and lost_minutes <= minutes
