@@ -112,6 +112,20 @@ and after a restart. It has these limits:
   the true time catches up, and nothing can be booked before it.
 - Data from an earlier release is only covered from its next such change.
 
+## Known limits
+
+Each of these follows from the rules, and is accepted.
+
+- A team can pass a slot from one of its requests to the next, by declining each in turn. That's free, and
+  lasts until just before the slot starts, unless someone is ahead on the waiting list.
+- A team can cancel its distant bookings, win a bump with its better standing, and then book them again.
+- An ally can bump a booking and then cancel. The bump still counts, so that can make the booking safe.
+- A split can change which request uses an institution's turn, and so the minutes that the turn wins.
+- A shorter protected period exposes bookings that the longer one covered.
+- Five minutes booked each day can keep a long session waiting, since it's judged on its whole length.
+- One team can fill its institution's quota of requests, which blocks make-ups too.
+- Two people's names can look alike, such as when one has a Cyrillic letter.
+
 ## Routes
 
 Bodies are JSON, and times are RFC 3339. TEAM stands for `/institutions/:institution/teams/:team`. A

@@ -102,7 +102,7 @@ test "a bumped team may decline its new time, unless it took that by a retry" wi
   })
 }
 
-// NOTES.md asks the owner about this.
+// README.md lists this among the known limits.
 test "a team's next request may decline the slot that its last one declined" with scenarios {
   with_server(() => {
     optics = add_partner(operator(), "north", "optics")
