@@ -142,3 +142,27 @@ test "a bump counts even if the winner cancels, which costs it nothing" with sce
     expect add_lab(olga, "west", "traps").ask_for_hours(21, 9, 10).text_at("status") == "waiting"
   })
 }
+
+test "a team that's split off starts with no people and no use, and can bump the original"
+    with scenarios {
+  with_server(() => {
+    olga = operator()
+    add_institution(olga, "north", 1)
+    optics = add_lab(olga, "north", "optics", shares: 4)
+    _ = optics.ask_for_hours(21, 9, 10)
+    expect olga.post("{optics.path}/split", `{"name":"lasers","shares":3}`).status() == 201
+    lasers = Lab { ..optics, path: "/institutions/north/teams/lasers" }
+    expect olga.get("{lasers.path}/researchers").json_at("people") == "[]"
+    expect olga.get(lasers.path).int_at("team.booked_minutes") == 0
+    expect lasers.ask_for_hours(21, 9, 10).status() == 403
+
+    expect olga.put("{lasers.path}/researchers/optics", "").status() == 204
+    expect lasers.ask_for_hours(21, 9, 10).text_at("status") == "booked"
+    notices = optics.notices()
+    expect notices.text_at("items.0.reason.compared") == "teams"
+    expect notices.text_at("items.0.reason.by") == "lasers"
+    expect notices.text_at("items.0.message")
+      == "Displaced by lasers. Counting this time, your team had 60 minutes of use per share, and"
+        + " theirs had 20. This far ahead, a booking gives way at 139% of the other's use."
+  })
+}

@@ -36,6 +36,26 @@ test "a team makes up no more than it's owed, within 30 days" with scenarios {
   })
 }
 
+test "less than five minutes can't be made up, until another outage adds to them" with scenarios {
+  with_server(() => {
+    olga = operator()
+    optics = add_partner(olga, "north", "optics")
+    lost = optics.ask_for_hours(2, 10, 11)
+    _ = record_outage(olga, 2, "10:00", "10:04")
+    expect optics.owed(lost) == 4
+    expect optics.notices().text_at("items.0.message")
+      == "Outages now cover 4 of its minutes, which don't count as use."
+
+    (from, to) = (march(5, "09:00"), march(5, "10:00"))
+    expect optics.make_up(lost, 4, from, to).status() == 400
+    refused = optics.make_up(lost, 5, from, to)
+    expect refused.status() == 409 and refused.text_at("error") == "not_owed"
+
+    _ = record_outage(olga, 2, "10:59", "11:00")
+    expect optics.make_up(lost, 5, from, to).status() == 201 and optics.owed(lost) == 0
+  })
+}
+
 test "a long repair doesn't use up the 30 days, and withdrawing it takes nothing back"
     with scenarios {
   with_server(() => {

@@ -57,3 +57,29 @@ test "an outage with impossible times is refused" with scenarios {
     }
   })
 }
+
+test "outages are listed latest first, in pages, and one that's withdrawn is gone" with scenarios {
+  with_server(() => {
+    olga = operator()
+    outages = [5, 9, 7].map(date => scenes.record_outage(olga, date, "09:00", "10:00"))
+    first = olga.get("/outages?limit=2")
+    expect first.json_at("items") == "[{outages[1].body},{outages[2].body}]"
+    rest = olga.get("/outages?limit=2&cursor={first.text_at("next")}")
+    expect rest.json_at("items") == "[{outages[0].body}]" and rest.json_at("next") == "null"
+    for limit in [0, 201] { expect olga.get("/outages?limit={limit}").status() == 400 }
+
+    scenes.withdraw_outage(olga, outages[0])
+    path = "/outages/{outages[0].text_at("id")}"
+    expect olga.put(path, outage_body(march(5, "09:00"), march(5, "11:00"))).status() == 404
+    expect olga.delete(path).status() == 404
+  })
+}
+
+test "an outage may end 366 days ahead, and not a second later" with scenarios {
+  with_server(() => {
+    (olga, start) = (operator(), "2028-03-01T08:00:00Z")
+    expect olga.post("/outages", outage_body(start, "2028-03-01T09:00:00Z")).status() == 201
+    refused = olga.post("/outages", outage_body(start, "2028-03-01T09:00:01Z"))
+    expect refused.status() == 400 and refused.text_at("error") == "too_far_ahead"
+  })
+}

@@ -46,6 +46,16 @@ test "a window is whole minutes that haven't begun, within a year" with scenario
   })
 }
 
+test "a window may end in the minute that's 366 days ahead, and no later" with scenarios {
+  with_server(() => {
+    optics = add_partner(operator(), "north", "optics")
+    last = optics.ask(60, march(21, "09:00"), "2028-03-01T09:00:59Z")
+    expect last.status() == 201 and last.text_at("finish_by") == "2028-03-01T09:00:00Z"
+    expect optics.ask(60, march(21, "09:00"), "2028-03-01T09:01:00Z").text_at("error")
+      == "too_far_ahead"
+  })
+}
+
 test "other partners see that the machine is taken, and strangers see nothing" with scenarios {
   with_server(() => {
     olga = operator()
@@ -56,6 +66,19 @@ test "other partners see that the machine is taken, and strangers see nothing" w
     expect ions.client.get("/calendar?from={march(5, "11:00")}").int_at("items.size") == 0
     expect ions.latest(session).status() == 403
     expect sign_up("sam").get("/calendar").status() == 403
+  })
+}
+
+test "the calendar starts at the present, unless it's asked for an earlier time" with scenarios {
+  with_server(() => {
+    optics = add_partner(operator(), "north", "optics")
+    _ = optics.ask_for_hours(1, 10, 11)
+    move_clock(1h + 59m)
+    running = optics.client.get("/calendar")
+    expect running.text_at("items.0.start") == march(1, "10:00")
+    move_clock(1m)
+    expect optics.client.get("/calendar").int_at("items.size") == 0
+    expect optics.client.get("/calendar?from={march(1, "00:00")}").body == running.body
   })
 }
 

@@ -52,3 +52,20 @@ test "splitting a team leaves every institution's standing as it was" with scena
     expect teams.json_at("items.1.entitlement_percent") == "37.5"
   })
 }
+
+test "institutions that tie share a rank, and entitlements are rounded down" with scenarios {
+  with_server(() => {
+    olga = operator()
+    optics = add_partner(olga, "north", "optics")
+    for name in ["south", "west"] { add_institution(olga, name, 1) }
+    _ = optics.ask_for_hours(21, 9, 10)
+
+    standings = olga.get("/institutions")
+    expect standings.int_at("items.size") == 3
+    for at, (name, rank) in [("south", 1), ("west", 1), ("north", 3)] {
+      expect standings.text_at("items.{at}.name") == name
+      expect standings.int_at("items.{at}.rank") == rank
+      expect standings.json_at("items.{at}.entitlement_percent") == "33.3333"
+    }
+  })
+}
