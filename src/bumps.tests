@@ -1,8 +1,8 @@
 // How often a request may be bumped, by whom, and on how many minutes a challenger is judged.
 import server/scenarios { TestClient }
 import ./scenes {
-  Lab, add_institution, add_lab, add_partner, march, operator, outage_body, shares_body,
-  with_server,
+  add_strong_rival, Lab, add_institution, add_lab, add_partner, march, operator, outage_body,
+  shares_body, with_server,
 }
 
 // North has one share, and south has 100.
@@ -10,8 +10,7 @@ data Labs { optics: Lab, half: Lab, ions: Lab }
 
 fn set_up(olga: TestClient, is_split: Bool = true) -> Labs {
   optics = add_partner(olga, "north", "optics")
-  add_institution(olga, "south", 100)
-  Labs { optics, half: optics.second_team(olga, is_split), ions: add_lab(olga, "south", "ions") }
+  Labs { optics, half: optics.second_team(olga, is_split), ions: add_strong_rival(olga) }
 }
 
 test "a split team can't use up the bumps that are for other institutions" with scenarios {
@@ -134,8 +133,8 @@ test "a challenger isn't judged on displaced minutes that are in an outage" with
 test "a bump counts even if the winner cancels, which costs it nothing" with scenarios {
   with_server(() => {
     olga = operator()
-    for name in ["south", "west"] { add_institution(olga, name, 100) }
-    (optics, ally) = (add_partner(olga, "north", "optics"), add_lab(olga, "south", "ions"))
+    add_institution(olga, "west", 100)
+    (optics, ally) = (add_partner(olga, "north", "optics"), add_strong_rival(olga))
     held = optics.ask_for_hours(21, 9, 19)
     for _ in 0..2 { _ = ally.cancel(ally.ask_for_hours(21, 9, 10)) }
     expect optics.latest(held).int_at("bumps") == 2 and ally.institution_minutes() == 0

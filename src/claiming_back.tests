@@ -5,7 +5,7 @@ import time
 import server/scenarios { Reply, TestClient, move_clock }
 import ./spans { day }
 import ./scenes {
-  Lab, add_institution, add_lab, add_partner, correct_outage, march, operator, outage_body,
+  Lab, add_lab, add_partner, add_strong_rival, correct_outage, march, operator, outage_body,
   record_outage, with_server, withdraw_outage,
 }
 
@@ -236,12 +236,6 @@ test "canceling a session leaves its make-up booked, as an ordinary request" wit
     expect optics.latest(made).json_at("makes_up") == "null"
     expect optics.notices().text_at("items.0.kind") == "make_up_ended"
   })
-}
-
-// South has 100 shares, so it beats anyone who may be displaced.
-fn add_strong_rival(olga: TestClient) -> Lab {
-  add_institution(olga, "south", 100)
-  add_lab(olga, "south", "ions")
 }
 
 test "a session that's bumped has lost nothing, so its make-up becomes ordinary" with scenarios {

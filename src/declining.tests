@@ -1,12 +1,8 @@
 // A team may decline a time that the service chose, for free, until the warning has passed.
 import server/scenarios { Reply, TestClient, kill, move_clock, start }
 import ./scenes {
-  Lab, add_institution, add_lab, add_partner, march, operator, outage_body, record_outage,
-  with_server, withdraw_outage,
-}
-
-fn set_warning(olga: TestClient, hours: Int) {
-  expect olga.patch("/policy", "\{\"warning_hours\":{hours}}").status() == 200
+  add_partner, add_strong_rival, march, operator, outage_body, record_outage, set_warning,
+  wait_for_freed_hours, with_server, withdraw_outage,
 }
 
 test "declining a move is free, even after a restart" with scenarios {
@@ -27,15 +23,6 @@ test "declining a move is free, even after a restart" with scenarios {
   })
 }
 
-// Optics waits for two hours that ions holds, and then ions cancels.
-fn wait_for_freed_hours(olga: TestClient, date: Int, from: Int) -> (Lab, Reply) {
-  (optics, ions) = (add_partner(olga, "north", "optics"), add_partner(olga, "south", "ions"))
-  held = ions.ask_for_hours(date, from, from + 2)
-  wanted = optics.ask_for_hours(date, from, from + 2)
-  expect ions.cancel(held).int_at("charged_minutes") == 60
-  (optics, wanted)
-}
-
 test "declining a booking from the waiting list is free, by the warning at that moment"
     with scenarios {
   (delay, warning, charge) =
@@ -44,7 +31,7 @@ test "declining a booking from the waiting list is free, by the warning at that 
   with_server(() => {
     olga = operator()
     move_clock(30s)  // The count starts at the whole minute.
-    (optics, wanted) = wait_for_freed_hours(olga, 2, 10)
+    (optics, wanted) = wait_for_freed_hours(olga, 2, 10, 12)
     expect optics.latest(wanted).text_at("status") == "booked"
     move_clock(delay - 20s)
     set_warning(olga, warning)
@@ -59,7 +46,7 @@ test "declining a booking from the waiting list is free, by the warning at that 
 
 test "a slot that a team takes by its own retry is charged" with scenarios {
   with_server(() => {
-    (optics, wanted) = wait_for_freed_hours(operator(), 1, 12)
+    (optics, wanted) = wait_for_freed_hours(operator(), 1, 12, 14)
     expect optics.latest(wanted).text_at("status") == "waiting"
     expect optics.retry(wanted).text_at("status") == "booked"
     expect optics.cancel(wanted).int_at("charged_minutes") == 60
@@ -86,8 +73,7 @@ test "a bumped team may decline its new time, unless it took that by a retry" wi
   with_server(() => {
     olga = operator()
     optics = add_partner(olga, "north", "optics")
-    add_institution(olga, "south", 100)
-    ions = add_lab(olga, "south", "ions")
+    ions = add_strong_rival(olga)
     held = optics.ask(60, march(4, "00:00"), march(4, "02:00"))
     _ = ions.ask_for_hours(4, 0, 1)
     expect optics.start_of(held) == march(4, "01:00")

@@ -3,8 +3,8 @@ import server/access_test { Customer }
 import server/request_search
 import server/scenarios
 import ./scenes {
-  march, add_institution, add_lab, log_in, operator, outage_body, record_outage, shares_body,
-  sign_up, with_server,
+  add_institution, add_lab, march, operator, outage_body, record_outage, shares_body, sign_up,
+  with_server,
 }
 
 // Each institution has a day in March to itself.

@@ -11,6 +11,11 @@ pub fn with_server(scene: fn()) {
   )
 }
 
+// A time in March 2027. Each scene starts just after 09:00 on the 1st.
+pub fn march(date: Int, clock: Str) -> Text { "2027-03-{date.zero_pad(2)}T{clock}:00Z" }
+
+// ## People and teams
+
 pub fn sign_up(name: Str) -> TestClient {
   as_user(name).with_login(anonymous().post("/join", "name={name}&password={name}+password", :form))
 }
@@ -39,8 +44,34 @@ pub fn add_lab(manager: TestClient, institution: Str, team: Str, shares: Int = 1
   Lab { client, path }
 }
 
-// A time in March 2027. Each scene starts just after 09:00 on the 1st.
-pub fn march(date: Int, clock: Str) -> Text { "2027-03-{date.zero_pad(2)}T{clock}:00Z" }
+// Sets up an institution with one share, and one team.
+pub fn add_partner(olga: TestClient, institution: Str, team: Str) -> Lab {
+  add_institution(olga, institution, 1)
+  add_lab(olga, institution, team)
+}
+
+// South has 100 shares, so its team, ions, beats anyone who may be displaced.
+pub fn add_strong_rival(olga: TestClient) -> Lab {
+  add_institution(olga, "south", 100)
+  add_lab(olga, "south", "ions")
+}
+
+// Gives this team 100 shares, and splits off 99 of them to a new one that has the same researcher.
+pub fn Lab.split_off(self, olga: TestClient, name: Str) -> Lab {
+  expect olga.put(@path, shares_body(100)).status() == 200
+  split = olga.post("{@path}/split", json.object().put("name", name).put("shares", 99).finish())
+  expect split.status() == 201
+  path = "/institutions/{split.text_at("institution")}/teams/{name}"
+  expect olga.put("{path}/researchers/{@client.name}", "").status() == 204
+  Lab { client: @client, path }
+}
+
+// Returns a team to make more requests: either one that's split off from this one, or the same one.
+pub fn Lab.second_team(self, olga: TestClient, is_split: Bool) -> Lab {
+  if is_split { @split_off(olga, "half") } else { self }
+}
+
+// ## Sessions
 
 fn request_body(minutes: Int, not_before: Str, finish_by: Str) -> Text {
   json.object()
@@ -52,6 +83,11 @@ fn request_body(minutes: Int, not_before: Str, finish_by: Str) -> Text {
 
 pub fn Lab.ask(self, minutes: Int, not_before: Str, finish_by: Str) -> Reply {
   @client.post("{@path}/sessions", request_body(minutes, not_before, finish_by))
+}
+
+// Asks for exactly these hours of a day in March.
+pub fn Lab.ask_for_hours(self, date: Int, from: Int, to: Int) -> Reply {
+  @ask((to - from) * 60, march(date, "{from.zero_pad(2)}:00"), march(date, "{to.zero_pad(2)}:00"))
 }
 
 pub fn Lab.make_up(self, lost: Reply, minutes: Int, not_before: Str, finish_by: Str) -> Reply {
@@ -71,20 +107,6 @@ pub fn Lab.make_up_hour(self, lost: Reply, date: Int, from: Int) -> Reply {
   )
 }
 
-pub fn Lab.owed(self, session: Reply) -> Int { @latest(session).int_at("owed_minutes") }
-
-pub fn Lab.charged(self, session: Reply) -> Int { @latest(session).int_at("charged_minutes") }
-
-// Asks for exactly these hours of a day in March.
-pub fn Lab.ask_for_hours(self, date: Int, from: Int, to: Int) -> Reply {
-  @ask((to - from) * 60, march(date, "{from.zero_pad(2)}:00"), march(date, "{to.zero_pad(2)}:00"))
-}
-
-// Looks up the session that an earlier reply was about.
-pub fn Lab.latest(self, session: Reply) -> Reply {
-  @client.get("/sessions/{session.text_at("id")}")
-}
-
 pub fn Lab.cancel(self, session: Reply) -> Reply {
   @client.post("/sessions/{session.text_at("id")}/cancel", "")
 }
@@ -93,23 +115,51 @@ pub fn Lab.retry(self, session: Reply) -> Reply {
   @client.post("/sessions/{session.text_at("id")}/retry", "")
 }
 
+// Optics waits for some hours that ions holds, and then ions cancels them late. Returns optics and
+// its request.
+pub fn wait_for_freed_hours(olga: TestClient, date: Int, from: Int, to: Int) -> (Lab, Reply) {
+  (optics, ions) = (add_partner(olga, "north", "optics"), add_partner(olga, "south", "ions"))
+  held = ions.ask_for_hours(date, from, to)
+  wanted = optics.ask_for_hours(date, from, to)
+  canceled = ions.cancel(held)
+  expect canceled.status() == 200 and canceled.int_at("charged_minutes") == (to - from) * 30
+  (optics, wanted)
+}
+
+// ## What a team is shown
+
+// Looks up the session that an earlier reply was about.
+pub fn Lab.latest(self, session: Reply) -> Reply {
+  @client.get("/sessions/{session.text_at("id")}")
+}
+
+pub fn Lab.start_of(self, session: Reply) -> Text { @latest(session).text_at("slot.start") }
+
+pub fn Lab.owed(self, session: Reply) -> Int { @latest(session).int_at("owed_minutes") }
+
+pub fn Lab.charged(self, session: Reply) -> Int { @latest(session).int_at("charged_minutes") }
+
 pub fn Lab.notices(self) -> Reply { @client.get("{@path}/notices") }
 
-// Sets up an institution with one share, and one team.
-pub fn add_partner(olga: TestClient, institution: Str, team: Str) -> Lab {
-  add_institution(olga, institution, 1)
-  add_lab(olga, institution, team)
+pub fn Lab.institution_minutes(self) -> Int {
+  @client.get(@path).int_at("institution.booked_minutes")
 }
+
+// ## Outages and the policy
 
 pub fn outage_body(start: Str, end: Str) -> Text {
   json.object().put("start", start).put("end", end).put("reason", "the fridge warmed up").finish()
 }
 
-// An outage between two times of a day in March.
-pub fn record_outage(olga: TestClient, date: Int, from: Str, to: Str) -> Reply {
-  outage = olga.post("/outages", outage_body(march(date, from), march(date, to)))
+pub fn record_outage_between(olga: TestClient, start: Str, end: Str) -> Reply {
+  outage = olga.post("/outages", outage_body(start, end))
   expect outage.status() == 201
   outage
+}
+
+// An outage between two times of a day in March.
+pub fn record_outage(olga: TestClient, date: Int, from: Str, to: Str) -> Reply {
+  record_outage_between(olga, march(date, from), march(date, to))
 }
 
 pub fn correct_outage(olga: TestClient, outage: Reply, date: Int, from: Str, to: Str) {
@@ -121,19 +171,6 @@ pub fn withdraw_outage(olga: TestClient, outage: Reply) {
   expect olga.delete("/outages/{outage.text_at("id")}").status() == 204
 }
 
-pub fn Lab.start_of(self, session: Reply) -> Text { @latest(session).text_at("slot.start") }
-
-pub fn Lab.institution_minutes(self) -> Int {
-  @client.get(@path).int_at("institution.booked_minutes")
-}
-
-// Returns a team of north's to make more requests: either one that's split off with 99 of this
-// one's 100 shares, or the same one.
-pub fn Lab.second_team(self, olga: TestClient, is_split: Bool) -> Lab {
-  if not is_split { return self }
-  expect olga.put(@path, shares_body(100)).status() == 200
-  expect olga.post("{@path}/split", `{"name":"half","shares":99}`).status() == 201
-  path = "/institutions/north/teams/half"
-  expect olga.put("{path}/researchers/optics", "").status() == 204
-  Lab { client: @client, path }
+pub fn set_warning(olga: TestClient, hours: Int) {
+  expect olga.patch("/policy", "\{\"warning_hours\":{hours}}").status() == 200
 }

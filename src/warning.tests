@@ -2,14 +2,14 @@
 import tasks
 import server/scenarios { TestClient, move_clock }
 import ./scenes {
-  Lab, add_institution, add_lab, add_partner, march, operator, outage_body, with_server,
+  add_partner, add_strong_rival, march, operator, outage_body, set_warning, wait_for_freed_hours,
+  with_server,
 }
 
 // Optics gets 09:00 on the 21st, though all the time before that then becomes free. Ions bumps it.
 // Returns where it's moved to.
 fn start_after_bump(olga: TestClient) -> Text {
-  add_institution(olga, "south", 100)
-  (optics, ions) = (add_partner(olga, "north", "optics"), add_lab(olga, "south", "ions"))
+  (optics, ions) = (add_partner(olga, "north", "optics"), add_strong_rival(olga))
   outage = olga.post("/outages", outage_body(march(1, "09:00"), march(21, "09:00")))
   held = optics.ask(600, march(1, "00:00"), march(22, "00:00"))
   expect olga.delete("/outages/{outage.text_at("id")}").status() == 204
@@ -23,10 +23,6 @@ test "a bumped booking is moved no nearer than twelve hours from now" with scena
   with_server(() => { expect start_after_bump(operator()) == march(1, "21:00") })
 }
 
-fn set_warning(olga: TestClient, hours: Int) {
-  expect olga.patch("/policy", "\{\"warning_hours\":{hours}}").status() == 200
-}
-
 test "with no warning set, a bumped booking is moved as near as the next minute" with scenarios {
   with_server(() => {
     olga = operator()
@@ -35,21 +31,12 @@ test "with no warning set, a bumped booking is moved as near as the next minute"
   })
 }
 
-// Optics waits for an hour that's three hours away, and has just become free.
-fn wait_for_noon(olga: TestClient) -> (Lab, scenarios.Reply) {
-  (optics, ions) = (add_partner(olga, "north", "optics"), add_partner(olga, "south", "ions"))
-  held = ions.ask_for_hours(1, 12, 13)
-  wanted = optics.ask_for_hours(1, 12, 13)
-  expect ions.cancel(held).status() == 200
-  expect optics.latest(wanted).text_at("status") == "waiting"
-  (optics, wanted)
-}
-
 test "a shorter warning serves the waiting list at once, and a longer one moves nothing"
     with scenarios {
   with_server(() => {
     olga = operator()
-    (optics, wanted) = wait_for_noon(olga)
+    (optics, wanted) = wait_for_freed_hours(olga, 1, 12, 13)
+    expect optics.latest(wanted).text_at("status") == "waiting"
     set_warning(olga, 4)
     expect optics.latest(wanted).text_at("status") == "waiting"
     set_warning(olga, 3)
@@ -64,7 +51,8 @@ test "a shorter warning serves the waiting list at once, and a longer one moves 
 test "a team's own retry needs no warning, until its request expires" with scenarios {
   minutes = each(0, 179, 180)
   with_server(() => {
-    (optics, wanted) = wait_for_noon(operator())
+    (optics, wanted) = wait_for_freed_hours(operator(), 1, 12, 13)
+    expect optics.latest(wanted).text_at("status") == "waiting"
     move_clock(1m * minutes)
     _ = optics.retry(wanted)
     expect optics.latest(wanted).text_at("status")
@@ -75,7 +63,8 @@ test "a team's own retry needs no warning, until its request expires" with scena
 test "a retry and a shorter warning at the same time book a request once" with scenarios {
   with_server(() => {
     olga = operator()
-    (optics, wanted) = wait_for_noon(olga)
+    (optics, wanted) = wait_for_freed_hours(olga, 1, 12, 13)
+    expect optics.latest(wanted).text_at("status") == "waiting"
     statuses = simulate(only: [], () => tasks.map_index(2, i => {
       if i == 0 {
         optics.retry(wanted).status()
