@@ -1,7 +1,7 @@
 // How often a request may be bumped, by whom, and on how many minutes a challenger is judged.
 import server/scenarios { TestClient }
 import ./scenes {
-  add_strong_rival, Lab, add_institution, add_lab, add_partner, march, operator, outage_body,
+  Lab, add_institution, add_lab, add_partner, add_strong_rival, march, operator, record_outage,
   shares_body, with_server,
 }
 
@@ -20,9 +20,7 @@ test "a split team can't use up the bumps that are for other institutions" with 
     held = optics.ask(60, march(21, "09:00"), march(21, "12:00"))
     expect held.text_at("slot.start") == march(21, "09:00")
     first = half.ask_for_hours(21, 9, 10)
-    if is_split {
-      expect optics.latest(held).text_at("slot.start") == march(21, "10:00")
-    }
+    if is_split { expect optics.start_of(held) == march(21, "10:00") }
 
     second = half.ask_for_hours(21, 10, 11)
     if is_split { expect second.text_at("status") == "waiting" }
@@ -123,8 +121,7 @@ test "a challenger isn't judged on displaced minutes that are in an outage" with
     olga = operator()
     (optics, ions) = (add_partner(olga, "north", "optics"), add_partner(olga, "south", "ions"))
     _ = [optics.ask_for_hours(2, 0, 1), optics.ask_for_hours(21, 9, 19)]
-    expect olga.post("/outages", outage_body(march(21, "11:00"), march(21, "19:00"))).status()
-      == 201
+    _ = record_outage(olga, 21, "11:00", "19:00")
     expect ions.ask(5, march(21, "09:00"), march(21, "09:05")).text_at("status") == "booked"
     expect optics.figures() == [180, 120, 139]
   })

@@ -5,8 +5,8 @@ import time
 import server/scenarios { Reply, TestClient, move_clock }
 import ./spans { day }
 import ./scenes {
-  Lab, add_lab, add_partner, add_strong_rival, correct_outage, march, operator, outage_body,
-  record_outage, with_server, withdraw_outage,
+  Lab, add_lab, add_partner, add_strong_rival, correct_outage, march, operator, record_outage,
+  record_outage_between, with_server, withdraw_outage,
 }
 
 test "a team makes up no more than it's owed, within 30 days" with scenarios {
@@ -63,8 +63,8 @@ test "a long repair doesn't use up the 30 days, and withdrawing it takes nothing
     optics = add_partner(olga, "north", "optics")
     lost = optics.ask_for_hours(2, 10, 12)
     (now, repaired) = (march(1, "09:00"), "2027-04-05T09:00:00Z")
-    _ = olga.post("/outages", outage_body(now, march(21, "09:00")))
-    second = olga.post("/outages", outage_body(march(20, "09:00"), repaired))
+    _ = record_outage_between(olga, now, march(21, "09:00"))
+    second = record_outage_between(olga, march(20, "09:00"), repaired)
     expect optics.owed(lost) == 120
 
     refused = optics.make_up(lost, 120, now, "2027-05-05T09:01:00Z")
@@ -103,8 +103,7 @@ test "whatever the outages, a team has just 30 days of working time for a make-u
     lost = optics.ask_for_hours(2, 10, 12)
     var rng = random.new(seed), outages = List<(Int, Int)>(), start = -120, length = 120
     for _ in 0..6 {
-      body = outage_body(after_slot(start), after_slot(start + length))
-      expect olga.post("/outages", body).status() == 201
+      _ = record_outage_between(olga, after_slot(start), after_slot(start + length))
       outages.push((start, start + length))
       last = last_finish(outages)
       expect optics.make_up(lost, 5, after_slot(0), after_slot(last + 1)).text_at("error")

@@ -1,7 +1,7 @@
 // A team may decline a time that the service chose, for free, until the warning has passed.
 import server/scenarios { Reply, TestClient, kill, move_clock, start }
 import ./scenes {
-  add_partner, add_strong_rival, march, operator, outage_body, record_outage, set_warning,
+  add_partner, add_strong_rival, march, operator, record_outage, record_outage_between, set_warning,
   wait_for_freed_hours, with_server, withdraw_outage,
 }
 
@@ -9,7 +9,7 @@ test "declining a move is free, even after a restart" with scenarios {
   with_server(() => {
     olga = operator()
     optics = add_partner(olga, "north", "optics")
-    repair = olga.post("/outages", outage_body(march(1, "09:00"), march(21, "09:00")))
+    repair = record_outage_between(olga, march(1, "09:00"), march(21, "09:00"))
     held = optics.ask(600, march(1, "09:00"), march(22, "00:00"))
     expect held.text_at("slot.start") == march(21, "09:00")
     withdraw_outage(olga, repair)

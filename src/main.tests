@@ -3,7 +3,7 @@ import server/access_test { Customer }
 import server/request_search
 import server/scenarios
 import ./scenes {
-  add_institution, add_lab, march, operator, outage_body, record_outage, shares_body, sign_up,
+  add_institution, add_lab, correct_outage, march, operator, record_outage, shares_body, sign_up,
   with_server,
 }
 
@@ -32,12 +32,8 @@ fn set_up_institution(name: Str) -> Customer {
   asked = [0, 1, 2].map(_ => lab.ask_for_hours(date_for(name), 9, 10))
   expect lab.cancel(asked[0]).status() == 200
 
-  outage = olga.post(
-    "/outages",
-    outage_body(march(date_for(name), "08:00"), march(date_for(name), "08:30")),
-  )
-  longer = outage_body(march(date_for(name), "08:00"), march(date_for(name), "09:00"))
-  expect olga.put("/outages/{outage.text_at("id")}", longer).status() == 200
+  outage = record_outage(olga, date_for(name), "08:00", "08:30")
+  correct_outage(olga, outage, date_for(name), "08:00", "09:00")
 
   // A session loses an hour, and some of that is made up.
   lost = lab.ask_for_hours(date_for(name), 14, 15)
@@ -74,8 +70,7 @@ fn set_up_with_rivals(name: Str) -> Customer {
   rival = add_lab(manager, name, "{name}-rival")
   wanted = rival.ask_for_hours(date, 9, 10)
   expect manager.put(rival.path, shares_body(50)).status() == 200
-  expect rival.client.post("/sessions/{wanted.text_at("id")}/retry", "").text_at("status")
-    == "booked"
+  expect rival.retry(wanted).text_at("status") == "booked"
 
   // This one is left waiting for free time that's too near for the warning, so a retry books it.
   hour = date - 1

@@ -14,14 +14,14 @@ test "an underserved team takes a distant booking, whose team is moved and told 
 
     moved = optics.latest(held)
     expect moved.text_at("slot.start") == march(21, "10:00") and moved.int_at("bumps") == 1
-    notices = optics.client.get("{optics.path}/notices")
+    notices = optics.notices()
     expect notices.text_at("items.0.kind") == "booked"
     expect notices.text_at("items.1.session") == held.text_at("id")
     expect notices.text_at("items.1.slot.start") == march(21, "09:00")
     expect notices.json_at("items.1.reason")
       == `{"compared":"institutions","by":"south",`
         + `"your_minutes_per_share":660,"their_minutes_per_share":60,"needed_percent":139}`
-    expect ions.client.get("{optics.path}/notices").status() == 403
+    expect Lab { ..optics, client: ions.client }.notices().status() == 403
   })
 }
 
@@ -68,7 +68,7 @@ test "a team that's split off wins nothing from other institutions" with scenari
 
     // Inside its own institution, it does rank first.
     expect fresh.ask_for_hours(20, 9, 10).text_at("status") == "booked"
-    expect optics.client.get("{optics.path}/notices").text_at("items.0.reason.by") == "fresh"
+    expect optics.notices().text_at("items.0.reason.by") == "fresh"
   })
 }
 
@@ -78,13 +78,12 @@ test "a waiting request can try again when standings have changed" with scenario
     (optics, ions) = (add_partner(olga, "north", "optics"), add_partner(olga, "south", "ions"))
     held = optics.ask_for_hours(21, 9, 10)
     wanted = ions.ask_for_hours(21, 9, 10)
-    retry = "/sessions/{wanted.text_at("id")}/retry"
-    expect ions.client.post(retry, "").text_at("status") == "waiting"
+    expect ions.retry(wanted).text_at("status") == "waiting"
 
     expect olga.put("/institutions/south", shares_body(2)).status() == 200
-    expect optics.client.post(retry, "").status() == 403
-    expect ions.client.post(retry, "").text_at("status") == "booked"
-    expect ions.client.post(retry, "").text_at("error") == "not_waiting"
+    expect optics.retry(wanted).status() == 403
+    expect ions.retry(wanted).text_at("status") == "booked"
+    expect ions.retry(wanted).text_at("error") == "not_waiting"
     expect optics.latest(held).text_at("status") == "waiting"
   })
 }
@@ -118,7 +117,7 @@ test "whatever fails, a displacement is saved whole, and a retry doesn't repeat 
     expect keyed.ask_for_hours(21, 9, 10).text_at("status") == "booked"
     expect ions.client.get(ions.path).int_at("team.booked_minutes") == 60
     expect optics.latest(held).int_at("bumps") == 1
-    expect optics.client.get("{optics.path}/notices").int_at("items.size") == 2
+    expect optics.notices().int_at("items.size") == 2
   })
 }
 

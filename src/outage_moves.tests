@@ -1,7 +1,7 @@
 // How bookings are moved out of the way of an outage.
 import server/scenarios
 import ./scenes {
-  add_partner, correct_outage, march, operator, outage_body, record_outage, with_server,
+  add_partner, correct_outage, march, operator, record_outage, record_outage_between, with_server,
   withdraw_outage,
 }
 
@@ -78,7 +78,7 @@ test "a correction moves a booking to the earliest time that gives warning" with
   with_server(() => {
     olga = operator()
     optics = add_partner(olga, "north", "optics")
-    outage = olga.post("/outages", outage_body(march(1, "09:00"), march(21, "09:00")))
+    outage = record_outage_between(olga, march(1, "09:00"), march(21, "09:00"))
     held = optics.ask(600, march(1, "00:00"), march(22, "00:00"))
     expect held.text_at("slot.start") == march(21, "09:00")
     correct_outage(olga, outage, 21, "09:00", "10:00")

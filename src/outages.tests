@@ -1,5 +1,5 @@
 import server/scenarios { move_clock }
-import ./scenes { add_partner, march, operator, outage_body, with_server }
+import ./scenes { add_partner, march, operator, outage_body, record_outage_between, with_server }
 
 test "lost minutes stop counting, even if outages overlap or are recorded late" with scenarios {
   with_server(() => {
@@ -9,17 +9,17 @@ test "lost minutes stop counting, even if outages overlap or are recorded late" 
     move_clock(24h * 15)
     expect optics.client.get(optics.path).int_at("team.recent_minutes") == 60
 
-    first = olga.post("/outages", outage_body(march(1, "23:00"), "2027-03-02T09:29:01Z"))
-    expect first.status() == 201 and first.text_at("end") == march(2, "09:30")
-    _ = olga.post("/outages", outage_body(march(2, "09:20"), march(2, "10:00")))
+    first = record_outage_between(olga, march(1, "23:00"), "2027-03-02T09:29:01Z")
+    expect first.text_at("end") == march(2, "09:30")
+    _ = scenes.record_outage(olga, 2, "09:20", "10:00")
     expect optics.latest(session).int_at("lost_minutes") == 60
     standing = optics.client.get(optics.path)
     expect standing.int_at("team.recent_minutes") == 30
       and standing.int_at("institution.recent_minutes") == 30
-    expect optics.client.get("{optics.path}/notices").int_at("items.0.lost_minutes") == 60
+    expect optics.notices().int_at("items.0.lost_minutes") == 60
     expect optics.client.get("/outages").int_at("items.size") == 2
 
-    expect olga.delete("/outages/{first.text_at("id")}").status() == 204
+    scenes.withdraw_outage(olga, first)
     expect optics.latest(session).int_at("lost_minutes") == 40
   })
 }
@@ -31,14 +31,13 @@ test "a planned outage keeps those with nowhere to go, and takes no bookings unt
     (optics, ions) = (add_partner(olga, "north", "optics"), add_partner(olga, "south", "ions"))
     _ = optics.ask_for_hours(2, 0, 20)
     held = optics.ask_for_hours(21, 9, 10)
-    outage = olga.post("/outages", outage_body(march(21, "00:00"), march(22, "00:00")))
+    outage = record_outage_between(olga, march(21, "00:00"), march(22, "00:00"))
     expect optics.latest(held).text_at("status") == "booked"
     expect ions.ask_for_hours(21, 9, 10).text_at("status") == "waiting"
     wanted = ions.ask_for_hours(21, 12, 13)
     expect wanted.text_at("status") == "waiting"
 
-    shorter = outage_body(march(21, "00:00"), march(21, "09:15"))
-    expect olga.put("/outages/{outage.text_at("id")}", shorter).status() == 200
+    scenes.correct_outage(olga, outage, 21, "00:00", "09:15")
     expect ions.latest(wanted).text_at("status") == "booked"
     expect optics.latest(held).int_at("lost_minutes") == 15
   })
@@ -78,7 +77,7 @@ test "outages are listed latest first, in pages, and one that's withdrawn is gon
 test "an outage may end 366 days ahead, and not a second later" with scenarios {
   with_server(() => {
     (olga, start) = (operator(), "2028-03-01T08:00:00Z")
-    expect olga.post("/outages", outage_body(start, "2028-03-01T09:00:00Z")).status() == 201
+    _ = record_outage_between(olga, start, "2028-03-01T09:00:00Z")
     refused = olga.post("/outages", outage_body(start, "2028-03-01T09:00:01Z"))
     expect refused.status() == 400 and refused.text_at("error") == "too_far_ahead"
   })

@@ -1,6 +1,9 @@
 import tasks
 import server/scenarios { move_clock }
-import ./scenes { add_institution, add_lab, add_partner, march, operator, outage_body, with_server }
+import ./scenes {
+  Lab, add_institution, add_lab, add_partner, march, operator, record_outage_between, with_server,
+  withdraw_outage,
+}
 
 test "canceled time goes to the best ranked request, and not the oldest" with scenarios {
   with_server(() => {
@@ -43,7 +46,7 @@ test "freed time is joined to the free time beside it" with scenarios {
     held = optics.ask(5, march(2, "23:55"), march(3, "00:00"))
     whole_day = optics.ask(1440, march(2, "00:00"), march(3, "00:00"))
     _ = optics.cancel(held)
-    expect optics.latest(whole_day).text_at("slot.start") == march(2, "00:00")
+    expect optics.start_of(whole_day) == march(2, "00:00")
   })
 }
 
@@ -53,7 +56,7 @@ test "only its own team cancels a session, and only before it starts" with scena
     optics = add_partner(olga, "north", "optics")
     session = optics.ask_for_hours(1, 10, 11)
     expect add_lab(olga, "north", "lasers").cancel(session).status() == 403
-    expect olga.post("/sessions/{session.text_at("id")}/cancel", "").status() == 403
+    expect Lab { ..optics, client: olga }.cancel(session).status() == 403
     move_clock(1h)
     expect optics.cancel(session).text_at("error") == "not_open"
   })
@@ -106,9 +109,9 @@ test "which request uses an institution's turn is its own affair, even after a s
     _ = ions.ask_for_hours(6, 9, 10)
 
     (from, to) = (march(21, "09:00"), march(21, "11:00"))
-    outage = olga.post("/outages", outage_body(from, to))
+    outage = record_outage_between(olga, from, to)
     for (lab, minutes) in [(optics, 60), (half, 120), (ions, 60)] { _ = lab.ask(minutes, from, to) }
-    expect olga.delete("/outages/{outage.text_at("id")}").status() == 204
+    withdraw_outage(olga, outage)
     expect optics.institution_minutes() == if is_split { 180 } else { 120 }
   })
 }

@@ -2,21 +2,21 @@
 import tasks
 import server/scenarios { TestClient, move_clock }
 import ./scenes {
-  add_partner, add_strong_rival, march, operator, outage_body, set_warning, wait_for_freed_hours,
-  with_server,
+  add_partner, add_strong_rival, march, operator, record_outage_between, set_warning,
+  wait_for_freed_hours, with_server, withdraw_outage,
 }
 
 // Optics gets 09:00 on the 21st, though all the time before that then becomes free. Ions bumps it.
 // Returns where it's moved to.
 fn start_after_bump(olga: TestClient) -> Text {
   (optics, ions) = (add_partner(olga, "north", "optics"), add_strong_rival(olga))
-  outage = olga.post("/outages", outage_body(march(1, "09:00"), march(21, "09:00")))
+  outage = record_outage_between(olga, march(1, "09:00"), march(21, "09:00"))
   held = optics.ask(600, march(1, "00:00"), march(22, "00:00"))
-  expect olga.delete("/outages/{outage.text_at("id")}").status() == 204
-  expect optics.latest(held).text_at("slot.start") == march(21, "09:00")
+  withdraw_outage(olga, outage)
+  expect optics.start_of(held) == march(21, "09:00")
 
   expect ions.ask_for_hours(21, 9, 10).text_at("status") == "booked"
-  optics.latest(held).text_at("slot.start")
+  optics.start_of(held)
 }
 
 test "a bumped booking is moved no nearer than twelve hours from now" with scenarios {
@@ -40,9 +40,9 @@ test "a shorter warning serves the waiting list at once, and a longer one moves 
     set_warning(olga, 4)
     expect optics.latest(wanted).text_at("status") == "waiting"
     set_warning(olga, 3)
-    expect optics.latest(wanted).text_at("slot.start") == march(1, "12:00")
+    expect optics.start_of(wanted) == march(1, "12:00")
     set_warning(olga, 168)
-    expect optics.latest(wanted).text_at("slot.start") == march(1, "12:00")
+    expect optics.start_of(wanted) == march(1, "12:00")
     expect optics.notices().int_at("items.size") == 1
     expect optics.notices().text_at("items.0.kind") == "booked"
   })
@@ -83,10 +83,10 @@ test "a shorter warning reaches all the time that it opens" with scenarios {
     olga = operator()
     optics = add_partner(olga, "north", "optics")
     set_warning(olga, 168)
-    outage = olga.post("/outages", outage_body(march(1, "09:00"), march(10, "00:00")))
+    outage = record_outage_between(olga, march(1, "09:00"), march(10, "00:00"))
     first = optics.ask(5, march(1, "09:01"), march(1, "09:06"))
     last = optics.ask(1_440, march(8, "08:59"), march(9, "08:59"))
-    expect olga.delete("/outages/{outage.text_at("id")}").status() == 204
+    withdraw_outage(olga, outage)
     expect optics.institution_minutes() == 0
 
     set_warning(olga, 0)
@@ -98,10 +98,10 @@ test "a request that can't be given warning doesn't decide whose turn it is" wit
   with_server(() => {
     olga = operator()
     (optics, ions) = (add_partner(olga, "north", "optics"), add_partner(olga, "south", "ions"))
-    outage = olga.post("/outages", outage_body(march(1, "12:00"), march(2, "12:00")))
+    outage = record_outage_between(olga, march(1, "12:00"), march(2, "12:00"))
     _ = optics.ask_for_hours(1, 12, 13)
     (older, newer) = (ions.ask_for_hours(2, 9, 10), optics.ask_for_hours(2, 9, 10))
-    expect olga.delete("/outages/{outage.text_at("id")}").status() == 204
+    withdraw_outage(olga, outage)
     expect ions.latest(older).text_at("status") == "booked"
     expect optics.latest(newer).text_at("status") == "waiting" and optics.institution_minutes() == 0
   })
