@@ -1,7 +1,7 @@
 // Displacement and cancellation, as the teams see them.
 import tasks
 import server/scenarios { day, move_clock }
-import ./scenes { Lab, add_lab, add_partner, march, operator, shares_body, sign_up, with_server }
+import ./scenes { Lab, add_lab, add_partner, march, operator, shares_body, with_server }
 
 test "an underserved team takes a distant booking, whose team is moved and told why"
     with scenarios {
@@ -118,40 +118,5 @@ test "whatever fails, a displacement is saved whole, and a retry doesn't repeat 
     expect ions.client.get(ions.path).int_at("team.booked_minutes") == 60
     expect optics.latest(held).int_at("bumps") == 1
     expect optics.notices().int_at("items.size") == 2
-  })
-}
-
-test "a team is told who canceled its booking, even if they've left since" with scenarios {
-  with_server(() => {
-    (olga, ann) = (operator(), sign_up("ann"))
-    optics = add_partner(olga, "north", "optics")
-    expect olga.put("/institutions/north/managers/ann", "").status() == 204
-    held = optics.ask_for_hours(21, 9, 10)
-    expect ann.put("{optics.path}/researchers/ann", "").status() == 204
-    expect Lab { ..optics, client: ann }.cancel(held).status() == 200
-    expect ann.delete("{optics.path}/researchers/ann").status() == 204
-
-    notices = optics.notices()
-    expect notices.int_at("items.size") == 1 and notices.text_at("items.0.kind") == "canceled"
-    expect notices.text_at("items.0.session") == held.text_at("id")
-    expect notices.text_at("items.0.by") == "ann"
-    expect notices.json_at("items.0.slot") == held.json_at("slot")
-  })
-}
-
-test "canceling a waiting request gives a notice with no slot, and a refusal gives none"
-    with scenarios {
-  with_server(() => {
-    olga = operator()
-    optics = add_partner(olga, "north", "optics")
-    (held, wanted) = (optics.ask_for_hours(1, 10, 11), optics.ask_for_hours(1, 10, 11))
-    expect Lab { ..optics, client: olga }.cancel(wanted).status() == 403
-    expect optics.cancel(wanted).status() == 200 and optics.cancel(wanted).status() == 409
-    move_clock(1h)
-    expect optics.cancel(held).status() == 409
-
-    notices = optics.notices()
-    expect notices.int_at("items.size") == 1 and notices.text_at("items.0.by") == "optics"
-    expect not notices.contains(`"slot"`)
   })
 }

@@ -1,7 +1,7 @@
-import tasks
-import server/scenarios { move_clock }
+// Who gets time when it comes free.
+import server/scenarios
 import ./scenes {
-  Lab, add_institution, add_lab, add_partner, march, operator, record_outage_between, with_server,
+  add_institution, add_lab, add_partner, march, operator, record_outage_between, with_server,
   withdraw_outage,
 }
 
@@ -47,31 +47,6 @@ test "freed time is joined to the free time beside it" with scenarios {
     whole_day = optics.ask(1440, march(2, "00:00"), march(3, "00:00"))
     _ = optics.cancel(held)
     expect optics.start_of(whole_day) == march(2, "00:00")
-  })
-}
-
-test "only its own team cancels a session, and only before it starts" with scenarios {
-  with_server(() => {
-    olga = operator()
-    optics = add_partner(olga, "north", "optics")
-    session = optics.ask_for_hours(1, 10, 11)
-    expect add_lab(olga, "north", "lasers").cancel(session).status() == 403
-    expect Lab { ..optics, client: olga }.cancel(session).status() == 403
-    move_clock(1h)
-    expect optics.cancel(session).text_at("error") == "not_open"
-  })
-}
-
-test "a session that's canceled twice at once frees its time once" with scenarios {
-  with_server(() => {
-    optics = add_partner(operator(), "north", "optics")
-    asked = [0, 1, 2].map(_ => optics.ask_for_hours(2, 9, 10))
-    statuses = simulate(only: [], () => tasks.map_index(2, _ => optics.cancel(asked[0]).status()))
-    expect statuses.has(200) and statuses.has(409)
-    expect asked.map(each => optics.latest(each).text_at("status"))
-      == ["canceled", "booked", "waiting"]
-    expect optics.notices().int_at("items.size") == 2
-    expect optics.notices().text_at("items.1.kind") == "canceled"
   })
 }
 

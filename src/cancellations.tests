@@ -1,12 +1,77 @@
-// What it costs a team to cancel inside the protected period.
+// Who may cancel a session, and what that costs. waiting_list.tests has who gets the freed time.
 import tasks
-import server/scenarios { day, kill, move_clock, start }
+import server/scenarios { Reply, day, kill, move_clock, start }
 import ./scenes {
-  Lab, add_partner, correct_outage, log_in, march, operator, record_outage, with_server,
+  Lab, add_lab, add_partner, add_strong_rival, correct_outage, log_in, march, operator,
+  record_outage, record_outage_between, set_warning, sign_up, wait_for_freed_hours, with_server,
   withdraw_outage,
 }
 
-fn cost_of_canceling(lab: Lab, session: scenarios.Reply) -> Int {
+// ## Who may cancel, and who is told
+
+test "only its own team cancels a session, and only before it starts" with scenarios {
+  with_server(() => {
+    olga = operator()
+    optics = add_partner(olga, "north", "optics")
+    session = optics.ask_for_hours(1, 10, 11)
+    expect add_lab(olga, "north", "lasers").cancel(session).status() == 403
+    expect Lab { ..optics, client: olga }.cancel(session).status() == 403
+    move_clock(1h)
+    expect optics.cancel(session).text_at("error") == "not_open"
+  })
+}
+
+test "a session that's canceled twice at once frees its time once" with scenarios {
+  with_server(() => {
+    optics = add_partner(operator(), "north", "optics")
+    asked = [0, 1, 2].map(_ => optics.ask_for_hours(2, 9, 10))
+    statuses = simulate(only: [], () => tasks.map_index(2, _ => optics.cancel(asked[0]).status()))
+    expect statuses.has(200) and statuses.has(409)
+    expect asked.map(each => optics.latest(each).text_at("status"))
+      == ["canceled", "booked", "waiting"]
+    expect optics.notices().int_at("items.size") == 2
+    expect optics.notices().text_at("items.1.kind") == "canceled"
+  })
+}
+
+test "a team is told who canceled its booking, even if they've left since" with scenarios {
+  with_server(() => {
+    (olga, ann) = (operator(), sign_up("ann"))
+    optics = add_partner(olga, "north", "optics")
+    expect olga.put("/institutions/north/managers/ann", "").status() == 204
+    held = optics.ask_for_hours(21, 9, 10)
+    expect ann.put("{optics.path}/researchers/ann", "").status() == 204
+    expect Lab { ..optics, client: ann }.cancel(held).status() == 200
+    expect ann.delete("{optics.path}/researchers/ann").status() == 204
+
+    notices = optics.notices()
+    expect notices.int_at("items.size") == 1 and notices.text_at("items.0.kind") == "canceled"
+    expect notices.text_at("items.0.session") == held.text_at("id")
+    expect notices.text_at("items.0.by") == "ann"
+    expect notices.json_at("items.0.slot") == held.json_at("slot")
+  })
+}
+
+test "canceling a waiting request gives a notice with no slot, and a refusal gives none"
+    with scenarios {
+  with_server(() => {
+    olga = operator()
+    optics = add_partner(olga, "north", "optics")
+    (held, wanted) = (optics.ask_for_hours(1, 10, 11), optics.ask_for_hours(1, 10, 11))
+    expect Lab { ..optics, client: olga }.cancel(wanted).status() == 403
+    expect optics.cancel(wanted).status() == 200 and optics.cancel(wanted).status() == 409
+    move_clock(1h)
+    expect optics.cancel(held).status() == 409
+
+    notices = optics.notices()
+    expect notices.int_at("items.size") == 1 and notices.text_at("items.0.by") == "optics"
+    expect not notices.contains(`"slot"`)
+  })
+}
+
+// ## Charges for canceling late
+
+fn cost_of_canceling(lab: Lab, session: Reply) -> Int {
   lab.cancel(session).int_at("charged_minutes")
 }
 
@@ -225,5 +290,102 @@ test "whatever fails, a cancellation and its charge are saved together" with sce
     if reply.end is :status(200) { expect is_canceled }
     expect (optics.charged(held), optics.institution_minutes())
       == if is_canceled { (60, 60) } else { (0, 120) }
+  })
+}
+
+// ## Declining a time that the service chose
+
+test "declining a move is free, even after a restart" with scenarios {
+  with_server(() => {
+    olga = operator()
+    optics = add_partner(olga, "north", "optics")
+    repair = record_outage_between(olga, march(1, "09:00"), march(21, "09:00"))
+    held = optics.ask(600, march(1, "09:00"), march(22, "00:00"))
+    expect held.text_at("slot.start") == march(21, "09:00")
+    withdraw_outage(olga, repair)
+    _ = record_outage(olga, 21, "09:05", "09:06")
+    expect optics.start_of(held) == march(1, "21:00")
+
+    kill()
+    start([])
+    move_clock(11h + 59m)
+    expect cost_of_canceling(optics, held) == 0 and optics.institution_minutes() == 0
+  })
+}
+
+test "declining a booking from the waiting list is free, by the warning at that moment"
+    with scenarios {
+  (delay, warning, charge) =
+    each((11h + 59m, 12, 0), (12h, 12, 60), (11h + 59m, 11, 60), (12h, 13, 0), (0s, 0, 60))
+
+  with_server(() => {
+    olga = operator()
+    move_clock(30s)  // The count starts at the whole minute.
+    (optics, wanted) = wait_for_freed_hours(olga, 2, 10, 12)
+    expect optics.latest(wanted).text_at("status") == "booked"
+    move_clock(delay - 20s)
+    set_warning(olga, warning)
+    expect cost_of_canceling(optics, wanted) == charge
+
+    // Neither a new warning nor an outage that comes and goes changes that.
+    set_warning(olga, 0)
+    withdraw_outage(olga, record_outage(olga, 2, "10:00", "11:00"))
+    expect optics.charged(wanted) == charge and optics.institution_minutes() == charge
+  })
+}
+
+test "a slot that a team takes by its own retry is charged" with scenarios {
+  with_server(() => {
+    (optics, wanted) = wait_for_freed_hours(operator(), 1, 12, 14)
+    expect optics.latest(wanted).text_at("status") == "waiting"
+    expect optics.retry(wanted).text_at("status") == "booked"
+    expect cost_of_canceling(optics, wanted) == 60
+  })
+}
+
+test "each new slot from the service starts the count again" with scenarios {
+  with_server(() => {
+    olga = operator()
+    optics = add_partner(olga, "north", "optics")
+    held = optics.ask(60, march(4, "00:00"), march(4, "06:00"))
+    _ = record_outage(olga, 4, "00:00", "01:00")
+    move_clock(10h)
+    _ = record_outage(olga, 4, "01:00", "02:00")
+    move_clock(11h)
+    expect optics.start_of(held) == march(4, "02:00")
+    expect optics.latest(held).json_at("is_protected") == "true"
+    expect cost_of_canceling(optics, held) == 0
+  })
+}
+
+test "a bumped team may decline its new time, unless it took that by a retry" with scenarios {
+  (is_retried, charge) = each((false, 0), (true, 30))
+  with_server(() => {
+    olga = operator()
+    optics = add_partner(olga, "north", "optics")
+    ions = add_strong_rival(olga)
+    held = optics.ask(60, march(4, "00:00"), march(4, "02:00"))
+    _ = ions.ask_for_hours(4, 0, 1)
+    expect optics.start_of(held) == march(4, "01:00")
+    set_warning(olga, 168)
+    if is_retried {
+      _ = ions.cancel(ions.ask_for_hours(4, 1, 2))
+      expect optics.retry(held).text_at("slot.start") == march(4, "01:00")
+    }
+
+    move_clock(24h)
+    expect cost_of_canceling(optics, held) == charge
+  })
+}
+
+// README.md lists this among the known limits.
+test "a team's next request may decline the slot that its last one declined" with scenarios {
+  with_server(() => {
+    optics = add_partner(operator(), "north", "optics")
+    for request in List.filled_by(5, _ => optics.ask_for_hours(3, 10, 12)) {
+      expect optics.start_of(request) == march(3, "10:00")
+      expect cost_of_canceling(optics, request) == 0
+      move_clock(11h + 59m)
+    }
   })
 }
