@@ -14,6 +14,13 @@ fn enter(path: Str, name: Str, password: Str) -> Reply {
 
 fn logs_in(name: Str, password: Str) -> Bool { enter("/login", name, password).status() == 200 }
 
+test "nobody joins under an email address, which a manager couldn't add" with scenarios {
+  with_server(() => {
+    reply = anonymous().post("/join", `{"name":"ann@example.com","password":"a long password"}`)
+    expect reply.status() == 400 and reply.text_at("error") == "bad_name"
+  })
+}
+
 test "a new password ends all earlier logins, keeps the person's parts and outlasts a restart"
     with scenarios {
   with_server(() => {

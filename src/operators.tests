@@ -7,7 +7,9 @@ import server/saved_state
 import server/scenarios { TestClient, anonymous, as_user, start }
 import ./main
 import ./state { database }
-import ./scenes { add_partner, log_in, operator, shares_body, sign_up, with_server }
+import ./scenes {
+  add_institution, add_partner, log_in, operator, shares_body, sign_up, with_server,
+}
 
 fn restart_with(name: Str) {
   start(["OPERATOR_NAME={name}", "OPERATOR_PASSWORD={name} password"])
@@ -23,6 +25,19 @@ fn operators(client: TestClient) -> Text { client.get("/operators").json_at("peo
 fn steal_from_olga() -> TestClient {
   body = "old_password=olga+password&new_password=a+stolen+secret"
   as_user("thief").with_login(operator().post("/password", body, :form))
+}
+
+test "a founder appoints and dismisses operators, who can't dismiss her" with scenarios {
+  with_server(() => {
+    (olga, otto) = (operator(), sign_up("otto"))
+    expect appoint(otto, "otto") == 403
+    expect dismiss(otto, "otto") == 403
+    expect appoint(olga, "otto") == 204
+    add_institution(otto, "north", 1)
+    expect dismiss(otto, "olga") == 403
+    expect dismiss(olga, "otto") == 204
+    expect otto.put("/institutions/north", shares_body(2)).status() == 403
+  })
 }
 
 test "a new founder takes the machine back from a thief, for good" with scenarios {

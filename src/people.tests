@@ -1,4 +1,5 @@
-import server/scenarios { anonymous }
+// Managers and researchers. operators.tests has the operators.
+import server/scenarios
 import ./scenes {
   Lab, add_partner, add_institution, add_lab, operator, shares_body, sign_up, with_server,
 }
@@ -41,25 +42,5 @@ test "a researcher who's removed can't repeat or cancel her request, which her t
     sessions = optics.client.get("{optics.path}/sessions")
     expect sessions.int_at("items.size") == 1 and sessions.text_at("items.0.status") == "booked"
     expect optics.cancel(held).text_at("status") == "canceled"
-  })
-}
-
-test "the first operator appoints and dismisses others, who can't dismiss her" with scenarios {
-  with_server(() => {
-    (olga, otto) = (operator(), sign_up("otto"))
-    expect otto.put("/operators/otto", "").status() == 403
-    expect otto.delete("/operators/otto").status() == 403
-    expect olga.put("/operators/otto", "").status() == 204
-    add_institution(otto, "north", 1)
-    expect otto.delete("/operators/olga").status() == 403
-    expect olga.delete("/operators/otto").status() == 204
-    expect otto.put("/institutions/north", shares_body(2)).status() == 403
-  })
-}
-
-test "nobody joins under an email address, which a manager couldn't add" with scenarios {
-  with_server(() => {
-    reply = anonymous().post("/join", `{"name":"ann@example.com","password":"a long password"}`)
-    expect reply.status() == 400 and reply.text_at("error") == "bad_name"
   })
 }
