@@ -59,14 +59,21 @@ test "a waiting request can try again when standings have changed" with scenario
   })
 }
 
-test "a team that's split off wins nothing from other institutions" with scenarios {
+test "a new team wins nothing from other institutions, whether it's added or split off"
+    with scenarios {
+  is_split = each(false, true)
   with_server(() => {
     olga = operator()
     (optics, ions) = (add_partner(olga, "north", "optics"), add_partner(olga, "south", "ions"))
     _ = optics.ask_for_hours(2, 0, 10)
     _ = optics.ask_for_hours(20, 9, 10)
     _ = ions.ask_for_hours(21, 0, 10)
-    fresh = add_lab(olga, "north", "fresh", shares: 1_000_000)
+    fresh = if is_split {
+      optics.split_off(olga, "fresh")
+    } else {
+      add_lab(olga, "north", "fresh", shares: 1_000_000)
+    }
+
     expect fresh.ask_for_hours(21, 9, 10).text_at("status") == "waiting"
 
     // Inside its own institution, it does rank first.
