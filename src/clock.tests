@@ -91,37 +91,50 @@ fn History.note(edit self, reply: Reply) {
   @replies.push("{reply.status()} {body}")
 }
 
-// The first three kinds always save a change. The others may be refused.
-fn History.act(edit self, edit rng: random.Rng, kinds: Int) {
+// An action that doesn't always save a change may be refused.
+table Action      | always_saves: Bool {
+  ask             | true
+  record_outage   | true
+  change_policy   | true
+  make_up         | false
+  cancel          | false
+  retry           | false
+  correct_outage  | false
+  withdraw_outage | false
+}
+
+// Takes one of these actions, at random.
+fn History.act(edit self, edit rng: random.Rng, actions: [Action]) {
   (from, minutes) = (rng.below(300) - 60, 5 + rng.below(60))
   (not_before, finish_by) = (@time_in(from), @time_in(max(from, 1) + minutes + rng.below(2) * 200))
   (lab, session) = copy rng.choice(@sessions.last_items(4)) else panic("it starts with one")
   outage = "/outages/{rng.choice(@outages) else "none"}"
   asker = copy @labs[rng.below(2)]
-  kind = rng.below(kinds)
-  reply = match kind {
-    0 => asker.ask(minutes, not_before, finish_by)
-    1 => @olga.post("/outages", outage_body(not_before, finish_by))
-    2 => @olga.patch(
+  action = actions[rng.below(actions.size)]
+  reply = match action {
+    :ask => asker.ask(minutes, not_before, finish_by)
+    :record_outage => @olga.post("/outages", outage_body(not_before, finish_by))
+    :change_policy => @olga.patch(
       "/policy",
       json.object()
         .put("near_advantage_percent", 500 + @replies.size)
         .put("warning_hours", rng.below(2))
         .finish(),
     )
-    3 => lab.make_up(session, 5, not_before, finish_by)
-    4 => lab.cancel(session)
-    5 => lab.retry(session)
-    6 => @olga.put(outage, outage_body(not_before, finish_by))
-    else => @olga.delete(outage)
+    :make_up => lab.make_up(session, 5, not_before, finish_by)
+    :cancel => lab.cancel(session)
+    :retry => lab.retry(session)
+    :correct_outage => @olga.put(outage, outage_body(not_before, finish_by))
+    :withdraw_outage => @olga.delete(outage)
   }
 
-  if kind < 3 { expect reply.status() < 300 }
+  if action.always_saves { expect reply.status() < 300 }
   if reply.status() == 201 {
-    if kind == 1 {
-      @outages.push(reply.text_at("id"))
-    } else {
-      @sessions.push((if kind == 0 { asker } else { lab }, reply))
+    match action {
+      :ask => @sessions.push((asker, reply))
+      :make_up => @sessions.push((lab, reply))
+      :record_outage => @outages.push(reply.text_at("id"))
+      else => panic("no other action creates anything")
     }
   }
 
@@ -152,12 +165,12 @@ fn replies_to_history(seed: Int, is_set_back: Bool) -> List<Text> {
       passed = rng.below(if rng.chance(0.2) { 1_440 } else { 120 })
       history.minute += passed
       move_clock(1m * passed)
-      history.act(edit rng, kinds: 3)
+      history.act(edit rng, Action.all.filter(action => action.always_saves))
 
       step = 1m * [1, 1 + rng.below(1_440), 1_440][rng.below(3)]
       if is_set_back { move_clock(-step) }
       if rng.chance(0.2) { start([]) }
-      for _ in 0..5 { history.act(edit rng, kinds: 8) }
+      for _ in 0..5 { history.act(edit rng, Action.all) }
       history.read_everything()
       if is_set_back { move_clock(step) }
     }

@@ -63,6 +63,11 @@ fn Both.first_warned(self) -> Int {
   (@now() + @model.policy.warning_hours * 60) / @scale.block_minutes
 }
 
+// The starts of the bookings that begin in this block or later.
+fn Both.starts_from(self, block: Int) -> List<Int> {
+  @model.requests.filter_map(each => each.start).filter(start => start >= block)
+}
+
 // Draws the start of something that's `length` blocks long. Half of the time, one of its ends is at
 // most a block from an end of a booking, an outage, the warning or the protected period.
 fn Both.draw_start(self, edit rng: random.Rng, earliest: Int, length: Int) -> Int {
@@ -114,7 +119,7 @@ fn Both.make_up(edit self, edit rng: random.Rng) {
     List.filled_by(@model.requests.size, at => (Size(at), @model.owed_minutes(at) / block_minutes))
   (lost, most) = rng.choice(owed.filter(((_, blocks)) => blocks >= shortest)) else return
   length = min(@scale.lengths[rng.below(8)], most)
-  last = @model.requests.filter_map(each => each.start).filter(at => at >= @model.next).max()
+  last = @starts_from(@model.next).max()
   from = if last is some(start) and rng.chance(0.5) {
     start
   } else {
@@ -132,7 +137,7 @@ fn Both.make_up(edit self, edit rng: random.Rng) {
 // asks for its time.
 fn Both.challenge_at_edge(edit self, edit rng: random.Rng) {
   edge = @last_protected() + rng.below(2)
-  start = @model.requests.filter_map(each => each.start).filter(at => at >= edge).min() else return
+  start = @starts_from(edge).min() else return
   @model.next += start - edge
   length = @scale.lengths[0]
   if start >= @model.next { @ask(@draw_team(edit rng), length, start, start + length) }
@@ -140,11 +145,9 @@ fn Both.challenge_at_edge(edit self, edit rng: random.Rng) {
 
 // Asks for the start of the last booking, or for time just after that.
 fn Both.ask_for_booked_time(edit self, edit rng: random.Rng) {
-  start = @model.requests.filter_map(each => each.start).max() else return
+  start = @starts_from(@model.next).max() else return
   (length, slack) = (@scale.lengths[0], rng.below(3))
-  if start >= @model.next {
-    @ask(@draw_team(edit rng), length, start, start + length + slack)
-  }
+  @ask(@draw_team(edit rng), length, start, start + length + slack)
 }
 
 fn Both.cancel_or_retry(edit self, at: Size, is_retry: Bool) {
@@ -166,7 +169,7 @@ fn Both.cancel_or_retry(edit self, at: Size, is_retry: Bool) {
 // Waits until some booking has just the set warning, or a block more or less, and then cancels it.
 fn Both.cancel_at_edge(edit self, edit rng: random.Rng) {
   edge = @first_warned() + rng.below(3) - 1
-  start = @model.requests.filter_map(each => each.start).filter(at => at >= edge).min() else return
+  start = @starts_from(edge).min() else return
   @model.next += start - edge
   at = @model.requests.find_where(each => each.start == start) else panic("it's one of them")
   @cancel_or_retry(at, is_retry: false)
@@ -211,7 +214,7 @@ fn Both.ask_with_room(edit self, edit rng: random.Rng) {
 
 // Puts an outage over some of a booking that's no nearer than the end of the protected period.
 fn Both.hit_booking(edit self, edit rng: random.Rng) {
-  starts = @model.requests.filter_map(each => each.start).filter(at => at >= @last_protected())
+  starts = @starts_from(@last_protected())
   start = rng.choice(starts) else return
   @put_outage(rng.below(3), start + rng.below(@scale.lengths[0] + 1), @scale.lengths[rng.below(7)])
 }
@@ -285,27 +288,55 @@ fn Both.wait(edit self, edit rng: random.Rng) {
   @model.next += 1 + rng.below(if rng.chance(0.1) { 6_000 / @scale.block_minutes } else { 8 })
 }
 
+// How often each kind of step is drawn, compared with the others.
+table Step              | weight: Size {
+  ask_anywhere          | 11
+  cancel_or_retry       | 4
+  change_outage         | 2
+  change_shares         | 2
+  split_team            | 1
+  change_policy         | 2
+  challenge_at_edge     | 4
+  cancel_at_edge        | 2
+  ask_for_booked_time   | 2
+  ask_with_room         | 3
+  hit_booking           | 3
+  make_up               | 6
+  hit_charge            | 2
+  clear_way_for_make_up | 4
+  decline               | 5
+  shorten_warning       | 2
+  wait                  | 2
+}
+
+// This has each step as many times as its weight.
+const step_deck: List<Step> = Step.all.flat_map(step => List.filled(step.weight, step))
+
+// A history grows with the deck, so that adding a kind of step makes no other one rarer. At just
+// over six draws for each card, five histories reach all the cases that the last test asks for.
+const history_length = step_deck.size * 25 / 4
+
 fn Both.take_step(edit self, edit rng: random.Rng) {
-  match rng.below(57) {
-    0..=10 => @ask_anywhere(edit rng)
-    11..=14 => if @model.requests.size > 0 {
-      @cancel_or_retry(rng.below(@model.requests.size), rng.chance(0.5))
+  match step_deck[rng.below(step_deck.size)] {
+    :ask_anywhere => @ask_anywhere(edit rng)
+    :cancel_or_retry => if @model.requests.size > 0 {
+      @cancel_or_retry(rng.below(@model.requests.size), is_retry: rng.chance(0.5))
     }
-    15 | 16 => @change_outage(edit rng)
-    17 | 18 => @change_shares(edit rng)
-    19 => @split_team(edit rng)
-    20 | 21 => @change_policy(edit rng)
-    22..=25 => @challenge_at_edge(edit rng)
-    26 | 27 => @cancel_at_edge(edit rng)
-    28 | 29 => @ask_for_booked_time(edit rng)
-    30..=32 => @ask_with_room(edit rng)
-    33..=35 => @hit_booking(edit rng)
-    36..=41 => @make_up(edit rng)
-    42 | 43 => @hit_charge(edit rng)
-    44..=47 => @clear_way_for_make_up()
-    48..=52 => @decline(edit rng)
-    53 | 54 => @shorten_warning()
-    else => @wait(edit rng)
+    :change_outage => @change_outage(edit rng)
+    :change_shares => @change_shares(edit rng)
+    :split_team => @split_team(edit rng)
+    :change_policy => @change_policy(edit rng)
+    :challenge_at_edge => @challenge_at_edge(edit rng)
+    :cancel_at_edge => @cancel_at_edge(edit rng)
+    :ask_for_booked_time => @ask_for_booked_time(edit rng)
+    :ask_with_room => @ask_with_room(edit rng)
+    :hit_booking => @hit_booking(edit rng)
+    :make_up => @make_up(edit rng)
+    :hit_charge => @hit_charge(edit rng)
+    :clear_way_for_make_up => @clear_way_for_make_up()
+    :decline => @decline(edit rng)
+    :shorten_warning => @shorten_warning()
+    :wait => @wait(edit rng)
   }
 
   @model.settle()
@@ -398,7 +429,7 @@ fn Tally.add_step(edit self, before: Both, after: Both) {
 
 fn run_history(scale: Scale, seed: Int, edit tally: Tally) {
   var rng = random.new(seed), both = Both(scale)
-  for _ in 0..355 {
+  for _ in 0..history_length {
     before = copy both
     both.take_step(edit rng)
     both.compare()
@@ -427,7 +458,7 @@ test "the scheduler agrees with a plain model to the minute, and breaks no rule"
   _ = tally_of(:minutes, [seed])
 }
 
-test "those histories have plenty of bumps, splits and near misses" {
+test "those histories often reach each of the cases that they aim at" {
   set_time_limit(120s)
   scale = each(Scale.all)
   tally = tally_of(scale, [1, 2, 3, 4, 5])
