@@ -5,7 +5,8 @@
 import error
 import server/http { SignedIn }
 import server/saved_state { Tx }
-import ./state { State, TeamId, founder_role, operator_role }
+import ./roles { founder_role, operator_role }
+import ./state { State, TeamId }
 
 pub fn is_operator(caller: SignedIn<Text>) -> Bool { caller.role >= operator_role }
 

@@ -4,10 +4,10 @@ import server/saved_state { Tx }
 import ./displacement { Contest }
 import ./fairness { Standing }
 import ./policy { Policy }
+import ./roles { founder_role, operator_role }
 import ./spans { Span, day }
 import ./state {
-  Booking, Displacement, LateCancellation, Notice, Outage, Session, State, TeamId, founder_role,
-  make_up_period, operator_role,
+  Booking, Displacement, LateCancellation, Notice, Outage, Session, State, TeamId, make_up_period,
 }
 import ./times { minute_of }
 import ./usage { full_weight, institution_standing, team_standing }

@@ -15,9 +15,10 @@ import ./notices
 import ./outages
 import ./people
 import ./policy_routes
+import ./roles { operator_role }
 import ./sessions
 import ./standings
-import ./state { database, operator_role }
+import ./state { database }
 
 fn add_routes(edit router: http.Router<Text>) {
   accounts.add_routes(edit router)

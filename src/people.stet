@@ -7,7 +7,8 @@ import server/members
 import server/saved_state { Tx }
 import server/verbs { Verbs }
 import ./access
-import ./state { Name, Seat, TeamId, database, founder_role, operator_role }
+import ./roles { founder_role, operator_role }
+import ./state { Name, Seat, TeamId, database }
 
 pub fn add_routes(edit router: http.Router<Text>) {
   router.read("GET /me", show_me)

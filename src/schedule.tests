@@ -6,7 +6,8 @@ import ./fairness { Standing }
 import ./institutions
 import ./model { Model, Request, Why }
 import ./policy { Policy }
-import ./state { Institution, Seat, Team, operator_role }
+import ./roles { operator_role }
+import ./state { Institution, Seat, Team }
 
 // A history's blocks are two hours long, so that it reaches the longest session and many midnights,
 // or one minute, so that it reaches every edge. `reach` is how far ahead its requests may start.
