@@ -89,14 +89,14 @@ fn differs_only_in_charge(was: Session?, is_now: Session) -> Bool {
 // Canceling a booking inside the protected period costs half of its use, unless the service gave it
 // that slot less than the warning ago. Nothing else is charged, and no later change makes a
 // cancellation late, or free.
-pub fn charges_late_cancellations(before: State, after: State, now: Moment) -> Bool {
-  protected_until = now + 1h * before.policy.protected_hours
+pub fn charges_late_cancellations(before: State, after: State, now: Int) -> Bool {
+  protected_until = now + before.policy.protected_hours * 60
   after.sessions.all_changes(before.sessions, (_, was, is_now) => {
     session = is_now else return true
     if session.status is :canceled
         and was is some(earlier)
         and earlier.status is :booked(slot)
-        and Moment.from_seconds(slot.start * 60) <= protected_until
+        and slot.start <= protected_until
         and not is_declined(before.policy, earlier, now) {
       session.canceled_late
         == LateCancellation { slot, first_charge: (earlier.minutes - earlier.lost_minutes) / 2 }
@@ -106,17 +106,17 @@ pub fn charges_late_cancellations(before: State, after: State, now: Moment) -> B
   })
 }
 
-fn is_declined(policy: Policy, session: Session, now: Moment) -> Bool {
-  session.given_at is some(given) and given > minute_of(now) - policy.warning_hours * 60
+fn is_declined(policy: Policy, session: Session, now: Int) -> Bool {
+  session.given_at is some(given) and given > now - policy.warning_hours * 60
 }
 
 // A new slot is dated, unless the team took it by itself. The date then stays while the slot does.
-pub fn dates_given_slots(before: State, after: State, user: Str, now: Moment) -> Bool {
+pub fn dates_given_slots(before: State, after: State, user: Str, now: Int) -> Bool {
   after.sessions.all_changes(before.sessions, (_, was, is_now) => {
     session = is_now else return true
     slot = session.slot() else return true
     if was?.slot() == slot { return session.given_at == was?.given_at }
-    if session.given_at is some(given) { return given == minute_of(now) }
+    if session.given_at is some(given) { return given == now }
     was?.slot() is none and before.researchers.has((session.team, user))
   })
 }
@@ -135,19 +135,19 @@ pub fn guard_bookings(before: State, after: State, edit tx: Tx) {
 
   // `gives_warning` and `dates_given_slots` can't tell a retry from a booking that the team's own
   // cancellation set off.
+  now = before.present_minute(tx.now)
   tx.guard_rule(
     "the waiting list gives the set warning, and the time to decline",
     after.notices.all_changes(before.notices, (_, _, added) => {
       notice = added else return true
       :booked(slot) = notice.event else return true
-      has_warning(after.policy, slot, before.present(tx.now))
-        and after.sessions.get(notice.session)?.given_at == before.present_minute(tx.now)
+      has_warning(after.policy, slot, now) and after.sessions.get(notice.session)?.given_at == now
     }),
   )
 }
 
 // Nobody is moved to a time without the warning, or booked there by anyone but their own team.
-pub fn gives_warning(before: State, after: State, user: Str, now: Moment) -> Bool {
+pub fn gives_warning(before: State, after: State, user: Str, now: Int) -> Bool {
   after.sessions.all_changes(before.sessions, (_, was, is_now) => {
     session = is_now else return true
     slot = session.slot() else return true
@@ -157,8 +157,8 @@ pub fn gives_warning(before: State, after: State, user: Str, now: Moment) -> Boo
   })
 }
 
-fn has_warning(policy: Policy, slot: Span, now: Moment) -> Bool {
-  slot.start > minute_of(now) and slot.start >= minute_of(now) + policy.warning_hours * 60
+fn has_warning(policy: Policy, slot: Span, now: Int) -> Bool {
+  slot.start > now and slot.start >= now + policy.warning_hours * 60
 }
 
 // Whether no other booking starts during this one, and the one before it has ended.
@@ -169,14 +169,10 @@ fn is_alone(state: State, slot: Span) -> Bool {
     and previous.all(session => session.slot() is some(span) and span.end <= slot.start)
 }
 
-pub fn spares_protected(before: State, after: State, now: Moment) -> Bool {
-  protected_until = now + 1h * before.policy.protected_hours
+pub fn spares_protected(before: State, after: State, now: Int) -> Bool {
+  protected_until = now + before.policy.protected_hours * 60
   after.sessions.all_changes(before.sessions, (_, was, is_now) => {
-    if lost_slot(was, is_now) is some(slot) {
-      Moment.from_seconds(slot.start * 60) > protected_until
-    } else {
-      true
-    }
+    if lost_slot(was, is_now) is some(slot) { slot.start > protected_until } else { true }
   })
 }
 
@@ -187,18 +183,18 @@ pub fn spares_make_ups(before: State, after: State) -> Bool {
 }
 
 // Otherwise a team could erase its use, by canceling a session that it has had.
-pub fn keeps_begun(before: State, after: State, now: Moment) -> Bool {
+pub fn keeps_begun(before: State, after: State, now: Int) -> Bool {
   after.sessions.all_changes(before.sessions, (_, was, is_now) => {
     slot = was?.slot() else return true
-    slot.start > minute_of(now) or is_now?.status == :booked(slot)
+    slot.start > now or is_now?.status == :booked(slot)
   })
 }
 
 // What had begun or expired by the last change stays so. This goes by the clock itself, and not by
 // `State.present`, so that it checks that too.
-pub fn reopens_nothing(before: State, after: State, clock: Moment) -> Bool {
+pub fn reopens_nothing(before: State, after: State, clock: Int) -> Bool {
   last = minute_of(before.changed_at else return true)
-  last - minute_of(clock) > day or after.sessions.all_changes(before.sessions, (_, was, is_now) => {
+  last - clock > day or after.sessions.all_changes(before.sessions, (_, was, is_now) => {
     earlier = was else return true
     earlier.is_open(last)
       or (is_now is some(session)

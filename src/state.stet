@@ -271,7 +271,7 @@ pub State is saved_state.Stored {
       changed_at: _,
     } = after
 
-    now = before.present(tx.now)
+    now = before.present_minute(tx.now)
     guards.guard_authority(before, after, edit tx)
     keeps_teams = guards.keeps_teams(before, after)
     tx.guard_rule("a session stays with the team that asked for it", keeps_teams)
@@ -293,7 +293,7 @@ pub State is saved_state.Stored {
     tx.guard_rule("a booked make-up is never displaced", spares_make_ups)
     keeps_begun = guards.keeps_begun(before, after, now)
     tx.guard_rule("a session that has begun stays booked", keeps_begun)
-    reopens_nothing = guards.reopens_nothing(before, after, tx.now)
+    reopens_nothing = guards.reopens_nothing(before, after, minute_of(tx.now))
     tx.guard_rule("a clock that's set back by up to 24 hours reopens no session", reopens_nothing)
     charges_late = guards.charges_late_cancellations(before, after, now)
     tx.guard_rule("a late cancellation is charged half of its use, and no other is", charges_late)
@@ -319,17 +319,15 @@ pub State is saved_state.Stored {
       proved require if is_valid(before) { spares_make_ups }
       proved require if is_valid(before) { reopens_nothing }
       proved require if is_valid(before) { charges_late and dates_given_slots }
-      proved require if is_valid(before) and covers_make_ups(before, minute_of(now)) {
-        covers_make_ups(after, minute_of(now))
+      proved require if is_valid(before) and covers_make_ups(before, now) {
+        covers_make_ups(after, now)
       }
 
       proved require if is_valid(before) { counts_bumps and divides_bumps }
       proved require if is_valid(before) { gives_warning }
       proved require if is_valid(before) { keeps_teams }
       proved require if is_valid(before) { only_researchers_ask and only_researchers_cancel }
-      proved require if is_valid(before) {
-        loses_only_by_margin_or_move(before, after, minute_of(now))
-      }
+      proved require if is_valid(before) { loses_only_by_margin_or_move(before, after, now) }
     }
   }
 }
