@@ -298,7 +298,8 @@ test "a clock that's set back by up to 24 hours reopens no session" {
 
   var after = copy before
   cancel(edit after, id)
-  expect reopens_nothing(before, after, clock: 0) == (last > day)
+  change = Change(before, after, saved_state.fake_tx("ann", Moment.epoch(), 0))
+  expect change.reopens_nothing() == (last > day)
   rule = broken_rule_from(before, "ann", state => cancel(edit state, id))
   if last == day {
     expect rule.contains(if id == "new" { "has begun" } else { "reopens" })

@@ -1,14 +1,14 @@
-// The stored data. guards.stet has the rules that every change to it has to pass.
-part state/present, state/queries
+// The stored data. state/rules.stet has the rules that every change to it has to pass.
+part state/present, state/queries, state/rules
 
 import server/saved_state { Tx }
 import server/store
 import ./calendar_rules {
-  covers_make_ups, lists_claims, still_owed, has_no_overlap, is_charged_in, is_valid,
-  loses_only_by_margin_or_move, slot_of,
+  covers_make_ups, is_valid, loses_only_by_margin_or_move, has_no_overlap, is_charged_in,
+  lists_claims, slot_of, still_owed,
 }
 import ./displacement { Reason }
-import ./guards
+import ./guards { Change }
 import ./policy { Policy }
 import ./spans { Span, day }
 import ./times { minute_of }
@@ -242,92 +242,3 @@ pub fn State.session(self, id: Str) -> Session {
 }
 
 pub const database = saved_state.Database<State>.new()
-
-pub State is saved_state.Stored {
-  keeps_members = true
-
-  // Runs at the end of every change, and saves the time that `State.present` holds to.
-  fn add_to_change(before: State, edit after: State, edit tx: Tx) {
-    after.changed_at = if changes_schedule(before, after) {
-      before.present(tx.now)
-    } else {
-      before.changed_at
-    }
-  }
-
-  fn rules(before: State, after: State, edit tx: Tx) {
-    // A new table won't compile until it's listed here, and then it needs a rule.
-    State {
-      policy: _,
-      institutions: _,
-      teams: _,
-      managers: _,
-      researchers: _,
-      sessions: _,
-      team_minutes: _,
-      institution_minutes: _,
-      outages: _,
-      notices: _,
-      changed_at: _,
-    } = after
-
-    now = before.present_minute(tx.now)
-    guards.guard_authority(before, after, edit tx)
-    keeps_teams = guards.keeps_teams(before, after)
-    tx.guard_rule("a session stays with the team that asked for it", keeps_teams)
-    only_researchers_ask = guards.only_researchers_ask(before, after, tx.user_id)
-    tx.guard_rule("only a team's researchers ask for time in its name", only_researchers_ask)
-    only_researchers_cancel = guards.only_researchers_cancel(before, after, tx.user_id)
-    tx.guard_rule("only a team's researchers cancel its sessions", only_researchers_cancel)
-
-    guards.guard_bookings(before, after, edit tx)
-    gives_warning = guards.gives_warning(before, after, tx.user_id, now)
-    tx.guard_rule("only a team books its request with less than the set warning", gives_warning)
-
-    spares_protected = guards.spares_protected(before, after, now)
-    tx.guard_rule(
-      "a session inside the protected period isn't displaced or moved",
-      spares_protected,
-    )
-    spares_make_ups = guards.spares_make_ups(before, after)
-    tx.guard_rule("a booked make-up is never displaced", spares_make_ups)
-    keeps_begun = guards.keeps_begun(before, after, now)
-    tx.guard_rule("a session that has begun stays booked", keeps_begun)
-    reopens_nothing = guards.reopens_nothing(before, after, minute_of(tx.now))
-    tx.guard_rule("a clock that's set back by up to 24 hours reopens no session", reopens_nothing)
-    charges_late = guards.charges_late_cancellations(before, after, now)
-    tx.guard_rule("a late cancellation is charged half of its use, and no other is", charges_late)
-    counts_bumps = guards.counts_bumps(before, after)
-    tx.guard_rule("every bump is counted, and none is over the limit", counts_bumps)
-    divides_bumps = guards.divides_bumps(before, after)
-    tx.guard_rule("each side only uses its own part of a request's bumps", divides_bumps)
-
-    guards.guard_moves(before, after, edit tx)
-    guards.guard_make_ups(before, after, edit tx)
-    guards.guard_notices(before, after, edit tx)
-    guards.guard_contests(before, after, edit tx)
-    dates_given_slots = guards.dates_given_slots(before, after, tx.user_id, now)
-    tx.guard_rule("each slot from the service starts the time to decline it", dates_given_slots)
-    guards.guard_outages(before, after, edit tx)
-    guards.guard_use(before, after, edit tx)
-    guards.guard_quotas(before, after, edit tx)
-
-    // These are proved for every route, including any that's added later. Only tests skip them.
-    if not tx.skips_proof {
-      proved require if is_valid(before) { is_valid(after) }
-      proved require if is_valid(before) { spares_protected and keeps_begun }
-      proved require if is_valid(before) { spares_make_ups }
-      proved require if is_valid(before) { reopens_nothing }
-      proved require if is_valid(before) { charges_late and dates_given_slots }
-      proved require if is_valid(before) and covers_make_ups(before, now) {
-        covers_make_ups(after, now)
-      }
-
-      proved require if is_valid(before) { counts_bumps and divides_bumps }
-      proved require if is_valid(before) { gives_warning }
-      proved require if is_valid(before) { keeps_teams }
-      proved require if is_valid(before) { only_researchers_ask and only_researchers_cancel }
-      proved require if is_valid(before) { loses_only_by_margin_or_move(before, after, now) }
-    }
-  }
-}
