@@ -1,5 +1,53 @@
-// Moves bookings out of an outage's way. A move only takes free time, and isn't a bump.
+// Saves an outage, moves bookings out of its way, and recounts the minutes of those that stay. A
+// move only takes free time, and isn't a bump.
 part of schedule
+
+// Records or corrects an outage, or withdraws it if `outage` is none. The bookings that it now
+// overlaps are moved where they can be, before the waiting list is served.
+pub fn set_outage(edit state: State, id: Str, outage: Outage?, now: Int) {
+  claim state.policy == old state.policy
+  claim if has_no_overlap(old state) and covers_make_ups(old state, now) {
+    covers_make_ups(state, now)
+  }
+
+  claim if use_adds_up(old state) { use_adds_up(state) }
+  claim if has_no_overlap(old state) { has_no_overlap(state) }
+  claim every other: Text {
+    is_unmoved(old state, state, other)
+      or (outage is not none and is_moved(old state, state, other, now))
+  }
+
+  claim every other: Text { is_warned(old state, state, other, now) }
+  claim if counts_outages(old state) { counts_outages(state) }
+
+  earlier = state.outages.get(id)
+  if outage is some(row) { state.outages.put(id, row) } else { state.outages.remove(id) }
+
+  // Only the bookings that overlap the outage, as it was or as it is, can be miscounted now.
+  prove every other: Text {
+    if is_counted(old state, other)
+        and not is_hit(state, other, earlier)
+        and not is_hit(state, other, outage) {
+      is_counted(state, other)
+    }
+  }
+
+  var freed = List<Span>()
+  if outage is some(row) {
+    freed = move_out(edit state, row.span, now)
+    recount_lost(edit state, row.span, now)
+    recount_charges(edit state, row.span)
+  }
+
+  if earlier is some(row) {
+    recount_lost(edit state, row.span, now)
+    recount_charges(edit state, row.span)
+    freed.push(row.span)
+  }
+
+  prove if counts_outages(old state) { counts_outages(state) }
+  offer(edit state, freed, now)
+}
 
 // Moves each booking that the outage overlaps, if it may move and its window has room. Returns the
 // old slots that reach outside the outage, since those have left some time free.
@@ -85,4 +133,40 @@ fn may_move(state: State, booking: Booking, now: Int) -> Bool {
 
   not is_protected(state.policy, booking.slot, now)
     and state.live_make_ups(booking.id, now).is_empty()
+}
+
+fn recount_lost(edit state: State, range: Span, now: Int) {
+  claim only_saves_sessions(old state, state)
+  claim every id: Text {
+    is_unmoved(old state, state, id) and slot_of(state, id) == slot_of(old state, id)
+  }
+
+  claim every id: Text {
+    if is_counted(old state, id) or is_in(old state, id, range) { is_counted(state, id) }
+  }
+
+  claim if covers_make_ups(old state, now) { covers_make_ups(state, now) }
+
+  bookings = state.bookings_in(range)
+  for at, booking in bookings {
+    invariant if covers_make_ups(old state, now) { covers_make_ups(state, now) }
+    invariant every id: Text {
+      if is_counted(old state, id) { is_counted(state, id) }
+    }
+
+    invariant every done in bookings[..at] { is_counted(state, done.id) }
+    invariant every id: Text {
+      is_unmoved(old state, state, id) and slot_of(state, id) == slot_of(old state, id)
+    }
+
+    // The booking's own copy of its session is out of date, if it's a make-up that has just ended.
+    Booking { id, slot, .. } = booking
+    (session, lost_minutes) = (state.session(id), minutes_lost(state, slot))
+    if lost_minutes == session.lost_minutes { continue }
+    spec uncounted = state
+    save_session(edit state, id, Session { ..session, lost_minutes })
+    notify(edit state, id, :outage(slot, lost_minutes), now)
+    end_unowed_make_ups(edit state, id, now)
+    proof totals_fall(uncounted, state, now)
+  }
 }

@@ -56,6 +56,20 @@ fn offer_to(edit state: State, queue: Queue, freed: [Span], now: Int, bumped: [T
   }
 }
 
+// A shorter warning opens more time to the waiting list. No booking is moved.
+pub fn set_policy(edit state: State, policy: Policy, now: Int) {
+  claim state.policy == policy
+  claim if covers_make_ups(old state, now) { covers_make_ups(state, now) }
+  claim if is_valid(old state) { is_valid(state) }
+  claim every id: Text {
+    is_unmoved(old state, state, id) and is_warned(old state, state, id, now)
+  }
+
+  opened = spans.between(earliest_offer(policy, now), earliest_offer(state.policy, now))
+  state.policy = policy
+  if opened is some(span) { offer(edit state, [span], now) }
+}
+
 // The first minute at which the service may book a request by itself.
 fn earliest_offer(policy: Policy, now: Int) -> Int { now + max(policy.warning_hours * hour, 1) }
 
