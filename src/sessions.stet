@@ -116,22 +116,24 @@ fn request_make_up(caller: SignedIn<Text>, request: Request, id: Str, new: NewSe
     (lost, now) = (error.found(state.sessions.get(id)), state.present_minute(tx.now))
     access.check_works_in(state, tx, lost.team)
     make_up = Session { ..new.checked(state, lost.team, tx), makes_up: id }
-    if make_up.minutes > state.owed_minutes(id, now) {
-      fail error.conflict("the session isn't owed that many minutes", code: "not_owed")
-    }
-
-    slot = lost.slot() else panic("only a booking loses minutes")
-    if schedule.is_too_late(state, slot, make_up.window.end) {
-      fail error.conflict(
-        "finish_by is over 30 days after the session's slot, not counting outages",
-        code: "too_late",
-      )
+    if schedule.refusal_of_make_up(state, id, make_up, now) is some(refusal) {
+      fail make_up_error(refusal)
     }
 
     new_id = tx.new_id()
     schedule.add(edit state, new_id, make_up, now)
     Created(view(state, new_id, state.session(new_id), now)).respond()
   })
+}
+
+fn make_up_error(refusal: schedule.MakeUpRefusal) -> error.Error {
+  match refusal {
+    :not_owed => error.conflict("the session isn't owed that many minutes", code: "not_owed")
+    :too_late => error.conflict(
+      "finish_by is over 30 days after the session's slot, not counting outages",
+      code: "too_late",
+    )
+  }
 }
 
 fn list_sessions(

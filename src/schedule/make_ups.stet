@@ -1,8 +1,19 @@
 // Decides when a make-up may be asked for, and when it becomes an ordinary request.
 part of schedule
 
+pub type MakeUpRefusal = not_owed | too_late
+
+// Returns none if this request may claim back minutes that the session `lost` is owed.
+pub fn refusal_of_make_up(state: State, lost: Str, request: Session, now: Int) -> MakeUpRefusal? {
+  claim if result is none { request.minutes <= still_owed(state, lost, now) }
+
+  if request.minutes > state.owed_minutes(lost, now) { return :not_owed }
+  slot = state.session(lost).slot() else panic("only a booking loses minutes")
+  if is_too_late(state, slot, request.window.end) { :too_late } else { none }
+}
+
 // Whether a make-up of the `lost` slot would be allowed to finish too long after it.
-pub fn is_too_late(state: State, lost: Span, finish_by: Int) -> Bool {
+fn is_too_late(state: State, lost: Span, finish_by: Int) -> Bool {
   claim result
     == (finish_by - lost.end - minutes_down(state.outages.contents(), lost.end, finish_by)
       > 30 * 1_440)
