@@ -42,6 +42,11 @@ fn book(edit state: State, id: Str, slot: Span, given_at: Int?) {
   })
 }
 
+// The session as it is once its slot has gone, with all that depended on that slot cleared.
+fn without_slot(session: Session) -> Session {
+  Session { ..session, status: :waiting, lost_minutes: 0, given_at: none }
+}
+
 fn notify(edit state: State, id: Str, take event: Event, now: Int) {
   claim identical(state, State { ..old state, notices: state.notices })
 

@@ -173,7 +173,6 @@ fn cancel_session(caller: SignedIn<Text>, request: Request, id: Str) -> Response
       fail error.conflict("the session has begun, expired or been canceled", code: "not_open")
     }
 
-    // allow(slow-guard): it looks up one session.
     schedule.cancel(edit state, id, tx.user_id, now)
     http.json_of(200, view(state, id, state.session(id), now))
   })

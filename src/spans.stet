@@ -153,6 +153,12 @@ pub fn FreeTime.new(range: Span, taken: [Span]) -> FreeTime {
   FreeTime { gaps: gaps(range, taken) }
 }
 
+pub fn FreeTime.empty() -> FreeTime {
+  claim every slot: Span { not result.is_free(slot) }
+
+  FreeTime { gaps: [] }
+}
+
 // Forgets each stretch of free time that overlaps none of these.
 pub fn FreeTime.keep_around(edit self, wanted: [Span]) {
   claim every slot: Span {

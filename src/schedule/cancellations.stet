@@ -2,6 +2,7 @@
 part of schedule
 
 // Frees a session's time. If that's late, it's charged before the waiting list is served.
+// allow(slow-guard): its `require` only looks up one session.
 pub fn cancel(edit state: State, id: Str, by: Str, now: Int) {
   require state.session(id).is_open(now)
   claim only_saves_sessions(old state, state)
@@ -37,10 +38,8 @@ pub fn cancel(edit state: State, id: Str, by: Str, now: Int) {
   session = state.session(id)
   (freed, canceled_late) = (session.slot(), late_cancellation(state.policy, session, now))
   save_session(edit state, id, Session {
-    ..session,
+    ..without_slot(session),
     status: :canceled,
-    lost_minutes: 0,
-    given_at: none,
     canceled_late,
     charged_minutes: canceled_late?.first_charge else 0,
   })

@@ -73,7 +73,8 @@ fn move_out(edit state: State, outage: Span, now: Int) -> List<Span> {
   range =
     spans.between(max(windows.start, earliest_offer(state.policy, now)), windows.end) else return []
 
-  var left = List<Span>(), free = FreeTime(range, [range]), was_inside = false
+  // `free` is the latest look at the calendar. There's none yet, so the first booking takes one.
+  var left = List<Span>(), free = FreeTime.empty(), was_inside = false
   prove if has_no_overlap(state) { are_in_order(bookings) }
   prove every booking in bookings {
     state.sessions.row(booking.id) == booking.session

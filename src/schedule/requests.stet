@@ -2,6 +2,7 @@
 part of schedule
 
 // Saves a new request, and places it.
+// allow(slow-guard): its `require` only looks up one session.
 pub fn add(edit state: State, id: Str, take session: Session, now: Int) {
   require not state.sessions.has(id) and session.status is :waiting
   claim if is_valid(old state) {
@@ -58,6 +59,7 @@ pub fn add(edit state: State, id: Str, take session: Session, now: Int) {
 
 // Books a waiting request in the earliest free time in its window. If there's none, it displaces
 // other bookings if it may, and otherwise goes on waiting.
+// allow(slow-guard): its `require` only looks up one session.
 pub fn place(edit state: State, id: Str, now: Int) {
   require state.session(id).status is :waiting and state.session(id).is_open(now)
   claim only_saves_sessions(old state, state)

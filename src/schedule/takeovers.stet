@@ -168,10 +168,7 @@ fn displace(edit state: State, booking: Booking, by: TeamId, reason: Reason, now
   Booking { id, slot, session } = booking
   is_internal = by.institution == session.team.institution
   save_session(edit state, id, Session {
-    ..session,
-    status: :waiting,
-    lost_minutes: 0,
-    given_at: none,
+    ..without_slot(session),
     bumps: session.bumps + 1,
     internal_bumps: session.internal_bumps + if is_internal { 1 } else { 0 },
   })
