@@ -10,7 +10,9 @@ import ./displacement { is_protected }
 import ./paging { Paged, Wanted }
 import ./schedule
 import ./spans { Span, day }
-import ./state { Length, Name, Session, State, TeamId, database, horizon, longest_session }
+import ./state {
+  Length, Name, Session, State, TeamId, database, horizon, longest_session, read_at_present,
+}
 import ./times { SpanView, minute_from, minute_of, span_view, timestamp }
 
 pub fn add_routes(edit router: http.Router<Text>) {
@@ -143,9 +145,7 @@ fn list_sessions(
   team: Name,
   wanted: Wanted,
 ) -> Paged<SessionView> {
-  clock = Clock.now()
-  database.read(request, state => {
-    now = state.present_minute(clock)
+  read_at_present(request, (state, now) => {
     team_id = TeamId { institution, name: team }
     access.check_sees_team(state, caller, team_id)
     rows = state.sessions.all_with_key(it => it.team, team_id).reversed()
@@ -156,9 +156,7 @@ fn list_sessions(
 }
 
 fn show_session(caller: SignedIn<Text>, request: Request, id: Str) -> SessionView {
-  clock = Clock.now()
-  database.read(request, state => {
-    now = state.present_minute(clock)
+  read_at_present(request, (state, now) => {
     session = error.found(state.sessions.get(id))
     access.check_sees_team(state, caller, session.team)
     view(state, id, session, now)
@@ -202,13 +200,12 @@ fn show_calendar(
   request: Request,
   query: CalendarQuery,
 ) -> Paged<CalendarEntry> {
-  clock = Clock.now()
-  database.read(request, state => {
+  read_at_present(request, (state, now) => {
     access.check_is_partner(state, caller)
 
     // The store's cursor would give away a session's id, so this one is when the last entry ends.
-    first = query.from else state.present(clock)
-    from = minute_of(max(first, time.parse(query.cursor) else first))
+    first = query.from.map(moment => minute_of(moment)) else now
+    from = max(first, time.parse(query.cursor).map(moment => minute_of(moment)) else first)
     rows = state.sessions.all_by(it => it.start).after(from - longest_session)
     page = rows.page("", query.limit, (_, session) => {
       slot = try session.slot()

@@ -4,7 +4,7 @@ import server/http { Request, SignedIn }
 import server/verbs { Verbs }
 import ./access
 import ./fairness { Entitlement, Standing, whole_machine }
-import ./state { Name, Shares, State, TeamId, database }
+import ./state { Name, Shares, State, TeamId, read_at_present }
 import ./usage { Use, shown_minutes, shown_minutes_per_share }
 
 pub fn add_routes(edit router: http.Router<Text>) {
@@ -87,18 +87,14 @@ fn named(peers: [Ranked], name: Str) -> Ranked {
 data Standings is Json { items: List<StandingView> }
 
 fn list_institutions(caller: SignedIn<Text>, request: Request) -> Standings {
-  clock = Clock.now()
-  database.read(request, state => {
-    now = state.present_minute(clock)
+  read_at_present(request, (state, now) => {
     access.check_is_partner(state, caller)
     Standings { items: rank_institutions(state, now).map(each => each.view) }
   })
 }
 
 fn list_teams(caller: SignedIn<Text>, request: Request, institution: Name) -> Standings {
-  clock = Clock.now()
-  database.read(request, state => {
-    now = state.present_minute(clock)
+  read_at_present(request, (state, now) => {
     access.check_belongs_to(state, caller, institution)
     parent = named(rank_institutions(state, now), institution)
     Standings { items: rank_teams(state, parent, now).map(each => each.view) }
@@ -114,9 +110,7 @@ fn show_team(
   institution: Name,
   team: Name,
 ) -> TeamStanding {
-  clock = Clock.now()
-  database.read(request, state => {
-    now = state.present_minute(clock)
+  read_at_present(request, (state, now) => {
     access.check_sees_team(state, caller, TeamId { institution, name: team })
     parent = named(rank_institutions(state, now), institution)
     TeamStanding {

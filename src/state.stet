@@ -1,6 +1,8 @@
 // The stored data. state/rules.stet has the rules that every change to it has to pass.
 part state/present, state/queries, state/rules
 
+import error
+import server/http
 import server/saved_state { Tx }
 import server/store
 import ./calendar_rules {

@@ -11,6 +11,16 @@ pub fn State.present(self, clock: Moment) -> Moment {
 
 pub fn State.present_minute(self, clock: Moment) -> Int { minute_of(@present(clock)) }
 
+// Does what `database.read` does, and gives `f` the present minute too. A read that depends on the
+// time goes through here, so that it can't take that straight from the clock.
+pub fn read_at_present<T: Copy + Owned>(
+  request: http.Request,
+  f: pure fn(State, Int) -> T fails error.Error,
+) -> T {
+  clock = Clock.now()
+  database.read(request, state => f(state, state.present_minute(clock)))
+}
+
 // Whether a session, an outage or the policy differs. Only such a change holds the present.
 fn changes_schedule(before: State, after: State) -> Bool {
   after.policy != before.policy
