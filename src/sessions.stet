@@ -3,7 +3,6 @@ import error
 import json { Json }
 import time { Timestamp }
 import server/http { Created, Reply, Request, Response, SignedIn }
-import server/saved_state { Tx }
 import server/verbs { Verbs }
 import ./access
 import ./displacement { is_protected }
@@ -90,10 +89,14 @@ fn NewSession.window(self, now: Int) -> Span {
   Span { start, end }
 }
 
-fn NewSession.checked(self, state: State, team: TeamId, tx: Tx) -> Session {
-  requested_at = state.present(tx.now)
+fn NewSession.checked(self, team: TeamId, requested_by: Str, requested_at: Moment) -> Session {
   window = @window(minute_of(requested_at))
-  Session { team, requested_by: tx.user_id, requested_at, minutes: @minutes, window }
+  Session { team, requested_by, requested_at, minutes: @minutes, window }
+}
+
+fn add_request(edit state: State, id: Str, take session: Session, now: Int) -> Response {
+  schedule.add(edit state, id, session, now)
+  Created(view(state, id, state.session(id), now)).respond()
 }
 
 fn request_session(
@@ -106,25 +109,24 @@ fn request_session(
   database.write(request, caller, (state, tx) => {
     team_id = TeamId { institution, name: team }
     access.check_works_in(state, tx, team_id)
-    (id, now) = (tx.new_id(), state.present_minute(tx.now))
-    schedule.add(edit state, id, new.checked(state, team_id, tx), now)
-    Created(view(state, id, state.session(id), now)).respond()
+    present = state.present(tx.now)
+    session = new.checked(team_id, tx.user_id, present)
+    add_request(edit state, tx.new_id(), session, minute_of(present))
   })
 }
 
 // Claims back minutes that the session `id` lost to outages.
 fn request_make_up(caller: SignedIn<Text>, request: Request, id: Str, new: NewSession) -> Response {
   database.write(request, caller, (state, tx) => {
-    (lost, now) = (error.found(state.sessions.get(id)), state.present_minute(tx.now))
+    (lost, present) = (error.found(state.sessions.get(id)), state.present(tx.now))
     access.check_works_in(state, tx, lost.team)
-    make_up = Session { ..new.checked(state, lost.team, tx), makes_up: id }
+    make_up = Session { ..new.checked(lost.team, tx.user_id, present), makes_up: id }
+    now = minute_of(present)
     if schedule.refusal_of_make_up(state, id, make_up, now) is some(refusal) {
       fail make_up_error(refusal)
     }
 
-    new_id = tx.new_id()
-    schedule.add(edit state, new_id, make_up, now)
-    Created(view(state, new_id, state.session(new_id), now)).respond()
+    add_request(edit state, tx.new_id(), make_up, now)
   })
 }
 
