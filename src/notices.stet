@@ -1,4 +1,5 @@
 // The route that tells a team what has happened to its sessions, and why.
+import format { Flat }
 import json { Json }
 import time { Timestamp }
 import server/http { Request, SignedIn }
@@ -6,7 +7,7 @@ import server/members { Members }
 import server/verbs { Verbs }
 import ./access
 import ./paging { Paged, Wanted }
-import ./state { Displacement, Name, Notice, TeamId, database }
+import ./state { Displacement, Event, Name, Notice, TeamId, database }
 import ./times { SpanView, span_view, timestamp }
 import ./usage { shown_minutes_per_share }
 
@@ -54,10 +55,8 @@ fn ReasonView.sentence(self) -> Text {
 
 type Kind = bumped | booked | outage | canceled | moved | make_up_ended
 
-data NoticeView is Json {
-  number: Int,
-  at: Timestamp,
-  session: Text,
+// The fields that depend on what happened.
+data EventView is Json {
   kind: Kind,
   slot: SpanView?,
   message: Text,
@@ -67,33 +66,18 @@ data NoticeView is Json {
   by: Text? = none,
 }
 
-fn view(number: Int, notice: Notice, accounts: Members) -> NoticeView {
-  (at, session) = (timestamp(notice.at), notice.session)
-  match notice.event {
+fn event_view(event: Event, accounts: Members) -> EventView {
+  match event {
     :bumped(bump) => {
       reason = reason_view(bump)
-      NoticeView {
-        number,
-        at,
-        session,
-        kind: :bumped,
-        slot: span_view(bump.from),
-        message: reason.sentence(),
-        reason,
-      }
+      EventView { kind: :bumped, slot: span_view(bump.from), message: reason.sentence(), reason }
     }
-    :booked(slot) => NoticeView {
-      number,
-      at,
-      session,
+    :booked(slot) => EventView {
       kind: :booked,
       slot: span_view(slot),
       message: "Booked in free time, from the waiting list.",
     }
-    :outage(slot, lost_minutes) => NoticeView {
-      number,
-      at,
-      session,
+    :outage(slot, lost_minutes) => EventView {
       kind: :outage,
       slot: span_view(slot),
       message: "Outages now cover {lost_minutes} of its minutes, which don't count as use.",
@@ -101,34 +85,32 @@ fn view(number: Int, notice: Notice, accounts: Members) -> NoticeView {
     }
     :canceled(by, slot) => {
       name = (accounts.get(by) else panic("accounts are never removed")).name
-      NoticeView {
-        number,
-        at,
-        session,
+      EventView {
         kind: :canceled,
         slot: slot.map(span => span_view(span)),
         message: "Canceled by {name}.",
         by: name,
       }
     }
-    :moved(from, slot) => NoticeView {
-      number,
-      at,
-      session,
+    :moved(from, slot) => EventView {
       kind: :moved,
       slot: span_view(slot),
       message: "Moved out of an outage, to free time in its window. This isn't a bump.",
       from: span_view(from),
     }
-    :make_up_ended(slot) => NoticeView {
-      number,
-      at,
-      session,
+    :make_up_ended(slot) => EventView {
       kind: :make_up_ended,
       slot: slot.map(span => span_view(span)),
       message: "Its minutes are no longer owed, so it's now an ordinary request.",
     }
   }
+}
+
+data NoticeView is Json { number: Int, at: Timestamp, session: Text, event: Flat<EventView> }
+
+fn view(number: Int, notice: Notice, accounts: Members) -> NoticeView {
+  event = Flat(event_view(notice.event, accounts))
+  NoticeView { number, at: timestamp(notice.at), session: notice.session, event }
 }
 
 fn list_notices(
