@@ -673,7 +673,7 @@ test "a session's live make-ups add up to no more than it lost" {
     .contains("no more than it lost")
 }
 
-test "a make-up is a new request, by the team that lost the time, and ends within 30 days" {
+test "a make-up is a new request by the team that lost the time, within 30 days outside outages" {
   var before = state_after_outage(), session = make_up(10)
   before.researchers.put((ions, "ann"), seat)
   match each(0..5) {

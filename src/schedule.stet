@@ -26,7 +26,7 @@ import ./state {
 import ./usage { institution_standing, save_session, standing_against, team_standing }
 import ./waiting_list { WaitingList, Wish }
 
-fn minutes_lost(state: State, slot: Span) -> Int {
+fn minutes_in_outages(state: State, slot: Span) -> Int {
   claim result == minutes_down(state.outages.contents(), slot.start, slot.end)
 
   spans.covered_minutes(slot, state.outages_in(slot))

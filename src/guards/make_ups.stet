@@ -38,12 +38,12 @@ pub fn Change.only_ends_unowed_make_ups(self) -> Bool {
   })
 }
 
-fn lost_minutes(state: State, id: Str) -> Int { state.sessions.get(id)?.lost_minutes else 0 }
+fn saved_lost_minutes(state: State, id: Str) -> Int { state.sessions.get(id)?.lost_minutes else 0 }
 
 fn has_lost_less(before: State, after: State, id: Str) -> Bool {
-  lost_minutes(after, id) < lost_minutes(before, id)
+  saved_lost_minutes(after, id) < saved_lost_minutes(before, id)
 }
 
 fn has_lost_enough(state: State, id: Str, now: Int) -> Bool {
-  state.live_make_ups(id, now).sum(make_up => make_up.minutes) <= lost_minutes(state, id)
+  state.live_make_ups(id, now).sum(make_up => make_up.minutes) <= saved_lost_minutes(state, id)
 }

@@ -31,7 +31,7 @@ spec fn is_kept_or_booked(before: State, after: State, id: Text) -> Bool {
 
 // Whether any new slot that a session has is in the future, by the warning that's now set, and is
 // dated so that it may be declined.
-spec fn is_warned(before: State, after: State, id: Text, now: Int) -> Bool {
+spec fn is_warned_and_dated(before: State, after: State, id: Text, now: Int) -> Bool {
   if slot_of(after, id) is some(slot) and slot_of(before, id) != slot {
     slot.start > now
       and slot.start - now >= after.policy.warning_hours * 60
@@ -84,7 +84,7 @@ spec fn is_moved(before: State, after: State, id: Text, now: Int) -> Bool {
   was.status is :booked(from)
     and from.start > now + before.policy.protected_hours * 60
     and escapes_outage(before, after, id)
-    and is_warned(before, after, id, now)
+    and is_warned_and_dated(before, after, id, now)
     and is_same_request(was, is_now)
     and has_same_bumps(was, is_now)
 }
@@ -213,16 +213,18 @@ spec fn is_recorded(state: State, outage: Span) -> Bool {
   any id: Text { state.outages.row(id)?.span == outage }
 }
 
-spec fn is_hit(state: State, id: Text, outage: Outage?) -> Bool {
-  outage is some(row) and (is_in(state, id, row.span) or is_charged_in(state, id, row.span))
+// Whether the outage overlaps the session's slot, or the one that it gave up late.
+spec fn is_booked_or_charged_in(state: State, id: Text, outage: Outage?) -> Bool {
+  outage is some(row) and (is_booked_in(state, id, row.span) or is_charged_in(state, id, row.span))
 }
 
-spec fn is_in(state: State, id: Text, range: Span) -> Bool {
+spec fn is_booked_in(state: State, id: Text, range: Span) -> Bool {
   slot_of(state, id) is some(slot) and slot.overlaps(range)
 }
 
-// Whether a session is where it was, or was waiting and is now booked.
-spec fn is_unmoved(before: State, after: State, id: Text) -> Bool {
+// Whether a session is where it was, or was waiting and is now booked. Its lost minutes or its
+// charge may have been recounted.
+spec fn is_kept_booked_or_recounted(before: State, after: State, id: Text) -> Bool {
   was = before.sessions.row(id) else return after.sessions.row(id) is none
   is_now = after.sessions.row(id) else return false
   if was.status is :canceled { return is_now == was or is_recharged(was, is_now) }

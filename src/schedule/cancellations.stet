@@ -10,7 +10,7 @@ pub fn cancel(edit state: State, id: Str, by: Str, now: Int) {
   claim if counts_outages(old state) { counts_outages(state) }
 
   claim every other: Text { other == id or is_kept_or_booked(old state, state, other) }
-  claim every other: Text { is_warned(old state, state, other, now) }
+  claim every other: Text { is_warned_and_dated(old state, state, other, now) }
   claim (old state).sessions.row(id) is some(was)
     and state.sessions.row(id) is some(is_now)
     and is_now.status is :canceled
@@ -65,7 +65,8 @@ fn recount_charges(edit state: State, range: Span) {
   claim only_saves_sessions(old state, state)
   claim if has_no_overlap(old state) { has_no_overlap(state) }
   claim every id: Text {
-    is_unmoved(old state, state, id) and slot_of(state, id) == slot_of(old state, id)
+    is_kept_booked_or_recounted(old state, state, id)
+      and slot_of(state, id) == slot_of(old state, id)
   }
 
   claim every id: Text {
@@ -90,7 +91,8 @@ fn recount_charges(edit state: State, range: Span) {
 
     session = state.session(id)
     late = session.canceled_late else panic("it was canceled late")
-    charged_minutes = min(late.first_charge, (session.minutes - minutes_lost(state, late.slot)) / 2)
+    charged_minutes =
+      min(late.first_charge, (session.minutes - minutes_in_outages(state, late.slot)) / 2)
     if charged_minutes == session.charged_minutes { continue }
     save_session(edit state, id, Session { ..session, charged_minutes })
   }

@@ -20,7 +20,7 @@ fn is_too_late(state: State, lost: Span, finish_by: Int) -> Bool {
 
   if finish_by <= lost.end + make_up_period { return false }
   delay = Span { start: lost.end, end: finish_by }
-  delay.minutes() - minutes_lost(state, delay) > make_up_period
+  delay.minutes() - minutes_in_outages(state, delay) > make_up_period
 }
 
 // Turns a session's live make-ups into ordinary requests, newest first, until the rest fit in the

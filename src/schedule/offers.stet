@@ -8,7 +8,7 @@ fn offer(edit state: State, freed: [Span], now: Int, bumped: [Text] = []) {
   claim only_saves_sessions(old state, state)
   claim if has_no_overlap(old state) { has_no_overlap(state) }
   claim every id: Text { is_kept_or_booked(old state, state, id) }
-  claim every id: Text { is_warned(old state, state, id, now) }
+  claim every id: Text { is_warned_and_dated(old state, state, id, now) }
   claim if counts_outages(old state) { counts_outages(state) }
   claim if covers_make_ups(old state, now) { covers_make_ups(state, now) }
   claim every id: Text {
@@ -26,7 +26,7 @@ fn offer_to(edit state: State, queue: Queue, freed: [Span], now: Int, bumped: [T
   claim only_saves_sessions(old state, state)
   claim if has_no_overlap(old state) { has_no_overlap(state) }
   claim every id: Text { is_kept_or_booked(old state, state, id) }
-  claim every id: Text { is_warned(old state, state, id, now) }
+  claim every id: Text { is_warned_and_dated(old state, state, id, now) }
   claim if counts_outages(old state) { counts_outages(state) } by {
     still_counted(old state, state)
   }
@@ -62,7 +62,8 @@ pub fn set_policy(edit state: State, policy: Policy, now: Int) {
   claim if covers_make_ups(old state, now) { covers_make_ups(state, now) }
   claim if is_valid(old state) { is_valid(state) }
   claim every id: Text {
-    is_unmoved(old state, state, id) and is_warned(old state, state, id, now)
+    is_kept_booked_or_recounted(old state, state, id)
+      and is_warned_and_dated(old state, state, id, now)
   }
 
   opened = spans.between(earliest_offer(policy, now), earliest_offer(state.policy, now))

@@ -13,11 +13,11 @@ pub fn set_outage(edit state: State, id: Str, outage: Outage?, now: Int) {
   claim if use_adds_up(old state) { use_adds_up(state) }
   claim if has_no_overlap(old state) { has_no_overlap(state) }
   claim every other: Text {
-    is_unmoved(old state, state, other)
+    is_kept_booked_or_recounted(old state, state, other)
       or (outage is not none and is_moved(old state, state, other, now))
   }
 
-  claim every other: Text { is_warned(old state, state, other, now) }
+  claim every other: Text { is_warned_and_dated(old state, state, other, now) }
   claim if counts_outages(old state) { counts_outages(state) }
 
   earlier = state.outages.get(id)
@@ -26,8 +26,8 @@ pub fn set_outage(edit state: State, id: Str, outage: Outage?, now: Int) {
   // Only the bookings that overlap the outage, as it was or as it is, can be miscounted now.
   prove every other: Text {
     if is_counted(old state, other)
-        and not is_hit(state, other, earlier)
-        and not is_hit(state, other, outage) {
+        and not is_booked_or_charged_in(state, other, earlier)
+        and not is_booked_or_charged_in(state, other, outage) {
       is_counted(state, other)
     }
   }
@@ -139,11 +139,12 @@ fn may_move(state: State, booking: Booking, now: Int) -> Bool {
 fn recount_lost(edit state: State, range: Span, now: Int) {
   claim only_saves_sessions(old state, state)
   claim every id: Text {
-    is_unmoved(old state, state, id) and slot_of(state, id) == slot_of(old state, id)
+    is_kept_booked_or_recounted(old state, state, id)
+      and slot_of(state, id) == slot_of(old state, id)
   }
 
   claim every id: Text {
-    if is_counted(old state, id) or is_in(old state, id, range) { is_counted(state, id) }
+    if is_counted(old state, id) or is_booked_in(old state, id, range) { is_counted(state, id) }
   }
 
   claim if covers_make_ups(old state, now) { covers_make_ups(state, now) }
@@ -157,12 +158,13 @@ fn recount_lost(edit state: State, range: Span, now: Int) {
 
     invariant every done in bookings[..at] { is_counted(state, done.id) }
     invariant every id: Text {
-      is_unmoved(old state, state, id) and slot_of(state, id) == slot_of(old state, id)
+      is_kept_booked_or_recounted(old state, state, id)
+        and slot_of(state, id) == slot_of(old state, id)
     }
 
     // The booking's own copy of its session is out of date, if it's a make-up that has just ended.
     Booking { id, slot, .. } = booking
-    (session, lost_minutes) = (state.session(id), minutes_lost(state, slot))
+    (session, lost_minutes) = (state.session(id), minutes_in_outages(state, slot))
     if lost_minutes == session.lost_minutes { continue }
     spec uncounted = state
     save_session(edit state, id, Session { ..session, lost_minutes })

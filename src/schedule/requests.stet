@@ -26,7 +26,9 @@ pub fn add(edit state: State, id: Str, take session: Session, now: Int) {
   }
 
   claim every other: Text {
-    if has_no_overlap(old state) and other != id { is_warned(old state, state, other, now) }
+    if has_no_overlap(old state) and other != id {
+      is_warned_and_dated(old state, state, other, now)
+    }
   }
 
   claim if is_valid(old state)
@@ -79,7 +81,9 @@ pub fn place(edit state: State, id: Str, now: Int) {
   }
 
   claim every other: Text {
-    if has_no_overlap(old state) and other != id { is_warned(old state, state, other, now) }
+    if has_no_overlap(old state) and other != id {
+      is_warned_and_dated(old state, state, other, now)
+    }
   }
 
   // A slot that a team takes by itself can't be declined.

@@ -119,7 +119,7 @@ pub State is saved_state.Stored {
     // Make-ups
     only_adds_valid_make_ups = change.only_adds_valid_make_ups()
     tx.guard_rule(
-      "a make-up is a new request, by the team that lost the time, and ends within 30 days of that",
+      "a make-up is a new request by the team that lost the time, within 30 days outside outages",
       only_adds_valid_make_ups,
     )
     keeps_make_ups_covered = change.keeps_make_ups_covered()
