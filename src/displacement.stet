@@ -81,9 +81,8 @@ pub data Plan { slot: Span, bumps: List<Bump> }
 
 // Finds the slot that displaces the fewest bookings, and the earliest of those.
 pub fn Challenge.best_plan(self) -> Plan? {
-  claim if result is some(plan) {
-    every bump in plan.bumps { is_fair(self, bump) }
-  }
+  // Unlike the other claims, this holds even if the bookings aren't in order.
+  claim if result is some(plan) { @are_allowed(plan.bumps) }
 
   // The slot is what was asked for. Just the bookings in its way are bumped, each by the full
   // margin.
@@ -102,11 +101,7 @@ pub fn Challenge.best_plan(self) -> Plan? {
   var best: Plan? = none
   slots = @slots_to_try()
   for at, slot in slots {
-    // Only a plan whose bumps are all fair becomes the best.
-    invariant if best is some(plan) {
-      every bump in plan.bumps { is_fair(self, bump) }
-    }
-
+    invariant if best is some(plan) { @are_allowed(plan.bumps) }
     invariant if @is_in_order() and best is some(plan) {
       slots[..at].has(plan.slot)
         and @suits(plan.slot)
@@ -237,10 +232,6 @@ fn Challenge.slots_in(self, gap: Span) -> List<Span> {
 
 // Returns none unless every booking from `first` up to `end` may be displaced together.
 fn Challenge.bump_all(self, first: Size, end: Size) -> List<Bump>? {
-  claim if result is some(bumps) {
-    every bump in bumps { is_fair(self, bump) }
-  }
-
   claim if result is some(bumps) {
     bumps.size == end - first and every at, bump in bumps { bump.booking == first + at }
   }

@@ -1,19 +1,6 @@
 // README.md's rules on displacement, in the terms that the claims use. None of this runs.
 part of displacement
 
-// What has to be true of any booking that's displaced. It's outside the protected period, it isn't
-// a make-up, it has a bump left, and its holder has had more for each share than the challenger
-// will have with the slot.
-spec fn is_fair(challenge: Challenge, bump: Bump) -> Bool {
-  held = challenge.held.get(bump.booking) else return false
-  sides = challenge.contests.get(held.contest) else return false
-  held.slot.start > challenge.now + challenge.policy.protected_hours * 60
-    and not held.is_make_up
-    and held.bumps + 1 <= challenge.policy.max_bumps
-    and (sides.challenger.use + challenge.minutes * full_weight) * sides.holder.shares
-      < sides.holder.use * sides.challenger.shares
-}
-
 // How many more times a request may be bumped by its own institution, or else by others.
 pub spec fn bumps_left(policy: Policy, bumps: Int, internal_bumps: Int, is_internal: Bool) -> Int {
   own_part = if policy.max_bumps >= 2 { 1 } else { 0 }
@@ -69,6 +56,26 @@ pub spec fn Challenge.gives_way(self, held: Held, also_lost: Int, displaced: Int
     and (sides.holder.use - also_lost * full_weight) * sides.challenger.shares * 100
       >= (sides.challenger.use + max(@minutes, displaced) * full_weight) * sides.holder.shares
         * margin(@policy, lead)
+}
+
+// Whether a booking could be displaced if it were the only one in the way.
+spec fn Challenge.gives_way_alone(self, held: Held) -> Bool {
+  @gives_way(held, 0, held.counted_minutes)
+}
+
+spec fn Challenge.are_allowed(self, bumps: [Bump]) -> Bool {
+  every bump in bumps {
+    @held.get(bump.booking) is some(held) and @gives_way_alone(held)
+  }
+}
+
+// Whatever the margin comes to, a booking only gives way if its holder has had more for each share
+// than the challenger will have with the slot.
+pub proof fn only_the_better_served_give_way(challenge: Challenge, held: Held) {
+  require challenge.gives_way_alone(held)
+  claim challenge.contests.get(held.contest) is some(sides)
+    and (sides.challenger.use + challenge.minutes * full_weight) * sides.holder.shares
+      < sides.holder.use * sides.challenger.shares
 }
 
 // The minutes that one rival would lose to this slot.

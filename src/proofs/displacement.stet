@@ -19,10 +19,6 @@ proof fn stakes_are_in_range(challenge: Challenge, slot: Span, first: Int, end: 
   }
 }
 
-spec fn Challenge.gives_way_alone(self, held: Held) -> Bool {
-  @gives_way(held, 0, held.counted_minutes)
-}
-
 // Whether each booking in the slot's way could be displaced if it were the only one.
 spec fn Challenge.is_movable(self, slot: Span) -> Bool {
   @suits(slot) and every held in @held {
