@@ -173,15 +173,14 @@ def most_moves(client):
 
 
 def most_make_ups(client):
-    """A month of whole days is lost, and each is made up five minutes at a time."""
-    days = range(0, LONGEST_OUTAGE, DAY)
+    """A month of whole days is lost, and each is made up in the month before, five minutes at a time."""
+    days = range(LONGEST_OUTAGE, 2 * LONGEST_OUTAGE, DAY)
     teams = [client.add_institution(f"partner-{start}", 1, 1)[0] for start in days]
     lost = [client.ask(team, DAY, start, start + DAY) for team, start in zip(teams, days)]
-    outage = client.call("POST", "/outages", outage_from(0))
+    outage = client.call("POST", "/outages", outage_from(LONGEST_OUTAGE))
 
     def make_up(start, session):
-        # Thirty days after the first is still in the outage, so that one takes the day before.
-        first = start + 30 * DAY if start else -DAY
+        first = start - LONGEST_OUTAGE
         for minute in range(first, first + DAY, 5):
             body = {"minutes": 5, "not_before": at(minute), "finish_by": at(minute + 5)}
             assert client.call("POST", f"/sessions/{session['id']}/make-up", body)["status"] == "booked"
