@@ -1,5 +1,4 @@
 // The route that tells a team what has happened to its sessions, and why.
-import format { Flat }
 import json { Json }
 import time { Timestamp }
 import server/http { Request, SignedIn }
@@ -7,7 +6,8 @@ import server/members { Members }
 import server/verbs { Verbs }
 import ./access
 import ./paging { Paged, Wanted }
-import ./state { Displacement, Event, Name, Notice, TeamId, database }
+import ./spans { Span }
+import ./state { Displacement, Name, Notice, TeamId, database }
 import ./times { SpanView, span_view, timestamp }
 import ./usage { shown_minutes_per_share }
 
@@ -55,8 +55,10 @@ fn ReasonView.sentence(self) -> Text {
 
 type Kind = bumped | booked | outage | canceled | moved | make_up_ended
 
-// The fields that depend on what happened.
-data EventView is Json {
+data NoticeView is Json {
+  number: Int,
+  at: Timestamp,
+  session: Text,
   kind: Kind,
   slot: SpanView?,
   message: Text,
@@ -66,51 +68,51 @@ data EventView is Json {
   by: Text? = none,
 }
 
-fn event_view(event: Event, accounts: Members) -> EventView {
-  match event {
-    :bumped(bump) => {
-      reason = reason_view(bump)
-      EventView { kind: :bumped, slot: span_view(bump.from), message: reason.sentence(), reason }
-    }
-    :booked(slot) => EventView {
-      kind: :booked,
-      slot: span_view(slot),
-      message: "Booked in free time, from the waiting list.",
-    }
-    :outage(slot, lost_minutes) => EventView {
-      kind: :outage,
-      slot: span_view(slot),
-      message: "Outages now cover {lost_minutes} of its minutes, which don't count as use.",
-      lost_minutes,
-    }
-    :canceled(by, slot) => {
-      name = (accounts.get(by) else panic("accounts are never removed")).name
-      EventView {
-        kind: :canceled,
-        slot: slot.map(span => span_view(span)),
-        message: "Canceled by {name}.",
-        by: name,
-      }
-    }
-    :moved(from, slot) => EventView {
-      kind: :moved,
-      slot: span_view(slot),
-      message: "Moved out of an outage, to free time in its window. This isn't a bump.",
-      from: span_view(from),
-    }
-    :make_up_ended(slot) => EventView {
-      kind: :make_up_ended,
-      slot: slot.map(span => span_view(span)),
-      message: "Its minutes are no longer owed, so it's now an ordinary request.",
-    }
+// The fields that every kind of notice has.
+fn NoticeView.new(
+  number: Int,
+  notice: Notice,
+  kind: Kind,
+  slot: Span?,
+  take message: Text,
+) -> NoticeView {
+  NoticeView {
+    number,
+    at: timestamp(notice.at),
+    session: notice.session,
+    kind,
+    slot: slot.map(span => span_view(span)),
+    message,
   }
 }
 
-data NoticeView is Json { number: Int, at: Timestamp, session: Text, event: Flat<EventView> }
-
 fn view(number: Int, notice: Notice, accounts: Members) -> NoticeView {
-  event = Flat(event_view(notice.event, accounts))
-  NoticeView { number, at: timestamp(notice.at), session: notice.session, event }
+  match notice.event {
+    :bumped(bump) => {
+      reason = reason_view(bump)
+      NoticeView { ..NoticeView(number, notice, :bumped, bump.from, reason.sentence()), reason }
+    }
+    :booked(slot) => {
+      message = "Booked in free time, from the waiting list."
+      NoticeView(number, notice, :booked, slot, message)
+    }
+    :outage(slot, lost_minutes) => {
+      message = "Outages now cover {lost_minutes} of its minutes, which don't count as use."
+      NoticeView { ..NoticeView(number, notice, :outage, slot, message), lost_minutes }
+    }
+    :canceled(by, slot) => {
+      name = (accounts.get(by) else panic("accounts are never removed")).name
+      NoticeView { ..NoticeView(number, notice, :canceled, slot, "Canceled by {name}."), by: name }
+    }
+    :moved(from, slot) => {
+      message = "Moved out of an outage, to free time in its window. This isn't a bump."
+      NoticeView { ..NoticeView(number, notice, :moved, slot, message), from: span_view(from) }
+    }
+    :make_up_ended(slot) => {
+      message = "Its minutes are no longer owed, so it's now an ordinary request."
+      NoticeView(number, notice, :make_up_ended, slot, message)
+    }
+  }
 }
 
 fn list_notices(
