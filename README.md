@@ -1,17 +1,36 @@
 # Fair shares of machine time
 
-An HTTP service that books research time on one quantum computer. Operators divide the machine among
-institutions, whose managers divide their part among teams. Researchers ask for sessions, and when
-time is short it goes to those who have had the least for their shares.
+This is an HTTP service that books research time on one quantum computer. Operators divide the machine
+among institutions, whose managers divide their part among teams. A team's researchers ask for sessions,
+and when time is short it goes to those who have had the least for their shares.
+
+These words are used throughout:
+
+- A *session* is a request for some minutes in a row, anywhere in a *window* of time. Once it's given a
+  *slot* it's a *booking*, and until then it's on the *waiting list*.
+- A group's *standing* is its minutes of use for each of its shares. A group with less is worse served.
+- A *bump* is when a request displaces the booking of a group that's better served. The group that asks
+  is the *challenger*, and the one that has the booking is the *holder*.
+- A booking is *protected* from 48 hours before it starts. It can't then be bumped or moved.
+- An *outage* is a time when the machine is down. A booking that stays in one *loses* those minutes.
+- A *make-up* is a session that claims back the minutes that another one lost.
+- The *warning* is the least time, 12 hours, between the service choosing a slot by itself and its start.
+- A *charge* is the use that a team is left with when it cancels a protected booking.
+
+Operators can change those hours, and the other settings in the *policy*.
 
 ## Running it
+
+Build the server and start it:
 
     stet build
     OPERATOR_NAME=olga OPERATOR_PASSWORD='a long password' tmp/main
 
-Those two settings create an operator who's called a founder. If the name is taken they change nothing,
-not even the password. `HOST` and `PORT` default to 127.0.0.1:8080, and the data is kept in the folder
-`DATA`, which defaults to data/. In another shell:
+Those two settings create a *founder*, which is an operator who may appoint and dismiss the others. If the
+name is taken they change nothing, not even the password. `HOST` and `PORT` default to 127.0.0.1:8080, and
+the data is kept in the folder `DATA`, which defaults to data/.
+
+Then run this in another shell. It sets up two institutions, and has them compete for one hour.
 
 ```sh
 url=http://127.0.0.1:8080
@@ -31,86 +50,88 @@ call $olga PUT $ions/researchers/bo
 day=$(date -u -d '+20 days' +%F)
 call $ann POST $optics/sessions '{"minutes":60,"not_before":"'$day'T09:00:00Z","finish_by":"'$day'T12:00:00Z"}'
 call $bo POST $ions/sessions '{"minutes":60,"not_before":"'$day'T09:00:00Z","finish_by":"'$day'T10:00:00Z"}'
-call $ann GET $optics/notices   # She was moved to 10:00, and this says why.
-call $ann GET $optics           # Her team's standing, and her institution's.
+call $ann GET $optics/notices
+call $ann GET $optics
 ```
 
-### Taking the machine back
-
-A new founder outranks every earlier one, and may dismiss them. Nobody may dismiss themselves or a later
-founder. So if a founder's account is stolen:
-
-1. Restart with an `OPERATOR_NAME` that nobody has joined under, and a new `OPERATOR_PASSWORD`.
-2. Log in under that name, and dismiss the stolen account with `DELETE /operators/:person`. Its tokens
-   lose an operator's rights at once.
-3. The operators whom it appointed stay, so dismiss any in `GET /operators` that you don't trust.
-4. A dismissal leaves a person's other parts, so check each institution's managers and each team's
-   researchers. Check the shares, the outages and the policy too.
+Ann is booked for 09:00, and then Bo bumps her. Her team's notices say why, and that she's now booked for
+10:00. The last call shows her team's standing and her institution's.
 
 ## How time is shared
 
-- **Standing** is minutes of use for each share, and less ranks first. Minutes booked for today or
-  later count in full. Earlier ones halve every `half_life_days`. Minutes in an outage don't count.
-- **Teams of different institutions are compared by their institutions' standings.** A team's own
-  standing only counts inside its institution.
-- **A request** is for some minutes in a row, anywhere in a window. It gets the earliest free time
-  there. If there's none, it displaces the fewest bookings that it can, and otherwise it waits.
-- **To be displaced,** a booking can't be a make-up. It has to start more than `protected_hours` away,
-  and to have a bump left for the challenger's side. And its holder's standing has to be at least this
-  percentage of what the challenger's would be with the time:
-  `far + (near - far) × protected period ÷ time until the booking`, rounded down to a whole
-  percent. By default that's 400% at two days, 255% at four and 139% at twenty.
-- **A challenger is judged** as if it took the minutes that it asks for, or all the minutes outside
-  outages of the bookings that it would displace, whichever is more. The notice's
-  `their_minutes_per_share` shows that figure, but its real use only counts what it books.
-- **A request's `max_bumps` are divided in advance.** If that's 2 or more, one is for its own
-  institution and the rest are for others. If it's 1, that's for others. Neither side may use the
-  other's part, and no bump takes the total, `bumps`, over the limit that's then set.
-- **A bumped request** waits like any other, and so is moved at once if its window has free time
-  after the warning. Free time goes to waiting make-ups first, and then to the other requests. Among
-  each, it goes by rank and then by age.
-- **Canceling late costs half.** A cancellation is late if the session is booked and inside the protected
-  period at that moment, unless it declines a time as below. Half of its minutes outside outages, rounded
-  down, then stay as its team's use, on the day that it would have started, and it shows them as
-  `charged_minutes`. They already count when the time that it frees is handed out. Later outages over that
-  slot lower the charge to half of the minutes that they leave, and withdrawing or correcting one never
-  takes it above what it first was. Any other cancellation is free.
-- **A time that the service chose may be declined.** When a session gets its slot from the waiting list or
-  by a move, canceling isn't late while less than `warning_hours` have passed since that whole minute.
-  That goes by the setting at the cancellation, which then stays free. Each new slot from the service
-  starts the count again. A slot that a team takes by its own request or retry has no such time.
-- **The service gives warning.** When it books a waiting or bumped request by itself, that's in the
-  earliest free time that starts at least `warning_hours` after the current whole minute. A request
-  with no such time keeps waiting, and has no part in whose turn it is. Lowering the setting serves
-  the waiting list at once, and raising it moves nothing. A team's own request or retry may take the
-  next minute.
-- **Recording or correcting an outage moves the bookings that it overlaps,** in order of start, and
-  then serves the waiting list. Each goes to the earliest free time in its window that gives the
-  warning, counting its own slot and those that earlier moves left. That displaces nobody and isn't a
-  bump. A booking stays, and loses minutes, if it has begun, is protected, has a live make-up or has no
-  such time. Withdrawing an outage moves nobody back.
-- **A make-up** claims back a session's `owed_minutes`, which are its `lost_minutes` less those of its
-  live make-ups. One is live unless it's canceled or expired. It's a request like any other, except that
-  it goes first on the waiting list, and can't be displaced once it's booked. Its `makes_up` is the
-  lost session's id.
-- **A make-up is too late** if more than 30 days' worth of minutes outside outages lie between the end of
-  the lost slot and its `finish_by`, rounded down. That's judged once, by the outages that are recorded
-  when it's asked for. Like any request, it may not end more than 366 days ahead.
-- **If a session's `lost_minutes` fall** below what its live make-ups add up to, those become ordinary
-  requests for good, newest first, until the rest fit. They fall when an outage is corrected or
-  withdrawn, or when the session is canceled or bumped.
+NOTES.md lists the rules that must always hold, and the finer points that are left out here.
 
-## If the clock is set back
+### Standings
 
-While the clock is behind the minute of the last saved change to a session, an outage or the policy, by
-24 hours or less, that minute is the present. That holds for all scheduling, standings and sessions shown,
-and after a restart. It has these limits:
-- A clock that's further behind is followed, since it may be a fast one that's been put right. A session
-  that has run can then be canceled, and an expired make-up can come back to life.
-- The same goes for a session that only began or expired after that change.
-- If a change was saved while the clock ran fast by up to 24 hours, the present stays at that minute until
-  the true time catches up, and nothing can be booked before it.
-- Data from an earlier release is only covered from its next such change.
+Minutes that are booked for today or later count in full, and earlier ones halve every `half_life_days`.
+Minutes in an outage don't count. Teams of different institutions are compared by their institutions'
+standings, so a team's own standing only counts inside its institution.
+
+### Requests and bumps
+
+A request gets the earliest free time in its window. If there's none, it bumps the fewest bookings that it
+can, and otherwise it waits. Its team may retry it later.
+
+A booking can only be bumped if it starts more than `protected_hours` away, isn't a make-up, and has a
+bump left. Its holder's standing also has to exceed the challenger's by a *margin*, which grows as the
+date nears. It has to be at least this percentage of what the challenger's would be with the time, rounded
+down to a whole percent:
+
+    far + (near - far) × protected period ÷ time until the booking
+
+By default that's 400% at two days, 255% at four and 139% at twenty.
+
+A challenger is judged as if it took the minutes that it asks for, or all the minutes outside outages of
+the bookings that it would displace, whichever is more. The notice's `their_minutes_per_share` shows that
+figure, but the challenger's real use only counts what it books.
+
+A request's `max_bumps` are divided in advance. If that's 2 or more, one is for its own institution and
+the rest are for others. If it's 1, that's for others. Neither side may use the other's part, and no bump
+takes the total, `bumps`, over the limit that's then set.
+
+### The waiting list
+
+Free time goes to waiting make-ups first, and then to the other requests. Among each, it goes to the worst
+served, and then by age. A bumped request waits like any other, so it's booked again at once if its window
+has room.
+
+The service books a waiting request in the earliest free time that starts at least `warning_hours` after
+the current whole minute. A request with no such time keeps waiting, and has no part in whose turn it is.
+Lowering that setting serves the waiting list at once, and raising it moves nothing. A team's own request
+or retry needs no warning, and may take the next minute.
+
+### Canceling
+
+A team may cancel any session that hasn't begun. That's free unless it's *late*, which means that the
+session is booked and protected at that moment. Half of its minutes outside outages, rounded down, then
+stay as its team's use, on the day that it would have started. It shows them as `charged_minutes`, and
+they already count when the freed time is handed out. Later outages over that slot lower the charge to half
+of the minutes that they leave, and withdrawing or correcting one never takes it above what it first was.
+
+A team may *decline* a time that the service chose. When a session gets its slot from the waiting list or
+by a move out of an outage, canceling isn't late while less than `warning_hours` have passed since that
+whole minute. That goes by the setting at the cancellation, which then stays free. Each new slot from the
+service starts the count again. A slot that a team takes by its own request or retry can't be declined.
+
+### Outages and make-ups
+
+Recording or correcting an outage *moves* the bookings that it overlaps, in order of start, and then serves
+the waiting list. Each goes to the earliest free time in its window that gives the warning, counting its
+own slot and those that earlier moves left. A move displaces nobody and isn't a bump. A booking stays, and
+loses minutes, if it has begun, is protected, has a live make-up or has no such time. Withdrawing an outage
+moves nobody back.
+
+A make-up is *live* unless it's canceled or expired. A session's `owed_minutes` are its `lost_minutes` less
+those of its live make-ups, and a new make-up may ask for up to that many. It's a request like any other,
+except that it goes first on the waiting list and can't be bumped. Its `makes_up` is the lost session's id.
+
+A make-up is too late if more than 30 days' worth of minutes outside outages lie between the end of the
+lost slot and its `finish_by`, rounded down. That's judged once, by the outages that are recorded when it's
+asked for.
+
+A session's `lost_minutes` fall when an outage is corrected or withdrawn, or when the session is canceled
+or bumped. If they fall below what its live make-ups add up to, those become ordinary requests for good,
+newest first, until the rest fit.
 
 ## Known limits
 
@@ -129,7 +150,7 @@ Each of these follows from the rules, and is accepted.
 ## Routes
 
 Bodies are JSON, and times are RFC 3339. TEAM stands for `/institutions/:institution/teams/:team`. A
-partner is any operator, manager or researcher, and operators may do all that managers may. Lists of
+*partner* is any operator, manager or researcher, and operators may do all that managers may. Lists of
 sessions, notices, outages and the calendar take `limit`, and a page's `next` as `cursor`. A write
 that repeats an `idempotency-key` header gets the first reply, unless it changed a password. But a
 repeat of joining, logging in or logging out is handled afresh, whatever its key.
@@ -161,107 +182,147 @@ repeat of joining, logging in or logging out is handled afresh, whatever its key
 | `POST /outages`, `PUT`, `DELETE /outages/:id` | operators | `start`, `end` and `reason`, to record, correct or withdraw one |
 | `GET /healthz` | anyone | Whether the server is up |
 
+Anyone may join, but sees nothing until they're given a part. Managers and operators may add themselves to
+a team.
+
 A session's `status` is `waiting`, `booked`, `running`, `finished`, `canceled`, or `expired` if it
 waited until it could no longer fit in its window.
 
-## How we know
+## If something goes wrong
 
-**Proved of every route,** including any that's added later (`State.rules`, in src/state.stet):
+### If a founder's account is stolen
+
+A new founder outranks every earlier one, and may dismiss them. Nobody may dismiss themselves or a later
+founder. So take the machine back like this:
+
+1. Restart with an `OPERATOR_NAME` that nobody has joined under, and a new `OPERATOR_PASSWORD`.
+2. Log in under that name, and dismiss the stolen account with `DELETE /operators/:person`. Its tokens
+   lose an operator's rights at once.
+3. The operators whom it appointed stay, so dismiss any in `GET /operators` that you don't trust.
+4. A dismissal leaves a person's other parts, so check each institution's managers and each team's
+   researchers. Check the shares, the outages and the policy too.
+
+### If the clock is set back
+
+While the clock is behind the minute of the last saved change to a session, an outage or the policy, by
+24 hours or less, that minute is the present. That holds for all scheduling, standings and sessions shown,
+and after a restart. Data from an earlier release is covered from its next such change.
+
+A clock that's further behind is followed, since it may be a fast one that's been put right. A session that
+has run can then be canceled, and an expired make-up can come back to life. The same goes for a session that
+only began or expired after the last change. And if a change was saved while the clock ran fast by up to
+24 hours, the present stays at that minute until the true time catches up, and nothing can be booked before it.
+
+## What's proved and what's tested
+
+`stet prove --thorough` runs the proofs, and `stet test --thorough --scripts` runs the tests.
+
+A rule that's *proved of every route* holds for any route that's added later too. One that's *checked* is
+tested on every change as the server runs, and a change that breaks it saves nothing. Both kinds are listed
+in src/state/rules.stet. Other proofs are about one function, for every input on which it returns.
+
+The proofs are about what's saved, so it's only tested that a valid request succeeds and that its reply is
+right. They judge each change by the policy and the standings at that moment, and assume that the present
+doesn't fall. They start from an empty store, or from data that has no overlaps and whose minutes add up,
+and they trust the store and sign-in to work as documented.
+
+### Bookings and use
+
+It's proved of every route that:
 - No two bookings overlap.
-- A session inside the protected period isn't displaced or moved. One that has begun can't be canceled
-  either, so a team can't erase its use.
-- Every displacement counts as a bump, and none takes a request over `max_bumps`. The request's own
-  institution and the others each use only their own part of that limit.
+- A protected booking isn't bumped or moved, and one that has begun can't be canceled.
+- Unless it's canceled, a booking only loses its slot by a bump or by a move out of an outage.
 - A booking counts for just its minutes outside outages, however they overlap or are corrected.
+- Each team's and institution's daily totals are the sums of what its sessions count for, charges included.
+
+It's checked that nothing new is booked in an outage. Fading the daily totals into a standing, and choosing
+the earliest free slot, are only tested.
+
+### Bumps
+
+It's proved of every route that:
+- The challenger takes some of the booking's time, and beats its holder by the margin, even when it's counted
+  with all the time that it displaces. Between institutions, that's on their standings and not their teams'.
+- Every bump is counted, none takes a request over `max_bumps`, and each side only uses its own part.
+- A booked make-up is never bumped.
+
+The search for a slot is proved to find one whenever the rules allow, with the fewest bumps and then the
+earliest start, and to bump just the bookings in its way. It's only tested that it's given the whole window,
+and is told rightly which bookings belong to the same rival. It's also proved that the margin never falls as
+the date nears, and that while `max_bumps` stays the same, a bump within an institution doesn't reduce the
+number that others have left.
+
+It's checked that every bump has a notice, which names the real winner and margin and doesn't overstate the
+case. The notice's exact figures are only tested.
+
+### The waiting list and the warning
+
+It's proved of every route that no booking is moved to a time with less than the warning, and that a waiting
+request only gets such a time through something that one of its own team's researchers does. The scheduler is
+proved to give the warning to every session that it books, apart from one that's being requested or retried.
+
+Among make-ups, or among the other requests, each turn is proved to go to the institution with the least use
+for each share, and then to the one with the oldest request that fits. Teams play no part in that choice.
+The rest is only tested: that make-ups go first, that the right requests and standings are compared, that
+the time goes to that institution and to the right one of its requests, and that every request that fits
+is served.
+
+### Canceling
+
+It's proved of every route that:
 - Canceling a waiting request, or a booking that isn't yet protected, costs nothing, then or later.
-- Nor does declining a slot within `warning_hours`, if it came by a move, or by a change that someone
-  outside the team made. That any other slot from the waiting list may be declined is checked on every change.
-- Canceling a protected booking, other than to decline it, costs half of its minutes outside outages,
-  rounded down. If outages change afterward, it costs half of the minutes that they now leave, but never
-  more than it first did.
-- While the clock is no more than 24 hours behind the last saved change, no change cancels, moves or books
-  a session that had begun or expired by then. It's only tested that the time of that change is saved, and
-  that replies show the same present.
-- Each team's and institution's daily totals are the sums of what its sessions count for, charges
-  included.
-- Unless it's canceled, a booking only loses its slot in two ways:
-  - A request takes some of its time, and beats its holder by the margin above, even when it's counted
-    with all the time that it displaces. Between institutions, that's on their standings and not their
-    teams'. Fading the daily totals into a standing is only tested.
-  - An outage overlaps it, and it's moved to a whole slot in its window that's clear of outages. That
-    isn't counted as a bump.
-- A booked make-up is never displaced. Once it has become an ordinary request, it can be.
-- A session's live make-ups never add up to more minutes than it lost.
-- No booking is moved to a time with less than the set warning. A waiting request only gets such a time
-  through something that one of its own team's researchers does.
-- A session stays with the team that asked for it. Only that team's researchers ask for it or cancel
-  it, though its managers and the operators can make themselves researchers.
+- Declining a slot within the warning costs nothing, if the slot came by a move or by a change that someone
+  outside the team made.
+- Canceling a protected booking, other than to decline it, costs half of its minutes outside outages. If
+  outages then change, it costs half of what they leave, but never more than it first did.
 
-Those proofs have these limits:
-- Each change is judged by the policy and the standings at that moment. So a shorter protected period
-  exposes bookings, and a team that wins a bump may book more time straight afterward.
-- They go by the present, and assume that it doesn't fall. "If the clock is set back" says when it can.
-- They start from an empty store, or from data that has no overlaps and whose minutes add up. They trust
-  the store and sign-in to work as documented.
-- They're about what's saved. It's only tested that a valid request succeeds, and that its reply is right.
+It's also proved that a cancellation leaves its session with no slot, and that a slot that a team takes by
+its own request or retry can't be declined. It's checked that every slot from the waiting list may be
+declined, and that every cancellation has a notice that names who made it. It's only tested that others can
+book the freed time at once, and that the charge counts before they do.
 
-**Proved of the deciding functions,** for every input on which they return:
-- A split moves shares from one team to a new one in the same institution, and changes nothing else.
-  Apart from the quota on teams, it's only refused if the name is taken, or the team is missing or
-  would have no shares left.
-- The teams' entitlements never add up to more than their institution's.
-- While `max_bumps` stays the same, a bump within an institution doesn't reduce the number that others
-  have left.
-- If the rules above let a request displace its way into any slot, the search finds one, with the fewest
-  bumps and then the earliest start. It bumps just the bookings in its way. It's only tested that the
-  search is given the whole window, and is told rightly which bookings belong to the same rival.
-- The margin never falls as the date nears. So on the same standings, waiting never makes a
-  displacement possible.
-- A request, a retry, a cancellation, an outage or a new policy gives the set warning to every session
-  that it books, apart from the one that was requested or retried.
-- A slot that a team takes by its own request or retry can't be declined.
-- A make-up is judged too late just when over 30 days of minutes outside outages come before its
-  `finish_by`, counted from the end of the lost slot.
-- A cancellation leaves its session with no slot, whether or not it's charged. That others can then book
-  the time at once is only tested.
-- Among waiting make-ups, or among the other requests, each turn goes to the institution with the least
-  use for each share, and then to the one with the oldest request that fits. Teams play no part in that
-  choice. The rest is only tested: that the right requests and standings are compared, that the time
-  then goes to that institution and to the right one of its requests, and that every request that fits
-  is served. A split may change which request uses a turn, and so how many minutes that turn wins.
-- The reason that's shown for a bump between institutions doesn't depend on the winning team's name.
-  The institutions' standings are worked out from their own shares and totals, and not their teams'.
+### Outages and make-ups
 
-**Checked on every change** (src/guards.stet). A change that breaks one of these saves nothing:
-- All that's proved of every route.
-- Every bump has a notice, which names the real winner and margin and doesn't overstate the case. Every
-  cancellation has one that names who made it, and every move has one with both slots.
-- Only a founder appoints or dismisses an operator.
-- Only an operator's change moves a booking, and never one that has a live make-up.
-- A make-up is for the team that lost the time, and within the 30 days. It only becomes an ordinary
-  request when its session's lost minutes fall, and its team is told.
-- Each booking from the waiting list gives the set warning and the time to decline it, and nothing new is
-  booked in an outage.
-- The quotas in NOTES.md hold.
-- Only the right people change shares, teams, outages or the policy, or displace a booking in a team's
-  name.
+It's proved of every route that a move takes a booking out of an outage, to a whole slot in its window that's
+clear of outages, and that a session's live make-ups never add up to more minutes than it lost. The test for
+a make-up that's too late is proved to follow the rule on 30 days exactly.
 
-**Only tested:**
-- The scheduler as a whole, against a plain model (src/schedule.tests): fading, the earliest free slot,
-  the order within an institution, a notice's exact figures, which bookings an outage moves and where
-  to, that make-ups go first, that the newest end first and no more than have to, the exact
-  `owed_minutes`, and that a charge counts before the waiting list is served. Its random histories go by
-  the minute or by two hours, aim at the edges of bookings, outages and the protected period, change the
-  policy and split teams. Only those that go by the minute have a warning, of up to three hours.
-- Who may read what, and that no reply tells one institution about another's teams. For that,
-  src/privacy.tests compares the routes' replies in two worlds, with bumps turned on.
-- Which founder outranks which, against a plain list (src/operators.tests).
-- That no reply shows a clock that was set back by up to 24 hours just after a change. For that,
-  src/clock.tests plays each random history twice.
-- Changing a password, which is left to the server library.
-- Races, crashes and disk faults.
-- Speed. With 99,000 open requests, the heaviest change took about 2 s (slow/largest.sh). That was an
-  outage that moved 8,928 bookings, each past a year of gaps too short for it. An outage also
-  recounts each late cancellation that it overlaps. For 200,000, which is every institution's quota for
-  a day, that took about 6 s. A change is refused after 10 s, so an outage over many more than that has
-  to be recorded in parts.
+It's checked that only an operator's change moves a booking, never one that has a live make-up, and always
+with a notice of both slots. It's also checked that a make-up is for the team that lost the time and is within
+the 30 days, and that it only becomes ordinary when its session's lost minutes fall, with a notice. It's only
+tested which bookings an outage moves and where to, which make-ups end, and what `owed_minutes` is exactly.
+
+### Shares, rights and privacy
+
+It's proved of every route that a session stays with the team that asked for it, and that only that team's
+researchers ask for it or cancel it.
+
+A split is proved to move shares from one team to a new one in the same institution, and to change nothing
+else. Apart from the quota on teams, it's only refused if the name is taken, or the team is missing or would
+have no shares left. The teams' entitlements are proved never to add up to more than their institution's.
+It's also proved that the institutions' standings are worked out from their own shares and totals, and not
+their teams', and that the reason that's shown for a bump between institutions doesn't depend on the winning
+team's name.
+
+It's checked that only a founder appoints or dismisses an operator, that only the right people change shares,
+teams, outages or the policy, or bump in a team's name, and that the quotas in NOTES.md hold. Who may read
+what, which founder outranks which, and changing a password are only tested. So is the rule that no reply
+tells one institution about another's teams.
+
+### The clock
+
+It's proved of every route that while the clock is no more than 24 hours behind the last saved change, no
+change cancels, moves or books a session that had begun or expired by then. It's only tested that the time
+of that change is saved, and that replies show the same present.
+
+### How the rest is tested
+
+Most tests run the real server on a simulated network, disk and clock, and some add races, crashes and disk
+faults. src/schedule.tests runs random histories through the scheduler and through a plain model, and
+compares them after every step. Those histories go by the minute, with a warning of up to three hours, or
+by two hours, with none. src/privacy.tests compares replies in two worlds that differ only in one
+institution's teams, and src/clock.tests plays each history with a right clock and with one that's set back.
+
+slow/largest.sh measures speed. With 99,000 open requests, an outage that moved 8,928 bookings took about
+2 s. An outage over 200,000 late cancellations, which is every institution's quota for a day, took about
+6 s. A change is refused after 10 s, so an outage over many more than that has to be recorded in parts.

@@ -1,5 +1,5 @@
 // The rules that every change has to pass, whichever route made it. A change that breaks one saves
-// nothing. Each is named here, and guards.stet has its test.
+// nothing. Each is named here, and has its test in a part of guards.stet.
 part of state
 
 pub State is saved_state.Stored {
