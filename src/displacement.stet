@@ -117,8 +117,8 @@ pub fn Challenge.best_plan(self) -> Plan? {
     }
 
     (first, end) = @in_way(slot)
-    if best is some(plan) and plan.bumps.size <= end - first { continue }
     proof if @is_in_order() { stakes_are_in_range(self, slot, first, end) }
+    if best is some(plan) and plan.bumps.size <= end - first { continue }
     if @bump_all(first, end) is some(bumps) { best = Plan { slot, bumps } }
   }
 
